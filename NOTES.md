@@ -1,0 +1,18 @@
+# Notes
+
+## Open questions
+- SPEC.md doesn't say what's in a reading. It's taken to be any bytes, of a size that's fixed for
+  each code.
+- "A couple of hundred bits" is taken to mean 256. A length such as 200 would need puncturing or
+  shortening, which SPEC.md doesn't ask for.
+
+## Rules that must always hold
+1. Without noise, every reading comes back as it was sent.
+2. Sharing buffers never changes an answer. The decoder says exactly what one that copies
+   everything at each fork would say, even when paths tie.
+3. I'm only given a reading that passed its checksum. If no surviving path passes, I'm told that the
+   reading was lost.
+4. What I get for a block doesn't depend on the blocks before it.
+5. Encoding and decoding a block allocate nothing, and ten thousand readings take seconds at most.
+6. The positions that fail most in the simulation are the ones that are frozen, and the same seed
+   always gives the same code.
