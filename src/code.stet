@@ -1,0 +1,122 @@
+// A polar code, which a meter and its receiver have to agree on, and its encoder.
+//
+// A message is a reading and then its checksum. Its bits go, in order, in the positions of a block
+// that aren't frozen, and the frozen ones are 0. The polar transform of that is what's sent.
+
+import ./bits { bit_at }
+import ./checksum { checksum, checksum_bits }
+
+must not panic
+
+// The shortest block is the first that has room for a byte and its checksum. The decoder's 32-bit
+// arithmetic is sized for the longest.
+pub const min_block_bits = 32
+pub const max_block_bits = 1024
+
+pub type BlockBits = Int where min_block_bits <= it <= max_block_bits and it.is_power_of_two()
+
+pub type CodeError = unsupported_block(Int) | unsupported_message(Int)
+
+pub CodeError is Shown {
+  fn text(self) -> Text {
+    match self {
+      :unsupported_block(bits) => "a block has {bits} bits, and needs a power of two from {min_block_bits} to {max_block_bits}"
+      :unsupported_message(bits) =>
+        "{bits} positions aren't frozen, but a code needs 16 and 8 more for each byte of a reading"
+    }
+  }
+}
+
+// A reading or a buffer isn't the size that the code calls for.
+pub data WrongSize { expected: Size, found: Size }
+
+pub WrongSize is Shown {
+  fn text(self) -> Text { "expected a size of {@expected}, and found {@found}" }
+}
+
+pub fn check_size(expected: Size, found: Size) fails WrongSize {
+  claim fails == (found != expected)
+
+  if found != expected { fail WrongSize { expected, found } }
+}
+
+pub type Code {
+  pub readonly block_bits: BlockBits,
+  pub readonly reading_bytes: Size,
+  // Whether each position of a block is frozen. Passing this to `Code.new` rebuilds the code.
+  pub readonly frozen: List<Bool>,
+  // The position of each bit of a message.
+  positions: List<u16>,
+}
+  claim @frozen.size == @block_bits
+  claim @reading_bytes >= 1 and @positions.size == 8 * @reading_bytes + checksum_bits
+  claim @positions.size == @frozen.count(is_frozen => not is_frozen)
+  claim every position in @positions { position < @block_bits and not @frozen[position] }
+  // No two bits of a message share a position.
+  claim every i in 1..@positions.size { @positions[i - 1] < @positions[i] }
+
+// Makes the code that has these frozen positions. The others decide the size of a reading.
+pub fn Code.new(frozen: [Bool]) -> Code fails CodeError {
+  spec free = frozen.count(is_frozen => not is_frozen)
+
+  claim succeeds
+    == (frozen.size is 32 | 64 | 128 | 256 | 512 | 1024 and free >= 24 and free % 8 == 0)
+  claim if succeeds {
+    result.frozen == frozen and 8 * result.reading_bytes + 16 == free
+  }
+
+  block_bits = BlockBits.of(frozen.size) else fail :unsupported_block(frozen.size)
+  var positions = List<u16>()
+  for position, is_frozen in frozen {
+    if not is_frozen { positions.push(u16(position)) }
+  }
+
+  reading_bits = positions.size - checksum_bits
+  if reading_bits < 8 or reading_bits % 8 != 0 { fail :unsupported_message(positions.size) }
+  Code { block_bits, reading_bytes: reading_bits / 8, frozen, positions }
+}
+
+pub fn Code.block_bytes(self) -> Size { @block_bits / 8 }
+
+// Fills `block` with the bits to send. The first of them is the top bit of the first byte.
+pub fn Code.encode(self, reading: [u8], edit block: [u8]) fails WrongSize {
+  claim never allocates
+  claim terminates
+  claim succeeds == (reading.size == @reading_bytes and 8 * block.size == @block_bits)
+  claim if fails { block == old block }
+
+  check_size(@reading_bytes, reading.size)
+  check_size(@block_bytes(), block.size)
+  block.fill(0)
+  scatter(reading, @positions[..8 * reading.size], edit block)
+  scatter(checksum(reading).be_bytes(), @positions[8 * reading.size..], edit block)
+  transform(edit block)
+}
+
+// Sets the positions of `block` whose bits in `bytes` are 1.
+fn scatter(bytes: [u8], positions: [u16], edit block: [u8]) {
+  proved require positions.size == 8 * bytes.size
+  proved require every position in positions { position < 8 * block.size }
+
+  for i, position in positions {
+    block[position / 8] |= bit_at(bytes, i) << (7 - position % 8)
+  }
+}
+
+// The polar transform, without bit reversal: halves (a, b) become (a xor b, b), at every scale.
+fn transform(edit block: [u8]) {
+  for edit byte in block {
+    byte ^= (byte & 0x55) << 1
+    byte ^= (byte & 0x33) << 2
+    byte ^= (byte & 0x0f) << 4
+  }
+
+  var half: Size = 1
+  while half < block.size {
+    for at in 0..block.size - half {
+      if (at & half) == 0 { block[at] ^= block[at + half] }
+    }
+
+    half *= 2
+  }
+}

@@ -1,0 +1,34 @@
+import random
+import ./plain
+import ./samples { any_code, block_for }
+
+fn last_are_free(block_bits: Size, free: Size) -> List<Bool> {
+  List.filled_by(block_bits, position => position < block_bits - free)
+}
+
+test "the encoder multiplies by the polar matrix" (seed: u32) {
+  var rng = random.new(seed)
+  code = any_code(edit rng, 32 << rng.below(6))
+  reading = rng.bytes(code.reading_bytes)
+  expect plain.bits_of(block_for(code, reading)) == plain.encode(code.frozen, reading)
+}
+
+test "a block's length is a power of two from 32 to 1024" {
+  bits = each(0, 16, 31, 200, 2048)
+  expect Code(List.filled(bits, false)) fails :unsupported_block(bits)
+}
+
+test "a code has room for whole bytes and a checksum" {
+  free = each(0, 16, 23, 25)
+  expect Code(last_are_free(32, free)) fails :unsupported_message(free)
+  expect Code(last_are_free(32, 24)).reading_bytes == 1
+  expect Code(last_are_free(1024, 1024)).reading_bytes == 126
+}
+
+test "a reading or a block of the wrong size is refused" {
+  code = Code(last_are_free(64, 32))
+  var block = [u8(7); 8]
+  expect code.encode("abc", edit block) fails WrongSize { expected: 2, found: 3 }
+  expect code.encode("ab", edit block[..7]) fails WrongSize { expected: 8, found: 7 }
+  expect block == [7; 8]
+}
