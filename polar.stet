@@ -3,6 +3,7 @@
 
 pub module
 
+import ./src/channel
 import ./src/code
 
 pub type BlockBits = code.BlockBits
@@ -10,3 +11,6 @@ pub type BlockBits = code.BlockBits
 pub type Code = code.Code
 pub type CodeError = code.CodeError
 pub type WrongSize = code.WrongSize
+
+pub type Channel = channel.Channel
+pub type Decibels = channel.Decibels
