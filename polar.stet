@@ -5,12 +5,15 @@ pub module
 
 import ./src/channel
 import ./src/code
+import ./src/design
 
 pub type BlockBits = code.BlockBits
-
 pub type Code = code.Code
 pub type CodeError = code.CodeError
 pub type WrongSize = code.WrongSize
 
 pub type Channel = channel.Channel
 pub type Decibels = channel.Decibels
+
+pub type Design = design.Design
+pub type Trials = design.Trials

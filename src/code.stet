@@ -21,8 +21,7 @@ pub CodeError is Shown {
   fn text(self) -> Text {
     match self {
       :unsupported_block(bits) => "a block has {bits} bits, and needs a power of two from {min_block_bits} to {max_block_bits}"
-      :unsupported_message(bits) =>
-        "{bits} positions aren't frozen, but a code needs 16 and 8 more for each byte of a reading"
+      :unsupported_message(bits) => "a message has {bits} bits with its checksum, and needs 3 or more whole bytes that fit a block"
     }
   }
 }

@@ -1,0 +1,52 @@
+fn free_positions(code: Code) -> List<Int> {
+  List.filled_by(code.block_bits, position => position).filter(at => not code.frozen[at])
+}
+
+test "no frozen position did better than a free one" (results: List<(u8, i8)>, pick: u8) {
+  tallies =
+    results.map(((failures, belief)) => Tally { half_failures: failures % 4, total_belief: belief })
+  count = Int(pick) % (tallies.size + 1)
+  frozen = freeze_worst(tallies, count)
+  expect frozen.count(is_frozen => is_frozen) == count
+  for i, worse in tallies {
+    for j, better in tallies {
+      if not frozen[i] or frozen[j] { continue }
+      expect worse.half_failures >= better.half_failures
+      expect worse.half_failures > better.half_failures or worse.total_belief <= better.total_belief
+    }
+  }
+}
+
+// At -6 dB a bit is misheard 23.92% of the time. The first position is the xor of all 32, which is
+// a coin toss, and the last one hears its bit 32 times, which fails 3 times in 100,000.
+test "the first position fails half of the time, and the last almost never" {
+  tallies = Design { block_bits: 32, reading_bytes: 1, snr: -6.0, trials: 2000 }.simulate()
+  expect 1850 < tallies[0].half_failures < 2150
+  expect tallies[31].half_failures <= 2
+}
+
+// These are the eight least reliable of 32 positions in 5G's code (3GPP TS 38.212, 5.3.1.2).
+test "a short code freezes what 5G does" {
+  code = Design { block_bits: 32, reading_bytes: 1, snr: 0.0, trials: 4000 }.code()
+  expect [0, 1, 2, 4, 8, 16, 3, 5].all(position => code.frozen[position])
+}
+
+// A position's belief then doubles for each 1 in its number, which gives a Reed-Muller code.
+test "when nothing fails, the surest positions are free" {
+  code = Design { block_bits: 128, reading_bytes: 6, snr: F64.infinity(), trials: 1 }.code()
+  expect free_positions(code).size == 64
+  expect free_positions(code).all(position => position.count_ones() >= 4)
+}
+
+test "a seed decides the code" {
+  design = Design { block_bits: 256, reading_bytes: 8, snr: -3.0, trials: 20 }
+  expect design.code().frozen == design.code().frozen
+  expect design.code().frozen != Design { ..design, seed: 2 }.code().frozen
+}
+
+test "a reading has to have a byte, and to fit with its checksum" {
+  design = Design { block_bits: 32, reading_bytes: 2, snr: 0.0, trials: 1 }
+  expect design.code().reading_bytes == 2
+  expect Design { ..design, reading_bytes: 3 }.code() fails :unsupported_message(40)
+  expect Design { ..design, reading_bytes: 0 }.code() fails :unsupported_message(16)
+}

@@ -1,0 +1,21 @@
+// The arithmetic of successive cancellation, in its min-sum form.
+//
+// A belief about a bit is above 0 if the bit is likely a 0, and below 0 if it's likely a 1. Min-sum
+// only compares and adds beliefs, so it's exact in integers and needn't know the level of the
+// noise.
+//
+// A soft value is at most 2^7 in size, and a belief adds up at most 2^10 of them, so nothing here
+// comes near to wrapping. The wrapping operators only keep overflow tests out of vector loops.
+
+must not panic
+
+// The belief about `a xor b`, which is only as strong as the weaker of the two.
+pub inline fn belief_in_xor(a: i32, b: i32) -> i32 { max(min(a, b), 0 -% max(a, b)) }
+
+test belief_in_xor {
+  5, 3   => 3
+  -5, 3  => -3
+  3, -5  => -3
+  -5, -3 => 3
+  0, -3  => 0
+}
