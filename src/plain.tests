@@ -18,10 +18,13 @@ pub fn checksum_of(bits: [Int]) -> List<Int> {
   rest[bits.size..].map(bit => 1 - bit)
 }
 
+pub fn encode(frozen: [Bool], reading: [u8]) -> List<Int> {
+  block_of(frozen, bits_of(reading) + checksum_of(bits_of(reading)))
+}
+
 // Multiplies by the polar matrix, which has a 1 wherever the row's number has all the column's
 // bits.
-pub fn encode(frozen: [Bool], reading: [u8]) -> List<Int> {
-  message = bits_of(reading) + checksum_of(bits_of(reading))
+pub fn block_of(frozen: [Bool], message: [Int]) -> List<Int> {
   var block = List.filled(frozen.size, 0), used = 0
   for row, is_frozen in frozen {
     if is_frozen { continue }
@@ -33,4 +36,89 @@ pub fn encode(frozen: [Bool], reading: [u8]) -> List<Int> {
   }
 
   block
+}
+
+// The textbook's list decoder. Each path owns all of its buffers, and is copied whole at a fork.
+
+// `beliefs[d]` is about the node that the path is in, d levels below the root, and `sums[d]` is the
+// encoding of that node's left half, once it's been decided.
+data Path { metric: Int, message: List<Int>, beliefs: List<List<Int>>, sums: List<List<Int>> }
+
+// A message with its checksum, and the total size of the soft values that its block contradicts.
+pub data Survivor { metric: Int, message: List<Int> }
+
+// Returns the paths that are left at the end, in the order of their messages.
+pub fn survivors(frozen: [Bool], soft: [i8], list_size: Size) -> List<Survivor> {
+  start = Path { metric: 0, message: [], beliefs: [soft.map(value => Int(value))], sums: [] }
+  var paths: List<Path> = [start]
+  for is_frozen in frozen {
+    var forks = List<Path>()
+    for edit path in paths {
+      belief = path.descend()
+      for bit in 0..if is_frozen { 1 } else { 2 } {
+        var fork = copy path
+        if (belief < 0) != (bit == 1) { fork.metric += belief.abs() }
+        if not is_frozen { fork.message.push(bit) }
+        fork.ascend(bit)
+        forks.push(fork)
+      }
+    }
+
+    forks.sort_by(path => (path.metric, path.message[..]))
+    forks.truncate(list_size)
+    paths = forks
+  }
+
+  paths.sort_by(path => path.message[..])
+  paths.map(path => Survivor { metric: path.metric, message: path.message })
+}
+
+// Goes down to the next position, and returns the belief about it.
+fn Path.descend(edit self) -> Int {
+  loop {
+    above = @beliefs[@beliefs.size - 1]
+    if above.size == 1 { return above[0] }
+    half = above.size / 2
+    var below = List<Int>()
+    is_left = @sums.size < @beliefs.size
+    for i in 0..half {
+      (a, b) = (above[i], above[half + i])
+      below.push(
+        if is_left {
+          a.sign() * b.sign() * Int(min(a.abs(), b.abs()))
+        } else if @sums[@sums.size - 1][i] == 0 {
+          b + a
+        } else {
+          b - a
+        }
+      )
+    }
+
+    if is_left { @sums.push([]) }
+    @beliefs.push(below)
+  }
+}
+
+// Goes up from a position that's been decided, to the first node whose right half is still to do.
+fn Path.ascend(edit self, bit: Int) {
+  var encoded: List<Int> = [bit]
+  while @sums.pop() is some(left) {
+    _ = @beliefs.pop()
+    if left.is_empty() {
+      @sums.push(encoded)
+      return
+    }
+
+    encoded = List.filled_by(left.size, i => left[i] ^ encoded[i]) + encoded
+  }
+}
+
+// Returns the bits of the reading on the likeliest survivor that passes its checksum.
+pub fn reading_of(paths: [Survivor]) -> List<Int>? {
+  for path in paths.sorted_by(path => path.metric) {
+    end = path.message.size - 16
+    if checksum_of(path.message[..end]) == path.message[end..] { return copy path.message[..end] }
+  }
+
+  none
 }

@@ -1,0 +1,35 @@
+// Checks the plain decoder against first principles, since the real one is judged by it.
+
+import random
+import ./plain
+import ./samples { any_code }
+
+fn contradicted(block: [Int], soft: [i8]) -> Int {
+  var total = 0
+  for i, value in soft {
+    if (value < 0) != (block[i] == 1) { total += value.abs() }
+  }
+
+  total
+}
+
+test "a survivor's metric is the size of the soft values that it contradicts" (seed: u32) {
+  var rng = random.new(seed)
+  frozen = any_code(edit rng, 32).frozen
+  soft = rng.bytes(32).map(byte => i8.wrap(byte))
+  paths = plain.survivors(frozen, soft, 4)
+  expect paths.size == 4
+  for path in paths {
+    expect path.metric == contradicted(plain.block_of(frozen, path.message), soft)
+  }
+}
+
+// Only two free positions come before the last frozen one, so four paths are sure to be enough.
+test "a list that's long enough finds the likeliest block" (seed: u32) {
+  var rng = random.new(seed)
+  frozen = List.filled_by(16, position => position.count_ones() < 3)
+  soft = rng.bytes(16).map(byte => i8.wrap(byte))
+  messages = List.filled_by(32, n => plain.bits_of([u8(n)])[3..].map(bit => bit))
+  best = messages.map(message => contradicted(plain.block_of(frozen, message), soft)).min()
+  expect plain.survivors(frozen, soft, 4).map(path => path.metric).min() == best
+}
