@@ -5,6 +5,7 @@ pub module
 
 import ./src/channel
 import ./src/code
+import ./src/decoder
 import ./src/design
 
 pub type BlockBits = code.BlockBits
@@ -17,3 +18,6 @@ pub type Decibels = channel.Decibels
 
 pub type Design = design.Design
 pub type Trials = design.Trials
+
+pub type Decoder<n> = decoder.Decoder<n>
+pub type Lost = decoder.Lost

@@ -19,3 +19,15 @@ test belief_in_xor {
   -5, -3 => 3
   0, -3  => 0
 }
+
+// The belief about `b`, once `a xor b` has been decided. `flip` is 0 for a 0, and -1 for a 1.
+pub inline fn belief_in_second(a: i32, b: i32, flip: i32) -> i32 { b +% ((a ^ flip) -% flip) }
+
+test belief_in_second {
+  5, 3, 0  => 8
+  5, 3, -1 => -2
+}
+
+// What deciding on a bit adds to a path's metric: the size of a belief that says otherwise.
+pub inline fn cost_of_zero(belief: i32) -> i32 { max(0 -% belief, 0) }
+pub inline fn cost_of_one(belief: i32) -> i32 { max(belief, 0) }

@@ -1,0 +1,53 @@
+// A successive-cancellation list decoder, which lets the checksum pick among the surviving paths.
+
+import ./checksum { checksum, checksum_bits }
+import ./code { Code, WrongSize, check_size }
+import ./paths { Paths, max_paths }
+import ./schedule { Step, schedule }
+
+// No surviving path passed its checksum.
+pub data Lost {}
+
+pub Lost is Shown {
+  fn text(self) -> Text { "the reading was lost in the noise" }
+}
+
+// Decodes blocks of one code, keeping the likeliest n paths. All of its memory is allocated when
+// it's made.
+pub type Decoder<n> { block_bits: Size, steps: List<Step>, paths: Paths<n>, message: List<u8> }
+
+pub fn Decoder.new<n>(code: Code) -> Decoder<n> {
+  require 1 <= n <= max_paths
+
+  Decoder {
+    block_bits: code.block_bits,
+    steps: schedule(code.frozen),
+    paths: Paths<n>(code.block_bits),
+    message: List.filled(code.reading_bytes + checksum_bits / 8, u8(0)),
+  }
+}
+
+// Takes a soft value for each bit of a block: above 0 for a likely 0, below 0 for a likely 1, and
+// 0 for no idea. Fills `reading` from the likeliest surviving path that passes its checksum.
+pub fn Decoder.decode<n>(edit self, soft: [i8], edit reading: [u8]) fails Lost | WrongSize {
+  require 1 <= n <= max_paths
+  claim never allocates
+  claim if fails { reading == old reading }
+
+  check_size(@block_bits, soft.size)
+  check_size(@message.size - checksum_bits / 8, reading.size)
+  @paths.search(@steps, soft)
+
+  var untried = copy @paths.metrics
+  for _ in 0..n {
+    path = untried.find_min_by(metric => metric) else panic("the list has a path")
+    untried[path] = i32.max_value()
+    @paths.read_message(path, edit @message)
+    if @message.be16(reading.size) == checksum(@message[..reading.size]) {
+      reading.copy_from(@message[..reading.size])
+      return
+    }
+  }
+
+  fail Lost {}
+}

@@ -1,0 +1,85 @@
+import random
+import ./design { Design }
+import ./plain
+import ./samples { any_code, soft_for }
+
+const meter = Design { block_bits: 64, reading_bytes: 2, snr: -1.0, trials: 300 }
+
+// Returns none if the reading was lost, which has to leave the caller's buffer as it was.
+fn Decoder.reading_in<n>(edit self, soft: [i8]) -> List<u8>? {
+  var reading = List.filled(@message.size - 2, u8(0xa5))
+  @decode(soft, edit reading) catch Lost(_) {
+    expect reading.all(byte => byte == 0xa5)
+    return none
+  }
+
+  reading
+}
+
+test "without noise, a reading comes back as it was sent" (seed: u32) {
+  var rng = random.new(seed)
+  code = any_code(edit rng, 32 << rng.below(6))
+  reading = rng.bytes(code.reading_bytes)
+  soft = soft_for(code, reading, F64.infinity(), 0)
+  var decoder = Decoder<8>(code), single = Decoder<1>(code)
+  expect decoder.reading_in(soft) == reading
+  expect single.reading_in(soft) == reading
+
+  // It makes no difference how strong each value is, so long as its sign is right.
+  uneven = soft.map(value => value.sign() * i8(rng.between(1, 127)))
+  expect decoder.reading_in(uneven) == reading
+}
+
+test "without noise, each of the shortest readings comes back" {
+  code = Design { ..meter, block_bits: 32, reading_bytes: 1 }.code()
+  var decoder = Decoder<8>(code)
+  for byte in 0..256 {
+    expect decoder.reading_in(soft_for(code, [u8(byte)], F64.infinity(), 0)) == [u8(byte)]
+  }
+}
+
+test "the answer is the likeliest survivor that passes its checksum, or else none" {
+  code = meter.code()
+  var decoder = Decoder<8>(code), lost = 0, rescued = 0
+  for seed in 0..60 {
+    soft = soft_for(code, [u8(seed), 7], -2.0, seed)
+    survivors = plain.survivors(code.frozen, soft, 8)
+    expected = plain.reading_of(survivors)
+    expect decoder.reading_in(soft).map(reading => plain.bits_of(reading)) == expected
+
+    likeliest = survivors.sorted_by(path => path.metric)[..1]
+    if expected is none { lost += 1 } else if plain.reading_of(likeliest) is none { rescued += 1 }
+  }
+
+  expect lost > 0 and rescued > 0
+}
+
+// Two readings' blocks are heard at once, so both survive, and both pass.
+test "of two paths that pass, the likelier wins, and in a tie the smaller reading" {
+  (low_strength, high_strength, winner) = each((51, 50, u8(3)), (50, 51, u8(200)), (50, 50, u8(3)))
+  code = Design { ..meter, reading_bytes: 1 }.code()
+  low = soft_for(code, [3], F64.infinity(), 0)
+  high = soft_for(code, [200], F64.infinity(), 0)
+  soft = List.filled_by(64, i => i8(low_strength * low[i].sign() + high_strength * high[i].sign()))
+  passing =
+    plain.survivors(code.frozen, soft, 32).filter(path => plain.reading_of([path]) is not none)
+  expect passing.size == 2
+
+  var decoder = Decoder<32>(code)
+  expect decoder.reading_in(soft) == [winner]
+}
+
+test "silence is never taken for a reading" (seed: u32) {
+  var rng = random.new(seed)
+  code = any_code(edit rng, 32 << rng.below(4))
+  var decoder = Decoder<32>(code)
+  expect decoder.reading_in(List.filled(code.block_bits, i8(0))) is none
+}
+
+test "a block or a reading of the wrong size is refused" {
+  var decoder = Decoder<8>(meter.code()), reading = [u8(0); 3]
+  size = each(0, 63, 65)
+  soft = List.filled(size, i8(1))
+  expect decoder.decode(soft, edit reading[..2]) fails WrongSize { expected: 64, found: size }
+  expect decoder.decode([1; 64], edit reading) fails WrongSize { expected: 2, found: 3 }
+}

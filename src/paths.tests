@@ -1,0 +1,60 @@
+import random { Rng }
+import ./code { Code }
+import ./plain { Survivor }
+import ./samples { any_code, soft_for }
+import ./schedule { schedule }
+
+// Faint values make paths tie at most forks, and extreme ones make the largest sums.
+type Signal = clean | noisy | buried | faint | extreme | silent
+
+fn soft_values(edit rng: Rng, signal: Signal, code: Code) -> List<i8> {
+  reading = rng.bytes(code.reading_bytes)
+  match signal {
+    :clean => soft_for(code, reading, F64.infinity(), 0)
+    :noisy => soft_for(code, reading, 3.0, rng.below(1 << 32))
+    :buried => soft_for(code, reading, -4.0, rng.below(1 << 32))
+    :faint => soft_for(code, reading, 0.0, rng.below(1 << 32)).map(value => value / 16)
+    :extreme => List.filled_by(code.block_bits, _ => if rng.chance(0.9) { i8(-128) } else { 127 })
+    :silent => List.filled(code.block_bits, i8(0))
+  }
+}
+
+fn Paths.survivors<n>(edit self, code: Code, soft: [i8]) -> List<Survivor> {
+  @search(schedule(code.frozen), soft)
+  var message = List.filled(code.reading_bytes + 2, u8(0))
+  List.filled_by(n, path => {
+    @read_message(path, edit message)
+    Survivor { metric: @metrics[path], message: plain.bits_of(message) }
+  })
+}
+
+// The same buffers take each block in turn, and the plain decoder starts afresh.
+fn expect_same_survivors<n>(edit rng: Rng, code: Code, signals: [Signal]) {
+  var paths = Paths<n>(code.block_bits)
+  for signal in signals {
+    soft = soft_values(edit rng, signal, code)
+    expect paths.survivors(code, soft) == plain.survivors(code.frozen, soft, n)
+  }
+}
+
+test "sharing buffers leaves the same paths as copying them" (seed: u32, signals: [Signal; 2]) {
+  var rng = random.new(seed)
+  expect_same_survivors<8>(edit rng, any_code(edit rng, 32 << rng.below(3)), signals)
+}
+
+test "and so it does with a list of another size" (seed: u32, signals: [Signal; 2]) {
+  var rng = random.new(seed)
+  code = any_code(edit rng, 32 << rng.below(2))
+  expect_same_survivors<1>(edit rng, code, signals)
+  expect_same_survivors<2>(edit rng, code, signals)
+  expect_same_survivors<5>(edit rng, code, signals)
+  expect_same_survivors<32>(edit rng, code, signals)
+}
+
+// The last position adds up all 1024 values.
+test "the longest block's largest sums don't wrap" {
+  code = Code(List.filled_by(1024, position => position < 1000))
+  soft = List.filled(1024, each(i8(-128), 127))
+  var paths = Paths<32>(1024)
+  expect paths.survivors(code, soft) == plain.survivors(code.frozen, soft, 32)
+}
