@@ -53,7 +53,7 @@ pub fn Paths.new<n>(block_bits: Size) -> Paths<n> {
 pub simd fn Paths.search<n>(edit self, steps: [Step], soft: [i8]) {
   require 1 <= n <= max_paths
 
-  for position, value in soft { @beliefs[soft.size + position] = [i32(value); n] }
+  spread(soft, edit @beliefs[soft.size..])
   var metrics = [vacant; n], forks: Size = 0
   metrics[0] = 0
 
@@ -77,19 +77,25 @@ pub simd fn Paths.search<n>(edit self, steps: [Step], soft: [i8]) {
         origins = inherit(@left_origins[step.size.trailing_zeros()], origins)
       }
       :freeze => {
-        belief = @beliefs[1]
-        for k in 0..n { metrics[k] = metrics[k] +% cost_of_zero(belief[k]) }
-        @sums[start] = [0; n]
+        metrics = add_costs(metrics, @beliefs[size..2 * size], cost_of_zero)
+        fill(edit @sums[start..start + size], [0; n])
         origins = unmoved<n>()
       }
       :fork => {
-        chosen = fork(edit metrics, @beliefs[1])
+        if_zero = add_costs(metrics, @beliefs[size..2 * size], cost_of_zero)
+        if_one = add_costs(metrics, @beliefs[size..2 * size], cost_of_one)
+        chosen = fork(if_zero, if_one)
         var bits = [i32(0); n]
         for k in 0..n {
           (origins[k], bits[k]) = (chosen[k] >> 1, 0 -% (chosen[k] & 1))
         }
 
-        @sums[start] = bits
+        (zeros, ones) = (inherit(if_zero, origins), inherit(if_one, origins))
+        for k in 0..n {
+          metrics[k] = if bits[k] == 0 { zeros[k] } else { ones[k] }
+        }
+
+        fill(edit @sums[start..start + size], bits)
         @choices[forks] = chosen
         forks += 1
       }
@@ -127,6 +133,14 @@ inline fn inherit<n>(row: Row<n>, origins: Row<n>) -> Row<n> {
   inherited
 }
 
+inline fn spread<n>(soft: [i8], edit beliefs: [Row<n>]) {
+  require beliefs.size == soft.size
+
+  for i, value in soft {
+    for k in 0..n { beliefs[i][k] = value }
+  }
+}
+
 inline fn go_left<n>(above: [Row<n>], edit below: [Row<n>]) {
   require above.size == 2 * below.size
 
@@ -159,14 +173,27 @@ inline fn join<n>(edit left: [Row<n>], origins: Row<n>, right: [Row<n>]) {
   }
 }
 
-// Extends each path with a 0 and with a 1, and keeps the likeliest n of those candidates. Returns
-// their numbers in order, where path k's candidates are 2k and 2k + 1.
-inline fn fork<n>(edit metrics: Row<n>, belief: Row<n>) -> Row<n> {
+inline fn fill<n>(edit rows: [Row<n>], row: Row<n>) {
+  for i in 0..rows.size { rows[i] = row }
+}
+
+inline fn add_costs<n>(metrics: Row<n>, beliefs: [Row<n>], cost: fn(i32) -> i32) -> Row<n> {
+  var totals = metrics
+  for row in beliefs {
+    for k in 0..n { totals[k] = totals[k] +% cost(row[k]) }
+  }
+
+  totals
+}
+
+// Takes each path's metric if it goes on with a 0, and with a 1, and keeps the likeliest n of those
+// candidates. Returns their numbers in order, where path k's candidates are 2k and 2k + 1.
+inline fn fork<n>(if_zero: Row<n>, if_one: Row<n>) -> Row<n> {
   // A key is a metric with the candidate's number below it, so no two are equal.
   var zero_keys = [i32(0); n], one_keys = [i32(0); n]
   for k in 0..n {
-    zero_keys[k] = ((metrics[k] +% cost_of_zero(belief[k])) <<% 6) | i32(2 * k)
-    one_keys[k] = ((metrics[k] +% cost_of_one(belief[k])) <<% 6) | i32(2 * k + 1)
+    zero_keys[k] = (if_zero[k] <<% 6) | i32(2 * k)
+    one_keys[k] = (if_one[k] <<% 6) | i32(2 * k + 1)
   }
 
   var zero_ranks = [i32(0); n], one_ranks = [i32(0); n]
@@ -184,16 +211,10 @@ inline fn fork<n>(edit metrics: Row<n>, belief: Row<n>) -> Row<n> {
     kept |= u64(one_ranks[k] < n) << (2 * k + 1)
   }
 
-  var chosen = [i32(0); n], origins = [i32(0); n]
+  var chosen = [i32(0); n]
   for k in 0..n {
     chosen[k] = i32(kept.trailing_zeros())
     kept &= kept -% 1
-  }
-
-  for k in 0..n { origins[k] = chosen[k] >> 1 }
-  (zeros, ones) = (inherit(zero_keys, origins), inherit(one_keys, origins))
-  for k in 0..n {
-    metrics[k] = (if (chosen[k] & 1) == 0 { zeros[k] } else { ones[k] }) >> 6
   }
 
   chosen
