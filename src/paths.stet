@@ -189,6 +189,26 @@ inline fn add_costs<n>(metrics: Row<n>, beliefs: [Row<n>], cost: fn(i32) -> i32)
 // Takes each path's metric if it goes on with a 0, and with a 1, and keeps the likeliest n of those
 // candidates. Returns their numbers in order, where path k's candidates are 2k and 2k + 1.
 inline fn fork<n>(if_zero: Row<n>, if_one: Row<n>) -> Row<n> {
+  // Usually each path's better candidate beats all the worse ones, and nothing has to be ranked.
+  var better = if_zero, worse = if_zero, chosen = [i32(0); n]
+  for k in 0..n {
+    (better[k], worse[k]) = (min(if_zero[k], if_one[k]), max(if_zero[k], if_one[k]))
+    chosen[k] = i32(2 * k) | i32(if_one[k] < if_zero[k])
+  }
+
+  if all_below(better, worse) { chosen } else { rank(if_zero, if_one) }
+}
+
+inline fn all_below<n>(low: Row<n>, high: Row<n>) -> Bool {
+  var highest = i32.min_value(), lowest = i32.max_value()
+  for k in 0..n {
+    (highest, lowest) = (max(highest, low[k]), min(lowest, high[k]))
+  }
+
+  highest < lowest
+}
+
+inline fn rank<n>(if_zero: Row<n>, if_one: Row<n>) -> Row<n> {
   // A key is a metric with the candidate's number below it, so no two are equal.
   var zero_keys = [i32(0); n], one_keys = [i32(0); n]
   for k in 0..n {
