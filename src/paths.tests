@@ -1,5 +1,6 @@
 import random { Rng }
 import ./code { Code }
+import ./design { Design }
 import ./plain { Survivor }
 import ./samples { any_code, soft_for }
 import ./schedule { schedule }
@@ -40,6 +41,13 @@ fn expect_same_survivors<n>(edit rng: Rng, code: Code, signals: [Signal]) {
 test "sharing buffers leaves the same paths as copying them" (seed: u32, signals: [Signal; 2]) {
   var rng = random.new(seed)
   expect_same_survivors<8>(edit rng, any_code(edit rng, 32 << rng.below(3)), signals)
+}
+
+// A designed code has long frozen runs, which the decoder takes in one step and random codes lack.
+test "and so it does with a meter's code" (seed: u32, signals: [Signal; 2]) {
+  var rng = random.new(seed)
+  design = Design { block_bits: 256, reading_bytes: rng.between(1, 16), snr: -3.0, trials: 20 }
+  expect_same_survivors<8>(edit rng, design.code(), signals)
 }
 
 test "and so it does with a list of another size" (seed: u32, signals: [Signal; 2]) {

@@ -1,0 +1,51 @@
+// Runs the package at its real size, on codes that were designed with the usual number of trials.
+
+import polar { Channel, Code, Decoder, Design, Lost }
+import random
+
+data Outcome { lost: Int = 0, wrong: Int = 0 }
+data Unmet { expectation: Text }
+
+fn send<n>(code: Code, snr: F64, readings: Size) -> Outcome {
+  var rng = random.new(5), channel = Channel(snr, 6), decoder = Decoder<n>(code)
+  var block = List.filled(code.block_bytes(), u8(0)), soft = List.filled(code.block_bits, i8(0))
+  var received = List.filled(code.reading_bytes, u8(0)), outcome = Outcome {}
+  for _ in 0..readings {
+    sent = rng.bytes(code.reading_bytes)
+    code.encode(sent, edit block)
+    channel.send(block, edit soft)
+    decoder.decode(soft, edit received) catch Lost(_) {
+      outcome.lost += 1
+      continue
+    }
+
+    if received != sent { outcome.wrong += 1 }
+  }
+
+  Console.print("{code.block_bits} bits, {n} paths, {snr} dB: {outcome}")
+  outcome
+}
+
+fn ensure(holds: Bool, expectation: Str) {
+  if not holds { fail Unmet { expectation } }
+}
+
+fn main() {
+  code = Design { block_bits: 256, reading_bytes: 8, snr: -3.0 }.code()
+  ensure(send<8>(code, F64.infinity(), 10_000) == Outcome {}, "without noise, all come back")
+
+  start = Clock.monotonic()
+  weak = send<8>(code, -3.0, 10_000)
+  ensure(Clock.monotonic() - start < 10s, "ten thousand readings take seconds")
+  ensure(weak.lost <= 30 and weak.wrong == 0, "99.7% come back when one bit in six is misheard")
+  ensure(
+    send<1>(code, -3.0, 10_000).lost > 10 * weak.lost,
+    "eight paths lose a tenth of what one does",
+  )
+
+  // Each of 8 paths passes once in 2^16 times, so 1.2 are to be expected.
+  ensure(send<8>(code, -F64.infinity(), 10_000).wrong <= 6, "noise is seldom taken for a reading")
+
+  largest = Design { block_bits: 1024, reading_bytes: 126, snr: 6.0 }.code()
+  ensure(send<32>(largest, F64.infinity(), 200) == Outcome {}, "the largest readings come back")
+}
