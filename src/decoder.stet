@@ -18,6 +18,7 @@ pub type Decoder<n> { block_bits: Size, steps: List<Step>, paths: Paths<n>, mess
 
 pub fn Decoder.new<n>(code: Code) -> Decoder<n> {
   require 1 <= n <= max_paths
+  claim result.block_bits == code.block_bits and result.message.size == code.reading_bytes + 2
 
   Decoder {
     block_bits: code.block_bits,
@@ -32,7 +33,14 @@ pub fn Decoder.new<n>(code: Code) -> Decoder<n> {
 pub fn Decoder.decode<n>(edit self, soft: [i8], edit reading: [u8]) fails Lost | WrongSize {
   require 1 <= n <= max_paths
   claim never allocates
+  claim terminates
+  claim (fails WrongSize) == (soft.size != old @block_bits or reading.size != old @message.size - 2)
   claim if fails { reading == old reading }
+
+  // The reading comes from a message that ends with that reading's checksum.
+  claim if succeeds {
+    @message[..reading.size] == reading and @message.be16(reading.size) == checksum(reading)
+  }
 
   check_size(@block_bits, soft.size)
   check_size(@message.size - checksum_bits / 8, reading.size)

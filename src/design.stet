@@ -22,6 +22,11 @@ data Tally { half_failures: Int = 0, total_belief: Int = 0 }
 
 // Runs the simulation. It fails if the reading is empty, or doesn't fit with its checksum.
 pub fn Design.code(self) -> Code fails CodeError {
+  claim succeeds == (1 <= @reading_bytes <= @block_bits / 8 - 2)
+  claim if succeeds {
+    result.block_bits == @block_bits and result.reading_bytes == @reading_bytes
+  }
+
   message_bits = 8 * @reading_bytes + checksum_bits
   if message_bits > @block_bits { fail :unsupported_message(message_bits) }
   Code(freeze_worst(@simulate(), @block_bits - message_bits))
@@ -64,10 +69,17 @@ fn cancel_zeros(edit beliefs: [i32]) {
 // Good positions may never fail in any trial, so a tie goes by how sure the decoder was.
 fn freeze_worst(tallies: [Tally], count: Size) -> List<Bool> {
   require count <= tallies.size
+  claim result.size == tallies.size and result.count(is_frozen => is_frozen) == count
 
   var worst_first = List.filled_by(tallies.size, position => position)
   worst_first.sort_by(at => (-tallies[at].half_failures, tallies[at].total_belief))
   var frozen = List.filled(tallies.size, false)
-  for position in worst_first[..count] { frozen[position] = true }
+  for done, position in worst_first[..count] {
+    invariant frozen.count(is_frozen => is_frozen) == done
+    invariant every later in done..worst_first.size { not frozen[worst_first[later]] }
+
+    frozen[position] = true
+  }
+
   frozen
 }
