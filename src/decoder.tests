@@ -76,6 +76,20 @@ test "silence is never taken for a reading" (seed: u32) {
   expect decoder.reading_in(List.filled(code.block_bits, i8(0))) is none
 }
 
+test "silence fails the checksum for every size of reading" {
+  for reading_bytes in 1..=126 {
+    // In silence every path ties, so the survivors are the messages 0 to 31.
+    expect checksum(List.filled(reading_bytes, u8(0))) >= max_paths
+  }
+}
+
+test "a carrier that says nothing isn't taken for a reading" {
+  (block_bits, reading_bytes) = each((128, 4), (128, 8), (256, 8))
+  code = Design { block_bits, reading_bytes, snr: -3.0, trials: 500 }.code()
+  var decoder = Decoder<32>(code)
+  expect decoder.reading_in(List.filled(block_bits, each(i8(32), -32))) is none
+}
+
 test "a block or a reading of the wrong size is refused" {
   var decoder = Decoder<8>(meter.code()), reading = [u8(0); 3]
   size = each(0, 63, 65)

@@ -5,17 +5,18 @@ pub fn bits_of(bytes: [u8]) -> List<Int> {
   List.filled_by(8 * bytes.size, i => Int(bytes[i / 8] >> (7 - i % 8)) % 2)
 }
 
-// CRC-16/EN-13757, by long division.
+// CRC-16/IBM-3740, by long division, with the first 16 bits inverted.
 pub fn checksum_of(bits: [Int]) -> List<Int> {
-  divisor = [1, 0, 0, 1, 1, 1, 1, 0, 1, 0, 1, 1, 0, 0, 1, 0, 1]
+  divisor = [1, 0, 0, 0, 1, 0, 0, 0, 0, 0, 0, 1, 0, 0, 0, 0, 1]
   var rest = copy bits
   rest.grow_by(16, 0)
+  for at in 0..16 { rest[at] ^= 1 }
   for at in 0..bits.size {
     if rest[at] == 0 { continue }
     for i, bit in divisor { rest[at + i] ^= bit }
   }
 
-  rest[bits.size..].map(bit => 1 - bit)
+  copy rest[bits.size..]
 }
 
 pub fn encode(frozen: [Bool], reading: [u8]) -> List<Int> {

@@ -26,6 +26,20 @@ fn send<n>(code: Code, snr: F64, readings: Size) -> Outcome {
   outcome
 }
 
+// Counts the blocks of a noisy, unmodulated carrier that are taken for a reading.
+fn false_alarms(code: Code, blocks: Size) -> Int {
+  var channel = Channel(0.0, 6), decoder = Decoder<8>(code), count = 0
+  var soft = List.filled(code.block_bits, i8(0)), received = List.filled(code.reading_bytes, u8(0))
+  carrier = List.filled(code.block_bytes(), u8(0))
+  for _ in 0..blocks {
+    channel.send(carrier, edit soft)
+    decoder.decode(soft, edit received) catch Lost(_) { continue }
+    count += 1
+  }
+
+  count
+}
+
 fn ensure(holds: Bool, expectation: Str) {
   if not holds { fail Unmet { expectation } }
 }
@@ -45,6 +59,9 @@ fn main() {
 
   // Each of 8 paths passes once in 2^16 times, so 1.2 are to be expected.
   ensure(send<8>(code, -F64.infinity(), 10_000).wrong <= 6, "noise is seldom taken for a reading")
+  short = Design { block_bits: 128, reading_bytes: 4, snr: -3.0 }.code()
+  ensure(false_alarms(code, 10_000) <= 6, "and so is a bare carrier")
+  ensure(false_alarms(short, 10_000) <= 6, "with a shorter block too")
 
   largest = Design { block_bits: 1024, reading_bytes: 126, snr: 6.0 }.code()
   ensure(send<32>(largest, F64.infinity(), 200) == Outcome {}, "the largest readings come back")
