@@ -15,8 +15,9 @@
 import ./min_sum { belief_in_second, belief_in_xor, cost_of_one, cost_of_zero }
 import ./schedule { Step }
 
-// A fork keeps a bit for each of its candidates in one u64.
+// A fork has two candidates for each path, and keeps a bit for each of them in one u64.
 pub const max_paths = 32
+const candidate_bits = 6
 
 // The list starts with one path. The other places get a metric that loses to any real one, and are
 // all filled after five forks.
@@ -30,7 +31,7 @@ pub type Paths<n> {
   beliefs: List<Row<n>>,
   // The encoding of each finished node, at its own positions, with 0 for a 0 and -1 for a 1.
   sums: List<Row<n>>,
-  // For the current node of each depth, which path each one came from during its left half.
+  // For the current node of size 2^i, which path each one came from during its left half.
   left_origins: [Row<n>; 11],
   // For each free position, twice the path that each one came from, plus the bit that it chose.
   choices: List<Row<n>>,
@@ -126,7 +127,9 @@ inline fn unmoved<n>() -> Row<n> {
   origins
 }
 
-// Gives each path its ancestor's number from a row that was written before some forks.
+// Gives each path its ancestor's number from a row that was written before some forks. An origin
+// is always below n, and the remainder only shows that to the compiler, so that this is one
+// shuffle.
 inline fn inherit<n>(row: Row<n>, origins: Row<n>) -> Row<n> {
   var inherited = [i32(0); n]
   for k in 0..n { inherited[k] = row[Int(u32.wrap(origins[k]) % u32(n))] }
@@ -208,12 +211,13 @@ inline fn all_below<n>(low: Row<n>, high: Row<n>) -> Bool {
   highest < lowest
 }
 
+// Does a fork's work in full, by counting the candidates that beat each one.
 inline fn rank<n>(if_zero: Row<n>, if_one: Row<n>) -> Row<n> {
   // A key is a metric with the candidate's number below it, so no two are equal.
   var zero_keys = [i32(0); n], one_keys = [i32(0); n]
   for k in 0..n {
-    zero_keys[k] = (if_zero[k] <<% 6) | i32(2 * k)
-    one_keys[k] = (if_one[k] <<% 6) | i32(2 * k + 1)
+    zero_keys[k] = (if_zero[k] <<% candidate_bits) | i32(2 * k)
+    one_keys[k] = (if_one[k] <<% candidate_bits) | i32(2 * k + 1)
   }
 
   var zero_ranks = [i32(0); n], one_ranks = [i32(0); n]
