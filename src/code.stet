@@ -80,6 +80,7 @@ pub fn Code.block_bytes(self) -> Size { @block_bits / 8 }
 // Fills `block` with the bits to send. The first of them is the top bit of the first byte.
 pub fn Code.encode(self, reading: [u8], edit block: [u8]) fails WrongSize {
   claim never allocates
+  claim never panics
   claim terminates
   claim succeeds == (reading.size == @reading_bytes and 8 * block.size == @block_bits)
   claim if fails { block == old block }
