@@ -16,3 +16,12 @@
 5. Encoding and decoding a block allocate nothing, and ten thousand readings take seconds at most.
 6. The positions that fail most in the simulation are the ones that are frozen, and the same seed
    always gives the same code.
+7. Silence is never taken for a reading, and a bare carrier no more often than any other noise.
+
+## Other rules
+- When paths are equally likely, the one whose message is smaller, read from its first bit, stays on
+  the list and is tried first.
+- When positions fail equally often in a design, the one that the decoder was less sure of is frozen
+  first, and then the earlier one.
+- A message is the reading and then its checksum, high byte and top bit first. It fills the free
+  positions in order, frozen bits are 0, and the transform has no bit reversal.
