@@ -3,8 +3,9 @@
 // A message is a reading and then its checksum. Its bits go, in order, in the positions of a block
 // that aren't frozen, and the frozen ones are 0. The polar transform of that is what's sent.
 
-import ./bits { bit_at }
+import cpu/simd512
 import ./checksum { checksum, checksum_bits }
+import ./words { Wiring, Words, max_words, transform, word_bits, write_bytes }
 
 must not panic
 
@@ -46,6 +47,8 @@ pub type Code {
   pub readonly frozen: List<Bool>,
   // The position of each bit of a message.
   positions: List<u16>,
+  // Takes a whole message's bits to those positions.
+  to_positions: Wiring,
 }
   claim @frozen.size == @block_bits
   claim @reading_bytes >= 1 and @positions.size == 8 * @reading_bytes + checksum_bits
@@ -72,13 +75,14 @@ pub fn Code.new(frozen: [Bool]) -> Code fails CodeError {
 
   reading_bits = positions.size - checksum_bits
   if reading_bits < 8 or reading_bits % 8 != 0 { fail :unsupported_message(positions.size) }
-  Code { block_bits, reading_bytes: reading_bits / 8, frozen, positions }
+  to_positions = Wiring(List.filled_by(positions.size, bit => (u16(bit), positions[bit])))
+  Code { block_bits, reading_bytes: reading_bits / 8, frozen, positions, to_positions }
 }
 
 pub fn Code.block_bytes(self) -> Size { @block_bits / 8 }
 
 // Fills `block` with the bits to send. The first of them is the top bit of the first byte.
-pub fn Code.encode(self, reading: [u8], edit block: [u8]) fails WrongSize {
+pub simd fn Code.encode(self, reading: [u8], edit block: [u8]) fails WrongSize {
   claim never allocates
   claim never panics
   claim terminates
@@ -87,36 +91,23 @@ pub fn Code.encode(self, reading: [u8], edit block: [u8]) fails WrongSize {
 
   check_size(@reading_bytes, reading.size)
   check_size(@block_bytes(), block.size)
-  block.fill(0)
-  scatter(reading, @positions[..8 * reading.size], edit block)
-  scatter(checksum(reading).be_bytes(), @positions[8 * reading.size..], edit block)
-  transform(edit block)
+  simd512.enable()
+  var words = @to_positions.apply(message_of(reading))
+  transform(edit words, @block_bits / word_bits)
+  write_bytes(words, edit block)
 }
 
-// Sets the positions of `block` whose bits in `bytes` are 1.
-fn scatter(bytes: [u8], positions: [u16], edit block: [u8]) {
-  proved require positions.size == 8 * bytes.size
-  proved require every position in positions { position < 8 * block.size }
+inline fn message_of(reading: [u8]) -> Words {
+  require reading.size <= max_block_bits / 8 - 2
 
-  for i, position in positions {
-    block[position / 8] |= bit_at(bytes, i) << (7 - position % 8)
-  }
-}
+  var message = [u32(0); max_words]
+  whole = reading.size / 4
+  for i in 0..whole { message[i] = reading.load_be32(4 * i) }
 
-// The polar transform, without bit reversal: halves (a, b) become (a xor b, b), at every scale.
-fn transform(edit block: [u8]) {
-  for edit byte in block {
-    byte ^= (byte & 0x55) << 1
-    byte ^= (byte & 0x33) << 2
-    byte ^= (byte & 0x0f) << 4
-  }
-
-  var half: Size = 1
-  while half < block.size {
-    for at in 0..block.size - half {
-      if (at & half) == 0 { block[at] ^= block[at + half] }
-    }
-
-    half *= 2
-  }
+  // What's left of the reading is followed by its checksum, which may cross into another word.
+  rest = reading[4 * whole..]
+  ending = rest.load_le64_padded().swap_bytes() | (u64(checksum(reading)) << (48 - 8 * rest.size))
+  message[whole] = u32(ending >> 32)
+  if rest.size == 3 { message[whole + 1] = u32.wrap(ending) }
+  message
 }
