@@ -81,6 +81,11 @@ pub fn Code.new(frozen: [Bool]) -> Code fails CodeError {
 
 pub fn Code.block_bytes(self) -> Size { @block_bits / 8 }
 
+// Takes the bits at the free positions back to a message.
+internal fn Code.to_message(self) -> Wiring {
+  Wiring(List.filled_by(@positions.size, bit => (@positions[bit], u16(bit))))
+}
+
 // Fills `block` with the bits to send. The first of them is the top bit of the first byte.
 pub simd fn Code.encode(self, reading: [u8], edit block: [u8]) fails WrongSize {
   claim never allocates

@@ -1,9 +1,12 @@
 // A successive-cancellation list decoder, which lets the checksum pick among the surviving paths.
 
+import cpu/simd512
 import ./checksum { checksum, checksum_bits }
-import ./code { Code, WrongSize, check_size }
+import ./code { BlockBits, Code, WrongSize, check_size }
+import ./greedy { Greedy }
 import ./paths { Paths, max_paths }
 import ./schedule { Step, schedule }
+import ./words { Wiring, Words, max_words, transform, word_bits, write_bytes }
 
 // No surviving path passed its checksum.
 pub data Lost {}
@@ -14,7 +17,16 @@ pub Lost is Shown {
 
 // Decodes blocks of one code, keeping the likeliest n paths. All of its memory is allocated when
 // it's made.
-pub type Decoder<n> { block_bits: Size, steps: List<Step>, paths: Paths<n>, message: List<u8> }
+pub type Decoder<n> {
+  block_bits: BlockBits,
+  greedy: Greedy,
+  steps: List<Step>,
+  paths: Paths<n>,
+  // The encoding of the path that's being tried, and its message.
+  block: Words,
+  message: List<u8>,
+  to_message: Wiring,
+}
 
 pub fn Decoder.new<n>(code: Code) -> Decoder<n> {
   require 1 <= n <= max_paths
@@ -22,8 +34,11 @@ pub fn Decoder.new<n>(code: Code) -> Decoder<n> {
 
   Decoder {
     block_bits: code.block_bits,
+    greedy: Greedy(code.frozen),
     steps: schedule(code.frozen),
     paths: Paths<n>(code.block_bits),
+    block: [0; max_words],
+    to_message: code.to_message(),
     message: List.filled(code.reading_bytes + checksum_bits / 8, u8(0)),
   }
 }
@@ -44,6 +59,7 @@ pub fn Decoder.decode<n>(edit self, soft: [i8], edit reading: [u8]) fails Lost |
 
   check_size(@block_bits, soft.size)
   check_size(@message.size - checksum_bits / 8, reading.size)
+  if @greedy.decode(soft, edit @block) and @read_block(edit reading) { return }
   @paths.search(@steps, soft)
 
   var untried = copy @paths.metrics
@@ -58,4 +74,24 @@ pub fn Decoder.decode<n>(edit self, soft: [i8], edit reading: [u8]) fails Lost |
   }
 
   fail Lost {}
+}
+
+// Fills `reading` from the message that `block` encodes, if that passes its checksum.
+simd fn Decoder.read_block<n>(edit self, edit reading: [u8]) -> Bool {
+  require reading.size == @message.size - 2
+  claim @message.size == old @message.size
+  claim if result {
+    @message[..reading.size] == reading and @message.be16(reading.size) == checksum(reading)
+  }
+
+  claim if not result { reading == old reading }
+
+  simd512.enable()
+
+  // The transform is its own inverse.
+  transform(edit @block, @block_bits / word_bits)
+  write_bytes(@to_message.apply(@block), edit @message)
+  if @message.be16(reading.size) != checksum(@message[..reading.size]) { return false }
+  reading.copy_from(@message[..reading.size])
+  true
 }

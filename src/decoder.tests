@@ -1,7 +1,7 @@
-import random
+import random { Rng }
 import ./design { Design }
 import ./plain
-import ./samples { any_code, soft_for }
+import ./samples { Signal, any_code, designed_code, soft_for, soft_values }
 
 const meter = Design { block_bits: 64, reading_bytes: 2, snr: -1.0, trials: 300 }
 
@@ -52,6 +52,27 @@ test "the answer is the likeliest survivor that passes its checksum, or else non
   }
 
   expect lost > 0 and rescued > 0
+}
+
+fn expect_plain_answers<n>(edit rng: Rng, code: Code, signals: [Signal]) {
+  var decoder = Decoder<n>(code)
+  for signal in signals {
+    soft = soft_values(edit rng, signal, code)
+    expected = plain.reading_of(plain.survivors(code.frozen, soft, n))
+    expect decoder.reading_in(soft).map(reading => plain.bits_of(reading)) == expected
+  }
+}
+
+test "and so it is for any code and any signal" (
+  seed: u32,
+  is_designed: Bool,
+  signals: [Signal; 2],
+) {
+  var rng = random.new(seed)
+  bits = 32 << rng.below(3)
+  code = if is_designed { designed_code(edit rng, bits) } else { any_code(edit rng, bits) }
+  expect_plain_answers<1>(edit rng, code, signals)
+  expect_plain_answers<8>(edit rng, code, signals)
 }
 
 // Two readings' blocks are heard at once, so both survive, and both pass.

@@ -28,6 +28,13 @@ test belief_in_second {
   5, 3, -1 => -2
 }
 
+// The same two steps in 16 bits, for callers that know their beliefs to fit.
+pub inline fn narrow_belief_in_xor(a: i16, b: i16) -> i16 { max(min(a, b), 0 -% max(a, b)) }
+
+pub inline fn narrow_belief_in_second(a: i16, b: i16, flip: i16) -> i16 {
+  (b -% flip) +% (a ^ flip)
+}
+
 // What deciding on a bit adds to a path's metric: the size of a belief that says otherwise.
 pub inline fn cost_of_zero(belief: i32) -> i32 { max(0 -% belief, 0) }
 pub inline fn cost_of_one(belief: i32) -> i32 { max(belief, 0) }

@@ -2,23 +2,8 @@ import random { Rng }
 import ./code { Code }
 import ./design { Design }
 import ./plain { Survivor }
-import ./samples { any_code, soft_for }
+import ./samples { Signal, any_code, soft_values }
 import ./schedule { schedule }
-
-// Faint values make paths tie at most forks, and extreme ones make the largest sums.
-type Signal = clean | noisy | buried | faint | extreme | silent
-
-fn soft_values(edit rng: Rng, signal: Signal, code: Code) -> List<i8> {
-  reading = rng.bytes(code.reading_bytes)
-  match signal {
-    :clean => soft_for(code, reading, F64.infinity(), 0)
-    :noisy => soft_for(code, reading, 3.0, rng.below(1 << 32))
-    :buried => soft_for(code, reading, -4.0, rng.below(1 << 32))
-    :faint => soft_for(code, reading, 0.0, rng.below(1 << 32)).map(value => value / 16)
-    :extreme => List.filled_by(code.block_bits, _ => if rng.chance(0.9) { i8(-128) } else { 127 })
-    :silent => List.filled(code.block_bits, i8(0))
-  }
-}
 
 fn Paths.survivors<n>(edit self, code: Code, soft: [i8]) -> List<Survivor> {
   @search(schedule(code.frozen), soft)

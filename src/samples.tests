@@ -2,7 +2,8 @@
 
 import random { Rng }
 import ./channel { Channel, Decibels }
-import ./code { Code }
+import ./code { BlockBits, Code }
+import ./design { Design }
 
 // Any positions may be frozen, so most of these codes are poor ones that no design would choose.
 pub fn any_code(edit rng: Rng, block_bits: Size) -> Code {
@@ -10,6 +11,12 @@ pub fn any_code(edit rng: Rng, block_bits: Size) -> Code {
   var frozen = List.filled_by(block_bits, position => position >= message_bits)
   rng.shuffle(edit frozen)
   Code(frozen)
+}
+
+// A few trials give a code with long frozen runs, and some positions that are out of their order.
+pub fn designed_code(edit rng: Rng, block_bits: BlockBits) -> Code {
+  reading_bytes = rng.between(1, block_bits / 16)
+  Design { block_bits, reading_bytes, snr: -3.0, trials: 20, seed: rng.below(1000) }.code()
 }
 
 pub fn block_for(code: Code, reading: [u8]) -> List<u8> {
@@ -22,4 +29,19 @@ pub fn soft_for(code: Code, reading: [u8], snr: Decibels, seed: Int) -> List<i8>
   var channel = Channel(snr, seed), soft = List.filled(code.block_bits, i8(0))
   channel.send(block_for(code, reading), edit soft)
   soft
+}
+
+// Faint values make paths tie at most forks, and extreme ones make the largest sums.
+pub type Signal = clean | noisy | buried | faint | extreme | silent
+
+pub fn soft_values(edit rng: Rng, signal: Signal, code: Code) -> List<i8> {
+  reading = rng.bytes(code.reading_bytes)
+  match signal {
+    :clean => soft_for(code, reading, F64.infinity(), 0)
+    :noisy => soft_for(code, reading, 3.0, rng.below(1 << 32))
+    :buried => soft_for(code, reading, -4.0, rng.below(1 << 32))
+    :faint => soft_for(code, reading, 0.0, rng.below(1 << 32)).map(value => value / 16)
+    :extreme => List.filled_by(code.block_bits, _ => if rng.chance(0.9) { i8(-128) } else { 127 })
+    :silent => List.filled(code.block_bits, i8(0))
+  }
 }

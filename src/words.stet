@@ -29,7 +29,7 @@ pub type Wiring { moves: List<Move> }
 
 // Takes the position that each bit comes from, and the one that it goes to.
 pub fn Wiring.new(wires: [(u16, u16)]) -> Wiring {
-  require every wire in wires { max(wire.0, wire.1) < word_bits * max_words }
+  proved require every wire in wires { max(wire.0, wire.1) < word_bits * max_words }
 
   var moves = List<Move>()
   for (from, to) in wires {

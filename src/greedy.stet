@@ -1,0 +1,315 @@
+// A shortcut that follows only the likeliest path, and tells when no other could have mattered.
+//
+// A path's metric never falls. So if the path that takes the better bit at every fork ends with a
+// lower metric than any of the others had when they left it, then it leads the list at every fork,
+// however long the list is, and it's the first to be tried at the end. The `lead` is how far it's
+// still ahead of the best of them. A tie is left to the list.
+//
+// The positions of a node run side by side in 16-bit lanes. Every number here is a sum of different
+// beliefs or of smaller ones, and the shortcut is only taken if all their sizes together fit in an
+// i16. So the wrapping operators never wrap, and only keep overflow tests out of vector code.
+
+import masks
+import cpu/simd512
+import ./min_sum { narrow_belief_in_second, narrow_belief_in_xor }
+import ./rows { across, combine, row_of, swapped }
+import ./words { WordCount, Words, max_words, word_bits }
+
+// A belief, or a bit as 0 or -1, for each position of a word.
+pub type Lanes = [i16; word_bits]
+
+// The same for a node in a word. One that's too small to fill a vector is repeated.
+type Node<size> = [i16; max(size, 8)]
+
+pub type Greedy {
+  // A 1 for each position that isn't frozen.
+  free: Words,
+  // The beliefs of the current node of each size in words are at `size..2 * size`.
+  beliefs: List<Lanes>,
+  // The encoding of the last left half of each size, likewise.
+  lefts: List<Lanes>,
+}
+
+pub fn Greedy.new(frozen: [Bool]) -> Greedy {
+  var free = [u32(0); max_words]
+  for position, is_frozen in frozen {
+    free[position / word_bits] |= u32(not is_frozen) << (word_bits - 1 - position % word_bits)
+  }
+
+  count = frozen.size / word_bits
+  Greedy {
+    free,
+    beliefs: List.filled(2 * count, [0; word_bits]),
+    lefts: List.filled(count, [0; word_bits]),
+  }
+}
+
+// Returns whether a block's likeliest path is sure to lead the list, and if so leaves its encoding
+// in `block`.
+pub simd fn Greedy.decode(edit self, soft: [i8], edit block: Words) -> Bool {
+  simd512.enable()
+  count = soft.size / word_bits
+  for word in 0..count {
+    values = soft[word_bits * word..][..word_bits]
+    @beliefs[count + word] = row_of<i16, word_bits>(k => values[k])
+  }
+
+  @follow(0, count, Int.max_value(), edit block)
+}
+
+// Decodes the `count` words from `start` on, whose beliefs are in place.
+inline fn Greedy.follow(
+  edit self,
+  start: Size,
+  count: WordCount,
+  first_lead: Int,
+  edit block: Words,
+) -> Bool {
+  var beliefs: Lanes = [0; word_bits], total = 0
+  match count {
+    1 => (beliefs, total) = @begin<1>()
+    2 => (beliefs, total) = @begin<2>()
+    4 => (beliefs, total) = @begin<4>()
+    8 => (beliefs, total) = @begin<8>()
+    16 => (beliefs, total) = @begin<16>()
+    else => (beliefs, total) = @begin<32>()
+  }
+
+  if total > i16.max_value() { return false }
+  var lead = first_lead, done = 0
+  loop {
+    bits = decide_32(beliefs, @free[start + done], edit lead)
+    if lead <= 0 { return false }
+    done += 1
+    if done == count {
+      edit words = block[start..start + count]
+      match count {
+        1 => write(@encoding<1>(bits), edit words)
+        2 => write(@encoding<2>(bits), edit words)
+        4 => write(@encoding<4>(bits), edit words)
+        8 => write(@encoding<8>(bits), edit words)
+        16 => write(@encoding<16>(bits), edit words)
+        else => write(@encoding<32>(bits), edit words)
+      }
+
+      return true
+    }
+
+    beliefs = match done.trailing_zeros() {
+      0 => @go_right<1>(bits)
+      1 => @go_right<2>(bits)
+      2 => @go_right<4>(bits)
+      3 => @go_right<8>(bits)
+      else => @go_right<16>(bits)
+    }
+  }
+}
+
+// Returns the beliefs of a node's first word, and the total size of all of the node's.
+inline fn Greedy.begin<size>(edit self) -> (Lanes, Int) {
+  node = rows_at<size>(@beliefs)
+  var sizes = [u16(0); word_bits], total: u32 = 0
+  for i in 0..size {
+    for k in 0..word_bits { sizes[k] = sizes[k] +% node[i][k].abs() }
+  }
+
+  for k in 0..word_bits { total = total +% u32(sizes[k]) }
+  (@descend<size>(node), total)
+}
+
+// Goes down the left of a node, and returns the beliefs of its first word.
+inline fn Greedy.descend<size>(edit self, node: [Lanes; size]) -> Lanes {
+  var rows = copy node
+  if size > 16 { @go_left<size, 16>(edit rows) }
+  if size > 8 { @go_left<size, 8>(edit rows) }
+  if size > 4 { @go_left<size, 4>(edit rows) }
+  if size > 2 { @go_left<size, 2>(edit rows) }
+  if size > 1 { @go_left<size, 1>(edit rows) }
+  rows[0]
+}
+
+inline fn Greedy.go_left<size, half>(edit self, edit rows: [Lanes; size]) {
+  for i in 0..half {
+    rows[i] = combine(rows[i], rows[half + i], narrow_belief_in_xor)
+    if half > 1 { @beliefs[half + i] = rows[i] }
+  }
+}
+
+// Takes the encoding of a left half's last word, and returns the beliefs of the next word.
+inline fn Greedy.go_right<size>(edit self, last: Lanes) -> Lanes {
+  bits = @encoding<size>(last)
+  put_rows(edit @lefts, bits)
+  above = rows_at<2 * size>(@beliefs)
+  var right: [Lanes; size] = [[0; word_bits]; size]
+  for i in 0..size {
+    right[i] = row_of<i16, word_bits>(
+      k => narrow_belief_in_second(above[i][k], above[size + i][k], bits[i][k])
+    )
+  }
+
+  if size > 1 { put_rows(edit @beliefs, right) }
+  @descend<size>(right)
+}
+
+// Takes the encoding of a node's last word, and returns that of the node.
+inline fn Greedy.encoding<size>(self, last: Lanes) -> [Lanes; size] {
+  var bits = [last; size]
+  if size > 1 { @join<size, 1>(edit bits) }
+  if size > 2 { @join<size, 2>(edit bits) }
+  if size > 4 { @join<size, 4>(edit bits) }
+  if size > 8 { @join<size, 8>(edit bits) }
+  if size > 16 { @join<size, 16>(edit bits) }
+  bits
+}
+
+inline fn Greedy.join<size, half>(self, edit bits: [Lanes; size]) {
+  left = rows_at<half>(@lefts)
+  for i in 0..half {
+    bits[size - 2 * half + i] = combine(left[i], bits[size - half + i], (a, b) => a ^ b)
+  }
+}
+
+inline fn write<size>(bits: [Lanes; size], edit words: [u32]) {
+  for i in 0..size {
+    words[i] = masks.bitmask_x32(k => bits[i][word_bits - 1 - k] < 0)
+  }
+}
+
+inline fn rows_at<size>(levels: [Lanes]) -> [Lanes; size] {
+  level = levels[size..2 * size]
+  var rows: [Lanes; size] = [[0; word_bits]; size]
+  for i in 0..size { rows[i] = level[i] }
+  rows
+}
+
+inline fn put_rows<size>(edit levels: [Lanes], rows: [Lanes; size]) {
+  edit level = levels[size..2 * size]
+  for i in 0..size { level[i] = rows[i] }
+}
+
+inline fn decide_32(beliefs: Node<32>, free: u32, edit lead: Int) -> Node<32> {
+  decide<32>(beliefs, free, edit lead, decide_16)
+}
+
+inline fn decide_16(beliefs: Node<16>, free: u32, edit lead: Int) -> Node<16> {
+  decide<16>(beliefs, free, edit lead, decide_8)
+}
+
+inline fn decide_8(beliefs: Node<8>, free: u32, edit lead: Int) -> Node<8> {
+  decide<8>(beliefs, free, edit lead, decide_4)
+}
+
+inline fn decide_4(beliefs: Node<4>, free: u32, edit lead: Int) -> Node<4> {
+  decide<4>(beliefs, free, edit lead, decide_2)
+}
+
+inline fn decide_2(beliefs: Node<2>, free: u32, edit lead: Int) -> Node<2> {
+  decide<2>(beliefs, free, edit lead, decide_1)
+}
+
+inline fn decide_1(beliefs: Node<1>, free: u32, edit lead: Int) -> Node<1> {
+  decide<1>(beliefs, free, edit lead, (node, _, edit _lead) => node)
+}
+
+// Returns the likeliest encoding of a node in a word. `free` has a bit for each of its positions.
+//
+// Where no frozen position follows a free one, taking the better bit at each fork finds the
+// encoding that contradicts the node's beliefs least, and the best path to leave is the runner-up.
+// The commonest such nodes are decided in one step.
+inline fn decide<size>(
+  beliefs: Node<size>,
+  free: u32,
+  edit lead: Int,
+  decide_half: fn(Node<size / 2>, u32, edit Int) -> Node<size / 2>,
+) -> Node<size> {
+  all = u32.max_value() >> (word_bits - size)
+  if free == 0 {
+    lead = lead -% total<size>(each_of<size>(beliefs, belief => max(0 -% belief, 0)))[0]
+    return [0; max(size, 8)]
+  }
+
+  if size > 1 {
+    if free == 1 { return decide_repeat<size>(beliefs, edit lead) }
+    if size > 2 {
+      if free == all >> 1 { return decide_even<size>(beliefs, edit lead) }
+    }
+
+    if free != all {
+      return decide_halves<size>(beliefs, free, edit lead, decide_half)
+    }
+  }
+
+  lead = min(lead, least<size>(sizes_of<size>(beliefs))[0])
+  each_of<size>(beliefs, belief => belief >> 15)
+}
+
+inline fn decide_halves<size>(
+  beliefs: Node<size>,
+  free: u32,
+  edit lead: Int,
+  decide_half: fn(Node<size / 2>, u32, edit Int) -> Node<size / 2>,
+) -> Node<size> {
+  half = size / 2
+  a = row_of<i16, max(size / 2, 8)>(k => beliefs[k % half])
+  b = row_of<i16, max(size / 2, 8)>(k => beliefs[half + k % half])
+  left = decide_half(combine(a, b, narrow_belief_in_xor), free >> half, edit lead)
+  seconds = row_of<i16, max(size / 2, 8)>(k => narrow_belief_in_second(a[k], b[k], left[k]))
+  right = decide_half(seconds, free & ((1 << half) - 1), edit lead)
+  firsts = row_of<i16, max(size, 8)>(k => if k % size < half { left[k % max(half, 8)] } else { 0 })
+  row_of<i16, max(size, 8)>(k => firsts[k] ^ right[k % max(half, 8)])
+}
+
+// Only the last position is free, so the node is all 0s or all 1s.
+inline fn decide_repeat<size>(beliefs: Node<size>, edit lead: Int) -> Node<size> {
+  sum = total<size>(beliefs)
+  margin = Int(sum[0]).abs()
+  cost = (total<size>(sizes_of<size>(beliefs))[0] - margin) >> 1
+  lead = min(lead -% cost, margin)
+  each_of<size>(sum, belief => belief >> 15)
+}
+
+// Only the first position is frozen, so the node has an even number of 1s. If its beliefs have an
+// odd number, the weakest gives way. If two are the weakest the result is wrong, but the lead is 0.
+inline fn decide_even<size>(beliefs: Node<size>, edit lead: Int) -> Node<size> {
+  sizes = sizes_of<size>(beliefs)
+  signs = each_of<size>(beliefs, belief => belief >> 15)
+  odd = across<i16, max(size, 8), size>(signs, (a, b) => a ^ b)
+  (weakest, next) = two_least<size>(sizes)
+  flip = Int(odd[0])
+  cost = Int(weakest[0]) & flip
+  lead = min(lead -% cost, Int(next[0]) + Int(weakest[0]) - 2 * cost)
+  row_of<i16, max(size, 8)>(k => signs[k] ^ (odd[k] & ((sizes[k] -% 1 -% weakest[k]) >> 15)))
+}
+
+inline fn two_least<size>(node: Node<size>) -> (Node<size>, Node<size>) {
+  other = swapped<i16, max(size, 8), size / 2>(node)
+  var first = combine(node, other, (a, b) => min(a, b))
+  var second = combine(node, other, (a, b) => max(a, b))
+  if size > 16 { merge_least<max(size, 8), 8>(edit first, edit second) }
+  if size > 8 { merge_least<max(size, 8), 4>(edit first, edit second) }
+  if size > 4 { merge_least<max(size, 8), 2>(edit first, edit second) }
+  merge_least<max(size, 8), 1>(edit first, edit second)
+  (first, second)
+}
+
+inline fn merge_least<n, flip>(edit first: [i16; n], edit second: [i16; n]) {
+  (other_first, other_second) = (swapped<i16, n, flip>(first), swapped<i16, n, flip>(second))
+  second = row_of<i16, n>(k => min(max(first[k], other_first[k]), min(second[k], other_second[k])))
+  first = combine(first, other_first, (a, b) => min(a, b))
+}
+
+inline fn each_of<size>(node: Node<size>, f: fn(i16) -> i16) -> Node<size> {
+  row_of<i16, max(size, 8)>(k => f(node[k]))
+}
+
+inline fn sizes_of<size>(node: Node<size>) -> Node<size> {
+  each_of<size>(node, belief => i16.wrap(belief.abs()))
+}
+
+inline fn total<size>(node: Node<size>) -> Node<size> {
+  across<i16, max(size, 8), size>(node, (a, b) => a +% b)
+}
+
+inline fn least<size>(node: Node<size>) -> Node<size> {
+  across<i16, max(size, 8), size>(node, (a, b) => min(a, b))
+}

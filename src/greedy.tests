@@ -1,0 +1,49 @@
+import random
+import ./code { Code }
+import ./design { Design }
+import ./plain
+import ./samples { Signal, any_code, designed_code, soft_for, soft_values }
+import ./words { write_bytes }
+
+// Returns the bits of the block that the shortcut is sure of.
+fn Greedy.sure_of(edit self, soft: [i8]) -> List<Int>? {
+  var block = [u32(0); max_words], bytes = List.filled(soft.size / 8, u8(0))
+  if not @decode(soft, edit block) { return none }
+  write_bytes(block, edit bytes)
+  plain.bits_of(bytes)
+}
+
+test "a block that it's sure of is the likeliest on any list, with no tie" (
+  seed: u32,
+  is_designed: Bool,
+  signal: Signal,
+) {
+  var rng = random.new(seed)
+  bits = 32 << rng.below(6)
+  code = if is_designed { designed_code(edit rng, bits) } else { any_code(edit rng, bits) }
+  soft = soft_values(edit rng, signal, code)
+  var greedy = Greedy(code.frozen)
+  block = greedy.sure_of(soft) else return
+  paths = plain.survivors(code.frozen, soft, rng.between(2, 4)).sorted_by(path => path.metric)
+  expect plain.block_of(code.frozen, paths[0].message) == block
+  expect paths[0].metric < paths[1].metric
+}
+
+test "it's sure of a meter's blocks at a fair strength, and never of noise" {
+  (block_bits, reading_bytes) = each((128, 4), (256, 8), (512, 16), (1024, 32))
+  code = Design { block_bits, reading_bytes, snr: -3.0, trials: 100 }.code()
+  reading = List.filled_by(reading_bytes, i => u8(7 * i))
+  var greedy = Greedy(code.frozen)
+  for seed in 0..5 {
+    expect greedy.sure_of(soft_for(code, reading, 1.0, seed)) == plain.encode(code.frozen, reading)
+    expect greedy.sure_of(soft_for(code, reading, -F64.infinity(), seed)) is none
+  }
+}
+
+test "it leaves a block whose sums might not fit to the list" {
+  code = Code(List.filled_by(256, position => position < 232))
+  var greedy = Greedy(code.frozen), soft = List.filled(256, i8(-128))
+  expect greedy.sure_of(soft) is none
+  soft[0] = -127
+  expect greedy.sure_of(soft) == List.filled(256, 1)
+}
