@@ -4,7 +4,8 @@ import cpu/simd512
 import ./checksum { checksum, checksum_bits }
 import ./code { BlockBits, Code, WrongSize, check_size }
 import ./greedy { Greedy }
-import ./paths { Paths, max_paths }
+import ./paths { Paths, PathsFor }
+import ./ranking { max_paths }
 import ./schedule { Step, schedule }
 import ./words { Wiring, Words, max_words, transform, word_bits, write_bytes }
 
@@ -21,7 +22,7 @@ pub type Decoder<n> {
   block_bits: BlockBits,
   greedy: Greedy,
   steps: List<Step>,
-  paths: Paths<n>,
+  paths: PathsFor<n>,
   // The encoding of the path that's being tried, and its message.
   block: Words,
   message: List<u8>,
@@ -36,7 +37,7 @@ pub fn Decoder.new<n>(code: Code) -> Decoder<n> {
     block_bits: code.block_bits,
     greedy: Greedy(code.frozen),
     steps: schedule(code.frozen),
-    paths: Paths<n>(code.block_bits),
+    paths: Paths(code.block_bits),
     block: [0; max_words],
     to_message: code.to_message(),
     message: List.filled(code.reading_bytes + checksum_bits / 8, u8(0)),
@@ -62,10 +63,10 @@ pub fn Decoder.decode<n>(edit self, soft: [i8], edit reading: [u8]) fails Lost |
   if @greedy.decode(soft, edit @block) and @read_block(edit reading) { return }
   @paths.search(@steps, soft)
 
-  var untried = copy @paths.metrics
+  var untried = @paths.ranking.in_use()
   for _ in 0..n {
-    path = untried.find_min_by(metric => metric) else panic("the list has a path")
-    untried[path] = i32.max_value()
+    path = @paths.ranking.likeliest(untried)
+    untried ^= u32(1) << path
     @paths.read_message(path, edit @message)
     if @message.be16(reading.size) == checksum(@message[..reading.size]) {
       reading.copy_from(@message[..reading.size])

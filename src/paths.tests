@@ -5,21 +5,31 @@ import ./plain { Survivor }
 import ./samples { Signal, any_code, soft_values }
 import ./schedule { schedule }
 
-fn Paths.survivors<n>(edit self, code: Code, soft: [i8]) -> List<Survivor> {
+// Returns the paths that survive, in the order that they'd be tried.
+fn Paths.survivors(edit self, code: Code, soft: [i8]) -> List<Survivor> {
   @search(schedule(code.frozen), soft)
   var message = List.filled(code.reading_bytes + 2, u8(0))
-  List.filled_by(n, path => {
+  var untried = @ranking.in_use(), found = List<Survivor>()
+  while untried != 0 {
+    path = @ranking.likeliest(untried)
+    untried ^= u32(1) << path
     @read_message(path, edit message)
-    Survivor { metric: @metrics[path], message: plain.bits_of(message) }
-  })
+    found.push(Survivor { metric: @ranking.metric(path), message: plain.bits_of(message) })
+  }
+
+  found
+}
+
+fn plain_survivors(code: Code, soft: [i8], n: Size) -> List<Survivor> {
+  plain.survivors(code.frozen, soft, n).sorted_by(path => path.metric)
 }
 
 // The same buffers take each block in turn, and the plain decoder starts afresh.
 fn expect_same_survivors<n>(edit rng: Rng, code: Code, signals: [Signal]) {
-  var paths = Paths<n>(code.block_bits)
+  var paths: PathsFor<n> = Paths(code.block_bits)
   for signal in signals {
     soft = soft_values(edit rng, signal, code)
-    expect paths.survivors(code, soft) == plain.survivors(code.frozen, soft, n)
+    expect paths.survivors(code, soft) == plain_survivors(code, soft, n)
   }
 }
 
@@ -40,7 +50,9 @@ test "and so it does with a list of another size" (seed: u32, signals: [Signal; 
   code = any_code(edit rng, 32 << rng.below(2))
   expect_same_survivors<1>(edit rng, code, signals)
   expect_same_survivors<2>(edit rng, code, signals)
+  expect_same_survivors<4>(edit rng, code, signals)
   expect_same_survivors<5>(edit rng, code, signals)
+  expect_same_survivors<16>(edit rng, code, signals)
   expect_same_survivors<32>(edit rng, code, signals)
 }
 
@@ -48,6 +60,6 @@ test "and so it does with a list of another size" (seed: u32, signals: [Signal; 
 test "the longest block's largest sums don't wrap" {
   code = Code(List.filled_by(1024, position => position < 1000))
   soft = List.filled(1024, each(i8(-128), 127))
-  var paths = Paths<32>(1024)
-  expect paths.survivors(code, soft) == plain.survivors(code.frozen, soft, 32)
+  var paths = Paths<32, 32>(1024)
+  expect paths.survivors(code, soft) == plain_survivors(code, soft, 32)
 }

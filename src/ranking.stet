@@ -1,0 +1,167 @@
+// Which paths stay on the list at a fork.
+//
+// Each path has a lane, and a key that holds, from the top: its metric, its place in the order of
+// the paths' messages, room for the bit that it chooses, and its lane. So the lower key is the
+// likelier path, or in a tie the smaller message, and a key that's been sorted still says where it
+// came from.
+//
+// A metric is at most the total size of a block's soft values, which is 2^17, on top of `vacant` or
+// `unused`. So the wrapping operators here never wrap, and only keep overflow tests out of vector
+// code.
+
+import ./rows { across, combine, row_of, swapped }
+
+pub const max_paths = 32
+
+// A number for each lane.
+pub type Row<lanes> = [i32; lanes]
+
+const bit_shift = 5
+const place_shift = 6
+const metric_shift = 11
+
+// The list starts with one path. Its other lanes get a metric that loses to any real one, and are
+// all filled after five forks.
+const vacant: i32 = 1 << 18
+
+// There are 4, 8, 16 or 32 lanes. Those that a list of n doesn't need are held by paths that beat
+// any real one, and never branch.
+const unused: i32 = -(1 << 18)
+
+pub type Ranking<n, lanes> { keys: Row<lanes> }
+
+// Which lane each path came from, in its low bits, and the bit that it chose, as 0 or -1.
+pub data Fork<lanes> { origins: Row<lanes>, bits: Row<lanes> }
+
+pub inline fn Ranking.new() -> Ranking<n, lanes> {
+  keys = row_of<i32, lanes>(k => {
+    metric = if k == 0 { 0 } else if k < n { vacant } else { unused }
+    (metric << metric_shift) | i32((k << place_shift) | k)
+  })
+
+  Ranking { keys }
+}
+
+// The total size of the soft values that a lane's path contradicts.
+pub inline fn Ranking.metric(self, lane: Size) -> i32 { @keys[lane] >> metric_shift }
+
+// A bit for each lane that holds a path of the list.
+pub inline fn Ranking.in_use(self) -> u32 {
+  var found: u32 = 0
+  for k in 0..lanes {
+    found |= if @keys[k] >= 0 { u32(1) << k } else { 0 }
+  }
+
+  found
+}
+
+// Takes a bit for each of some lanes, and returns the one with the likeliest path.
+pub inline fn Ranking.likeliest(self, among: u32) -> Size {
+  var lowest = i32.max_value()
+  for k in 0..lanes {
+    lowest = min(lowest, if (among & (u32(1) << k)) != 0 { @keys[k] } else { i32.max_value() })
+  }
+
+  lowest & i32(lanes - 1)
+}
+
+// Adds to each path's metric.
+pub inline fn Ranking.charge(edit self, costs: Row<lanes>) {
+  @keys = combine(@keys, costs, (key, cost) => key +% (cost <<% metric_shift))
+}
+
+// Returns whether every path beats every branch, if a path's branches cost it `margins` or more.
+pub inline fn Ranking.is_settled(self, margins: Row<lanes>) -> Bool {
+  highest = across<i32, lanes, lanes>(@keys, (a, b) => max(a, b))
+  branches = @branches(@keys, margins)
+  var beaten: u32 = 0
+  for k in 0..lanes {
+    beaten |= if branches[k] > highest[k] { u32(1) << k } else { 0 }
+  }
+
+  beaten == u32.max_value() >> (32 - lanes)
+}
+
+// Has each path go on with both values of a bit, and keeps the likeliest half of them.
+pub inline fn Ranking.fork(edit self, beliefs: Row<lanes>) -> Fork<lanes> {
+  bit: i32 = 1 << bit_shift
+  better = combine(@keys, beliefs, (key, belief) => key | ((belief >> 31) & bit))
+  others = row_of<i32, lanes>(k => better[k] ^ bit)
+  kept = lower_half(better, @branches(others, row_of<i32, lanes>(k => i32.wrap(beliefs[k].abs()))))
+  places = places_of(kept)
+  @keys =
+    row_of<i32, lanes>(k => (kept[k] & (-1 << metric_shift)) | i32(k) | (places[k] <<% place_shift))
+  Fork { origins: kept, bits: row_of<i32, lanes>(k => (kept[k] <<% (31 - bit_shift)) >> 31) }
+}
+
+inline fn Ranking.branches(self, keys: Row<lanes>, costs: Row<lanes>) -> Row<lanes> {
+  combine(keys, costs, (key, cost) => {
+    if n < lanes and key < 0 { i32.max_value() } else { key +% (cost <<% metric_shift) }
+  })
+}
+
+// Numbers the paths in the order of their messages, which is that of their old place and their bit.
+inline fn places_of<lanes>(keys: Row<lanes>) -> Row<lanes> {
+  if lanes <= 16 {
+    marks = row_of<u32, lanes>(k => u32(1) << ((keys[k] >> bit_shift) & 31))
+    all = across<u32, lanes, lanes>(marks, (a, b) => a | b)
+    row_of<i32, lanes>(k => i32((all[k] & (marks[k] -% 1)).count_ones()))
+  } else {
+    marks = row_of<u64, lanes>(k => u64(1) << ((keys[k] >> bit_shift) & 63))
+    var all: u64 = 0
+    for k in 0..lanes { all |= marks[k] }
+    row_of<i32, lanes>(k => i32((all & (marks[k] -% 1)).count_ones()))
+  }
+}
+
+// Returns the lower half of the keys in two rows, in no order. Each lane's lower key is in `low`.
+//
+// This is a bitonic sorting network that stops once it knows the halves. Every comparison is
+// between the two rows. A `mirror` sets two sorted runs against each other, end to end, and the
+// steps after it sort the result, with shuffles that seldom cross 16 bytes.
+inline fn lower_half<lanes>(low: Row<lanes>, high: Row<lanes>) -> Row<lanes> {
+  var rows = Rows<lanes> { low, high }
+  rows = rows.mirror<2>().unzip().mirror<4>()
+  if lanes > 4 { rows = rows.exchange<2>().unzip().mirror<8>() }
+  if lanes > 8 { rows = rows.unzip().unzip().exchange<4>().mirror<16>() }
+  if lanes > 16 {
+    rows = rows.unzip().unzip().exchange<4>().exchange<8>().mirror<32>()
+  }
+
+  rows.low
+}
+
+data Rows<lanes> { low: Row<lanes>, high: Row<lanes> }
+
+inline fn ordered<lanes>(a: Row<lanes>, b: Row<lanes>) -> Rows<lanes> {
+  Rows { low: combine(a, b, (x, y) => min(x, y)), high: combine(a, b, (x, y) => max(x, y)) }
+}
+
+// Compares each run of `span` lanes with the other row's, reversed.
+inline fn Rows.mirror<lanes, span>(self) -> Rows<lanes> {
+  ordered(@low, swapped<i32, lanes, span - 1>(@high))
+}
+
+// Compares neighbors in the same row. Of every four lanes, the first two get the low row's results.
+inline fn Rows.unzip(self) -> Rows<lanes> {
+  evens = row_of<i32, lanes>(k => if (k & 2) == 0 {
+    @low[(k & ~3) + 2 * (k & 1)]
+  } else {
+    @high[(k & ~3) + 2 * (k & 1)]
+  })
+
+  odds = row_of<i32, lanes>(k => if (k & 2) == 0 {
+    @low[(k & ~3) + 2 * (k & 1) + 1]
+  } else {
+    @high[(k & ~3) + 2 * (k & 1) + 1]
+  })
+
+  ordered(evens, odds)
+}
+
+// Compares lanes that are `step` apart in the same row. The first gets the low row's results.
+inline fn Rows.exchange<lanes, step>(self) -> Rows<lanes> {
+  firsts = row_of<i32, lanes>(k => if (k & step) == 0 { @low[k] } else { @high[k ^ step] })
+  seconds = row_of<i32, lanes>(k => if (k & step) == 0 { @low[k ^ step] } else { @high[k] })
+  ordered(firsts, seconds)
+}
