@@ -6,7 +6,6 @@ import ./code { BlockBits, Code, WrongSize, check_size }
 import ./greedy { Greedy }
 import ./paths { Paths, PathsFor }
 import ./ranking { max_paths }
-import ./schedule { Step, schedule }
 import ./words { Wiring, Words, max_words, transform, word_bits, write_bytes }
 
 // No surviving path passed its checksum.
@@ -21,7 +20,6 @@ pub Lost is Shown {
 pub type Decoder<n> {
   block_bits: BlockBits,
   greedy: Greedy,
-  steps: List<Step>,
   paths: PathsFor<n>,
   // The encoding of the path that's being tried, and its message.
   block: Words,
@@ -36,8 +34,7 @@ pub fn Decoder.new<n>(code: Code) -> Decoder<n> {
   Decoder {
     block_bits: code.block_bits,
     greedy: Greedy(code.frozen),
-    steps: schedule(code.frozen),
-    paths: Paths(code.block_bits),
+    paths: Paths(code.frozen),
     block: [0; max_words],
     to_message: code.to_message(),
     message: List.filled(code.reading_bytes + checksum_bits / 8, u8(0)),
@@ -61,17 +58,14 @@ pub fn Decoder.decode<n>(edit self, soft: [i8], edit reading: [u8]) fails Lost |
   check_size(@block_bits, soft.size)
   check_size(@message.size - checksum_bits / 8, reading.size)
   if @greedy.decode(soft, edit @block) and @read_block(edit reading) { return }
-  @paths.search(@steps, soft)
+  @paths.search(soft)
 
   var untried = @paths.ranking.in_use()
   for _ in 0..n {
     path = @paths.ranking.likeliest(untried)
     untried ^= u32(1) << path
-    @paths.read_message(path, edit @message)
-    if @message.be16(reading.size) == checksum(@message[..reading.size]) {
-      reading.copy_from(@message[..reading.size])
-      return
-    }
+    @paths.read_block(path, edit @block)
+    if @read_block(edit reading) { return }
   }
 
   fail Lost {}

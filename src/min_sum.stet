@@ -10,7 +10,7 @@
 must not panic
 
 // The belief about `a xor b`, which is only as strong as the weaker of the two.
-pub inline fn belief_in_xor(a: i32, b: i32) -> i32 { max(min(a, b), 0 -% max(a, b)) }
+pub inline fn belief_in_xor(a: i32, b: i32) -> i32 { min(a, b) -% min(a +% b, 0) }
 
 test belief_in_xor {
   5, 3   => 3
@@ -21,7 +21,7 @@ test belief_in_xor {
 }
 
 // The belief about `b`, once `a xor b` has been decided. `flip` is 0 for a 0, and -1 for a 1.
-pub inline fn belief_in_second(a: i32, b: i32, flip: i32) -> i32 { b +% ((a ^ flip) -% flip) }
+pub inline fn belief_in_second(a: i32, b: i32, flip: i32) -> i32 { (b -% flip) +% (a ^ flip) }
 
 test belief_in_second {
   5, 3, 0  => 8
@@ -29,7 +29,7 @@ test belief_in_second {
 }
 
 // The same two steps in 16 bits, for callers that know their beliefs to fit.
-pub inline fn narrow_belief_in_xor(a: i16, b: i16) -> i16 { max(min(a, b), 0 -% max(a, b)) }
+pub inline fn narrow_belief_in_xor(a: i16, b: i16) -> i16 { min(a, b) -% min(a +% b, 0) }
 
 pub inline fn narrow_belief_in_second(a: i16, b: i16, flip: i16) -> i16 {
   (b -% flip) +% (a ^ flip)

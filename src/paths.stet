@@ -1,29 +1,34 @@
 // The list of likeliest paths, and the buffers that they share.
 //
-// Every buffer is a table with a column for each of the n paths, so that one vector instruction
-// takes a step on all of them. A fork copies no buffer. It only says which path each survivor came
-// from, and the survivors go on reading their ancestors' columns, often several from the same one.
-// A path gets a column of its own when it next writes that buffer. All paths write a buffer at the
-// same step, so none can overwrite a column that another still needs, and nothing counts
-// references.
-//
-// A metric is at most the total size of a block's soft values, which is 2^17. So the
-// wrapping operators here never wrap, and only keep overflow tests out of vector loops.
+// Every buffer is a table with a lane for each path, so that one vector instruction takes a step on
+// all of them. A fork copies no buffer. It only says which lane each survivor came from, and the
+// survivors go on reading their ancestors' lanes, often several from the same one. A path gets a
+// lane of its own when it next writes that buffer. All paths write a buffer at the same step, so
+// none can overwrite a lane that another still needs, and nothing counts references.
 
-import ./min_sum { belief_in_second, belief_in_xor, cost_of_one, cost_of_zero }
-import ./ranking { Ranking, Row, max_paths }
-import ./rows { combine, row_of }
-import ./schedule { Step }
+import cpu/simd512
+import ./byte { Decision, decide_8, doubled, joined }
+import ./min_sum { narrow_belief_in_xor }
+import ./octets {
+  Octet, firsts, fold, go_left, go_right, go_right_in_common, last_seconds, spread, widened,
+}
+import ./ranking { Ranking, Row, belief_shift, inherit, max_paths }
+import ./rows { combine }
+import ./schedule { Step, schedule }
+import ./words { Words, word_bits }
 
 pub type Paths<n, lanes> {
-  // The beliefs of the current node of each size are at `size..2 * size`.
-  beliefs: List<Row<lanes>>,
-  // The encoding of each finished node, at its own positions, with 0 for a 0 and -1 for a 1.
-  sums: List<Row<lanes>>,
-  // For the current node of size 2^i, which path each one came from during its left half.
-  left_origins: [Row<lanes>; 11],
-  // For each free position, twice the path that each one came from, plus the bit that it chose.
-  choices: List<Row<lanes>>,
+  steps: List<Step>,
+  // The beliefs of the current node of each size in octets are at `size..2 * size`.
+  beliefs: List<Octet<lanes>>,
+  // But the nodes that start the block come before any fork, so all paths share these, likewise.
+  common: List<i16>,
+  // The encoding of each finished node of a word or more, in its own words.
+  words: List<[u32; lanes]>,
+  // Which lane each path came from during the last left half of size 8 << i.
+  left_origins: [Row<lanes>; 8],
+  // The encoding of the last left half of 8 positions, and of 16.
+  left_bits: [[u32; lanes]; 2],
   pub readonly ranking: Ranking<n, lanes>,
 }
 
@@ -31,148 +36,149 @@ pub type Paths<n, lanes> {
 pub type PathsFor<n> =
   Paths<n, (4 << (min((n - 1) / 4, 1) + min((n - 1) / 8, 1) + min((n - 1) / 16, 1)))>
 
-pub fn Paths.new(block_bits: Size) -> Paths<n, lanes> {
-  zeros = [i32(0); lanes]
+pub fn Paths.new(frozen: [Bool]) -> Paths<n, lanes> {
   Paths {
-    beliefs: List.filled(2 * block_bits, zeros),
-    sums: List.filled(block_bits, zeros),
-    left_origins: [zeros; 11],
-    choices: List.filled(block_bits, zeros),
+    steps: schedule(frozen),
+    beliefs: List.filled(frozen.size / 8, [[0; 2 * lanes]; 4]),
+    common: List.filled(2 * frozen.size, 0),
+    words: List.filled(frozen.size / word_bits, [0; lanes]),
+    left_origins: [[0; lanes]; 8],
+    left_bits: [[0; lanes]; 2],
     ranking: Ranking<n, lanes>(),
   }
 }
 
-// Runs a code's steps on a block's soft values, and leaves the paths that survive.
-pub simd fn Paths.search(edit self, steps: [Step], soft: [i8]) {
+// Decodes a block's soft values, and leaves the paths that survive.
+pub simd fn Paths.search(edit self, soft: [i8]) {
   require 1 <= n <= max_paths
 
-  spread(soft, edit @beliefs[soft.size..])
-  var ranking = Ranking<n, lanes>(), forks: Size = 0
-
-  // Which path each one came from during the node that was finished last.
-  var origins = unmoved<lanes>()
-  for step in steps {
-    (start, size, half) = (Int(step.start), Int(step.size), Int(step.size) / 2)
-    match step.action {
-      :go_left => go_left(@beliefs[size..2 * size], edit @beliefs[half..size])
-      :go_right => {
-        @left_origins[step.size.trailing_zeros()] = origins
-        go_right(
-          @beliefs[size..2 * size],
-          origins,
-          @sums[start..start + half],
-          edit @beliefs[half..size],
-        )
-      }
-      :join => {
-        join(edit @sums[start..start + half], origins, @sums[start + half..start + size])
-        origins = inherit(@left_origins[step.size.trailing_zeros()], origins)
-      }
-      :freeze => {
-        ranking.charge(total_cost(@beliefs[size..2 * size], cost_of_zero))
-        fill(edit @sums[start..start + size], [0; lanes])
-        origins = unmoved<lanes>()
-      }
-      :fork => {
-        if_zero = total_cost(@beliefs[size..2 * size], cost_of_zero)
-        if_one = total_cost(@beliefs[size..2 * size], cost_of_one)
-        ranking.charge(combine(if_zero, if_one, (a, b) => min(a, b)))
-        fork = ranking.fork(combine(if_zero, if_one, (a, b) => b -% a))
-        origins = fork.origins
-        fill(edit @sums[start..start + size], fork.bits)
-        @choices[forks] =
-          row_of<i32, lanes>(k => 2 * (origins[k] & i32(lanes - 1)) + (fork.bits[k] & 1))
-        forks += 1
-      }
-    }
+  simd512.enable()
+  var ranking = Ranking<n, lanes>()
+  var octet = @open(soft, edit ranking)
+  for at in 0..@steps.size {
+    step = @steps[at]
+    (last, size) = @finish(step, decide_8(edit ranking, widened(octet), step.free))
+    if at + 1 < @steps.size { octet = @enter(@steps[at + 1], size, last, edit ranking) }
   }
 
   @ranking = ranking
 }
 
-// Fills `message` with the bits that a surviving path chose, by following its ancestors back.
-pub fn Paths.read_message(self, path: Size, edit message: [u8]) {
-  var column = path
-  for at in reverse 0..message.size {
-    var byte: u8 = 0
-    for shift in 0..8 {
-      choice = @choices[8 * at + 7 - shift][column]
-      byte |= u8(choice & 1) << shift
-      column = choice >> 1
+// Fills `block` with a surviving path's encoding.
+pub inline fn Paths.read_block(self, path: Size, edit block: Words) {
+  for i, row in @words { block[i] = row[path] }
+}
+
+// Goes down the left of the block, and returns the beliefs for the first step.
+inline fn Paths.open(edit self, soft: [i8], edit ranking: Ranking<n, lanes>) -> Octet<lanes> {
+  widen(soft, edit @common[soft.size..])
+  var size: Size = soft.size
+  while size > @steps[0].size {
+    go_left_in_common(@common[size..2 * size], edit @common[size / 2..size])
+    size /= 2
+  }
+
+  node = @common[size..2 * size]
+  var sums = [i16(0); 8], sizes = [i16(0); 8], canceled: i32 = 0
+  for i in 0..size / 8 {
+    for k in 0..8 {
+      sums[k] = sums[k] +% node[8 * i + k]
+      sizes[k] = sizes[k] +% i16.wrap(node[8 * i + k].abs())
+    }
+  }
+
+  for k in 0..8 { canceled = canceled +% (sizes[k] -% i16.wrap(sums[k].abs())) }
+  ranking.charge([canceled <<% belief_shift; lanes])
+  spread<lanes>(sums)
+}
+
+// Takes the size of the left half that was just finished, and how it was decided. Goes down the
+// right half, and returns the beliefs for `step`.
+inline fn Paths.enter(
+  edit self,
+  step: Step,
+  half: Size,
+  left: Decision<lanes>,
+  edit ranking: Ranking<n, lanes>,
+) -> Octet<lanes> {
+  start = Int(step.start)
+  if half == 8 and start != 8 { return last_seconds(@beliefs[2], @beliefs[3], left) }
+  var size: Size = half / 8
+  first_word = (start - half) / word_bits
+  if start == half {
+    go_right_in_common(@common[2 * half..4 * half], edit @beliefs[size..2 * size], left, @words)
+  } else {
+    go_right(
+      @beliefs[2 * size..4 * size],
+      edit @beliefs[size..2 * size],
+      left,
+      @words[first_word..],
+    )
+  }
+
+  goal = Int(step.size) / 8
+  while size > max(goal, 2) {
+    go_left(@beliefs[size..2 * size], edit @beliefs[size / 2..size])
+    size /= 2
+  }
+
+  if size > goal {
+    firsts(@beliefs[2], @beliefs[3])
+  } else {
+    fold(@beliefs[size..2 * size], edit ranking)
+  }
+}
+
+// Takes how a step's last byte was decided, and encodes each node that ends with it. Returns how
+// the largest of those was decided, and its size.
+inline fn Paths.finish(edit self, step: Step, byte: Decision<lanes>) -> (Decision<lanes>, Size) {
+  start = Int(step.start)
+  var node = byte
+  if step.size > 8 {
+    node = doubled(node, 8)
+  } else if (start & 8) != 0 {
+    node = joined(Decision { origins: @left_origins[0], bits: @left_bits[0] }, node, 8)
+  } else {
+    (@left_origins[0], @left_bits[0]) = (node.origins, node.bits)
+    return (node, 8)
+  }
+
+  if step.size > 16 {
+    node = doubled(node, 16)
+  } else if (start & 16) != 0 {
+    node = joined(Decision { origins: @left_origins[1], bits: @left_bits[1] }, node, 16)
+  } else {
+    (@left_origins[1], @left_bits[1]) = (node.origins, node.bits)
+    return (node, 16)
+  }
+
+  var first = start / word_bits, count: Size = max(Int(step.size) / word_bits, 1)
+  for i in first..first + count { @words[i] = node.bits }
+  while (first & count) != 0 {
+    for i in first - count..first {
+      @words[i] = combine(inherit(@words[i], node.origins), @words[i + count], (a, b) => a ^ b)
     }
 
-    message[at] = byte
+    node.origins = inherit(@left_origins[2 + count.trailing_zeros()], node.origins)
+    (first, count) = (first - count, 2 * count)
   }
+
+  @left_origins[2 + count.trailing_zeros()] = node.origins
+  (node, word_bits * count)
 }
 
-inline fn unmoved<lanes>() -> Row<lanes> {
-  var origins = [i32(0); lanes]
-  for k in 0..lanes { origins[k] = i32(k) }
-  origins
-}
-
-// Gives each path its ancestor's number from a row that was written before some forks. An origin
-// is in the low bits.
-inline fn inherit<lanes>(row: Row<lanes>, origins: Row<lanes>) -> Row<lanes> {
-  var inherited = [i32(0); lanes]
-  for k in 0..lanes { inherited[k] = row[Int(u32.wrap(origins[k]) % u32(lanes))] }
-  inherited
-}
-
-inline fn spread<lanes>(soft: [i8], edit beliefs: [Row<lanes>]) {
+inline fn widen(soft: [i8], edit beliefs: [i16]) {
   require beliefs.size == soft.size
 
-  for i, value in soft {
-    for k in 0..lanes { beliefs[i][k] = value }
+  for word in 0..soft.size / word_bits {
+    for k in 0..word_bits { beliefs[word_bits * word + k] = soft[word_bits * word + k] }
   }
 }
 
-inline fn go_left<lanes>(above: [Row<lanes>], edit below: [Row<lanes>]) {
+inline fn go_left_in_common(above: [i16], edit below: [i16]) {
   require above.size == 2 * below.size
 
   for i in 0..below.size {
-    (a, b) = (above[i], above[below.size + i])
-    var row = [i32(0); lanes]
-    for k in 0..lanes { row[k] = belief_in_xor(a[k], b[k]) }
-    below[i] = row
+    below[i] = narrow_belief_in_xor(above[i], above[below.size + i])
   }
-}
-
-inline fn go_right<lanes>(
-  above: [Row<lanes>],
-  origins: Row<lanes>,
-  left: [Row<lanes>],
-  edit below: [Row<lanes>],
-) {
-  require above.size == 2 * below.size, left.size == below.size
-
-  for i in 0..below.size {
-    (a, b) = (inherit(above[i], origins), inherit(above[below.size + i], origins))
-    var row = left[i]
-    for k in 0..lanes { row[k] = belief_in_second(a[k], b[k], row[k]) }
-    below[i] = row
-  }
-}
-
-inline fn join<lanes>(edit left: [Row<lanes>], origins: Row<lanes>, right: [Row<lanes>]) {
-  require left.size == right.size
-
-  for i in 0..left.size {
-    var row = inherit(left[i], origins)
-    for k in 0..lanes { row[k] ^= right[i][k] }
-    left[i] = row
-  }
-}
-
-inline fn fill<lanes>(edit rows: [Row<lanes>], row: Row<lanes>) {
-  for i in 0..rows.size { rows[i] = row }
-}
-
-inline fn total_cost<lanes>(beliefs: [Row<lanes>], cost: fn(i32) -> i32) -> Row<lanes> {
-  var totals = [i32(0); lanes]
-  for row in beliefs {
-    for k in 0..lanes { totals[k] = totals[k] +% cost(row[k]) }
-  }
-
-  totals
 }

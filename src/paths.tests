@@ -3,17 +3,20 @@ import ./code { Code }
 import ./design { Design }
 import ./plain { Survivor }
 import ./samples { Signal, any_code, soft_values }
-import ./schedule { schedule }
+import ./words { max_words, transform, write_bytes }
 
 // Returns the paths that survive, in the order that they'd be tried.
 fn Paths.survivors(edit self, code: Code, soft: [i8]) -> List<Survivor> {
-  @search(schedule(code.frozen), soft)
-  var message = List.filled(code.reading_bytes + 2, u8(0))
+  @search(soft)
+  to_message = code.to_message()
+  var block = [u32(0); max_words], message = List.filled(code.reading_bytes + 2, u8(0))
   var untried = @ranking.in_use(), found = List<Survivor>()
   while untried != 0 {
     path = @ranking.likeliest(untried)
     untried ^= u32(1) << path
-    @read_message(path, edit message)
+    @read_block(path, edit block)
+    transform(edit block, code.block_bits / word_bits)
+    write_bytes(to_message.apply(block), edit message)
     found.push(Survivor { metric: @ranking.metric(path), message: plain.bits_of(message) })
   }
 
@@ -26,7 +29,7 @@ fn plain_survivors(code: Code, soft: [i8], n: Size) -> List<Survivor> {
 
 // The same buffers take each block in turn, and the plain decoder starts afresh.
 fn expect_same_survivors<n>(edit rng: Rng, code: Code, signals: [Signal]) {
-  var paths: PathsFor<n> = Paths(code.block_bits)
+  var paths: PathsFor<n> = Paths(code.frozen)
   for signal in signals {
     soft = soft_values(edit rng, signal, code)
     expect paths.survivors(code, soft) == plain_survivors(code, soft, n)
@@ -60,6 +63,6 @@ test "and so it does with a list of another size" (seed: u32, signals: [Signal; 
 test "the longest block's largest sums don't wrap" {
   code = Code(List.filled_by(1024, position => position < 1000))
   soft = List.filled(1024, each(i8(-128), 127))
-  var paths = Paths<32, 32>(1024)
+  var paths = Paths<32, 32>(code.frozen)
   expect paths.survivors(code, soft) == plain_survivors(code, soft, 32)
 }

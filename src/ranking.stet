@@ -1,9 +1,9 @@
 // Which paths stay on the list at a fork.
 //
-// Each path has a lane, and a key that holds, from the top: its metric, its place in the order of
-// the paths' messages, room for the bit that it chooses, and its lane. So the lower key is the
-// likelier path, or in a tie the smaller message, and a key that's been sorted still says where it
-// came from.
+// Each path has a lane, and a key. From the top, that holds its metric, its parent's place in the
+// order of their messages, the last bit that it chose, room for the next, and its lane. So the
+// lower key is the likelier path, or in a tie the smaller message, and a key that's been sorted
+// still says where it came from.
 //
 // A metric is at most the total size of a block's soft values, which is 2^17, on top of `vacant` or
 // `unused`. So the wrapping operators here never wrap, and only keep overflow tests out of vector
@@ -16,9 +16,14 @@ pub const max_paths = 32
 // A number for each lane.
 pub type Row<lanes> = [i32; lanes]
 
-const bit_shift = 5
-const place_shift = 6
-const metric_shift = 11
+const next_bit: i32 = 1 << 5
+const last_bit_shift = 6
+const place_shift = 7
+const metric_shift = 12
+
+// Beliefs come shifted left by this, so that twice a belief lines up with a key's metric. Deciding
+// on a 0 then adds |belief| - belief to the key, and a 1 adds |belief| + belief.
+pub const belief_shift = metric_shift - 1
 
 // The list starts with one path. Its other lanes get a metric that loses to any real one, and are
 // all filled after five forks.
@@ -65,15 +70,16 @@ pub inline fn Ranking.likeliest(self, among: u32) -> Size {
   lowest & i32(lanes - 1)
 }
 
-// Adds to each path's metric.
+// Takes twice what each path contradicts, in the units of a belief.
 pub inline fn Ranking.charge(edit self, costs: Row<lanes>) {
-  @keys = combine(@keys, costs, (key, cost) => key +% (cost <<% metric_shift))
+  @keys = combine(@keys, costs, (key, cost) => key +% cost)
 }
 
-// Returns whether every path beats every branch, if a path's branches cost it `margins` or more.
+// Returns whether every path beats every branch, if a branch contradicts a belief of at least
+// the size that's in `margins`.
 pub inline fn Ranking.is_settled(self, margins: Row<lanes>) -> Bool {
   highest = across<i32, lanes, lanes>(@keys, (a, b) => max(a, b))
-  branches = @branches(@keys, margins)
+  branches = @branches(@keys, row_of<i32, lanes>(k => 2 *% margins[k]))
   var beaten: u32 = 0
   for k in 0..lanes {
     beaten |= if branches[k] > highest[k] { u32(1) << k } else { 0 }
@@ -82,35 +88,53 @@ pub inline fn Ranking.is_settled(self, margins: Row<lanes>) -> Bool {
   beaten == u32.max_value() >> (32 - lanes)
 }
 
-// Has each path go on with both values of a bit, and keeps the likeliest half of them.
-pub inline fn Ranking.fork(edit self, beliefs: Row<lanes>) -> Fork<lanes> {
-  bit: i32 = 1 << bit_shift
-  better = combine(@keys, beliefs, (key, belief) => key | ((belief >> 31) & bit))
-  others = row_of<i32, lanes>(k => better[k] ^ bit)
-  kept = lower_half(better, @branches(others, row_of<i32, lanes>(k => i32.wrap(beliefs[k].abs()))))
-  places = places_of(kept)
-  @keys =
-    row_of<i32, lanes>(k => (kept[k] & (-1 << metric_shift)) | i32(k) | (places[k] <<% place_shift))
-  Fork { origins: kept, bits: row_of<i32, lanes>(k => (kept[k] <<% (31 - bit_shift)) >> 31) }
+// Has each path go on with both values of a bit that some beliefs are all about, and keeps the
+// likeliest half of them. Takes the total of those beliefs, and of their sizes.
+pub inline fn Ranking.fork(edit self, total: Row<lanes>, sizes: Row<lanes>) -> Fork<lanes> {
+  // The keys for a 0 and for a 1 are the same distance either side of a middle.
+  middles = combine(@keys, sizes, (key, size) => key +% (size +% next_bit / 2))
+  distances = row_of<i32, lanes>(k => i32.wrap((total[k] +% next_bit / 2).abs()))
+  kept = lower_half(combine(middles, distances, (a, b) => a -% b), @branches(middles, distances))
+
+  // The parents are numbered while the sort is under way.
+  places = inherit(places_of(@keys), kept)
+  @keys = row_of<i32, lanes>(k => {
+    last_bit = (kept[k] +% kept[k]) & (1 << last_bit_shift)
+    (kept[k] & (-1 << metric_shift)) | i32(k) | last_bit | places[k]
+  })
+
+  Fork { origins: kept, bits: row_of<i32, lanes>(k => (kept[k] <<% 26) >> 31) }
 }
 
 inline fn Ranking.branches(self, keys: Row<lanes>, costs: Row<lanes>) -> Row<lanes> {
-  combine(keys, costs, (key, cost) => {
-    if n < lanes and key < 0 { i32.max_value() } else { key +% (cost <<% metric_shift) }
+  row_of<i32, lanes>(k => if n < lanes and @keys[k] < 0 {
+    i32.max_value()
+  } else {
+    keys[k] +% costs[k]
   })
 }
 
-// Numbers the paths in the order of their messages, which is that of their old place and their bit.
+// Gives each path its ancestor's number from a row that was written before some forks.
+pub inline fn inherit<T: Number, lanes>(row: [T; lanes], origins: Row<lanes>) -> [T; lanes] {
+  // The compiler only makes this a shuffle for 8 lanes or more.
+  table = row_of<T, max(lanes, 8)>(k => if k < lanes { row[k] } else { 0 })
+  indexes =
+    row_of<u32, max(lanes, 8)>(k => if k < lanes { u32.wrap(origins[k]) % u32(lanes) } else { 0 })
+  found = row_of<T, max(lanes, 8)>(k => table[Int(indexes[k] % u32(max(lanes, 8)))])
+  row_of<T, lanes>(k => found[k])
+}
+
+// Numbers the paths in the order of their messages, and shifts each number to its place in a key.
 inline fn places_of<lanes>(keys: Row<lanes>) -> Row<lanes> {
   if lanes <= 16 {
-    marks = row_of<u32, lanes>(k => u32(1) << ((keys[k] >> bit_shift) & 31))
+    marks = row_of<u32, lanes>(k => u32(1) << ((keys[k] >> last_bit_shift) & 31))
     all = across<u32, lanes, lanes>(marks, (a, b) => a | b)
-    row_of<i32, lanes>(k => i32((all[k] & (marks[k] -% 1)).count_ones()))
+    row_of<i32, lanes>(k => i32((all[k] & (marks[k] -% 1)).count_ones()) << place_shift)
   } else {
-    marks = row_of<u64, lanes>(k => u64(1) << ((keys[k] >> bit_shift) & 63))
+    marks = row_of<u64, lanes>(k => u64(1) << ((keys[k] >> last_bit_shift) & 63))
     var all: u64 = 0
     for k in 0..lanes { all |= marks[k] }
-    row_of<i32, lanes>(k => i32((all & (marks[k] -% 1)).count_ones()))
+    row_of<i32, lanes>(k => i32((all & (marks[k] -% 1)).count_ones()) << place_shift)
   }
 }
 

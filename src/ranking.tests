@@ -22,8 +22,10 @@ fn expect_likeliest_to_stay<n, lanes>(edit rng: Rng, spread: Int) {
 
     expected = candidates.sorted_by(entry => (entry.metric, entry.message[..]))
     expected.truncate(n)
-    is_settled = ranking.is_settled(row_of<i32, lanes>(k => i32(beliefs[k].abs())))
-    fork = ranking.fork(beliefs)
+    shifted = row_of<i32, lanes>(k => beliefs[k] << belief_shift)
+    sizes = row_of<i32, lanes>(k => i32(shifted[k].abs()))
+    is_settled = ranking.is_settled(sizes)
+    fork = ranking.fork(shifted, sizes)
     origins = List.filled_by(lanes, k => Int(fork.origins[k]) & (lanes - 1))
     if is_settled { expect Set.of(origins).size == lanes }
     messages = List.filled_by(lanes, k => messages[origins[k]] + [-Int(fork.bits[k])])
