@@ -46,7 +46,7 @@ pub type Code {
   // Whether each position of a block is frozen. Passing this to `Code.new` rebuilds the code.
   pub readonly frozen: List<Bool>,
   // The position of each bit of a message.
-  positions: List<u16>,
+  internal readonly positions: List<u16>,
   // Takes a whole message's bits to those positions.
   to_positions: Wiring,
 }

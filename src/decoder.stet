@@ -4,6 +4,7 @@ import cpu/simd512
 import ./checksum { checksum, checksum_bits }
 import ./code { BlockBits, Code, WrongSize, check_size }
 import ./greedy { Greedy }
+import ./parity { Parities }
 import ./paths { Paths, PathsFor }
 import ./ranking { max_paths }
 import ./words { Wiring, Words, max_words, transform, word_bits, write_bytes }
@@ -21,6 +22,7 @@ pub type Decoder<n> {
   block_bits: BlockBits,
   greedy: Greedy,
   paths: PathsFor<n>,
+  parities: Parities,
   // The encoding of the path that's being tried, and its message.
   block: Words,
   message: List<u8>,
@@ -35,6 +37,7 @@ pub fn Decoder.new<n>(code: Code) -> Decoder<n> {
     block_bits: code.block_bits,
     greedy: Greedy(code.frozen),
     paths: Paths(code.frozen),
+    parities: Parities(code),
     block: [0; max_words],
     to_message: code.to_message(),
     message: List.filled(code.reading_bytes + checksum_bits / 8, u8(0)),
@@ -59,27 +62,32 @@ pub fn Decoder.decode<n>(edit self, soft: [i8], edit reading: [u8]) fails Lost |
   check_size(@message.size - checksum_bits / 8, reading.size)
   if @greedy.decode(soft, edit @block) and @read_block(edit reading) { return }
   @paths.search(soft)
+  if not @read_survivors(edit reading) { fail Lost {} }
+}
 
-  var untried = @paths.ranking.in_use()
-  for _ in 0..n {
+// Tries the paths that are left at the end of a search, with the likeliest first.
+simd fn Decoder.read_survivors<n>(edit self, edit reading: [u8]) -> Bool {
+  require reading.size == @message.size - 2
+  claim @message.size == old @message.size
+  claim if result { @holds(reading) } else { reading == old reading }
+
+  simd512.enable()
+  var untried = @paths.ranking.in_use() & @parities.passing(@paths.words)
+  for _ in 0..untried.count_ones() {
     path = @paths.ranking.likeliest(untried)
     untried ^= u32(1) << path
     @paths.read_block(path, edit @block)
-    if @read_block(edit reading) { return }
+    if @read_block(edit reading) { return true }
   }
 
-  fail Lost {}
+  false
 }
 
 // Fills `reading` from the message that `block` encodes, if that passes its checksum.
 simd fn Decoder.read_block<n>(edit self, edit reading: [u8]) -> Bool {
   require reading.size == @message.size - 2
   claim @message.size == old @message.size
-  claim if result {
-    @message[..reading.size] == reading and @message.be16(reading.size) == checksum(reading)
-  }
-
-  claim if not result { reading == old reading }
+  claim if result { @holds(reading) } else { reading == old reading }
 
   simd512.enable()
 
@@ -89,4 +97,10 @@ simd fn Decoder.read_block<n>(edit self, edit reading: [u8]) -> Bool {
   if @message.be16(reading.size) != checksum(@message[..reading.size]) { return false }
   reading.copy_from(@message[..reading.size])
   true
+}
+
+spec fn Decoder.holds<n>(self, reading: [u8]) -> Bool {
+  reading.size <= @message.size
+    and @message[..reading.size] == reading
+    and @message.be16(reading.size) == checksum(reading)
 }

@@ -24,7 +24,7 @@ pub type Paths<n, lanes> {
   // But the nodes that start the block come before any fork, so all paths share these, likewise.
   common: List<i16>,
   // The encoding of each finished node of a word or more, in its own words.
-  words: List<[u32; lanes]>,
+  pub readonly words: List<[u32; lanes]>,
   // Which lane each path came from during the last left half of size 8 << i.
   left_origins: [Row<lanes>; 8],
   // The encoding of the last left half of 8 positions, and of 16.
