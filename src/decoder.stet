@@ -61,7 +61,16 @@ pub fn Decoder.decode<n>(edit self, soft: [i8], edit reading: [u8]) fails Lost |
   check_size(@block_bits, soft.size)
   check_size(@message.size - checksum_bits / 8, reading.size)
   if @greedy.decode(soft, edit @block) and @read_block(edit reading) { return }
-  @paths.search(soft)
+  var step: Size = 0
+  while @paths.search(soft, step) is some(leader) {
+    @paths.read_lefts(leader, edit @block)
+    if @greedy.resume(leader.start, leader.standing, edit @block) and @read_block(edit reading) {
+      return
+    }
+
+    step = leader.step
+  }
+
   if not @read_survivors(edit reading) { fail Lost {} }
 }
 

@@ -2,8 +2,8 @@
 //
 // A path's metric never falls. So if the path that takes the better bit at every fork ends with a
 // lower metric than any of the others had when they left it, then it leads the list at every fork,
-// however long the list is, and it's the first to be tried at the end. The `lead` is how far it's
-// still ahead of the best of them. A tie is left to the list.
+// however long the list is, and it's the first to be tried at the end. A tie is left to the list.
+// The same goes for a path that leads the list partway through a block.
 //
 // The positions of a node run side by side in 16-bit lanes. Every number here is a sum of different
 // beliefs or of smaller ones, and the shortcut is only taken if all their sizes together fit in an
@@ -20,6 +20,20 @@ pub type Lanes = [i16; word_bits]
 
 // The same for a node in a word. One that's too small to fill a vector is repeated.
 type Node<size> = [i16; max(size, 8)]
+
+// A path's metric, and the lowest that any other had when it was last seen.
+pub data Standing { metric: Int, rival: Int }
+
+// Guesses whether a path will stay ahead, with `left` of a block's `count` words to go. Most of a
+// metric comes early, with the frozen positions. A wrong guess costs time and changes no answer.
+pub inline fn Standing.is_promising(self, left: WordCount, count: WordCount) -> Bool {
+  (@rival - @metric) * count * count * 4 > @metric * left * left * 3
+}
+
+// Takes what a node costs the path, and what it would cost at best if it were decided otherwise.
+inline fn Standing.note(edit self, cost: Int, other_cost: Int) {
+  (@metric, @rival) = (@metric +% cost, min(@rival, @metric +% other_cost))
+}
 
 pub type Greedy {
   // A 1 for each position that isn't frozen.
@@ -54,19 +68,43 @@ pub simd fn Greedy.decode(edit self, soft: [i8], edit block: Words) -> Bool {
     @beliefs[count + word] = row_of<i16, word_bits>(k => values[k])
   }
 
-  @follow(0, count, Int.max_value(), edit block)
+  @follow(0, count, Standing { metric: 0, rival: 1 << 20 }, edit block)
 }
 
-// Decodes the `count` words from `start` on, whose beliefs are in place.
-inline fn Greedy.follow(
+// Does the same from word `start` on, for a path that leads the list there. That has to begin a
+// node that ends the block, and `decode` has to have been given the block. For each larger such
+// node, `block` has the path's encoding of its left half.
+pub simd fn Greedy.resume(edit self, start: Size, standing: Standing, edit block: Words) -> Bool {
+  simd512.enable()
+  count = @lefts.size
+  var size = count
+  while count - size < start {
+    (first, half) = (count - size, size / 2)
+    for i in 0..half {
+      word = block[first + i]
+      bits = row_of<i16, word_bits>(k => if (word & (0x8000_0000 >> k)) != 0 { -1 } else { 0 })
+      (a, b) = (@beliefs[size + i], @beliefs[size + half + i])
+      @lefts[half + i] = bits
+      @beliefs[half + i] = row_of<i16, word_bits>(k => narrow_belief_in_second(a[k], b[k], bits[k]))
+    }
+
+    size = half
+  }
+
+  @follow(start, count, standing, edit block)
+}
+
+// Decodes a block of `count` words from `start` on, once the beliefs of the rest are in place.
+simd fn Greedy.follow(
   edit self,
   start: Size,
   count: WordCount,
-  first_lead: Int,
+  first: Standing,
   edit block: Words,
 ) -> Bool {
+  simd512.enable()
   var beliefs: Lanes = [0; word_bits], total = 0
-  match count {
+  match count - start {
     1 => (beliefs, total) = @begin<1>()
     2 => (beliefs, total) = @begin<2>()
     4 => (beliefs, total) = @begin<4>()
@@ -76,13 +114,13 @@ inline fn Greedy.follow(
   }
 
   if total > i16.max_value() { return false }
-  var lead = first_lead, done = 0
+  var standing = first, done = start
   loop {
-    bits = decide_32(beliefs, @free[start + done], edit lead)
-    if lead <= 0 { return false }
+    bits = decide_32(beliefs, @free[done], edit standing)
     done += 1
     if done == count {
-      edit words = block[start..start + count]
+      if standing.metric >= standing.rival { return false }
+      edit words = block[..count]
       match count {
         1 => write(@encoding<1>(bits), edit words)
         2 => write(@encoding<2>(bits), edit words)
@@ -95,6 +133,7 @@ inline fn Greedy.follow(
       return true
     }
 
+    if not standing.is_promising(count - done, count) { return false }
     beliefs = match done.trailing_zeros() {
       0 => @go_right<1>(bits)
       1 => @go_right<2>(bits)
@@ -187,28 +226,28 @@ inline fn put_rows<size>(edit levels: [Lanes], rows: [Lanes; size]) {
   for i in 0..size { level[i] = rows[i] }
 }
 
-inline fn decide_32(beliefs: Node<32>, free: u32, edit lead: Int) -> Node<32> {
-  decide<32>(beliefs, free, edit lead, decide_16)
+inline fn decide_32(beliefs: Node<32>, free: u32, edit standing: Standing) -> Node<32> {
+  decide<32>(beliefs, free, edit standing, decide_16)
 }
 
-inline fn decide_16(beliefs: Node<16>, free: u32, edit lead: Int) -> Node<16> {
-  decide<16>(beliefs, free, edit lead, decide_8)
+inline fn decide_16(beliefs: Node<16>, free: u32, edit standing: Standing) -> Node<16> {
+  decide<16>(beliefs, free, edit standing, decide_8)
 }
 
-inline fn decide_8(beliefs: Node<8>, free: u32, edit lead: Int) -> Node<8> {
-  decide<8>(beliefs, free, edit lead, decide_4)
+inline fn decide_8(beliefs: Node<8>, free: u32, edit standing: Standing) -> Node<8> {
+  decide<8>(beliefs, free, edit standing, decide_4)
 }
 
-inline fn decide_4(beliefs: Node<4>, free: u32, edit lead: Int) -> Node<4> {
-  decide<4>(beliefs, free, edit lead, decide_2)
+inline fn decide_4(beliefs: Node<4>, free: u32, edit standing: Standing) -> Node<4> {
+  decide<4>(beliefs, free, edit standing, decide_2)
 }
 
-inline fn decide_2(beliefs: Node<2>, free: u32, edit lead: Int) -> Node<2> {
-  decide<2>(beliefs, free, edit lead, decide_1)
+inline fn decide_2(beliefs: Node<2>, free: u32, edit standing: Standing) -> Node<2> {
+  decide<2>(beliefs, free, edit standing, decide_1)
 }
 
-inline fn decide_1(beliefs: Node<1>, free: u32, edit lead: Int) -> Node<1> {
-  decide<1>(beliefs, free, edit lead, (node, _, edit _lead) => node)
+inline fn decide_1(beliefs: Node<1>, free: u32, edit standing: Standing) -> Node<1> {
+  decide<1>(beliefs, free, edit standing, (node, _, edit _standing) => node)
 }
 
 // Returns the likeliest encoding of a node in a word. `free` has a bit for each of its positions.
@@ -219,65 +258,67 @@ inline fn decide_1(beliefs: Node<1>, free: u32, edit lead: Int) -> Node<1> {
 inline fn decide<size>(
   beliefs: Node<size>,
   free: u32,
-  edit lead: Int,
-  decide_half: fn(Node<size / 2>, u32, edit Int) -> Node<size / 2>,
+  edit standing: Standing,
+  decide_half: fn(Node<size / 2>, u32, edit Standing) -> Node<size / 2>,
 ) -> Node<size> {
   all = u32.max_value() >> (word_bits - size)
   if free == 0 {
-    lead = lead -% total<size>(each_of<size>(beliefs, belief => max(0 -% belief, 0)))[0]
+    standing.metric =
+      standing.metric +% total<size>(each_of<size>(beliefs, belief => max(0 -% belief, 0)))[0]
     return [0; max(size, 8)]
   }
 
   if size > 1 {
-    if free == 1 { return decide_repeat<size>(beliefs, edit lead) }
+    if free == 1 { return decide_repeat<size>(beliefs, edit standing) }
     if size > 2 {
-      if free == all >> 1 { return decide_even<size>(beliefs, edit lead) }
+      if free == all >> 1 { return decide_even<size>(beliefs, edit standing) }
     }
 
     if free != all {
-      return decide_halves<size>(beliefs, free, edit lead, decide_half)
+      return decide_halves<size>(beliefs, free, edit standing, decide_half)
     }
   }
 
-  lead = min(lead, least<size>(sizes_of<size>(beliefs))[0])
+  standing.note(0, least<size>(sizes_of<size>(beliefs))[0])
   each_of<size>(beliefs, belief => belief >> 15)
 }
 
 inline fn decide_halves<size>(
   beliefs: Node<size>,
   free: u32,
-  edit lead: Int,
-  decide_half: fn(Node<size / 2>, u32, edit Int) -> Node<size / 2>,
+  edit standing: Standing,
+  decide_half: fn(Node<size / 2>, u32, edit Standing) -> Node<size / 2>,
 ) -> Node<size> {
   half = size / 2
   a = row_of<i16, max(size / 2, 8)>(k => beliefs[k % half])
   b = row_of<i16, max(size / 2, 8)>(k => beliefs[half + k % half])
-  left = decide_half(combine(a, b, narrow_belief_in_xor), free >> half, edit lead)
+  left = decide_half(combine(a, b, narrow_belief_in_xor), free >> half, edit standing)
   seconds = row_of<i16, max(size / 2, 8)>(k => narrow_belief_in_second(a[k], b[k], left[k]))
-  right = decide_half(seconds, free & ((1 << half) - 1), edit lead)
+  right = decide_half(seconds, free & ((1 << half) - 1), edit standing)
   firsts = row_of<i16, max(size, 8)>(k => if k % size < half { left[k % max(half, 8)] } else { 0 })
   row_of<i16, max(size, 8)>(k => firsts[k] ^ right[k % max(half, 8)])
 }
 
 // Only the last position is free, so the node is all 0s or all 1s.
-inline fn decide_repeat<size>(beliefs: Node<size>, edit lead: Int) -> Node<size> {
+inline fn decide_repeat<size>(beliefs: Node<size>, edit standing: Standing) -> Node<size> {
   sum = total<size>(beliefs)
   margin = Int(sum[0]).abs()
   cost = (total<size>(sizes_of<size>(beliefs))[0] - margin) >> 1
-  lead = min(lead -% cost, margin)
+  standing.note(cost, cost + margin)
   each_of<size>(sum, belief => belief >> 15)
 }
 
 // Only the first position is frozen, so the node has an even number of 1s. If its beliefs have an
-// odd number, the weakest gives way. If two are the weakest the result is wrong, but the lead is 0.
-inline fn decide_even<size>(beliefs: Node<size>, edit lead: Int) -> Node<size> {
+// odd number, the weakest gives way. If two are the weakest the result is wrong, but it has a rival
+// with the same metric.
+inline fn decide_even<size>(beliefs: Node<size>, edit standing: Standing) -> Node<size> {
   sizes = sizes_of<size>(beliefs)
   signs = each_of<size>(beliefs, belief => belief >> 15)
   odd = across<i16, max(size, 8), size>(signs, (a, b) => a ^ b)
   (weakest, next) = two_least<size>(sizes)
   flip = Int(odd[0])
   cost = Int(weakest[0]) & flip
-  lead = min(lead -% cost, Int(next[0]) + Int(weakest[0]) - 2 * cost)
+  standing.note(cost, Int(next[0]) + Int(weakest[0]) - cost)
   row_of<i16, max(size, 8)>(k => signs[k] ^ (odd[k] & ((sizes[k] -% 1 -% weakest[k]) >> 15)))
 }
 

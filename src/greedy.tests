@@ -1,6 +1,7 @@
 import random
 import ./code { Code }
 import ./design { Design }
+import ./paths { Paths }
 import ./plain
 import ./samples { Signal, any_code, designed_code, soft_for, soft_values }
 import ./words { write_bytes }
@@ -38,6 +39,31 @@ test "it's sure of a meter's blocks at a fair strength, and never of noise" {
     expect greedy.sure_of(soft_for(code, reading, 1.0, seed)) == plain.encode(code.frozen, reading)
     expect greedy.sure_of(soft_for(code, reading, -F64.infinity(), seed)) is none
   }
+}
+
+test "it finishes a list's leader as the list would have" {
+  code = Design { block_bits: 256, reading_bytes: 8, snr: -3.0, trials: 200 }.code()
+  var greedy = Greedy(code.frozen), paths = Paths<8, 8>(code.frozen), starts = Set<Int>()
+  var block = [u32(0); max_words], expected = [u32(0); max_words]
+  for seed in 0..100 {
+    soft = soft_for(code, [u8(seed); 8], -3.5, seed)
+    var step: Size = 0, finished = List<Words>()
+    _ = greedy.decode(soft, edit block)
+    while paths.search(soft, step) is some(leader) {
+      paths.read_lefts(leader, edit block)
+      if greedy.resume(leader.start, leader.standing, edit block) {
+        finished.push(block)
+        starts.add(leader.start)
+      }
+
+      step = leader.step
+    }
+
+    paths.read_block(paths.ranking.likeliest(0xff), edit expected)
+    expect finished.all(words => words == expected)
+  }
+
+  expect starts == Set.of([4, 6, 7])
 }
 
 test "it leaves a block whose sums might not fit to the list" {

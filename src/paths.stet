@@ -8,6 +8,7 @@
 
 import cpu/simd512
 import ./byte { Decision, decide_8, doubled, joined }
+import ./greedy { Standing }
 import ./min_sum { narrow_belief_in_xor }
 import ./octets {
   Octet, firsts, fold, go_left, go_right, go_right_in_common, last_seconds, spread, widened,
@@ -48,20 +49,50 @@ pub fn Paths.new(frozen: [Bool]) -> Paths<n, lanes> {
   }
 }
 
-// Decodes a block's soft values, and leaves the paths that survive.
-pub simd fn Paths.search(edit self, soft: [i8]) {
+// A path that's far enough ahead to be followed alone, from word `start` of the block on. The
+// search can go on from `step`.
+pub data Leader { path: Size, standing: Standing, start: Size, step: Size }
+
+// Decodes a block's soft values from `first_step` on, and leaves the paths that survive. It pauses
+// if it finds a leader as it comes to the block's last half, last quarter and so on.
+pub simd fn Paths.search(edit self, soft: [i8], first_step: Size) -> Leader? {
   require 1 <= n <= max_paths
 
   simd512.enable()
-  var ranking = Ranking<n, lanes>()
-  var octet = @open(soft, edit ranking)
-  for at in 0..@steps.size {
+  var ranking = if first_step == 0 { Ranking<n, lanes>() } else { @ranking }
+  var size: Size = soft.size - @steps[first_step].start
+  var last = Decision {
+    origins: @left_origins[size.trailing_zeros() - 3],
+    bits: @words[max(@words.size - size / word_bits - 1, 0)],
+  }
+
+  for at in first_step..@steps.size {
     step = @steps[at]
+    if at > first_step and step.start + size == soft.size and size >= word_bits {
+      @ranking = ranking
+      (path, rival) = ranking.leader()
+      standing = Standing { metric: @ranking.metric(path), rival }
+      if standing.is_promising(size / word_bits, soft.size / word_bits) {
+        return Leader { path, standing, start: step.start / word_bits, step: at }
+      }
+    }
+
+    octet = if at == 0 { @open(soft, edit ranking) } else { @enter(step, size, last, edit ranking) }
     (last, size) = @finish(step, decide_8(edit ranking, widened(octet), step.free))
-    if at + 1 < @steps.size { octet = @enter(@steps[at + 1], size, last, edit ranking) }
   }
 
   @ranking = ranking
+  none
+}
+
+// Fills the start of `block` with a leader's encoding of each left half that's been finished.
+pub fn Paths.read_lefts(self, leader: Leader, edit block: Words) {
+  var lane = leader.path, end = leader.start, count = @words.size - leader.start
+  while end > 0 {
+    for i in end - count..end { block[i] = @words[i][lane] }
+    lane = @left_origins[2 + count.trailing_zeros()][lane] & i32(lanes - 1)
+    (end, count) = (end - count, 2 * count)
+  }
 }
 
 // Fills `block` with a surviving path's encoding.

@@ -70,6 +70,15 @@ pub inline fn Ranking.likeliest(self, among: u32) -> Size {
   lowest & i32(lanes - 1)
 }
 
+// Returns the likeliest path's lane, and the lowest metric of the others.
+pub inline fn Ranking.leader(self) -> (Size, i32) {
+  keys = row_of<u32, lanes>(k => u32.wrap(@keys[k]))
+  first = across<u32, lanes, lanes>(keys, (a, b) => min(a, b))
+  others = combine(keys, first, (key, lowest) => if key == lowest { u32.max_value() } else { key })
+  second = across<u32, lanes, lanes>(others, (a, b) => min(a, b))
+  (first[0] % u32(lanes), i32(second[0] >> metric_shift))
+}
+
 // Takes twice what each path contradicts, in the units of a belief.
 pub inline fn Ranking.charge(edit self, costs: Row<lanes>) {
   @keys = combine(@keys, costs, (key, cost) => key +% cost)
