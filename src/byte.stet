@@ -28,6 +28,16 @@ pub inline fn doubled<lanes>(right: Decision<lanes>, half: Int) -> Decision<lane
 
 type Node<lanes, size> = [Row<lanes>; size]
 
+// Decides a node whose only free position is its last, while the list has `count` paths and room
+// for all their branches.
+pub inline fn double_8<n, lanes>(
+  edit ranking: Ranking<n, lanes>,
+  node: Node<lanes, 8>,
+  count: u8,
+) -> Decision<lanes> {
+  repeated(ranking.double(total(node, belief => belief), total(node, size_of), count), 8)
+}
+
 // An inline function can't call itself, so each size is given the next one down.
 pub inline fn decide_8<n, lanes>(
   edit ranking: Ranking<n, lanes>,

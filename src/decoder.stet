@@ -62,13 +62,10 @@ pub fn Decoder.decode<n>(edit self, soft: [i8], edit reading: [u8]) fails Lost |
   check_size(@message.size - checksum_bits / 8, reading.size)
   if @greedy.decode(soft, edit @block) and @read_block(edit reading) { return }
   var step: Size = 0
-  while @paths.search(soft, step) is some(leader) {
-    @paths.read_lefts(leader, edit @block)
-    if @greedy.resume(leader.start, leader.standing, edit @block) and @read_block(edit reading) {
-      return
-    }
-
-    step = leader.step
+  while @paths.search(soft, step) is some(paused) {
+    (start, standing) = @paths.read_leader(paused, edit @block)
+    if @greedy.resume(start, standing, edit @block) and @read_block(edit reading) { return }
+    step = paused
   }
 
   if not @read_survivors(edit reading) { fail Lost {} }

@@ -24,10 +24,11 @@ type Node<size> = [i16; max(size, 8)]
 // A path's metric, and the lowest that any other had when it was last seen.
 pub data Standing { metric: Int, rival: Int }
 
-// Guesses whether a path will stay ahead, with `left` of a block's `count` words to go. Most of a
-// metric comes early, with the frozen positions. A wrong guess costs time and changes no answer.
-pub inline fn Standing.is_promising(self, left: WordCount, count: WordCount) -> Bool {
-  (@rival - @metric) * count * count * 4 > @metric * left * left * 3
+// Guesses how much a path's metric will grow, in 256ths of itself, with `left` of a block's `count`
+// words to go. Most of it comes early, with the frozen positions. A wrong guess costs time, and
+// changes no answer.
+pub inline fn growth(left: WordCount, count: WordCount) -> u16 {
+  u16((192 * left * left) >> (2 * count.trailing_zeros()))
 }
 
 // Takes what a node costs the path, and what it would cost at best if it were decided otherwise.
@@ -133,7 +134,8 @@ simd fn Greedy.follow(
       return true
     }
 
-    if not standing.is_promising(count - done, count) { return false }
+    lead = standing.rival - standing.metric
+    if lead * 256 <= standing.metric * growth(count - done, count) { return false }
     beliefs = match done.trailing_zeros() {
       0 => @go_right<1>(bits)
       1 => @go_right<2>(bits)

@@ -49,14 +49,14 @@ test "it finishes a list's leader as the list would have" {
     soft = soft_for(code, [u8(seed); 8], -3.5, seed)
     var step: Size = 0, finished = List<Words>()
     _ = greedy.decode(soft, edit block)
-    while paths.search(soft, step) is some(leader) {
-      paths.read_lefts(leader, edit block)
-      if greedy.resume(leader.start, leader.standing, edit block) {
+    while paths.search(soft, step) is some(paused) {
+      (start, standing) = paths.read_leader(paused, edit block)
+      if greedy.resume(start, standing, edit block) {
         finished.push(block)
-        starts.add(leader.start)
+        starts.add(start)
       }
 
-      step = leader.step
+      step = paused
     }
 
     paths.read_block(paths.ranking.likeliest(0xff), edit expected)

@@ -7,8 +7,8 @@
 // none can overwrite a lane that another still needs, and nothing counts references.
 
 import cpu/simd512
-import ./byte { Decision, decide_8, doubled, joined }
-import ./greedy { Standing }
+import ./byte { Decision, decide_8, double_8, doubled, joined }
+import ./greedy { Standing, growth }
 import ./min_sum { narrow_belief_in_xor }
 import ./octets {
   Octet, firsts, fold, go_left, go_right, go_right_in_common, last_seconds, spread, widened,
@@ -39,7 +39,7 @@ pub type PathsFor<n> =
 
 pub fn Paths.new(frozen: [Bool]) -> Paths<n, lanes> {
   Paths {
-    steps: schedule(frozen),
+    steps: schedule(frozen, n),
     beliefs: List.filled(frozen.size / 8, [[0; 2 * lanes]; 4]),
     common: List.filled(2 * frozen.size, 0),
     words: List.filled(frozen.size / word_bits, [0; lanes]),
@@ -49,50 +49,65 @@ pub fn Paths.new(frozen: [Bool]) -> Paths<n, lanes> {
   }
 }
 
-// A path that's far enough ahead to be followed alone, from word `start` of the block on. The
-// search can go on from `step`.
-pub data Leader { path: Size, standing: Standing, start: Size, step: Size }
-
 // Decodes a block's soft values from `first_step` on, and leaves the paths that survive. It pauses
-// if it finds a leader as it comes to the block's last half, last quarter and so on.
-pub simd fn Paths.search(edit self, soft: [i8], first_step: Size) -> Leader? {
+// if one is far ahead as it comes to the block's last half, last quarter and so on, and returns the
+// step to go on from.
+pub simd fn Paths.search(edit self, soft: [i8], first_step: Size) -> Size? {
   require 1 <= n <= max_paths
 
   simd512.enable()
-  var ranking = if first_step == 0 { Ranking<n, lanes>() } else { @ranking }
-  var size: Size = soft.size - @steps[first_step].start
-  var last = Decision {
-    origins: @left_origins[size.trailing_zeros() - 3],
-    bits: @words[max(@words.size - size / word_bits - 1, 0)],
+  var ranking = Ranking<n, lanes>(), size: Size = 0
+  var last = Decision { origins: [i32(0); lanes], bits: [u32(0); lanes] }
+  if first_step > 0 {
+    start = Int(@steps[first_step].start)
+    (ranking, size) = (@ranking, soft.size - start)
+    last = Decision {
+      origins: @left_origins[size.trailing_zeros() - 3],
+      bits: @words[start / word_bits - 1],
+    }
   }
 
+  var paused: Size? = none
   for at in first_step..@steps.size {
     step = @steps[at]
-    if at > first_step and step.start + size == soft.size and size >= word_bits {
-      @ranking = ranking
-      (path, rival) = ranking.leader()
-      standing = Standing { metric: @ranking.metric(path), rival }
-      if standing.is_promising(size / word_bits, soft.size / word_bits) {
-        return Leader { path, standing, start: step.start / word_bits, step: at }
-      }
+
+    // A try that fails costs more here than one that's given up, so it takes twice the lead.
+    is_last_node = step.start + size == soft.size and size >= word_bits
+    if is_last_node
+        and at > first_step
+        and ranking.has_leader(2 * growth(size / word_bits, soft.size / word_bits)) {
+      paused = at
+      break
     }
 
     octet = if at == 0 { @open(soft, edit ranking) } else { @enter(step, size, last, edit ranking) }
-    (last, size) = @finish(step, decide_8(edit ranking, widened(octet), step.free))
+    byte = if step.doubles > 0 {
+      double_8(edit ranking, widened(octet), step.doubles)
+    } else {
+      decide_8(edit ranking, widened(octet), step.free)
+    }
+
+    (last, size) = @finish(step, byte)
   }
 
   @ranking = ranking
-  none
+  paused
 }
 
-// Fills the start of `block` with a leader's encoding of each left half that's been finished.
-pub fn Paths.read_lefts(self, leader: Leader, edit block: Words) {
-  var lane = leader.path, end = leader.start, count = @words.size - leader.start
+// Takes the step where a search paused. Returns that step's word and the leader's standing, and
+// fills the start of `block` with the leader's encoding of each left half that's been finished.
+pub simd fn Paths.read_leader(self, step: Size, edit block: Words) -> (Size, Standing) {
+  leader = @ranking.likeliest(@ranking.in_use())
+  start = @steps[step].start / word_bits
+  var lane: Size = leader, end: Size = start
   while end > 0 {
+    count = @words.size - end
     for i in end - count..end { block[i] = @words[i][lane] }
     lane = @left_origins[2 + count.trailing_zeros()][lane] & i32(lanes - 1)
-    (end, count) = (end - count, 2 * count)
+    end -= count
   }
+
+  (start, Standing { metric: @ranking.metric(leader), rival: @ranking.rival(leader) })
 }
 
 // Fills `block` with a surviving path's encoding.

@@ -8,7 +8,7 @@ import ./words { max_words, transform, write_bytes }
 // Returns the paths that survive, in the order that they'd be tried.
 fn Paths.survivors(edit self, code: Code, soft: [i8]) -> List<Survivor> {
   var step: Size = 0
-  while @search(soft, step) is some(leader) { step = leader.step }
+  while @search(soft, step) is some(paused) { step = paused }
   to_message = code.to_message()
   var block = [u32(0); max_words], message = List.filled(code.reading_bytes + 2, u8(0))
   var untried = @ranking.in_use(), found = List<Survivor>()

@@ -70,13 +70,28 @@ pub inline fn Ranking.likeliest(self, among: u32) -> Size {
   lowest & i32(lanes - 1)
 }
 
-// Returns the likeliest path's lane, and the lowest metric of the others.
-pub inline fn Ranking.leader(self) -> (Size, i32) {
+// Returns whether the likeliest path would still be that, if its metric grew by `growth` 256ths.
+pub inline fn Ranking.has_leader(self, growth: u16) -> Bool {
+  // The unused lanes' keys are the highest, once they're unsigned.
   keys = row_of<u32, lanes>(k => u32.wrap(@keys[k]))
-  first = across<u32, lanes, lanes>(keys, (a, b) => min(a, b))
-  others = combine(keys, first, (key, lowest) => if key == lowest { u32.max_value() } else { key })
-  second = across<u32, lanes, lanes>(others, (a, b) => min(a, b))
-  (first[0] % u32(lanes), i32(second[0] >> metric_shift))
+  lowest = across<u32, lanes, lanes>(keys, (a, b) => min(a, b))
+  var close: u32 = 0
+  for k in 0..lanes {
+    close |= if keys[k] <= lowest[k] +% (lowest[k] >> 8) *% u32(growth) { u32(1) << k } else { 0 }
+  }
+
+  close.count_ones() == 1
+}
+
+// Returns the lowest metric of the paths that aren't in `lane`. If there are none, it's higher than
+// any real one.
+pub inline fn Ranking.rival(self, lane: Size) -> i32 {
+  var lowest = i32.max_value()
+  for k in 0..lanes {
+    lowest = min(lowest, if k == lane or @keys[k] < 0 { i32.max_value() } else { @keys[k] })
+  }
+
+  lowest >> metric_shift
 }
 
 // Takes twice what each path contradicts, in the units of a belief.
@@ -104,15 +119,33 @@ pub inline fn Ranking.fork(edit self, total: Row<lanes>, sizes: Row<lanes>) -> F
   middles = combine(@keys, sizes, (key, size) => key +% (size +% next_bit / 2))
   distances = row_of<i32, lanes>(k => i32.wrap((total[k] +% next_bit / 2).abs()))
   kept = lower_half(combine(middles, distances, (a, b) => a -% b), @branches(middles, distances))
+  @adopt(kept, kept)
+  Fork { origins: kept, bits: row_of<i32, lanes>(k => (kept[k] <<% 26) >> 31) }
+}
 
-  // The parents are numbered while the sort is under way.
-  places = inherit(places_of(@keys), kept)
+// Does the same while there are only `count` paths, in the first lanes, and room for twice as many.
+// Nothing is ranked, so what follows needn't wait for the beliefs.
+pub inline fn Ranking.double(
+  edit self,
+  total: Row<lanes>,
+  sizes: Row<lanes>,
+  count: u8,
+) -> Fork<lanes> {
+  bits = row_of<i32, lanes>(k => if i32(count) <= i32(k) < 2 * i32(count) { -1 } else { 0 })
+  origins = row_of<i32, lanes>(k => i32(k) ^ (bits[k] & i32(count)))
+  zeros = row_of<i32, lanes>(k => @keys[k] +% (sizes[k] -% total[k]))
+  ones = inherit(row_of<i32, lanes>(k => @keys[k] +% (sizes[k] +% total[k] +% next_bit)), origins)
+  @adopt(row_of<i32, lanes>(k => if bits[k] < 0 { ones[k] } else { zeros[k] }), origins)
+  Fork { origins, bits }
+}
+
+// Takes the keys that a fork kept. Their parents are numbered meanwhile, from the old keys.
+inline fn Ranking.adopt(edit self, kept: Row<lanes>, origins: Row<lanes>) {
+  places = inherit(places_of(@keys), origins)
   @keys = row_of<i32, lanes>(k => {
     last_bit = (kept[k] +% kept[k]) & (1 << last_bit_shift)
     (kept[k] & (-1 << metric_shift)) | i32(k) | last_bit | places[k]
   })
-
-  Fork { origins: kept, bits: row_of<i32, lanes>(k => (kept[k] <<% 26) >> 31) }
 }
 
 inline fn Ranking.branches(self, keys: Row<lanes>, costs: Row<lanes>) -> Row<lanes> {

@@ -7,7 +7,8 @@ data Entry { metric: Int, message: List<Int> }
 fn expect_likeliest_to_stay<n, lanes>(edit rng: Rng, spread: Int) {
   var ranking = Ranking<n, lanes>(), messages = List.filled(lanes, List<Int>())
   var expected: List<Entry> = [Entry { metric: 0, message: [] }]
-  for _ in 0..12 {
+  doublings = rng.below(6)
+  for round in 0..12 {
     beliefs = row_of<i32, lanes>(_ => i32(rng.between(-spread, spread)))
     var candidates = List<Entry>()
     for lane in ranking.real_lanes() {
@@ -25,7 +26,12 @@ fn expect_likeliest_to_stay<n, lanes>(edit rng: Rng, spread: Int) {
     shifted = row_of<i32, lanes>(k => beliefs[k] << belief_shift)
     sizes = row_of<i32, lanes>(k => i32(shifted[k].abs()))
     is_settled = ranking.is_settled(sizes)
-    fork = ranking.fork(shifted, sizes)
+    fork = if round < doublings and 2 << round <= n {
+      ranking.double(shifted, sizes, u8(1 << round))
+    } else {
+      ranking.fork(shifted, sizes)
+    }
+
     origins = List.filled_by(lanes, k => Int(fork.origins[k]) & (lanes - 1))
     if is_settled { expect Set.of(origins).size == lanes }
     messages = List.filled_by(lanes, k => messages[origins[k]] + [-Int(fork.bits[k])])

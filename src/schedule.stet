@@ -9,11 +9,19 @@ pub data Step {
   size: u16,
   // A 1 for each position of the node's last byte that isn't frozen, with the first at the top.
   free: u8,
+  // If the step only doubles a list that has room for that, how many paths there are before it.
+  doubles: u8 = 0,
 }
 
-pub fn schedule(frozen: [Bool]) -> List<Step> {
+pub fn schedule(frozen: [Bool], list_size: Size) -> List<Step> {
   var steps = List<Step>()
   add_node(edit steps, frozen, 0, u16(frozen.size))
+  var count = 1
+  for edit step in steps {
+    if step.free > 1 or 2 * count > list_size { break }
+    if step.free == 1 { (step.doubles, count) = (u8(count), 2 * count) }
+  }
+
   steps
 }
 
@@ -33,8 +41,13 @@ fn add_node(edit steps: List<Step>, frozen: [Bool], start: u16, size: u16) {
 }
 
 test "a node with no choice before its last byte takes one step" {
-  expect schedule(List.filled_by(32, at => at < 31)) == [Step { start: 0, size: 32, free: 1 }]
-  steps = schedule(List.filled_by(32, at => at != 16))
+  expect schedule(List.filled_by(32, at => at < 31), 1) == [Step { start: 0, size: 32, free: 1 }]
+  steps = schedule(List.filled_by(32, at => at != 16), 1)
   expect steps.map(step => (step.start, step.size, step.free))
     == [(0, 16, 0), (16, 8, 0x80), (24, 8, 0)]
+}
+
+test "the first forks only double the list, until it's full" {
+  steps = schedule(List.filled_by(32, at => at % 8 != 7), 5)
+  expect steps.map(step => step.doubles) == [1, 2, 0, 0]
 }
