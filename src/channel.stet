@@ -2,7 +2,6 @@
 // weakens the signal, so it shows up as a lower signal-to-noise ratio.
 
 import random { Rng }
-import ./bits { bit_at }
 import ./code { WrongSize, check_size }
 
 must not panic
@@ -32,11 +31,29 @@ pub fn Channel.send(edit self, block: [u8], edit soft: [i8]) fails WrongSize {
   claim succeeds == (soft.size == 8 * block.size)
 
   check_size(8 * block.size, soft.size)
-  for position, edit value in soft { value = @hear(bit_at(block, position)) }
+  @hear(block, edit soft)
 }
 
-// Returns what a receiver hears of one bit.
-internal fn Channel.hear(edit self, bit: u8) -> i8 {
-  signal = @amplitude * (1.0 - 2.0 * F64(bit))
-  i8((signal + @deviation * @rng.normal()).round_half_even().to_int_clamped(-127, 127))
+// The noise is drawn a few bytes ahead, so that the rest can be done in vectors.
+internal simd fn Channel.hear(edit self, block: [u8], edit soft: [i8]) {
+  require soft.size == 8 * block.size
+
+  var rng = @rng, noise = [[0.0; 8]; 32]
+  for first in 0..block.size by noise.size {
+    count = min(block.size - first, noise.size)
+    for i in 0..count {
+      for k in 0..8 { noise[i][k] = rng.normal() }
+    }
+
+    for i in 0..count {
+      byte = block[first + i]
+      for k in 0..8 {
+        signal = if (byte & (0x80 >> k)) == 0 { @amplitude } else { -@amplitude }
+        heard = (signal + @deviation * noise[i][k]).round_half_even()
+        soft[8 * (first + i) + k] = i8(heard.to_int_clamped(-127, 127))
+      }
+    }
+  }
+
+  @rng = rng
 }

@@ -1,3 +1,5 @@
+import ./plain
+
 fn heard(snr: Decibels, seed: Int, block: [u8]) -> List<i8> {
   var channel = Channel(snr, seed), soft = List.filled(8 * block.size, i8(0))
   channel.send(block, edit soft)
@@ -25,4 +27,17 @@ test "a seed decides the noise" {
 test "there has to be one soft value for each bit" {
   var channel = Channel(0.0, 1), soft = [i8(0); 9]
   expect channel.send([0], edit soft) fails WrongSize { expected: 8, found: 9 }
+}
+
+test "it hears what drawing one bit's noise at a time would" (seed: u32, block: List<u8>, snr: i8) {
+  long = block + List.filled(Int(seed % 70), u8(0x5c))
+  var channel = Channel(F64(snr) / 4.0, seed), rng = random.new(seed)
+  var soft = List.filled(8 * long.size, i8(0))
+  for _ in 0..2 {
+    channel.send(long, edit soft)
+    for at, bit in plain.bits_of(long) {
+      value = channel.amplitude * (1.0 - 2.0 * F64(bit)) + channel.deviation * rng.normal()
+      expect Int(soft[at]) == value.round_half_even().to_int_clamped(-127, 127)
+    }
+  }
 }

@@ -3,7 +3,8 @@
 import ./channel { Channel, Decibels }
 import ./checksum { checksum_bits }
 import ./code { BlockBits, Code, CodeError }
-import ./min_sum { belief_in_xor }
+import ./min_sum { belief_in_second, belief_in_xor }
+import ./rows { row_of, swapped }
 
 pub type Trials = u32 where it >= 1
 
@@ -33,37 +34,54 @@ pub fn Design.code(self) -> Code fails CodeError {
 }
 
 // The code is linear and the channel is symmetric, so a block of zeros stands for any block.
-fn Design.simulate(self) -> List<Tally> {
-  var channel = Channel(@snr, @seed)
-  var beliefs = List.filled(@block_bits, i32(0)), tallies = List.filled(@block_bits, Tally {})
+simd fn Design.simulate(self) -> List<Tally> {
+  var channel = Channel(@snr, @seed), soft = List.filled(@block_bits, i8(0))
+  var beliefs = List.filled(@block_bits / 8, [i32(0); 8])
+  var half_failures = List.filled(beliefs.size, [0; 8]), totals = List.filled(beliefs.size, [0; 8])
+  zeros = List.filled(@block_bits / 8, u8(0))
   for _ in 0..@trials {
-    for edit belief in beliefs { belief = channel.hear(0) }
+    channel.hear(zeros, edit soft)
+    for i, edit row in beliefs { row = row_of<i32, 8>(k => soft[8 * i + k]) }
     cancel_zeros(edit beliefs)
-    for position, edit tally in tallies {
-      tally.half_failures += 1 - beliefs[position].sign()
-      tally.total_belief += beliefs[position]
+    for i, row in beliefs {
+      half_failures[i] = row_of<Int, 8>(k => half_failures[i][k] + (1 - row[k].sign()))
+      totals[i] = row_of<Int, 8>(k => totals[i][k] + row[k])
     }
   }
 
-  tallies
+  List.filled_by(@block_bits, at => Tally {
+    half_failures: half_failures[at / 8][at % 8],
+    total_belief: totals[at / 8][at % 8],
+  })
 }
 
 // Turns beliefs about the bits that were sent into a decoder's belief about each position, once
 // it's been told that those before it are 0. That way no position is blamed for another's failure.
-fn cancel_zeros(edit beliefs: [i32]) {
+inline fn cancel_zeros(edit beliefs: [[i32; 8]]) {
   var half = beliefs.size / 2
   while half > 0 {
-    for start in 0..beliefs.size by 2 * half {
-      for at in start..start + half {
-        a = beliefs[at]
-        b = beliefs[at + half]
-        beliefs[at] = belief_in_xor(a, b)
-        beliefs[at + half] = a + b
-      }
+    for pair in 0..beliefs.size / 2 {
+      at = pair + (pair & -half)
+      (a, b) = (beliefs[at], beliefs[at + half])
+      beliefs[at] = row_of<i32, 8>(k => belief_in_xor(a[k], b[k]))
+      beliefs[at + half] = row_of<i32, 8>(k => belief_in_second(a[k], b[k], 0))
     }
 
     half /= 2
   }
+
+  for edit row in beliefs {
+    row = cancel_in_row<1>(cancel_in_row<2>(cancel_in_row<4>(row)))
+  }
+}
+
+inline fn cancel_in_row<half>(row: [i32; 8]) -> [i32; 8] {
+  other = swapped<i32, 8, half>(row)
+  row_of<i32, 8>(k => if (k & half) == 0 {
+    belief_in_xor(row[k], other[k])
+  } else {
+    belief_in_second(other[k], row[k], 0)
+  })
 }
 
 // Good positions may never fail in any trial, so a tie goes by how sure the decoder was.

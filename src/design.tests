@@ -50,3 +50,38 @@ test "a reading has to have a byte, and to fit with its checksum" {
   expect Design { ..design, reading_bytes: 3 }.code() fails :unsupported_message(40)
   expect Design { ..design, reading_bytes: 0 }.code() fails :unsupported_message(16)
 }
+
+// The belief about a position, when all those before it are 0.
+fn plain_belief(beliefs: [Int], position: Size) -> Int {
+  if beliefs.size == 1 { return beliefs[0] }
+  half = beliefs.size / 2
+  below = List.filled_by(half, i => {
+    (a, b) = (beliefs[i], beliefs[half + i])
+    if position < half { a.sign() * b.sign() * Int(min(a.abs(), b.abs())) } else { a + b }
+  })
+
+  plain_belief(below, position % half)
+}
+
+test "the tallies are those of one position at a time" (seed: u32, snr: i8) {
+  design = Design {
+    block_bits: 32 << (seed % 3),
+    reading_bytes: 1,
+    snr: F64(snr) / 8.0,
+    trials: 2,
+    seed,
+  }
+
+  var channel = Channel(design.snr, seed), soft = List.filled(design.block_bits, i8(0))
+  var expected = List.filled(design.block_bits, Tally {})
+  for _ in 0..design.trials {
+    channel.send(List.filled(design.block_bits / 8, u8(0)), edit soft)
+    for position, edit tally in expected {
+      belief = plain_belief(soft.map(value => Int(value)), position)
+      tally.half_failures += 1 - belief.sign()
+      tally.total_belief += belief
+    }
+  }
+
+  expect design.simulate() == expected
+}

@@ -1,5 +1,6 @@
 // Runs the package at its real size, on codes that were designed with the usual number of trials.
 
+import codec
 import polar { Channel, Code, Decoder, Design, Lost }
 import random
 
@@ -40,12 +41,21 @@ fn false_alarms(code: Code, blocks: Size) -> Int {
   count
 }
 
+// A 1 for each position that isn't frozen.
+fn free_in_hex(code: Code) -> Text {
+  var bytes = List.filled(code.block_bytes(), u8(0))
+  for at, is_frozen in code.frozen { bytes[at / 8] |= u8(not is_frozen) << (7 - at % 8) }
+  codec.hex(bytes)
+}
+
 fn ensure(holds: Bool, expectation: Str) {
   if not holds { fail Unmet { expectation } }
 }
 
 fn main() {
   code = Design { block_bits: 256, reading_bytes: 8, snr: -3.0 }.code()
+  in_service = "0000000000000001000000010001077f000000070017177f01171fff7fffffff"
+  ensure(free_in_hex(code) == in_service, "a design gives the code that meters already have")
   ensure(send<8>(code, F64.infinity(), 10_000) == Outcome {}, "without noise, all come back")
 
   start = Clock.monotonic()
