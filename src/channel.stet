@@ -34,26 +34,23 @@ pub fn Channel.send(edit self, block: [u8], edit soft: [i8]) fails WrongSize {
   @hear(block, edit soft)
 }
 
-// The noise is drawn a few bytes ahead, so that the rest can be done in vectors.
+// The noise is drawn this far ahead, so that the rest can be done in vectors.
+const batch_bytes = 16
+
 internal simd fn Channel.hear(edit self, block: [u8], edit soft: [i8]) {
   require soft.size == 8 * block.size
 
-  var rng = @rng, noise = [[0.0; 8]; 32]
-  for first in 0..block.size by noise.size {
-    count = min(block.size - first, noise.size)
-    for i in 0..count {
-      for k in 0..8 { noise[i][k] = rng.normal() }
-    }
-
+  var noise = [0.0; 8 * batch_bytes]
+  for first in 0..block.size by batch_bytes {
+    count = min(block.size - first, batch_bytes)
+    for edit value in noise[..8 * count] { value = @rng.normal() }
     for i in 0..count {
       byte = block[first + i]
       for k in 0..8 {
         signal = if (byte & (0x80 >> k)) == 0 { @amplitude } else { -@amplitude }
-        heard = (signal + @deviation * noise[i][k]).round_half_even()
+        heard = (signal + @deviation * noise[8 * i + k]).round_half_even()
         soft[8 * (first + i) + k] = i8(heard.to_int_clamped(-127, 127))
       }
     }
   }
-
-  @rng = rng
 }

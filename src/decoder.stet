@@ -63,6 +63,8 @@ pub fn Decoder.decode<n>(edit self, soft: [i8], edit reading: [u8]) fails Lost |
   if @greedy.decode(soft, edit @block) and @read_block(edit reading) { return }
   var step: Size = 0
   while @paths.search(soft, step) is some(paused) {
+    decreases Int.max_value() - step
+
     (start, standing) = @paths.read_leader(paused, edit @block)
     if @greedy.resume(start, standing, edit @block) and @read_block(edit reading) { return }
     step = paused

@@ -3,7 +3,7 @@
 import ./channel { Channel, Decibels }
 import ./checksum { checksum_bits }
 import ./code { BlockBits, Code, CodeError }
-import ./min_sum { belief_in_second, belief_in_xor }
+import ./min_sum { belief_in_xor }
 import ./rows { row_of, swapped }
 
 pub type Trials = u32 where it >= 1
@@ -64,7 +64,7 @@ inline fn cancel_zeros(edit beliefs: [[i32; 8]]) {
       at = pair + (pair & -half)
       (a, b) = (beliefs[at], beliefs[at + half])
       beliefs[at] = row_of<i32, 8>(k => belief_in_xor(a[k], b[k]))
-      beliefs[at + half] = row_of<i32, 8>(k => belief_in_second(a[k], b[k], 0))
+      beliefs[at + half] = row_of<i32, 8>(k => a[k] + b[k])
     }
 
     half /= 2
@@ -80,7 +80,7 @@ inline fn cancel_in_row<half>(row: [i32; 8]) -> [i32; 8] {
   row_of<i32, 8>(k => if (k & half) == 0 {
     belief_in_xor(row[k], other[k])
   } else {
-    belief_in_second(other[k], row[k], 0)
+    other[k] + row[k]
   })
 }
 

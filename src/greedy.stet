@@ -33,7 +33,7 @@ pub inline fn growth(left: WordCount, count: WordCount) -> u16 {
 
 // Takes what a node costs the path, and what it would cost at best if it were decided otherwise.
 inline fn Standing.note(edit self, cost: Int, other_cost: Int) {
-  (@metric, @rival) = (@metric +% cost, min(@rival, @metric +% other_cost))
+  (@metric, @rival) = (@metric + cost, min(@rival, @metric + other_cost))
 }
 
 pub type Greedy {
@@ -78,18 +78,15 @@ pub simd fn Greedy.decode(edit self, soft: [i8], edit block: Words) -> Bool {
 pub simd fn Greedy.resume(edit self, start: Size, standing: Standing, edit block: Words) -> Bool {
   simd512.enable()
   count = @lefts.size
-  var size = count
-  while count - size < start {
-    (first, half) = (count - size, size / 2)
+  for level in reverse (count - start).trailing_zeros()..count.trailing_zeros() {
+    (half, size) = (1 << level, 2 << level)
     for i in 0..half {
-      word = block[first + i]
+      word = block[count - size + i]
       bits = row_of<i16, word_bits>(k => if (word & (0x8000_0000 >> k)) != 0 { -1 } else { 0 })
       (a, b) = (@beliefs[size + i], @beliefs[size + half + i])
       @lefts[half + i] = bits
       @beliefs[half + i] = row_of<i16, word_bits>(k => narrow_belief_in_second(a[k], b[k], bits[k]))
     }
-
-    size = half
   }
 
   @follow(start, count, standing, edit block)
@@ -265,8 +262,7 @@ inline fn decide<size>(
 ) -> Node<size> {
   all = u32.max_value() >> (word_bits - size)
   if free == 0 {
-    standing.metric =
-      standing.metric +% total<size>(each_of<size>(beliefs, belief => max(0 -% belief, 0)))[0]
+    standing.metric += total<size>(each_of<size>(beliefs, belief => max(0 -% belief, 0)))[0]
     return [0; max(size, 8)]
   }
 

@@ -54,6 +54,7 @@ pub fn Paths.new(frozen: [Bool]) -> Paths<n, lanes> {
 // step to go on from.
 pub simd fn Paths.search(edit self, soft: [i8], first_step: Size) -> Size? {
   require 1 <= n <= max_paths
+  claim if result is some(step) { first_step < step }
 
   simd512.enable()
   var ranking = Ranking<n, lanes>(), size: Size = 0
@@ -99,12 +100,11 @@ pub simd fn Paths.search(edit self, soft: [i8], first_step: Size) -> Size? {
 pub simd fn Paths.read_leader(self, step: Size, edit block: Words) -> (Size, Standing) {
   leader = @ranking.likeliest(@ranking.in_use())
   start = @steps[step].start / word_bits
-  var lane: Size = leader, end: Size = start
-  while end > 0 {
-    count = @words.size - end
-    for i in end - count..end { block[i] = @words[i][lane] }
-    lane = @left_origins[2 + count.trailing_zeros()][lane] & i32(lanes - 1)
-    end -= count
+  var lane: Size = leader
+  for level in (@words.size - start).trailing_zeros()..@words.size.trailing_zeros() {
+    count = 1 << level
+    for i in @words.size - 2 * count..@words.size - count { block[i] = @words[i][lane] }
+    lane = @left_origins[2 + level][lane] & i32(lanes - 1)
   }
 
   (start, Standing { metric: @ranking.metric(leader), rival: @ranking.rival(leader) })
@@ -198,9 +198,12 @@ inline fn Paths.finish(edit self, step: Step, byte: Decision<lanes>) -> (Decisio
     return (node, 16)
   }
 
-  var first = start / word_bits, count: Size = max(Int(step.size) / word_bits, 1)
+  var first: Size = start / word_bits, count: Size = max(Int(step.size) / word_bits, 1)
   for i in first..first + count { @words[i] = node.bits }
   while (first & count) != 0 {
+    invariant count >= 1
+    decreases first
+
     for i in first - count..first {
       @words[i] = combine(inherit(@words[i], node.origins), @words[i + count], (a, b) => a ^ b)
     }

@@ -143,7 +143,7 @@ pub inline fn Ranking.double(
 inline fn Ranking.adopt(edit self, kept: Row<lanes>, origins: Row<lanes>) {
   places = inherit(places_of(@keys), origins)
   @keys = row_of<i32, lanes>(k => {
-    last_bit = (kept[k] +% kept[k]) & (1 << last_bit_shift)
+    last_bit = (kept[k] <<% 1) & (1 << last_bit_shift)
     (kept[k] & (-1 << metric_shift)) | i32(k) | last_bit | places[k]
   })
 }
