@@ -1,8 +1,8 @@
 // Decides a node of eight positions for every path on the list, without leaving the registers.
 //
-// A belief adds up at most 2^10 soft values of 2^7, so the wrapping operators here never wrap.
+// A belief adds up at most 2^10 soft values of 2^7, and is shifted by 11, so it fits in an i32.
 
-import ./min_sum { belief_in_second, belief_in_xor }
+import ./min_sum { belief_in_second, belief_in_xor, size_of }
 import ./ranking { Fork, Ranking, Row, inherit }
 import ./rows { combine, row_of }
 
@@ -192,5 +192,3 @@ inline fn reduce<lanes, size>(
 
   if size > 1 { combine(rows[0], rows[1], op) } else { rows[0] }
 }
-
-inline fn size_of(belief: i32) -> i32 { i32.wrap(belief.abs()) }

@@ -5,13 +5,12 @@
 // however long the list is, and it's the first to be tried at the end. A tie is left to the list.
 // The same goes for a path that leads the list partway through a block.
 //
-// The positions of a node run side by side in 16-bit lanes. Every number here is a sum of different
-// beliefs or of smaller ones, and the shortcut is only taken if all their sizes together fit in an
-// i16. So the wrapping operators never wrap, and only keep overflow tests out of vector code.
+// The positions of a node run side by side in 16-bit lanes. Every number here is at most a sum of
+// different soft values, and the shortcut is only taken if all their sizes together fit in an i16.
 
 import masks
 import cpu/simd512
-import ./min_sum { narrow_belief_in_second, narrow_belief_in_xor }
+import ./min_sum { narrow_belief_in_second, narrow_belief_in_xor, narrow_size_of }
 import ./rows { across, combine, row_of, swapped }
 import ./words { WordCount, Words, max_words, word_bits }
 
@@ -92,7 +91,8 @@ pub simd fn Greedy.resume(edit self, start: Size, standing: Standing, edit block
   @follow(start, count, standing, edit block)
 }
 
-// Decodes a block of `count` words from `start` on, once the beliefs of the rest are in place.
+// Decodes a block of `count` words from `start` on, once the beliefs of the rest are in place. The
+// steps between words have a copy for each size of node, so that they're unrolled into registers.
 simd fn Greedy.follow(
   edit self,
   start: Size,
@@ -111,7 +111,7 @@ simd fn Greedy.follow(
     else => (beliefs, total) = @begin<32>()
   }
 
-  if total > i16.max_value() { return false }
+  if total >= i16.max_value() { return false }
   var standing = first, done = start
   loop {
     bits = decide_32(beliefs, @free[done], edit standing)
@@ -151,7 +151,7 @@ inline fn Greedy.begin<size>(edit self) -> (Lanes, Int) {
     for k in 0..word_bits { sizes[k] = sizes[k] +% node[i][k].abs() }
   }
 
-  for k in 0..word_bits { total = total +% u32(sizes[k]) }
+  for k in 0..word_bits { total += u32(sizes[k]) }
   (@descend<size>(node), total)
 }
 
@@ -225,6 +225,7 @@ inline fn put_rows<size>(edit levels: [Lanes], rows: [Lanes; size]) {
   for i in 0..size { level[i] = rows[i] }
 }
 
+// An inline function can't call itself, so each size is given the next one down.
 inline fn decide_32(beliefs: Node<32>, free: u32, edit standing: Standing) -> Node<32> {
   decide<32>(beliefs, free, edit standing, decide_16)
 }
@@ -341,9 +342,7 @@ inline fn each_of<size>(node: Node<size>, f: fn(i16) -> i16) -> Node<size> {
   row_of<i16, max(size, 8)>(k => f(node[k]))
 }
 
-inline fn sizes_of<size>(node: Node<size>) -> Node<size> {
-  each_of<size>(node, belief => i16.wrap(belief.abs()))
-}
+inline fn sizes_of<size>(node: Node<size>) -> Node<size> { each_of<size>(node, narrow_size_of) }
 
 inline fn total<size>(node: Node<size>) -> Node<size> {
   across<i16, max(size, 8), size>(node, (a, b) => a +% b)

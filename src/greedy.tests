@@ -3,7 +3,7 @@ import ./code { Code }
 import ./design { Design }
 import ./paths { Paths }
 import ./plain
-import ./samples { Signal, any_code, designed_code, soft_for, soft_values }
+import ./samples { Signal, any_code, block_for, designed_code, soft_for, soft_values }
 import ./words { write_bytes }
 
 // Returns the bits of the block that the shortcut is sure of.
@@ -70,6 +70,16 @@ test "it leaves a block whose sums might not fit to the list" {
   code = Code(List.filled_by(256, position => position < 232))
   var greedy = Greedy(code.frozen), soft = List.filled(256, i8(-128))
   expect greedy.sure_of(soft) is none
-  soft[0] = -127
+  soft[0] = -126
   expect greedy.sure_of(soft) == List.filled(256, 1)
+}
+
+test "it's right about the loudest blocks that it takes" (seed: u32) {
+  var rng = random.new(seed)
+  code = designed_code(edit rng, 256 << rng.below(3))
+  reading = rng.bytes(code.reading_bytes)
+  strength = i8(i16.max_value() / i16(code.block_bits))
+  soft = soft_for(code, reading, F64.infinity(), 0).map(value => value.sign() * strength)
+  var greedy = Greedy(code.frozen)
+  expect greedy.sure_of(soft) == plain.bits_of(block_for(code, reading))
 }

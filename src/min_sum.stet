@@ -4,8 +4,9 @@
 // only compares and adds beliefs, so it's exact in integers and needn't know the level of the
 // noise.
 //
-// A soft value is at most 2^7 in size, and a belief adds up at most 2^10 of them, so nothing here
-// comes near to wrapping. The wrapping operators only keep overflow tests out of vector loops.
+// A soft value is at most 2^7 in size, and a belief adds up at most 2^10 of them. Each of the
+// decoder's files says why its sums fit their lanes, so `+%`, `-%` and `*%` never wrap in them, and
+// only keep overflow tests out of vector code. test/no_wrap.sh checks that.
 
 must not panic
 
@@ -28,16 +29,20 @@ test belief_in_second {
   5, 3, -1 => -2
 }
 
-// The same two steps in 16 bits, for callers that know their beliefs to fit.
+pub inline fn size_of(belief: i32) -> i32 { i32.wrap(belief.abs()) }
+
+// The same in 16 bits, for callers that know their beliefs to fit.
 pub inline fn narrow_belief_in_xor(a: i16, b: i16) -> i16 { min(a, b) -% min(a +% b, 0) }
 
 pub inline fn narrow_belief_in_second(a: i16, b: i16, flip: i16) -> i16 {
   (b -% flip) +% (a ^ flip)
 }
 
+pub inline fn narrow_size_of(belief: i16) -> i16 { i16.wrap(belief.abs()) }
+
 // What deciding on a bit adds to a path's metric: the size of a belief that says otherwise.
-pub inline fn cost_of_zero(belief: i32) -> i32 { max(0 -% belief, 0) }
-pub inline fn cost_of_one(belief: i32) -> i32 { max(belief, 0) }
+spec fn cost_of_zero(belief: Int) -> Int { max(-belief, 0) }
+spec fn cost_of_one(belief: Int) -> Int { max(belief, 0) }
 
 spec fn is_belief(belief: Int) -> Bool { -(1 << 17) <= belief <= 1 << 17 }
 

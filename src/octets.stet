@@ -1,10 +1,10 @@
 // The list's steps between nodes of eight positions or more, on 16-bit beliefs.
 //
 // A belief about such a node adds up at most 2^7 soft values of 2^7, and so does any sum here. So
-// the wrapping operators never wrap, and only keep overflow tests out of vector code.
+// they fit in an i16, whatever the block.
 
 import ./byte { Decision }
-import ./min_sum { narrow_belief_in_xor }
+import ./min_sum { narrow_belief_in_xor, narrow_size_of }
 import ./ranking { Ranking, Row, belief_shift, inherit }
 import ./rows { combine, row_of }
 
@@ -87,18 +87,18 @@ pub inline fn fold<n, lanes>(
   for octet in node {
     for j in 0..4 {
       sums[j] = combine(sums[j], octet[j], (a, b) => a +% b)
-      sizes[j] = combine(sizes[j], octet[j], (a, b) => a +% i16.wrap(b.abs()))
+      sizes[j] = combine(sizes[j], octet[j], (a, b) => a +% narrow_size_of(b))
     }
   }
 
   for j in 0..4 {
-    pairs = combine(sizes[j], sums[j], (a, b) => a -% i16.wrap(b.abs()))
+    pairs = combine(sizes[j], sums[j], (a, b) => a -% narrow_size_of(b))
     for k in 0..lanes {
       canceled[k] = canceled[k] +% (i32(pairs[2 * k]) + i32(pairs[2 * k + 1]))
     }
   }
 
-  ranking.charge(row_of<i32, lanes>(k => canceled[k] <<% belief_shift))
+  ranking.charge(row_of<i32, lanes>(k => canceled[k] *% (1 << belief_shift)))
   sums
 }
 

@@ -9,7 +9,7 @@
 import cpu/simd512
 import ./byte { Decision, decide_8, double_8, doubled, joined }
 import ./greedy { Standing, growth }
-import ./min_sum { narrow_belief_in_xor }
+import ./min_sum { narrow_belief_in_xor, narrow_size_of }
 import ./octets {
   Octet, firsts, fold, go_left, go_right, go_right_in_common, last_seconds, spread, widened,
 }
@@ -57,6 +57,8 @@ pub simd fn Paths.search(edit self, soft: [i8], first_step: Size) -> Size? {
   claim if result is some(step) { first_step < step }
 
   simd512.enable()
+
+  // `size` and `last` are about the left half that was finished last.
   var ranking = Ranking<n, lanes>(), size: Size = 0
   var last = Decision { origins: [i32(0); lanes], bits: [u32(0); lanes] }
   if first_step > 0 {
@@ -71,9 +73,9 @@ pub simd fn Paths.search(edit self, soft: [i8], first_step: Size) -> Size? {
   var paused: Size? = none
   for at in first_step..@steps.size {
     step = @steps[at]
-
-    // A try that fails costs more here than one that's given up, so it takes twice the lead.
     is_last_node = step.start + size == soft.size and size >= word_bits
+
+    // A pause that comes to nothing is costly, so it takes twice the lead that should be enough.
     if is_last_node
         and at > first_step
         and ranking.has_leader(2 * growth(size / word_bits, soft.size / word_bits)) {
@@ -124,17 +126,18 @@ inline fn Paths.open(edit self, soft: [i8], edit ranking: Ranking<n, lanes>) -> 
     size /= 2
   }
 
+  // This is what `fold` does, but once for all paths.
   node = @common[size..2 * size]
   var sums = [i16(0); 8], sizes = [i16(0); 8], canceled: i32 = 0
   for i in 0..size / 8 {
     for k in 0..8 {
       sums[k] = sums[k] +% node[8 * i + k]
-      sizes[k] = sizes[k] +% i16.wrap(node[8 * i + k].abs())
+      sizes[k] = sizes[k] +% narrow_size_of(node[8 * i + k])
     }
   }
 
-  for k in 0..8 { canceled = canceled +% (sizes[k] -% i16.wrap(sums[k].abs())) }
-  ranking.charge([canceled <<% belief_shift; lanes])
+  for k in 0..8 { canceled += i32(sizes[k]) - i32(sums[k].abs()) }
+  ranking.charge([canceled << belief_shift; lanes])
   spread<lanes>(sums)
 }
 

@@ -67,3 +67,15 @@ test "the longest block's largest sums don't wrap" {
   var paths = Paths<32, 32>(code.frozen)
   expect paths.survivors(code, soft) == plain_survivors(code, soft, 32)
 }
+
+// The first code has two long frozen runs, and the second has short ones at every depth.
+test "and nor do they in 16 bits, whatever is frozen" {
+  code = each(
+    Code(List.filled_by(1024, at => at % 512 < 500)),
+    Code(List.filled_by(1024, at => at.count_ones() < 8)),
+  )
+  period = each(1, 2, 1024)
+  soft = List.filled_by(1024, at => if at % period * 2 < period { i8(-128) } else { 127 })
+  var paths = Paths<3, 4>(code.frozen)
+  expect paths.survivors(code, soft) == plain_survivors(code, soft, 3)
+}

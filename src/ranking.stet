@@ -6,9 +6,9 @@
 // still says where it came from.
 //
 // A metric is at most the total size of a block's soft values, which is 2^17, on top of `vacant` or
-// `unused`. So the wrapping operators here never wrap, and only keep overflow tests out of vector
-// code.
+// `unused`. So a key fits in an i32.
 
+import ./min_sum { size_of }
 import ./rows { across, combine, row_of, swapped }
 
 pub const max_paths = 32
@@ -77,7 +77,7 @@ pub inline fn Ranking.has_leader(self, growth: u16) -> Bool {
   lowest = across<u32, lanes, lanes>(keys, (a, b) => min(a, b))
   var close: u32 = 0
   for k in 0..lanes {
-    close |= if keys[k] <= lowest[k] +% (lowest[k] >> 8) *% u32(growth) { u32(1) << k } else { 0 }
+    close |= if keys[k] <= lowest[k] + (lowest[k] >> 8) * u32(growth) { u32(1) << k } else { 0 }
   }
 
   close.count_ones() == 1
@@ -117,7 +117,7 @@ pub inline fn Ranking.is_settled(self, margins: Row<lanes>) -> Bool {
 pub inline fn Ranking.fork(edit self, total: Row<lanes>, sizes: Row<lanes>) -> Fork<lanes> {
   // The keys for a 0 and for a 1 are the same distance either side of a middle.
   middles = combine(@keys, sizes, (key, size) => key +% (size +% next_bit / 2))
-  distances = row_of<i32, lanes>(k => i32.wrap((total[k] +% next_bit / 2).abs()))
+  distances = row_of<i32, lanes>(k => size_of(total[k] +% next_bit / 2))
   kept = lower_half(combine(middles, distances, (a, b) => a -% b), @branches(middles, distances))
   @adopt(kept, kept)
   Fork { origins: kept, bits: row_of<i32, lanes>(k => (kept[k] <<% 26) >> 31) }
@@ -171,12 +171,12 @@ inline fn places_of<lanes>(keys: Row<lanes>) -> Row<lanes> {
   if lanes <= 16 {
     marks = row_of<u32, lanes>(k => u32(1) << ((keys[k] >> last_bit_shift) & 31))
     all = across<u32, lanes, lanes>(marks, (a, b) => a | b)
-    row_of<i32, lanes>(k => i32((all[k] & (marks[k] -% 1)).count_ones()) << place_shift)
+    row_of<i32, lanes>(k => i32((all[k] & (marks[k] - 1)).count_ones()) << place_shift)
   } else {
     marks = row_of<u64, lanes>(k => u64(1) << ((keys[k] >> last_bit_shift) & 63))
     var all: u64 = 0
     for k in 0..lanes { all |= marks[k] }
-    row_of<i32, lanes>(k => i32((all & (marks[k] -% 1)).count_ones()) << place_shift)
+    row_of<i32, lanes>(k => i32((all & (marks[k] - 1)).count_ones()) << place_shift)
   }
 }
 
