@@ -75,6 +75,24 @@ test "and so it is for any code and any signal" (
   expect_plain_answers<8>(edit rng, code, signals)
 }
 
+// At these strengths, some blocks take the shortcut, some leave the list early and some are lost.
+fn expect_plain_traffic<n>(block_bits: BlockBits, reading_bytes: Size, blocks: Size) {
+  code = Design { block_bits, reading_bytes, snr: -3.0, trials: 200 }.code()
+  var decoder = Decoder<n>(code), rng = random.new(1)
+  for seed in 0..blocks {
+    soft = soft_for(code, rng.bytes(reading_bytes), -6.5 + 5.0 * F64(seed) / F64(blocks), seed)
+    expected = plain.reading_of(plain.survivors(code.frozen, soft, n))
+    expect decoder.reading_in(soft).map(reading => plain.bits_of(reading)) == expected
+  }
+}
+
+test "and so it is on a receiver's traffic" {
+  set_time_limit(120s)
+  expect_plain_traffic<4>(128, 4, 60)
+  expect_plain_traffic<8>(256, 8, 40)
+  expect_plain_traffic<16>(512, 16, 10)
+}
+
 // Two readings' blocks are heard at once, so both survive, and both pass.
 test "of two paths that pass, the likelier wins, and in a tie the smaller reading" {
   (low_strength, high_strength, winner) = each((51, 50, u8(3)), (50, 51, u8(200)), (50, 50, u8(3)))
