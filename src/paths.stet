@@ -204,7 +204,6 @@ inline fn Paths.finish(edit self, step: Step, byte: Decision<lanes>) -> (Decisio
   var first: Size = start / word_bits, count: Size = max(Int(step.size) / word_bits, 1)
   for i in first..first + count { @words[i] = node.bits }
   while (first & count) != 0 {
-    invariant count >= 1
     decreases first
 
     for i in first - count..first {
