@@ -37,7 +37,7 @@ fn main() {
 | `Design { block_bits, reading_bytes, snr }.code()` | Simulates 20,000 blocks, and freezes the positions that fail most. `trials` and `seed` are optional. |
 | `code.frozen`, `Code(frozen)` | A Bool for each position, and the code that has them. Design a code once and keep this list, since a meter and its receiver need exactly the same one. |
 | `code.encode(reading, edit block)` | Fills `code.block_bytes()` bytes with the bits to send, top bit first. |
-| `Decoder<n>(code)` | Makes a decoder that keeps n paths, from 1 to 32. Powers of two are fastest. |
+| `Decoder<n>(code)` | Makes a decoder that keeps n paths, from 1 to 32. It takes about as long as the next of 4, 8, 16 and 32. |
 | `decoder.decode(soft, edit reading)` | Fills `reading` from the likeliest path that passes the checksum, or fails with `Lost`. |
 | `Channel(snr, seed)`, `channel.send(block, edit soft)` | Simulates BPSK in white Gaussian noise. |
 
@@ -50,23 +50,44 @@ fn main() {
 - **A wrong reading can pass by chance.** With 8 paths, expect about one for every 8,000 blocks that
   can't be decoded, and with more paths proportionally more.
 
-demo/main.stet has both ends of a link under several covers, and bench/main.stet times the decoder:
+demo/main.stet has both ends of a link under several covers. bench/main.stet times the decoder at
+one strength at a time, and bench/traffic.stet on a busy receiver's mix:
 
     stet build demo/main.stet -o tmp/demo && tmp/demo
     stet build bench/main.stet -o tmp/bench && tmp/bench
+    stet build bench/traffic.stet -o tmp/traffic && tmp/traffic
 
-These are for 10,000 readings of 8 bytes in 256-bit blocks, on one core of a recent Xeon:
+## How fast it is
+
+These times are for one core of a recent Xeon that was busy with other work. They're about half as
+long when it's quiet. First, 10,000 readings of 8 bytes in 256-bit blocks:
 
 | Paths | Es/N0 | Lost | Time to decode |
 |-:|-:|-:|-:|
-| 8 | -2 dB | 0 | 50 ms |
-| 8 | -3 dB | 10 | 50 ms |
-| 8 | -4 dB | 306 | 50 ms |
-| 1 | -3 dB | 544 | 40 ms |
-| 32 | -3 dB | 1 | 170 ms |
+| 8 | -2 dB | 0 | 8 ms |
+| 8 | -3 dB | 10 | 15 ms |
+| 8 | -4 dB | 306 | 21 ms |
+| 1 | -3 dB | 544 | 14 ms |
+| 32 | -3 dB | 1 | 30 ms |
 
-The paths run side by side in vector lanes. A fork copies no buffer: a path reads its ancestor's
-until it next writes. src/paths.stet explains how.
+In the receiver's mix, seven blocks in ten are heard at -3 to +3 dB, two at -6 to -3 dB, and one is
+only noise. These are for each block:
+
+| Bits | Bytes | Paths | To encode | To decode | To decode without AVX-512 |
+|-:|-:|-:|-:|-:|-:|
+| 128 | 4 | 4 | 40 ns | 0.8 µs | 0.8 µs |
+| 256 | 8 | 8 | 55 ns | 1.2 µs | 1.3 µs |
+| 512 | 16 | 16 | 90 ns | 2.5 µs | 4.6 µs |
+
+A decoder for 256 bits and 8 paths holds about 9 KB.
+
+- **A clear block skips the list.** The decoder first follows the likeliest path alone, and stops if
+  it can tell that the list would have put that path first (src/greedy.stet). So a weak block takes
+  about four times as long as a clear one. So does a block whose soft values add up to 32,767 or
+  more in size, which only long, loud blocks do. The answer is the same either way.
+- **The paths run side by side in vector lanes.** A fork copies no buffer: a path reads its
+  ancestor's until it next writes (src/paths.stet). A sorting network picks the survivors
+  (src/ranking.stet).
 
 ## What's proved
 
@@ -75,18 +96,22 @@ until it next writes. src/paths.stet explains how.
   your buffer as it was when it fails. Finding the right message is only tested.
 - `encode` accepts exactly the buffers of the right size, and never panics.
 - A design gives a code of the sizes that you asked for, exactly when the reading fits. A code
-  has a separate position, which isn't frozen, for each bit of a message.
+  has a separate position, which isn't frozen, for each bit of a message. Moving the bits to and
+  from those positions is only tested.
 
 The decoder's claims are proved for lists of 1, 4, 8, 16 and 32 paths, and not for every n.
 
 ## What's only tested
 
 - Without noise, every reading comes back as it was sent.
-- The decoder ends with exactly the paths and metrics of a plain one that copies everything at each
+- The list ends with exactly the paths and metrics of a plain decoder that copies everything at each
   fork (src/plain.tests), even with ties, extreme values and earlier blocks in its buffers.
+- The shortcuts change no answer: a path that's followed alone is the one that the list would put
+  first, and the parity checks rule out no path that would pass its checksum.
 - The likeliest path that passes is the one that's chosen, and `Lost` means that none passed.
 - The checksum and the encoder agree with their definitions, the channel mishears as often as theory
   says, and the positions that fail most are the ones that are frozen.
 - Silence is never taken for a reading, and noise or a bare carrier about as seldom as chance allows.
-- The decoder's sums stay far inside 32 bits. Its indexes are checked as it runs.
-- Speed and losses at full size (test/ten_thousand.stet).
+- The decoder's sums fit their 16-bit and 32-bit lanes. They aren't checked as it runs, but
+  test/no_wrap.sh runs its tests with checks on them. Its indexes are checked as it runs.
+- Speed and losses at full size, and that a meter's design still gives the same code (test/ten_thousand.stet).
