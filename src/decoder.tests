@@ -1,7 +1,7 @@
 import random { Rng }
 import ./design { Design }
-import ./plain
-import ./samples { Signal, any_code, designed_code, soft_for, soft_values }
+import ./plain { Survivor }
+import ./samples { Signal, any_code, designed_code, drawn_code, soft_for, soft_values }
 
 const meter = Design { block_bits: 64, reading_bytes: 2, snr: -1.0, trials: 300 }
 
@@ -73,6 +73,66 @@ test "and so it is for any code and any signal" (
   code = if is_designed { designed_code(edit rng, bits) } else { any_code(edit rng, bits) }
   expect_plain_answers<1>(edit rng, code, signals)
   expect_plain_answers<8>(edit rng, code, signals)
+}
+
+// The list's size decides its lanes, and how many of those are unused.
+test "and so it is at every length, with lists of every width" (seed: u32, signal: Signal) {
+  set_time_limit(120s)
+  var rng = random.new(seed)
+  code = drawn_code(edit rng, 1024)
+  signals = [signal, :marginal, :coarse]
+  match rng.below(10) {
+    0 => expect_plain_answers<1>(edit rng, code, signals)
+    1 => expect_plain_answers<2>(edit rng, code, signals)
+    2 => expect_plain_answers<3>(edit rng, code, signals)
+    3 => expect_plain_answers<4>(edit rng, code, signals)
+    4 => expect_plain_answers<5>(edit rng, code, signals)
+    5 => expect_plain_answers<8>(edit rng, code, signals)
+    6 => expect_plain_answers<9>(edit rng, code, signals)
+    7 => expect_plain_answers<16>(edit rng, code, signals)
+    8 => expect_plain_answers<17>(edit rng, code, signals)
+    else => expect_plain_answers<32>(edit rng, code, signals)
+  }
+}
+
+// How a block comes to its answer.
+type Route = alone | leader | first_survivor | later_survivor | lost
+
+fn Decoder.route_of<n>(edit self, soft: [i8], survivors: [Survivor]) -> Route {
+  if plain.reading_of(survivors) is none { return :lost }
+  if plain.reading_of(survivors.sorted_by(path => path.metric)[..1]) is none {
+    return :later_survivor
+  }
+
+  if @greedy.decode(soft, edit @block) { return :alone }
+  var step: Size = 0
+  while @paths.search(soft, step) is some(paused) {
+    (start, standing) = @paths.read_leader(paused, edit @block)
+    if @greedy.resume(start, standing, edit @block) { return :leader }
+    step = paused
+  }
+
+  :first_survivor
+}
+
+// A comparison says nothing about a shortcut that no block took.
+test "and so it is by each route to an answer, at every length" {
+  set_time_limit(120s)
+  block_bits: BlockBits = each(64, 128, 256, 512, 1024)
+
+  // A long code with much to spare hardly ever needs a later survivor.
+  code = Design { block_bits, reading_bytes: 3 * block_bits / 32 - 2, snr: 2.0, trials: 50 }.code()
+  var decoder = Decoder<8>(code), rng = random.new(1), routes = Set<Route>()
+  for _ in 0..300 {
+    soft = soft_values(edit rng, if rng.chance(0.5) { :marginal } else { :coarse }, code)
+    survivors = plain.survivors(code.frozen, soft, 8)
+    answer = decoder.reading_in(soft)
+    expect answer.map(reading => plain.bits_of(reading)) == plain.reading_of(survivors)
+    routes.add(decoder.route_of(soft, survivors))
+    if routes.size == Route.all.size { break }
+  }
+
+  expect routes == Set.of(Route.all)
 }
 
 // At these strengths, some blocks take the shortcut, some leave the list early and some are lost.

@@ -1,9 +1,9 @@
-import random
+import random { Rng }
 import ./code { Code }
 import ./design { Design }
-import ./paths { Paths }
+import ./paths { Paths, PathsFor }
 import ./plain
-import ./samples { Signal, any_code, block_for, designed_code, soft_for, soft_values }
+import ./samples { Signal, any_code, block_for, designed_code, drawn_code, soft_for, soft_values }
 import ./words { write_bytes }
 
 // Returns the bits of the block that the shortcut is sure of.
@@ -64,6 +64,45 @@ test "it finishes a list's leader as the list would have" {
   }
 
   expect starts == Set.of([4, 6, 7])
+}
+
+// The checksum would hide most of a shortcut's mistakes from a test of the whole decoder. So this
+// compares each block that it's sure of, whether or not that would pass.
+fn expect_plain_leaders<n>(edit rng: Rng, code: Code, signals: [Signal]) {
+  var greedy = Greedy(code.frozen), paths: PathsFor<n> = Paths(code.frozen)
+  var block = [u32(0); max_words], bytes = List.filled(code.block_bytes(), u8(0))
+  for signal in signals {
+    soft = soft_values(edit rng, signal, code)
+    var step: Size = 0, sure = List<Words>()
+    if greedy.decode(soft, edit block) { sure.push(block) }
+    while paths.search(soft, step) is some(paused) {
+      (start, standing) = paths.read_leader(paused, edit block)
+      if greedy.resume(start, standing, edit block) { sure.push(block) }
+      step = paused
+    }
+
+    if sure.is_empty() { continue }
+    survivors = plain.survivors(code.frozen, soft, n).sorted_by(path => path.metric)
+    expect survivors[1..].all(path => path.metric > survivors[0].metric)
+    for words in sure {
+      write_bytes(words, edit bytes)
+      expect plain.bits_of(bytes) == plain.block_of(code.frozen, survivors[0].message)
+    }
+  }
+}
+
+test "and so it does for any code, signal and list" (seed: u32, signal: Signal) {
+  set_time_limit(120s)
+  var rng = random.new(seed)
+  code = drawn_code(edit rng, 1024)
+  signals = [signal, :marginal, :coarse, :clipped]
+  match rng.below(5) {
+    0 => expect_plain_leaders<1>(edit rng, code, signals)
+    1 => expect_plain_leaders<3>(edit rng, code, signals)
+    2 => expect_plain_leaders<8>(edit rng, code, signals)
+    3 => expect_plain_leaders<16>(edit rng, code, signals)
+    else => expect_plain_leaders<23>(edit rng, code, signals)
+  }
 }
 
 test "it leaves a block whose sums might not fit to the list" {

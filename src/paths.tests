@@ -2,7 +2,7 @@ import random { Rng }
 import ./code { Code }
 import ./design { Design }
 import ./plain { Survivor }
-import ./samples { Signal, any_code, soft_values }
+import ./samples { Signal, any_code, designed_code, soft_values }
 import ./words { max_words, transform, write_bytes }
 
 // Returns the paths that survive, in the order that they'd be tried.
@@ -58,6 +58,19 @@ test "and so it does with a list of another size" (seed: u32, signals: [Signal; 
   expect_same_survivors<5>(edit rng, code, signals)
   expect_same_survivors<16>(edit rng, code, signals)
   expect_same_survivors<32>(edit rng, code, signals)
+}
+
+test "and so it does with the longest blocks" (seed: u32, signal: Signal) {
+  set_time_limit(120s)
+  var rng = random.new(seed)
+  bits = 512 << rng.below(2)
+  code = if rng.chance(0.5) { designed_code(edit rng, bits) } else { any_code(edit rng, bits) }
+  match rng.below(4) {
+    0 => expect_same_survivors<3>(edit rng, code, [:marginal, signal])
+    1 => expect_same_survivors<8>(edit rng, code, [:marginal, signal])
+    2 => expect_same_survivors<16>(edit rng, code, [:marginal, signal])
+    else => expect_same_survivors<17>(edit rng, code, [:marginal, signal])
+  }
 }
 
 // The last position adds up all 1024 values.

@@ -31,8 +31,22 @@ pub fn soft_for(code: Code, reading: [u8], snr: Decibels, seed: Int) -> List<i8>
   soft
 }
 
-// Faint values make paths tie at most forks, and extreme ones make the largest sums.
-pub type Signal = clean | noisy | buried | faint | extreme | silent
+// Either kind of code, with a block of any length up to `max_bits`.
+pub fn drawn_code(edit rng: Rng, max_bits: BlockBits) -> Code {
+  bits = 32 << rng.between(0, max_bits.trailing_zeros() - 5)
+  if rng.chance(0.75) { designed_code(edit rng, bits) } else { any_code(edit rng, bits) }
+}
+
+// Faint values make paths tie at most forks, and extreme ones make the largest sums. A marginal
+// block is about as weak as its code can bear, so that a small slip changes what's decoded. A
+// coarse one is that with few levels, and a clipped one is that with too much gain.
+pub type Signal = clean | noisy | buried | faint | extreme | silent | marginal | coarse | clipped
+
+fn marginal_soft(edit rng: Rng, code: Code, reading: [u8]) -> List<i8> {
+  rate = F64(code.positions.size) / F64(code.block_bits)
+  shannon_limit = 10.0 * ((F64(4).pow(rate) - 1.0) / 2.0).log10()
+  soft_for(code, reading, shannon_limit + 1.0 + 5.0 * rng.float(), rng.below(1 << 32))
+}
 
 pub fn soft_values(edit rng: Rng, signal: Signal, code: Code) -> List<i8> {
   reading = rng.bytes(code.reading_bytes)
@@ -43,5 +57,10 @@ pub fn soft_values(edit rng: Rng, signal: Signal, code: Code) -> List<i8> {
     :faint => soft_for(code, reading, 0.0, rng.below(1 << 32)).map(value => value / 16)
     :extreme => List.filled_by(code.block_bits, _ => if rng.chance(0.9) { i8(-128) } else { 127 })
     :silent => List.filled(code.block_bits, i8(0))
+    :marginal => marginal_soft(edit rng, code, reading)
+    :coarse => marginal_soft(edit rng, code, reading).map(value => value / 12)
+    :clipped => {
+      marginal_soft(edit rng, code, reading).map(value => i8((8 * Int(value)).clamp(-128, 127)))
+    }
   }
 }
