@@ -153,6 +153,28 @@ test "and so it is on a receiver's traffic" {
   expect_plain_traffic<16>(512, 16, 10)
 }
 
+// These make the largest sums, for test/no_wrap.sh. A block of zeros that's heard as ones has the
+// highest metric, and a clear one has the largest beliefs.
+test "and so it is on the loudest blocks" {
+  set_time_limit(120s)
+  code = each(
+    Code(List.filled_by(1024, at => at < 1000)),
+    Code(List.filled_by(1024, at => at >= 24)),
+    Code(List.filled_by(1024, at => at.count_ones() < 8)),
+    Code(List.filled_by(1024, at => at % 512 < 500)),
+  )
+
+  clear = soft_for(code, List.filled(code.reading_bytes, u8(0x5c)), F64.infinity(), 0)
+  var decoder = Decoder<5>(code)
+
+  // The first two are either side of the most that the shortcut takes.
+  for (zero, one) in [(i8(31), i8(-31)), (32, -32), (127, -128), (-128, 127), (-128, -128)] {
+    soft = clear.map(value => if value > 0 { zero } else { one })
+    expected = plain.reading_of(plain.survivors(code.frozen, soft, 5))
+    expect decoder.reading_in(soft).map(reading => plain.bits_of(reading)) == expected
+  }
+}
+
 // Two readings' blocks are heard at once, so both survive, and both pass.
 test "of two paths that pass, the likelier wins, and in a tie the smaller reading" {
   (low_strength, high_strength, winner) = each((51, 50, u8(3)), (50, 51, u8(200)), (50, 50, u8(3)))

@@ -1,16 +1,21 @@
 #!/bin/sh
-# The decoder's vector code uses wrapping operators on sums that always fit. This runs its tests on
-# a copy that has checked operators in their place, so that a sum which doesn't fit panics.
+# The decoder's vector code uses wrapping operators on sums that always fit. This runs the package's
+# tests on a copy that has checked operators in their place, so that a sum which doesn't fit panics.
 set -eu
 copy=$(mktemp -d)
 trap 'rm -rf "$copy"' EXIT
 cp -R package.stet polar.stet src "$copy"
 cd "$copy"
-for name in min_sum greedy ranking byte octets paths; do
-  sed -E -e 's/ ([-+*])% / \1 /g' -e 's/\.wrap\(belief\.abs\(\)\)/(belief.abs())/' \
-    -e '/^must not panic/d' "src/$name.stet" > checked
-  mv checked "src/$name.stet"
+for file in src/*.stet; do
+  sed -E -e 's/ ([-+*])%( |$)/ \1\2/g' -e 's/\.wrap\(belief\.abs\(\)\)/(belief.abs())/' \
+    -e '/^must not panic/d' "$file" > checked
+  mv checked "$file"
 done
 
-stet test src/greedy.stet
-stet test src/paths.stet
+# A sum that's written in another way mustn't slip through unchecked.
+if grep -nE '^[^/]*([-+*]%|wrap\(.*abs\(\))' src/*.stet; then
+  echo "these sums still wrap" >&2
+  exit 1
+fi
+
+stet test --thorough
