@@ -1,5 +1,9 @@
 // The checksum that follows each reading: CRC-16/IBM-3740, also known as CCITT-FALSE.
 
+part proofs/checksum
+
+import ./definition { bits_of, crc, shifted_in }
+
 must not panic
 
 pub const checksum_bits = 16
@@ -8,18 +12,27 @@ pub const checksum_bits = 16
 // 1s if it's inverted, as in wireless M-Bus. Both encode to a block that's all or nearly all 0s, so
 // silence or a bare carrier would often pass for that reading.
 pub inline fn checksum(reading: [u8]) -> u16 {
+  claim result == crc(bits_of(reading))
+
   var register: u16 = 0xffff, at: Size = 0
   while at + 8 <= reading.size {
+    invariant at <= reading.size and register == crc(bits_of(reading)[..8 * at])
+
+    proof eight_more_bytes(reading, at)
     register = remainder(reading.load_be64(at) ^ (u64(register) << 48))
     at += 8
   }
 
   if at + 4 <= reading.size {
+    proof four_more_bytes(reading, at)
     register = remainder(reading.load_be32(at) ^ (u32(register) << 16))
     at += 4
   }
 
-  for byte in reading[at..] {
+  for i, byte in reading[at..] {
+    invariant register == crc(bits_of(reading)[..8 * (at + i)])
+
+    proof one_more_byte(reading, at + i)
     register = remainder(u16(byte) ^ (register >> 8)) ^ (register <<% 8)
   }
 
