@@ -5,7 +5,11 @@
 
 import cpu/simd512
 import ./checksum { checksum, checksum_bits }
-import ./words { Wiring, Words, max_words, transform, word_bits, write_bytes }
+import ./definition { bits_of, block_for, free_positions, is_zero, message_for, placed }
+import ./words {
+  Wiring, Words, bits_in, bits_in_part, byte_in, bytes_have_the_bits, is_written, padding_is_zero,
+  max_words, transform, word_bits, write_bytes,
+}
 
 must not panic
 
@@ -54,8 +58,16 @@ pub type Code {
   claim @reading_bytes >= 1 and @positions.size == 8 * @reading_bytes + checksum_bits
   claim @positions.size == @frozen.count(is_frozen => not is_frozen)
   claim every position in @positions { position < @block_bits and not @frozen[position] }
+  claim @positions.size == free_positions(@frozen).size
+  claim every bit, position in @positions { position == free_positions(@frozen)[bit] }
   // No two bits of a message share a position.
   claim every i in 1..@positions.size { @positions[i - 1] < @positions[i] }
+  // Each bit of a message is wired to its position, and nothing else is wired.
+  claim every bit in 0..max_block_bits {
+    every at in 0..max_block_bits {
+      @to_positions.connects(bit, at) == (bit < @positions.size and @positions[bit] == at)
+    }
+  }
 
 // Makes the code that has these frozen positions. The others decide the size of a reading.
 pub fn Code.new(frozen: [Bool]) -> Code fails CodeError {
@@ -70,6 +82,8 @@ pub fn Code.new(frozen: [Bool]) -> Code fails CodeError {
   block_bits = BlockBits.of(frozen.size) else fail :unsupported_block(frozen.size)
   var positions = List<u16>()
   for position, is_frozen in frozen {
+    invariant positions.map(at => Int(at)) == range_list(0, position).filter(at => not frozen[at])
+
     if not is_frozen { positions.push(u16(position)) }
   }
 
@@ -83,6 +97,12 @@ pub fn Code.block_bytes(self) -> Size { @block_bits / 8 }
 
 // Takes the bits at the free positions back to a message.
 internal fn Code.to_message(self) -> Wiring {
+  claim every at in 0..max_block_bits {
+    every bit in 0..max_block_bits {
+      result.connects(at, bit) == (bit < @positions.size and @positions[bit] == at)
+    }
+  }
+
   Wiring(List.filled_by(@positions.size, bit => (@positions[bit], u16(bit))))
 }
 
@@ -93,26 +113,66 @@ pub simd fn Code.encode(self, reading: [u8], edit block: [u8]) fails WrongSize {
   claim terminates
   claim succeeds == (reading.size == @reading_bytes and 8 * block.size == @block_bits)
   claim if fails { block == old block }
+  claim if succeeds { bits_of(block) == block_for(@frozen, reading) }
 
   check_size(@reading_bytes, reading.size)
   check_size(@block_bytes(), block.size)
   simd512.enable()
   var words = @to_positions.apply(message_of(reading))
+  prove bits_in(words)[..@block_bits] == placed(@frozen, message_for(reading))
+  prove is_zero(bits_in(words)[@block_bits..])
+  proof padding_is_zero(words, @block_bits / word_bits)
+  proof bits_in_part(words, 0, @block_bits / word_bits)
   transform(edit words, @block_bits / word_bits)
+  proof bits_in_part(words, 0, @block_bits / word_bits)
   write_bytes(words, edit block)
 }
 
 inline fn message_of(reading: [u8]) -> Words {
   require reading.size <= max_block_bits / 8 - 2
+  claim bits_in(result)[..8 * reading.size + checksum_bits] == message_for(reading)
 
   var message = [u32(0); max_words]
   whole = reading.size / 4
-  for i in 0..whole { message[i] = reading.load_be32(4 * i) }
+  for i in 0..whole {
+    invariant is_written(message, reading, 4 * i)
+
+    message[i] = reading.load_be32(4 * i)
+  }
 
   // What's left of the reading is followed by its checksum, which may cross into another word.
   rest = reading[4 * whole..]
   ending = rest.load_le64_padded().swap_bytes() | (u64(checksum(reading)) << (48 - 8 * rest.size))
   message[whole] = u32(ending >> 32)
   if rest.size == 3 { message[whole + 1] = u32.wrap(ending) }
+  spec check = checksum(reading)
+  spec bytes = reading + [u8.wrap(check >> 8), u8.wrap(check)]
+  proof ending_has_the_checksum(rest.load_le64_padded(), check, rest.size)
+  prove every k in 0..rest.size + 2 { bytes[4 * whole + k] == u8.wrap(ending >> (56 - 8 * k)) }
+  prove every k in 0..rest.size + 2 {
+    byte_in(message, 4 * whole + k) == u8.wrap(ending >> (56 - 8 * k))
+  } by {
+    cases k
+  }
+
+  prove every at in 0..bytes.size { bytes[at] == byte_in(message, at) } by {
+    prove at < 4 * whole
+      or bytes[4 * whole + (at - 4 * whole)] == u8.wrap(ending >> (56 - 8 * (at - 4 * whole)))
+  }
+
+  proof bytes_have_the_bits(message, bytes)
   message
+}
+
+proof fn ending_has_the_checksum(rest: u64, check: u16, size: Int) {
+  spec ending = rest.swap_bytes() | (u64(check) << (48 - 8 * size))
+
+  require 0 <= size <= 3, every k in 0..8 { k < size or u8.wrap(rest >> (8 * k)) == 0 }
+
+  claim every k in 0..3 {
+    k >= size or u8.wrap(ending >> (56 - 8 * k)) == u8.wrap(rest >> (8 * k))
+  } by bits
+
+  claim u8.wrap(ending >> (56 - 8 * size)) == u8.wrap(check >> 8) by bits
+  claim u8.wrap(ending >> (48 - 8 * size)) == u8.wrap(check) by bits
 }

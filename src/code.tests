@@ -1,6 +1,6 @@
 import random
 import ./plain
-import ./samples { any_code, block_for }
+import ./samples { any_code }
 
 fn last_are_free(block_bits: Size, free: Size) -> List<Bool> {
   List.filled_by(block_bits, position => position < block_bits - free)
@@ -10,7 +10,7 @@ test "the encoder multiplies by the polar matrix" (seed: u32) {
   var rng = random.new(seed)
   code = any_code(edit rng, 32 << rng.below(6))
   reading = rng.bytes(code.reading_bytes)
-  expect plain.bits_of(block_for(code, reading)) == plain.encode(code.frozen, reading)
+  expect plain.bits_of(samples.block_for(code, reading)) == plain.encode(code.frozen, reading)
 }
 
 test "a block's length is a power of two from 32 to 1024" {

@@ -1,6 +1,8 @@
 // What the package computes, a bit at a time. Claims are stated in these words, and none of this is
 // compiled.
 
+part proofs/definition
+
 // A byte's top bit comes first.
 pub spec fn bits_of(bytes: [u8]) -> [Bool] {
   opaque
@@ -19,4 +21,63 @@ pub spec fn crc(bits: [Bool]) -> u16 {
 
 pub spec fn shifted_in(register: u16, bit: Bool) -> u16 {
   (register <<% 1) ^ (if (register >= 0x8000) != bit { 0x1021 } else { 0 })
+}
+
+// A message is a reading and then its checksum, high byte first.
+pub spec fn message_for(reading: [u8]) -> [Bool] {
+  claim result.size == 8 * reading.size + 16
+
+  checksum = crc(bits_of(reading))
+  bits_of(reading + [u8.wrap(checksum >> 8), u8.wrap(checksum)])
+}
+
+pub spec fn free_positions(frozen: [Bool]) -> [Int] {
+  range_list(0, frozen.size).filter(at => not frozen[at])
+}
+
+// A message's bits go in the free positions, in order, and the frozen ones are 0.
+pub spec fn placed(frozen: [Bool], message: [Bool]) -> [Bool] {
+  opaque
+
+  claim result.size == frozen.size
+  claim every at in 0..frozen.size { result[at] == is_placed(frozen, message, at) }
+
+  range_list(0, frozen.size).map(at => is_placed(frozen, message, at))
+}
+
+spec fn is_placed(frozen: [Bool], message: [Bool], at: Int) -> Bool {
+  free = free_positions(frozen)
+  any i in 0..min(free.size, message.size) { free[i] == at and message[i] }
+}
+
+// The bits that a meter sends.
+pub spec fn block_for(frozen: [Bool], reading: [u8]) -> [Bool] {
+  polar(placed(frozen, message_for(reading)))
+}
+
+// The polar transform: each half is transformed, and then (a, b) become (a xor b, b).
+pub spec fn polar(bits: [Bool]) -> [Bool] {
+  opaque
+
+  decreases bits.size
+  claim result.size == bits.size
+
+  if bits.size <= 1 { return bits }
+  half = bits.size / 2
+  xor(polar(bits[..half]), polar(bits[half..])) + polar(bits[half..])
+}
+
+pub spec fn xor(a: [Bool], b: [Bool]) -> [Bool] {
+  opaque
+
+  require a.size <= b.size
+  claim result.size == a.size
+  claim every i in 0..a.size { result[i] == (a[i] != b[i]) }
+
+  range_list(0, a.size).map(i => a[i] != b[i])
+}
+
+// The sizes that a block can be halved to.
+pub spec fn is_node_size(size: Int) -> Bool {
+  size is 1 | 2 | 4 | 8 | 16 | 32 | 64 | 128 | 256 | 512 | 1024
 }

@@ -1,0 +1,132 @@
+// The algebra of the polar transform.
+
+part of definition
+
+pub proof fn polar_of_halves(a: [Bool], b: [Bool]) {
+  require a.size == b.size, a.size >= 1
+  claim polar(a + b) == xor(polar(a), polar(b)) + polar(b)
+
+  prove (a + b)[..a.size] == a and (a + b)[a.size..] == b
+
+  unfold polar(a + b)
+}
+
+pub proof fn polar_is_linear(a: [Bool], b: [Bool]) {
+  require a.size == b.size, is_node_size(a.size)
+  decreases a.size
+  claim polar(xor(a, b)) == xor(polar(a), polar(b))
+
+  if a.size == 1 {
+    unfold polar(a)
+    unfold polar(b)
+    unfold polar(xor(a, b))
+    return
+  }
+
+  half = a.size / 2
+  prove xor(a, b)[..half] == xor(a[..half], b[..half])
+  prove xor(a, b)[half..] == xor(a[half..], b[half..])
+  polar_is_linear(a[..half], b[..half])
+  polar_is_linear(a[half..], b[half..])
+  unfold polar(a)
+  unfold polar(b)
+  unfold polar(xor(a, b))
+}
+
+// The halves can as well be mixed before they're transformed.
+pub proof fn polar_mixes_first(a: [Bool], b: [Bool]) {
+  require a.size == b.size, is_node_size(a.size)
+  claim polar(a + b) == polar(xor(a, b)) + polar(b)
+
+  polar_of_halves(a, b)
+  polar_is_linear(a, b)
+}
+
+pub proof fn polar_undoes_itself(bits: [Bool]) {
+  require is_node_size(bits.size)
+  decreases bits.size
+  claim polar(polar(bits)) == bits
+
+  unfold polar(bits)
+  if bits.size == 1 { return }
+  (a, b) = (bits[..bits.size / 2], bits[bits.size / 2..])
+  polar_mixes_first(xor(polar(a), polar(b)), polar(b))
+  prove xor(xor(polar(a), polar(b)), polar(b)) == polar(a)
+  polar_undoes_itself(a)
+  polar_undoes_itself(b)
+}
+
+pub spec fn is_zero(bits: [Bool]) -> Bool {
+  every i in 0..bits.size { not bits[i] }
+}
+
+pub proof fn polar_keeps_zeros(bits: [Bool]) {
+  require is_node_size(bits.size), is_zero(bits)
+  claim polar(bits) == bits
+
+  polar_is_linear(bits, bits)
+  prove xor(bits, bits) == bits
+}
+
+// A short block can be transformed as the start of a longer one.
+pub proof fn polar_ignores_padding(bits: [Bool], size: Int) {
+  require is_node_size(bits.size), is_node_size(size), size <= bits.size, is_zero(bits[size..])
+  decreases bits.size
+  claim polar(bits) == polar(bits[..size]) + bits[size..]
+
+  if size == bits.size {
+    prove bits[..size] == bits
+    return
+  }
+
+  (a, b) = (bits[..bits.size / 2], bits[bits.size / 2..])
+  prove size <= a.size
+  polar_keeps_zeros(b)
+  polar_ignores_padding(a, size)
+  prove a[..size] == bits[..size]
+  prove xor(polar(a), b) == polar(a)
+  unfold polar(bits)
+}
+
+// One scale of the transform, on a whole block.
+pub spec fn mixed(bits: [Bool], half: Int) -> [Bool] {
+  opaque
+
+  require half >= 1
+  claim result.size == bits.size
+  claim every at in 0..bits.size {
+    result[at]
+      == (bits[at] != (at % (2 * half) < half and at + half < bits.size and bits[at + half]))
+  }
+
+  range_list(0, bits.size).map(at => {
+    bits[at] != (at % (2 * half) < half and at + half < bits.size and bits[at + half])
+  })
+}
+
+// All the scales up to runs of `size`.
+pub spec fn mixed_up_to(bits: [Bool], size: Int) -> [Bool] {
+  opaque
+
+  decreases size
+  claim result.size == bits.size
+
+  if size <= 1 { bits } else { mixed(mixed_up_to(bits, size / 2), size / 2) }
+}
+
+pub proof fn scales_make_the_transform(bits: [Bool], start: Int, size: Int) {
+  require is_node_size(size), 0 <= start, start + size <= bits.size, start % size == 0
+  decreases size
+  claim mixed_up_to(bits, size)[start..start + size] == polar(bits[start..start + size])
+
+  unfold mixed_up_to(bits, size)
+  unfold polar(bits[start..start + size])
+  if size == 1 { return }
+  half = size / 2
+  prove start % half == 0 and (start + half) % half == 0 by { cases size }
+  scales_make_the_transform(bits, start, half)
+  scales_make_the_transform(bits, start + half, half)
+  prove bits[start..start + size][..half] == bits[start..start + half]
+  prove bits[start..start + size][half..] == bits[start + half..start + half + half]
+  prove every at in start..start + size { at % (2 * half) == at - start }
+}
