@@ -7,7 +7,7 @@ import ./greedy { Greedy }
 import ./parity { Parities }
 import ./paths { Paths, PathsFor }
 import ./ranking { max_paths }
-import ./words { Wiring, Words, max_words, transform, word_bits, write_bytes }
+import ./words { Wiring, Words, is_padded, max_words, transform, word_bits, write_bytes }
 
 // No surviving path passed its checksum.
 pub data Lost {}
@@ -28,6 +28,13 @@ pub type Decoder<n> {
   message: List<u8>,
   to_message: Wiring,
 }
+  claim word_bits * @paths.words.size == @block_bits
+  claim @greedy.words() == @paths.words.size and @parities.words() == @paths.words.size
+  claim is_padded(@block, @paths.words.size)
+  claim 3 <= @message.size <= @block_bits / 8
+  claim every method {
+    @block_bits == old @block_bits and @message.size == old @message.size
+  }
 
 pub fn Decoder.new<n>(code: Code) -> Decoder<n> {
   require 1 <= n <= max_paths
@@ -49,6 +56,7 @@ pub fn Decoder.new<n>(code: Code) -> Decoder<n> {
 pub fn Decoder.decode<n>(edit self, soft: [i8], edit reading: [u8]) fails Lost | WrongSize {
   require 1 <= n <= max_paths
   claim never allocates
+  claim never panics
   claim terminates
   claim (fails WrongSize) == (soft.size != old @block_bits or reading.size != old @message.size - 2)
   claim if fails { reading == old reading }
@@ -64,6 +72,7 @@ pub fn Decoder.decode<n>(edit self, soft: [i8], edit reading: [u8]) fails Lost |
   var step: Size = 0
   while @paths.search(soft, step) is some(paused) {
     decreases Int.max_value() - step
+    invariant step == 0 or @paths.is_pause(step)
 
     (start, standing) = @paths.read_leader(paused, edit @block)
     if @greedy.resume(start, standing, edit @block) and @read_block(edit reading) { return }
@@ -76,7 +85,7 @@ pub fn Decoder.decode<n>(edit self, soft: [i8], edit reading: [u8]) fails Lost |
 // Tries the paths that are left at the end of a search, with the likeliest first.
 simd fn Decoder.read_survivors<n>(edit self, edit reading: [u8]) -> Bool {
   require reading.size == @message.size - 2
-  claim @message.size == old @message.size
+  claim never panics
   claim if result { @holds(reading) } else { reading == old reading }
 
   simd512.enable()
@@ -94,7 +103,7 @@ simd fn Decoder.read_survivors<n>(edit self, edit reading: [u8]) -> Bool {
 // Fills `reading` from the message that `block` encodes, if that passes its checksum.
 simd fn Decoder.read_block<n>(edit self, edit reading: [u8]) -> Bool {
   require reading.size == @message.size - 2
-  claim @message.size == old @message.size
+  claim never panics
   claim if result { @holds(reading) } else { reading == old reading }
 
   simd512.enable()

@@ -10,6 +10,7 @@
 
 import masks
 import cpu/simd512
+import ./definition { is_node_size }
 import ./min_sum { narrow_belief_in_second, narrow_belief_in_xor, narrow_size_of }
 import ./rows { across, combine, row_of, swapped }
 import ./words { WordCount, Words, max_words, word_bits }
@@ -23,10 +24,23 @@ type Node<size> = [i16; max(size, 8)]
 // A path's metric, and the lowest that any other had when it was last seen.
 pub data Standing { metric: Int, rival: Int }
 
+// Far more than any metric comes to, and far less than would overflow.
+pub spec fn Standing.is_within(self, limit: Int) -> Bool {
+  -limit <= @metric <= limit and -limit <= @rival <= limit
+}
+
+spec fn Standing.has_moved(self, from: Standing, most: Int) -> Bool {
+  from.metric - most <= @metric <= from.metric + most
+    and min(from.rival, from.metric - most) <= @rival <= from.rival
+}
+
 // Guesses how much a path's metric will grow, in 256ths of itself, with `left` of a block's `count`
 // words to go. Most of it comes early, with the frozen positions. A wrong guess costs time, and
 // changes no answer.
 pub inline fn growth(left: WordCount, count: WordCount) -> u16 {
+  proved require is_node_size(count), left <= count
+  claim result <= if 2 * left <= count { 48 } else { 192 } by { cases count, left }
+
   u16((192 * left * left) >> (2 * count.trailing_zeros()))
 }
 
@@ -43,8 +57,15 @@ pub type Greedy {
   // The encoding of the last left half of each size, likewise.
   lefts: List<Lanes>,
 }
+  claim is_node_size(@lefts.size) and @lefts.size <= max_words and @beliefs.size == 2 * @lefts.size
+  claim every method { @lefts.size == old @lefts.size }
+
+pub spec fn Greedy.words(self) -> Int { @lefts.size }
 
 pub fn Greedy.new(frozen: [Bool]) -> Greedy {
+  proved require is_node_size(frozen.size), frozen.size >= word_bits
+  claim word_bits * result.words() == frozen.size
+
   var free = [u32(0); max_words]
   for position, is_frozen in frozen {
     free[position / word_bits] |= u32(not is_frozen) << (word_bits - 1 - position % word_bits)
@@ -61,6 +82,10 @@ pub fn Greedy.new(frozen: [Bool]) -> Greedy {
 // Returns whether a block's likeliest path is sure to lead the list, and if so leaves its encoding
 // in `block`.
 pub simd fn Greedy.decode(edit self, soft: [i8], edit block: Words) -> Bool {
+  proved require soft.size == word_bits * @words()
+  claim never panics
+  claim every i in @words()..max_words { block[i] == (old block)[i] }
+
   simd512.enable()
   count = soft.size / word_bits
   for word in 0..count {
@@ -75,6 +100,10 @@ pub simd fn Greedy.decode(edit self, soft: [i8], edit block: Words) -> Bool {
 // node that ends the block, and `decode` has to have been given the block. For each larger such
 // node, `block` has the path's encoding of its left half.
 pub simd fn Greedy.resume(edit self, start: Size, standing: Standing, edit block: Words) -> Bool {
+  proved require is_node_size(@words() - start), standing.is_within(1 << 32)
+  claim never panics
+  claim every i in @words()..max_words { block[i] == (old block)[i] }
+
   simd512.enable()
   count = @lefts.size
   for level in reverse (count - start).trailing_zeros()..count.trailing_zeros() {
@@ -100,6 +129,10 @@ simd fn Greedy.follow(
   first: Standing,
   edit block: Words,
 ) -> Bool {
+  proved require count == @words(), is_node_size(count - start), first.is_within(1 << 32)
+  claim never panics
+  claim every i in count..max_words { block[i] == (old block)[i] }
+
   simd512.enable()
   var beliefs: Lanes = [0; word_bits], total = 0
   match count - start {
@@ -114,6 +147,10 @@ simd fn Greedy.follow(
   if total >= i16.max_value() { return false }
   var standing = first, done = start
   loop {
+    invariant 0 <= done < count and count == @words()
+    invariant standing.is_within((1 << 32) + done * (1 << 23))
+    invariant block == old block
+
     bits = decide_32(beliefs, @free[done], edit standing)
     done += 1
     if done == count {
@@ -133,6 +170,7 @@ simd fn Greedy.follow(
 
     lead = standing.rival - standing.metric
     if lead * 256 <= standing.metric * growth(count - done, count) { return false }
+    prove 2 << done.trailing_zeros() <= count by { cases count }
     beliefs = match done.trailing_zeros() {
       0 => @go_right<1>(bits)
       1 => @go_right<2>(bits)
@@ -145,6 +183,9 @@ simd fn Greedy.follow(
 
 // Returns the beliefs of a node's first word, and the total size of all of the node's.
 inline fn Greedy.begin<size>(edit self) -> (Lanes, Int) {
+  proved require size <= @words()
+  claim never panics
+
   node = rows_at<size>(@beliefs)
   var sizes = [u16(0); word_bits], total: u32 = 0
   for i in 0..size {
@@ -157,6 +198,9 @@ inline fn Greedy.begin<size>(edit self) -> (Lanes, Int) {
 
 // Goes down the left of a node, and returns the beliefs of its first word.
 inline fn Greedy.descend<size>(edit self, node: [Lanes; size]) -> Lanes {
+  proved require size <= @words()
+  claim never panics
+
   var rows = copy node
   if size > 16 { @go_left<size, 16>(edit rows) }
   if size > 8 { @go_left<size, 8>(edit rows) }
@@ -175,6 +219,9 @@ inline fn Greedy.go_left<size, half>(edit self, edit rows: [Lanes; size]) {
 
 // Takes the encoding of a left half's last word, and returns the beliefs of the next word.
 inline fn Greedy.go_right<size>(edit self, last: Lanes) -> Lanes {
+  proved require 2 * size <= @words()
+  claim never panics
+
   bits = @encoding<size>(last)
   put_rows(edit @lefts, bits)
   above = rows_at<2 * size>(@beliefs)
@@ -191,6 +238,9 @@ inline fn Greedy.go_right<size>(edit self, last: Lanes) -> Lanes {
 
 // Takes the encoding of a node's last word, and returns that of the node.
 inline fn Greedy.encoding<size>(self, last: Lanes) -> [Lanes; size] {
+  proved require size <= @words()
+  claim never panics
+
   var bits = [last; size]
   if size > 1 { @join<size, 1>(edit bits) }
   if size > 2 { @join<size, 2>(edit bits) }
@@ -261,6 +311,10 @@ inline fn decide<size>(
   edit standing: Standing,
   decide_half: fn(Node<size / 2>, u32, edit Standing) -> Node<size / 2>,
 ) -> Node<size> {
+  proved require standing.is_within((1 << 40) - size * (1 << 18))
+  claim never panics
+  claim standing.has_moved(old standing, size * (1 << 18))
+
   all = u32.max_value() >> (word_bits - size)
   if free == 0 {
     standing.metric += total<size>(each_of<size>(beliefs, belief => max(0 -% belief, 0)))[0]

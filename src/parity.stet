@@ -17,7 +17,11 @@ pub type Parities {
   odd: u8,
 }
 
+pub spec fn Parities.words(self) -> Int { @masks.size }
+
 pub fn Parities.new(code: Code) -> Parities {
+  claim word_bits * result.words() == code.block_bits
+
   var reading = List.filled(code.reading_bytes, u8(0))
   odd = u8.wrap(checksum(reading))
 

@@ -8,15 +8,16 @@
 
 import cpu/simd512
 import ./byte { Decision, decide_8, double_8, doubled, joined }
+import ./definition { is_node_size }
 import ./greedy { Standing, growth }
 import ./min_sum { narrow_belief_in_xor, narrow_size_of }
 import ./octets {
   Octet, firsts, fold, go_left, go_right, go_right_in_common, last_seconds, spread, widened,
 }
-import ./ranking { Ranking, Row, belief_shift, inherit, max_paths }
+import ./ranking { Ranking, Row, belief_shift, inherit }
 import ./rows { combine }
-import ./schedule { Step, schedule }
-import ./words { Words, word_bits }
+import ./schedule { Step, covers, is_node, schedule }
+import ./words { Words, max_words, word_bits }
 
 pub type Paths<n, lanes> {
   steps: List<Step>,
@@ -32,12 +33,31 @@ pub type Paths<n, lanes> {
   left_bits: [[u32; lanes]; 2],
   pub readonly ranking: Ranking<n, lanes>,
 }
+  claim is_node_size(@words.size) and @words.size <= max_words
+  claim @beliefs.size == 4 * @words.size and @common.size == 2 * word_bits * @words.size
+  claim covers(@steps, word_bits * @words.size)
+  claim every method { @words.size == old @words.size and @steps == old @steps }
+
+// A search can pause at a step that begins the block's last half, last quarter and so on.
+pub spec fn Paths.is_pause(self, step: Int) -> Bool {
+  0 < step < @steps.size
+    and is_node_size(word_bits * @words.size - @steps[step].start)
+    and word_bits <= word_bits * @words.size - @steps[step].start < word_bits * @words.size
+}
+
+// A left half of this size ends just before `end`.
+spec fn ends_left_half(end: Int, size: Int) -> Bool {
+  is_node_size(size) and size >= 8 and end >= size and is_node(end - size, 2 * size)
+}
 
 // A list of n paths, in as few lanes as will hold it.
 pub type PathsFor<n> =
   Paths<n, (4 << (min((n - 1) / 4, 1) + min((n - 1) / 8, 1) + min((n - 1) / 16, 1)))>
 
 pub fn Paths.new(frozen: [Bool]) -> Paths<n, lanes> {
+  proved require is_node_size(frozen.size), frozen.size >= word_bits
+  claim word_bits * result.words.size == frozen.size
+
   Paths {
     steps: schedule(frozen, n),
     beliefs: List.filled(frozen.size / 8, [[0; 2 * lanes]; 4]),
@@ -53,8 +73,10 @@ pub fn Paths.new(frozen: [Bool]) -> Paths<n, lanes> {
 // if one is far ahead as it comes to the block's last half, last quarter and so on, and returns the
 // step to go on from.
 pub simd fn Paths.search(edit self, soft: [i8], first_step: Size) -> Size? {
-  require 1 <= n <= max_paths
-  claim if result is some(step) { first_step < step }
+  require 1 <= n <= lanes, lanes is 4 | 8 | 16 | 32
+  proved require soft.size == word_bits * @words.size, first_step == 0 or @is_pause(first_step)
+  claim never panics
+  claim if result is some(step) { first_step < step and @is_pause(step) }
 
   simd512.enable()
 
@@ -64,6 +86,7 @@ pub simd fn Paths.search(edit self, soft: [i8], first_step: Size) -> Size? {
   if first_step > 0 {
     start = Int(@steps[first_step].start)
     (ranking, size) = (@ranking, soft.size - start)
+    prove ends_left_half(start, size) by { cases size }
     last = Decision {
       origins: @left_origins[size.trailing_zeros() - 3],
       bits: @words[start / word_bits - 1],
@@ -72,6 +95,13 @@ pub simd fn Paths.search(edit self, soft: [i8], first_step: Size) -> Size? {
 
   var paused: Size? = none
   for at in first_step..@steps.size {
+    invariant @steps == old @steps and @words.size == old @words.size and paused is none
+    invariant if at == 0 {
+      size == 0
+    } else {
+      at == @steps.size or ends_left_half(@steps[at].start, size)
+    }
+
     step = @steps[at]
     is_last_node = step.start + size == soft.size and size >= word_bits
 
@@ -100,6 +130,11 @@ pub simd fn Paths.search(edit self, soft: [i8], first_step: Size) -> Size? {
 // Takes the step where a search paused. Returns that step's word and the leader's standing, and
 // fills the start of `block` with the leader's encoding of each left half that's been finished.
 pub simd fn Paths.read_leader(self, step: Size, edit block: Words) -> (Size, Standing) {
+  proved require @is_pause(step)
+  claim never panics
+  claim is_node_size(@words.size - result.0) and result.1.is_within(1 << 32)
+  claim every i in @words.size..max_words { block[i] == (old block)[i] }
+
   leader = @ranking.likeliest(@ranking.in_use())
   start = @steps[step].start / word_bits
   var lane: Size = leader
@@ -114,14 +149,25 @@ pub simd fn Paths.read_leader(self, step: Size, edit block: Words) -> (Size, Sta
 
 // Fills `block` with a surviving path's encoding.
 pub inline fn Paths.read_block(self, path: Size, edit block: Words) {
+  proved require path < lanes
+  claim never panics
+  claim every i in 0..max_words {
+    block[i] == if i < @words.size { @words[i][path] } else { (old block)[i] }
+  }
+
   for i, row in @words { block[i] = row[path] }
 }
 
 // Goes down the left of the block, and returns the beliefs for the first step.
 inline fn Paths.open(edit self, soft: [i8], edit ranking: Ranking<n, lanes>) -> Octet<lanes> {
+  proved require soft.size == word_bits * @words.size
+  claim never panics
+
   widen(soft, edit @common[soft.size..])
   var size: Size = soft.size
   while size > @steps[0].size {
+    invariant is_node_size(size) and @steps[0].size <= size <= soft.size
+
     go_left_in_common(@common[size..2 * size], edit @common[size / 2..size])
     size /= 2
   }
@@ -150,7 +196,12 @@ inline fn Paths.enter(
   left: Decision<lanes>,
   edit ranking: Ranking<n, lanes>,
 ) -> Octet<lanes> {
+  proved require ends_left_half(step.start, half), is_node(step.start, step.size), step.size >= 8
+  proved require step.start + step.size <= word_bits * @words.size
+  claim never panics
+
   start = Int(step.start)
+  prove step.size <= half and start + half <= word_bits * @words.size by { cases half }
   if half == 8 and start != 8 { return last_seconds(@beliefs[2], @beliefs[3], left) }
   var size: Size = half / 8
   first_word = (start - half) / word_bits
@@ -167,6 +218,8 @@ inline fn Paths.enter(
 
   goal = Int(step.size) / 8
   while size > max(goal, 2) {
+    invariant is_node_size(size) and goal <= size <= half / 8
+
     go_left(@beliefs[size..2 * size], edit @beliefs[size / 2..size])
     size /= 2
   }
@@ -181,6 +234,12 @@ inline fn Paths.enter(
 // Takes how a step's last byte was decided, and encodes each node that ends with it. Returns how
 // the largest of those was decided, and its size.
 inline fn Paths.finish(edit self, step: Step, byte: Decision<lanes>) -> (Decision<lanes>, Size) {
+  spec end = step.start + step.size
+
+  proved require is_node(step.start, step.size), step.size >= 8, end <= word_bits * @words.size
+  claim never panics
+  claim end == word_bits * @words.size or ends_left_half(end, result.1)
+
   start = Int(step.start)
   var node = byte
   if step.size > 8 {
@@ -205,6 +264,7 @@ inline fn Paths.finish(edit self, step: Step, byte: Decision<lanes>) -> (Decisio
   for i in first..first + count { @words[i] = node.bits }
   while (first & count) != 0 {
     decreases first
+    invariant is_node(first, count) and word_bits * (first + count) == end
 
     for i in first - count..first {
       @words[i] = combine(inherit(@words[i], node.origins), @words[i + count], (a, b) => a ^ b)

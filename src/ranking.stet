@@ -62,6 +62,8 @@ pub inline fn Ranking.in_use(self) -> u32 {
 
 // Takes a bit for each of some lanes, and returns the one with the likeliest path.
 pub inline fn Ranking.likeliest(self, among: u32) -> Size {
+  claim result < lanes
+
   var lowest = i32.max_value()
   for k in 0..lanes {
     lowest = min(lowest, if (among & (u32(1) << k)) != 0 { @keys[k] } else { i32.max_value() })
@@ -72,12 +74,15 @@ pub inline fn Ranking.likeliest(self, among: u32) -> Size {
 
 // Returns whether the likeliest path would still be that, if its metric grew by `growth` 256ths.
 pub inline fn Ranking.has_leader(self, growth: u16) -> Bool {
+  require lanes is 4 | 8 | 16 | 32, growth <= 256
+  claim never panics
+
   // The unused lanes' keys are the highest, once they're unsigned.
   keys = row_of<u32, lanes>(k => u32.wrap(@keys[k]))
   lowest = across<u32, lanes, lanes>(keys, (a, b) => min(a, b))
   var close: u32 = 0
   for k in 0..lanes {
-    close |= if keys[k] <= lowest[k] + (lowest[k] >> 8) * u32(growth) { u32(1) << k } else { 0 }
+    close |= if keys[k] - lowest[k] <= (lowest[k] >> 8) * u32(growth) { u32(1) << k } else { 0 }
   }
 
   close.count_ones() == 1

@@ -4,6 +4,8 @@
 // half before it begins its right half. It goes down as far as a node whose free positions are all
 // in its last byte.
 
+import ./definition { is_node_size }
+
 pub data Step {
   start: u16,
   size: u16,
@@ -13,7 +15,26 @@ pub data Step {
   doubles: u8 = 0,
 }
 
+// Whether a node of the tree can have this start and size.
+pub spec fn is_node(start: Int, size: Int) -> Bool {
+  is_node_size(size) and start >= 0 and start % size == 0
+}
+
+// The steps are nodes of a byte or more, which follow each other from the first position to `end`.
+pub spec fn covers(steps: [Step], end: Int) -> Bool {
+  (every i in 0..steps.size {
+    is_node(steps[i].start, steps[i].size)
+      and steps[i].size >= 8
+      and steps[i].start + steps[i].size <= end
+      and steps[i].start + steps[i].size
+        == if i + 1 < steps.size { Int(steps[i + 1].start) } else { end }
+  }) and (if steps.size == 0 { end == 0 } else { steps[0].start == 0 })
+}
+
 pub fn schedule(frozen: [Bool], list_size: Size) -> List<Step> {
+  proved require is_node_size(frozen.size), frozen.size >= 8
+  claim covers(result, frozen.size)
+
   var steps = List<Step>()
   add_node(edit steps, frozen, 0, u16(frozen.size))
   var count = 1
@@ -27,6 +48,8 @@ pub fn schedule(frozen: [Bool], list_size: Size) -> List<Step> {
 
 fn add_node(edit steps: List<Step>, frozen: [Bool], start: u16, size: u16) {
   decreases size
+  proved require is_node(start, size), size >= 8, start + size <= frozen.size, covers(steps, start)
+  claim covers(steps, start + size)
 
   last_byte = start + size - 8
   if frozen[start..last_byte].all(is_frozen => is_frozen) {
@@ -36,6 +59,7 @@ fn add_node(edit steps: List<Step>, frozen: [Bool], start: u16, size: u16) {
     return
   }
 
+  prove is_node(start, size / 2) and is_node(start + size / 2, size / 2) by { cases size }
   add_node(edit steps, frozen, start, size / 2)
   add_node(edit steps, frozen, start + size / 2, size / 2)
 }
