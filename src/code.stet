@@ -5,7 +5,9 @@
 
 import cpu/simd512
 import ./checksum { checksum, checksum_bits }
-import ./definition { bits_of, block_for, free_positions, is_zero, message_for, placed }
+import ./definition {
+  bits_of, block_for, free_positions, is_zero, message_for, passes_as_bytes, placed,
+}
 import ./words {
   Wiring, Words, bits_in, bits_in_part, byte_in, bytes_have_the_bits, is_written, padding_is_zero,
   max_words, transform, word_bits, write_bytes,
@@ -95,13 +97,18 @@ pub fn Code.new(frozen: [Bool]) -> Code fails CodeError {
 
 pub fn Code.block_bytes(self) -> Size { @block_bits / 8 }
 
-// Takes the bits at the free positions back to a message.
-internal fn Code.to_message(self) -> Wiring {
-  claim every at in 0..max_block_bits {
+pub spec fn reads_free_positions(wiring: Wiring, frozen: [Bool]) -> Bool {
+  free = free_positions(frozen)
+  every at in 0..max_block_bits {
     every bit in 0..max_block_bits {
-      result.connects(at, bit) == (bit < @positions.size and @positions[bit] == at)
+      wiring.connects(at, bit) == (bit < free.size and free[bit] == at)
     }
   }
+}
+
+// Takes the bits at the free positions back to a message.
+internal fn Code.to_message(self) -> Wiring {
+  claim reads_free_positions(result, @frozen)
 
   Wiring(List.filled_by(@positions.size, bit => (@positions[bit], u16(bit))))
 }
@@ -161,6 +168,8 @@ inline fn message_of(reading: [u8]) -> Words {
   }
 
   proof bytes_have_the_bits(message, bytes)
+  proof passes_as_bytes(bytes)
+  prove bytes[..reading.size] == reading
   message
 }
 

@@ -2,12 +2,15 @@
 
 import cpu/simd512
 import ./checksum { checksum, checksum_bits }
-import ./code { BlockBits, Code, WrongSize, check_size }
+import ./code { BlockBits, Code, WrongSize, check_size, reads_free_positions }
+import ./definition { bits_of, free_positions, message_for, message_in, passes, passes_as_bytes }
 import ./greedy { Greedy }
 import ./parity { Parities }
 import ./paths { Paths, PathsFor }
 import ./ranking { max_paths }
-import ./words { Wiring, Words, is_padded, max_words, transform, word_bits, write_bytes }
+import ./words {
+  Wiring, Words, bits_in, bits_in_part, is_padded, max_words, transform, word_bits, write_bytes,
+}
 
 // No surviving path passed its checksum.
 pub data Lost {}
@@ -27,17 +30,21 @@ pub type Decoder<n> {
   block: Words,
   message: List<u8>,
   to_message: Wiring,
+  frozen: ProofOnly<List<Bool>>,
 }
+  claim @frozen.size == @block_bits and free_positions(@frozen).size == 8 * @message.size
+  claim reads_free_positions(@to_message, @frozen)
   claim word_bits * @paths.words.size == @block_bits
-  claim @greedy.words() == @paths.words.size and @parities.words() == @paths.words.size
+  claim @greedy.words() == @paths.words.size and @parities.frozen == @frozen
   claim is_padded(@block, @paths.words.size)
   claim 3 <= @message.size <= @block_bits / 8
   claim every method {
-    @block_bits == old @block_bits and @message.size == old @message.size
+    @frozen == old @frozen and @block_bits == old @block_bits and @message.size == old @message.size
   }
 
 pub fn Decoder.new<n>(code: Code) -> Decoder<n> {
   require 1 <= n <= max_paths
+  claim result.frozen == code.frozen
   claim result.block_bits == code.block_bits and result.message.size == code.reading_bytes + 2
 
   Decoder {
@@ -48,6 +55,7 @@ pub fn Decoder.new<n>(code: Code) -> Decoder<n> {
     block: [0; max_words],
     to_message: code.to_message(),
     message: List.filled(code.reading_bytes + checksum_bits / 8, u8(0)),
+    frozen: proof_only(code.frozen),
   }
 }
 
@@ -102,15 +110,22 @@ simd fn Decoder.read_survivors<n>(edit self, edit reading: [u8]) -> Bool {
 
 // Fills `reading` from the message that `block` encodes, if that passes its checksum.
 simd fn Decoder.read_block<n>(edit self, edit reading: [u8]) -> Bool {
+  spec sent = message_in(old @frozen, bits_in((old @block)[..old @block_bits / word_bits]))
+
   require reading.size == @message.size - 2
   claim never panics
-  claim if result { @holds(reading) } else { reading == old reading }
+  claim result == passes(sent)
+  claim if result { sent == message_for(reading) } else { reading == old reading }
+  claim if result { @holds(reading) }
 
   simd512.enable()
 
   // The transform is its own inverse.
   transform(edit @block, @block_bits / word_bits)
+  proof bits_in_part(@block, 0, @block_bits / word_bits)
   write_bytes(@to_message.apply(@block), edit @message)
+  prove bits_of(@message) == sent
+  proof passes_as_bytes(@message)
   if @message.be16(reading.size) != checksum(@message[..reading.size]) { return false }
   reading.copy_from(@message[..reading.size])
   true

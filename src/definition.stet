@@ -23,15 +23,24 @@ pub spec fn shifted_in(register: u16, bit: Bool) -> u16 {
   (register <<% 1) ^ (if (register >= 0x8000) != bit { 0x1021 } else { 0 })
 }
 
-// A message is a reading and then its checksum, high byte first.
-pub spec fn message_for(reading: [u8]) -> [Bool] {
-  claim result.size == 8 * reading.size + 16
+// The checksum's high byte comes first.
+pub spec fn checksum_of(bits: [Bool]) -> [Bool] {
+  bits_of([u8.wrap(crc(bits) >> 8), u8.wrap(crc(bits))])
+}
 
-  checksum = crc(bits_of(reading))
-  bits_of(reading + [u8.wrap(checksum >> 8), u8.wrap(checksum)])
+// A message is a reading and then its checksum.
+pub spec fn message_for(reading: [u8]) -> [Bool] {
+  bits_of(reading) + checksum_of(bits_of(reading))
+}
+
+pub spec fn passes(message: [Bool]) -> Bool {
+  end = message.size - 16
+  end >= 0 and message[end..] == checksum_of(message[..end])
 }
 
 pub spec fn free_positions(frozen: [Bool]) -> [Int] {
+  claim every at in result { 0 <= at < frozen.size and not frozen[at] }
+
   range_list(0, frozen.size).filter(at => not frozen[at])
 }
 
@@ -53,6 +62,17 @@ spec fn is_placed(frozen: [Bool], message: [Bool], at: Int) -> Bool {
 // The bits that a meter sends.
 pub spec fn block_for(frozen: [Bool], reading: [u8]) -> [Bool] {
   polar(placed(frozen, message_for(reading)))
+}
+
+// The transform is its own inverse, so this is the message that a block encodes.
+pub spec fn message_in(frozen: [Bool], block: [Bool]) -> [Bool] {
+  opaque
+
+  require block.size == frozen.size
+  claim result.size == free_positions(frozen).size
+  claim every i in 0..result.size { result[i] == polar(block)[free_positions(frozen)[i]] }
+
+  free_positions(frozen).map(at => polar(block)[at])
 }
 
 // The polar transform: each half is transformed, and then (a, b) become (a xor b, b).

@@ -30,6 +30,13 @@ pub spec fn bits_in(words: [u32]) -> [Bool] {
     .map(at => has_bit32(words[at / word_bits], 31 - at % word_bits))
 }
 
+// Several blocks can lie side by side, with a lane of each word for each.
+pub spec fn block_in_lane<lanes>(words: [[u32; lanes]], lane: Int) -> [Bool] {
+  require 0 <= lane < lanes
+
+  bits_in(words.map(row => row[lane]))
+}
+
 pub spec fn is_padded(words: Words, count: Int) -> Bool {
   every i in 0..max_words { i < count or words[i] == 0 }
 }

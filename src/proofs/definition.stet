@@ -130,3 +130,44 @@ pub proof fn scales_make_the_transform(bits: [Bool], start: Int, size: Int) {
   prove bits[start..start + size][half..] == bits[start + half..start + half + half]
   prove every at in start..start + size { at % (2 * half) == at - start }
 }
+
+pub proof fn bits_of_parts(bytes: [u8], at: Int) {
+  require 0 <= at <= bytes.size
+  claim bits_of(bytes[..at]) == bits_of(bytes)[..8 * at]
+  claim bits_of(bytes[at..]) == bits_of(bytes)[8 * at..]
+}
+
+pub proof fn bits_decide_bytes(a: [u8], b: [u8]) {
+  require bits_of(a) == bits_of(b)
+  claim a == b
+
+  prove every i in 0..a.size { a[i] == b[i] } by {
+    prove every k in 0..8 { has_bit(a[i], k) == bits_of(a)[8 * i + 7 - k] }
+    prove every k in 0..8 { has_bit(b[i], k) == bits_of(b)[8 * i + 7 - k] }
+    bits_decide_a_byte(a[i], b[i])
+  }
+}
+
+proof fn bits_decide_a_byte(a: u8, b: u8) {
+  require every k in 0..8 { has_bit(a, k) == has_bit(b, k) }
+  claim a == b by bits
+}
+
+// A message passes just if its last two bytes are the checksum of the others.
+pub proof fn passes_as_bytes(bytes: [u8]) {
+  spec end = bytes.size - 2
+
+  require bytes.size >= 2
+
+  claim passes(bits_of(bytes)) == (256 * bytes[end] + bytes[end + 1] == crc(bits_of(bytes[..end])))
+  claim if passes(bits_of(bytes)) { bits_of(bytes) == message_for(bytes[..end]) }
+
+  bits_of_parts(bytes, end)
+  checksum = crc(bits_of(bytes[..end]))
+  ending = [u8.wrap(checksum >> 8), u8.wrap(checksum)]
+  if passes(bits_of(bytes)) {
+    bits_decide_bytes(bytes[end..], ending)
+  } else {
+    prove bytes[end..] != ending
+  }
+}
