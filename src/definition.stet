@@ -40,6 +40,9 @@ pub spec fn passes(message: [Bool]) -> Bool {
 
 pub spec fn free_positions(frozen: [Bool]) -> [Int] {
   claim every at in result { 0 <= at < frozen.size and not frozen[at] }
+  claim every j in 0..result.size {
+    every i in 0..j { result[i] < result[j] }
+  }
 
   range_list(0, frozen.size).filter(at => not frozen[at])
 }
@@ -100,4 +103,9 @@ pub spec fn xor(a: [Bool], b: [Bool]) -> [Bool] {
 // The sizes that a block can be halved to.
 pub spec fn is_node_size(size: Int) -> Bool {
   size is 1 | 2 | 4 | 8 | 16 | 32 | 64 | 128 | 256 | 512 | 1024
+}
+
+// A block is a binary tree whose leaves are its positions. A node of it has such a start and size.
+pub spec fn is_node(start: Int, size: Int) -> Bool {
+  is_node_size(size) and start >= 0 and start % size == 0
 }

@@ -8,7 +8,7 @@
 
 import cpu/simd512
 import ./byte { Decision, decide_8, double_8, doubled, joined }
-import ./definition { is_node_size }
+import ./definition { is_node, is_node_size }
 import ./greedy { Standing, growth }
 import ./min_sum { narrow_belief_in_xor, narrow_size_of }
 import ./octets {
@@ -16,7 +16,7 @@ import ./octets {
 }
 import ./ranking { Ranking, Row, belief_shift, inherit }
 import ./rows { combine }
-import ./schedule { Step, covers, is_node, schedule }
+import ./schedule { Step, covers, schedule }
 import ./words { Words, max_words, word_bits }
 
 pub type Paths<n, lanes> {

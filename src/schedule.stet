@@ -4,7 +4,7 @@
 // half before it begins its right half. It goes down as far as a node whose free positions are all
 // in its last byte.
 
-import ./definition { is_node_size }
+import ./definition { is_node, is_node_size }
 
 pub data Step {
   start: u16,
@@ -13,11 +13,6 @@ pub data Step {
   free: u8,
   // If the step only doubles a list that has room for that, how many paths there are before it.
   doubles: u8 = 0,
-}
-
-// Whether a node of the tree can have this start and size.
-pub spec fn is_node(start: Int, size: Int) -> Bool {
-  is_node_size(size) and start >= 0 and start % size == 0
 }
 
 // The steps are nodes of a byte or more, which follow each other from the first position to `end`.

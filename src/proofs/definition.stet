@@ -171,3 +171,13 @@ pub proof fn passes_as_bytes(bytes: [u8]) {
     prove bytes[end..] != ending
   }
 }
+
+pub proof fn halves_are_nodes(start: Int, size: Int) {
+  require is_node(start, size), size >= 2
+  claim is_node(start, size / 2) and is_node(start + size / 2, size / 2) by { cases size }
+}
+
+pub proof fn a_node_fits(start: Int, size: Int, end: Int) {
+  require is_node(start, size), is_node_size(end), size <= end, start < end
+  claim start + size <= end by { cases size }
+}

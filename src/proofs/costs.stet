@@ -1,0 +1,302 @@
+// How costs, weights and codewords split into halves.
+
+part of costs
+
+// Two sums are compared a pair of items at a time.
+pub proof fn sums_by_pairs(all: [Int], a: [Int], b: [Int], count: Int) {
+  spec half = a.size
+  spec is_at_least = every i in 0..half { all[i] + all[half + i] >= a[i] + b[i] }
+  spec is_at_most = every i in 0..half { all[i] + all[half + i] <= a[i] + b[i] }
+
+  require all.size == 2 * half, b.size == half, 0 <= count <= half
+  decreases count
+
+  claim if is_at_least {
+    all[..count].sum() + all[half..half + count].sum() >= a[..count].sum() + b[..count].sum()
+  }
+
+  claim if is_at_most {
+    all[..count].sum() + all[half..half + count].sum() <= a[..count].sum() + b[..count].sum()
+  }
+
+  if count > 0 { sums_by_pairs(all, a, b, count - 1) }
+}
+
+pub proof fn sums_by_halves(all: [Int], a: [Int], b: [Int]) {
+  spec half = a.size
+
+  require all.size == 2 * half, b.size == half
+
+  claim if every i in 0..half { all[i] + all[half + i] >= a[i] + b[i] } {
+    all.sum() >= a.sum() + b.sum()
+  }
+
+  claim if every i in 0..half { all[i] + all[half + i] <= a[i] + b[i] } {
+    all.sum() <= a.sum() + b.sum()
+  }
+
+  sums_by_pairs(all, a, b, half)
+  prove all.sum() == all[..half].sum() + all[half..half + half].sum()
+}
+
+pub proof fn a_sum_has_its_items(items: [Int], i: Int, j: Int) {
+  require every item in items { item >= 0 }, 0 <= i < items.size, 0 <= j < items.size
+  claim items.sum() >= items[i] + if i == j { 0 } else { items[j] }
+
+  rest = items.with_item_at(i, 0).with_item_at(j, 0)
+  prove rest.sum() >= 0
+}
+
+pub proof fn a_cost_has_its_items(beliefs: [Int], block: [Bool], i: Int, j: Int) {
+  require block.size == beliefs.size, 0 <= i < block.size, 0 <= j < block.size
+  claim cost(beliefs, block)
+    >= cost_of(beliefs[i], block[i]) + if i == j { 0 } else { cost_of(beliefs[j], block[j]) }
+
+  unfold cost(beliefs, block)
+  a_sum_has_its_items(costs(beliefs, block), i, j)
+}
+
+pub proof fn a_cost_is_at_most_the_weight(beliefs: [Int], block: [Bool]) {
+  require block.size == beliefs.size
+  claim 0 <= cost(beliefs, block) <= weight(beliefs)
+
+  unfold cost(beliefs, block)
+  sums_in_order(costs(beliefs, block), magnitudes(beliefs))
+}
+
+pub proof fn sums_in_order(low: [Int], high: [Int]) {
+  require low.size == high.size, every i in 0..low.size { low[i] <= high[i] }
+  decreases low.size
+  claim low.sum() <= high.sum()
+
+  if low.size > 0 { sums_in_order(low[..low.size - 1], high[..low.size - 1]) }
+}
+
+pub proof fn pairs_are_within_the_weight(beliefs: [Int]) {
+  spec half = beliefs.size / 2
+
+  claim every i in 0..half {
+    magnitude(beliefs[i]) + magnitude(beliefs[half + i]) <= weight(beliefs)
+  } by {
+    a_sum_has_its_items(magnitudes(beliefs), i, half + i)
+  }
+
+  claim every i in 0..beliefs.size { magnitude(beliefs[i]) <= weight(beliefs) } by {
+    a_sum_has_its_items(magnitudes(beliefs), i, i)
+  }
+}
+
+// A node costs what its halves do, so a path's metric adds up to the cost of its block.
+pub proof fn cost_of_halves(beliefs: [Int], left: [Bool], right: [Bool]) {
+  require beliefs.size == 2 * left.size, right.size == left.size
+  claim cost(beliefs, whole(left, right))
+    == cost(left_beliefs(beliefs), left) + cost(right_beliefs(beliefs, left), right)
+
+  (firsts, seconds) = (left_beliefs(beliefs), right_beliefs(beliefs, left))
+  sums_by_halves(costs(beliefs, whole(left, right)), costs(firsts, left), costs(seconds, right))
+  unfold cost(beliefs, whole(left, right))
+  unfold cost(firsts, left)
+  unfold cost(seconds, right)
+}
+
+// What the left half costs, and the most that the right half still could, are within the weight.
+pub proof fn weight_of_right(beliefs: [Int], left: [Bool]) {
+  require beliefs.size == 2 * left.size
+  claim cost(left_beliefs(beliefs), left) + weight(right_beliefs(beliefs, left)) <= weight(beliefs)
+  claim cost(left_beliefs(beliefs), left) >= 0
+
+  sums_by_halves(
+    magnitudes(beliefs),
+    costs(left_beliefs(beliefs), left),
+    magnitudes(right_beliefs(beliefs, left)),
+  )
+  unfold cost(left_beliefs(beliefs), left)
+}
+
+pub proof fn weight_of_left(beliefs: [Int]) {
+  require beliefs.size % 2 == 0
+  claim 0 <= 2 * weight(left_beliefs(beliefs)) <= weight(beliefs)
+
+  sums_by_halves(
+    magnitudes(beliefs),
+    magnitudes(left_beliefs(beliefs)),
+    magnitudes(left_beliefs(beliefs)),
+  )
+}
+
+pub proof fn codeword_of_halves(frozen: [Bool], left: [Bool], right: [Bool]) {
+  spec half = left.size
+
+  require is_node_size(half), right.size == half, frozen.size == 2 * half
+
+  claim is_codeword(frozen, whole(left, right))
+    == (is_codeword(frozen[..half], left) and is_codeword(frozen[half..], right))
+
+  prove whole(left, right) == xor(left, right) + right
+  polar_mixes_first(xor(left, right), right)
+  prove xor(xor(left, right), right) == left
+  bits = polar(whole(left, right))
+  prove every at in 0..half {
+    bits[at] == polar(left)[at] and frozen[..half][at] == frozen[at]
+  }
+
+  prove every at in 0..half {
+    bits[half + at] == polar(right)[at] and frozen[half..][at] == frozen[half + at]
+  }
+
+  prove every at in half..2 * half {
+    bits[at] == polar(right)[at - half] and frozen[half..][at - half] == frozen[at]
+  }
+
+  unfold is_codeword(frozen, whole(left, right))
+  unfold is_codeword(frozen[..half], left)
+  unfold is_codeword(frozen[half..], right)
+}
+
+pub proof fn a_block_has_halves(block: [Bool]) {
+  require block.size % 2 == 0
+  claim block == whole(first_half(block), block[block.size / 2..])
+}
+
+pub proof fn signs_cost_nothing(beliefs: [Int]) {
+  claim cost(beliefs, signs(beliefs)) == 0
+
+  unfold cost(beliefs, signs(beliefs))
+  prove every item in costs(beliefs, signs(beliefs)) { item == 0 }
+}
+
+pub proof fn another_costs(
+  frozen: [Bool],
+  beliefs: [Int],
+  block: [Bool],
+  least: Int,
+  other: [Bool],
+) {
+  require others_cost(frozen, beliefs, block, least), other.size <= 1024
+  claim other_costs(frozen, beliefs, block, least, other)
+
+  unfold others_cost(frozen, beliefs, block, least)
+}
+
+// The codewords of the commonest nodes.
+
+pub spec fn same_bits(size: Int, bit: Bool) -> [Bool] {
+  opaque
+
+  require size >= 0
+  claim result.size == size and every i in 0..size { result[i] == bit }
+
+  range_list(0, size).map(_ => bit)
+}
+
+pub proof fn all_frozen(frozen: [Bool], block: [Bool]) {
+  require is_node_size(frozen.size),
+    block.size == frozen.size,
+    every i in 0..frozen.size { frozen[i] }
+  claim is_codeword(frozen, block) == (block == same_bits(block.size, false))
+
+  unfold is_codeword(frozen, block)
+  if is_zero(block) { polar_keeps_zeros(block) }
+  if is_zero(polar(block)) {
+    polar_keeps_zeros(polar(block))
+    polar_undoes_itself(block)
+  }
+}
+
+pub proof fn only_last_is_free(frozen: [Bool], block: [Bool]) {
+  spec size = frozen.size
+
+  require is_node_size(size), block.size == size, every i in 0..size { frozen[i] == (i < size - 1) }
+  decreases size
+
+  claim is_codeword(frozen, block) == (block == same_bits(size, block[size - 1]))
+
+  if size == 1 {
+    unfold is_codeword(frozen, block)
+    return
+  }
+
+  half = size / 2
+  a_block_has_halves(block)
+  codeword_of_halves(frozen, first_half(block), block[half..])
+  all_frozen(frozen[..half], first_half(block))
+  only_last_is_free(frozen[half..], block[half..])
+  prove whole(same_bits(half, false), same_bits(half, block[size - 1]))
+    == same_bits(size, block[size - 1])
+  if block == same_bits(size, block[size - 1]) {
+    prove first_half(block) == same_bits(half, false)
+    prove block[half..] == same_bits(half, block[size - 1])
+  }
+}
+
+pub spec fn has_odd_ones(block: [Bool]) -> Bool {
+  opaque
+
+  require block.size >= 1
+
+  polar(block)[0]
+}
+
+pub proof fn odd_in_halves(block: [Bool]) {
+  require is_node_size(block.size)
+  claim has_odd_ones(block)
+    == if block.size == 1 { block[0] } else { has_odd_ones(first_half(block)) }
+
+  unfold has_odd_ones(block)
+  if block.size == 1 {
+    unfold polar(block)
+    return
+  }
+
+  (a, b) = (block[..block.size / 2], block[block.size / 2..])
+  polar_mixes_first(a, b)
+  prove a + b == block and xor(a, b) == first_half(block)
+  unfold has_odd_ones(first_half(block))
+}
+
+pub proof fn only_first_is_frozen(frozen: [Bool], block: [Bool]) {
+  require block.size == frozen.size,
+    block.size >= 1,
+    every i in 0..frozen.size { frozen[i] == (i == 0) }
+  claim is_codeword(frozen, block) == (not has_odd_ones(block))
+
+  unfold is_codeword(frozen, block)
+  unfold has_odd_ones(block)
+}
+
+pub proof fn a_flip_changes_the_parity(a: [Bool], b: [Bool], at: Int) {
+  require is_node_size(a.size), b.size == a.size, 0 <= at < a.size
+  require every i in 0..a.size { (a[i] != b[i]) == (i == at) }
+  decreases a.size
+  claim has_odd_ones(a) != has_odd_ones(b)
+
+  odd_in_halves(a)
+  odd_in_halves(b)
+  half = a.size / 2
+  if a.size > 1 {
+    a_flip_changes_the_parity(first_half(a), first_half(b), if at < half { at } else { at - half })
+  }
+}
+
+// The beliefs' total and their weight give the cost of all 0s, and of all 1s.
+pub proof fn cost_of_same_bits(beliefs: [Int], bit: Bool) {
+  claim 2 * cost(beliefs, same_bits(beliefs.size, bit))
+    == weight(beliefs) + if bit { beliefs.sum() } else { -beliefs.sum() }
+
+  unfold cost(beliefs, same_bits(beliefs.size, bit))
+  items = costs(beliefs, same_bits(beliefs.size, bit))
+  prove every end in 0..=beliefs.size {
+    2 * items[..end].sum()
+      == magnitudes(beliefs)[..end].sum()
+        + if bit { beliefs[..end].sum() } else { -beliefs[..end].sum() }
+  }
+}
+
+pub proof fn a_total_is_within_the_weight(beliefs: [Int]) {
+  claim magnitude(beliefs.sum()) <= weight(beliefs)
+
+  cost_of_same_bits(beliefs, false)
+  cost_of_same_bits(beliefs, true)
+  a_cost_is_at_most_the_weight(beliefs, same_bits(beliefs.size, false))
+  a_cost_is_at_most_the_weight(beliefs, same_bits(beliefs.size, true))
+}

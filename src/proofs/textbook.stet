@@ -1,0 +1,747 @@
+// What the textbook's decoder does over a whole node, so that the real one can take it in one step.
+
+part of textbook
+
+// Beliefs and metrics.
+
+pub proof fn beliefs_last_for_a_node(heard: [Int], path: [Bool], more: [Bool], size: Int) {
+  require is_node_size(heard.size), is_node_size(size), size <= heard.size
+  require path.size % size + more.size < size
+  decreases heard.size - size
+  claim node_beliefs(heard, path + more, size) == node_beliefs(heard, path, size)
+
+  unfold node_beliefs(heard, path + more, size)
+  unfold node_beliefs(heard, path, size)
+  if size == heard.size { return }
+  still_in_the_parent(path.size, more.size, size)
+  beliefs_last_for_a_node(heard, path, more, 2 * size)
+  start = path.size - path.size % (2 * size)
+  if path.size >= start + size {
+    prove (path + more)[start..start + size] == path[start..start + size]
+  }
+}
+
+proof fn still_in_the_parent(at: Int, more: Int, size: Int) {
+  require is_node_size(size), at >= 0, more >= 0, at % size + more < size
+  claim (at + more) % (2 * size) == at % (2 * size) + more by { cases size }
+  claim at % (2 * size) >= size or at % (2 * size) + more < size by { cases size }
+}
+
+pub proof fn beliefs_of_left(heard: [Int], path: [Bool], half: Int) {
+  require is_node_size(heard.size),
+    is_node_size(half),
+    is_node(path.size, 2 * half),
+    2 * half <= heard.size
+  claim node_beliefs(heard, path, half) == left_beliefs(node_beliefs(heard, path, 2 * half))
+
+  unfold node_beliefs(heard, path, half)
+}
+
+pub proof fn beliefs_of_right(heard: [Int], path: [Bool], left: [Bool]) {
+  spec half = left.size
+
+  require is_node_size(heard.size),
+    is_node_size(half),
+    is_node(path.size, 2 * half),
+    2 * half <= heard.size
+
+  claim node_beliefs(heard, path + left, half)
+    == right_beliefs(node_beliefs(heard, path, 2 * half), polar(left))
+
+  prove (path.size + half) % (2 * half) == half by { cases half }
+  unfold node_beliefs(heard, path + left, half)
+  beliefs_last_for_a_node(heard, path, left, 2 * half)
+  prove (path + left)[path.size..path.size + half] == left
+}
+
+pub proof fn one_more_position(heard: [Int], path: [Bool], bit: Bool) {
+  require is_node_size(heard.size)
+  claim metric(heard, path + [bit])
+    == metric(heard, path) + cost_of(node_beliefs(heard, path, 1)[0], bit)
+  claim number_of(path + [bit]) == 2 * number_of(path) + Int(bit)
+
+  unfold metric(heard, path + [bit])
+  unfold number_of(path + [bit])
+  prove (path + [bit])[..path.size] == path
+}
+
+pub proof fn encoding_of_halves(left: [Bool], right: [Bool]) {
+  require left.size == right.size, left.size >= 1
+  claim polar(left + right) == whole(polar(left), polar(right))
+
+  polar_of_halves(left, right)
+}
+
+// Over a whole node, a path's metric grows by what the node's encoding contradicts.
+pub proof fn metric_of_node(heard: [Int], path: [Bool], more: [Bool]) {
+  spec size = more.size
+
+  require is_node_size(heard.size), is_node(path.size, size), size <= heard.size
+  decreases size
+
+  claim metric(heard, path + more)
+    == metric(heard, path) + cost(node_beliefs(heard, path, size), polar(more))
+
+  beliefs = node_beliefs(heard, path, size)
+  if size == 1 {
+    one_more_position(heard, path, more[0])
+    prove more == [more[0]]
+    unfold polar(more)
+    unfold cost(beliefs, more)
+    prove costs(beliefs, more) == [cost_of(beliefs[0], more[0])]
+    return
+  }
+
+  (left, right) = (more[..size / 2], more[size / 2..])
+  halves_are_nodes(path.size, size)
+  metric_of_node(heard, path, left)
+  metric_of_node(heard, path + left, right)
+  beliefs_of_left(heard, path, size / 2)
+  beliefs_of_right(heard, path, left)
+  encoding_of_halves(left, right)
+  cost_of_halves(beliefs, polar(left), polar(right))
+  prove left + right == more and (path + left) + right == path + more
+}
+
+pub proof fn a_metric_never_falls(heard: [Int], path: [Bool], count: Int) {
+  require is_node_size(heard.size), 0 <= count <= path.size
+  decreases path.size
+  claim metric(heard, path[..count]) <= metric(heard, path)
+
+  if count == path.size {
+    prove path[..count] == path
+    return
+  }
+
+  unfold metric(heard, path)
+  a_metric_never_falls(heard, path[..path.size - 1], count)
+  prove path[..path.size - 1][..count] == path[..count]
+}
+
+// What a path has cost, and the most that its next node could, are within what was heard.
+pub proof fn within_what_was_heard(heard: [Int], path: [Bool], size: Int) {
+  require is_node_size(heard.size), is_node(path.size, size), path.size + size <= heard.size
+  decreases heard.size - size
+  claim metric(heard, path) + weight(node_beliefs(heard, path, size)) <= weight(heard)
+
+  if size == heard.size {
+    unfold node_beliefs(heard, path, size)
+    unfold metric(heard, path)
+    return
+  }
+
+  parent_of_a_node(path.size, size, heard.size)
+  if path.size % (2 * size) == 0 {
+    within_what_was_heard(heard, path, 2 * size)
+    beliefs_of_left(heard, path, size)
+    weight_of_left(node_beliefs(heard, path, 2 * size))
+  } else {
+    (before, left) = (path[..path.size - size], path[path.size - size..])
+    prove before + left == path
+    halves_are_nodes(before.size, 2 * size)
+    within_what_was_heard(heard, before, 2 * size)
+    beliefs_of_left(heard, before, size)
+    beliefs_of_right(heard, before, left)
+    metric_of_node(heard, before, left)
+    weight_of_right(node_beliefs(heard, before, 2 * size), polar(left))
+  }
+}
+
+pub proof fn parent_of_a_node(start: Int, size: Int, end: Int) {
+  require is_node(start, size), is_node_size(end), size < end, start + size <= end
+  claim if start % (2 * size) == 0 {
+    is_node(start, 2 * size) and start + 2 * size <= end
+  } else {
+    is_node(start - size, 2 * size)
+  } by {
+    cases size
+  }
+}
+
+pub proof fn a_metric_is_within_the_weight(heard: [Int], path: [Bool]) {
+  require is_node_size(heard.size), path.size <= heard.size
+  claim metric(heard, path) <= weight(heard)
+
+  all = path + same_bits(heard.size - path.size, false)
+  a_metric_never_falls(heard, all, path.size)
+  prove all[..path.size] == path
+  metric_of_a_block(heard, all)
+  a_cost_is_at_most_the_weight(heard, polar(all))
+}
+
+pub proof fn metric_of_a_block(heard: [Int], path: [Bool]) {
+  require is_node_size(heard.size), path.size == heard.size
+  claim metric(heard, path) == cost(heard, polar(path))
+
+  metric_of_node(heard, [], path)
+  at_the_root(heard, [])
+  prove path[..0] + path == path
+}
+
+pub proof fn at_the_root(heard: [Int], path: [Bool]) {
+  require is_node_size(heard.size)
+  claim node_beliefs(heard, path, heard.size) == heard and metric(heard, []) == 0
+
+  unfold node_beliefs(heard, path, heard.size)
+  unfold metric(heard, [])
+}
+
+// The most that a belief about a node can be, since a soft value is at most 128.
+pub spec fn belief_limit(size: Int) -> Int {
+  require is_node_size(size)
+
+  match size {
+    1 => 131_072
+    2 => 65_536
+    4 => 32_768
+    8 => 16_384
+    16 => 8192
+    32 => 4096
+    64 => 2048
+    128 => 1024
+    256 => 512
+    512 => 256
+    else => 128
+  }
+}
+
+pub proof fn beliefs_are_bounded(heard: [Int], path: [Bool], size: Int) {
+  require is_node_size(heard.size), is_node_size(size), size <= heard.size, is_bounded(heard, 128)
+  decreases heard.size - size
+  claim is_bounded(node_beliefs(heard, path, size), belief_limit(size))
+
+  unfold node_beliefs(heard, path, size)
+  if size < heard.size {
+    beliefs_are_bounded(heard, path, 2 * size)
+    prove belief_limit(size) == 2 * belief_limit(2 * size)
+  }
+}
+
+pub proof fn weight_is_bounded(beliefs: [Int], limit: Int) {
+  require is_bounded(beliefs, limit)
+  claim weight(beliefs) <= limit * beliefs.size
+
+  prove every item in magnitudes(beliefs) { 0 <= item <= limit }
+
+  sum_bounds(magnitudes(beliefs), item => item, 0, limit)
+}
+
+// Inside a node, a path goes as if that node's beliefs were what was heard.
+proof fn beliefs_inside(heard: [Int], path: [Bool], more: [Bool], size: Int, part: Int) {
+  require is_node_size(heard.size), is_node(path.size, size), size <= heard.size, more.size < size
+  require is_node_size(part), part <= size
+  decreases size - part
+  claim node_beliefs(heard, path + more, part)
+    == node_beliefs(node_beliefs(heard, path, size), more, part)
+
+  node = node_beliefs(heard, path, size)
+  unfold node_beliefs(node, more, part)
+  if part == size {
+    beliefs_last_for_a_node(heard, path, more, size)
+    return
+  }
+
+  unfold node_beliefs(heard, path + more, part)
+  beliefs_inside(heard, path, more, size, 2 * part)
+  nodes_nest(path.size, size, 2 * part)
+  prove (path.size + more.size) % (2 * part) == more.size % (2 * part) by { cases part }
+  start = more.size - more.size % (2 * part)
+  if more.size >= start + part {
+    prove (path + more)[path.size + start..path.size + start + part] == more[start..start + part]
+  }
+}
+
+pub proof fn nodes_nest(start: Int, size: Int, part: Int) {
+  require is_node(start, size), is_node_size(part), part <= size
+  decreases size
+  claim is_node(start, part)
+
+  if part < size {
+    halves_are_nodes(start, size)
+    nodes_nest(start, size / 2, part)
+  }
+}
+
+pub proof fn metric_inside(heard: [Int], path: [Bool], more: [Bool], size: Int) {
+  require is_node_size(heard.size), is_node(path.size, size), size <= heard.size, more.size <= size
+  decreases more.size
+  claim metric(heard, path + more)
+    == metric(heard, path) + metric(node_beliefs(heard, path, size), more)
+
+  node = node_beliefs(heard, path, size)
+  unfold metric(node, more)
+  if more.size == 0 {
+    prove path + more == path
+    return
+  }
+
+  (before, bit) = (more[..more.size - 1], more[more.size - 1])
+  metric_inside(heard, path, before, size)
+  beliefs_inside(heard, path, before, size, 1)
+  one_more_position(heard, path + before, bit)
+  prove (path + before) + [bit] == path + more
+}
+
+// A path that goes on as it believes, and so at no cost.
+spec fn completed(heard: [Int], path: [Bool]) -> [Bool] {
+  require is_node_size(heard.size), path.size <= heard.size
+  decreases heard.size - path.size
+  claim result.size == heard.size and every at in 0..path.size { result[at] == path[at] }
+
+  if path.size == heard.size {
+    path
+  } else {
+    completed(heard, path + [node_beliefs(heard, path, 1)[0] < 0])
+  }
+}
+
+proof fn completing_is_free(heard: [Int], path: [Bool]) {
+  require is_node_size(heard.size), path.size <= heard.size
+  decreases heard.size - path.size
+  claim metric(heard, completed(heard, path)) == metric(heard, path)
+
+  if path.size == heard.size { return }
+  bit = node_beliefs(heard, path, 1)[0] < 0
+  completing_is_free(heard, path + [bit])
+  one_more_position(heard, path, bit)
+}
+
+// The path that leaves another at a position.
+pub spec fn branch(path: [Bool], at: Int) -> [Bool] {
+  require 0 <= at < path.size
+
+  path[..at] + [not path[at]]
+}
+
+// Where no frozen position follows, a branch leads at no further cost to another codeword.
+pub proof fn a_branch_is_another_codeword(
+  frozen: [Bool],
+  beliefs: [Int],
+  block: [Bool],
+  least: Int,
+  at: Int,
+) {
+  require is_node_size(beliefs.size), frozen.size == beliefs.size, is_codeword(frozen, block)
+  require others_cost(frozen, beliefs, block, least),
+    0 <= at < frozen.size,
+    block.size == frozen.size
+  require every later in at..frozen.size { not frozen[later] }
+  claim metric(beliefs, branch(polar(block), at)) >= least
+
+  other = completed(beliefs, branch(polar(block), at))
+  completing_is_free(beliefs, branch(polar(block), at))
+  metric_of_a_block(beliefs, other)
+  polar_undoes_itself(other)
+  prove other[at] != polar(block)[at]
+  unfold is_codeword(frozen, block)
+  unfold is_codeword(frozen, polar(other))
+  prove is_codeword(frozen, polar(other))
+  another_costs(frozen, beliefs, block, least, polar(other))
+}
+
+// Any block but the one that's believed contradicts a belief.
+pub proof fn others_cost_the_weakest(frozen: [Bool], beliefs: [Int], least: Int) {
+  require every i in 0..beliefs.size { magnitude(beliefs[i]) >= least }
+  claim others_cost(frozen, beliefs, signs(beliefs), least)
+
+  prove every other: List<Bool> {
+    other.size != beliefs.size or other == signs(beliefs) or cost(beliefs, other) >= least
+  } by {
+    prove every i in 0..beliefs.size {
+      other[i] == signs(beliefs)[i] or cost(beliefs, other) >= least
+    } by {
+      a_cost_has_its_items(beliefs, other, i, i)
+    }
+  }
+
+  unfold others_cost(frozen, beliefs, signs(beliefs), least)
+}
+
+// Following the beliefs through a node costs nothing, and leaving them costs at least the weakest.
+pub proof fn following_the_beliefs(heard: [Int], path: [Bool], size: Int, least: Int, at: Int) {
+  spec beliefs = node_beliefs(heard, path, size)
+  spec believed = polar(signs(beliefs))
+
+  require is_node_size(heard.size), is_node(path.size, size), size <= heard.size, 0 <= at < size
+  require every i in 0..size { magnitude(beliefs[i]) >= least }
+
+  claim metric(heard, path + believed[..at + 1]) == metric(heard, path)
+  claim metric(heard, path + branch(believed, at)) >= metric(heard, path) + least
+
+  metric_inside(heard, path, believed[..at + 1], size)
+  metric_inside(heard, path, branch(believed, at), size)
+  a_metric_never_falls(beliefs, believed, at + 1)
+  metric_of_a_block(beliefs, believed)
+  polar_undoes_itself(signs(beliefs))
+  signs_cost_nothing(beliefs)
+  others_cost_the_weakest(same_bits(size, false), beliefs, least)
+  unfold is_codeword(same_bits(size, false), signs(beliefs))
+  a_branch_is_another_codeword(same_bits(size, false), beliefs, signs(beliefs), least, at)
+}
+
+// The order of paths.
+
+pub proof fn numbers_differ(a: [Bool], b: [Bool]) {
+  require a.size == b.size, number_of(a) == number_of(b)
+  decreases a.size
+  claim a == b
+
+  if a.size == 0 { return }
+  unfold number_of(a)
+  unfold number_of(b)
+  numbers_differ(a[..a.size - 1], b[..a.size - 1])
+}
+
+pub proof fn order_lasts(a: [Bool], b: [Bool], more_a: [Bool], more_b: [Bool]) {
+  require more_a.size == more_b.size, number_of(a) < number_of(b)
+  decreases more_a.size
+  claim number_of(a + more_a) < number_of(b + more_b)
+
+  if more_a.size == 0 {
+    prove a + more_a == a and b + more_b == b
+    return
+  }
+
+  last = more_a.size - 1
+  order_lasts(a, b, more_a[..last], more_b[..last])
+  unfold number_of(a + more_a)
+  unfold number_of(b + more_b)
+  prove (a + more_a)[..a.size + last] == a + more_a[..last]
+  prove (b + more_b)[..b.size + last] == b + more_b[..last]
+}
+
+// The list.
+
+pub spec fn is_distinct(paths: [[Bool]]) -> Bool {
+  every j in 0..paths.size {
+    every i in 0..j { paths[i] != paths[j] }
+  }
+}
+
+spec fn Textbook.forks(self, at: Int) -> [[Bool]] {
+  opaque
+
+  require 0 <= at < @frozen.size
+
+  @list(at).map(path => path + [false]) + @list(at).map(path => path + [true])
+}
+
+pub spec fn Textbook.is_listed(self, path: [Bool]) -> Bool {
+  opaque
+
+  path.size <= @frozen.size and @list(path.size).has(path)
+}
+
+proof fn forks_have_parents(book: Textbook, at: Int, path: [Bool]) {
+  require 0 <= at < book.frozen.size
+  claim book.forks(at).has(path) == (path.size == at + 1 and book.is_listed(path[..at]))
+
+  unfold book.forks(at)
+  list = book.list(at)
+  if path.size == at + 1 {
+    unfold book.is_listed(path[..at])
+    prove path == path[..at] + [path[at]]
+    prove every i in 0..list.size {
+      book.forks(at)[i] == list[i] + [false] and book.forks(at)[list.size + i] == list[i] + [true]
+    }
+
+    prove every i in 0..2 * list.size {
+      book.forks(at)[i][..at] == list[if i < list.size { i } else { i - list.size }]
+    }
+  }
+}
+
+// Whether a path is listed, from its parent and its rivals.
+pub proof fn listed_by_its_parent(book: Textbook, path: [Bool]) {
+  spec at = path.size - 1
+
+  require 1 <= path.size <= book.frozen.size
+
+  claim book.is_listed(path)
+    == (book.is_listed(path[..at])
+      and if book.frozen[at] { not path[at] } else { book.rivals_ahead(path) < book.list_size })
+
+  unfold book.is_listed(path)
+  unfold book.list(at + 1)
+  unfold book.forks(at)
+  unfold book.rivals_ahead(path)
+  forks_have_parents(book, at, path)
+  if book.frozen[at] {
+    unfold book.is_listed(path[..at])
+    prove path == path[..at] + [path[at]]
+    prove every i in 0..book.list(at).size { book.list(at + 1)[i][..at] == book.list(at)[i] }
+  }
+}
+
+pub spec fn Textbook.rivals_ahead(self, path: [Bool]) -> Int {
+  opaque
+
+  require 1 <= path.size <= @frozen.size
+
+  @forks(path.size - 1).count(other => @beats(other, path))
+}
+
+pub proof fn the_empty_path_leads(book: Textbook, rival: Int) {
+  claim book.is_led_by([], rival)
+
+  unfold book.is_listed([])
+  unfold book.list(0)
+}
+
+proof fn a_list_is_distinct(book: Textbook, count: Int) {
+  require 0 <= count <= book.frozen.size
+  decreases count
+  claim is_distinct(book.list(count))
+
+  unfold book.list(count)
+  if count == 0 { return }
+  a_list_is_distinct(book, count - 1)
+  forks_are_distinct(book, count - 1)
+  unfold book.forks(count - 1)
+  forks = book.forks(count - 1)
+  if book.frozen[count - 1] {
+    prove book.list(count) == forks[..book.list(count - 1).size]
+  } else {
+    filtering_keeps_distinct(
+      forks,
+      path => forks.count(other => book.beats(other, path)) < book.list_size,
+    )
+  }
+}
+
+proof fn forks_are_distinct(book: Textbook, at: Int) {
+  require 0 <= at < book.frozen.size, is_distinct(book.list(at))
+  claim is_distinct(book.forks(at))
+
+  unfold book.forks(at)
+  (list, forks) = (book.list(at), book.forks(at))
+  prove every i in 0..forks.size {
+    forks[i][..at] == list[if i < list.size { i } else { i - list.size }]
+      and forks[i][at] == (i >= list.size)
+  }
+}
+
+proof fn filtering_keeps_distinct(paths: [[Bool]], keeps: fn([Bool]) -> Bool) {
+  require is_distinct(paths)
+  decreases paths.size
+  claim is_distinct(paths.filter(keeps))
+
+  if paths.size == 0 { return }
+  (before, last) = (paths[..paths.size - 1], paths[paths.size - 1])
+  filtering_keeps_distinct(before, keeps)
+  prove paths.filter(keeps) == before.filter(keeps) + if keeps(last) { [last] } else { [] }
+  prove not before.filter(keeps).has(last)
+}
+
+proof fn no_more_than_it_is_among(few: [[Bool]], many: [[Bool]]) {
+  require is_distinct(few), every path in few { many.has(path) }
+  decreases few.size
+  claim few.size <= many.size
+
+  if few.size == 0 { return }
+  (before, last) = (few[..few.size - 1], few[few.size - 1])
+  if many.find(last) is some(at) {
+    prove every path in before { many.without(at).has(path) }
+    no_more_than_it_is_among(before, many.without(at))
+  }
+}
+
+// These are the paths of the list after `count` positions, each once and in any order.
+pub spec fn Textbook.has_list(self, count: Int, paths: [[Bool]]) -> Bool {
+  opaque
+
+  0 <= count <= @frozen.size
+    and is_distinct(paths)
+    and (every path in paths { path.size == count and @is_listed(path) })
+    and every path in @list(count) { paths.has(path) }
+}
+
+pub proof fn listed_paths_are_there(book: Textbook, count: Int, paths: [[Bool]], path: [Bool]) {
+  require book.has_list(count, paths)
+  claim paths.has(path) == (path.size == count and book.is_listed(path))
+  claim 0 <= count <= book.frozen.size and is_distinct(paths)
+
+  unfold book.has_list(count, paths)
+  unfold book.is_listed(path)
+}
+
+pub proof fn the_list_has_listed_paths(book: Textbook, count: Int) {
+  require 0 <= count <= book.frozen.size
+  claim every path in book.list(count) { book.is_listed(path) } by { unfold book.is_listed(path) }
+}
+
+pub proof fn listed_over_frozen(book: Textbook, path: [Bool], at: Int) {
+  require 0 <= at <= path.size <= book.frozen.size, every i in at..path.size { book.frozen[i] }
+  decreases path.size
+  claim book.is_listed(path)
+    == (book.is_listed(path[..at]) and every i in at..path.size { not path[i] })
+
+  if at == path.size {
+    prove path[..at] == path
+    return
+  }
+
+  before = path[..path.size - 1]
+  listed_by_its_parent(book, path)
+  listed_over_frozen(book, before, at)
+  prove before[..at] == path[..at]
+}
+
+// Every path goes through frozen positions with zeros.
+pub proof fn list_after_frozen(
+  book: Textbook,
+  at: Int,
+  paths: [[Bool]],
+  size: Int,
+  after: [[Bool]],
+) {
+  require book.has_list(at, paths), size >= 0, 0 <= at, at + size <= book.frozen.size
+  require every i in at..at + size { book.frozen[i] }
+  require after.size == paths.size,
+    every k in 0..paths.size { after[k] == paths[k] + same_bits(size, false) }
+  claim book.has_list(at + size, after)
+
+  unfold book.has_list(at, paths)
+  prove every k in 0..paths.size { after[k][..at] == paths[k] }
+  prove every k in 0..paths.size { book.is_listed(after[k]) } by {
+    listed_over_frozen(book, after[k], at)
+  }
+
+  the_list_has_listed_paths(book, at + size)
+  prove every path in book.list(at + size) { after.has(path) } by {
+    listed_over_frozen(book, path, at)
+    listed_paths_are_there(book, at, paths, path[..at])
+    prove path == path[..at] + same_bits(size, false)
+  }
+
+  unfold book.has_list(at + size, after)
+}
+
+// A fork is kept, or else the list is full of paths that beat it.
+pub spec fn Textbook.is_kept_or_beaten(self, kept: [[Bool]], fork: [Bool]) -> Bool {
+  kept.has(fork) or (kept.size == @list_size and every path in kept { @beats(path, fork) })
+}
+
+pub proof fn list_after_fork(book: Textbook, at: Int, paths: [[Bool]], kept: [[Bool]]) {
+  require book.has_list(at, paths), 0 <= at < book.frozen.size, not book.frozen[at]
+  require is_distinct(kept), kept.size <= book.list_size
+  require every path in kept { path.size == at + 1 and paths.has(path[..at]) }
+  require every path in paths {
+    book.is_kept_or_beaten(kept, path + [false]) and book.is_kept_or_beaten(kept, path + [true])
+  }
+
+  claim book.has_list(at + 1, kept)
+
+  forks = book.forks(at)
+  prove every fork in forks { book.is_kept_or_beaten(kept, fork) } by {
+    forks_have_parents(book, at, fork)
+    listed_paths_are_there(book, at, paths, fork[..at])
+    prove fork == fork[..at] + [fork[at]]
+  }
+
+  prove every path in kept { book.is_listed(path[..at]) and forks.has(path) } by {
+    listed_paths_are_there(book, at, paths, path[..at])
+    forks_have_parents(book, at, path)
+  }
+
+  prove every path in kept { book.is_listed(path) } by {
+    few_beat_a_kept_path(book, at, kept, path)
+    listed_by_its_parent(book, path)
+  }
+
+  the_list_has_listed_paths(book, at + 1)
+  prove every path in book.list(at + 1) { kept.has(path) } by {
+    listed_by_its_parent(book, path)
+    forks_have_parents(book, at, path)
+    ahead = forks.filter(other => book.beats(other, path))
+    unfold book.rivals_ahead(path)
+    no_more_than_it_is_among(kept, ahead)
+  }
+
+  unfold book.has_list(at + 1, kept)
+}
+
+proof fn few_beat_a_kept_path(book: Textbook, at: Int, kept: [[Bool]], path: [Bool]) {
+  require 0 <= at < book.frozen.size, kept.has(path), path.size == at + 1
+  require every fork in book.forks(at) { book.is_kept_or_beaten(kept, fork) }
+  claim book.rivals_ahead(path) < kept.size
+
+  a_list_is_distinct(book, at)
+  forks_are_distinct(book, at)
+  ahead = book.forks(at).filter(other => book.beats(other, path))
+  filtering_keeps_distinct(book.forks(at), other => book.beats(other, path))
+  prove every other in ahead { kept.has(other) and other != path }
+  no_more_than_it_is_among(ahead + [path], kept)
+  unfold book.rivals_ahead(path)
+}
+
+// A path that stays ahead.
+
+// From `first` on, the path keeps to the frozen bits, and each branch has a metric of `rival` or
+// more.
+pub spec fn outruns(frozen: [Bool], heard: [Int], path: [Bool], first: Int, rival: Int) -> Bool {
+  require is_node_size(heard.size), path.size <= frozen.size, first >= 0
+
+  every at in first..path.size { outruns_at(frozen, heard, path, at, rival) }
+}
+
+pub spec fn outruns_at(frozen: [Bool], heard: [Int], path: [Bool], at: Int, rival: Int) -> Bool {
+  require is_node_size(heard.size), 0 <= at < path.size <= frozen.size
+
+  if frozen[at] { not path[at] } else { metric(heard, branch(path, at)) >= rival }
+}
+
+// The path is listed, and each other one that is has a metric of `rival` or more.
+pub spec fn Textbook.is_led_by(self, path: [Bool], rival: Int) -> Bool {
+  path.size <= @frozen.size
+    and @is_listed(path)
+    and every other in @list(path.size) { other == path or metric(@heard, other) >= rival }
+}
+
+pub proof fn a_leader_stays_ahead(
+  book: Textbook,
+  path: [Bool],
+  first: Int,
+  rival: Int,
+  count: Int,
+) {
+  require 0 <= first <= count <= path.size <= book.frozen.size, metric(book.heard, path) < rival
+  require book.is_led_by(path[..first], rival), outruns(book.frozen, book.heard, path, first, rival)
+  decreases count
+  claim book.is_led_by(path[..count], rival)
+
+  if count == first { return }
+  (at, next) = (count - 1, path[..count])
+  a_leader_stays_ahead(book, path, first, rival, at)
+  a_metric_never_falls(book.heard, path, count)
+  prove next[..at] == path[..at] and outruns_at(book.frozen, book.heard, path, at, rival)
+  prove every fork in book.forks(at) {
+    fork.size == count
+      and (fork == next or (book.frozen[at] and fork[at]) or metric(book.heard, fork) >= rival)
+  } by {
+    forks_have_parents(book, at, fork)
+    unfold book.is_listed(fork[..at])
+    a_metric_never_falls(book.heard, fork, at)
+    prove fork[..at] != path[..at] or fork == next or fork == branch(path, at)
+  }
+
+  listed_by_its_parent(book, next)
+  if not book.frozen[at] {
+    unfold book.rivals_ahead(next)
+    prove every fork in book.forks(at) { not book.beats(fork, next) }
+    prove book.rivals_ahead(next) == 0
+  }
+
+  the_list_has_listed_paths(book, count)
+  prove every other in book.list(count) { other == next or metric(book.heard, other) >= rival } by {
+    listed_by_its_parent(book, other)
+    forks_have_parents(book, at, other)
+  }
+}
+
+pub proof fn a_leader_that_passes_is_chosen(book: Textbook, path: [Bool]) {
+  require path.size == book.frozen.size, book.is_led_by(path, metric(book.heard, path) + 1)
+  claim if passes(book.message_of(path)) { book.chooses(path) }
+
+  unfold book.is_listed(path)
+}

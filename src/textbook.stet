@@ -1,0 +1,126 @@
+// The textbook's list decoder, which `Decoder.decode` is proved to match. A path is just the bit
+// that it chose at each position so far. Each is copied whole at a fork, and works out all of its
+// beliefs afresh, so nothing is shared and no number has a limit. None of this is compiled.
+
+part proofs/textbook
+
+import ./costs {
+  a_cost_has_its_items, a_cost_is_at_most_the_weight, another_costs, cost, cost_of, cost_of_halves,
+  costs, is_bounded, is_codeword, left_beliefs, magnitude, magnitudes, others_cost, right_beliefs,
+  same_bits, signs, signs_cost_nothing, weight, weight_of_left, weight_of_right, whole,
+}
+import ./definition {
+  bits_of, block_for, checksum_of, message_for, placed, free_positions, halves_are_nodes, is_node,
+  is_node_size, passes, polar, polar_of_halves, polar_undoes_itself,
+}
+
+// The beliefs about the node of `size` positions that a path's next position is in.
+pub spec fn node_beliefs(heard: [Int], path: [Bool], size: Int) -> [Int] {
+  opaque
+
+  require is_node_size(heard.size), is_node_size(size), size <= heard.size
+  decreases heard.size - size
+  claim result.size == size
+
+  if size == heard.size { return heard }
+  above = node_beliefs(heard, path, 2 * size)
+  start = path.size - path.size % (2 * size)
+  if path.size < start + size { return left_beliefs(above) }
+  right_beliefs(above, polar(path[start..start + size]))
+}
+
+// The total size of the beliefs that a path has gone against.
+pub spec fn metric(heard: [Int], path: [Bool]) -> Int {
+  opaque
+
+  require is_node_size(heard.size)
+  claim result >= 0
+
+  bit = path.last() else return 0
+  before = path[..path.size - 1]
+  metric(heard, before) + cost_of(node_beliefs(heard, before, 1)[0], bit)
+}
+
+// A path as a binary number, with its first bit at the top.
+pub spec fn number_of(path: [Bool]) -> Int {
+  opaque
+
+  bit = path.last() else return 0
+  2 * number_of(path[..path.size - 1]) + Int(bit)
+}
+
+// The decoder of one block.
+pub spec data Textbook { frozen: [Bool], heard: [Int], list_size: Int }
+  where is_node_size(heard.size), frozen.size == heard.size, list_size >= 1
+
+// The likelier path wins, and in a tie the smaller one.
+pub spec fn Textbook.beats(self, a: [Bool], b: [Bool]) -> Bool {
+  (a_metric, b_metric) = (metric(@heard, a), metric(@heard, b))
+  a_metric < b_metric or (a_metric == b_metric and number_of(a) < number_of(b))
+}
+
+// The paths that are on the list once `count` positions have been decided.
+pub spec fn Textbook.list(self, count: Int) -> [[Bool]] {
+  opaque
+
+  require 0 <= count <= @frozen.size
+  decreases count
+  claim every path in result { path.size == count }
+
+  if count == 0 { return [[]] }
+  before = @list(count - 1)
+  zeros = before.map(path => path + [false])
+  if @frozen[count - 1] { return zeros }
+  forks = zeros + before.map(path => path + [true])
+  forks.filter(path => forks.count(other => @beats(other, path)) < @list_size)
+}
+
+pub spec fn Textbook.survivors(self) -> [[Bool]] { @list(@frozen.size) }
+
+pub spec fn Textbook.message_of(self, path: [Bool]) -> [Bool] {
+  require path.size == @frozen.size
+
+  free_positions(@frozen).map(at => path[at])
+}
+
+// The decoder's answer is the survivor that passes its checksum, and beats each other that does.
+pub spec fn Textbook.chooses(self, path: [Bool]) -> Bool {
+  @survivors().has(path) and passes(@message_of(path)) and every other in @survivors() {
+    other == path or not passes(@message_of(other)) or @beats(path, other)
+  }
+}
+
+// Each soft value has the sign of the bit that was sent, whatever its size.
+pub spec fn is_noiseless(heard: [Int], block: [Bool]) -> Bool {
+  heard.size == block.size and every at in 0..block.size {
+    if block[at] { heard[at] < 0 } else { heard[at] > 0 }
+  }
+}
+
+pub proof fn without_noise_it_chooses_what_was_sent(book: Textbook, reading: [u8]) {
+  spec sent = placed(book.frozen, message_for(reading))
+
+  require free_positions(book.frozen).size == 8 * reading.size + 16
+  require is_noiseless(book.heard, block_for(book.frozen, reading))
+
+  claim book.chooses(sent) and book.message_of(sent) == message_for(reading)
+
+  size = book.frozen.size
+  polar_undoes_itself(sent)
+  prove signs(book.heard) == polar(sent)
+  at_the_root(book.heard, [])
+  prove every at in 0..size { outruns_at(book.frozen, book.heard, sent, at, 1) } by {
+    following_the_beliefs(book.heard, [], size, 1, at)
+    prove sent[..0] + branch(sent, at) == branch(sent, at)
+  }
+
+  metric_of_a_block(book.heard, sent)
+  signs_cost_nothing(book.heard)
+  the_empty_path_leads(book, 1)
+  prove sent[..0] == [] and sent[..size] == sent
+  a_leader_stays_ahead(book, sent, 0, 1, size)
+  prove book.message_of(sent) == message_for(reading)
+  prove message_for(reading)[..8 * reading.size] == bits_of(reading)
+  prove message_for(reading)[8 * reading.size..] == checksum_of(bits_of(reading))
+  a_leader_that_passes_is_chosen(book, sent)
+}
