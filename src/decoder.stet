@@ -3,6 +3,7 @@
 import cpu/simd512
 import ./checksum { checksum, checksum_bits }
 import ./code { BlockBits, Code, WrongSize, check_size, reads_free_positions }
+import ./costs { as_beliefs }
 import ./definition { bits_of, free_positions, message_for, message_in, passes, passes_as_bytes }
 import ./greedy { Greedy }
 import ./parity { Parities }
@@ -81,6 +82,7 @@ pub fn Decoder.decode<n>(edit self, soft: [i8], edit reading: [u8]) fails Lost |
   while @paths.search(soft, step) is some(paused) {
     decreases Int.max_value() - step
     invariant step == 0 or @paths.is_pause(step)
+    invariant @greedy.has_heard(as_beliefs(soft))
 
     (start, standing) = @paths.read_leader(paused, edit @block)
     if @greedy.resume(start, standing, edit @block) and @read_block(edit reading) { return }
@@ -114,6 +116,7 @@ simd fn Decoder.read_block<n>(edit self, edit reading: [u8]) -> Bool {
 
   require reading.size == @message.size - 2
   claim never panics
+  claim identical(@greedy, old @greedy) and identical(@paths, old @paths)
   claim result == passes(sent)
   claim if result { sent == message_for(reading) } else { reading == old reading }
   claim if result { @holds(reading) }

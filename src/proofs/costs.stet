@@ -300,3 +300,72 @@ pub proof fn a_total_is_within_the_weight(beliefs: [Int]) {
   a_cost_is_at_most_the_weight(beliefs, same_bits(beliefs.size, false))
   a_cost_is_at_most_the_weight(beliefs, same_bits(beliefs.size, true))
 }
+
+// A node's beliefs, added up into `size` of them. That's what a decoder believes of the node's last
+// positions, once it has put zeros in the others.
+pub spec fn folded(beliefs: [Int], size: Int) -> [Int] {
+  opaque
+
+  require is_node_size(beliefs.size), is_node_size(size), size <= beliefs.size
+  decreases beliefs.size - size
+  claim result.size == size
+
+  if size == beliefs.size {
+    beliefs
+  } else {
+    right_beliefs(folded(beliefs, 2 * size), same_bits(size, false))
+  }
+}
+
+pub proof fn folding_keeps_the_total(beliefs: [Int], size: Int) {
+  require is_node_size(beliefs.size), is_node_size(size), size <= beliefs.size
+  decreases beliefs.size - size
+  claim folded(beliefs, size).sum() == beliefs.sum()
+    and weight(folded(beliefs, size)) <= weight(beliefs)
+
+  unfold folded(beliefs, size)
+  if size == beliefs.size { return }
+  folding_keeps_the_total(beliefs, 2 * size)
+  above = folded(beliefs, 2 * size)
+  zeros = range_list(0, size).map(_ => 0)
+  prove zeros.sum() == 0
+  sums_by_halves(above, folded(beliefs, size), zeros)
+  weight_of_right(above, same_bits(size, false))
+}
+
+// Takes the items as rows of `width`, and adds up one column of the first `count` rows.
+pub spec fn column_sum(items: [Int], width: Int, column: Int, count: Int) -> Int {
+  require width is 8 | 32, 0 <= column < width, count >= 0, width * count <= items.size
+
+  if count == 0 {
+    0
+  } else {
+    column_sum(items, width, column, count - 1) + items[width * (count - 1) + column]
+  }
+}
+
+pub spec fn column_sums(items: [Int], width: Int, count: Int) -> [Int] {
+  opaque
+
+  require width is 8 | 32, count >= 0, width * count <= items.size
+  claim result.size == width
+    and every k in 0..width { result[k] == column_sum(items, width, k, count) }
+
+  range_list(0, width).map(k => column_sum(items, width, k, count))
+}
+
+pub proof fn columns_add_up(items: [Int], width: Int, count: Int) {
+  require width is 8 | 32, count >= 0, width * count <= items.size
+  decreases count
+  claim column_sums(items, width, count).sum() == items[..width * count].sum()
+
+  if count == 0 {
+    prove every item in column_sums(items, width, 0) { item == 0 }
+    return
+  }
+
+  columns_add_up(items, width, count - 1)
+  (before, after) = (column_sums(items, width, count - 1), column_sums(items, width, count))
+  row = items[width * (count - 1)..width * count]
+  prove every end in 0..=width { after[..end].sum() == before[..end].sum() + row[..end].sum() }
+}

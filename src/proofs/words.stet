@@ -334,3 +334,22 @@ pub proof fn bytes_have_the_bits(words: Words, bytes: [u8]) {
     prove bytes[at / 8] == byte_in(words, at / 8)
   }
 }
+
+// The word has the i-th 32 of some bits.
+pub spec fn is_word(word: u32, bits: [Bool], i: Int) -> Bool {
+  opaque
+
+  0 <= i
+    and 32 * i + 32 <= bits.size
+    and every k in 0..32 { has_bit32(word, 31 - k) == bits[32 * i + k] }
+}
+
+pub proof fn words_have_the_bits(words: [u32], bits: [Bool]) {
+  require bits.size == 32 * words.size, every i in 0..words.size { is_word(words[i], bits, i) }
+  claim bits_in(words) == bits
+
+  prove every at in 0..bits.size { bits_in(words)[at] == bits[at] } by {
+    unfold is_word(words[at / 32], bits, at / 32)
+    prove has_bit32(words[at / 32], 31 - at % 32) == bits[32 * (at / 32) + at % 32]
+  }
+}
