@@ -42,8 +42,8 @@ spec fn Standing.has_moved(self, from: Standing, most: Int) -> Bool {
 }
 
 // What was heard of a block, and the bit that one path has chosen at each position so far.
-pub spec data Walk { heard: [Int], path: [Bool] }
-  where is_node_size(heard.size), is_bounded(heard, 128)
+spec type Walk { heard: [Int], path: [Bool] }
+  claim is_node_size(@heard.size), is_bounded(@heard, 128)
 
 // Guesses how much a path's metric will grow, in 256ths of itself, with `left` of a block's `count`
 // words to go. Most of it comes early, with the frozen positions. A wrong guess costs time, and

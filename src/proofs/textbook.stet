@@ -546,11 +546,42 @@ proof fn no_more_than_it_is_among(few: [[Bool]], many: [[Bool]]) {
   }
 }
 
+// How many ways there are to choose the first `count` positions.
+pub spec fn choices(frozen: [Bool], count: Int) -> Int {
+  require 0 <= count <= frozen.size
+  claim result >= 1
+
+  if count == 0 {
+    1
+  } else {
+    choices(frozen, count - 1) * if frozen[count - 1] { 1 } else { 2 }
+  }
+}
+
+pub proof fn five_free_positions_fill_a_list(frozen: [Bool], count: Int) {
+  spec free = range_list(0, count).filter(at => not frozen[at]).size
+
+  require 0 <= count <= frozen.size
+  decreases count
+
+  claim choices(frozen, count) >= match free {
+    0 => 1
+    1 => 2
+    2 => 4
+    3 => 8
+    4 => 16
+    else => 32
+  }
+
+  if count > 0 { five_free_positions_fill_a_list(frozen, count - 1) }
+}
+
 // These are the paths of the list after `count` positions, each once and in any order.
 pub spec fn Textbook.has_list(self, count: Int, paths: [[Bool]]) -> Bool {
   opaque
 
   0 <= count <= @frozen.size
+    and paths.size >= min(@list_size, choices(@frozen, count))
     and is_distinct(paths)
     and (every path in paths { path.size == count and @is_listed(path) })
     and every path in @list(count) { paths.has(path) }
@@ -614,6 +645,7 @@ pub proof fn list_after_frozen(
     prove path == path[..at] + same_bits(size, false)
   }
 
+  prove every more in 0..=size { choices(book.frozen, at + more) == choices(book.frozen, at) }
   unfold book.has_list(at + size, after)
 }
 
@@ -658,6 +690,16 @@ pub proof fn list_after_fork(book: Textbook, at: Int, paths: [[Bool]], kept: [[B
     no_more_than_it_is_among(kept, ahead)
   }
 
+  unfold book.has_list(at, paths)
+  if kept.size < book.list_size {
+    a_list_is_distinct(book, at)
+    forks_are_distinct(book, at)
+    no_more_than_it_is_among(forks, kept)
+    prove every path in paths { book.list(at).has(path) } by { unfold book.is_listed(path) }
+    no_more_than_it_is_among(paths, book.list(at))
+    unfold book.forks(at)
+  }
+
   unfold book.has_list(at + 1, kept)
 }
 
@@ -673,6 +715,98 @@ proof fn few_beat_a_kept_path(book: Textbook, at: Int, kept: [[Bool]], path: [Bo
   prove every other in ahead { kept.has(other) and other != path }
   no_more_than_it_is_among(ahead + [path], kept)
   unfold book.rivals_ahead(path)
+}
+
+// Each path of a full list beats each branch that contradicts a belief of at least its margin.
+pub spec fn Textbook.is_settled(self, paths: [[Bool]], margins: [Int]) -> Bool {
+  paths.size == @list_size and margins.size == paths.size and every j in 0..paths.size {
+    every k in 0..paths.size {
+      lead = metric(@heard, paths[k]) + margins[k] - metric(@heard, paths[j])
+      lead > 0 or (lead == 0 and number_of(paths[j]) < number_of(paths[k]))
+    }
+  }
+}
+
+// A path that has followed its beliefs through the first `count` positions of a node.
+pub spec fn as_believed(heard: [Int], path: [Bool], size: Int, count: Int) -> [Bool] {
+  require is_node_size(heard.size), is_node_size(size), 0 <= count <= size <= heard.size
+
+  path + polar(signs(node_beliefs(heard, path, size)))[..count]
+}
+
+pub proof fn list_after_settled(
+  book: Textbook,
+  at: Int,
+  paths: [[Bool]],
+  margins: [Int],
+  size: Int,
+  count: Int,
+) {
+  require book.has_list(at, paths),
+    is_node(at, size),
+    at + size <= book.frozen.size,
+    0 <= count <= size
+  require book.is_settled(paths, margins), every i in at..at + size { not book.frozen[i] }
+  require every k in 0..paths.size {
+    every i in 0..size {
+      magnitude(node_beliefs(book.heard, paths[k], size)[i]) >= margins[k]
+    }
+  }
+
+  decreases count
+  claim book.has_list(at + count, paths.map(path => as_believed(book.heard, path, size, count)))
+
+  unfold book.has_list(at, paths)
+  kept = paths.map(path => as_believed(book.heard, path, size, count))
+  if count == 0 {
+    prove kept == paths
+    return
+  }
+
+  last = count - 1
+  list_after_settled(book, at, paths, margins, size, last)
+  before = paths.map(path => as_believed(book.heard, path, size, last))
+  prove every k in 0..paths.size {
+    kept[k][..at] == paths[k] and kept[k][..at + last] == before[k]
+  }
+
+  prove every k in 0..paths.size { kept[k] == before[k] + [kept[k][at + last]] }
+  prove every k in 0..paths.size {
+    every j in 0..paths.size { book.beats(kept[j], before[k] + [not kept[k][at + last]]) }
+  } by {
+    (own, other) = (
+      polar(signs(node_beliefs(book.heard, paths[j], size))),
+      polar(signs(node_beliefs(book.heard, paths[k], size))),
+    )
+    following_the_beliefs(book.heard, paths[j], size, margins[j], last)
+    following_the_beliefs(book.heard, paths[k], size, margins[k], last)
+    prove before[k] + [not kept[k][at + last]] == paths[k] + branch(other, last)
+    if number_of(paths[j]) < number_of(paths[k]) {
+      order_lasts(paths[j], paths[k], own[..count], branch(other, last))
+    }
+  }
+
+  prove every k in 0..paths.size {
+    book.is_kept_or_beaten(kept, before[k] + [false])
+      and book.is_kept_or_beaten(kept, before[k] + [true])
+  } by {
+    cases kept[k][at + last]
+  }
+
+  list_after_fork(book, at + last, before, kept)
+}
+
+// A node that's all 0s or all 1s has only its last position set.
+pub proof fn encoding_of_same_bits(size: Int, bit: Bool) {
+  require is_node_size(size)
+  decreases size
+  claim polar(same_bits(size, bit)) == same_bits(size - 1, false) + [bit]
+
+  unfold polar(same_bits(size, bit))
+  if size == 1 { return }
+  encoding_of_same_bits(size / 2, bit)
+  prove same_bits(size, bit)[..size / 2] == same_bits(size / 2, bit)
+  prove same_bits(size, bit)[size / 2..] == same_bits(size / 2, bit)
 }
 
 // A path that stays ahead.

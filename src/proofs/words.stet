@@ -353,3 +353,18 @@ pub proof fn words_have_the_bits(words: [u32], bits: [Bool]) {
     prove has_bit32(words[at / 32], 31 - at % 32) == bits[32 * (at / 32) + at % 32]
   }
 }
+
+// The first bits of a word.
+pub spec fn top_bits(word: u32, size: Int) -> [Bool] {
+  opaque
+
+  require size >= 0
+  claim result.size == size and every i in 0..size { result[i] == has_bit32(word, 31 - i) }
+
+  range_list(0, size).map(i => has_bit32(word, 31 - i))
+}
+
+pub proof fn same_bits_are_equal(a: u32, b: u32) {
+  require every k in 0..32 { has_bit32(a, k) == has_bit32(b, k) }
+  claim a == b by bits
+}
