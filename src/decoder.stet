@@ -3,14 +3,17 @@
 import cpu/simd512
 import ./checksum { checksum, checksum_bits }
 import ./code { BlockBits, Code, WrongSize, check_size, reads_free_positions }
-import ./costs { as_beliefs }
-import ./definition { bits_of, free_positions, message_for, message_in, passes, passes_as_bytes }
-import ./greedy { Greedy }
+import ./definition {
+  bits_of, free_positions, message_for, message_in, passes, passes_as_bytes, polar,
+}
+import ./greedy { Greedy, a_sure_block_is_chosen, path_before }
 import ./parity { Parities }
 import ./paths { Paths, PathsFor }
-import ./ranking { max_paths }
+import ./ranking { a_ranking_has_keys, lanes_are_the_survivors, max_paths }
+import ./textbook { Textbook }
 import ./words {
-  Wiring, Words, bits_in, bits_in_part, is_padded, max_words, transform, word_bits, write_bytes,
+  Wiring, Words, bits_in, bits_in_part, block_in_lane, is_padded, max_words, transform, word_bits,
+  write_bytes,
 }
 
 // No surviving path passed its checksum.
@@ -36,7 +39,7 @@ pub type Decoder<n> {
   claim @frozen.size == @block_bits and free_positions(@frozen).size == 8 * @message.size
   claim reads_free_positions(@to_message, @frozen)
   claim word_bits * @paths.words.size == @block_bits
-  claim @greedy.words() == @paths.words.size and @parities.frozen == @frozen
+  claim @greedy.frozen == @frozen and @paths.frozen == @frozen and @parities.frozen == @frozen
   claim is_padded(@block, @paths.words.size)
   claim 3 <= @message.size <= @block_bits / 8
   claim every method {
@@ -70,56 +73,121 @@ pub fn Decoder.decode<n>(edit self, soft: [i8], edit reading: [u8]) fails Lost |
   claim (fails WrongSize) == (soft.size != old @block_bits or reading.size != old @message.size - 2)
   claim if fails { reading == old reading }
 
-  // The reading comes from a message that ends with that reading's checksum.
-  claim if succeeds {
-    @message[..reading.size] == reading and @message.be16(reading.size) == checksum(reading)
-  }
+  // The reading is that of the path which the textbook's decoder chooses.
+  claim if succeeds { is_answer((old self).textbook(soft), reading) }
+
+  // And it's lost only if no survivor of that decoder passes its checksum.
+  claim if fails Lost(_) { is_lost((old self).textbook(soft)) }
 
   check_size(@block_bits, soft.size)
   check_size(@message.size - checksum_bits / 8, reading.size)
-  if @greedy.decode(soft, edit @block) and @read_block(edit reading) { return }
+  spec book = @textbook(soft)
+  proof textbook.the_empty_path_leads(book, 1 << 20)
+  if @greedy.decode(soft, edit @block) {
+    proof a_sure_block_is_chosen(book, [], 1 << 20, @block_as_bits())
+    if @read_block(edit reading, proof_only(book)) { return }
+  }
+
   var step: Size = 0
   while @paths.search(soft, step) is some(paused) {
     decreases Int.max_value() - step
-    invariant step == 0 or @paths.is_pause(step)
-    invariant @greedy.has_heard(as_beliefs(soft))
+    invariant @frozen == old @frozen
+      and @message.size == old @message.size
+      and reading == old reading
+    invariant step == 0 or @paths.is_paused(book, step)
+    invariant @greedy.has_heard(book.heard)
 
     (start, standing) = @paths.read_leader(paused, edit @block)
-    if @greedy.resume(start, standing, edit @block) and @read_block(edit reading) { return }
+    spec leader = path_before(@block, @paths.words.size, @paths.words.size - start)
+    if @greedy.resume(start, standing, edit @block) {
+      proof a_sure_block_is_chosen(book, leader, standing.rival, @block_as_bits())
+      if @read_block(edit reading, proof_only(book)) { return }
+    }
+
     step = paused
   }
 
-  if not @read_survivors(edit reading) { fail Lost {} }
+  if not @read_survivors(edit reading, proof_only(book)) { fail Lost {} }
+}
+
+// The textbook's decoder of the same code and block, with a list of the same size.
+spec fn Decoder.textbook<n>(self, soft: [i8]) -> Textbook {
+  require soft.size == @frozen.size
+
+  @paths.textbook(soft)
+}
+
+pub spec fn is_answer(book: Textbook, reading: [u8]) -> Bool {
+  any path in book.survivors() {
+    book.chooses(path) and book.message_of(path) == message_for(reading)
+  }
+}
+
+pub spec fn is_lost(book: Textbook) -> Bool {
+  every path in book.survivors() { not passes(book.message_of(path)) }
 }
 
 // Tries the paths that are left at the end of a search, with the likeliest first.
-simd fn Decoder.read_survivors<n>(edit self, edit reading: [u8]) -> Bool {
+simd fn Decoder.read_survivors<n>(
+  edit self,
+  edit reading: [u8],
+  book: ProofOnly<Textbook>,
+) -> Bool {
+  spec list = old @paths.ranking
+  spec lineup = (old @paths).lineup(book)
+  spec count = lineup.paths.size
+
   require reading.size == @message.size - 2
+  proved require book.frozen == @frozen, list.ranks(lineup)
   claim never panics
-  claim if result { @holds(reading) } else { reading == old reading }
+  claim if result { is_answer(book, reading) } else { is_lost(book) and reading == old reading }
 
   simd512.enable()
-  var untried = @paths.ranking.in_use() & @parities.passing(@paths.words)
-  for _ in 0..untried.count_ones() {
-    path = @paths.ranking.likeliest(untried)
-    untried ^= u32(1) << path
-    @paths.read_block(path, edit @block)
-    if @read_block(edit reading) { return true }
+  proof a_ranking_has_keys(list, lineup)
+  proof lanes_are_the_survivors(list, lineup)
+  prove every k in 0..count {
+    lineup.paths[k] == polar(block_in_lane(@paths.words, k))
+      and book.message_of(lineup.paths[k]) == message_in(@frozen, block_in_lane(@paths.words, k))
   }
 
+  (in_use, passing) = (@paths.ranking.in_use(), @parities.passing(@paths.words))
+  var untried = in_use & passing
+  proof bits_of_both(in_use, passing)
+  tries = untried.count_ones()
+  for tried in 0..tries {
+    invariant identical(@paths, old @paths)
+      and @frozen == old @frozen
+      and @message.size == old @message.size
+      and reading == old reading
+    invariant untried.count_ones() == tries - tried
+    invariant every k in 0..32 { not has_bit32(untried, k) or list.is_in_use(k) }
+    invariant every k in 0..count {
+      has_bit32(untried, k) or not list.is_in_use(k) or not passes(book.message_of(lineup.paths[k]))
+    }
+
+    proof a_mask_has_a_bit(untried)
+    path = @paths.ranking.likeliest(untried)
+    proof one_bit_fewer(untried, path)
+    prove if passes(book.message_of(lineup.paths[path])) { book.chooses(lineup.paths[path]) }
+    untried ^= u32(1) << path
+    @paths.read_block(path, edit @block)
+    if @read_block(edit reading, book) { return true }
+  }
+
+  proof a_mask_has_a_bit(untried)
   false
 }
 
 // Fills `reading` from the message that `block` encodes, if that passes its checksum.
-simd fn Decoder.read_block<n>(edit self, edit reading: [u8]) -> Bool {
-  spec sent = message_in(old @frozen, bits_in((old @block)[..old @block_bits / word_bits]))
+simd fn Decoder.read_block<n>(edit self, edit reading: [u8], book: ProofOnly<Textbook>) -> Bool {
+  spec sent = book.message_of(polar((old self).block_as_bits()))
 
   require reading.size == @message.size - 2
+  proved require book.frozen == @frozen
   claim never panics
   claim identical(@greedy, old @greedy) and identical(@paths, old @paths)
   claim result == passes(sent)
   claim if result { sent == message_for(reading) } else { reading == old reading }
-  claim if result { @holds(reading) }
 
   simd512.enable()
 
@@ -134,8 +202,27 @@ simd fn Decoder.read_block<n>(edit self, edit reading: [u8]) -> Bool {
   true
 }
 
-spec fn Decoder.holds<n>(self, reading: [u8]) -> Bool {
-  reading.size <= @message.size
-    and @message[..reading.size] == reading
-    and @message.be16(reading.size) == checksum(reading)
+spec fn Decoder.block_as_bits<n>(self) -> [Bool] { bits_in(@block[..@paths.words.size]) }
+
+proof fn bits_of_both(a: u32, b: u32) {
+  claim every k in 0..32 { has_bit32(a & b, k) == (has_bit32(a, k) and has_bit32(b, k)) } by bits
+}
+
+proof fn a_mask_has_a_bit(mask: u32) {
+  claim if mask.count_ones() == 0 {
+    mask == 0
+  } else {
+    has_bit32(mask, mask.trailing_zeros())
+  } by bits
+
+  claim every k in 0..32 { not has_bit32(0, k) } by bits
+}
+
+proof fn one_bit_fewer(mask: u32, at: Int) {
+  spec rest = mask ^ (u32(1) <<% at)
+
+  require has_bit32(mask, at)
+
+  claim rest.count_ones() == mask.count_ones() - 1 by bits
+  claim every k in 0..32 { has_bit32(rest, k) == (k != at and has_bit32(mask, k)) } by bits
 }

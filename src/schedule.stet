@@ -4,7 +4,8 @@
 // half before it begins its right half. It goes down as far as a node whose free positions are all
 // in its last byte.
 
-import ./definition { is_node, is_node_size }
+import ./byte { has_free }
+import ./definition { halves_are_nodes, is_node, is_node_size }
 
 pub data Step {
   start: u16,
@@ -26,16 +27,64 @@ pub spec fn covers(steps: [Step], end: Int) -> Bool {
   }) and (if steps.size == 0 { end == 0 } else { steps[0].start == 0 })
 }
 
+// A step is frozen up to its last byte, and has that byte's free positions.
+pub spec fn Step.fits(self, frozen: [Bool]) -> Bool {
+  last_byte = @start + @size - 8
+  has_free(frozen, last_byte, @free, 8) and every at in @start..last_byte { frozen[at] }
+}
+
+// How many paths there are after these steps, if they've only doubled the list, and otherwise 0.
+pub spec fn filled(steps: [Step]) -> Int {
+  last = steps.last() else return 1
+  if last.doubles > 0 { return 2 * last.doubles }
+  if last.free == 0 { filled(steps[..steps.size - 1]) } else { 0 }
+}
+
+pub spec fn Step.may_double(self, count: Int, list_size: Int) -> Bool {
+  @doubles == 0
+    or (@doubles == count and count is 1 | 2 | 4 | 8 | 16 and 2 * count <= list_size and @free == 1)
+}
+
+pub spec fn is_schedule(steps: [Step], frozen: [Bool], list_size: Int) -> Bool {
+  covers(steps, frozen.size)
+    and every i in 0..steps.size { is_step_of(steps, i, frozen, list_size) }
+}
+
+pub spec fn is_step_of(steps: [Step], i: Int, frozen: [Bool], list_size: Int) -> Bool {
+  opaque
+
+  require 0 <= i < steps.size
+
+  steps[i].fits(frozen) and steps[i].may_double(filled(steps[..i]), list_size)
+}
+
 pub fn schedule(frozen: [Bool], list_size: Size) -> List<Step> {
-  proved require is_node_size(frozen.size), frozen.size >= 8
-  claim covers(result, frozen.size)
+  proved require is_node_size(frozen.size), frozen.size >= 8, list_size <= 32
+  claim is_schedule(result, frozen, list_size)
 
   var steps = List<Step>()
   add_node(edit steps, frozen, 0, u16(frozen.size))
+  spec plain = steps
   var count = 1
-  for edit step in steps {
-    if step.free > 1 or 2 * count > list_size { break }
-    if step.free == 1 { (step.doubles, count) = (u8(count), 2 * count) }
+  for i in 0..steps.size {
+    invariant steps.size == plain.size
+      and count == filled(steps[..i])
+      and count is 1 | 2 | 4 | 8 | 16 | 32
+    invariant every j in 0..steps.size {
+      steps[j] == Step { ..plain[j], doubles: if j < i { steps[j].doubles } else { 0 } }
+        and steps[j].may_double(filled(steps[..j]), list_size)
+    }
+
+    spec before = steps
+    if steps[i].free > 1 or 2 * count > list_size { break }
+    if steps[i].free == 1 { (steps[i].doubles, count) = (u8(count), 2 * count) }
+    prove every j in 0..=i { steps[..j] == before[..j] }
+    prove steps[..i + 1][..i] == before[..i]
+  }
+
+  prove every i in 0..steps.size { is_step_of(steps, i, frozen, list_size) } by {
+    prove plain[i].fits(frozen)
+    unfold is_step_of(steps, i, frozen, list_size)
   }
 
   steps
@@ -44,19 +93,37 @@ pub fn schedule(frozen: [Bool], list_size: Size) -> List<Step> {
 fn add_node(edit steps: List<Step>, frozen: [Bool], start: u16, size: u16) {
   decreases size
   proved require is_node(start, size), size >= 8, start + size <= frozen.size, covers(steps, start)
+  proved require every step in steps { step.fits(frozen) and step.doubles == 0 }
   claim covers(steps, start + size)
+  claim every step in steps { step.fits(frozen) and step.doubles == 0 }
 
   last_byte = start + size - 8
   if frozen[start..last_byte].all(is_frozen => is_frozen) {
     var free: u8 = 0
-    for i in 0..8 { free |= u8(not frozen[last_byte + i]) << (7 - i) }
+    proof zero_has_no_bits()
+    for i in 0..8 {
+      invariant every k in 0..8 {
+        has_bit(free, k) == (7 - k < i and not frozen[last_byte + 7 - k])
+      }
+
+      proof one_more_free_bit(free, i, not frozen[last_byte + i])
+      free |= u8(not frozen[last_byte + i]) << (7 - i)
+    }
+
     steps.push(Step { start, size, free })
     return
   }
 
-  prove is_node(start, size / 2) and is_node(start + size / 2, size / 2) by { cases size }
+  proof halves_are_nodes(start, size)
   add_node(edit steps, frozen, start, size / 2)
   add_node(edit steps, frozen, start + size / 2, size / 2)
+}
+
+proof fn one_more_free_bit(free: u8, at: Int, is_free: Bool) {
+  require 0 <= at < 8
+  claim every k in 0..8 {
+    has_bit(free | (u8(is_free) <<% (7 - at)), k) == (has_bit(free, k) or (is_free and k == 7 - at))
+  } by bits
 }
 
 test "a node with no choice before its last byte takes one step" {

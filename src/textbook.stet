@@ -6,8 +6,10 @@ part proofs/textbook
 
 import ./costs {
   a_cost_has_its_items, a_cost_is_at_most_the_weight, another_costs, cost, cost_of, cost_of_halves,
-  costs, is_bounded, is_codeword, left_beliefs, magnitude, magnitudes, others_cost, right_beliefs,
-  same_bits, signs, signs_cost_nothing, weight, weight_of_left, weight_of_right, whole,
+  cost_of_same_bits, column_sum, column_sums, columns_add_up, a_small_sum, a_column_is_bounded,
+  folding_keeps_the_columns, folded, folding_keeps_the_total, costs, is_bounded, is_codeword,
+  left_beliefs, magnitude, magnitudes, others_cost, right_beliefs, same_bits, signs,
+  signs_cost_nothing, weight, weight_of_left, weight_of_right, whole,
 }
 import ./definition {
   bits_of, block_for, checksum_of, message_for, placed, free_positions, halves_are_nodes, is_node,

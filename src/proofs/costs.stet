@@ -369,3 +369,57 @@ pub proof fn columns_add_up(items: [Int], width: Int, count: Int) {
   row = items[width * (count - 1)..width * count]
   prove every end in 0..=width { after[..end].sum() == before[..end].sum() + row[..end].sum() }
 }
+
+proof fn columns_of_halves(beliefs: [Int], column: Int, half: Int, count: Int) {
+  spec below = right_beliefs(beliefs, same_bits(8 * half, false))
+
+  require beliefs.size == 16 * half, 0 <= column < 8, 0 <= count <= half
+  decreases count
+
+  claim column_sum(below, 8, column, count)
+    == column_sum(beliefs, 8, column, count)
+      + column_sum(beliefs, 8, column, half + count)
+      - column_sum(beliefs, 8, column, half)
+
+  if count > 0 { columns_of_halves(beliefs, column, half, count - 1) }
+}
+
+pub proof fn folding_keeps_the_columns(beliefs: [Int], size: Int, column: Int) {
+  require is_node_size(beliefs.size), is_node_size(size), 8 <= size <= beliefs.size, 0 <= column < 8
+  decreases beliefs.size - size
+  claim column_sum(folded(beliefs, size), 8, column, size / 8)
+    == column_sum(beliefs, 8, column, beliefs.size / 8)
+
+  unfold folded(beliefs, size)
+  if size == beliefs.size { return }
+  folding_keeps_the_columns(beliefs, 2 * size, column)
+  columns_of_halves(folded(beliefs, 2 * size), column, size / 8, size / 8)
+}
+
+pub proof fn a_column_is_bounded(beliefs: [Int], limit: Int, column: Int, count: Int) {
+  require is_bounded(beliefs, limit), 0 <= column < 8, count >= 0, 8 * count <= beliefs.size
+  decreases count
+  claim magnitude(column_sum(beliefs, 8, column, count))
+    <= column_sum(magnitudes(beliefs), 8, column, count)
+    <= limit * count
+
+  if count > 0 { a_column_is_bounded(beliefs, limit, column, count - 1) }
+}
+
+pub spec fn small_sum(items: [Int]) -> Int {
+  require items.size is 1 | 2 | 4 | 8
+
+  items[0]
+    + (if items.size > 1 { items[1] } else { 0 })
+    + (if items.size > 2 { items[2] + items[3] } else { 0 })
+    + (if items.size > 4 { items[4] + items[5] + items[6] + items[7] } else { 0 })
+}
+
+pub proof fn a_small_sum(items: [Int]) {
+  require items.size is 1 | 2 | 4 | 8
+  claim items.sum() == small_sum(items)
+
+  prove every end in 0..items.size { items[..end + 1].sum() == items[..end].sum() + items[end] }
+
+  cases items.size
+}

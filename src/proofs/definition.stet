@@ -181,3 +181,12 @@ pub proof fn a_node_fits(start: Int, size: Int, end: Int) {
   require is_node(start, size), is_node_size(end), size <= end, start < end
   claim start + size <= end by { cases size }
 }
+
+// Larger nodes don't change within a smaller one.
+pub proof fn inside_a_node(start: Int, size: Int, at: Int, larger: Int) {
+  require is_node(start, size),
+    start <= at < start + size,
+    is_node_size(larger) or larger == 2048,
+    larger >= size
+  claim at % larger == start % larger + (at - start) by { cases size, larger }
+}

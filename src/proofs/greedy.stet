@@ -81,9 +81,10 @@ spec fn ending(path: [Bool], size: Int) -> [Bool] {
   polar(path[path.size - 32 * size..])
 }
 
-// Each left half that a path has finished is in its own words of a block of `count`.
-spec fn has_left_halves(block: Words, path: [Bool], count: Int) -> Bool {
-  count <= max_words and every size in 1..count {
+// Each left half that a path has finished, if it's smaller than `end`, is in its own words of a
+// block of `count`.
+pub spec fn has_left_halves(block: Words, path: [Bool], count: Int, end: Int) -> Bool {
+  count <= max_words and every size in 1..end {
     not is_node_size(size)
       or 2 * size > count
       or 32 * (count - size) > path.size
@@ -92,10 +93,44 @@ spec fn has_left_halves(block: Words, path: [Bool], count: Int) -> Bool {
   }
 }
 
+pub proof fn left_halves_make_the_path(block: Words, path: [Bool], count: Int, size: Int) {
+  spec end = 32 * (count - size)
+
+  require is_node_size(count),
+    is_node_size(size),
+    size <= count,
+    end <= path.size,
+    has_left_halves(block, path, count, count)
+  decreases count - size
+
+  claim path_before(block, count, size) == path[..end]
+
+  if size == count { return }
+  left_halves_make_the_path(block, path, count, 2 * size)
+  polar_undoes_itself(path[32 * (count - 2 * size)..end])
+}
+
+// A path that leads the textbook's list, and goes on to a block that the shortcut is sure of, is
+// the first that the textbook tries.
+pub proof fn a_sure_block_is_chosen(book: Textbook, path: [Bool], rival: Int, block: [Bool]) {
+  spec found = polar(block)
+
+  require block.size == book.frozen.size,
+    book.is_led_by(path, rival),
+    is_sure(book.frozen, book.heard, path, rival, block)
+
+  claim if passes(book.message_of(found)) { book.chooses(found) }
+
+  unfold is_sure(book.frozen, book.heard, path, rival, block)
+  textbook.a_leader_stays_ahead(book, found, path.size, metric(book.heard, found) + 1, found.size)
+  prove found[..found.size] == found
+  textbook.a_leader_that_passes_is_chosen(book, found)
+}
+
 proof fn a_path_has_its_left_halves(block: Words, count: Int, size: Int) {
   require is_node_size(count), is_node_size(size), size <= count <= max_words
   decreases count - size
-  claim has_left_halves(block, path_before(block, count, size), count)
+  claim has_left_halves(block, path_before(block, count, size), count, count)
 
   if size == count { return }
   a_path_has_its_left_halves(block, count, 2 * size)

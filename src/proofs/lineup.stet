@@ -449,6 +449,7 @@ pub proof fn ranked_past_a_fork<n, lanes>(
   require blocks.size == lanes,
     every k in 0..lanes { blocks[k] == same_bits(size, chosen.bits[k] < 0) }
   claim after.ranks(lineup.after(chosen.origins, blocks, size))
+  claim every k in 0..lanes { chosen.bits[k] is 0 | -1 }
 
   next = lineup.after(chosen.origins, blocks, size)
   (heard, keys, zeros) = (lineup.book.heard, before.keys, same_bits(size - 1, false))
@@ -652,12 +653,13 @@ pub proof fn ranked_past_a_settled_node<n, lanes>(
   lineup: Lineup,
   size: Int,
   margins: Row<lanes>,
-  origins: Row<lanes>,
+  origins: [i32],
   blocks: [[Bool]],
 ) {
   require ranking.ranks(lineup), lineup.has_margins(size, margins), ranking.beats_branches(margins)
   require every i in lineup.at..lineup.at + size { not lineup.book.frozen[i] }
-  require blocks.size == lanes,
+  require origins.size == lanes,
+    blocks.size == lanes,
     every k in 0..lanes { origins[k] == k and blocks[k] == signs(lineup.node(k, size)) }
   claim ranking.ranks(lineup.after(origins, blocks, size))
 
@@ -736,4 +738,92 @@ proof fn settled_keys(keys: [i32], lineup: Lineup, size: Int, margins: [i32], ne
   }
 
   unfold are_ranked(keys, next)
+}
+
+// Reading the list.
+
+pub spec fn Ranking.is_in_use(self, k: Int) -> Bool { 0 <= k < lanes and @keys[k] >= 0 }
+
+// Whether a lane's key is at most another's.
+pub spec fn Ranking.is_before(self, j: Int, k: Int) -> Bool {
+  require 0 <= j < lanes, 0 <= k < lanes
+
+  @keys[j] <= @keys[k]
+}
+
+pub spec fn Ranking.has_keys(self) -> Bool { are_keys(@keys) }
+
+pub proof fn a_ranking_has_keys<n, lanes>(ranking: Ranking<n, lanes>, lineup: Lineup) {
+  require ranking.ranks(lineup)
+  claim ranking.has_keys() and any k in 0..lanes { ranking.is_in_use(k) }
+
+  unfold are_ranked(ranking.keys, lineup)
+  what_is_ranked(ranking.keys, lineup)
+}
+
+pub proof fn the_likeliest_leads<n, lanes>(
+  ranking: Ranking<n, lanes>,
+  lineup: Lineup,
+  leader: Int,
+  rival: Int,
+) {
+  spec (keys, path) = (ranking.keys, lineup.paths[leader])
+
+  require ranking.ranks(lineup), ranking.is_in_use(leader)
+  require every k in 0..lanes {
+    k == leader or keys[k] < 0 or (keys[leader] <= keys[k] and rival <= metric_in(keys[k]))
+  }
+
+  claim lineup.book.is_led_by(path, rival)
+    and keys[leader] >> metric_shift == metric(lineup.book.heard, path)
+
+  real = real_paths(keys, lineup.paths)
+  unfold are_ranked(keys, lineup)
+  what_is_ranked(keys, lineup)
+  prove is_real(keys[leader])
+  real_paths_by_lane(keys, lineup.paths)
+  unfold lineup.book.has_list(lineup.at, real)
+  prove every other in real { other == path or metric(lineup.book.heard, other) >= rival }
+}
+
+// At the end of a block no lane is vacant, so those in use are the survivors.
+pub proof fn lanes_are_the_survivors<n, lanes>(ranking: Ranking<n, lanes>, lineup: Lineup) {
+  spec (book, paths) = (lineup.book, lineup.paths)
+
+  require ranking.ranks(lineup),
+    lineup.at == book.frozen.size,
+    free_positions(book.frozen).size >= 5
+
+  claim every k in 0..lanes { not ranking.is_in_use(k) or book.survivors().has(paths[k]) }
+  claim every path in book.survivors() {
+    any k in 0..lanes { ranking.is_in_use(k) and paths[k] == path }
+  }
+
+  claim every j in 0..lanes {
+    every k in 0..lanes {
+      j == k
+        or not ranking.is_in_use(j)
+        or not ranking.is_before(j, k)
+        or book.beats(paths[j], paths[k])
+    }
+  }
+
+  (keys, real) = (ranking.keys, real_paths(ranking.keys, paths))
+  unfold are_ranked(keys, lineup)
+  unfold book.has_list(lineup.at, real)
+  textbook.five_free_positions_fill_a_list(book.frozen, lineup.at)
+  what_is_ranked(keys, lineup)
+  prove every k in 0..lanes { ranking.is_in_use(k) == is_real(keys[k]) }
+  real_paths_by_lane(keys, paths)
+  prove every path in real { book.survivors().has(path) } by { unfold book.is_listed(path) }
+  prove every j in 0..lanes {
+    every k in 0..lanes {
+      j == k
+        or not ranking.is_in_use(j)
+        or not ranking.is_before(j, k)
+        or book.beats(paths[j], paths[k])
+    }
+  } by {
+    keys_rank_paths(keys, lineup, j, k, 0)
+  }
 }

@@ -809,6 +809,146 @@ pub proof fn encoding_of_same_bits(size: Int, bit: Bool) {
   prove same_bits(size, bit)[size / 2..] == same_bits(size / 2, bit)
 }
 
+pub proof fn zeros_encode_to_zeros(size: Int) {
+  require is_node_size(size)
+  claim polar(same_bits(size, false)) == same_bits(size, false)
+
+  encoding_of_same_bits(size, false)
+}
+
+pub proof fn cost_of_a_frozen_node(heard: [Int], path: [Bool], size: Int) {
+  spec beliefs = node_beliefs(heard, path, size)
+
+  require is_node_size(heard.size), is_node(path.size, size), size <= heard.size
+
+  claim 2 * (metric(heard, path + same_bits(size, false)) - metric(heard, path))
+    == weight(beliefs) - beliefs.sum()
+
+  zeros_encode_to_zeros(size)
+  metric_of_node(heard, path, same_bits(size, false))
+  cost_of_same_bits(beliefs, false)
+}
+
+// A frozen left half costs what cancels out as the halves' beliefs are added.
+pub proof fn cost_of_a_frozen_left(heard: [Int], path: [Bool], half: Int) {
+  spec (above, zeros) = (node_beliefs(heard, path, 2 * half), same_bits(half, false))
+  spec below = node_beliefs(heard, path + zeros, half)
+
+  require is_node_size(heard.size),
+    is_node_size(half),
+    is_node(path.size, 2 * half),
+    2 * half <= heard.size
+
+  claim below == right_beliefs(above, zeros)
+  claim 2 * (metric(heard, path + zeros) - metric(heard, path)) == weight(above) - weight(below)
+
+  halves_are_nodes(path.size, 2 * half)
+  zeros_encode_to_zeros(half)
+  beliefs_of_right(heard, path, zeros)
+  prove (path + zeros) + zeros == path + same_bits(2 * half, false)
+  cost_of_a_frozen_node(heard, path, 2 * half)
+  cost_of_a_frozen_node(heard, path + zeros, half)
+  folding_keeps_the_total(above, half)
+  unfold folded(above, half)
+  unfold folded(above, 2 * half)
+}
+
+proof fn frozen_up_to_a_part(heard: [Int], path: [Bool], size: Int, part: Int) {
+  spec (beliefs, after) = (node_beliefs(heard, path, size), path + same_bits(size - part, false))
+
+  require is_node_size(heard.size),
+    is_node(path.size, size),
+    size <= heard.size,
+    is_node_size(part),
+    part <= size
+  decreases size - part
+
+  claim node_beliefs(heard, after, part) == folded(beliefs, part) and is_node(after.size, part)
+  claim 2 * (metric(heard, after) - metric(heard, path))
+    == weight(beliefs) - weight(folded(beliefs, part))
+
+  unfold folded(beliefs, part)
+  if part == size {
+    prove after == path
+    return
+  }
+
+  frozen_up_to_a_part(heard, path, size, 2 * part)
+  before = path + same_bits(size - 2 * part, false)
+  cost_of_a_frozen_left(heard, before, part)
+  halves_are_nodes(before.size, 2 * part)
+  prove before + same_bits(part, false) == after
+}
+
+// What cancels out in a column, as a node's beliefs are added up eight at a time.
+pub spec fn canceled_in(beliefs: [Int], column: Int) -> Int {
+  require 0 <= column < 8
+
+  count = beliefs.size / 8
+  column_sum(magnitudes(beliefs), 8, column, count)
+    - magnitude(column_sum(beliefs, 8, column, count))
+}
+
+pub spec fn canceled_up_to(beliefs: [Int], count: Int) -> Int {
+  require 0 <= count <= 8
+
+  if count == 0 {
+    0
+  } else {
+    canceled_up_to(beliefs, count - 1) + canceled_in(beliefs, count - 1)
+  }
+}
+
+// A node that's frozen up to its last byte adds up its beliefs, and costs what cancels out.
+pub proof fn frozen_up_to_a_byte(heard: [Int], path: [Bool], size: Int) {
+  spec (beliefs, after) = (node_beliefs(heard, path, size), path + same_bits(size - 8, false))
+
+  require is_node_size(heard.size), is_node(path.size, size), 8 <= size <= heard.size
+
+  claim every p in 0..8 {
+    node_beliefs(heard, after, 8)[p] == column_sum(beliefs, 8, p, size / 8)
+  }
+
+  claim 2 * (metric(heard, after) - metric(heard, path)) == canceled_up_to(beliefs, 8)
+  claim is_node(after.size, 8)
+
+  frozen_up_to_a_part(heard, path, size, 8)
+  prove every p in 0..8 { folded(beliefs, 8)[p] == column_sum(beliefs, 8, p, size / 8) } by {
+    folding_keeps_the_columns(beliefs, 8, p)
+    unfold column_sum(folded(beliefs, 8), 8, p, 1) 2
+  }
+
+  columns_add_up(magnitudes(beliefs), 8, size / 8)
+  prove magnitudes(beliefs)[..8 * (size / 8)] == magnitudes(beliefs)
+  a_small_sum(column_sums(magnitudes(beliefs), 8, size / 8))
+  a_small_sum(magnitudes(folded(beliefs, 8)))
+  unfold canceled_up_to(beliefs, 8) 9
+}
+
+// So those sums fit in 16 bits.
+pub proof fn columns_are_bounded(heard: [Int], path: [Bool], size: Int, count: Int) {
+  spec beliefs = node_beliefs(heard, path, size)
+
+  require is_node_size(heard.size),
+    is_node_size(size),
+    8 <= size <= heard.size,
+    is_bounded(heard, 128),
+    0 <= count <= size / 8
+
+  claim is_bounded(beliefs, 16_384)
+  claim every p in 0..8 {
+    magnitude(column_sum(beliefs, 8, p, count))
+      <= column_sum(magnitudes(beliefs), 8, p, count)
+      <= 16_384
+  } by {
+    beliefs_are_bounded(heard, path, size)
+    a_column_is_bounded(beliefs, belief_limit(size), p, count)
+    cases size
+  }
+
+  beliefs_are_bounded(heard, path, size)
+}
+
 // A path that stays ahead.
 
 // From `first` on, the path keeps to the frozen bits, and each branch has a metric of `rival` or
