@@ -461,13 +461,27 @@ inline fn reduce<lanes, size>(
     rows[i] = row_of<i32, lanes>(k => f(node[i][k]))
   }
 
-  if size > 4 {
-    for i in 0..4 { rows[i] = combine(rows[i], rows[4 + i], op) }
-  }
-
-  if size > 2 {
-    for i in 0..2 { rows[i] = combine(rows[i], rows[2 + i], op) }
-  }
-
+  if size > 4 { combine_halves(edit rows, 4, op) }
+  if size > 2 { combine_halves(edit rows, 2, op) }
   if size > 1 { combine(rows[0], rows[1], op) } else { rows[0] }
+}
+
+inline fn combine_halves<lanes, size>(
+  edit rows: Node<lanes, size>,
+  half: Size,
+  op: fn(i32, i32) -> i32,
+) {
+  require 2 * half <= size
+  claim every i in 0..half {
+    every k in 0..lanes { rows[i][k] == op((old rows)[i][k], (old rows)[half + i][k]) }
+  }
+
+  for i in 0..half {
+    invariant every j in i..size { rows[j] == (old rows)[j] }
+    invariant every j in 0..i {
+      every k in 0..lanes { rows[j][k] == op((old rows)[j][k], (old rows)[half + j][k]) }
+    }
+
+    rows[i] = combine(rows[i], rows[half + i], op)
+  }
 }

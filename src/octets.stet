@@ -123,6 +123,7 @@ inline fn fill_right<lanes>(
     has_room_for(below.size, words.size),
     has_shape(model, lanes, 16 * below.size)
   proved require every i in 0..2 * below.size { is_octet_of<lanes>(above(i), model, i) }
+
   claim below.size == old below.size
   claim every k in 0..lanes {
     is_right_of(model[k], left_block(bits, words, below.size, k), beliefs_in<lanes>(below, k))
@@ -130,8 +131,10 @@ inline fn fill_right<lanes>(
 
   size = below.size
   if size == 1 {
-    store<lanes>(edit below[0], seconds(above(0), above(1), signs_of(bits), 0, proof_only(bits)))
-    proof an_octet_on_the_right(above(0), above(1), bits, 0, below[0], model, bits, words, size, 0)
+    (a, b) = (above(0), above(1))
+    proof halves_of_words(bits, bits, 0)
+    store<lanes>(edit below[0], seconds(a, b, signs_of(bits), 0, proof_only(bits)))
+    proof an_octet_on_the_right(a, b, bits, 0, below[0], model, bits, words, size, 0)
   }
 
   for i in 0..size / 2 {
@@ -141,33 +144,16 @@ inline fn fill_right<lanes>(
     }
 
     word = if size <= 4 { bits } else { words[i / 2] }
-    shifted = row_of<u32, lanes>(k => word[k] <<% (16 * (i % 2)))
-    proof halves_of_words(word, shifted, i % 2)
+    shifted = next_half(word, i % 2)
     signs = signs_of(shifted)
-    store<lanes>(
-      edit below[2 * i],
-      seconds(above(2 * i), above(size + 2 * i), signs, 0, proof_only(shifted)),
-    )
-    store<lanes>(
-      edit below[2 * i + 1],
-      seconds(above(2 * i + 1), above(size + 2 * i + 1), signs, 8, proof_only(shifted)),
-    )
-
+    (a, b) = (above(2 * i), above(size + 2 * i))
+    store<lanes>(edit below[2 * i], seconds(a, b, signs, 0, proof_only(shifted)))
+    proof an_octet_on_the_right(a, b, shifted, 0, below[2 * i], model, bits, words, size, 2 * i)
+    (c, d) = (above(2 * i + 1), above(size + 2 * i + 1))
+    store<lanes>(edit below[2 * i + 1], seconds(c, d, signs, 8, proof_only(shifted)))
     proof an_octet_on_the_right(
-      above(2 * i),
-      above(size + 2 * i),
-      shifted,
-      0,
-      below[2 * i],
-      model,
-      bits,
-      words,
-      size,
-      2 * i,
-    )
-    proof an_octet_on_the_right(
-      above(2 * i + 1),
-      above(size + 2 * i + 1),
+      c,
+      d,
       shifted,
       8,
       below[2 * i + 1],
@@ -180,6 +166,16 @@ inline fn fill_right<lanes>(
   }
 
   proof octets_on_the_right(below, model, bits, words)
+}
+
+// Brings the first or the second half of each word to its top.
+inline fn next_half<lanes>(word: [u32; lanes], half: Int) -> [u32; lanes] {
+  require half is 0 | 1
+  claim is_half_of(word, half, result)
+
+  shifted = row_of<u32, lanes>(k => word[k] <<% (16 * half))
+  proof halves_of_words(word, shifted, half)
+  shifted
 }
 
 // Adds up the octets of a node whose last is the only one with free positions, and charges each

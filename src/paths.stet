@@ -224,15 +224,16 @@ pub simd fn Paths.read_leader(self, step: Size, edit block: Words) -> (Size, Sta
     invariant every i in @words.size..max_words { block[i] == (old block)[i] }
 
     count = 1 << level
-    prove is_node_size(count)
-        and @words.size - start <= count
-        and 2 * count <= @words.size
-        and level_of(word_bits * count) == 2 + level by {
-      cases level
+    proof a_level_in_words(level, @words.size - start, @words.size)
+    spec before = block
+    for i in @words.size - 2 * count..@words.size - count {
+      invariant every j in 0..max_words {
+        block[j] == if @words.size - 2 * count <= j < i { @words[j][lane] } else { before[j] }
+      }
+
+      block[i] = @words[i][lane]
     }
 
-    spec before = block
-    for i in @words.size - 2 * count..@words.size - count { block[i] = @words[i][lane] }
     proof an_ancestor(
       @words, @left_origins, @left_bits, book, history, path, count, lane, before, block,
     )

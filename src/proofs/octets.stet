@@ -247,12 +247,26 @@ proof fn halves_of_words(words: [u32], shifted: [u32], half: Int) {
   require half is 0 | 1,
     shifted.size == words.size,
     every k in 0..words.size { shifted[k] == words[k] <<% (16 * half) }
-  claim every k in 0..words.size {
+  claim is_half_of(words, half, shifted)
+
+  prove every k in 0..words.size {
     every bit in 16..32 {
       has_bit32(shifted[k], bit) == has_bit32(words[k], bit - 16 * half)
     }
   } by {
     a_half_of_a_word(words[k], half)
+  }
+
+  unfold is_half_of(words, half, shifted)
+}
+
+spec fn is_half_of(words: [u32], half: Int, shifted: [u32]) -> Bool {
+  opaque
+
+  shifted.size == words.size and every k in 0..words.size {
+    every bit in 16..32 {
+      has_bit32(shifted[k], bit) == has_bit32(words[k], bit - 16 * half)
+    }
   }
 }
 
@@ -297,14 +311,11 @@ proof fn an_octet_on_the_right<lanes>(
   require is_octet_of<lanes>(a, model, i),
     is_octet_of<lanes>(b, model, size + i),
     is_right(a, b, shifted, first, octet)
-  require every k in 0..lanes {
-    every bit in 16..32 {
-      has_bit32(shifted[k], bit) == has_bit32(word[k], bit - 16 * (i / 2 % 2))
-    }
-  }
+  require is_half_of(word, i / 2 % 2, shifted)
 
   claim is_right_octet(octet, model, bits, words, size, i)
 
+  unfold is_half_of(word, i / 2 % 2, shifted)
   prove every k in 0..lanes {
     every p in 0..8 {
       has_bit32(shifted[k], 31 - first - p) == left_block(bits, words, size, k)[8 * i + p]

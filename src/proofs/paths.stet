@@ -605,18 +605,38 @@ proof fn one_more_left<lanes>(
       or has_left(next_words, next_origins, next_bits, history, node_start(end, 2 * size), size)
   } by {
     if size <= half {
-      prove end % (2 * size) == if size == half { half } else { 0 } by { cases size, half }
+      smaller_halves_are_done(end, half, size)
     } else {
-      inside_a_node(end - half, 2 * half, start, 2 * size)
-      inside_a_node(end - half, 2 * half, end, 2 * size)
-      prove (end - half) % (2 * size) >= size by { cases size, half }
+      larger_halves_go_on(start, end, half, size)
       first = node_start(start, 2 * size)
       prove has_left(words, origins, bits, history, first, size)
+      prove next_origins[level_of(size)] == origins[level_of(size)]
       if size > 16 {
         prove next_words[first / 32..(first + size) / 32] == words[first / 32..(first + size) / 32]
       }
+
+      prove has_left(next_words, next_origins, next_bits, history, first, size)
     }
   }
+}
+
+proof fn smaller_halves_are_done(end: Int, half: Int, size: Int) {
+  require ends_left_half(end, half), is_node_size(size), size <= half
+  claim end % (2 * size) == if size == half { half } else { 0 } by { cases size, half }
+}
+
+proof fn larger_halves_go_on(start: Int, end: Int, half: Int, size: Int) {
+  require ends_left_half(end, half),
+    end - half <= start < end,
+    is_node_size(size),
+    size > half,
+    end % (2 * size) >= size
+  claim start % (2 * size) >= size and node_start(start, 2 * size) == node_start(end, 2 * size)
+  claim node_start(start, 2 * size) + size <= end - half and level_of(size) > level_of(half)
+
+  inside_a_node(end - half, 2 * half, start, 2 * size)
+  inside_a_node(end - half, 2 * half, end, 2 * size)
+  prove (end - half) % (2 * size) >= size by { cases size, half }
 }
 
 proof fn a_doubled_node<lanes>(
@@ -887,4 +907,16 @@ proof fn an_ancestor<lanes>(
   prove every smaller in 1..count / 2 + 1 {
     after[all - 2 * smaller..all - smaller] == before[all - 2 * smaller..all - smaller]
   }
+}
+
+proof fn a_level_in_words(level: Int, smallest: Int, all: Int) {
+  spec count = 1 << level
+
+  require is_node_size(smallest),
+    is_node_size(all),
+    all <= 32,
+    smallest.trailing_zeros() <= level < all.trailing_zeros()
+
+  claim is_node_size(count) and smallest <= count and 2 * count <= all by { cases level }
+  claim level_of(32 * count) == 2 + level and 1 << (level + 1) == 2 * count by { cases level }
 }
