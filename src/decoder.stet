@@ -3,6 +3,7 @@
 import cpu/simd512
 import ./checksum { checksum, checksum_bits }
 import ./code { BlockBits, Code, WrongSize, check_size, reads_free_positions }
+import ./costs { as_beliefs }
 import ./definition {
   bits_of, free_positions, message_for, message_in, passes, passes_as_bytes, polar,
 }
@@ -10,7 +11,7 @@ import ./greedy { Greedy, a_sure_block_is_chosen, path_before }
 import ./parity { Parities }
 import ./paths { Paths, PathsFor }
 import ./ranking { a_ranking_has_keys, lanes_are_the_survivors, max_paths }
-import ./textbook { Textbook }
+import ./textbook { Textbook, a_clear_block_has_one_answer, arrives_clearly }
 import ./words {
   Wiring, Words, bits_in, bits_in_part, block_in_lane, is_padded, max_words, transform, word_bits,
   write_bytes,
@@ -74,14 +75,28 @@ pub fn Decoder.decode<n>(edit self, soft: [i8], edit reading: [u8]) fails Lost |
   claim if fails { reading == old reading }
 
   // The reading is that of the path which the textbook's decoder chooses.
-  claim if succeeds { is_answer((old self).textbook(soft), reading) }
+  claim if succeeds { (old self).textbook(soft).answers(reading) }
 
   // And it's lost only if no survivor of that decoder passes its checksum.
-  claim if fails Lost(_) { is_lost((old self).textbook(soft)) }
+  claim if fails Lost(_) { (old self).textbook(soft).is_lost() }
+
+  // Without noise, every reading comes back as it was sent.
+  claim every sent: List<u8> {
+    if sent.size == old reading.size and arrives_clearly(old @frozen, sent, as_beliefs(soft)) {
+      succeeds and reading == sent
+    }
+  }
+
+  prove every sent: List<u8> {
+    if arrives_clearly(@frozen, sent, as_beliefs(soft)) {
+      soft.size == @block_bits and sent.size == @message.size - 2
+    }
+  }
 
   check_size(@block_bits, soft.size)
   check_size(@message.size - checksum_bits / 8, reading.size)
   spec book = @textbook(soft)
+  proof a_clear_block_has_one_answer(book)
   proof textbook.the_empty_path_leads(book, 1 << 20)
   if @greedy.decode(soft, edit @block) {
     proof a_sure_block_is_chosen(book, [], 1 << 20, @block_as_bits())
@@ -117,16 +132,6 @@ spec fn Decoder.textbook<n>(self, soft: [i8]) -> Textbook {
   @paths.textbook(soft)
 }
 
-pub spec fn is_answer(book: Textbook, reading: [u8]) -> Bool {
-  any path in book.survivors() {
-    book.chooses(path) and book.message_of(path) == message_for(reading)
-  }
-}
-
-pub spec fn is_lost(book: Textbook) -> Bool {
-  every path in book.survivors() { not passes(book.message_of(path)) }
-}
-
 // Tries the paths that are left at the end of a search, with the likeliest first.
 simd fn Decoder.read_survivors<n>(
   edit self,
@@ -140,7 +145,7 @@ simd fn Decoder.read_survivors<n>(
   require reading.size == @message.size - 2
   proved require book.frozen == @frozen, list.ranks(lineup)
   claim never panics
-  claim if result { is_answer(book, reading) } else { is_lost(book) and reading == old reading }
+  claim if result { book.answers(reading) } else { book.is_lost() and reading == old reading }
 
   simd512.enable()
   proof a_ranking_has_keys(list, lineup)

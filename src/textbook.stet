@@ -12,8 +12,8 @@ import ./costs {
   signs_cost_nothing, weight, weight_of_left, weight_of_right, whole,
 }
 import ./definition {
-  bits_of, block_for, checksum_of, message_for, placed, free_positions, halves_are_nodes, is_node,
-  is_node_size, passes, polar, polar_of_halves, polar_undoes_itself,
+  bits_decide_bytes, bits_of, block_for, checksum_of, message_for, placed, free_positions,
+  halves_are_nodes, is_node, is_node_size, passes, polar, polar_of_halves, polar_undoes_itself,
 }
 
 // The beliefs about the node of `size` positions that a path's next position is in.
@@ -92,37 +92,35 @@ pub spec fn Textbook.chooses(self, path: [Bool]) -> Bool {
   }
 }
 
-// Each soft value has the sign of the bit that was sent, whatever its size.
-pub spec fn is_noiseless(heard: [Int], block: [Bool]) -> Bool {
-  heard.size == block.size and every at in 0..block.size {
-    if block[at] { heard[at] < 0 } else { heard[at] > 0 }
-  }
+pub spec fn Textbook.answers(self, reading: [u8]) -> Bool {
+  any path in @survivors() { @chooses(path) and @message_of(path) == message_for(reading) }
 }
 
-pub proof fn without_noise_it_chooses_what_was_sent(book: Textbook, reading: [u8]) {
-  spec sent = placed(book.frozen, message_for(reading))
+pub spec fn Textbook.is_lost(self) -> Bool {
+  every path in @survivors() { not passes(@message_of(path)) }
+}
 
-  require free_positions(book.frozen).size == 8 * reading.size + 16
-  require is_noiseless(book.heard, block_for(book.frozen, reading))
+// Each soft value has the sign of the bit that was sent for this reading, whatever its size.
+pub spec fn arrives_clearly(frozen: [Bool], reading: [u8], heard: [Int]) -> Bool {
+  block = block_for(frozen, reading)
+  free_positions(frozen).size == 8 * reading.size + 16
+    and heard.size == block.size
+    and every at in 0..block.size {
+      if block[at] { heard[at] < 0 } else { heard[at] > 0 }
+    }
+}
 
-  claim book.chooses(sent) and book.message_of(sent) == message_for(reading)
-
-  size = book.frozen.size
-  polar_undoes_itself(sent)
-  prove signs(book.heard) == polar(sent)
-  at_the_root(book.heard, [])
-  prove every at in 0..size { outruns_at(book.frozen, book.heard, sent, at, 1) } by {
-    following_the_beliefs(book.heard, [], size, 1, at)
-    prove sent[..0] + branch(sent, at) == branch(sent, at)
+pub proof fn a_clear_block_has_one_answer(book: Textbook) {
+  claim every sent: List<u8> {
+    if arrives_clearly(book.frozen, sent, book.heard) {
+      not book.is_lost() and every reading: List<u8> { book.answers(reading) == (reading == sent) }
+    }
+  } by {
+    if arrives_clearly(book.frozen, sent, book.heard) {
+      without_noise_it_chooses_what_was_sent(book, sent)
+      prove every reading: List<u8> { book.answers(reading) == (reading == sent) } by {
+        if message_for(reading) == message_for(sent) { messages_decide_readings(reading, sent) }
+      }
+    }
   }
-
-  metric_of_a_block(book.heard, sent)
-  signs_cost_nothing(book.heard)
-  the_empty_path_leads(book, 1)
-  prove sent[..0] == [] and sent[..size] == sent
-  a_leader_stays_ahead(book, sent, 0, 1, size)
-  prove book.message_of(sent) == message_for(reading)
-  prove message_for(reading)[..8 * reading.size] == bits_of(reading)
-  prove message_for(reading)[8 * reading.size..] == checksum_of(bits_of(reading))
-  a_leader_that_passes_is_chosen(book, sent)
 }

@@ -1019,3 +1019,39 @@ pub proof fn a_leader_that_passes_is_chosen(book: Textbook, path: [Bool]) {
 
   unfold book.is_listed(path)
 }
+
+proof fn without_noise_it_chooses_what_was_sent(book: Textbook, reading: [u8]) {
+  spec sent = placed(book.frozen, message_for(reading))
+
+  require arrives_clearly(book.frozen, reading, book.heard)
+
+  claim book.chooses(sent) and book.message_of(sent) == message_for(reading)
+
+  size = book.frozen.size
+  polar_undoes_itself(sent)
+  prove signs(book.heard) == polar(sent)
+  at_the_root(book.heard, [])
+  prove every at in 0..size { outruns_at(book.frozen, book.heard, sent, at, 1) } by {
+    following_the_beliefs(book.heard, [], size, 1, at)
+    prove sent[..0] + branch(sent, at) == branch(sent, at)
+  }
+
+  metric_of_a_block(book.heard, sent)
+  signs_cost_nothing(book.heard)
+  the_empty_path_leads(book, 1)
+  prove sent[..0] == [] and sent[..size] == sent
+  a_leader_stays_ahead(book, sent, 0, 1, size)
+  prove book.message_of(sent) == message_for(reading)
+  prove message_for(reading)[..8 * reading.size] == bits_of(reading)
+  prove message_for(reading)[8 * reading.size..] == checksum_of(bits_of(reading))
+  a_leader_that_passes_is_chosen(book, sent)
+}
+
+proof fn messages_decide_readings(a: [u8], b: [u8]) {
+  require message_for(a) == message_for(b)
+  claim a == b
+
+  prove message_for(a)[..8 * a.size] == bits_of(a) and message_for(b)[..8 * b.size] == bits_of(b)
+
+  bits_decide_bytes(a, b)
+}
