@@ -28,6 +28,8 @@ pub fn Design.code(self) -> Code fails CodeError {
     result.block_bits == @block_bits and result.reading_bytes == @reading_bytes
   }
 
+  claim if succeeds { are_the_worst(result.frozen, @simulate()) }
+
   message_bits = 8 * @reading_bytes + checksum_bits
   if message_bits > @block_bits { fail :unsupported_message(message_bits) }
   Code(freeze_worst(@simulate(), @block_bits - message_bits))
@@ -88,6 +90,7 @@ inline fn cancel_in_row<half>(row: [i32; 8]) -> [i32; 8] {
 fn freeze_worst(tallies: [Tally], count: Size) -> List<Bool> {
   require count <= tallies.size
   claim result.size == tallies.size and result.count(is_frozen => is_frozen) == count
+  claim are_the_worst(result, tallies)
 
   var worst_first = List.filled_by(tallies.size, position => position)
   worst_first.sort_by(at => (-tallies[at].half_failures, tallies[at].total_belief))
@@ -95,9 +98,22 @@ fn freeze_worst(tallies: [Tally], count: Size) -> List<Bool> {
   for done, position in worst_first[..count] {
     invariant frozen.count(is_frozen => is_frozen) == done
     invariant every later in done..worst_first.size { not frozen[worst_first[later]] }
+    invariant every earlier in 0..done { frozen[worst_first[earlier]] }
 
     frozen[position] = true
   }
 
   frozen
+}
+
+// No free position failed more often than a frozen one. Of two that failed equally often, the
+// frozen one is the one that the decoder was less sure of, and then the earlier.
+spec fn are_the_worst(frozen: [Bool], tallies: [Tally]) -> Bool {
+  frozen.size == tallies.size and every bad, a in tallies {
+    every good, b in tallies {
+      if frozen[bad] and not frozen[good] {
+        (b.half_failures, a.total_belief, bad) < (a.half_failures, b.total_belief, good)
+      }
+    }
+  }
 }
