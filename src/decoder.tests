@@ -192,7 +192,7 @@ test "of two paths that pass, the likelier wins, and in a tie the smaller readin
 
 test "silence is never taken for a reading" (seed: u32) {
   var rng = random.new(seed)
-  code = any_code(edit rng, 32 << rng.below(4))
+  code = any_code(edit rng, 32 << rng.below(6))
   var decoder = Decoder<32>(code)
   expect decoder.reading_in(List.filled(code.block_bits, i8(0))) is none
 }
