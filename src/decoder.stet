@@ -11,7 +11,7 @@ import ./greedy { Greedy, a_sure_block_is_chosen, path_before }
 import ./parity { Parities }
 import ./paths { Paths, PathsFor }
 import ./ranking { a_ranking_has_keys, lanes_are_the_survivors, max_paths }
-import ./textbook { Textbook, a_clear_block_has_one_answer, arrives_clearly }
+import ./textbook { Textbook, a_clear_block_gives_what_was_sent, arrives_clearly }
 import ./words {
   Wiring, Words, bits_in, bits_in_part, block_in_lane, is_padded, max_words, transform, word_bits,
   write_bytes,
@@ -96,7 +96,7 @@ pub fn Decoder.decode<n>(edit self, soft: [i8], edit reading: [u8]) fails Lost |
   check_size(@block_bits, soft.size)
   check_size(@message.size - checksum_bits / 8, reading.size)
   spec book = @textbook(soft)
-  proof a_clear_block_has_one_answer(book)
+  proof a_clear_block_gives_what_was_sent(book)
   proof textbook.the_empty_path_leads(book, 1 << 20)
   if @greedy.decode(soft, edit @block) {
     proof a_sure_block_is_chosen(book, [], 1 << 20, @block_as_bits())

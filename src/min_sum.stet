@@ -6,7 +6,9 @@
 //
 // A soft value is at most 2^7 in size, and a belief adds up at most 2^10 of them. Each of the
 // decoder's files says why its sums fit their lanes, so `+%`, `-%` and `*%` never wrap in them, and
-// only keep overflow tests out of vector code. test/no_wrap.sh checks that.
+// only keep overflow tests out of vector code. The claims give each step's result in exact
+// integers, so a wrap that changed one would fail its proof. test/no_wrap.sh tests that nothing
+// wraps at all.
 
 import ./costs { left_belief, magnitude, right_belief }
 

@@ -100,6 +100,14 @@ pub spec fn Textbook.is_lost(self) -> Bool {
   every path in @survivors() { not passes(@message_of(path)) }
 }
 
+// So `decode`'s claims leave it no choice, and nothing that it decoded earlier can matter.
+pub proof fn a_block_has_one_answer(book: Textbook, a: [u8], b: [u8]) {
+  require book.answers(a)
+  claim not book.is_lost() and book.answers(b) == (a == b)
+
+  if message_for(a) == message_for(b) { messages_decide_readings(a, b) }
+}
+
 // Each soft value has the sign of the bit that was sent for this reading, whatever its size.
 pub spec fn arrives_clearly(frozen: [Bool], reading: [u8], heard: [Int]) -> Bool {
   block = block_for(frozen, reading)
@@ -110,7 +118,7 @@ pub spec fn arrives_clearly(frozen: [Bool], reading: [u8], heard: [Int]) -> Bool
     }
 }
 
-pub proof fn a_clear_block_has_one_answer(book: Textbook) {
+pub proof fn a_clear_block_gives_what_was_sent(book: Textbook) {
   claim every sent: List<u8> {
     if arrives_clearly(book.frozen, sent, book.heard) {
       not book.is_lost() and every reading: List<u8> { book.answers(reading) == (reading == sent) }
@@ -119,7 +127,7 @@ pub proof fn a_clear_block_has_one_answer(book: Textbook) {
     if arrives_clearly(book.frozen, sent, book.heard) {
       without_noise_it_chooses_what_was_sent(book, sent)
       prove every reading: List<u8> { book.answers(reading) == (reading == sent) } by {
-        if message_for(reading) == message_for(sent) { messages_decide_readings(reading, sent) }
+        a_block_has_one_answer(book, sent, reading)
       }
     }
   }
