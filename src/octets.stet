@@ -122,7 +122,9 @@ inline fn fill_right<lanes>(
   proved require lanes is 4 | 8 | 16 | 32,
     has_room_for(below.size, words.size),
     has_shape(model, lanes, 16 * below.size)
-  proved require every i in 0..2 * below.size { is_octet_of<lanes>(above(i), model, i) }
+  proved require every i in 0..2 * below.size {
+    if above(i) returns octet { is_octet_of<lanes>(octet, model, i) }
+  }
 
   claim below.size == old below.size
   claim every k in 0..lanes {
