@@ -91,27 +91,44 @@ A decoder for 256 bits and 8 paths holds about 9 KB.
 
 ## What's proved
 
-- Encoding, decoding and the simulated channel allocate nothing for a block.
-- `decode` only gives a reading from a message that ends with that reading's checksum, and leaves
-  your buffer as it was when it fails. Finding the right message is only tested.
-- `encode` accepts exactly the buffers of the right size, and never panics.
-- A design gives a code of the sizes that you asked for, exactly when the reading fits. A code
-  has a separate position, which isn't frozen, for each bit of a message. Moving the bits to and
-  from those positions is only tested.
+The claims are stated against two short files that are never compiled, and that you have to take as
+right. src/definition.stet has the checksum, the message and the transform, a bit at a time.
+src/textbook.stet has a list decoder that copies every path at each fork and counts in unlimited
+integers, with the min-sum rules of src/costs.stet. For every code and every block:
 
-The decoder's claims are proved for lists of 1, 4, 8, 16 and 32 paths, and not for every n.
+- **`decode` gives the textbook decoder's answer.** That's the reading of the likeliest survivor that
+  passes its checksum, and in a tie the smaller one. It fails with `Lost` exactly when no survivor
+  passes. So the shared buffers, the three shortcuts, the 16-bit and 32-bit sums and the blocks that
+  came before never change an answer.
+- **Without noise, every reading comes back as it was sent.** It's enough that each soft value has
+  the sign of the bit that `encode` wrote, however weak it is.
+- **`encode` writes the polar transform** of the reading and its CRC, with each bit at its own free
+  position inside the block, and 0 at the frozen ones.
+- `encode` and `decode` always finish and never panic, whatever is heard. They fail with `WrongSize`
+  exactly when a buffer has the wrong size, and leave your buffer as it was when they fail.
+- Encoding, decoding and the simulated channel allocate nothing for a block.
+- A design gives a code of the sizes that you asked for, exactly when the reading fits. No position
+  that it leaves free fared worse in its tallies than one that it freezes. The simulation that
+  makes the tallies is only tested.
+
+Where the proofs stop:
+
+- The decoder's claims are proved here for lists of 1, 3, 4, 8, 16 and 32 paths, which covers each
+  width of vector, and not for every n. `stet prove` in your project proves them for the n you use.
+- Only `encode` and `decode` are proved to finish. Running a design, making a decoder and using the
+  channel aren't proved not to panic: their indexes and sums are checked as they run.
+
+The lemmas are in src/proofs/. A first `stet prove` takes about eight minutes on four cores.
 
 ## What's only tested
 
-- Without noise, every reading comes back as it was sent.
-- The list ends with exactly the paths and metrics of a plain decoder that copies everything at each
-  fork (src/plain.tests), even with ties, extreme values and earlier blocks in its buffers.
-- The shortcuts change no answer: a path that's followed alone is the one that the list would put
-  first, and the parity checks rule out no path that would pass its checksum.
-- The likeliest path that passes is the one that's chosen, and `Lost` means that none passed.
-- The checksum and the encoder agree with their definitions, the channel mishears as often as theory
-  says, and the positions that fail most are the ones that are frozen.
+- The definitions are the usual ones: the checksum agrees with a long division, the encoder with the
+  polar matrix, and `decode` with a second plain decoder (src/plain.tests). That comparison covers
+  every length of block, each route to an answer, ties and extreme values.
+- The shortcuts are taken when they should be. One that always gave up would meet its claims.
+- No sum in the decoder wraps at all, even where that couldn't change the answer. They aren't
+  checked as it runs, but test/no_wrap.sh runs all of the package's tests with checks on them.
+- The channel mishears as often as theory says, a design's tallies are those of a plain simulation,
+  and a seed decides the code.
 - Silence is never taken for a reading, and noise or a bare carrier about as seldom as chance allows.
-- The decoder's sums fit their 16-bit and 32-bit lanes. They aren't checked as it runs, but
-  test/no_wrap.sh runs its tests with checks on them. Its indexes are checked as it runs.
 - Speed and losses at full size, and that a meter's design still gives the same code (test/ten_thousand.stet).
