@@ -114,11 +114,12 @@ integers, with the min-sum rules of src/costs.stet. For every code and every blo
 Where the proofs stop:
 
 - The decoder's claims are proved here for lists of 1, 3, 4, 8, 16 and 32 paths, which covers each
-  width of vector, and not for every n. `stet prove` in your project proves them for the n you use.
-- Only `encode` and `decode` are proved to finish. Running a design, making a decoder and using the
-  channel aren't proved not to panic: their indexes and sums are checked as they run.
+  width of vector, and not for every n. For another n, use it in demo/main.stet and run `stet prove`.
+- Only `encode` and `decode` are proved to finish. Running a design and making a decoder aren't
+  proved not to panic: their indexes and sums are checked as they run.
 
-The lemmas are in src/proofs/. A first `stet prove` takes about eight minutes on four cores.
+The lemmas are in src/proofs/. A first `stet prove` takes about eight minutes on four cores. In a
+project that uses the package, it takes a few minutes, since some of the decoder's guards rest on them.
 
 ## What's only tested
 
