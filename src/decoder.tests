@@ -211,6 +211,16 @@ test "a carrier that says nothing isn't taken for a reading" {
   expect decoder.reading_in(List.filled(block_bits, each(i8(32), -32))) is none
 }
 
+// The reading ff ff has a checksum of 0, and its block has a single 1.
+test "nor is it when a reading's block is nearly a carrier" {
+  code = Design { ..meter, block_bits: 32 }.code()
+  expect samples.block_for(code, [0xff, 0xff]) == [0, 1, 0, 0]
+
+  var decoder = Decoder<32>(code)
+  expect decoder.reading_in([32; 32]) is none
+  expect decoder.reading_in(soft_for(code, [0xff, 0xff], F64.infinity(), 0)) == [0xff, 0xff]
+}
+
 test "a block or a reading of the wrong size is refused" {
   var decoder = Decoder<8>(meter.code()), reading = [u8(0); 3]
   size = each(0, 63, 65)
