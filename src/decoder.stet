@@ -80,6 +80,11 @@ pub fn Decoder.decode<n>(edit self, soft: [i8], edit reading: [u8]) fails Lost |
   // And it's lost only if no survivor of that decoder passes its checksum.
   claim if fails Lost(_) { (old self).textbook(soft).is_lost() }
 
+  // Silence is never taken for a reading, and nor is a bare carrier, however it fades.
+  claim if succeeds {
+    soft.any(value => value > 0) and soft.any(value => value < 0)
+  }
+
   // Without noise, every reading comes back as it was sent.
   claim every sent: List<u8> {
     if sent.size == old reading.size and arrives_clearly(old @frozen, sent, as_beliefs(soft)) {

@@ -221,6 +221,22 @@ test "nor is it when a reading's block is nearly a carrier" {
   expect decoder.reading_in(soft_for(code, [0xff, 0xff], F64.infinity(), 0)) == [0xff, 0xff]
 }
 
+// Noise weakens the carrier just where some reading's block differs from it, which puts that
+// reading on the list. It even turns one of those values over, but the carrier is still as likely.
+test "nor when noise brings it close to any reading of any code" (seed: u32, is_inverted: Bool) {
+  var rng = random.new(seed)
+  code = drawn_code(edit rng, 1024)
+  carrier: i8 = if is_inverted { -1 } else { 1 }
+  clear = soft_for(code, rng.bytes(code.reading_bytes), F64.infinity(), 0)
+  var soft = clear.map(value => if value.sign() == carrier { 127 * carrier } else { carrier })
+  if soft.count(value => value == carrier) > 1 and soft.find(carrier) is some(weak) {
+    soft[weak] = -carrier
+  }
+
+  var decoder = Decoder<32>(code)
+  expect decoder.reading_in(soft) is none
+}
+
 test "a block or a reading of the wrong size is refused" {
   var decoder = Decoder<8>(meter.code()), reading = [u8(0); 3]
   size = each(0, 63, 65)
