@@ -5,6 +5,8 @@
   each code.
 - "A couple of hundred bits" is taken to mean 256. A length such as 200 would need puncturing or
   shortening, which SPEC.md doesn't ask for.
+- Should a code with no frozen positions be refused? In one, the reading ff ff 00 … is a single bit
+  away from a bare carrier, so one misheard bit gives that reading. Such codes are allowed.
 
 ## Rules that must always hold
 1. Without noise, every reading comes back as it was sent.
@@ -16,7 +18,8 @@
 5. Encoding and decoding a block allocate nothing, and ten thousand readings take seconds at most.
 6. The positions that fail most in the simulation are the ones that are frozen, and the same seed
    always gives the same code.
-7. Silence is never taken for a reading, and a bare carrier no more often than any other noise.
+7. Silence is never taken for a reading, and a bare carrier no more often than any other noise,
+   unless noise has made it more like that reading than like a carrier.
 
 ## Other rules
 - When paths are equally likely, the one whose message is smaller, read from its first bit, stays on

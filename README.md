@@ -38,7 +38,7 @@ fn main() {
 | `code.frozen`, `Code(frozen)` | A Bool for each position, and the code that has them. Design a code once and keep this list, since a meter and its receiver need exactly the same one. |
 | `code.encode(reading, edit block)` | Fills `code.block_bytes()` bytes with the bits to send, top bit first. |
 | `Decoder<n>(code)` | Makes a decoder that keeps n paths, from 1 to 32. It takes about as long as the next of 4, 8, 16 and 32. |
-| `decoder.decode(soft, edit reading)` | Fills `reading` from the likeliest path that passes the checksum, or fails with `Lost`. |
+| `decoder.decode(soft, edit reading)` | Fills `reading` from the likeliest path that passes the checksum. Fails with `Lost` if none does, or if a bare carrier (all 0s or all 1s) is as likely. |
 | `Channel(snr, seed)`, `channel.send(block, edit soft)` | Simulates BPSK in white Gaussian noise. |
 
 - **A block** has 32, 64, 128, 256, 512 or 1024 bits. A reading has at least one byte, and has to
@@ -98,8 +98,10 @@ integers, with the min-sum rules of src/costs.stet. For every code and every blo
 
 - **`decode` gives the textbook decoder's answer.** That's the reading of the likeliest survivor that
   passes its checksum, and in a tie the smaller one. It fails with `Lost` exactly when no survivor
-  passes. So the shared buffers, the three shortcuts, the 16-bit and 32-bit sums and the blocks that
-  came before never change an answer.
+  both passes and is likelier than a bare carrier. So the shared buffers, the shortcuts, the 16-bit
+  and 32-bit sums and the blocks that came before never change an answer.
+- **Silence and a clean carrier are never taken for a reading.** A block is lost unless it has soft
+  values of both signs.
 - **Without noise, every reading comes back as it was sent.** It's enough that each soft value has
   the sign of the bit that `encode` wrote, however weak it is.
 - **`encode` writes the polar transform** of the reading and its CRC, with each bit at its own free
@@ -131,5 +133,5 @@ project that uses the package, it takes a few minutes, since some of the decoder
   checked as it runs, but test/no_wrap.sh runs all of the package's tests with checks on them.
 - The channel mishears as often as theory says, a design's tallies are those of a plain simulation,
   and a seed decides the code.
-- Silence is never taken for a reading, and noise or a bare carrier about as seldom as chance allows.
+- Noise and a noisy carrier are seldom taken for a reading, on a meter's usual code.
 - Speed and losses at full size, and that a meter's design still gives the same code (test/ten_thousand.stet).

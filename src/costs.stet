@@ -51,6 +51,16 @@ pub spec fn magnitudes(beliefs: [Int]) -> [Int] {
 // The total size of all the beliefs.
 pub spec fn weight(beliefs: [Int]) -> Int { magnitudes(beliefs).sum() }
 
+// A block is likelier than a bare carrier, whichever way up that's heard.
+pub spec fn beats_a_carrier(beliefs: [Int], block: [Bool]) -> Bool {
+  opaque
+
+  require block.size == beliefs.size
+
+  cost(beliefs, block) < cost(beliefs, same_bits(block.size, false))
+    and cost(beliefs, block) < cost(beliefs, same_bits(block.size, true))
+}
+
 // Every codeword but `block` costs at least `least`.
 pub spec fn others_cost(frozen: [Bool], beliefs: [Int], block: [Bool], least: Int) -> Bool {
   opaque

@@ -1,6 +1,7 @@
 // A successive-cancellation list decoder, which lets the checksum pick among the surviving paths.
 
 import cpu/simd512
+import ./carrier { stands_out }
 import ./checksum { checksum, checksum_bits }
 import ./code { BlockBits, Code, WrongSize, check_size, reads_free_positions }
 import ./costs { as_beliefs }
@@ -17,7 +18,7 @@ import ./words {
   write_bytes,
 }
 
-// No surviving path passed its checksum.
+// No surviving path passed its checksum and was likelier than a bare carrier.
 pub data Lost {}
 
 pub Lost is Shown {
@@ -65,7 +66,8 @@ pub fn Decoder.new<n>(code: Code) -> Decoder<n> {
 }
 
 // Takes a soft value for each bit of a block: above 0 for a likely 0, below 0 for a likely 1, and
-// 0 for no idea. Fills `reading` from the likeliest surviving path that passes its checksum.
+// 0 for no idea. Fills `reading` from the likeliest surviving path that passes its checksum,
+// unless a bare carrier is as likely.
 pub fn Decoder.decode<n>(edit self, soft: [i8], edit reading: [u8]) fails Lost | WrongSize {
   require 1 <= n <= max_paths
   claim never allocates
@@ -77,7 +79,7 @@ pub fn Decoder.decode<n>(edit self, soft: [i8], edit reading: [u8]) fails Lost |
   // The reading is that of the path which the textbook's decoder chooses.
   claim if succeeds { (old self).textbook(soft).answers(reading) }
 
-  // And it's lost only if no survivor of that decoder passes its checksum.
+  // And it's lost only if no survivor of that decoder passes its checksum and beats a carrier.
   claim if fails Lost(_) { (old self).textbook(soft).is_lost() }
 
   // Silence is never taken for a reading, and nor is a bare carrier, however it fades.
@@ -102,10 +104,11 @@ pub fn Decoder.decode<n>(edit self, soft: [i8], edit reading: [u8]) fails Lost |
   check_size(@message.size - checksum_bits / 8, reading.size)
   spec book = @textbook(soft)
   proof a_clear_block_gives_what_was_sent(book)
+  proof textbook.a_carrier_is_lost(book, soft)
   proof textbook.the_empty_path_leads(book, 1 << 20)
   if @greedy.decode(soft, edit @block) {
     proof a_sure_block_is_chosen(book, [], 1 << 20, @block_as_bits())
-    if @read_block(edit reading, proof_only(book)) { return }
+    if @read_block(soft, edit reading, proof_only(book)) { return }
   }
 
   var step: Size = 0
@@ -121,13 +124,13 @@ pub fn Decoder.decode<n>(edit self, soft: [i8], edit reading: [u8]) fails Lost |
     spec leader = path_before(@block, @paths.words.size, @paths.words.size - start)
     if @greedy.resume(start, standing, edit @block) {
       proof a_sure_block_is_chosen(book, leader, standing.rival, @block_as_bits())
-      if @read_block(edit reading, proof_only(book)) { return }
+      if @read_block(soft, edit reading, proof_only(book)) { return }
     }
 
     step = paused
   }
 
-  if not @read_survivors(edit reading, proof_only(book)) { fail Lost {} }
+  if not @read_survivors(soft, edit reading, proof_only(book)) { fail Lost {} }
 }
 
 // The textbook's decoder of the same code and block, with a list of the same size.
@@ -140,6 +143,7 @@ spec fn Decoder.textbook<n>(self, soft: [i8]) -> Textbook {
 // Tries the paths that are left at the end of a search, with the likeliest first.
 simd fn Decoder.read_survivors<n>(
   edit self,
+  soft: [i8],
   edit reading: [u8],
   book: ProofOnly<Textbook>,
 ) -> Bool {
@@ -147,8 +151,8 @@ simd fn Decoder.read_survivors<n>(
   spec lineup = (old @paths).lineup(book)
   spec count = lineup.paths.size
 
-  require reading.size == @message.size - 2
-  proved require book.frozen == @frozen, list.ranks(lineup)
+  require soft.size == @block_bits, reading.size == @message.size - 2
+  proved require book.frozen == @frozen, book.heard == as_beliefs(soft), list.ranks(lineup)
   claim never panics
   claim if result { book.answers(reading) } else { book.is_lost() and reading == old reading }
 
@@ -172,34 +176,43 @@ simd fn Decoder.read_survivors<n>(
     invariant untried.count_ones() == tries - tried
     invariant every k in 0..32 { not has_bit32(untried, k) or list.is_in_use(k) }
     invariant every k in 0..count {
-      has_bit32(untried, k) or not list.is_in_use(k) or not passes(book.message_of(lineup.paths[k]))
+      has_bit32(untried, k) or not list.is_in_use(k) or not book.accepts(lineup.paths[k])
     }
 
     proof a_mask_has_a_bit(untried)
     path = @paths.ranking.likeliest(untried)
     proof one_bit_fewer(untried, path)
-    prove if passes(book.message_of(lineup.paths[path])) { book.chooses(lineup.paths[path]) }
+    prove if book.accepts(lineup.paths[path]) { book.chooses(lineup.paths[path]) }
     untried ^= u32(1) << path
     @paths.read_block(path, edit @block)
-    if @read_block(edit reading, book) { return true }
+    if @read_block(soft, edit reading, book) { return true }
   }
 
   proof a_mask_has_a_bit(untried)
   false
 }
 
-// Fills `reading` from the message that `block` encodes, if that passes its checksum.
-simd fn Decoder.read_block<n>(edit self, edit reading: [u8], book: ProofOnly<Textbook>) -> Bool {
-  spec sent = book.message_of(polar((old self).block_as_bits()))
+// Fills `reading` from the message that `block` encodes, if that passes its checksum and the block
+// is likelier than a bare carrier.
+simd fn Decoder.read_block<n>(
+  edit self,
+  soft: [i8],
+  edit reading: [u8],
+  book: ProofOnly<Textbook>,
+) -> Bool {
+  spec path = polar((old self).block_as_bits())
+  spec sent = book.message_of(path)
 
-  require reading.size == @message.size - 2
-  proved require book.frozen == @frozen
+  require soft.size == @block_bits, reading.size == @message.size - 2
+  proved require book.frozen == @frozen, book.heard == as_beliefs(soft)
   claim never panics
   claim identical(@greedy, old @greedy) and identical(@paths, old @paths)
-  claim result == passes(sent)
+  claim result == book.accepts(path)
   claim if result { sent == message_for(reading) } else { reading == old reading }
 
   simd512.enable()
+  proof definition.polar_undoes_itself(@block_as_bits())
+  if not stands_out(soft, @block[..@paths.words.size]) { return false }
 
   // The transform is its own inverse.
   transform(edit @block, @block_bits / word_bits)

@@ -44,11 +44,15 @@ test "the answer is the likeliest survivor that passes its checksum, or else non
   for seed in 0..60 {
     soft = soft_for(code, [u8(seed), 7], -2.0, seed)
     survivors = plain.survivors(code.frozen, soft, 8)
-    expected = plain.reading_of(survivors)
+    expected = plain.reading_of(survivors, soft)
     expect decoder.reading_in(soft).map(reading => plain.bits_of(reading)) == expected
 
     likeliest = survivors.sorted_by(path => path.metric)[..1]
-    if expected is none { lost += 1 } else if plain.reading_of(likeliest) is none { rescued += 1 }
+    if expected is none {
+      lost += 1
+    } else if plain.reading_of(likeliest, soft) is none {
+      rescued += 1
+    }
   }
 
   expect lost > 0 and rescued > 0
@@ -58,7 +62,7 @@ fn expect_plain_answers<n>(edit rng: Rng, code: Code, signals: [Signal]) {
   var decoder = Decoder<n>(code)
   for signal in signals {
     soft = soft_values(edit rng, signal, code)
-    expected = plain.reading_of(plain.survivors(code.frozen, soft, n))
+    expected = plain.reading_of(plain.survivors(code.frozen, soft, n), soft)
     expect decoder.reading_in(soft).map(reading => plain.bits_of(reading)) == expected
   }
 }
@@ -99,8 +103,8 @@ test "and so it is at every length, with lists of every width" (seed: u32, signa
 type Route = alone | leader | first_survivor | later_survivor | lost
 
 fn Decoder.route_of<n>(edit self, soft: [i8], survivors: [Survivor]) -> Route {
-  if plain.reading_of(survivors) is none { return :lost }
-  if plain.reading_of(survivors.sorted_by(path => path.metric)[..1]) is none {
+  if plain.reading_of(survivors, soft) is none { return :lost }
+  if plain.reading_of(survivors.sorted_by(path => path.metric)[..1], soft) is none {
     return :later_survivor
   }
 
@@ -127,7 +131,7 @@ test "and so it is by each route to an answer, at every length" {
     soft = soft_values(edit rng, if rng.chance(0.5) { :marginal } else { :coarse }, code)
     survivors = plain.survivors(code.frozen, soft, 8)
     answer = decoder.reading_in(soft)
-    expect answer.map(reading => plain.bits_of(reading)) == plain.reading_of(survivors)
+    expect answer.map(reading => plain.bits_of(reading)) == plain.reading_of(survivors, soft)
     routes.add(decoder.route_of(soft, survivors))
     if routes.size == Route.all.size { break }
   }
@@ -141,7 +145,7 @@ fn expect_plain_traffic<n>(block_bits: BlockBits, reading_bytes: Size, blocks: S
   var decoder = Decoder<n>(code), rng = random.new(1)
   for seed in 0..blocks {
     soft = soft_for(code, rng.bytes(reading_bytes), -6.5 + 5.0 * F64(seed) / F64(blocks), seed)
-    expected = plain.reading_of(plain.survivors(code.frozen, soft, n))
+    expected = plain.reading_of(plain.survivors(code.frozen, soft, n), soft)
     expect decoder.reading_in(soft).map(reading => plain.bits_of(reading)) == expected
   }
 }
@@ -170,7 +174,7 @@ test "and so it is on the loudest blocks" {
   // The first two are either side of the most that the shortcut takes.
   for (zero, one) in [(i8(31), i8(-31)), (32, -32), (127, -128), (-128, 127), (-128, -128)] {
     soft = clear.map(value => if value > 0 { zero } else { one })
-    expected = plain.reading_of(plain.survivors(code.frozen, soft, 5))
+    expected = plain.reading_of(plain.survivors(code.frozen, soft, 5), soft)
     expect decoder.reading_in(soft).map(reading => plain.bits_of(reading)) == expected
   }
 }
@@ -182,8 +186,8 @@ test "of two paths that pass, the likelier wins, and in a tie the smaller readin
   low = soft_for(code, [3], F64.infinity(), 0)
   high = soft_for(code, [200], F64.infinity(), 0)
   soft = List.filled_by(64, i => i8(low_strength * low[i].sign() + high_strength * high[i].sign()))
-  passing =
-    plain.survivors(code.frozen, soft, 32).filter(path => plain.reading_of([path]) is not none)
+  passing = plain.survivors(code.frozen, soft, 32)
+    .filter(path => plain.reading_of([path], soft) is not none)
   expect passing.size == 2
 
   var decoder = Decoder<32>(code)

@@ -16,7 +16,7 @@ import ./costs {
   as_beliefs, cost, is_bounded, is_codeword, left_beliefs, magnitude, magnitudes, right_beliefs,
   same_bits, signs, weight, whole,
 }
-import ./definition { halves_are_nodes, is_node, is_node_size, passes, polar, polar_undoes_itself }
+import ./definition { halves_are_nodes, is_node, is_node_size, polar, polar_undoes_itself }
 import ./min_sum { narrow_belief_in_second, narrow_belief_in_xor, narrow_size_of }
 import ./rows { across, combine, row_of, swapped }
 import ./textbook { Textbook, belief_limit, branch, metric, node_beliefs, outruns, outruns_at }

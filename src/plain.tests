@@ -114,9 +114,11 @@ fn Path.ascend(edit self, bit: Int) {
   }
 }
 
-// Returns the bits of the reading on the likeliest survivor that passes its checksum.
-pub fn reading_of(paths: [Survivor]) -> List<Int>? {
-  for path in paths.sorted_by(path => path.metric) {
+// Returns the bits of the reading on the likeliest survivor that passes its checksum, unless a bare
+// carrier is as likely.
+pub fn reading_of(paths: [Survivor], soft: [i8]) -> List<Int>? {
+  carrier = min(soft.sum(value => max(Int(value), 0)), soft.sum(value => max(-Int(value), 0)))
+  for path in paths.filter(path => path.metric < carrier).sorted_by(path => path.metric) {
     end = path.message.size - 16
     if checksum_of(path.message[..end]) == path.message[end..] { return copy path.message[..end] }
   }

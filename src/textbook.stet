@@ -4,12 +4,15 @@
 
 part proofs/textbook
 
+import ./carrier {
+  a_clear_block_beats_a_carrier, a_message_has_an_early_one, a_winner_needs_both_signs,
+}
 import ./costs {
-  a_cost_has_its_items, a_cost_is_at_most_the_weight, another_costs, cost, cost_of, cost_of_halves,
-  cost_of_same_bits, column_sum, column_sums, columns_add_up, a_small_sum, a_column_is_bounded,
-  folding_keeps_the_columns, folded, folding_keeps_the_total, costs, is_bounded, is_codeword,
-  left_beliefs, magnitude, magnitudes, others_cost, right_beliefs, same_bits, signs,
-  signs_cost_nothing, weight, weight_of_left, weight_of_right, whole,
+  as_beliefs, beats_a_carrier, a_cost_has_its_items, a_cost_is_at_most_the_weight, another_costs,
+  cost, cost_of, cost_of_halves, cost_of_same_bits, column_sum, column_sums, columns_add_up,
+  a_small_sum, a_column_is_bounded, folding_keeps_the_columns, folded, folding_keeps_the_total,
+  costs, is_bounded, is_codeword, left_beliefs, magnitude, magnitudes, others_cost, right_beliefs,
+  same_bits, signs, signs_cost_nothing, weight, weight_of_left, weight_of_right, whole,
 }
 import ./definition {
   bits_decide_bytes, bits_of, block_for, checksum_of, message_for, placed, free_positions,
@@ -85,11 +88,18 @@ pub spec fn Textbook.message_of(self, path: [Bool]) -> [Bool] {
   free_positions(@frozen).map(at => path[at])
 }
 
-// The decoder's answer is the survivor that passes its checksum, and beats each other that does.
+// A path counts if it passes its checksum, and its block is likelier than a bare carrier.
+pub spec fn Textbook.accepts(self, path: [Bool]) -> Bool {
+  require path.size == @frozen.size
+
+  passes(@message_of(path)) and beats_a_carrier(@heard, polar(path))
+}
+
+// The decoder's answer is the survivor that counts, and beats each other that does.
 pub spec fn Textbook.chooses(self, path: [Bool]) -> Bool {
-  @survivors().has(path) and passes(@message_of(path)) and every other in @survivors() {
-    other == path or not passes(@message_of(other)) or @beats(path, other)
-  }
+  @survivors().has(path)
+    and @accepts(path)
+    and every other in @survivors() { other == path or not @accepts(other) or @beats(path, other) }
 }
 
 pub spec fn Textbook.answers(self, reading: [u8]) -> Bool {
@@ -97,7 +107,7 @@ pub spec fn Textbook.answers(self, reading: [u8]) -> Bool {
 }
 
 pub spec fn Textbook.is_lost(self) -> Bool {
-  every path in @survivors() { not passes(@message_of(path)) }
+  every path in @survivors() { not @accepts(path) }
 }
 
 // So `decode`'s claims leave it no choice, and nothing that it decoded earlier can matter.
@@ -106,6 +116,16 @@ pub proof fn a_block_has_one_answer(book: Textbook, a: [u8], b: [u8]) {
   claim not book.is_lost() and book.answers(b) == (a == b)
 
   if message_for(a) == message_for(b) { messages_decide_readings(a, b) }
+}
+
+pub proof fn a_carrier_is_lost(book: Textbook, soft: [i8]) {
+  require book.heard == as_beliefs(soft)
+  claim book.is_lost() or (soft.any(value => value > 0) and soft.any(value => value < 0))
+
+  if soft.any(value => value > 0) and soft.any(value => value < 0) { return }
+  prove every path in book.survivors() { not book.accepts(path) } by {
+    if book.accepts(path) { a_winner_needs_both_signs(soft, polar(path)) }
+  }
 }
 
 // Each soft value has the sign of the bit that was sent for this reading, whatever its size.

@@ -119,7 +119,7 @@ pub proof fn a_sure_block_is_chosen(book: Textbook, path: [Bool], rival: Int, bl
     book.is_led_by(path, rival),
     is_sure(book.frozen, book.heard, path, rival, block)
 
-  claim if passes(book.message_of(found)) { book.chooses(found) }
+  claim if book.accepts(found) { book.chooses(found) }
 
   unfold is_sure(book.frozen, book.heard, path, rival, block)
   textbook.a_leader_stays_ahead(book, found, path.size, metric(book.heard, found) + 1, found.size)

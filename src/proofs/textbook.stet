@@ -1015,7 +1015,7 @@ pub proof fn a_leader_stays_ahead(
 
 pub proof fn a_leader_that_passes_is_chosen(book: Textbook, path: [Bool]) {
   require path.size == book.frozen.size, book.is_led_by(path, metric(book.heard, path) + 1)
-  claim if passes(book.message_of(path)) { book.chooses(path) }
+  claim if book.accepts(path) { book.chooses(path) }
 
   unfold book.is_listed(path)
 }
@@ -1044,7 +1044,23 @@ proof fn without_noise_it_chooses_what_was_sent(book: Textbook, reading: [u8]) {
   prove book.message_of(sent) == message_for(reading)
   prove message_for(reading)[..8 * reading.size] == bits_of(reading)
   prove message_for(reading)[8 * reading.size..] == checksum_of(bits_of(reading))
+  no_reading_is_a_carrier(book.frozen, reading, false)
+  no_reading_is_a_carrier(book.frozen, reading, true)
+  a_clear_block_beats_a_carrier(book.heard)
   a_leader_that_passes_is_chosen(book, sent)
+}
+
+proof fn no_reading_is_a_carrier(frozen: [Bool], reading: [u8], bit: Bool) {
+  require is_node_size(frozen.size), free_positions(frozen).size == 8 * reading.size + 16
+  claim block_for(frozen, reading) != same_bits(frozen.size, bit)
+
+  (free, message) = (free_positions(frozen), message_for(reading))
+  sent = placed(frozen, message)
+  polar_undoes_itself(sent)
+  encoding_of_same_bits(frozen.size, bit)
+  a_message_has_an_early_one(reading)
+  prove every i in 0..free.size - 1 { free[i] < free[free.size - 1] < frozen.size }
+  prove every i in 0..free.size - 1 { not message[i] or sent[free[i]] }
 }
 
 proof fn messages_decide_readings(a: [u8], b: [u8]) {

@@ -1,0 +1,130 @@
+// How a block compares with a carrier, and why no reading is sent as one.
+
+part of carrier
+
+// The total of the first `count` beliefs, at a block's 1s.
+spec fn total_at_ones(heard: [Int], block: [Bool], count: Int) -> Int {
+  require block.size == heard.size, 0 <= count <= heard.size
+
+  if count == 0 { return 0 }
+  total_at_ones(heard, block, count - 1) + if block[count - 1] { heard[count - 1] } else { 0 }
+}
+
+spec fn are_totals(all: Int, ones: Int, heard: [Int], block: [Bool], count: Int) -> Bool {
+  block.size == heard.size
+    and 0 <= count <= heard.size
+    and all == heard[..count].sum()
+    and ones == total_at_ones(heard, block, count)
+    and -128 * count <= all <= 128 * count
+    and -128 * count <= ones <= 128 * count
+}
+
+proof fn a_mask_picks_its_bit(word: u32, k: Int) {
+  require 0 <= k < 32
+  claim ((word & (u32(0x8000_0000) >> k)) != 0) == has_bit32(word, 31 - k) by bits
+}
+
+proof fn ones_add_to_the_cost(heard: [Int], block: [Bool], count: Int) {
+  require block.size == heard.size, 0 <= count <= heard.size
+  decreases count
+  claim costs(heard, block)[..count].sum()
+    == costs(heard, same_bits(heard.size, false))[..count].sum()
+      + total_at_ones(heard, block, count)
+
+  if count > 0 { ones_add_to_the_cost(heard, block, count - 1) }
+}
+
+proof fn totals_compare_the_costs(heard: [Int], block: [Bool]) {
+  require block.size == heard.size
+  claim beats_a_carrier(heard, block)
+    == (total_at_ones(heard, block, heard.size) < min(0, heard.sum()))
+
+  zeros = same_bits(heard.size, false)
+  ones_add_to_the_cost(heard, block, heard.size)
+  prove costs(heard, block)[..heard.size] == costs(heard, block)
+  prove costs(heard, zeros)[..heard.size] == costs(heard, zeros)
+  unfold cost(heard, block)
+  unfold cost(heard, zeros)
+  cost_of_same_bits(heard, false)
+  cost_of_same_bits(heard, true)
+  unfold beats_a_carrier(heard, block)
+}
+
+// A carrier that contradicts nothing can't be beaten.
+pub proof fn a_winner_needs_both_signs(soft: [i8], block: [Bool]) {
+  require block.size == soft.size, beats_a_carrier(as_beliefs(soft), block)
+  claim soft.any(value => value > 0) and soft.any(value => value < 0)
+
+  (heard, zeros, ones) = (as_beliefs(soft), same_bits(soft.size, false), same_bits(soft.size, true))
+  unfold beats_a_carrier(heard, block)
+  a_cost_is_at_most_the_weight(heard, block)
+  unfold cost(heard, zeros)
+  unfold cost(heard, ones)
+  prove soft.any(value => value < 0) or every item in costs(heard, zeros) { item == 0 }
+  prove soft.any(value => value > 0) or every item in costs(heard, ones) { item == 0 }
+}
+
+pub proof fn a_clear_block_beats_a_carrier(heard: [Int]) {
+  require every i in 0..heard.size { heard[i] != 0 }
+  require signs(heard) != same_bits(heard.size, false), signs(heard) != same_bits(heard.size, true)
+  claim beats_a_carrier(heard, signs(heard))
+
+  signs_cost_nothing(heard)
+  another_block_costs(heard, same_bits(heard.size, false))
+  another_block_costs(heard, same_bits(heard.size, true))
+  unfold beats_a_carrier(heard, signs(heard))
+}
+
+proof fn another_block_costs(heard: [Int], block: [Bool]) {
+  require every i in 0..heard.size { heard[i] != 0 }
+  require block.size == heard.size, block != signs(heard)
+  claim cost(heard, block) > 0
+
+  prove every i in 0..heard.size { block[i] == signs(heard)[i] or cost(heard, block) > 0 } by {
+    a_cost_has_its_items(heard, block, i, i)
+  }
+}
+
+// A carrier's message has no 1 before its last bit. If a reading has none, its checksum has two.
+pub proof fn a_message_has_an_early_one(reading: [u8]) {
+  claim not is_zero(message_for(reading)[..8 * reading.size + 15])
+
+  (bits, early) = (bits_of(reading), message_for(reading)[..8 * reading.size + 15])
+  if is_zero(early) {
+    prove every i in 0..bits.size { bits[i] == early[i] }
+    zeros_leave_an_even_register(bits)
+    prove every k in 0..8 {
+      has_bit(u8.wrap(crc(bits) >> 8), k) == early[bits.size + 7 - k]
+    }
+
+    prove every k in 1..8 { has_bit(u8.wrap(crc(bits)), k) == early[bits.size + 15 - k] }
+    an_even_register_has_a_high_bit(crc(bits))
+  }
+}
+
+// The register starts with an even number of 1s, and shifting a 0 in never clears it or makes that
+// odd.
+spec fn is_even(register: u16) -> Bool { register != 0 and register.count_ones() % 2 == 0 }
+
+proof fn zeros_leave_an_even_register(bits: [Bool]) {
+  require is_zero(bits)
+  decreases bits.size
+  claim is_even(crc(bits))
+
+  prove is_even(0xffff) by bits
+
+  if bits.size == 0 { return }
+  zeros_leave_an_even_register(bits[..bits.size - 1])
+  a_zero_keeps_it_even(crc(bits[..bits.size - 1]))
+}
+
+proof fn a_zero_keeps_it_even(register: u16) {
+  require is_even(register)
+  claim is_even(shifted_in(register, false)) by bits
+}
+
+proof fn an_even_register_has_a_high_bit(register: u16) {
+  require is_even(register)
+  claim not ((every k in 0..8 { not has_bit(u8.wrap(register >> 8), k) })
+    and every k in 1..8 { not has_bit(u8.wrap(register), k) }) by bits
+}
