@@ -28,8 +28,8 @@ fn send<n>(code: Code, snr: F64, readings: Size) -> Outcome {
 }
 
 // Counts the blocks of a noisy, unmodulated carrier that are taken for a reading.
-fn false_alarms(code: Code, blocks: Size) -> Int {
-  var channel = Channel(0.0, 6), decoder = Decoder<8>(code), count = 0
+fn false_alarms(code: Code, snr: F64, blocks: Size) -> Int {
+  var channel = Channel(snr, 6), decoder = Decoder<8>(code), count = 0
   var soft = List.filled(code.block_bits, i8(0)), received = List.filled(code.reading_bytes, u8(0))
   carrier = List.filled(code.block_bytes(), u8(0))
   for _ in 0..blocks {
@@ -69,9 +69,15 @@ fn main() {
 
   // Each of 8 paths passes once in 2^16 times, so 1.2 are to be expected.
   ensure(send<8>(code, -F64.infinity(), 10_000).wrong <= 6, "noise is seldom taken for a reading")
+  buried = send<8>(code, -6.0, 200_000)
+  ensure(2000 * buried.wrong <= buried.lost, "a block that's too weak seldom gives a wrong reading")
   short = Design { block_bits: 128, reading_bytes: 4, snr: -3.0 }.code()
-  ensure(false_alarms(code, 10_000) <= 6, "and so is a bare carrier")
-  ensure(false_alarms(short, 10_000) <= 6, "with a shorter block too")
+  ensure(false_alarms(code, 0.0, 10_000) <= 6, "a bare carrier is seldom taken for one")
+  ensure(false_alarms(short, 0.0, 10_000) <= 6, "with a shorter block too")
+
+  // In this code, one reading's block is among the carrier's nearest neighbors.
+  crowded = Design { block_bits: 128, reading_bytes: 12, snr: 3.0 }.code()
+  ensure(false_alarms(crowded, 3.0, 10_000) <= 6, "and when a reading's block is close to it")
 
   largest = Design { block_bits: 1024, reading_bytes: 126, snr: 6.0 }.code()
   ensure(send<32>(largest, F64.infinity(), 200) == Outcome {}, "the largest readings come back")
