@@ -7,6 +7,10 @@
   shortening, which SPEC.md doesn't ask for.
 - Should a code with no frozen positions be refused? In one, the reading ff ff 00 … is a single bit
   away from a bare carrier, so one misheard bit gives that reading. Such codes are allowed.
+- Should a block that was cut short be lost? It's decoded from what was heard, though another reading
+  may have sent those same bits. REVIEWS.md has the rates, and the alternatives.
+- Can a preamble, or another repeating pattern, reach the decoder? It's assumed not to, so only
+  silence and a bare carrier are ruled out.
 
 ## Rules that must always hold
 1. Without noise, every reading comes back as it was sent.

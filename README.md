@@ -47,8 +47,11 @@ fn main() {
   no idea. Scale your demodulator's output so that it's typically about 32 in size, and clip it at
   127. The decoder uses min-sum in integers, so it needs no estimate of the noise.
 - **`snr`** is Es/N0 in decibels: the energy of each sent bit over the noise's density.
-- **A wrong reading can pass by chance.** With 8 paths, expect about one for every 8,000 blocks that
-  can't be decoded, and with more paths proportionally more.
+- **A wrong reading can pass by chance.** With 8 paths, expect one for every 2,000 to 6,000 blocks
+  that are too weak to decode, and one for every 8,000 of pure noise. More paths give more.
+- **Drop a block that was cut short,** and don't pad it with zeros. Two readings can begin with the
+  same bits, and with some codes the wrong one then comes back as often as one time in six. A
+  repeating pattern, such as a preamble, can also pass far more often than noise does.
 
 demo/main.stet has both ends of a link under several covers. bench/main.stet times the decoder at
 one strength at a time, and bench/traffic.stet on a busy receiver's mix:
@@ -91,10 +94,11 @@ A decoder for 256 bits and 8 paths holds about 9 KB.
 
 ## What's proved
 
-The claims are stated against two short files that are never compiled, and that you have to take as
-right. src/definition.stet has the checksum, the message and the transform, a bit at a time.
+The claims are stated against three short files that are never compiled, and that you have to take
+as right. src/definition.stet has the checksum, the message and the transform, a bit at a time.
 src/textbook.stet has a list decoder that copies every path at each fork and counts in unlimited
-integers, with the min-sum rules of src/costs.stet. For every code and every block:
+integers. src/costs.stet has the min-sum rules, and says which of two blocks is likelier. For every
+code and every block:
 
 - **`decode` gives the textbook decoder's answer.** That's the reading of the likeliest survivor that
   passes its checksum, and in a tie the smaller one. It fails with `Lost` exactly when no survivor
@@ -108,7 +112,7 @@ integers, with the min-sum rules of src/costs.stet. For every code and every blo
   position inside the block, and 0 at the frozen ones.
 - `encode` and `decode` always finish and never panic, whatever is heard. They fail with `WrongSize`
   exactly when a buffer has the wrong size, and leave your buffer as it was when they fail.
-- Encoding, decoding and the simulated channel allocate nothing for a block.
+- Encoding, decoding and the simulated channel allocate nothing for a block, in a native build.
 - A design gives a code of the sizes that you asked for, exactly when the reading fits. No position
   that it leaves free fared worse in its tallies than one that it freezes. The simulation that
   makes the tallies is only tested.
@@ -133,5 +137,6 @@ project that uses the package, it takes a few minutes, since some of the decoder
   checked as it runs, but test/no_wrap.sh runs all of the package's tests with checks on them.
 - The channel mishears as often as theory says, a design's tallies are those of a plain simulation,
   and a seed decides the code.
-- Noise and a noisy carrier are seldom taken for a reading, on a meter's usual code.
+- Noise, a noisy carrier and a block that's too weak seldom give a wrong reading. That's tested on
+  just a few codes.
 - Speed and losses at full size, and that a meter's design still gives the same code (test/ten_thousand.stet).
