@@ -1,7 +1,10 @@
+import codec
 import random { Rng }
 import ./design { Design }
 import ./plain { Survivor }
-import ./samples { Signal, any_code, designed_code, drawn_code, soft_for, soft_values }
+import ./samples {
+  Signal, any_code, designed_code, drawn_code, partly_heard, soft_for, soft_values,
+}
 
 const meter = Design { block_bits: 64, reading_bytes: 2, snr: -1.0, trials: 300 }
 
@@ -192,6 +195,53 @@ test "of two paths that pass, the likelier wins, and in a tie the smaller readin
 
   var decoder = Decoder<32>(code)
   expect decoder.reading_in(soft) == [winner]
+}
+
+test "a block that's cut short is lost once another reading begins with the same bits" {
+  code = Design { block_bits: 256, reading_bytes: 18, snr: 0.0 }.code()
+  sent = "METER-0042 0001337"
+  twin = codec.from_hex("218554451261f0303432a0a9b03031333336") else panic("it's hex")
+  var decoder = Decoder<8>(code)
+  expect decoder.reading_in(partly_heard(code, sent, at => at >= 197)) is none
+  expect decoder.reading_in(partly_heard(code, twin, at => at >= 197)) is none
+  expect decoder.reading_in(partly_heard(code, sent, at => at >= 198)) == sent.bytes
+}
+
+test "two readings are lost if all their differences are unheard, and come back if one is heard" {
+  code = Design { block_bits: 64, reading_bytes: 2, snr: -1.0 }.code()
+  expect codec.hex(samples.block_for(code, [0x12, 0x34])) == "6b85836d31dfd937"
+  expect codec.hex(samples.block_for(code, [0x1a, 0xb5])) == "6ba783e5b9755137"
+
+  differences = [10, 14, 24, 28, 32, 36, 40, 42, 44, 46, 48, 52]
+  var single = Decoder<1>(code), decoder = Decoder<8>(code), widest = Decoder<32>(code)
+  for sent in [[u8(0x12), 0x34], [0x1a, 0xb5]] {
+    soft = partly_heard(code, sent, at => differences.has(at))
+    expect single.reading_in(soft) is none
+    expect decoder.reading_in(soft) is none
+    expect widest.reading_in(soft) is none
+    for heard in differences {
+      told_apart = partly_heard(code, sent, at => at != heard and differences.has(at))
+      expect decoder.reading_in(told_apart) == sent
+      expect decoder.reading_in(told_apart.map(value => value.sign())) == sent
+    }
+  }
+}
+
+test "a reading comes back through a long dropout, if no other fits what was heard" {
+  code = Design { block_bits: 256, reading_bytes: 8, snr: -3.0 }.code()
+  var decoder = Decoder<8>(code)
+  for (first, last) in [(200, 255), (0, 55), (96, 159)] {
+    soft = partly_heard(code, "00421337", at => first <= at <= last)
+    expect decoder.reading_in(soft) == "00421337".bytes
+  }
+}
+
+test "a code may have no frozen positions" {
+  code = Design { block_bits: 32, reading_bytes: 2, snr: -1.0 }.code()
+  expect not code.frozen.has(true)
+
+  var decoder = Decoder<8>(code)
+  expect decoder.reading_in(soft_for(code, [0xff, 0xff], F64.infinity(), 0)) == [0xff, 0xff]
 }
 
 test "silence is never taken for a reading" (seed: u32) {

@@ -31,6 +31,16 @@ pub fn soft_for(code: Code, reading: [u8], snr: Decibels, seed: Int) -> List<i8>
   soft
 }
 
+// There's no noise, so each value that's heard is 32 or -32.
+pub fn partly_heard(code: Code, reading: [u8], is_unheard: fn(Int) -> Bool) -> List<i8> {
+  var soft = soft_for(code, reading, F64.infinity(), 0)
+  for at, edit value in soft {
+    if is_unheard(at) { value = 0 }
+  }
+
+  soft
+}
+
 // Either kind of code, with a block of any length up to `max_bits`.
 pub fn drawn_code(edit rng: Rng, max_bits: BlockBits) -> Code {
   bits = 32 << rng.between(0, max_bits.trailing_zeros() - 5)
