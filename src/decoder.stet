@@ -6,7 +6,7 @@ import ./checksum { checksum, checksum_bits }
 import ./code { BlockBits, Code, WrongSize, check_size, reads_free_positions }
 import ./costs { as_beliefs }
 import ./definition {
-  bits_of, free_positions, message_for, message_in, passes, passes_as_bytes, polar,
+  bits_of, free_positions, has_twins, message_for, message_in, passes, passes_as_bytes, polar,
 }
 import ./greedy { Greedy, a_sure_block_is_chosen, path_before }
 import ./parity { Parities }
@@ -81,6 +81,9 @@ pub fn Decoder.decode<n>(edit self, soft: [i8], edit reading: [u8]) fails Lost |
 
   // And it's lost only if no survivor of that decoder passes its checksum and beats a carrier.
   claim if fails Lost(_) { (old self).textbook(soft).is_lost() }
+
+  // It never guesses between two readings that send the same bits wherever anything was heard.
+  claim if succeeds { not has_twins(old @frozen, soft) }
 
   // Silence is never taken for a reading, and nor is a bare carrier, however it fades.
   claim if succeeds {

@@ -47,7 +47,7 @@ test "the answer is the likeliest survivor that passes its checksum, or else non
   for seed in 0..60 {
     soft = soft_for(code, [u8(seed), 7], -2.0, seed)
     survivors = plain.survivors(code.frozen, soft, 8)
-    expected = plain.reading_of(survivors, soft)
+    expected = plain.answer(code.frozen, soft, survivors)
     expect decoder.reading_in(soft).map(reading => plain.bits_of(reading)) == expected
 
     likeliest = survivors.sorted_by(path => path.metric)[..1]
@@ -65,7 +65,7 @@ fn expect_plain_answers<n>(edit rng: Rng, code: Code, signals: [Signal]) {
   var decoder = Decoder<n>(code)
   for signal in signals {
     soft = soft_values(edit rng, signal, code)
-    expected = plain.reading_of(plain.survivors(code.frozen, soft, n), soft)
+    expected = plain.answer(code.frozen, soft, plain.survivors(code.frozen, soft, n))
     expect decoder.reading_in(soft).map(reading => plain.bits_of(reading)) == expected
   }
 }
@@ -134,7 +134,8 @@ test "and so it is by each route to an answer, at every length" {
     soft = soft_values(edit rng, if rng.chance(0.5) { :marginal } else { :coarse }, code)
     survivors = plain.survivors(code.frozen, soft, 8)
     answer = decoder.reading_in(soft)
-    expect answer.map(reading => plain.bits_of(reading)) == plain.reading_of(survivors, soft)
+    expect answer.map(reading => plain.bits_of(reading))
+      == plain.answer(code.frozen, soft, survivors)
     routes.add(decoder.route_of(soft, survivors))
     if routes.size == Route.all.size { break }
   }
@@ -148,7 +149,7 @@ fn expect_plain_traffic<n>(block_bits: BlockBits, reading_bytes: Size, blocks: S
   var decoder = Decoder<n>(code), rng = random.new(1)
   for seed in 0..blocks {
     soft = soft_for(code, rng.bytes(reading_bytes), -6.5 + 5.0 * F64(seed) / F64(blocks), seed)
-    expected = plain.reading_of(plain.survivors(code.frozen, soft, n), soft)
+    expected = plain.answer(code.frozen, soft, plain.survivors(code.frozen, soft, n))
     expect decoder.reading_in(soft).map(reading => plain.bits_of(reading)) == expected
   }
 }
@@ -177,7 +178,7 @@ test "and so it is on the loudest blocks" {
   // The first two are either side of the most that the shortcut takes.
   for (zero, one) in [(i8(31), i8(-31)), (32, -32), (127, -128), (-128, 127), (-128, -128)] {
     soft = clear.map(value => if value > 0 { zero } else { one })
-    expected = plain.reading_of(plain.survivors(code.frozen, soft, 5), soft)
+    expected = plain.answer(code.frozen, soft, plain.survivors(code.frozen, soft, 5))
     expect decoder.reading_in(soft).map(reading => plain.bits_of(reading)) == expected
   }
 }
@@ -224,6 +225,25 @@ test "two readings are lost if all their differences are unheard, and come back 
       expect decoder.reading_in(told_apart) == sent
       expect decoder.reading_in(told_apart.map(value => value.sign())) == sent
     }
+  }
+}
+
+// The first two readings differ in one bit, which is often only a few bits of their blocks.
+test "no reading is given when any two of any code differ only where nothing was heard" (
+  seed: u32,
+) {
+  var rng = random.new(seed)
+  code = drawn_code(edit rng, 1024)
+  first = rng.bytes(code.reading_bytes)
+  var second = copy first
+  second[rng.below(second.size)] ^= u8(1 << rng.below(8))
+  (a, b) = (soft_for(code, first, F64.infinity(), 0), soft_for(code, second, F64.infinity(), 0))
+  var single = Decoder<1>(code), decoder = Decoder<8>(code), widest = Decoder<32>(code)
+  for sent in [first, second, rng.bytes(code.reading_bytes)] {
+    soft = partly_heard(code, sent, at => a[at] != b[at])
+    expect single.reading_in(soft) is none
+    expect decoder.reading_in(soft) is none
+    expect widest.reading_in(soft) is none
   }
 }
 

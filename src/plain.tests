@@ -29,14 +29,52 @@ pub fn block_of(frozen: [Bool], message: [Int]) -> List<Int> {
   var block = List.filled(frozen.size, 0), used = 0
   for row, is_frozen in frozen {
     if is_frozen { continue }
-    for column in 0..frozen.size {
-      if (row & column) == column { block[column] ^= message[used] }
+    if message[used] == 1 {
+      for column in 0..=row {
+        if (row & column) == column { block[column] ^= 1 }
+      }
     }
 
     used += 1
   }
 
   block
+}
+
+// Whether two readings send the same bits wherever the soft value isn't 0. Each bit of a reading
+// flips certain bits of its block, so they do if the heard flips of some of its bits cancel out.
+pub fn has_twins(frozen: [Bool], soft: [i8]) -> Bool {
+  var reading = List.filled(frozen.count(is_frozen => not is_frozen) / 8 - 2, u8(0))
+  blank = heard_bits(encode(frozen, reading), soft)
+  var by_first_flip = Map<Int, List<u32>>()
+  for bit in 0..8 * reading.size {
+    reading[bit / 8] = 0x80 >> (bit % 8)
+    var flips = heard_bits(encode(frozen, reading), soft)
+    reading[bit / 8] = 0
+    for i, word in blank { flips[i] ^= word }
+    loop {
+      first_word = flips.find_where(word => word != 0) else return true
+      first = 32 * first_word + flips[first_word].trailing_zeros()
+      earlier = by_first_flip.get(first) else {
+        by_first_flip[first] = flips
+        break
+      }
+
+      for i, word in earlier { flips[i] ^= word }
+    }
+  }
+
+  false
+}
+
+// These are packed into words, or the longest blocks would take too long.
+fn heard_bits(block: [Int], soft: [i8]) -> List<u32> {
+  var words = List.filled(block.size / 32, u32(0))
+  for at, bit in block {
+    if soft[at] != 0 { words[at / 32] |= u32(bit) << (at % 32) }
+  }
+
+  words
 }
 
 // The textbook's list decoder. Each path owns all of its buffers, and is copied whole at a fork.
@@ -112,6 +150,12 @@ fn Path.ascend(edit self, bit: Int) {
 
     encoded = List.filled_by(left.size, i => left[i] ^ encoded[i]) + encoded
   }
+}
+
+// What `decode` should give for a block, with none for a lost one.
+pub fn answer(frozen: [Bool], soft: [i8], paths: [Survivor]) -> List<Int>? {
+  reading = try reading_of(paths, soft)
+  if soft.has(0) and has_twins(frozen, soft) { none } else { reading }
 }
 
 // Returns the bits of the reading on the likeliest survivor that passes its checksum, unless a bare

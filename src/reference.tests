@@ -33,3 +33,17 @@ test "a list that's long enough finds the likeliest block" (seed: u32) {
   best = messages.map(message => contradicted(plain.block_of(frozen, message), soft)).min()
   expect plain.survivors(frozen, soft, 4).map(path => path.metric).min() == best
 }
+
+test "there are twins just if two readings send the same bits wherever one is heard" (seed: u32) {
+  var rng = random.new(seed)
+  var frozen = List.filled_by(32, position => position >= 24)
+  rng.shuffle(edit frozen)
+  share_heard = 0.6 * rng.float()
+  soft = List.filled_by(32, _ => i8(rng.chance(share_heard)))
+  sounds = List.filled_by(256, byte => {
+    block = plain.encode(frozen, [u8(byte)])
+    List.filled_by(32, at => block[at] * soft[at])
+  })
+
+  expect plain.has_twins(frozen, soft) == (Set.of(sounds).size < 256)
+}

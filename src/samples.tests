@@ -49,13 +49,36 @@ pub fn drawn_code(edit rng: Rng, max_bits: BlockBits) -> Code {
 
 // Faint values make paths tie at most forks, and extreme ones make the largest sums. A marginal
 // block is about as weak as its code can bear, so that a small slip changes what's decoded. A
-// coarse one is that with few levels, and a clipped one is that with too much gain.
-pub type Signal = clean | noisy | buried | faint | extreme | silent | marginal | coarse | clipped
+// coarse one is that with few levels, and a clipped one is that with too much gain. A patchy one is
+// noisy, and has a dropout that may take out just some of its bits.
+pub type Signal =
+  | clean
+  | noisy
+  | buried
+  | faint
+  | extreme
+  | silent
+  | marginal
+  | coarse
+  | clipped
+  | patchy
 
 fn marginal_soft(edit rng: Rng, code: Code, reading: [u8]) -> List<i8> {
   rate = F64(code.positions.size) / F64(code.block_bits)
   shannon_limit = 10.0 * ((F64(4).pow(rate) - 1.0) / 2.0).log10()
   soft_for(code, reading, shannon_limit + 1.0 + 5.0 * rng.float(), rng.below(1 << 32))
+}
+
+fn patchy_soft(edit rng: Rng, code: Code, reading: [u8]) -> List<i8> {
+  var soft = soft_for(code, reading, 6.0, rng.below(1 << 32))
+  length = rng.between(1, code.block_bits - 8 * code.reading_bytes)
+  start = rng.between(0, code.block_bits - length)
+  share_unheard = min(2.0 * rng.float(), 1.0)
+  for edit value in soft[start..start + length] {
+    if rng.chance(share_unheard) { value = 0 }
+  }
+
+  soft
 }
 
 pub fn soft_values(edit rng: Rng, signal: Signal, code: Code) -> List<i8> {
@@ -72,5 +95,6 @@ pub fn soft_values(edit rng: Rng, signal: Signal, code: Code) -> List<i8> {
     :clipped => {
       marginal_soft(edit rng, code, reading).map(value => i8((8 * Int(value)).clamp(-128, 127)))
     }
+    :patchy => patchy_soft(edit rng, code, reading)
   }
 }
