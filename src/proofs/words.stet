@@ -37,7 +37,7 @@ pub proof fn bits_in_part(words: [u32], from: Int, to: Int) {
   claim bits_in(words[from..to]) == bits_in(words)[word_bits * from..word_bits * to]
 }
 
-proof fn bits_in_xor(a: [u32], b: [u32], both: [u32]) {
+pub proof fn bits_in_xor(a: [u32], b: [u32], both: [u32]) {
   require a.size == b.size, both.size == a.size, every k in 0..a.size { both[k] == a[k] ^ b[k] }
   claim bits_in(both) == xor(bits_in(a), bits_in(b))
 
@@ -141,7 +141,7 @@ pub proof fn padding_is_zero(words: Words, count: Int) {
   zero_has_no_bits()
 }
 
-proof fn no_bits_is_zero(word: u32) {
+pub proof fn no_bits_is_zero(word: u32) {
   claim word == 0 or has_bit32(word, word.trailing_zeros()) by bits
 }
 
