@@ -9,7 +9,7 @@ import ./definition {
   bits_of, block_for, free_positions, is_zero, message_for, passes_as_bytes, placed,
 }
 import ./words {
-  Wiring, Words, bits_in, bits_in_part, byte_in, bytes_have_the_bits, is_written, padding_is_zero,
+  Wiring, Words, bits_in, bits_in_part, byte_in, bytes_have_the_bits, is_padded, is_written, padding_is_zero,
   max_words, transform, word_bits, write_bytes,
 }
 
@@ -125,14 +125,23 @@ pub simd fn Code.encode(self, reading: [u8], edit block: [u8]) fails WrongSize {
   check_size(@reading_bytes, reading.size)
   check_size(@block_bytes(), block.size)
   simd512.enable()
-  var words = @to_positions.apply(message_of(reading))
-  prove bits_in(words)[..@block_bits] == placed(@frozen, message_for(reading))
-  prove is_zero(bits_in(words)[@block_bits..])
-  proof padding_is_zero(words, @block_bits / word_bits)
+  var words = @place(reading)
   proof bits_in_part(words, 0, @block_bits / word_bits)
   transform(edit words, @block_bits / word_bits)
   proof bits_in_part(words, 0, @block_bits / word_bits)
   write_bytes(words, edit block)
+}
+
+// Puts a reading and its checksum at the free positions.
+internal inline fn Code.place(self, reading: [u8]) -> Words {
+  proved require reading.size == @reading_bytes
+  claim bits_in(result)[..@block_bits] == placed(@frozen, message_for(reading))
+  claim is_padded(result, @block_bits / word_bits)
+
+  words = @to_positions.apply(message_of(reading))
+  prove is_zero(bits_in(words)[@block_bits..])
+  proof padding_is_zero(words, @block_bits / word_bits)
+  words
 }
 
 inline fn message_of(reading: [u8]) -> Words {

@@ -8,7 +8,7 @@ part proofs/parity
 import ./checksum { checksum, checksum_bits }
 import ./code { Code, max_block_bits }
 import ./definition {
-  bits_of, crc, free_positions, is_node_size, message_in, passes, polar, shifted_in, xor,
+  bits_of, crc, crc_is_affine, free_positions, is_node_size, message_in, passes, polar, unit, xor,
 }
 import ./rows { row_of }
 import ./words { bits_in, block_in_lane, word_bits }

@@ -190,3 +190,30 @@ pub proof fn inside_a_node(start: Int, size: Int, at: Int, larger: Int) {
     larger >= size
   claim at % larger == start % larger + (at - start) by { cases size, larger }
 }
+
+// Only the bit at `at` is set, if there is one.
+pub spec fn unit(size: Int, at: Int) -> [Bool] {
+  opaque
+
+  require size >= 0
+  claim result.size == size and every i in 0..size { result[i] == (i == at) }
+
+  range_list(0, size).map(i => i == at)
+}
+
+pub proof fn crc_is_affine(a: [Bool], b: [Bool], c: [Bool], all: [Bool]) {
+  require a.size == all.size, b.size == all.size, c.size == all.size
+  require every i in 0..all.size { all[i] == ((a[i] != b[i]) != c[i]) }
+  decreases all.size
+  claim crc(all) == crc(a) ^ crc(b) ^ crc(c)
+
+  if all.size == 0 { return }
+  last = all.size - 1
+  crc_is_affine(a[..last], b[..last], c[..last], all[..last])
+  a_shift_is_affine(crc(a[..last]), crc(b[..last]), crc(c[..last]), a[last], b[last], c[last])
+}
+
+proof fn a_shift_is_affine(a: u16, b: u16, c: u16, x: Bool, y: Bool, z: Bool) {
+  claim shifted_in(a ^ b ^ c, (x != y) != z)
+    == shifted_in(a, x) ^ shifted_in(b, y) ^ shifted_in(c, z) by bits
+}

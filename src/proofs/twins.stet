@@ -1,0 +1,382 @@
+// Why a code has twins just if the effects of some unheard bits cancel out.
+
+part of twins
+
+spec fn is_code(frozen: [Bool]) -> Bool {
+  free = free_positions(frozen).size
+  is_node_size(frozen.size) and 16 <= free <= frozen.size and free % 8 == 0
+}
+
+spec fn reading_in(frozen: [Bool], block: [Bool]) -> [Bool] {
+  require is_code(frozen), block.size == frozen.size
+
+  message_in(frozen, block)[..free_positions(frozen).size - 16]
+}
+
+// What a block's path would be, if a meter had sent the reading that's in it.
+spec fn proper_path(frozen: [Bool], block: [Bool]) -> [Bool] {
+  require is_code(frozen), block.size == frozen.size
+
+  placed(frozen, with_checksum(reading_in(frozen, block)))
+}
+
+spec fn with_checksum(bits: [Bool]) -> [Bool] { bits + checksum_of(bits) }
+
+// These are padded with 0s to fill a row.
+spec fn flaws(frozen: [Bool], block: [Bool]) -> [Bool] {
+  opaque
+
+  require is_code(frozen), block.size == frozen.size
+  claim result.size == row_bits
+
+  xor(polar(block), proper_path(frozen, block)) + same_bits(row_bits - block.size, false)
+}
+
+// The flaws that come or go when the bits of `change` are turned over.
+spec fn effect(frozen: [Bool], change: [Bool]) -> [Bool] {
+  opaque
+
+  require is_code(frozen), change.size == frozen.size
+  claim result.size == row_bits
+
+  xor(flaws(frozen, change), flaws(frozen, same_bits(frozen.size, false)))
+}
+
+spec fn are_effects(frozen: [Bool], effects: [Words]) -> Bool {
+  opaque
+
+  is_code(frozen) and effects.size == frozen.size and every at in 0..frozen.size {
+    bits_in(effects[at]) == effect(frozen, unit(frozen.size, at))
+  }
+}
+
+proof fn one_bit_is_set(block: Words, size: Int, at: Int) {
+  require 0 <= at < size <= row_bits
+  require every i in 0..max_words {
+    block[i] == if i == at / 32 { 0x8000_0000 >> (at % 32) } else { 0 }
+  }
+
+  claim bits_in(block)[..size] == unit(size, at)
+
+  zero_has_no_bits()
+  one_more_bit(0, at % 32)
+}
+
+proof fn words_have_the_flaws(
+  frozen: [Bool],
+  block: [Bool],
+  path: Words,
+  proper: Words,
+  found: Words,
+) {
+  spec size = frozen.size
+
+  require is_code(frozen), block.size == size, size >= word_bits
+  require bits_in(path)[..size] == polar(block), is_padded(path, size / word_bits)
+  require bits_in(proper)[..size] == proper_path(frozen, block), is_padded(proper, size / word_bits)
+  require every k in 0..max_words { found[k] == path[k] ^ proper[k] }
+
+  claim bits_in(found) == flaws(frozen, block)
+
+  bits_in_xor(path, proper, found)
+  padding_is_zero(found, size / word_bits)
+  prove bits_in(found)[..size] == xor(polar(block), proper_path(frozen, block))
+  prove bits_in(found)[size..] == same_bits(row_bits - size, false)
+  unfold flaws(frozen, block)
+}
+
+// Effects add up.
+
+proof fn a_message_is_in_its_place(frozen: [Bool], message: [Bool]) {
+  spec free = free_positions(frozen)
+
+  require message.size == free.size
+
+  claim every i in 0..free.size { placed(frozen, message)[free[i]] == message[i] }
+}
+
+proof fn placing_is_linear(frozen: [Bool], a: [Bool], b: [Bool]) {
+  require a.size == free_positions(frozen).size, b.size == a.size
+  claim placed(frozen, xor(a, b)) == xor(placed(frozen, a), placed(frozen, b))
+
+  a_message_is_in_its_place(frozen, a)
+  a_message_is_in_its_place(frozen, b)
+  a_message_is_in_its_place(frozen, xor(a, b))
+}
+
+proof fn bytes_of_three(a: u16, b: u16, c: u16, shift: Int) {
+  require shift is 0 | 8
+  claim every k in 0..8 {
+    has_bit(u8.wrap((a ^ b ^ c) >> shift), k)
+      == ((has_bit(u8.wrap(a >> shift), k) != has_bit(u8.wrap(b >> shift), k))
+        != has_bit(u8.wrap(c >> shift), k))
+  } by bits
+}
+
+proof fn messages_are_affine(a: [Bool], b: [Bool], c: [Bool]) {
+  spec all = xor(xor(a, b), c)
+
+  require a.size == b.size, b.size == c.size
+
+  claim with_checksum(all) == xor(xor(with_checksum(a), with_checksum(b)), with_checksum(c))
+
+  crc_is_affine(a, b, c, all)
+  bytes_of_three(crc(a), crc(b), crc(c), 0)
+  bytes_of_three(crc(a), crc(b), crc(c), 8)
+  prove checksum_of(all) == xor(xor(checksum_of(a), checksum_of(b)), checksum_of(c))
+}
+
+proof fn a_change_has_its_effect(frozen: [Bool], block: [Bool], change: [Bool]) {
+  require is_code(frozen), block.size == frozen.size, change.size == frozen.size
+  claim flaws(frozen, xor(block, change)) == xor(flaws(frozen, block), effect(frozen, change))
+
+  (blank, changed) = (same_bits(frozen.size, false), xor(block, change))
+  polar_is_linear(block, change)
+  definition.polar_keeps_zeros(blank)
+  (a, b, c) = (reading_in(frozen, block), reading_in(frozen, change), reading_in(frozen, blank))
+  prove reading_in(frozen, changed) == xor(xor(a, b), c)
+  messages_are_affine(a, b, c)
+  placing_is_linear(frozen, with_checksum(a), with_checksum(b))
+  placing_is_linear(frozen, xor(with_checksum(a), with_checksum(b)), with_checksum(c))
+  prove proper_path(frozen, changed)
+    == xor(xor(proper_path(frozen, block), proper_path(frozen, change)), proper_path(frozen, blank))
+  unfold effect(frozen, change)
+  unfold flaws(frozen, block)
+  unfold flaws(frozen, change)
+  unfold flaws(frozen, blank)
+  unfold flaws(frozen, changed)
+}
+
+proof fn effects_add_up(frozen: [Bool], a: [Bool], b: [Bool]) {
+  require is_code(frozen), a.size == frozen.size, b.size == frozen.size
+  claim effect(frozen, xor(a, b)) == xor(effect(frozen, a), effect(frozen, b))
+
+  a_change_has_its_effect(frozen, a, b)
+  unfold effect(frozen, xor(a, b))
+  unfold effect(frozen, a)
+}
+
+// The blocks with no flaws are those that meters send.
+
+proof fn a_sent_block_is_flawless(frozen: [Bool], reading: [u8]) {
+  spec block = block_for(frozen, reading)
+
+  require is_code(frozen), free_positions(frozen).size == 8 * reading.size + 16
+
+  claim reading_in(frozen, block) == bits_of(reading)
+  claim flaws(frozen, block) == same_bits(row_bits, false)
+
+  polar_undoes_itself(placed(frozen, message_for(reading)))
+  a_message_is_in_its_place(frozen, message_for(reading))
+  prove message_in(frozen, block) == message_for(reading)
+  prove reading_in(frozen, block) == bits_of(reading)
+  unfold flaws(frozen, block)
+}
+
+spec fn byte_of(bits: [Bool]) -> u8 {
+  opaque
+
+  require bits.size <= 8
+  decreases bits.size
+  claim every k in 0..bits.size { has_bit(result, bits.size - 1 - k) == bits[k] }
+
+  last = bits.last() else return 0
+  before = byte_of(bits[..bits.size - 1])
+  proof a_bit_is_shifted_in(before, last)
+  (before <<% 1) | u8(last)
+}
+
+proof fn a_bit_is_shifted_in(byte: u8, bit: Bool) {
+  claim every k in 0..8 {
+    has_bit((byte <<% 1) | u8(bit), k) == if k == 0 { bit } else { has_bit(byte, k - 1) }
+  } by bits
+}
+
+spec fn bytes_of(bits: [Bool]) -> [u8] {
+  opaque
+
+  require bits.size % 8 == 0
+  claim 8 * result.size == bits.size and bits_of(result) == bits
+
+  bytes = range_list(0, bits.size / 8).map(i => byte_of(bits[8 * i..8 * i + 8]))
+  prove every at in 0..bits.size { bits_of(bytes)[at] == bits[at] } by {
+    prove bits[8 * (at / 8)..8 * (at / 8) + 8][at % 8] == bits[at]
+  }
+
+  bytes
+}
+
+proof fn a_flawless_block_is_sent(frozen: [Bool], block: [Bool]) {
+  require is_code(frozen),
+    block.size == frozen.size,
+    flaws(frozen, block) == same_bits(row_bits, false)
+  claim block == block_for(frozen, bytes_of(reading_in(frozen, block)))
+
+  unfold flaws(frozen, block)
+  prove every at in 0..block.size {
+    flaws(frozen, block)[at] == (polar(block)[at] != proper_path(frozen, block)[at])
+  }
+
+  prove polar(block) == proper_path(frozen, block)
+  polar_undoes_itself(block)
+}
+
+// The unheard bits' effects add up to those of the changes that nobody would hear.
+
+// The effects of the unheard bits before `end`.
+spec fn unheard(effects: [Words], soft: [i8], end: Int) -> [Words] {
+  require effects.size == soft.size, 0 <= end <= soft.size
+
+  if end == 0 { return [] }
+  before = unheard(effects, soft, end - 1)
+  if soft[end - 1] == 0 { before + [effects[end - 1]] } else { before }
+}
+
+// It turns some bits over, and they're all unheard and before `end`.
+spec fn is_hidden(change: [Bool], soft: [i8], end: Int) -> Bool {
+  change.size == soft.size
+    and not is_zero(change)
+    and every at in 0..soft.size { not change[at] or (at < end and soft[at] == 0) }
+}
+
+proof fn one_more_row(rows: [Words], row: Words, total: [Bool]) {
+  require total.size == row_bits
+  claim some_add_up_to(rows + [row], total)
+    == (bits_in(row) == total
+      or some_add_up_to(rows, total)
+      or some_add_up_to(rows, xor(total, bits_in(row))))
+
+  prove (rows + [row])[..rows.size] == rows
+
+  unfold some_add_up_to(rows + [row], total)
+}
+
+proof fn a_hidden_change_is_a_sum(
+  frozen: [Bool],
+  effects: [Words],
+  soft: [i8],
+  end: Int,
+  change: [Bool],
+) {
+  require is_code(frozen),
+    are_effects(frozen, effects),
+    effects.size == frozen.size,
+    soft.size == frozen.size
+  require 0 <= end <= soft.size, is_hidden(change, soft, end)
+  decreases end
+  claim some_add_up_to(unheard(effects, soft, end), effect(frozen, change))
+
+  at = end - 1
+  bit = unit(soft.size, at)
+  prove bits_in(effects[at]) == effect(frozen, bit) by { unfold are_effects(frozen, effects) }
+  one_more_row(unheard(effects, soft, at), effects[at], effect(frozen, change))
+  if not change[at] {
+    a_hidden_change_is_a_sum(frozen, effects, soft, at, change)
+  } else if is_zero(xor(change, bit)) {
+    prove change == bit
+  } else {
+    a_hidden_change_is_a_sum(frozen, effects, soft, at, xor(change, bit))
+    effects_add_up(frozen, change, bit)
+  }
+}
+
+// A hidden change that has this effect.
+spec fn change_for(
+  frozen: [Bool],
+  effects: [Words],
+  soft: [i8],
+  end: Int,
+  total: [Bool],
+) -> [Bool] {
+  opaque
+
+  require is_code(frozen),
+    are_effects(frozen, effects),
+    effects.size == frozen.size,
+    soft.size == frozen.size
+  require 0 <= end <= soft.size,
+    total.size == row_bits,
+    some_add_up_to(unheard(effects, soft, end), total)
+  decreases end
+  claim is_hidden(result, soft, end) and effect(frozen, result) == total
+
+  proof no_rows_add_up_to_nothing(unheard(effects, soft, 0), total)
+
+  at = end - 1
+  (bit, earlier) = (unit(soft.size, at), unheard(effects, soft, at))
+  if some_add_up_to(earlier, total) { return change_for(frozen, effects, soft, at, total) }
+  proof one_more_row(earlier, effects[at], total)
+  prove bits_in(effects[at]) == effect(frozen, bit) by { unfold are_effects(frozen, effects) }
+  prove soft[at] == 0 and bit[at]
+  if effect(frozen, bit) == total { return bit }
+  rest = change_for(frozen, effects, soft, at, xor(total, effect(frozen, bit)))
+  proof effects_add_up(frozen, rest, bit)
+  prove xor(rest, bit)[at]
+  xor(rest, bit)
+}
+
+// Twins differ by a hidden change that has no effect.
+
+proof fn twins_hide_a_change(frozen: [Bool], soft: [i8], a: [u8], b: [u8]) {
+  spec change = xor(block_for(frozen, a), block_for(frozen, b))
+
+  require is_code(frozen), are_twins(frozen, soft, a, b)
+
+  claim is_hidden(change, soft, soft.size) and effect(frozen, change) == same_bits(row_bits, false)
+
+  unfold are_twins(frozen, soft, a, b)
+  a_sent_block_is_flawless(frozen, a)
+  a_sent_block_is_flawless(frozen, b)
+  prove xor(block_for(frozen, a), change) == block_for(frozen, b)
+  a_change_has_its_effect(frozen, block_for(frozen, a), change)
+  if is_zero(change) {
+    prove block_for(frozen, a) == block_for(frozen, b)
+    bits_decide_bytes(a, b)
+  }
+}
+
+proof fn a_hidden_change_makes_twins(frozen: [Bool], soft: [i8], change: [Bool]) {
+  require is_code(frozen), soft.size == frozen.size, is_hidden(change, soft, soft.size)
+  require effect(frozen, change) == same_bits(row_bits, false)
+  claim has_twins(frozen, soft)
+
+  a = repeated_byte(0, free_positions(frozen).size / 8 - 2)
+  other = xor(block_for(frozen, a), change)
+  b = bytes_of(reading_in(frozen, other))
+  a_sent_block_is_flawless(frozen, a)
+  a_change_has_its_effect(frozen, block_for(frozen, a), change)
+  a_flawless_block_is_sent(frozen, other)
+  prove other != block_for(frozen, a)
+  prove are_twins(frozen, soft, a, b) by { unfold are_twins(frozen, soft, a, b) }
+  unfold has_twins(frozen, soft)
+}
+
+proof fn twins_cancel(frozen: [Bool], effects: [Words], soft: [i8]) {
+  require are_effects(frozen, effects), effects.size == frozen.size, soft.size == frozen.size
+  claim has_twins(frozen, soft) == some_cancel(unheard(effects, soft, soft.size))
+
+  prove is_code(frozen) by { unfold are_effects(frozen, effects) }
+
+  if some_cancel(unheard(effects, soft, soft.size)) {
+    change = change_for(frozen, effects, soft, soft.size, same_bits(row_bits, false))
+    a_hidden_change_makes_twins(frozen, soft, change)
+    return
+  }
+
+  prove every a: List<u8> {
+    every b: List<u8> { not are_twins(frozen, soft, a, b) }
+  } by {
+    if are_twins(frozen, soft, a, b) {
+      twins_hide_a_change(frozen, soft, a, b)
+      a_hidden_change_is_a_sum(
+        frozen,
+        effects,
+        soft,
+        soft.size,
+        xor(block_for(frozen, a), block_for(frozen, b)),
+      )
+    }
+  }
+
+  unfold has_twins(frozen, soft)
+}

@@ -1,0 +1,102 @@
+// Tells whether a code has twins: two readings whose blocks differ only where nothing was heard.
+//
+// A block's flaws are its frozen bits that aren't 0, and the bits of its checksum that are wrong.
+// Turning one of its bits over always turns the same flaws on or off, whatever the others are. So
+// there are twins just if the effects of some unheard bits cancel out.
+
+part proofs/twins
+
+import ./code { Code, reads_free_positions }
+import ./costs { same_bits }
+import ./definition {
+  are_twins, bits_decide_bytes, bits_of, block_for, checksum_of, crc, crc_is_affine, free_positions,
+  has_twins, is_node_size, is_zero, message_for, message_in, placed, polar, polar_is_linear,
+  polar_undoes_itself, unit, xor,
+}
+import ./elimination { eliminate, no_rows_add_up_to_nothing, row_bits, some_add_up_to, some_cancel }
+import ./rows { combine }
+import ./words {
+  Wiring, Words, bits_in, bits_in_part, bits_in_xor, is_padded, max_words, one_more_bit,
+  padding_is_zero, transform, word_bits, write_bytes,
+}
+
+pub type Twins {
+  // The effect of each bit of a block on its flaws.
+  effects: List<Words>,
+  // Room for those of the unheard bits.
+  rows: List<Words>,
+  pub readonly frozen: ProofOnly<List<Bool>>,
+}
+  claim @effects.size == @frozen.size and @rows.size == @frozen.size
+  claim are_effects(@frozen, @effects)
+
+pub fn Twins.new(code: Code) -> Twins {
+  claim result.frozen == code.frozen
+
+  to_message = code.to_message()
+  blank = [u32(0); max_words]
+  prove bits_in(blank)[..code.block_bits] == same_bits(code.block_bits, false) by {
+    zero_has_no_bits()
+  }
+
+  blank_flaws = flaws_in(code, to_message, blank)
+  var effects = List<Words>()
+  for at in 0..code.block_bits {
+    invariant effects.size == at
+    invariant every i in 0..at {
+      bits_in(effects[i]) == effect(code.frozen, unit(code.block_bits, i))
+    }
+
+    var block = copy blank
+    block[at / word_bits] = 0x8000_0000 >> (at % word_bits)
+    proof one_bit_is_set(block, code.block_bits, at)
+    found = flaws_in(code, to_message, block)
+    effects.push(combine(found, blank_flaws, (a, b) => a ^ b))
+    proof bits_in_xor(found, blank_flaws, effects[at])
+    prove bits_in(effects[at]) == effect(code.frozen, unit(code.block_bits, at)) by {
+      unfold effect(code.frozen, unit(code.block_bits, at))
+    }
+  }
+
+  prove are_effects(code.frozen, effects) by { unfold are_effects(code.frozen, effects) }
+  Twins { effects, rows: List.filled(code.block_bits, blank), frozen: proof_only(code.frozen) }
+}
+
+fn flaws_in(code: Code, to_message: Wiring, block: Words) -> Words {
+  spec bits = bits_in(block)[..code.block_bits]
+
+  proved require reads_free_positions(to_message, code.frozen)
+  proved require is_padded(block, code.block_bits / word_bits)
+  claim bits_in(result) == flaws(code.frozen, bits)
+
+  count = code.block_bits / word_bits
+  var path = block, reading = List.filled(code.reading_bytes, u8(0))
+  transform(edit path, count)
+  proof bits_in_part(block, 0, count)
+  proof bits_in_part(path, 0, count)
+  write_bytes(to_message.apply(path), edit reading)
+  prove bits_of(reading) == reading_in(code.frozen, bits)
+  proper = code.place(reading)
+  found = combine(path, proper, (a, b) => a ^ b)
+  proof words_have_the_flaws(code.frozen, bits, path, proper, found)
+  found
+}
+
+pub fn Twins.exist(edit self, soft: [i8]) -> Bool {
+  proved require soft.size == @frozen.size
+  claim never panics
+  claim @frozen == old @frozen and result == has_twins(@frozen, soft)
+
+  var count: Size = 0
+  for at, value in soft {
+    invariant count <= at and @rows.size == soft.size
+    invariant @rows[..count] == unheard(@effects, soft, at)
+
+    if value != 0 { continue }
+    @rows[count] = @effects[at]
+    count += 1
+  }
+
+  proof twins_cancel(@frozen, @effects, soft)
+  eliminate(edit @rows[..count])
+}
