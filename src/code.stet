@@ -9,8 +9,8 @@ import ./definition {
   bits_of, block_for, free_positions, is_zero, message_for, passes_as_bytes, placed,
 }
 import ./words {
-  Wiring, Words, bits_in, bits_in_part, byte_in, bytes_have_the_bits, is_padded, is_written, padding_is_zero,
-  max_words, transform, word_bits, write_bytes,
+  Wiring, Words, bits_in, bits_in_part, byte_in, bytes_have_the_bits, is_padded, is_written,
+  padding_is_zero, max_words, transform, word_bits, write_bytes,
 }
 
 must not panic

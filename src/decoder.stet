@@ -13,12 +13,14 @@ import ./parity { Parities }
 import ./paths { Paths, PathsFor }
 import ./ranking { a_ranking_has_keys, lanes_are_the_survivors, max_paths }
 import ./textbook { Textbook, a_clear_block_gives_what_was_sent, arrives_clearly }
+import ./twins { Twins }
 import ./words {
   Wiring, Words, bits_in, bits_in_part, block_in_lane, is_padded, max_words, transform, word_bits,
   write_bytes,
 }
 
-// No surviving path passed its checksum and was likelier than a bare carrier.
+// No surviving path passed its checksum and was likelier than a bare carrier, or too little was
+// heard to tell every reading from every other.
 pub data Lost {}
 
 pub Lost is Shown {
@@ -32,6 +34,7 @@ pub type Decoder<n> {
   greedy: Greedy,
   paths: PathsFor<n>,
   parities: Parities,
+  twins: Twins,
   // The encoding of the path that's being tried, and its message.
   block: Words,
   message: List<u8>,
@@ -42,6 +45,7 @@ pub type Decoder<n> {
   claim reads_free_positions(@to_message, @frozen)
   claim word_bits * @paths.words.size == @block_bits
   claim @greedy.frozen == @frozen and @paths.frozen == @frozen and @parities.frozen == @frozen
+  claim @twins.frozen == @frozen
   claim is_padded(@block, @paths.words.size)
   claim 3 <= @message.size <= @block_bits / 8
   claim every method {
@@ -58,6 +62,7 @@ pub fn Decoder.new<n>(code: Code) -> Decoder<n> {
     greedy: Greedy(code.frozen),
     paths: Paths(code.frozen),
     parities: Parities(code),
+    twins: Twins(code),
     block: [0; max_words],
     to_message: code.to_message(),
     message: List.filled(code.reading_bytes + checksum_bits / 8, u8(0)),
@@ -67,7 +72,7 @@ pub fn Decoder.new<n>(code: Code) -> Decoder<n> {
 
 // Takes a soft value for each bit of a block: above 0 for a likely 0, below 0 for a likely 1, and
 // 0 for no idea. Fills `reading` from the likeliest surviving path that passes its checksum,
-// unless a bare carrier is as likely.
+// unless a bare carrier is as likely, or any two readings differ only where the soft value is 0.
 pub fn Decoder.decode<n>(edit self, soft: [i8], edit reading: [u8]) fails Lost | WrongSize {
   require 1 <= n <= max_paths
   claim never allocates
@@ -79,11 +84,14 @@ pub fn Decoder.decode<n>(edit self, soft: [i8], edit reading: [u8]) fails Lost |
   // The reading is that of the path which the textbook's decoder chooses.
   claim if succeeds { (old self).textbook(soft).answers(reading) }
 
-  // And it's lost only if no survivor of that decoder passes its checksum and beats a carrier.
-  claim if fails Lost(_) { (old self).textbook(soft).is_lost() }
-
   // It never guesses between two readings that send the same bits wherever anything was heard.
   claim if succeeds { not has_twins(old @frozen, soft) }
+
+  // Otherwise it's lost only if no survivor of that decoder passes its checksum and beats a
+  // carrier.
+  claim if fails Lost(_) {
+    has_twins(old @frozen, soft) or (old self).textbook(soft).is_lost()
+  }
 
   // Silence is never taken for a reading, and nor is a bare carrier, however it fades.
   claim if succeeds {
@@ -109,31 +117,19 @@ pub fn Decoder.decode<n>(edit self, soft: [i8], edit reading: [u8]) fails Lost |
   proof a_clear_block_gives_what_was_sent(book)
   proof textbook.a_carrier_is_lost(book, soft)
   proof textbook.the_empty_path_leads(book, 1 << 20)
-  if @greedy.decode(soft, edit @block) {
-    proof a_sure_block_is_chosen(book, [], 1 << 20, @block_as_bits())
-    if @read_block(soft, edit reading, proof_only(book)) { return }
+  proof twins.twins_need_an_unheard_bit(@frozen, soft)
+  is_sure = @greedy.decode(soft, edit @block)
+  proof if is_sure {
+    a_sure_block_is_chosen(book, [], 1 << 20, @block_as_bits())
+    twins.a_sure_block_has_no_twins(@frozen, soft, @block_as_bits())
   }
 
-  var step: Size = 0
-  while @paths.search(soft, step) is some(paused) {
-    decreases Int.max_value() - step
-    invariant @frozen == old @frozen
-      and @message.size == old @message.size
-      and reading == old reading
-    invariant step == 0 or @paths.is_paused(book, step)
-    invariant @greedy.has_heard(book.heard)
+  is_found = (is_sure and @read_block(soft, proof_only(book))) or @read_list(soft, proof_only(book))
+  if not is_found { fail Lost {} }
 
-    (start, standing) = @paths.read_leader(paused, edit @block)
-    spec leader = path_before(@block, @paths.words.size, @paths.words.size - start)
-    if @greedy.resume(start, standing, edit @block) {
-      proof a_sure_block_is_chosen(book, leader, standing.rival, @block_as_bits())
-      if @read_block(soft, edit reading, proof_only(book)) { return }
-    }
-
-    step = paused
-  }
-
-  if not @read_survivors(soft, edit reading, proof_only(book)) { fail Lost {} }
+  // If there were twins, every path would tie with another, and the shortcut couldn't be sure.
+  if not is_sure and @twins.exist(soft) { fail Lost {} }
+  reading.copy_from(@reading())
 }
 
 // The textbook's decoder of the same code and block, with a list of the same size.
@@ -143,21 +139,46 @@ spec fn Decoder.textbook<n>(self, soft: [i8]) -> Textbook {
   @paths.textbook(soft)
 }
 
+// The reading of the path that was tried last.
+fn Decoder.reading<n>(self) -> [u8] { @message[..@message.size - checksum_bits / 8] }
+
+// Searches with the whole list, and returns whether that leaves a reading in `message`.
+fn Decoder.read_list<n>(edit self, soft: [i8], book: ProofOnly<Textbook>) -> Bool {
+  require 1 <= n <= max_paths, soft.size == @block_bits
+  proved require book == @textbook(soft), @greedy.has_heard(book.heard)
+  claim never panics
+  claim if result { book.answers(@reading()) } else { book.is_lost() }
+
+  var step: Size = 0
+  while @paths.search(soft, step) is some(paused) {
+    decreases Int.max_value() - step
+    invariant @frozen == old @frozen and @message.size == old @message.size
+    invariant step == 0 or @paths.is_paused(book, step)
+    invariant @greedy.has_heard(book.heard)
+
+    (start, standing) = @paths.read_leader(paused, edit @block)
+    spec leader = path_before(@block, @paths.words.size, @paths.words.size - start)
+    if @greedy.resume(start, standing, edit @block) {
+      proof a_sure_block_is_chosen(book, leader, standing.rival, @block_as_bits())
+      if @read_block(soft, proof_only(book)) { return true }
+    }
+
+    step = paused
+  }
+
+  @read_survivors(soft, proof_only(book))
+}
+
 // Tries the paths that are left at the end of a search, with the likeliest first.
-simd fn Decoder.read_survivors<n>(
-  edit self,
-  soft: [i8],
-  edit reading: [u8],
-  book: ProofOnly<Textbook>,
-) -> Bool {
+simd fn Decoder.read_survivors<n>(edit self, soft: [i8], book: ProofOnly<Textbook>) -> Bool {
   spec list = old @paths.ranking
   spec lineup = (old @paths).lineup(book)
   spec count = lineup.paths.size
 
-  require soft.size == @block_bits, reading.size == @message.size - 2
+  require soft.size == @block_bits
   proved require book.frozen == @frozen, book.heard == as_beliefs(soft), list.ranks(lineup)
   claim never panics
-  claim if result { book.answers(reading) } else { book.is_lost() and reading == old reading }
+  claim if result { book.answers(@reading()) } else { book.is_lost() }
 
   simd512.enable()
   proof a_ranking_has_keys(list, lineup)
@@ -175,7 +196,6 @@ simd fn Decoder.read_survivors<n>(
     invariant identical(@paths, old @paths)
       and @frozen == old @frozen
       and @message.size == old @message.size
-      and reading == old reading
     invariant untried.count_ones() == tries - tried
     invariant every k in 0..32 { not has_bit32(untried, k) or list.is_in_use(k) }
     invariant every k in 0..count {
@@ -188,30 +208,25 @@ simd fn Decoder.read_survivors<n>(
     prove if book.accepts(lineup.paths[path]) { book.chooses(lineup.paths[path]) }
     untried ^= u32(1) << path
     @paths.read_block(path, edit @block)
-    if @read_block(soft, edit reading, book) { return true }
+    if @read_block(soft, book) { return true }
   }
 
   proof a_mask_has_a_bit(untried)
   false
 }
 
-// Fills `reading` from the message that `block` encodes, if that passes its checksum and the block
-// is likelier than a bare carrier.
-simd fn Decoder.read_block<n>(
-  edit self,
-  soft: [i8],
-  edit reading: [u8],
-  book: ProofOnly<Textbook>,
-) -> Bool {
+// Fills `message` from `block`. Returns whether it passes its checksum, and the block is likelier
+// than a bare carrier.
+simd fn Decoder.read_block<n>(edit self, soft: [i8], book: ProofOnly<Textbook>) -> Bool {
   spec path = polar((old self).block_as_bits())
   spec sent = book.message_of(path)
 
-  require soft.size == @block_bits, reading.size == @message.size - 2
+  require soft.size == @block_bits
   proved require book.frozen == @frozen, book.heard == as_beliefs(soft)
   claim never panics
   claim identical(@greedy, old @greedy) and identical(@paths, old @paths)
   claim result == book.accepts(path)
-  claim if result { sent == message_for(reading) } else { reading == old reading }
+  claim if result { sent == message_for(@reading()) }
 
   simd512.enable()
   proof definition.polar_undoes_itself(@block_as_bits())
@@ -223,9 +238,7 @@ simd fn Decoder.read_block<n>(
   write_bytes(@to_message.apply(@block), edit @message)
   prove bits_of(@message) == sent
   proof passes_as_bytes(@message)
-  if @message.be16(reading.size) != checksum(@message[..reading.size]) { return false }
-  reading.copy_from(@message[..reading.size])
-  true
+  @message.be16(@reading().size) == checksum(@reading())
 }
 
 spec fn Decoder.block_as_bits<n>(self) -> [Bool] { bits_in(@block[..@paths.words.size]) }

@@ -189,7 +189,12 @@ test "of two paths that pass, the likelier wins, and in a tie the smaller readin
   code = Design { ..meter, reading_bytes: 1 }.code()
   low = soft_for(code, [3], F64.infinity(), 0)
   high = soft_for(code, [200], F64.infinity(), 0)
-  soft = List.filled_by(64, i => i8(low_strength * low[i].sign() + high_strength * high[i].sign()))
+  var soft =
+    List.filled_by(64, i => i8(low_strength * low[i].sign() + high_strength * high[i].sign()))
+
+  // Equal strengths cancel where the blocks differ. One faint value for each keeps it a tie.
+  if soft.find(0) is some(at) { soft[at] = low[at].sign() }
+  if soft.find(0) is some(at) { soft[at] = high[at].sign() }
   passing = plain.survivors(code.frozen, soft, 32)
     .filter(path => plain.reading_of([path], soft) is not none)
   expect passing.size == 2

@@ -7,14 +7,16 @@
 part proofs/twins
 
 import ./code { Code, reads_free_positions }
-import ./costs { same_bits }
+import ./costs { as_beliefs, cost, costs, same_bits }
 import ./definition {
   are_twins, bits_decide_bytes, bits_of, block_for, checksum_of, crc, crc_is_affine, free_positions,
   has_twins, is_node_size, is_zero, message_for, message_in, placed, polar, polar_is_linear,
   polar_undoes_itself, unit, xor,
 }
 import ./elimination { eliminate, no_rows_add_up_to_nothing, row_bits, some_add_up_to, some_cancel }
+import ./greedy { is_sure }
 import ./rows { combine }
+import ./textbook
 import ./words {
   Wiring, Words, bits_in, bits_in_part, bits_in_xor, is_padded, max_words, one_more_bit,
   padding_is_zero, transform, word_bits, write_bytes,

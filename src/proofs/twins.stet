@@ -380,3 +380,60 @@ proof fn twins_cancel(frozen: [Bool], effects: [Words], soft: [i8]) {
 
   unfold has_twins(frozen, soft)
 }
+
+pub proof fn twins_need_an_unheard_bit(frozen: [Bool], soft: [i8]) {
+  require is_node_size(frozen.size)
+  claim soft.has(0) or not has_twins(frozen, soft)
+
+  prove every a: List<u8> {
+    every b: List<u8> { soft.has(0) or not are_twins(frozen, soft, a, b) }
+  } by {
+    unfold are_twins(frozen, soft, a, b)
+    if are_twins(frozen, soft, a, b) { twins_hide_a_change(frozen, soft, a, b) }
+  }
+
+  unfold has_twins(frozen, soft)
+}
+
+// Adding the twins' difference to the sure path would give another that's just as likely.
+proof fn twins_tie_with_any_block(frozen: [Bool], soft: [i8], block: [Bool], a: [u8], b: [u8]) {
+  require is_node_size(frozen.size), soft.size == frozen.size, block.size == frozen.size
+  require are_twins(frozen, soft, a, b)
+  claim not is_sure(frozen, as_beliefs(soft), [], 1 << 20, block)
+
+  unfold are_twins(frozen, soft, a, b)
+  twins_hide_a_change(frozen, soft, a, b)
+  (heard, found) = (as_beliefs(soft), polar(block))
+  difference = xor(placed(frozen, message_for(a)), placed(frozen, message_for(b)))
+  other = xor(found, difference)
+  polar_is_linear(placed(frozen, message_for(a)), placed(frozen, message_for(b)))
+  polar_is_linear(found, difference)
+  prove costs(heard, polar(other)) == costs(heard, polar(found))
+  unfold cost(heard, polar(other))
+  unfold cost(heard, polar(found))
+  textbook.metric_of_a_block(heard, found)
+  textbook.metric_of_a_block(heard, other)
+
+  fork = difference.find_where(bit => bit) else {
+    definition.polar_keeps_zeros(difference)
+    return
+  }
+
+  prove other[..fork + 1] == textbook.branch(found, fork) and not frozen[fork]
+  textbook.a_metric_never_falls(heard, other, fork + 1)
+  unfold is_sure(frozen, heard, [], 1 << 20, block)
+}
+
+pub proof fn a_sure_block_has_no_twins(frozen: [Bool], soft: [i8], block: [Bool]) {
+  require is_node_size(frozen.size), soft.size == frozen.size, block.size == frozen.size
+  require is_sure(frozen, as_beliefs(soft), [], 1 << 20, block)
+  claim not has_twins(frozen, soft)
+
+  prove every a: List<u8> {
+    every b: List<u8> { not are_twins(frozen, soft, a, b) }
+  } by {
+    if are_twins(frozen, soft, a, b) { twins_tie_with_any_block(frozen, soft, block, a, b) }
+  }
+
+  unfold has_twins(frozen, soft)
+}
