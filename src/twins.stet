@@ -6,6 +6,7 @@
 
 part proofs/twins
 
+import masks
 import ./code { Code, reads_free_positions }
 import ./costs { as_beliefs, cost, costs, same_bits }
 import ./definition {
@@ -30,7 +31,7 @@ pub type Twins {
   pub readonly frozen: ProofOnly<List<Bool>>,
 }
   claim @effects.size == @frozen.size and @rows.size == @frozen.size
-  claim are_effects(@frozen, @effects)
+  claim @frozen.size % word_bits == 0 and are_effects(@frozen, @effects)
 
 pub fn Twins.new(code: Code) -> Twins {
   claim result.frozen == code.frozen
@@ -84,19 +85,35 @@ fn flaws_in(code: Code, to_message: Wiring, block: Words) -> Words {
   found
 }
 
-pub fn Twins.exist(edit self, soft: [i8]) -> Bool {
+pub simd fn Twins.exist(edit self, soft: [i8]) -> Bool {
   proved require soft.size == @frozen.size
   claim never panics
   claim @frozen == old @frozen and result == has_twins(@frozen, soft)
 
   var count: Size = 0
-  for at, value in soft {
-    invariant count <= at and @rows.size == soft.size
-    invariant @rows[..count] == unheard(@effects, soft, at)
+  for word in 0..soft.size / word_bits {
+    invariant are_gathered(@rows, count, @effects, soft, word_bits * word)
 
-    if value != 0 { continue }
-    @rows[count] = @effects[at]
-    count += 1
+    start = word_bits * word
+    values = soft[start..][..word_bits]
+    var zeros = u64(masks.bitmask_x32(k => values[k] == 0))
+    spec var from = 0
+    while zeros != 0 {
+      decreases word_bits - from
+      invariant 0 <= from <= word_bits and are_gathered(@rows, count, @effects, soft, start + from)
+      invariant every k in 0..64 {
+        has_bit(zeros, k) == (from <= k < word_bits and values[k] == 0)
+      }
+
+      bit = masks.first_set_bit(zeros)
+      proof heard_bits_add_no_rows(@effects, soft, start + from, start + bit)
+      @rows[count] = @effects[start + bit]
+      count += 1
+      zeros = masks.clear_first_set_bit(zeros)
+      spec from = bit + 1
+    }
+
+    proof heard_bits_add_no_rows(@effects, soft, start + from, start + word_bits)
   }
 
   proof twins_cancel(@frozen, @effects, soft)

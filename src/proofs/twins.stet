@@ -232,6 +232,22 @@ spec fn unheard(effects: [Words], soft: [i8], end: Int) -> [Words] {
   if soft[end - 1] == 0 { before + [effects[end - 1]] } else { before }
 }
 
+spec fn are_gathered(rows: [Words], count: Int, effects: [Words], soft: [i8], end: Int) -> Bool {
+  rows.size == soft.size
+    and effects.size == soft.size
+    and 0 <= count <= end <= soft.size
+    and rows[..count] == unheard(effects, soft, end)
+}
+
+proof fn heard_bits_add_no_rows(effects: [Words], soft: [i8], from: Int, end: Int) {
+  require effects.size == soft.size, 0 <= from <= end <= soft.size
+  require every at in from..end { soft[at] != 0 }
+  decreases end
+  claim unheard(effects, soft, end) == unheard(effects, soft, from)
+
+  if end > from { heard_bits_add_no_rows(effects, soft, from, end - 1) }
+}
+
 // It turns some bits over, and they're all unheard and before `end`.
 spec fn is_hidden(change: [Bool], soft: [i8], end: Int) -> Bool {
   change.size == soft.size
