@@ -5,7 +5,7 @@ part proofs/elimination
 import cpu/simd512
 import ./costs { same_bits }
 import ./definition { xor }
-import ./words { Words, bits_in, bits_in_xor, max_words, no_bits_is_zero, word_bits }
+import ./words { Words, bits_in, bits_in_xor, max_words, word_bits }
 
 pub const row_bits = word_bits * max_words
 
@@ -30,6 +30,7 @@ pub simd fn eliminate(edit rows: [Words]) -> Bool {
 
   simd512.enable()
   for last in reverse 0..rows.size {
+    // Each pass uses up the last row, and those that are left have the same answer.
     invariant some_cancel(rows[..last]) == some_cancel(old rows)
 
     spec before = rows[..last + 1]
@@ -40,12 +41,10 @@ pub simd fn eliminate(edit rows: [Words]) -> Bool {
     }
 
     bit = pivot[word].trailing_zeros()
-    proof no_bits_is_zero(pivot[word])
     clear_column(edit rows[..last], pivot, word, bit)
     proof a_pivot_can_go(before, rows[..last], word_bits * word + 31 - bit)
   }
 
-  proof no_rows_add_up_to_nothing(rows[..0], same_bits(row_bits, false))
   false
 }
 
@@ -57,9 +56,6 @@ inline fn clear_column(edit rows: [Words], pivot: Words, word: Size, bit: Size) 
   claim every i in 0..rows.size { is_cleared((old rows)[i], rows[i], bits_in(pivot), column) }
 
   for at in 0..rows.size {
-    invariant every i in 0..at { is_cleared((old rows)[i], rows[i], bits_in(pivot), column) }
-    invariant every i in at..rows.size { rows[i] == (old rows)[i] }
-
     var row = rows[at]
     is_set = ((row[word] >> bit) & 1) == 1
     for k in 0..max_words {

@@ -19,8 +19,8 @@ import ./greedy { is_sure }
 import ./rows { combine }
 import ./textbook
 import ./words {
-  Wiring, Words, bits_in, bits_in_part, bits_in_xor, is_padded, max_words, one_more_bit,
-  padding_is_zero, transform, word_bits, write_bytes,
+  Wiring, Words, bits_in, bits_in_part, bits_in_xor, is_padded, max_words, one_more_bit, transform,
+  word_bits, write_bytes,
 }
 
 pub type Twins {

@@ -11,11 +11,6 @@ spec fn is_cleared(before: Words, after: Words, pivot: [Bool], column: Int) -> B
   bits_in(after) == if bits[column] { xor(bits, pivot) } else { bits }
 }
 
-proof fn a_shift_finds_a_bit(word: u32, bit: Int) {
-  require 0 <= bit < 32
-  claim (((word >> bit) & 1) == 1) == has_bit32(word, bit) by bits
-}
-
 proof fn words_clear_a_column(before: Words, after: Words, pivot: Words, word: Int, bit: Int) {
   spec column = word_bits * word + 31 - bit
 
@@ -26,26 +21,17 @@ proof fn words_clear_a_column(before: Words, after: Words, pivot: Words, word: I
 
   claim is_cleared(before, after, bits_in(pivot), column)
 
-  a_shift_finds_a_bit(before[word], bit)
-  prove bits_in(before)[column] == has_bit32(before[word], bit)
   if bits_in(before)[column] { bits_in_xor(before, pivot, after) } else { prove after == before }
-  unfold is_cleared(before, after, bits_in(pivot), column)
 }
 
 pub proof fn no_rows_add_up_to_nothing(rows: [Words], total: [Bool]) {
   require rows.size == 0, total.size == row_bits
   claim not some_add_up_to(rows, total)
-
-  unfold some_add_up_to(rows, total)
 }
 
 proof fn an_empty_row_cancels(rows: [Words]) {
   require rows.size > 0, every word in rows[rows.size - 1] { word == 0 }
   claim some_cancel(rows)
-
-  zero_has_no_bits()
-  prove bits_in(rows[rows.size - 1]) == same_bits(row_bits, false)
-  unfold some_add_up_to(rows, same_bits(row_bits, false))
 }
 
 // The cleared rows add up to just what they did before, give or take the pivot.
@@ -63,22 +49,16 @@ proof fn clearing_keeps_the_sums(
   claim some_add_up_to(after, total)
     == (some_add_up_to(before, total) or some_add_up_to(before, xor(total, pivot)))
 
-  unfold some_add_up_to(after, total)
-  unfold some_add_up_to(before, total)
-  unfold some_add_up_to(before, xor(total, pivot))
   if after.size == 0 { return }
   last = after.size - 1
   (was, now) = (bits_in(before[last]), bits_in(after[last]))
-  unfold is_cleared(before[last], after[last], pivot, column)
   clearing_keeps_the_sums(before[..last], after[..last], pivot, column, total)
   clearing_keeps_the_sums(before[..last], after[..last], pivot, column, xor(total, now))
   if was[column] {
     prove xor(total, now) == xor(xor(total, pivot), was)
     prove xor(xor(total, now), pivot) == xor(total, was)
-    prove xor(now, pivot) == was and xor(xor(total, pivot), pivot) == total
   } else {
     prove xor(xor(total, now), pivot) == xor(xor(total, pivot), was)
-    prove xor(total, pivot)[column]
   }
 }
 
@@ -93,5 +73,4 @@ proof fn a_pivot_can_go(before: [Words], after: [Words], column: Int) {
 
   zeros = same_bits(row_bits, false)
   clearing_keeps_the_sums(before[..after.size], after, pivot, column, zeros)
-  unfold some_add_up_to(before, zeros)
 }

@@ -58,7 +58,6 @@ proof fn one_bit_is_set(block: Words, size: Int, at: Int) {
 
   claim bits_in(block)[..size] == unit(size, at)
 
-  zero_has_no_bits()
   one_more_bit(0, at % 32)
 }
 
@@ -79,10 +78,6 @@ proof fn words_have_the_flaws(
   claim bits_in(found) == flaws(frozen, block)
 
   bits_in_xor(path, proper, found)
-  padding_is_zero(found, size / word_bits)
-  prove bits_in(found)[..size] == xor(polar(block), proper_path(frozen, block))
-  prove bits_in(found)[size..] == same_bits(row_bits - size, false)
-  unfold flaws(frozen, block)
 }
 
 // Effects add up.
@@ -98,19 +93,6 @@ proof fn a_message_is_in_its_place(frozen: [Bool], message: [Bool]) {
 proof fn placing_is_linear(frozen: [Bool], a: [Bool], b: [Bool]) {
   require a.size == free_positions(frozen).size, b.size == a.size
   claim placed(frozen, xor(a, b)) == xor(placed(frozen, a), placed(frozen, b))
-
-  a_message_is_in_its_place(frozen, a)
-  a_message_is_in_its_place(frozen, b)
-  a_message_is_in_its_place(frozen, xor(a, b))
-}
-
-proof fn bytes_of_three(a: u16, b: u16, c: u16, shift: Int) {
-  require shift is 0 | 8
-  claim every k in 0..8 {
-    has_bit(u8.wrap((a ^ b ^ c) >> shift), k)
-      == ((has_bit(u8.wrap(a >> shift), k) != has_bit(u8.wrap(b >> shift), k))
-        != has_bit(u8.wrap(c >> shift), k))
-  } by bits
 }
 
 proof fn messages_are_affine(a: [Bool], b: [Bool], c: [Bool]) {
@@ -121,8 +103,6 @@ proof fn messages_are_affine(a: [Bool], b: [Bool], c: [Bool]) {
   claim with_checksum(all) == xor(xor(with_checksum(a), with_checksum(b)), with_checksum(c))
 
   crc_is_affine(a, b, c, all)
-  bytes_of_three(crc(a), crc(b), crc(c), 0)
-  bytes_of_three(crc(a), crc(b), crc(c), 8)
   prove checksum_of(all) == xor(xor(checksum_of(a), checksum_of(b)), checksum_of(c))
 }
 
@@ -152,8 +132,6 @@ proof fn effects_add_up(frozen: [Bool], a: [Bool], b: [Bool]) {
   claim effect(frozen, xor(a, b)) == xor(effect(frozen, a), effect(frozen, b))
 
   a_change_has_its_effect(frozen, a, b)
-  unfold effect(frozen, xor(a, b))
-  unfold effect(frozen, a)
 }
 
 // The blocks with no flaws are those that meters send.
@@ -168,9 +146,6 @@ proof fn a_sent_block_is_flawless(frozen: [Bool], reading: [u8]) {
 
   polar_undoes_itself(placed(frozen, message_for(reading)))
   a_message_is_in_its_place(frozen, message_for(reading))
-  prove message_in(frozen, block) == message_for(reading)
-  prove reading_in(frozen, block) == bits_of(reading)
-  unfold flaws(frozen, block)
 }
 
 spec fn byte_of(bits: [Bool]) -> u8 {
@@ -212,12 +187,8 @@ proof fn a_flawless_block_is_sent(frozen: [Bool], block: [Bool]) {
     flaws(frozen, block) == same_bits(row_bits, false)
   claim block == block_for(frozen, bytes_of(reading_in(frozen, block)))
 
-  unfold flaws(frozen, block)
-  prove every at in 0..block.size {
-    flaws(frozen, block)[at] == (polar(block)[at] != proper_path(frozen, block)[at])
-  }
-
   prove polar(block) == proper_path(frozen, block)
+
   polar_undoes_itself(block)
 }
 
@@ -261,10 +232,6 @@ proof fn one_more_row(rows: [Words], row: Words, total: [Bool]) {
     == (bits_in(row) == total
       or some_add_up_to(rows, total)
       or some_add_up_to(rows, xor(total, bits_in(row))))
-
-  prove (rows + [row])[..rows.size] == rows
-
-  unfold some_add_up_to(rows + [row], total)
 }
 
 proof fn a_hidden_change_is_a_sum(
@@ -284,11 +251,11 @@ proof fn a_hidden_change_is_a_sum(
 
   at = end - 1
   bit = unit(soft.size, at)
-  prove bits_in(effects[at]) == effect(frozen, bit) by { unfold are_effects(frozen, effects) }
-  one_more_row(unheard(effects, soft, at), effects[at], effect(frozen, change))
+  prove bits_in(effects[at]) == effect(frozen, bit)
   if not change[at] {
     a_hidden_change_is_a_sum(frozen, effects, soft, at, change)
   } else if is_zero(xor(change, bit)) {
+    // The last row is the whole sum.
     prove change == bit
   } else {
     a_hidden_change_is_a_sum(frozen, effects, soft, at, xor(change, bit))
@@ -340,15 +307,10 @@ proof fn twins_hide_a_change(frozen: [Bool], soft: [i8], a: [u8], b: [u8]) {
 
   claim is_hidden(change, soft, soft.size) and effect(frozen, change) == same_bits(row_bits, false)
 
-  unfold are_twins(frozen, soft, a, b)
   a_sent_block_is_flawless(frozen, a)
   a_sent_block_is_flawless(frozen, b)
-  prove xor(block_for(frozen, a), change) == block_for(frozen, b)
   a_change_has_its_effect(frozen, block_for(frozen, a), change)
-  if is_zero(change) {
-    prove block_for(frozen, a) == block_for(frozen, b)
-    bits_decide_bytes(a, b)
-  }
+  if is_zero(change) { bits_decide_bytes(a, b) }
 }
 
 proof fn a_hidden_change_makes_twins(frozen: [Bool], soft: [i8], change: [Bool]) {
@@ -362,16 +324,15 @@ proof fn a_hidden_change_makes_twins(frozen: [Bool], soft: [i8], change: [Bool])
   a_sent_block_is_flawless(frozen, a)
   a_change_has_its_effect(frozen, block_for(frozen, a), change)
   a_flawless_block_is_sent(frozen, other)
+
+  // The change turns the block of the all-zero reading into that of another.
   prove other != block_for(frozen, a)
-  prove are_twins(frozen, soft, a, b) by { unfold are_twins(frozen, soft, a, b) }
-  unfold has_twins(frozen, soft)
+  prove are_twins(frozen, soft, a, b)
 }
 
 proof fn twins_cancel(frozen: [Bool], effects: [Words], soft: [i8]) {
   require are_effects(frozen, effects), effects.size == frozen.size, soft.size == frozen.size
   claim has_twins(frozen, soft) == some_cancel(unheard(effects, soft, soft.size))
-
-  prove is_code(frozen) by { unfold are_effects(frozen, effects) }
 
   if some_cancel(unheard(effects, soft, soft.size)) {
     change = change_for(frozen, effects, soft, soft.size, same_bits(row_bits, false))
@@ -393,8 +354,6 @@ proof fn twins_cancel(frozen: [Bool], effects: [Words], soft: [i8]) {
       )
     }
   }
-
-  unfold has_twins(frozen, soft)
 }
 
 pub proof fn twins_need_an_unheard_bit(frozen: [Bool], soft: [i8]) {
@@ -404,11 +363,8 @@ pub proof fn twins_need_an_unheard_bit(frozen: [Bool], soft: [i8]) {
   prove every a: List<u8> {
     every b: List<u8> { soft.has(0) or not are_twins(frozen, soft, a, b) }
   } by {
-    unfold are_twins(frozen, soft, a, b)
     if are_twins(frozen, soft, a, b) { twins_hide_a_change(frozen, soft, a, b) }
   }
-
-  unfold has_twins(frozen, soft)
 }
 
 // Adding the twins' difference to the sure path would give another that's just as likely.
@@ -450,6 +406,4 @@ pub proof fn a_sure_block_has_no_twins(frozen: [Bool], soft: [i8], block: [Bool]
   } by {
     if are_twins(frozen, soft, a, b) { twins_tie_with_any_block(frozen, soft, block, a, b) }
   }
-
-  unfold has_twins(frozen, soft)
 }

@@ -141,7 +141,7 @@ pub proof fn padding_is_zero(words: Words, count: Int) {
   zero_has_no_bits()
 }
 
-pub proof fn no_bits_is_zero(word: u32) {
+proof fn no_bits_is_zero(word: u32) {
   claim word == 0 or has_bit32(word, word.trailing_zeros()) by bits
 }
 
