@@ -7,7 +7,8 @@ import random
 data Outcome { lost: Int = 0, wrong: Int = 0 }
 data Unmet { expectation: Text }
 
-fn send<n>(code: Code, snr: F64, readings: Size) -> Outcome {
+// Each block is cut short by `unheard` bits.
+fn send<n>(code: Code, snr: F64, readings: Size, unheard: Size = 0) -> Outcome {
   var rng = random.new(5), channel = Channel(snr, 6), decoder = Decoder<n>(code)
   var block = List.filled(code.block_bytes(), u8(0)), soft = List.filled(code.block_bits, i8(0))
   var received = List.filled(code.reading_bytes, u8(0)), outcome = Outcome {}
@@ -15,6 +16,7 @@ fn send<n>(code: Code, snr: F64, readings: Size) -> Outcome {
     sent = rng.bytes(code.reading_bytes)
     code.encode(sent, edit block)
     channel.send(block, edit soft)
+    for edit value in soft[soft.size - unheard..] { value = 0 }
     decoder.decode(soft, edit received) catch Lost(_) {
       outcome.lost += 1
       continue
@@ -23,7 +25,7 @@ fn send<n>(code: Code, snr: F64, readings: Size) -> Outcome {
     if received != sent { outcome.wrong += 1 }
   }
 
-  Console.print("{code.block_bits} bits, {n} paths, {snr} dB: {outcome}")
+  Console.print("{code.block_bits} bits, {n} paths, {snr} dB, {unheard} unheard: {outcome}")
   outcome
 }
 
@@ -81,4 +83,13 @@ fn main() {
 
   largest = Design { block_bits: 1024, reading_bytes: 126, snr: 6.0 }.code()
   ensure(send<32>(largest, F64.infinity(), 200) == Outcome {}, "the largest readings come back")
+
+  dense = Design { block_bits: 256, reading_bytes: 18, snr: 0.0 }.code()
+  cut_short = send<8>(dense, F64.infinity(), 2000, unheard: 59)
+  ensure(cut_short == Outcome { lost: 2000 }, "every reading is lost if two would sound the same")
+
+  // The signal is weak, since only a block that the shortcut isn't sure of is searched for twins.
+  sparse = Design { block_bits: 1024, reading_bytes: 2, snr: -9.0 }.code()
+  half_heard = send<32>(sparse, -7.0, 1000, unheard: 512)
+  ensure(half_heard == Outcome {}, "the longest blocks come back through a long dropout")
 }
