@@ -5,12 +5,6 @@
   each code.
 - "A couple of hundred bits" is taken to mean 256. A length such as 200 would need puncturing or
   shortening, which SPEC.md doesn't ask for.
-- Should a code with no frozen positions be refused? In one, the reading ff ff 00 … is a single bit
-  away from a bare carrier, so one misheard bit gives that reading. Such codes are allowed.
-- Should a block that was cut short be lost? It's decoded from what was heard, though another reading
-  may have sent those same bits. REVIEWS.md has the rates, and the alternatives.
-- Can a preamble, or another repeating pattern, reach the decoder? It's assumed not to, so only
-  silence and a bare carrier are ruled out.
 
 ## Rules that must always hold
 1. Without noise, every reading comes back as it was sent.
@@ -24,6 +18,9 @@
    always gives the same code.
 7. Silence is never taken for a reading, and a bare carrier no more often than any other noise,
    unless noise has made it more like that reading than like a carrier.
+8. I'm never given a reading when another reading would have sent the very same bits at every
+   position that was heard. A position is unheard only if its soft value is exactly 0, and unheard
+   positions that hide no such pair never change the list's answer.
 
 ## Other rules
 - When paths are equally likely, the one whose message is smaller, read from its first bit, stays on

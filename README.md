@@ -38,7 +38,7 @@ fn main() {
 | `code.frozen`, `Code(frozen)` | A Bool for each position, and the code that has them. Design a code once and keep this list, since a meter and its receiver need exactly the same one. |
 | `code.encode(reading, edit block)` | Fills `code.block_bytes()` bytes with the bits to send, top bit first. |
 | `Decoder<n>(code)` | Makes a decoder that keeps n paths, from 1 to 32. It takes about as long as the next of 4, 8, 16 and 32. |
-| `decoder.decode(soft, edit reading)` | Fills `reading` from the likeliest path that passes the checksum. Fails with `Lost` if none does, or if a bare carrier (all 0s or all 1s) is as likely. |
+| `decoder.decode(soft, edit reading)` | Fills `reading` from the likeliest path that passes the checksum. Fails with `Lost` if none does, if a bare carrier (all 0s or all 1s) is as likely, or if too little was heard to tell two readings apart. |
 | `Channel(snr, seed)`, `channel.send(block, edit soft)` | Simulates BPSK in white Gaussian noise. |
 
 - **A block** has 32, 64, 128, 256, 512 or 1024 bits. A reading has at least one byte, and has to
@@ -49,9 +49,16 @@ fn main() {
 - **`snr`** is Es/N0 in decibels: the energy of each sent bit over the noise's density.
 - **A wrong reading can pass by chance.** With 8 paths, expect one for every 2,000 to 6,000 blocks
   that are too weak to decode, and one for every 8,000 of pure noise. More paths give more.
-- **Drop a block that was cut short,** and don't pad it with zeros. Two readings can begin with the
-  same bits, and with some codes the wrong one then comes back as often as one time in six. A
-  repeating pattern, such as a preamble, can also pass far more often than noise does.
+- **Give 0 for each bit that wasn't heard,** as in a dropout or a block that was cut short. If any two
+  readings have blocks that differ only at those positions, the block is lost, whichever reading was
+  sent. Only exactly 0 counts as unheard, so 1 and -1 are heard.
+- **A block that only just tells two readings apart can still be misread,** if noise hits the few
+  bits that matter. The checksum can't help, since both readings pass it.
+- **A code with no frozen positions protects a reading poorly.** That's one whose reading and
+  checksum fill the block, such as 2 bytes in 32 bits. It's allowed, but one misheard bit can turn a
+  bare carrier into a reading.
+- **Finding where a block begins is your job.** A repeating pattern, such as a preamble, can pass
+  for a reading far more often than noise does.
 
 demo/main.stet has both ends of a link under several covers. bench/main.stet times the decoder at
 one strength at a time, and bench/traffic.stet on a busy receiver's mix:
@@ -59,6 +66,24 @@ one strength at a time, and bench/traffic.stet on a busy receiver's mix:
     stet build demo/main.stet -o tmp/demo && tmp/demo
     stet build bench/main.stet -o tmp/bench && tmp/bench
     stet build bench/traffic.stet -o tmp/traffic && tmp/traffic
+
+### What to expect from `stet add`
+
+The first `stet add` takes about four minutes on four cores, while Stet checks the package. It hasn't
+hung. The work is cached, so it's quick the next time on that machine.
+
+It then reports about 100 "unproved guards that could panic and 1 loop that may not terminate". A
+guard is a check made at run time, such as that an index is in range. The report counts those that Stet
+couldn't rule out by itself, since `stet add` doesn't run the package's proofs. They aren't faults that
+it found, and you don't have to change or grant anything.
+
+- `encode` and `decode` are proved to finish and never to panic, so nothing that you receive can trip
+  a guard or keep a loop going. [What's proved](#whats-proved) says for which sizes of list.
+- The other guards are in setting up: running a design, and making a code or a decoder. That's tested,
+  but isn't proved to finish or not to panic. If one of those guards failed, it would panic there,
+  and not carry on with a wrong value.
+
+To check the package's proofs yourself, run `stet prove deps`, which takes a few minutes more.
 
 ## How fast it is
 
@@ -82,7 +107,7 @@ only noise. These are for each block:
 | 256 | 8 | 8 | 55 ns | 1.2 µs | 1.3 µs |
 | 512 | 16 | 16 | 90 ns | 2.5 µs | 4.6 µs |
 
-A decoder for 256 bits and 8 paths holds about 9 KB.
+A decoder for 256 bits and 8 paths holds about 73 KB, of which 64 KB is only used for unheard bits.
 
 - **A clear block skips the list.** The decoder first follows the likeliest path alone, and stops if
   it can tell that the list would have put that path first (src/greedy.stet). So a weak block takes
@@ -91,17 +116,22 @@ A decoder for 256 bits and 8 paths holds about 9 KB.
 - **The paths run side by side in vector lanes.** A fork copies no buffer: a path reads its
   ancestor's until it next writes (src/paths.stet). A sorting network picks the survivors
   (src/ranking.stet).
+- **A long dropout can be slow.** When the list finds a reading, Gaussian elimination tells whether
+  the unheard bits hide a difference between two readings (src/twins.stet). Its time goes with the
+  square of their number: about 20 µs for 150 of them, and 0.5 ms for 600.
 
 ## What's proved
 
 The claims are stated against three short files that are never compiled, and that you have to take
-as right. src/definition.stet has the checksum, the message and the transform, a bit at a time.
-src/textbook.stet has a list decoder that copies every path at each fork and counts in unlimited
-integers. src/costs.stet has the min-sum rules, and says which of two blocks is likelier. For every
-code and every block:
+as right. src/definition.stet has the checksum, the message and the transform, a bit at a time, and
+says when two readings sound the same. src/textbook.stet has a list decoder that copies every path at
+each fork and counts in unlimited integers. src/costs.stet has the min-sum rules, and says which of two
+blocks is likelier. For every code and every block:
 
-- **`decode` gives the textbook decoder's answer.** That's the reading of the likeliest survivor that
-  passes its checksum, and in a tie the smaller one. It fails with `Lost` exactly when no survivor
+- **`decode` never guesses between two readings that sound the same.** It fails with `Lost` if any two
+  readings have blocks that differ only where the soft value is 0.
+- **Otherwise it gives the textbook decoder's answer.** That's the reading of the likeliest survivor
+  that passes its checksum, and in a tie the smaller one. Such a block is lost exactly when no survivor
   both passes and is likelier than a bare carrier. So the shared buffers, the shortcuts, the 16-bit
   and 32-bit sums and the blocks that came before never change an answer.
 - **Silence and a clean carrier are never taken for a reading.** A block is lost unless it has soft
@@ -131,7 +161,7 @@ project that uses the package, it takes a few minutes, since some of the decoder
 
 - The definitions are the usual ones: the checksum agrees with a long division, the encoder with the
   polar matrix, and `decode` with a second plain decoder (src/plain.tests). That comparison covers
-  every length of block, each route to an answer, ties and extreme values.
+  every length of block, each route to an answer, ties, dropouts and extreme values.
 - The shortcuts are taken when they should be. One that always gave up would meet its claims.
 - No sum in the decoder wraps at all, even where that couldn't change the answer. They aren't
   checked as it runs, but test/no_wrap.sh runs all of the package's tests with checks on them.

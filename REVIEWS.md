@@ -27,3 +27,6 @@ For the owner to decide:
 3. **A repeating 0101 pattern passes often with some codes,** such as 1.6% of the blocks with 29 bytes
    in 256 bits and 8 paths, and 9% with 32. If a preamble can reach the decoder, it could be ruled
    out as a carrier is.
+
+The owner has since decided all three. A block is lost if two readings differ only where nothing was
+heard, codes with no frozen positions stay allowed, and finding where a block begins is the caller's job.
