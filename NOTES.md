@@ -1,28 +1,37 @@
 # Notes
 
 ## Open questions
-- SPEC.md doesn't say what's in a reading. It's taken to be any bytes, of a size that's fixed for
-  each code.
-- "A couple of hundred bits" is taken to mean 256. A length such as 200 would need puncturing or
-  shortening, which SPEC.md doesn't ask for.
+None.
 
 ## Rules that must always hold
-1. Without noise, every reading comes back as it was sent.
+1. Without noise, every reading comes back as it was sent, from only the bits that were sent. That
+   holds at every length, and for every code.
 2. Sharing buffers never changes an answer. The decoder says exactly what one that copies
    everything at each fork would say, even when paths tie.
 3. I'm only given a reading that passed its checksum. If no surviving path passes, I'm told that the
    reading was lost.
 4. What I get for a block doesn't depend on the blocks before it.
 5. Encoding and decoding a block allocate nothing, and ten thousand readings take seconds at most.
-6. The positions that fail most in the simulation are the ones that are frozen, and the same seed
-   always gives the same code.
+6. The positions that fail most in a simulation of the block as it's really sent are the ones that
+   are frozen, and the same seed always gives the same code.
 7. Silence is never taken for a reading, and a bare carrier no more often than any other noise,
    unless noise has made it more like that reading than like a carrier.
 8. I'm never given a reading when another reading would have sent the very same bits at every
    position that was heard. A position is unheard only if its soft value is exactly 0, and unheard
    positions that hide no such pair never change the list's answer.
+9. A frozen list that I stored rebuilds the very same code, and meters already in the ground are read
+   exactly as before.
 
 ## Other rules
+- A block has any multiple of 8 bits from 32 to 1024, and a reading is any bytes, of a size that's
+  fixed for each code.
+- A block is the end of a full block, whose length is the next power of two. The full block's first
+  positions are frozen and its first bits aren't sent. A caller never sees those: sizes and frozen
+  lists count only the bits that are sent, and rules 7 and 8 are judged on them.
+- Designed for the same reading and signal, a block loses no more readings, beyond chance, than one
+  of the power of two below it.
+- A block takes at most about twice as long to decode as one of the power of two above it, with the
+  same reading and list, on signals where both lose as many.
 - When paths are equally likely, the one whose message is smaller, read from its first bit, stays on
   the list and is tried first.
 - When positions fail equally often in a design, the one that the decoder was less sure of is frozen
