@@ -59,8 +59,8 @@ pub fn Decoder.new<n>(code: Code) -> Decoder<n> {
 
   Decoder {
     block_bits: code.block_bits,
-    greedy: Greedy(code.frozen),
-    paths: Paths(code.frozen),
+    greedy: Greedy(code.full_frozen),
+    paths: Paths(code.full_frozen),
     parities: Parities(code),
     twins: Twins(code),
     block: [0; max_words],

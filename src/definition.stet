@@ -64,7 +64,43 @@ spec fn is_placed(frozen: [Bool], message: [Bool], at: Int) -> Bool {
 
 // The bits that a meter sends.
 pub spec fn block_for(frozen: [Bool], reading: [u8]) -> [Bool] {
-  polar(placed(frozen, message_for(reading)))
+  punctured(placed(frozen, message_for(reading)))
+}
+
+// A block is the end of a full block, whose size is the next power of two.
+pub spec fn full_size(size: Int) -> Int {
+  match size {
+    ..=32 => 32
+    33..=64 => 64
+    65..=128 => 128
+    129..=256 => 256
+    257..=512 => 512
+    else => max(size, 1024)
+  }
+}
+
+pub spec fn unsent_of(size: Int) -> Int { full_size(size) - size }
+
+// Takes an item for each bit of a block, and puts `filler` before them for each that isn't sent.
+pub spec fn in_full<T: Exact>(filler: T, items: [T]) -> [T] {
+  opaque
+
+  claim result.size == full_size(items.size) and result[unsent_of(items.size)..] == items
+  claim every at in 0..result.size {
+    result[at]
+      == if at < unsent_of(items.size) { filler } else { items[at - unsent_of(items.size)] }
+  }
+
+  range_list(0, unsent_of(items.size)).map(_ => filler) + items
+}
+
+// The bits are transformed as a full block that starts with 0s, and then its start is left off.
+pub spec fn punctured(bits: [Bool]) -> [Bool] {
+  opaque
+
+  claim result.size == bits.size
+
+  polar(in_full(false, bits))[unsent_of(bits.size)..]
 }
 
 // Twins are different readings whose blocks differ only where the soft value is 0.

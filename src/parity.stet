@@ -30,7 +30,7 @@ pub type Parities {
   claim admits_good_blocks(@frozen, @effects, @odd)
 
 pub fn Parities.new(code: Code) -> Parities {
-  claim result.frozen == code.frozen
+  claim result.frozen == code.full_frozen
 
   var reading = List.filled(code.reading_bytes, u8(0))
   odd = u8.wrap(checksum(reading))
@@ -38,7 +38,7 @@ pub fn Parities.new(code: Code) -> Parities {
   // The checks that each position is in, before the transform.
   spec bits = 8 * code.reading_bytes
   prove bits_of(reading) == unit(bits, -1) by { zero_has_no_bits() }
-  var effects = List.filled(code.block_bits, u8(0))
+  var effects = List.filled(code.full_bits, u8(0))
   for bit in 0..8 * reading.size {
     invariant reading.size == code.reading_bytes and every byte in reading { byte == 0 }
     invariant has_effects(code, effects, bit, bits + 16)
@@ -57,7 +57,7 @@ pub fn Parities.new(code: Code) -> Parities {
 
   // A bit that's sent counts toward each position whose number has only bits of its own.
   spec before = effects
-  for level in 0..code.block_bits.trailing_zeros() {
+  for level in 0..code.full_bits.trailing_zeros() {
     invariant effects == spread_up_to(before, 1 << level)
 
     spread(edit effects, 1 << level)
@@ -67,7 +67,7 @@ pub fn Parities.new(code: Code) -> Parities {
   Parities {
     masks: masks_of(effects),
     odd,
-    frozen: proof_only(code.frozen),
+    frozen: proof_only(code.full_frozen),
     effects: proof_only(effects),
   }
 }

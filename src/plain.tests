@@ -23,11 +23,19 @@ pub fn encode(frozen: [Bool], reading: [u8]) -> List<Int> {
   block_of(frozen, bits_of(reading) + checksum_of(bits_of(reading)))
 }
 
+// How many bits a block is short of a power of two. That many are left off the full block's start.
+pub fn unsent(block_bits: Size) -> Size {
+  var full = 1
+  while full < block_bits { full *= 2 }
+  full - block_bits
+}
+
 // Multiplies by the polar matrix, which has a 1 wherever the row's number has all the column's
 // bits.
 pub fn block_of(frozen: [Bool], message: [Int]) -> List<Int> {
-  var block = List.filled(frozen.size, 0), used = 0
-  for row, is_frozen in frozen {
+  full_frozen = List.filled(unsent(frozen.size), true) + frozen
+  var block = List.filled(full_frozen.size, 0), used = 0
+  for row, is_frozen in full_frozen {
     if is_frozen { continue }
     if message[used] == 1 {
       for column in 0..=row {
@@ -38,7 +46,7 @@ pub fn block_of(frozen: [Bool], message: [Int]) -> List<Int> {
     used += 1
   }
 
-  block
+  copy block[unsent(frozen.size)..]
 }
 
 // Whether two readings send the same bits wherever the soft value isn't 0. Each bit of a reading

@@ -190,8 +190,8 @@ proof fn a_good_message_is_odd(message: [Bool]) {
 
 // The bits before `first`, and from `last` on, have been given their effects.
 spec fn has_effects(code: Code, effects: [u8], first: Int, last: Int) -> Bool {
-  effects.size == code.block_bits
-    and (every at in 0..effects.size { not code.frozen[at] or effects[at] == 0 })
+  effects.size == code.full_bits
+    and (every at in 0..effects.size { not code.full_frozen[at] or effects[at] == 0 })
     and every bit in 0..code.positions.size {
       effects[code.positions[bit]]
         == if first <= bit < last { 0 } else { effect_of(8 * code.reading_bytes, bit) }
@@ -316,20 +316,20 @@ proof fn checks_pass_good_blocks(code: Code, before: [u8], effects: [u8]) {
   spec size = 8 * code.reading_bytes
   spec odd = u8.wrap(crc(unit(size, -1)))
 
-  require has_effects(code, before, size, size + 8),
-    effects == spread_up_to(before, code.block_bits)
+  require has_effects(code, before, size, size + 8), effects == spread_up_to(before, code.full_bits)
 
-  claim every block: List<Bool> { admits(code.frozen, effects, odd, block) } by {
-    unfold admits(code.frozen, effects, odd, block)
-    end = code.block_bits
+  claim every block: List<Bool> { admits(code.full_frozen, effects, odd, block) } by {
+    unfold admits(code.full_frozen, effects, odd, block)
+    end = code.full_bits
     spreading_mirrors_the_transform(before, 0, block)
     prove effects[0..end] == effects
       and before[0..end] == before
       and polar(block)[..end] == polar(block)
-    only_free_bits_count(code.frozen, before, polar(block), end)
-    prove free_positions(code.frozen).map(at => before[at]) == effects_of(size)
-    prove free_positions(code.frozen).map(at => polar(block)[at]) == message_in(code.frozen, block)
-    a_good_message_is_odd(message_in(code.frozen, block))
+    only_free_bits_count(code.full_frozen, before, polar(block), end)
+    prove free_positions(code.full_frozen).map(at => before[at]) == effects_of(size)
+    prove free_positions(code.full_frozen).map(at => polar(block)[at])
+      == message_in(code.full_frozen, block)
+    a_good_message_is_odd(message_in(code.full_frozen, block))
   }
 }
 
