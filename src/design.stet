@@ -2,7 +2,7 @@
 
 import ./channel { Channel, Decibels }
 import ./checksum { checksum_bits }
-import ./code { BlockBits, Code, CodeError }
+import ./code { BlockBits, Code, CodeError, full_bits_for }
 import ./min_sum { belief_in_xor }
 import ./rows { row_of, swapped }
 
@@ -36,13 +36,16 @@ pub fn Design.code(self) -> Code fails CodeError {
 }
 
 // The code is linear and the channel is symmetric, so a block of zeros stands for any block.
+// Nothing is heard of the bits that aren't sent, and their positions have no tally.
 simd fn Design.simulate(self) -> List<Tally> {
-  var channel = Channel(@snr, @seed), soft = List.filled(@block_bits, i8(0))
-  var beliefs = List.filled(@block_bits / 8, [i32(0); 8])
+  full_bits = full_bits_for(@block_bits)
+  unsent = full_bits - @block_bits
+  var channel = Channel(@snr, @seed), soft = List.filled(full_bits, i8(0))
+  var beliefs = List.filled(full_bits / 8, [i32(0); 8])
   var half_failures = List.filled(beliefs.size, [0; 8]), totals = List.filled(beliefs.size, [0; 8])
   zeros = List.filled(@block_bits / 8, u8(0))
   for _ in 0..@trials {
-    channel.hear(zeros, edit soft)
+    channel.hear(zeros, edit soft[unsent..])
     for i, edit row in beliefs { row = row_of<i32, 8>(k => soft[8 * i + k]) }
     cancel_zeros(edit beliefs)
     for i, row in beliefs {
@@ -52,8 +55,8 @@ simd fn Design.simulate(self) -> List<Tally> {
   }
 
   List.filled_by(@block_bits, at => Tally {
-    half_failures: half_failures[at / 8][at % 8],
-    total_belief: totals[at / 8][at % 8],
+    half_failures: half_failures[(unsent + at) / 8][at % 8],
+    total_belief: totals[(unsent + at) / 8][at % 8],
   })
 }
 

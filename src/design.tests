@@ -1,3 +1,5 @@
+import ./plain
+
 fn free_positions(code: Code) -> List<Int> {
   List.filled_by(code.block_bits, position => position).filter(at => not code.frozen[at])
 }
@@ -51,6 +53,12 @@ test "a reading has to have a byte, and to fit with its checksum" {
   expect Design { ..design, reading_bytes: 0 }.code() fails :unsupported_message(16)
 }
 
+test "it may fill the bits that are sent, and no more" {
+  design = Design { block_bits: 200, reading_bytes: 23, snr: 0.0, trials: 1 }
+  expect design.code().frozen == List.filled(200, false)
+  expect Design { ..design, reading_bytes: 24 }.code() fails :unsupported_message(208)
+}
+
 // The belief about a position, when all those before it are 0.
 fn plain_belief(beliefs: [Int], position: Size) -> Int {
   if beliefs.size == 1 { return beliefs[0] }
@@ -63,25 +71,27 @@ fn plain_belief(beliefs: [Int], position: Size) -> Int {
   plain_belief(below, position % half)
 }
 
-test "the tallies are those of one position at a time" (seed: u32, snr: i8) {
-  design = Design {
-    block_bits: 32 << (seed % 3),
-    reading_bytes: 1,
-    snr: F64(snr) / 8.0,
-    trials: 2,
-    seed,
-  }
-
+fn expect_plain_tallies(block_bits: BlockBits, seed: u32, snr: i8) {
+  design = Design { block_bits, reading_bytes: 1, snr: F64(snr) / 8.0, trials: 2, seed }
+  unheard = List.filled(plain.unsent(block_bits), 0)
   var channel = Channel(design.snr, seed), soft = List.filled(design.block_bits, i8(0))
   var expected = List.filled(design.block_bits, Tally {})
   for _ in 0..design.trials {
     channel.send(List.filled(design.block_bits / 8, u8(0)), edit soft)
     for position, edit tally in expected {
-      belief = plain_belief(soft.map(value => Int(value)), position)
+      belief = plain_belief(unheard + soft.map(value => Int(value)), unheard.size + position)
       tally.half_failures += 1 - belief.sign()
       tally.total_belief += belief
     }
   }
 
   expect design.simulate() == expected
+}
+
+test "the tallies are those of one position at a time" (seed: u32, snr: i8) {
+  expect_plain_tallies(32 << (seed % 3), seed, snr)
+}
+
+test "and only the bits that are sent are heard" (seed: u32, snr: i8) {
+  expect_plain_tallies(40 + 8 * (seed % 13), seed, snr)
 }
