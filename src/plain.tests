@@ -77,7 +77,7 @@ pub fn has_twins(frozen: [Bool], soft: [i8]) -> Bool {
 
 // These are packed into words, or the longest blocks would take too long.
 fn heard_bits(block: [Int], soft: [i8]) -> List<u32> {
-  var words = List.filled(block.size / 32, u32(0))
+  var words = List.filled(block.size.ceil_div(32), u32(0))
   for at, bit in block {
     if soft[at] != 0 { words[at / 32] |= u32(bit) << (at % 32) }
   }

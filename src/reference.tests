@@ -36,13 +36,14 @@ test "a list that's long enough finds the likeliest block" (seed: u32) {
 
 test "there are twins just if two readings send the same bits wherever one is heard" (seed: u32) {
   var rng = random.new(seed)
-  var frozen = List.filled_by(32, position => position >= 24)
+  bits = each(32, 40)
+  var frozen = List.filled_by(bits, position => position >= 24)
   rng.shuffle(edit frozen)
   share_heard = 0.6 * rng.float()
-  soft = List.filled_by(32, _ => i8(rng.chance(share_heard)))
+  soft = List.filled_by(bits, _ => i8(rng.chance(share_heard)))
   sounds = List.filled_by(256, byte => {
     block = plain.encode(frozen, [u8(byte)])
-    List.filled_by(32, at => block[at] * soft[at])
+    List.filled_by(bits, at => block[at] * soft[at])
   })
 
   expect plain.has_twins(frozen, soft) == (Set.of(sounds).size < 256)

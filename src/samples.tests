@@ -41,9 +41,16 @@ pub fn partly_heard(code: Code, reading: [u8], is_unheard: fn(Int) -> Bool) -> L
   soft
 }
 
-// Either kind of code, with a block of any length up to `max_bits`.
+// Either kind of code, with a block of any power of two up to `max_bits`.
 pub fn drawn_code(edit rng: Rng, max_bits: BlockBits) -> Code {
   bits = 32 << rng.between(0, max_bits.trailing_zeros() - 5)
+  if rng.chance(0.75) { designed_code(edit rng, bits) } else { any_code(edit rng, bits) }
+}
+
+// Either kind of code, with a block that's between two powers of two, and shorter than `max_bits`.
+pub fn punctured_code(edit rng: Rng, max_bits: BlockBits) -> Code {
+  below = 32 << rng.between(0, max_bits.trailing_zeros() - 6)
+  bits = below + 8 * rng.between(1, below / 8 - 1)
   if rng.chance(0.75) { designed_code(edit rng, bits) } else { any_code(edit rng, bits) }
 }
 

@@ -3,6 +3,9 @@
 // A block's flaws are its frozen bits that aren't 0, and the bits of its checksum that are wrong.
 // Turning one of its bits over always turns the same flaws on or off, whatever the others are. So
 // there are twins just if the effects of some unheard bits cancel out.
+//
+// The bits of a full block that aren't sent only reach the positions that are frozen for them. Both
+// are left out, so they cost nothing here.
 
 part proofs/twins
 
@@ -31,14 +34,15 @@ pub type Twins {
   pub readonly frozen: ProofOnly<List<Bool>>,
 }
   claim @effects.size == @frozen.size and @rows.size == @frozen.size
-  claim @frozen.size % word_bits == 0 and are_effects(@frozen, @effects)
+  claim are_effects(@frozen, @effects)
 
 pub fn Twins.new(code: Code) -> Twins {
   claim result.frozen == code.frozen
 
   to_message = code.to_message()
+  unsent = code.full_bits - code.block_bits
   blank = [u32(0); max_words]
-  prove bits_in(blank)[..code.block_bits] == same_bits(code.block_bits, false) by {
+  prove bits_in(blank)[..code.full_bits] == same_bits(code.full_bits, false) by {
     zero_has_no_bits()
   }
 
@@ -51,8 +55,8 @@ pub fn Twins.new(code: Code) -> Twins {
     }
 
     var block = copy blank
-    block[at / word_bits] = 0x8000_0000 >> (at % word_bits)
-    proof one_bit_is_set(block, code.block_bits, at)
+    block[(unsent + at) / word_bits] = 0x8000_0000 >> ((unsent + at) % word_bits)
+    proof one_bit_is_set(block, code.full_bits, unsent + at)
     found = flaws_in(code, to_message, block)
     effects.push(combine(found, blank_flaws, (a, b) => a ^ b))
     proof bits_in_xor(found, blank_flaws, effects[at])
@@ -65,14 +69,15 @@ pub fn Twins.new(code: Code) -> Twins {
   Twins { effects, rows: List.filled(code.block_bits, blank), frozen: proof_only(code.frozen) }
 }
 
+// Takes a full block, and returns the flaws of the part that's sent.
 fn flaws_in(code: Code, to_message: Wiring, block: Words) -> Words {
-  spec bits = bits_in(block)[..code.block_bits]
+  spec bits = bits_in(block)[code.full_bits - code.block_bits..code.full_bits]
 
-  proved require reads_free_positions(to_message, code.frozen)
-  proved require is_padded(block, code.block_bits / word_bits)
+  proved require reads_free_positions(to_message, code.full_frozen)
+  proved require is_padded(block, code.full_bits / word_bits)
   claim bits_in(result) == flaws(code.frozen, bits)
 
-  count = code.block_bits / word_bits
+  count = code.full_bits / word_bits
   var path = block, reading = List.filled(code.reading_bytes, u8(0))
   transform(edit path, count)
   proof bits_in_part(block, 0, count)
@@ -82,7 +87,7 @@ fn flaws_in(code: Code, to_message: Wiring, block: Words) -> Words {
   proper = code.place(reading)
   found = combine(path, proper, (a, b) => a ^ b)
   proof words_have_the_flaws(code.frozen, bits, path, proper, found)
-  found
+  code.puncture(found)
 }
 
 pub simd fn Twins.exist(edit self, soft: [i8]) -> Bool {
@@ -114,6 +119,14 @@ pub simd fn Twins.exist(edit self, soft: [i8]) -> Bool {
     }
 
     proof heard_bits_add_no_rows(@effects, soft, start + from, start + word_bits)
+  }
+
+  for at in soft.size - soft.size % word_bits..soft.size {
+    invariant are_gathered(@rows, count, @effects, soft, at)
+
+    if soft[at] != 0 { continue }
+    @rows[count] = @effects[at]
+    count += 1
   }
 
   proof twins_cancel(@frozen, @effects, soft)

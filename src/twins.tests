@@ -1,16 +1,11 @@
-import random
+import random { Rng }
 import ./plain
-import ./samples { drawn_code }
+import ./samples { drawn_code, punctured_code }
 
 type Dropout = cut_short | run | scattered
 
 // Bits go unheard one by one. The plain version judges the two blocks either side of the change.
-test "twins appear at just the bit that makes two readings sound the same" (
-  seed: u32,
-  dropout: Dropout,
-) {
-  var rng = random.new(seed)
-  code = drawn_code(edit rng, 1024)
+fn expect_plain_twins(edit rng: Rng, code: Code, dropout: Dropout) {
   size = code.block_bits
   start = if dropout is :cut_short { 0 } else { rng.below(size) }
   var order = List.filled_by(size, at => (start + at) % size)
@@ -25,6 +20,19 @@ test "twins appear at just the bit that makes two readings sound the same" (
   expect plain.has_twins(code.frozen, first_heard(order, too_few))
   expect not plain.has_twins(code.frozen, first_heard(order, enough))
   expect twins.exist(first_heard(order, 0)) and not twins.exist(first_heard(order, size))
+}
+
+test "twins appear at just the bit that makes two readings sound the same" (
+  seed: u32,
+  dropout: Dropout,
+) {
+  var rng = random.new(seed)
+  expect_plain_twins(edit rng, drawn_code(edit rng, 1024), dropout)
+}
+
+test "and so they do among the bits that a punctured block sends" (seed: u32, dropout: Dropout) {
+  var rng = random.new(seed)
+  expect_plain_twins(edit rng, punctured_code(edit rng, 1024), dropout)
 }
 
 fn first_heard(order: [Int], count: Int) -> List<i8> {
