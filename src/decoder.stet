@@ -3,10 +3,13 @@
 import cpu/simd512
 import ./carrier { stands_out }
 import ./checksum { checksum, checksum_bits }
-import ./code { BlockBits, Code, WrongSize, check_size, reads_free_positions }
+import ./code {
+  BlockBits, Code, FullBits, WrongSize, check_size, max_block_bits, reads_free_positions,
+}
 import ./costs { as_beliefs }
 import ./definition {
-  bits_of, free_positions, has_twins, message_for, message_in, passes, passes_as_bytes, polar,
+  bits_of, free_positions, full_size, has_twins, in_full, message_for, message_in, passes,
+  passes_as_bytes, polar,
 }
 import ./greedy { Greedy, a_sure_block_is_chosen, path_before }
 import ./parity { Parities }
@@ -31,6 +34,7 @@ pub Lost is Shown {
 // it's made.
 pub type Decoder<n> {
   block_bits: BlockBits,
+  full_bits: FullBits,
   greedy: Greedy,
   paths: PathsFor<n>,
   parities: Parities,
@@ -40,16 +44,23 @@ pub type Decoder<n> {
   message: List<u8>,
   to_message: Wiring,
   frozen: ProofOnly<List<Bool>>,
+  full_frozen: ProofOnly<List<Bool>>,
 }
-  claim @frozen.size == @block_bits and free_positions(@frozen).size == 8 * @message.size
-  claim reads_free_positions(@to_message, @frozen)
-  claim word_bits * @paths.words.size == @block_bits
-  claim @greedy.frozen == @frozen and @paths.frozen == @frozen and @parities.frozen == @frozen
-  claim @twins.frozen == @frozen
+  claim @frozen.size == @block_bits and @full_bits == full_size(@block_bits)
+  claim @full_frozen == in_full(true, @frozen)
+  claim free_positions(@full_frozen).size == 8 * @message.size
+  claim reads_free_positions(@to_message, @full_frozen)
+  claim word_bits * @paths.words.size == @full_bits
+  claim @greedy.frozen == @full_frozen and @paths.frozen == @full_frozen
+  claim @parities.frozen == @full_frozen and @twins.frozen == @frozen
   claim is_padded(@block, @paths.words.size)
   claim 3 <= @message.size <= @block_bits / 8
   claim every method {
     @frozen == old @frozen and @block_bits == old @block_bits and @message.size == old @message.size
+  }
+
+  claim every method {
+    @full_frozen == old @full_frozen and @full_bits == old @full_bits
   }
 
 pub fn Decoder.new<n>(code: Code) -> Decoder<n> {
@@ -59,6 +70,7 @@ pub fn Decoder.new<n>(code: Code) -> Decoder<n> {
 
   Decoder {
     block_bits: code.block_bits,
+    full_bits: code.full_bits,
     greedy: Greedy(code.full_frozen),
     paths: Paths(code.full_frozen),
     parities: Parities(code),
@@ -67,6 +79,7 @@ pub fn Decoder.new<n>(code: Code) -> Decoder<n> {
     to_message: code.to_message(),
     message: List.filled(code.reading_bytes + checksum_bits / 8, u8(0)),
     frozen: proof_only(code.frozen),
+    full_frozen: proof_only(code.full_frozen),
   }
 }
 
@@ -116,27 +129,49 @@ pub fn Decoder.decode<n>(edit self, soft: [i8], edit reading: [u8]) fails Lost |
   spec book = @textbook(soft)
   proof a_clear_block_gives_what_was_sent(book)
   proof textbook.a_carrier_is_lost(book, soft)
-  proof textbook.the_empty_path_leads(book, 1 << 20)
   proof twins.twins_need_an_unheard_bit(@frozen, soft)
-  is_sure = @greedy.decode(soft, edit @block)
-  proof if is_sure {
-    a_sure_block_is_chosen(book, [], 1 << 20, @block_as_bits())
-    twins.a_sure_block_has_no_twins(@frozen, soft, @block_as_bits())
+  is_found = if @block_bits == @full_bits {
+    @read(soft, soft)
+  } else {
+    var full = [i8(0); max_block_bits]
+    full[@full_bits - @block_bits..@full_bits].copy_from(soft)
+    @read(soft, full[..@full_bits])
   }
 
-  is_found = (is_sure and @read_block(soft, proof_only(book))) or @read_list(soft, proof_only(book))
   if not is_found { fail Lost {} }
-
-  // If there were twins, every path would tie with another, and the shortcut couldn't be sure.
-  if not is_sure and @twins.exist(soft) { fail Lost {} }
   reading.copy_from(@reading())
 }
 
-// The textbook's decoder of the same code and block, with a list of the same size.
+// Takes the soft values of the bits that were sent, and those of the full block, where the others
+// are 0. Returns whether it leaves a reading in `message`. The steps below only see full blocks.
+fn Decoder.read<n>(edit self, sent: [i8], full: [i8]) -> Bool {
+  spec book = (old self).textbook(sent)
+
+  require 1 <= n <= max_paths
+  proved require sent.size == @block_bits, full == in_full(i8(0), sent)
+  claim never panics
+  claim result == not (has_twins(@frozen, sent) or book.is_lost())
+  claim if result { book.answers(@reading()) }
+
+  proof textbook.the_empty_path_leads(book, 1 << 20)
+  is_sure = @greedy.decode(full, edit @block)
+  proof if is_sure {
+    a_sure_block_is_chosen(book, [], 1 << 20, @block_as_bits())
+    twins.a_sure_block_has_no_twins(@frozen, sent, @block_as_bits())
+  }
+
+  is_found = (is_sure and @read_block(full, proof_only(book))) or @read_list(full, proof_only(book))
+
+  // If there were twins, every path would tie with another, and the shortcut couldn't be sure.
+  is_found and (is_sure or not @twins.exist(sent))
+}
+
+// The textbook's decoder of the same code and block, with a list of the same size. It takes the
+// full block, with no idea about the bits that aren't sent.
 spec fn Decoder.textbook<n>(self, soft: [i8]) -> Textbook {
   require soft.size == @frozen.size
 
-  @paths.textbook(soft)
+  @paths.textbook(in_full(i8(0), soft))
 }
 
 // The reading of the path that was tried last.
@@ -144,15 +179,15 @@ fn Decoder.reading<n>(self) -> [u8] { @message[..@message.size - checksum_bits /
 
 // Searches with the whole list, and returns whether that leaves a reading in `message`.
 fn Decoder.read_list<n>(edit self, soft: [i8], book: ProofOnly<Textbook>) -> Bool {
-  require 1 <= n <= max_paths, soft.size == @block_bits
-  proved require book == @textbook(soft), @greedy.has_heard(book.heard)
+  require 1 <= n <= max_paths, soft.size == @full_bits
+  proved require book == @paths.textbook(soft), @greedy.has_heard(book.heard)
   claim never panics
   claim if result { book.answers(@reading()) } else { book.is_lost() }
 
   var step: Size = 0
   while @paths.search(soft, step) is some(paused) {
     decreases Int.max_value() - step
-    invariant @frozen == old @frozen and @message.size == old @message.size
+    invariant @full_frozen == old @full_frozen and @message.size == old @message.size
     invariant step == 0 or @paths.is_paused(book, step)
     invariant @greedy.has_heard(book.heard)
 
@@ -175,8 +210,8 @@ simd fn Decoder.read_survivors<n>(edit self, soft: [i8], book: ProofOnly<Textboo
   spec lineup = (old @paths).lineup(book)
   spec count = lineup.paths.size
 
-  require soft.size == @block_bits
-  proved require book.frozen == @frozen, book.heard == as_beliefs(soft), list.ranks(lineup)
+  require soft.size == @full_bits
+  proved require book.frozen == @full_frozen, book.heard == as_beliefs(soft), list.ranks(lineup)
   claim never panics
   claim if result { book.answers(@reading()) } else { book.is_lost() }
 
@@ -185,7 +220,8 @@ simd fn Decoder.read_survivors<n>(edit self, soft: [i8], book: ProofOnly<Textboo
   proof lanes_are_the_survivors(list, lineup)
   prove every k in 0..count {
     lineup.paths[k] == polar(block_in_lane(@paths.words, k))
-      and book.message_of(lineup.paths[k]) == message_in(@frozen, block_in_lane(@paths.words, k))
+      and book.message_of(lineup.paths[k])
+        == message_in(@full_frozen, block_in_lane(@paths.words, k))
   }
 
   (in_use, passing) = (@paths.ranking.in_use(), @parities.passing(@paths.words))
@@ -194,7 +230,7 @@ simd fn Decoder.read_survivors<n>(edit self, soft: [i8], book: ProofOnly<Textboo
   tries = untried.count_ones()
   for tried in 0..tries {
     invariant identical(@paths, old @paths)
-      and @frozen == old @frozen
+      and @full_frozen == old @full_frozen
       and @message.size == old @message.size
     invariant untried.count_ones() == tries - tried
     invariant every k in 0..32 { not has_bit32(untried, k) or list.is_in_use(k) }
@@ -221,8 +257,8 @@ simd fn Decoder.read_block<n>(edit self, soft: [i8], book: ProofOnly<Textbook>) 
   spec path = polar((old self).block_as_bits())
   spec sent = book.message_of(path)
 
-  require soft.size == @block_bits
-  proved require book.frozen == @frozen, book.heard == as_beliefs(soft)
+  require soft.size == @full_bits
+  proved require book.frozen == @full_frozen, book.heard == as_beliefs(soft)
   claim never panics
   claim identical(@greedy, old @greedy) and identical(@paths, old @paths)
   claim result == book.accepts(path)
@@ -233,8 +269,8 @@ simd fn Decoder.read_block<n>(edit self, soft: [i8], book: ProofOnly<Textbook>) 
   if not stands_out(soft, @block[..@paths.words.size]) { return false }
 
   // The transform is its own inverse.
-  transform(edit @block, @block_bits / word_bits)
-  proof bits_in_part(@block, 0, @block_bits / word_bits)
+  transform(edit @block, @full_bits / word_bits)
+  proof bits_in_part(@block, 0, @full_bits / word_bits)
   write_bytes(@to_message.apply(@block), edit @message)
   prove bits_of(@message) == sent
   proof passes_as_bytes(@message)

@@ -3,7 +3,7 @@ import random { Rng }
 import ./design { Design }
 import ./plain { Survivor }
 import ./samples {
-  Signal, any_code, designed_code, drawn_code, partly_heard, soft_for, soft_values,
+  Signal, any_code, designed_code, drawn_code, partly_heard, punctured_code, soft_for, soft_values,
 }
 
 const meter = Design { block_bits: 64, reading_bytes: 2, snr: -1.0, trials: 300 }
@@ -19,9 +19,7 @@ fn Decoder.reading_in<n>(edit self, soft: [i8]) -> List<u8>? {
   reading
 }
 
-test "without noise, a reading comes back as it was sent" (seed: u32) {
-  var rng = random.new(seed)
-  code = any_code(edit rng, 32 << rng.below(6))
+fn expect_clear_reading(edit rng: Rng, code: Code) {
   reading = rng.bytes(code.reading_bytes)
   soft = soft_for(code, reading, F64.infinity(), 0)
   var decoder = Decoder<8>(code), single = Decoder<1>(code)
@@ -33,8 +31,24 @@ test "without noise, a reading comes back as it was sent" (seed: u32) {
   expect decoder.reading_in(uneven) == reading
 }
 
+test "without noise, a reading comes back as it was sent" (seed: u32) {
+  var rng = random.new(seed)
+  expect_clear_reading(edit rng, any_code(edit rng, 32 << rng.below(6)))
+}
+
+test "and so it does at every length" {
+  set_time_limit(120s)
+  var rng = random.new(1)
+  for bits in 32..=1024 by 8 { expect_clear_reading(edit rng, any_code(edit rng, bits)) }
+}
+
 test "without noise, each of the shortest readings comes back" {
-  code = Design { ..meter, block_bits: 32, reading_bytes: 1 }.code()
+  code = each(
+    Design { ..meter, block_bits: 32, reading_bytes: 1 }.code(),
+    Code(List.filled_by(40, at => at >= 24)),
+    Code(List.filled_by(1016, at => at >= 24)),
+  )
+
   var decoder = Decoder<8>(code)
   for byte in 0..256 {
     expect decoder.reading_in(soft_for(code, [u8(byte)], F64.infinity(), 0)) == [u8(byte)]
@@ -83,10 +97,7 @@ test "and so it is for any code and any signal" (
 }
 
 // The list's size decides its lanes, and how many of those are unused.
-test "and so it is at every length, with lists of every width" (seed: u32, signal: Signal) {
-  set_time_limit(120s)
-  var rng = random.new(seed)
-  code = drawn_code(edit rng, 1024)
+fn expect_plain_answers_of_any_list(edit rng: Rng, code: Code, signal: Signal) {
   signals = [signal, :marginal, :coarse]
   match rng.below(10) {
     0 => expect_plain_answers<1>(edit rng, code, signals)
@@ -102,6 +113,18 @@ test "and so it is at every length, with lists of every width" (seed: u32, signa
   }
 }
 
+test "and so it is at every power of two, with lists of every width" (seed: u32, signal: Signal) {
+  set_time_limit(120s)
+  var rng = random.new(seed)
+  expect_plain_answers_of_any_list(edit rng, drawn_code(edit rng, 1024), signal)
+}
+
+test "and at the lengths between" (seed: u32, signal: Signal) {
+  set_time_limit(120s)
+  var rng = random.new(seed)
+  expect_plain_answers_of_any_list(edit rng, punctured_code(edit rng, 1024), signal)
+}
+
 // How a block comes to its answer.
 type Route = alone | leader | first_survivor | later_survivor | lost
 
@@ -111,9 +134,10 @@ fn Decoder.route_of<n>(edit self, soft: [i8], survivors: [Survivor]) -> Route {
     return :later_survivor
   }
 
-  if @greedy.decode(soft, edit @block) { return :alone }
+  full = List.filled(plain.unsent(soft.size), i8(0)) + soft
+  if @greedy.decode(full, edit @block) { return :alone }
   var step: Size = 0
-  while @paths.search(soft, step) is some(paused) {
+  while @paths.search(full, step) is some(paused) {
     (start, standing) = @paths.read_leader(paused, edit @block)
     if @greedy.resume(start, standing, edit @block) { return :leader }
     step = paused
@@ -123,9 +147,9 @@ fn Decoder.route_of<n>(edit self, soft: [i8], survivors: [Survivor]) -> Route {
 }
 
 // A comparison says nothing about a shortcut that no block took.
-test "and so it is by each route to an answer, at every length" {
+test "and so it is by each route to an answer, at lengths of every scale" {
   set_time_limit(120s)
-  block_bits: BlockBits = each(64, 128, 256, 512, 1024)
+  block_bits: BlockBits = each(64, 128, 136, 200, 256, 264, 512, 1024)
 
   // A long code with much to spare hardly ever needs a later survivor.
   code = Design { block_bits, reading_bytes: 3 * block_bits / 32 - 2, snr: 2.0, trials: 50 }.code()
@@ -157,6 +181,7 @@ fn expect_plain_traffic<n>(block_bits: BlockBits, reading_bytes: Size, blocks: S
 test "and so it is on a receiver's traffic" {
   set_time_limit(120s)
   expect_plain_traffic<4>(128, 4, 60)
+  expect_plain_traffic<8>(200, 6, 40)
   expect_plain_traffic<8>(256, 8, 40)
   expect_plain_traffic<16>(512, 16, 10)
 }
@@ -238,7 +263,11 @@ test "no reading is given when any two of any code differ only where nothing was
   seed: u32,
 ) {
   var rng = random.new(seed)
-  code = drawn_code(edit rng, 1024)
+  expect_twins_are_lost(edit rng, drawn_code(edit rng, 1024))
+  expect_twins_are_lost(edit rng, punctured_code(edit rng, 1024))
+}
+
+fn expect_twins_are_lost(edit rng: Rng, code: Code) {
   first = rng.bytes(code.reading_bytes)
   var second = copy first
   second[rng.below(second.size)] ^= u8(1 << rng.below(8))
@@ -304,7 +333,11 @@ test "nor is it when a reading's block is nearly a carrier" {
 // reading on the list. It even turns one of those values over, but the carrier is still as likely.
 test "nor when noise brings it close to any reading of any code" (seed: u32, is_inverted: Bool) {
   var rng = random.new(seed)
-  code = drawn_code(edit rng, 1024)
+  expect_carrier_is_lost(edit rng, drawn_code(edit rng, 1024), is_inverted)
+  expect_carrier_is_lost(edit rng, punctured_code(edit rng, 1024), is_inverted)
+}
+
+fn expect_carrier_is_lost(edit rng: Rng, code: Code, is_inverted: Bool) {
   carrier: i8 = if is_inverted { -1 } else { 1 }
   clear = soft_for(code, rng.bytes(code.reading_bytes), F64.infinity(), 0)
   var soft = clear.map(value => if value.sign() == carrier { 127 * carrier } else { carrier })
@@ -322,4 +355,61 @@ test "a block or a reading of the wrong size is refused" {
   soft = List.filled(size, i8(1))
   expect decoder.decode(soft, edit reading[..2]) fails WrongSize { expected: 64, found: size }
   expect decoder.decode([1; 64], edit reading) fails WrongSize { expected: 2, found: 3 }
+}
+
+const frame = Design { block_bits: 200, reading_bytes: 8, snr: -2.0 }
+
+test "a reading comes back from a frame of 25 bytes, and by its frozen list alone" {
+  set_time_limit(120s)
+  designed = frame.code()
+  code = Code(designed.frozen)
+  expect code.frozen.size == 200 and code.frozen.count(is_frozen => is_frozen) == 120
+  expect samples.block_for(code, "00421337").size == 25
+  expect samples.block_for(code, "00421337") == samples.block_for(designed, "00421337")
+
+  clear = soft_for(designed, "00421337", F64.infinity(), 0)
+  var single = Decoder<1>(code), decoder = Decoder<8>(code), widest = Decoder<32>(code)
+  for soft in [clear, clear.map(value => value.sign())] {
+    expect single.reading_in(soft) == "00421337".bytes
+    expect decoder.reading_in(soft) == "00421337".bytes
+    expect widest.reading_in(soft) == "00421337".bytes
+  }
+}
+
+test "a frame's decoder takes only the bits that are sent" {
+  code = frame.code()
+  var decoder = Decoder<8>(code), block = [u8(7); 32], reading = [u8(7); 8]
+  expect code.encode("00421337", edit block) fails WrongSize { expected: 25, found: 32 }
+  expect decoder.decode([32; 256], edit reading) fails WrongSize { expected: 200, found: 256 }
+  expect block == [7; 32] and reading == [7; 8]
+}
+
+test "a frame of silence or of a carrier is lost" {
+  var decoder = Decoder<8>(frame.code())
+  for value in [i8(32), -32, 0] { expect decoder.reading_in([value; 200]) is none }
+}
+
+test "a frame comes back through a dropout, unless too little is left" {
+  code = frame.code()
+  var decoder = Decoder<8>(code)
+  for (first, last) in [(0, 31), (80, 111), (168, 199)] {
+    soft = partly_heard(code, "00421337", at => first <= at <= last)
+    expect decoder.reading_in(soft) == "00421337".bytes
+  }
+
+  expect decoder.reading_in(partly_heard(code, "00421337", at => at >= 63)) is none
+}
+
+test "a message may fill a punctured block" {
+  set_time_limit(120s)
+  (block_bits, reading_bytes) = each((40, 3), (200, 23), (1016, 125))
+  code = Design { block_bits, reading_bytes, snr: 0.0 }.code()
+  expect not code.frozen.has(true)
+
+  var decoder = Decoder<8>(code)
+  for byte in [u8(0), 0xff] {
+    sent = List.filled(reading_bytes, byte)
+    expect decoder.reading_in(partly_heard(code, sent, _ => false)) == sent
+    expect decoder.reading_in(partly_heard(code, sent, at => at <= 16)) is none
+  }
 }

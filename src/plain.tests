@@ -94,11 +94,12 @@ data Path { metric: Int, message: List<Int>, beliefs: List<List<Int>>, sums: Lis
 // A message with its checksum, and the total size of the soft values that its block contradicts.
 pub data Survivor { metric: Int, message: List<Int> }
 
-// Returns the paths that are left at the end, in the order of their messages.
+// Returns the paths that are left at the end, in the order of their messages. It has no idea about
+// the bits that aren't sent.
 pub fn survivors(frozen: [Bool], soft: [i8], list_size: Size) -> List<Survivor> {
-  start = Path { metric: 0, message: [], beliefs: [soft.map(value => Int(value))], sums: [] }
-  var paths: List<Path> = [start]
-  for is_frozen in frozen {
+  heard = List.filled(unsent(soft.size), 0) + soft.map(value => Int(value))
+  var paths: List<Path> = [Path { metric: 0, message: [], beliefs: [heard], sums: [] }]
+  for is_frozen in List.filled(unsent(frozen.size), true) + frozen {
     var forks = List<Path>()
     for edit path in paths {
       belief = path.descend()

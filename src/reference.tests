@@ -15,8 +15,8 @@ fn contradicted(block: [Int], soft: [i8]) -> Int {
 
 test "a survivor's metric is the size of the soft values that it contradicts" (seed: u32) {
   var rng = random.new(seed)
-  frozen = any_code(edit rng, 32).frozen
-  soft = rng.bytes(32).map(byte => i8.wrap(byte))
+  frozen = any_code(edit rng, each(32, 40, 56)).frozen
+  soft = rng.bytes(frozen.size).map(byte => i8.wrap(byte))
   paths = plain.survivors(frozen, soft, 4)
   expect paths.size == 4
   for path in paths {
