@@ -40,12 +40,19 @@ pub fn Design.code(self) -> Code fails CodeError {
 simd fn Design.simulate(self) -> List<Tally> {
   full_bits = full_bits_for(@block_bits)
   unsent = full_bits - @block_bits
-  var channel = Channel(@snr, @seed), soft = List.filled(full_bits, i8(0))
+
+  // A punctured block ends with as many bits as the power of two below it has, and they hear the
+  // same noise as in its design. Otherwise chance could settle a close call the other way, and cost
+  // more than a few extra bits gain.
+  extra = if unsent == 0 { 0 } else { @block_bits - full_bits / 2 }
+  var channel = Channel(@snr, @seed), extra_channel = Channel(@snr, ~@seed)
+  var soft = List.filled(full_bits, i8(0))
   var beliefs = List.filled(full_bits / 8, [i32(0); 8])
   var half_failures = List.filled(beliefs.size, [0; 8]), totals = List.filled(beliefs.size, [0; 8])
   zeros = List.filled(@block_bits / 8, u8(0))
   for _ in 0..@trials {
-    channel.hear(zeros, edit soft[unsent..])
+    extra_channel.hear(zeros[..extra / 8], edit soft[unsent..unsent + extra])
+    channel.hear(zeros[extra / 8..], edit soft[unsent + extra..])
     for i, edit row in beliefs { row = row_of<i32, 8>(k => soft[8 * i + k]) }
     cancel_zeros(edit beliefs)
     for i, row in beliefs {

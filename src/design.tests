@@ -74,10 +74,13 @@ fn plain_belief(beliefs: [Int], position: Size) -> Int {
 fn expect_plain_tallies(block_bits: BlockBits, seed: u32, snr: i8) {
   design = Design { block_bits, reading_bytes: 1, snr: F64(snr) / 8.0, trials: 2, seed }
   unheard = List.filled(plain.unsent(block_bits), 0)
-  var channel = Channel(design.snr, seed), soft = List.filled(design.block_bits, i8(0))
+  extra = block_bits - (1 << (block_bits.bit_width() - 1))
+  var channel = Channel(design.snr, seed), extra_channel = Channel(design.snr, ~Int(seed))
+  var soft = List.filled(design.block_bits, i8(0))
   var expected = List.filled(design.block_bits, Tally {})
   for _ in 0..design.trials {
-    channel.send(List.filled(design.block_bits / 8, u8(0)), edit soft)
+    extra_channel.send(List.filled(extra / 8, u8(0)), edit soft[..extra])
+    channel.send(List.filled((block_bits - extra) / 8, u8(0)), edit soft[extra..])
     for position, edit tally in expected {
       belief = plain_belief(unheard + soft.map(value => Int(value)), unheard.size + position)
       tally.half_failures += 1 - belief.sign()

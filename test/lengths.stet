@@ -35,9 +35,11 @@ fn Traffic.decode(self) -> (Int, Duration) {
   (@sent.size / bytes - right, Clock.monotonic() - start)
 }
 
-fn losses(block_bits: BlockBits, reading_bytes: Size, snr: F64) -> Int {
-  (failed, _) = Traffic(block_bits, reading_bytes, snr, 10_000).decode()
-  Console.print("{reading_bytes} bytes in {block_bits} bits at {snr} dB: {failed} failed")
+fn losses(block_bits: BlockBits, reading_bytes: Size, snr: F64, readings: Size) -> Int {
+  (failed, _) = Traffic(block_bits, reading_bytes, snr, readings).decode()
+  Console.print(
+    "{reading_bytes} bytes in {block_bits} bits at {snr} dB: {failed} of {readings} failed"
+  )
   failed
 }
 
@@ -57,7 +59,7 @@ fn check_accepted_losses() {
   ]
 
   for (bytes, bits, snr, most) in accepted {
-    ensure(losses(bits, bytes, snr) <= most, "no more are lost than the owner accepts")
+    ensure(losses(bits, bytes, snr, 10_000) <= most, "no more are lost than the owner accepts")
   }
 }
 
@@ -73,14 +75,15 @@ fn check_extra_bits() {
     (2, 256, -9.0),
     (8, 256, -4.0),
     (28, 256, 4.0),
+    (1, 512, -13.5),  // Two positions of this design fail about equally often.
     (4, 512, -10.0),
     (16, 512, -4.0),
   ]
 
   for (bytes, bits, snr) in powers_of_two {
-    before = losses(bits, bytes, snr)
+    before = losses(bits, bytes, snr, 40_000)
     for longer in [bits + 8, bits + bits / 2] {
-      after = losses(longer, bytes, snr)
+      after = losses(longer, bytes, snr, 40_000)
       ensure(F64(after - before) <= 3.0 * F64(after + before).sqrt(), "extra bits never hurt")
     }
   }
