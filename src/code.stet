@@ -113,6 +113,9 @@ pub fn Code.new(frozen: [Bool]) -> Code fails CodeError {
   unsent = full_bits - block_bits
   var full_frozen = List.filled(unsent, true), positions = List<u16>()
   full_frozen.extend(frozen)
+  prove full_frozen == in_full(true, frozen)
+  proof definition.free_in_full(frozen)
+  prove free_positions(frozen).size == frozen.count(is_frozen => not is_frozen)
   for position, is_frozen in full_frozen {
     invariant positions.map(at => Int(at))
       == range_list(0, position).filter(at => not full_frozen[at])
@@ -170,6 +173,8 @@ pub simd fn Code.encode(self, reading: [u8], edit block: [u8]) fails WrongSize {
   proof bits_in_part(words, 0, @full_bits / word_bits)
   transform(edit words, @full_bits / word_bits)
   proof bits_in_part(words, 0, @full_bits / word_bits)
+  proof definition.a_block_ends_a_full_one(@frozen, reading)
+  prove bits_in(words)[@full_bits - @block_bits..@full_bits] == block_for(@frozen, reading)
   if @block_bits < @full_bits { words = @puncture(words) }
   write_bytes(words, edit block)
 }

@@ -118,6 +118,7 @@ pub fn Decoder.decode<n>(edit self, soft: [i8], edit reading: [u8]) fails Lost |
     }
   }
 
+  proof definition.free_in_full(@frozen)
   prove every sent: List<u8> {
     if arrives_clearly(@frozen, sent, as_beliefs(soft)) {
       soft.size == @block_bits and sent.size == @message.size - 2
@@ -127,7 +128,7 @@ pub fn Decoder.decode<n>(edit self, soft: [i8], edit reading: [u8]) fails Lost |
   check_size(@block_bits, soft.size)
   check_size(@message.size - checksum_bits / 8, reading.size)
   spec book = @textbook(soft)
-  proof a_clear_block_gives_what_was_sent(book)
+  proof a_clear_block_gives_what_was_sent(book, @frozen, soft)
   proof textbook.a_carrier_is_lost(book, soft)
   proof twins.twins_need_an_unheard_bit(@frozen, soft)
   is_found = if @block_bits == @full_bits {

@@ -1,7 +1,7 @@
 // What the package computes, a bit at a time. Claims are stated in these words, and none of this is
 // compiled.
 
-part proofs/definition
+part proofs/definition, proofs/punctured
 
 // A byte's top bit comes first.
 pub spec fn bits_of(bytes: [u8]) -> [Bool] {

@@ -4,9 +4,7 @@
 
 part proofs/textbook
 
-import ./carrier {
-  a_clear_block_beats_a_carrier, a_message_has_an_early_one, a_winner_needs_both_signs,
-}
+import ./carrier { a_message_has_an_early_one, a_winner_needs_both_signs }
 import ./costs {
   as_beliefs, beats_a_carrier, a_cost_has_its_items, a_cost_is_at_most_the_weight, another_costs,
   cost, cost_of, cost_of_halves, cost_of_same_bits, column_sum, column_sums, columns_add_up,
@@ -16,7 +14,8 @@ import ./costs {
 }
 import ./definition {
   bits_decide_bytes, bits_of, block_for, checksum_of, message_for, placed, free_positions,
-  halves_are_nodes, is_node, is_node_size, passes, polar, polar_of_halves, polar_undoes_itself,
+  halves_are_nodes, in_full, is_block_size, unsent_of, is_node, is_node_size, passes, polar,
+  polar_of_halves, polar_undoes_itself,
 }
 
 // The beliefs about the node of `size` positions that a path's next position is in.
@@ -57,6 +56,15 @@ pub spec fn number_of(path: [Bool]) -> Int {
 // The decoder of one block.
 pub spec data Textbook { frozen: [Bool], heard: [Int], list_size: Int }
   where is_node_size(heard.size), frozen.size == heard.size, list_size >= 1
+
+// It decodes a full block. The positions of the bits that aren't sent are frozen, and it has no
+// idea about those bits.
+pub spec fn Textbook.is_for(self, frozen: [Bool], soft: [i8]) -> Bool {
+  is_block_size(frozen.size)
+    and soft.size == frozen.size
+    and @frozen == in_full(true, frozen)
+    and @heard == as_beliefs(in_full(i8(0), soft))
+}
 
 // The likelier path wins, and in a tie the smaller one.
 pub spec fn Textbook.beats(self, a: [Bool], b: [Bool]) -> Bool {
@@ -119,12 +127,12 @@ pub proof fn a_block_has_one_answer(book: Textbook, a: [u8], b: [u8]) {
 }
 
 pub proof fn a_carrier_is_lost(book: Textbook, soft: [i8]) {
-  require book.heard == as_beliefs(soft)
+  require book.heard == as_beliefs(in_full(i8(0), soft))
   claim book.is_lost() or (soft.any(value => value > 0) and soft.any(value => value < 0))
 
   if soft.any(value => value > 0) and soft.any(value => value < 0) { return }
   prove every path in book.survivors() { not book.accepts(path) } by {
-    if book.accepts(path) { a_winner_needs_both_signs(soft, polar(path)) }
+    if book.accepts(path) { a_winner_needs_both_signs(in_full(i8(0), soft), polar(path)) }
   }
 }
 
@@ -138,14 +146,15 @@ pub spec fn arrives_clearly(frozen: [Bool], reading: [u8], heard: [Int]) -> Bool
     }
 }
 
-pub proof fn a_clear_block_gives_what_was_sent(book: Textbook) {
+pub proof fn a_clear_block_gives_what_was_sent(book: Textbook, frozen: [Bool], soft: [i8]) {
+  require book.is_for(frozen, soft)
   claim every sent: List<u8> {
-    if arrives_clearly(book.frozen, sent, book.heard) {
+    if arrives_clearly(frozen, sent, as_beliefs(soft)) {
       not book.is_lost() and every reading: List<u8> { book.answers(reading) == (reading == sent) }
     }
   } by {
-    if arrives_clearly(book.frozen, sent, book.heard) {
-      without_noise_it_chooses_what_was_sent(book, sent)
+    if arrives_clearly(frozen, sent, as_beliefs(soft)) {
+      without_noise_it_chooses_what_was_sent(book, frozen, soft, sent)
       prove every reading: List<u8> { book.answers(reading) == (reading == sent) } by {
         a_block_has_one_answer(book, sent, reading)
       }

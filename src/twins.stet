@@ -13,9 +13,10 @@ import masks
 import ./code { Code, reads_free_positions }
 import ./costs { as_beliefs, cost, costs, same_bits }
 import ./definition {
-  are_twins, bits_decide_bytes, bits_of, block_for, checksum_of, crc, crc_is_affine, free_positions,
-  has_twins, is_node_size, is_zero, message_for, message_in, placed, polar, polar_is_linear,
-  polar_undoes_itself, unit, xor,
+  a_block_ends_a_full_one, are_twins, bits_decide_bytes, bits_of, block_for, checksum_of, crc,
+  crc_is_affine, free_in_full, free_positions, full_size, has_twins, in_full, is_block_size,
+  is_zero, message_for, placed, polar, polar_is_linear, punctured, punctured_is_linear,
+  punctured_undoes_itself, the_end_of_a_transform, unit, unsent_of, xor,
 }
 import ./elimination { eliminate, no_rows_add_up_to_nothing, row_bits, some_add_up_to, some_cancel }
 import ./greedy { is_sure }
@@ -41,8 +42,9 @@ pub fn Twins.new(code: Code) -> Twins {
 
   to_message = code.to_message()
   unsent = code.full_bits - code.block_bits
+  proof free_in_full(code.frozen)
   blank = [u32(0); max_words]
-  prove bits_in(blank)[..code.full_bits] == same_bits(code.full_bits, false) by {
+  prove bits_in(blank)[unsent..code.full_bits] == same_bits(code.block_bits, false) by {
     zero_has_no_bits()
   }
 
@@ -57,6 +59,7 @@ pub fn Twins.new(code: Code) -> Twins {
     var block = copy blank
     block[(unsent + at) / word_bits] = 0x8000_0000 >> ((unsent + at) % word_bits)
     proof one_bit_is_set(block, code.full_bits, unsent + at)
+    prove bits_in(block)[unsent..code.full_bits] == unit(code.block_bits, at)
     found = flaws_in(code, to_message, block)
     effects.push(combine(found, blank_flaws, (a, b) => a ^ b))
     proof bits_in_xor(found, blank_flaws, effects[at])
@@ -83,11 +86,16 @@ fn flaws_in(code: Code, to_message: Wiring, block: Words) -> Words {
   proof bits_in_part(block, 0, count)
   proof bits_in_part(path, 0, count)
   write_bytes(to_message.apply(path), edit reading)
+  spec full = bits_in(block)[..code.full_bits]
+  prove full[unsent_of(code.block_bits)..] == bits
+  proof free_in_full(code.frozen)
+  proof a_full_path_has_the_reading(code.frozen, full)
   prove bits_of(reading) == reading_in(code.frozen, bits)
   proper = code.place(reading)
-  found = combine(path, proper, (a, b) => a ^ b)
-  proof words_have_the_flaws(code.frozen, bits, path, proper, found)
-  code.puncture(found)
+  both = combine(path, proper, (a, b) => a ^ b)
+  found = code.puncture(both)
+  proof words_have_the_flaws(code.frozen, full, path, proper, both, found)
+  found
 }
 
 pub simd fn Twins.exist(edit self, soft: [i8]) -> Bool {

@@ -64,27 +64,6 @@ pub proof fn a_winner_needs_both_signs(soft: [i8], block: [Bool]) {
   prove soft.any(value => value > 0) or every item in costs(heard, ones) { item == 0 }
 }
 
-pub proof fn a_clear_block_beats_a_carrier(heard: [Int]) {
-  require every i in 0..heard.size { heard[i] != 0 }
-  require signs(heard) != same_bits(heard.size, false), signs(heard) != same_bits(heard.size, true)
-  claim beats_a_carrier(heard, signs(heard))
-
-  signs_cost_nothing(heard)
-  another_block_costs(heard, same_bits(heard.size, false))
-  another_block_costs(heard, same_bits(heard.size, true))
-  unfold beats_a_carrier(heard, signs(heard))
-}
-
-proof fn another_block_costs(heard: [Int], block: [Bool]) {
-  require every i in 0..heard.size { heard[i] != 0 }
-  require block.size == heard.size, block != signs(heard)
-  claim cost(heard, block) > 0
-
-  prove every i in 0..heard.size { block[i] == signs(heard)[i] or cost(heard, block) > 0 } by {
-    a_cost_has_its_items(heard, block, i, i)
-  }
-}
-
 // A carrier's message has no 1 before its last bit. If a reading has none, its checksum has two.
 pub proof fn a_message_has_an_early_one(reading: [u8]) {
   claim not is_zero(message_for(reading)[..8 * reading.size + 15])

@@ -1020,47 +1020,113 @@ pub proof fn a_leader_that_passes_is_chosen(book: Textbook, path: [Bool]) {
   unfold book.is_listed(path)
 }
 
-proof fn without_noise_it_chooses_what_was_sent(book: Textbook, reading: [u8]) {
+// From `first` on, each belief has the sign of the block's bit. Before that there are none.
+spec fn is_clear(heard: [Int], block: [Bool], first: Int) -> Bool {
+  block.size == heard.size and every at in 0..heard.size {
+    if at < first { heard[at] == 0 } else if block[at] { heard[at] < 0 } else { heard[at] > 0 }
+  }
+}
+
+// The bits that are sent decide the positions from `first` on.
+proof fn a_clear_block_tells_paths_apart(
+  heard: [Int],
+  sent: [Bool],
+  other: [Bool],
+  first: Int,
+  at: Int,
+) {
+  require is_node_size(heard.size), sent.size == heard.size, other.size == heard.size
+  require is_clear(heard, polar(sent), first), 0 <= first <= at < heard.size, other[at] != sent[at]
+  claim cost(heard, polar(other)) > 0
+
+  prove every i in first..heard.size {
+    polar(other)[i] == polar(sent)[i] or cost(heard, polar(other)) > 0
+  } by {
+    a_cost_has_its_items(heard, polar(other), i, i)
+  }
+
+  if cost(heard, polar(other)) <= 0 {
+    definition.polar_looks_ahead(polar(other), polar(sent), first)
+    polar_undoes_itself(other)
+    polar_undoes_itself(sent)
+  }
+}
+
+proof fn a_clear_path_outruns_a_branch(heard: [Int], sent: [Bool], first: Int, at: Int) {
+  require is_node_size(heard.size), sent.size == heard.size
+  require is_clear(heard, polar(sent), first), 0 <= first <= at < heard.size
+  claim metric(heard, branch(sent, at)) > 0
+
+  other = completed(heard, branch(sent, at))
+  completing_is_free(heard, branch(sent, at))
+  metric_of_a_block(heard, other)
+  a_clear_block_tells_paths_apart(heard, sent, other, first, at)
+}
+
+// A carrier's path has no 1 before its last position.
+proof fn a_clear_block_beats_a_carrier(heard: [Int], sent: [Bool], first: Int, at: Int) {
+  require is_node_size(heard.size), sent.size == heard.size
+  require is_clear(heard, polar(sent), first), 0 <= first <= at < heard.size - 1, sent[at]
+  claim cost(heard, polar(sent)) == 0 and beats_a_carrier(heard, polar(sent))
+
+  prove every item in costs(heard, polar(sent)) { item == 0 }
+
+  unfold cost(heard, polar(sent))
+  prove every bit: Bool { cost(heard, same_bits(heard.size, bit)) > 0 } by {
+    encoding_of_same_bits(heard.size, bit)
+    polar_undoes_itself(same_bits(heard.size, bit))
+    a_clear_block_tells_paths_apart(heard, sent, polar(same_bits(heard.size, bit)), first, at)
+  }
+
+  unfold beats_a_carrier(heard, polar(sent))
+}
+
+proof fn without_noise_it_chooses_what_was_sent(
+  book: Textbook,
+  frozen: [Bool],
+  soft: [i8],
+  reading: [u8],
+) {
   spec sent = placed(book.frozen, message_for(reading))
 
-  require arrives_clearly(book.frozen, reading, book.heard)
+  require book.is_for(frozen, soft), arrives_clearly(frozen, reading, as_beliefs(soft))
 
   claim book.chooses(sent) and book.message_of(sent) == message_for(reading)
 
-  size = book.frozen.size
-  polar_undoes_itself(sent)
-  prove signs(book.heard) == polar(sent)
-  at_the_root(book.heard, [])
+  (size, unsent) = (book.frozen.size, unsent_of(frozen.size))
+  definition.free_in_full(frozen)
+  definition.a_block_ends_a_full_one(frozen, reading)
+  prove every at in unsent..size { polar(sent)[at] == block_for(frozen, reading)[at - unsent] }
+  prove is_clear(book.heard, polar(sent), unsent)
   prove every at in 0..size { outruns_at(book.frozen, book.heard, sent, at, 1) } by {
-    following_the_beliefs(book.heard, [], size, 1, at)
-    prove sent[..0] + branch(sent, at) == branch(sent, at)
+    if not book.frozen[at] { a_clear_path_outruns_a_branch(book.heard, sent, unsent, at) }
   }
 
+  a_clear_block_beats_a_carrier(book.heard, sent, unsent, an_early_one(book.frozen, reading))
   metric_of_a_block(book.heard, sent)
-  signs_cost_nothing(book.heard)
   the_empty_path_leads(book, 1)
   prove sent[..0] == [] and sent[..size] == sent
   a_leader_stays_ahead(book, sent, 0, 1, size)
   prove book.message_of(sent) == message_for(reading)
   prove message_for(reading)[..8 * reading.size] == bits_of(reading)
   prove message_for(reading)[8 * reading.size..] == checksum_of(bits_of(reading))
-  no_reading_is_a_carrier(book.frozen, reading, false)
-  no_reading_is_a_carrier(book.frozen, reading, true)
-  a_clear_block_beats_a_carrier(book.heard)
   a_leader_that_passes_is_chosen(book, sent)
 }
 
-proof fn no_reading_is_a_carrier(frozen: [Bool], reading: [u8], bit: Bool) {
-  require is_node_size(frozen.size), free_positions(frozen).size == 8 * reading.size + 16
-  claim block_for(frozen, reading) != same_bits(frozen.size, bit)
+// A position before the last at which a reading's path has a 1.
+spec fn an_early_one(frozen: [Bool], reading: [u8]) -> Int {
+  opaque
 
-  (free, message) = (free_positions(frozen), message_for(reading))
-  sent = placed(frozen, message)
-  polar_undoes_itself(sent)
-  encoding_of_same_bits(frozen.size, bit)
-  a_message_has_an_early_one(reading)
-  prove every i in 0..free.size - 1 { free[i] < free[free.size - 1] < frozen.size }
-  prove every i in 0..free.size - 1 { not message[i] or sent[free[i]] }
+  require free_positions(frozen).size == 8 * reading.size + 16
+  claim 0 <= result < frozen.size - 1 and not frozen[result]
+  claim placed(frozen, message_for(reading))[result]
+
+  proof a_message_has_an_early_one(reading)
+
+  free = free_positions(frozen)
+  first = message_for(reading)[..free.size - 1].find_where(bit => bit) else return 0
+  prove free[first] < free[free.size - 1] < frozen.size
+  free[first]
 }
 
 proof fn messages_decide_readings(a: [u8], b: [u8]) {

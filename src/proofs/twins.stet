@@ -4,13 +4,13 @@ part of twins
 
 spec fn is_code(frozen: [Bool]) -> Bool {
   free = free_positions(frozen).size
-  is_node_size(frozen.size) and 16 <= free <= frozen.size and free % 8 == 0
+  is_block_size(frozen.size) and 16 <= free <= frozen.size and free % 8 == 0
 }
 
 spec fn reading_in(frozen: [Bool], block: [Bool]) -> [Bool] {
   require is_code(frozen), block.size == frozen.size
 
-  message_in(frozen, block)[..free_positions(frozen).size - 16]
+  free_positions(frozen).map(at => punctured(block)[at])[..free_positions(frozen).size - 16]
 }
 
 // What a block's path would be, if a meter had sent the reading that's in it.
@@ -29,7 +29,7 @@ spec fn flaws(frozen: [Bool], block: [Bool]) -> [Bool] {
   require is_code(frozen), block.size == frozen.size
   claim result.size == row_bits
 
-  xor(polar(block), proper_path(frozen, block)) + same_bits(row_bits - block.size, false)
+  xor(punctured(block), proper_path(frozen, block)) + same_bits(row_bits - block.size, false)
 }
 
 // The flaws that come or go when the bits of `change` are turned over.
@@ -61,23 +61,49 @@ proof fn one_bit_is_set(block: Words, size: Int, at: Int) {
   one_more_bit(0, at % 32)
 }
 
+proof fn a_full_path_has_the_reading(frozen: [Bool], full: [Bool]) {
+  spec size = free_positions(frozen).size - 16
+
+  require is_code(frozen), full.size == full_size(frozen.size)
+
+  claim free_positions(in_full(true, frozen)).size == size + 16
+  claim every i in 0..size {
+    reading_in(frozen, full[unsent_of(frozen.size)..])[i]
+      == polar(full)[free_positions(in_full(true, frozen))[i]]
+  }
+
+  free_in_full(frozen)
+  the_end_of_a_transform(full, frozen.size)
+}
+
 proof fn words_have_the_flaws(
   frozen: [Bool],
-  block: [Bool],
+  full: [Bool],
   path: Words,
   proper: Words,
+  both: Words,
   found: Words,
 ) {
-  spec size = frozen.size
+  spec (size, unsent) = (full.size, unsent_of(frozen.size))
+  spec block = full[unsent..]
 
-  require is_code(frozen), block.size == size, size >= word_bits
-  require bits_in(path)[..size] == polar(block), is_padded(path, size / word_bits)
-  require bits_in(proper)[..size] == proper_path(frozen, block), is_padded(proper, size / word_bits)
-  require every k in 0..max_words { found[k] == path[k] ^ proper[k] }
+  require is_code(frozen), full.size == full_size(frozen.size)
+  require bits_in(path)[..size] == polar(full)
+  require bits_in(proper)[..size]
+    == placed(in_full(true, frozen), with_checksum(reading_in(frozen, block)))
+  require every k in 0..max_words { both[k] == path[k] ^ proper[k] }
+  require bits_in(found)[..frozen.size] == bits_in(both)[unsent..size]
+  require is_zero(bits_in(found)[frozen.size..])
 
   claim bits_in(found) == flaws(frozen, block)
 
-  bits_in_xor(path, proper, found)
+  bits_in_xor(path, proper, both)
+  the_end_of_a_transform(full, frozen.size)
+  definition.placed_in_full(frozen, with_checksum(reading_in(frozen, block)))
+  prove bits_in(path)[unsent..size] == punctured(block)
+  prove bits_in(proper)[unsent..size] == proper_path(frozen, block)
+  prove bits_in(found)[..frozen.size] == xor(punctured(block), proper_path(frozen, block))
+  unfold flaws(frozen, block)
 }
 
 // Effects add up.
@@ -111,8 +137,8 @@ proof fn a_change_has_its_effect(frozen: [Bool], block: [Bool], change: [Bool]) 
   claim flaws(frozen, xor(block, change)) == xor(flaws(frozen, block), effect(frozen, change))
 
   (blank, changed) = (same_bits(frozen.size, false), xor(block, change))
-  polar_is_linear(block, change)
-  definition.polar_keeps_zeros(blank)
+  punctured_is_linear(block, change)
+  definition.punctured_keeps_zeros(blank)
   (a, b, c) = (reading_in(frozen, block), reading_in(frozen, change), reading_in(frozen, blank))
   prove reading_in(frozen, changed) == xor(xor(a, b), c)
   messages_are_affine(a, b, c)
@@ -144,7 +170,7 @@ proof fn a_sent_block_is_flawless(frozen: [Bool], reading: [u8]) {
   claim reading_in(frozen, block) == bits_of(reading)
   claim flaws(frozen, block) == same_bits(row_bits, false)
 
-  polar_undoes_itself(placed(frozen, message_for(reading)))
+  punctured_undoes_itself(placed(frozen, message_for(reading)))
   a_message_is_in_its_place(frozen, message_for(reading))
 }
 
@@ -187,9 +213,9 @@ proof fn a_flawless_block_is_sent(frozen: [Bool], block: [Bool]) {
     flaws(frozen, block) == same_bits(row_bits, false)
   claim block == block_for(frozen, bytes_of(reading_in(frozen, block)))
 
-  prove polar(block) == proper_path(frozen, block)
+  prove punctured(block) == proper_path(frozen, block)
 
-  polar_undoes_itself(block)
+  punctured_undoes_itself(block)
 }
 
 // The unheard bits' effects add up to those of the changes that nobody would hear.
@@ -357,7 +383,7 @@ proof fn twins_cancel(frozen: [Bool], effects: [Words], soft: [i8]) {
 }
 
 pub proof fn twins_need_an_unheard_bit(frozen: [Bool], soft: [i8]) {
-  require is_node_size(frozen.size)
+  require is_block_size(frozen.size)
   claim soft.has(0) or not has_twins(frozen, soft)
 
   prove every a: List<u8> {
@@ -369,16 +395,22 @@ pub proof fn twins_need_an_unheard_bit(frozen: [Bool], soft: [i8]) {
 
 // Adding the twins' difference to the sure path would give another that's just as likely.
 proof fn twins_tie_with_any_block(frozen: [Bool], soft: [i8], block: [Bool], a: [u8], b: [u8]) {
-  require is_node_size(frozen.size), soft.size == frozen.size, block.size == frozen.size
+  require is_block_size(frozen.size), soft.size == frozen.size, block.size == full_size(soft.size)
   require are_twins(frozen, soft, a, b)
-  claim not is_sure(frozen, as_beliefs(soft), [], 1 << 20, block)
+  claim not is_sure(in_full(true, frozen), as_beliefs(in_full(i8(0), soft)), [], 1 << 20, block)
 
   unfold are_twins(frozen, soft, a, b)
   twins_hide_a_change(frozen, soft, a, b)
-  (heard, found) = (as_beliefs(soft), polar(block))
-  difference = xor(placed(frozen, message_for(a)), placed(frozen, message_for(b)))
+  (full, heard, found) = (in_full(true, frozen), as_beliefs(in_full(i8(0), soft)), polar(block))
+  (first, second) = (placed(full, message_for(a)), placed(full, message_for(b)))
+  difference = xor(first, second)
   other = xor(found, difference)
-  polar_is_linear(placed(frozen, message_for(a)), placed(frozen, message_for(b)))
+  a_block_ends_a_full_one(frozen, a)
+  a_block_ends_a_full_one(frozen, b)
+  polar_is_linear(first, second)
+  prove polar(difference)[unsent_of(frozen.size)..]
+    == xor(block_for(frozen, a), block_for(frozen, b))
+  prove every at in 0..full.size { heard[at] == 0 or not polar(difference)[at] }
   polar_is_linear(found, difference)
   prove costs(heard, polar(other)) == costs(heard, polar(found))
   unfold cost(heard, polar(other))
@@ -391,14 +423,14 @@ proof fn twins_tie_with_any_block(frozen: [Bool], soft: [i8], block: [Bool], a: 
     return
   }
 
-  prove other[..fork + 1] == textbook.branch(found, fork) and not frozen[fork]
+  prove other[..fork + 1] == textbook.branch(found, fork) and not full[fork]
   textbook.a_metric_never_falls(heard, other, fork + 1)
-  unfold is_sure(frozen, heard, [], 1 << 20, block)
+  unfold is_sure(full, heard, [], 1 << 20, block)
 }
 
 pub proof fn a_sure_block_has_no_twins(frozen: [Bool], soft: [i8], block: [Bool]) {
-  require is_node_size(frozen.size), soft.size == frozen.size, block.size == frozen.size
-  require is_sure(frozen, as_beliefs(soft), [], 1 << 20, block)
+  require is_block_size(frozen.size), soft.size == frozen.size, block.size == full_size(soft.size)
+  require is_sure(in_full(true, frozen), as_beliefs(in_full(i8(0), soft)), [], 1 << 20, block)
   claim not has_twins(frozen, soft)
 
   prove every a: List<u8> {
