@@ -26,10 +26,9 @@ must not panic
 pub const min_block_bits = 32
 pub const max_block_bits = 1024
 
-pub type BlockBits = Int
-  where min_block_bits <= it <= max_block_bits and it % 8 == 0,
-    "a block needs a multiple of 8 bits from 32 to 1024"
+pub type BlockBits = Int where min_block_bits <= it <= max_block_bits and it % 8 == 0
 
+// The length of a full block.
 pub type FullBits = Int where min_block_bits <= it <= max_block_bits and it.is_power_of_two()
 
 pub fn full_bits_for(block_bits: BlockBits) -> FullBits {

@@ -9,7 +9,8 @@ import ./rows { row_of, swapped }
 pub type Trials = u32 where it >= 1
 
 pub data Design {
-  block_bits: BlockBits,
+  // A multiple of 8 from 32 to 1024.
+  block_bits: Int,
   reading_bytes: Size,
   // Choose about the weakest signal that has to get through.
   snr: Decibels,
@@ -21,15 +22,20 @@ pub data Design {
 // How a position fared in the simulation. A belief of 0 is a coin toss, and so half a failure.
 data Tally { half_failures: Int = 0, total_belief: Int = 0 }
 
-// Runs the simulation. It fails if the reading is empty, or doesn't fit with its checksum.
+// Runs the simulation. It fails if a block can't have that length, or if the reading is empty or
+// doesn't fit with its checksum.
 pub fn Design.code(self) -> Code fails CodeError {
-  claim succeeds == (1 <= @reading_bytes <= @block_bits / 8 - 2)
+  claim succeeds
+    == (32 <= @block_bits <= 1024
+      and @block_bits % 8 == 0
+      and 1 <= @reading_bytes <= @block_bits / 8 - 2)
   claim if succeeds {
     result.block_bits == @block_bits and result.reading_bytes == @reading_bytes
   }
 
   claim if succeeds { are_the_worst(result.frozen, @simulate()) }
 
+  if BlockBits.of(@block_bits) is none { fail :unsupported_block(@block_bits) }
   message_bits = 8 * @reading_bytes + checksum_bits
   if message_bits > @block_bits { fail :unsupported_message(message_bits) }
   Code(freeze_worst(@simulate(), @block_bits - message_bits))

@@ -53,7 +53,13 @@ test "a reading has to have a byte, and to fit with its checksum" {
   expect Design { ..design, reading_bytes: 0 }.code() fails :unsupported_message(16)
 }
 
-test "it may fill the bits that are sent, and no more" {
+test "a length that no block can have is refused" {
+  bits = each(-8, 0, 24, 201, 204, 1032, Int.max_value())
+  design = Design { block_bits: bits, reading_bytes: 1, snr: 0.0 }
+  expect design.code() fails :unsupported_block(bits)
+}
+
+test "a reading may fill the bits that are sent, and no more" {
   design = Design { block_bits: 200, reading_bytes: 23, snr: 0.0, trials: 1 }
   expect design.code().frozen == List.filled(200, false)
   expect Design { ..design, reading_bytes: 24 }.code() fails :unsupported_message(208)
