@@ -173,7 +173,6 @@ pub simd fn Code.encode(self, reading: [u8], edit block: [u8]) fails WrongSize {
   transform(edit words, @full_bits / word_bits)
   proof bits_in_part(words, 0, @full_bits / word_bits)
   proof definition.a_block_ends_a_full_one(@frozen, reading)
-  prove bits_in(words)[@full_bits - @block_bits..@full_bits] == block_for(@frozen, reading)
   if @block_bits < @full_bits { words = @puncture(words) }
   write_bytes(words, edit block)
 }

@@ -11,8 +11,6 @@ pub proof fn polar_looks_ahead(a: [Bool], b: [Bool], from: Int) {
   decreases a.size
   claim every at in from..a.size { polar(a)[at] == polar(b)[at] }
 
-  unfold polar(a)
-  unfold polar(b)
   if a.size == 1 { return }
   half = a.size / 2
   polar_looks_ahead(a[..half], b[..half], from)
@@ -28,14 +26,12 @@ pub proof fn the_end_of_a_transform(full: [Bool], size: Int) {
   claim polar(full)[unsent..] == punctured(full[unsent..])
 
   polar_looks_ahead(full, in_full(false, full[unsent..]), unsent)
-  unfold punctured(full[unsent..])
 }
 
 pub proof fn punctured_undoes_itself(bits: [Bool]) {
   require is_block_size(bits.size)
   claim punctured(punctured(bits)) == bits
 
-  unfold punctured(bits)
   the_end_of_a_transform(polar(in_full(false, bits)), bits.size)
   polar_undoes_itself(in_full(false, bits))
 }
@@ -44,12 +40,7 @@ pub proof fn punctured_is_linear(a: [Bool], b: [Bool]) {
   require is_block_size(a.size), b.size == a.size
   claim punctured(xor(a, b)) == xor(punctured(a), punctured(b))
 
-  prove in_full(false, xor(a, b)) == xor(in_full(false, a), in_full(false, b))
-
   polar_is_linear(in_full(false, a), in_full(false, b))
-  unfold punctured(a)
-  unfold punctured(b)
-  unfold punctured(xor(a, b))
 }
 
 pub proof fn punctured_keeps_zeros(bits: [Bool]) {
@@ -57,7 +48,6 @@ pub proof fn punctured_keeps_zeros(bits: [Bool]) {
   claim punctured(bits) == bits
 
   punctured_is_linear(bits, bits)
-  prove xor(bits, bits) == bits
 }
 
 // The meters that were made before blocks could be punctured send what they always did.
@@ -65,10 +55,6 @@ pub proof fn a_power_of_two_is_sent_whole(frozen: [Bool], reading: [u8]) {
   require frozen.size is 32 | 64 | 128 | 256 | 512 | 1024
   claim in_full(true, frozen) == frozen
   claim block_for(frozen, reading) == polar(placed(frozen, message_for(reading)))
-
-  bits = placed(frozen, message_for(reading))
-  prove in_full(false, bits) == bits
-  unfold punctured(bits)
 }
 
 proof fn free_up_to(frozen: [Bool], count: Int) {
@@ -104,5 +90,4 @@ pub proof fn a_block_ends_a_full_one(frozen: [Bool], reading: [u8]) {
     == polar(placed(in_full(true, frozen), message_for(reading)))[unsent_of(frozen.size)..]
 
   placed_in_full(frozen, message_for(reading))
-  unfold punctured(placed(frozen, message_for(reading)))
 }

@@ -1048,7 +1048,6 @@ proof fn a_clear_block_tells_paths_apart(
   if cost(heard, polar(other)) <= 0 {
     definition.polar_looks_ahead(polar(other), polar(sent), first)
     polar_undoes_itself(other)
-    polar_undoes_itself(sent)
   }
 }
 

@@ -100,10 +100,6 @@ proof fn words_have_the_flaws(
   bits_in_xor(path, proper, both)
   the_end_of_a_transform(full, frozen.size)
   definition.placed_in_full(frozen, with_checksum(reading_in(frozen, block)))
-  prove bits_in(path)[unsent..size] == punctured(block)
-  prove bits_in(proper)[unsent..size] == proper_path(frozen, block)
-  prove bits_in(found)[..frozen.size] == xor(punctured(block), proper_path(frozen, block))
-  unfold flaws(frozen, block)
 }
 
 // Effects add up.
@@ -277,7 +273,6 @@ proof fn a_hidden_change_is_a_sum(
 
   at = end - 1
   bit = unit(soft.size, at)
-  prove bits_in(effects[at]) == effect(frozen, bit)
   if not change[at] {
     a_hidden_change_is_a_sum(frozen, effects, soft, at, change)
   } else if is_zero(xor(change, bit)) {
@@ -399,7 +394,6 @@ proof fn twins_tie_with_any_block(frozen: [Bool], soft: [i8], block: [Bool], a: 
   require are_twins(frozen, soft, a, b)
   claim not is_sure(in_full(true, frozen), as_beliefs(in_full(i8(0), soft)), [], 1 << 20, block)
 
-  unfold are_twins(frozen, soft, a, b)
   twins_hide_a_change(frozen, soft, a, b)
   (full, heard, found) = (in_full(true, frozen), as_beliefs(in_full(i8(0), soft)), polar(block))
   (first, second) = (placed(full, message_for(a)), placed(full, message_for(b)))
@@ -408,13 +402,13 @@ proof fn twins_tie_with_any_block(frozen: [Bool], soft: [i8], block: [Bool], a: 
   a_block_ends_a_full_one(frozen, a)
   a_block_ends_a_full_one(frozen, b)
   polar_is_linear(first, second)
-  prove polar(difference)[unsent_of(frozen.size)..]
-    == xor(block_for(frozen, a), block_for(frozen, b))
+
+  // The twins' full blocks may differ in bits that aren't sent, but nothing is heard of those.
   prove every at in 0..full.size { heard[at] == 0 or not polar(difference)[at] }
   polar_is_linear(found, difference)
   prove costs(heard, polar(other)) == costs(heard, polar(found))
-  unfold cost(heard, polar(other))
-  unfold cost(heard, polar(found))
+
+  // So both paths have the same metric.
   textbook.metric_of_a_block(heard, found)
   textbook.metric_of_a_block(heard, other)
 
@@ -425,7 +419,6 @@ proof fn twins_tie_with_any_block(frozen: [Bool], soft: [i8], block: [Bool], a: 
 
   prove other[..fork + 1] == textbook.branch(found, fork) and not full[fork]
   textbook.a_metric_never_falls(heard, other, fork + 1)
-  unfold is_sure(full, heard, [], 1 << 20, block)
 }
 
 pub proof fn a_sure_block_has_no_twins(frozen: [Bool], soft: [i8], block: [Bool]) {
