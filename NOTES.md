@@ -23,11 +23,8 @@ None.
    exactly as before.
 
 ## Other rules
-- A block has any multiple of 8 bits from 32 to 1024, and a reading is any bytes, of a size that's
-  fixed for each code.
-- A block is the end of a full block, whose length is the next power of two. The full block's first
-  positions are frozen and its first bits aren't sent. A caller never sees those: sizes and frozen
-  lists count only the bits that are sent, and rules 7 and 8 are judged on them.
+- A reading is any bytes, of a size that's fixed for each code.
+- Rules 7 and 8 are judged on the bits that are sent.
 - Designed for the same reading and signal, a block loses no more readings, beyond chance, than one
   of the power of two below it.
 - A block takes at most about twice as long to decode as one of the power of two above it, with the
@@ -36,5 +33,3 @@ None.
   the list and is tried first.
 - When positions fail equally often in a design, the one that the decoder was less sure of is frozen
   first, and then the earlier one.
-- A message is the reading and then its checksum, high byte and top bit first. It fills the free
-  positions in order, frozen bits are 0, and the transform has no bit reversal.

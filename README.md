@@ -35,14 +35,17 @@ fn main() {
 | Call | What it does |
 |-|-|
 | `Design { block_bits, reading_bytes, snr }.code()` | Simulates 20,000 blocks, and freezes the positions that fail most. `trials` and `seed` are optional. |
-| `code.frozen`, `Code(frozen)` | A Bool for each position, and the code that has them. Design a code once and keep this list, since a meter and its receiver need exactly the same one. |
+| `code.frozen`, `Code(frozen)` | A Bool for each position, and the code that has them. Design a code once and keep this list, since a meter and its receiver need exactly the same one. Any list of an allowed length is a code, if its free positions make 3 or more whole bytes. |
 | `code.encode(reading, edit block)` | Fills `code.block_bytes()` bytes with the bits to send, top bit first. |
 | `Decoder<n>(code)` | Makes a decoder that keeps n paths, from 1 to 32. It takes about as long as the next of 4, 8, 16 and 32. |
 | `decoder.decode(soft, edit reading)` | Fills `reading` from the likeliest path that passes the checksum. Fails with `Lost` if none does, if a bare carrier (all 0s or all 1s) is as likely, or if too little was heard to tell two readings apart. |
 | `Channel(snr, seed)`, `channel.send(block, edit soft)` | Simulates BPSK in white Gaussian noise. |
 
-- **A block** has 32, 64, 128, 256, 512 or 1024 bits. A reading has at least one byte, and has to
-  fit in it with a 2-byte checksum (CRC-16/IBM-3740). A buffer of another size fails with `WrongSize`.
+- **A block** has any multiple of 8 bits from 32 to 1024. A design or a frozen list of another length
+  fails with `CodeError`. A reading has at least one byte, and has to fit in the block with a 2-byte
+  checksum (CRC-16/IBM-3740), which may fill it exactly.
+- **You only see the bits that are sent.** For 200 bits, the frozen list has 200 entries, `encode`
+  fills 25 bytes and `decode` takes 200 soft values. A buffer of another size fails with `WrongSize`.
 - **A soft value** is an i8 for each bit: above 0 for a likely 0, below 0 for a likely 1, and 0 for
   no idea. Scale your demodulator's output so that it's typically about 32 in size, and clip it at
   127. The decoder uses min-sum in integers, so it needs no estimate of the noise.
@@ -66,6 +69,59 @@ one strength at a time, and bench/traffic.stet on a busy receiver's mix:
     stet build demo/main.stet -o tmp/demo && tmp/demo
     stet build bench/main.stet -o tmp/bench && tmp/bench
     stet build bench/traffic.stet -o tmp/traffic && tmp/traffic
+
+### Choosing a length
+
+Use all the room that your frame has, unless a shorter block already loses few enough. This is the
+percentage of 8-byte readings that don't come back, out of 100,000, with 8 paths. Each code was
+designed for the signal (Es/N0) that it's heard at, and 0 means less than 0.005%.
+
+| Bits | Bytes | 0 dB | -1 dB | -2 dB | -3 dB | -4 dB | -5 dB | -6 dB | -7 dB |
+|-:|-:|-:|-:|-:|-:|-:|-:|-:|-:|
+| 128 | 16 | 3.0 | 23 | 63 | 91 | 99 | 100 | 100 | 100 |
+| 136 | 17 | 1.5 | 15 | 49 | 84 | 97 | 100 | 100 | 100 |
+| 160 | 20 | 0.02 | 1.2 | 13 | 48 | 83 | 97 | 100 | 100 |
+| 200 | 25 | 0 | 0.01 | 0.4 | 7.5 | 37 | 76 | 95 | 99 |
+| 224 | 28 | 0 | 0 | 0.02 | 1.4 | 15 | 53 | 85 | 97 |
+| 256 | 32 | 0 | 0 | 0 | 0.06 | 2.7 | 22 | 63 | 91 |
+| 288 | 36 | 0 | 0 | 0 | 0 | 0.5 | 8.5 | 39 | 77 |
+| 320 | 40 | 0 | 0 | 0 | 0 | 0.07 | 2.1 | 20 | 59 |
+| 384 | 48 | 0 | 0 | 0 | 0 | 0 | 0.07 | 2.9 | 23 |
+| 448 | 56 | 0 | 0 | 0 | 0 | 0 | 0 | 0.2 | 6.3 |
+| 512 | 64 | 0 | 0 | 0 | 0 | 0 | 0 | 0.01 | 0.9 |
+
+Sending a quarter more bits gains a little over 1 dB. Design a code for the length that you send,
+since one that's designed for a longer block and cut by hand can lose most of its readings. To measure
+another size of reading, change bench/lengths.stet:
+
+    stet build bench/lengths.stet -o tmp/lengths && tmp/lengths
+
+### Writing a meter's encoder
+
+A meter needs only the frozen list. Say that it has M entries. Let N be the smallest power of two
+that's at least M, and let P be N - M. The meter encodes a full block of N bits, and doesn't send the
+first P, which is known as puncturing. Positions count from 0, and a byte's top bit comes first.
+
+1. Work out the reading's CRC-16/IBM-3740: polynomial 1021, starting from ffff, top bit first, with
+   no reflection and no final xor. For the text `123456789` it's 29b1.
+2. The message is the reading, then the CRC's high byte, and then its low byte.
+3. Start with N bits `x`, all 0. For each entry i of the list that isn't frozen, from the first to
+   the last, put the message's next bit in `x[P + i]`.
+4. For h = 1, 2, 4 and so on up to N / 2, and for each j below N where `j & h` is 0, set `x[j]` to
+   `x[j] xor x[j + h]`. There's no bit reversal.
+5. Send `x[P]` to `x[N - 1]`, in that order.
+
+For example, take a list of 40 entries, of which 0 to 4, 8 to 14, 16 to 18 and 24 are frozen. That's
+the design for 1 byte at 0 dB. N is 64 and P is 24. These are in hex:
+
+    The reading          42
+    The message          42 89 76
+    x after step 3       00 00 00 02 00 05 09 76
+    x after step 4       18 6f 2b 5c b2 c5 81 f6
+    What's sent                   5c b2 c5 81 f6
+
+If M is a power of two, P is 0 and the whole block is sent, as it always was. The receiver decodes the
+full block, with its first P positions frozen and a soft value of 0 for each bit that wasn't sent.
 
 ### What to expect from `stet add`
 
@@ -109,6 +165,8 @@ only noise. These are for each block:
 
 A decoder for 256 bits and 8 paths holds about 73 KB, of which 64 KB is only used for unheard bits.
 
+- **Any length takes about as long as the power of two above it,** on signals where both lose as
+  many. So 264 bits take nearly as long as 512.
 - **A clear block skips the list.** The decoder first follows the likeliest path alone, and stops if
   it can tell that the list would have put that path first (src/greedy.stet). So a weak block takes
   about four times as long as a clear one. So does a block whose soft values add up to 32,767 or
@@ -118,15 +176,17 @@ A decoder for 256 bits and 8 paths holds about 73 KB, of which 64 KB is only use
   (src/ranking.stet).
 - **A long dropout can be slow.** When the list finds a reading, Gaussian elimination tells whether
   the unheard bits hide a difference between two readings (src/twins.stet). Its time goes with the
-  square of their number: about 20 µs for 150 of them, and 0.5 ms for 600.
+  square of their number: about 20 µs for 150 of them, and 0.5 ms for 600. Bits that aren't sent
+  don't count.
 
 ## What's proved
 
 The claims are stated against three short files that are never compiled, and that you have to take
-as right. src/definition.stet has the checksum, the message and the transform, a bit at a time, and
-says when two readings sound the same. src/textbook.stet has a list decoder that copies every path at
-each fork and counts in unlimited integers. src/costs.stet has the min-sum rules, and says which of two
-blocks is likelier. For every code and every block:
+as right. src/definition.stet has the checksum, the message, the transform and which of its bits are
+sent, and says when two readings sound the same. src/textbook.stet has a list decoder that copies every
+path at each fork and counts in unlimited integers. It's given the full block, with 0 for the bits that
+aren't sent. src/costs.stet has the min-sum rules, and says which of two blocks is likelier. At every
+length, for every code and every block:
 
 - **`decode` never guesses between two readings that sound the same.** It fails with `Lost` if any two
   readings have blocks that differ only where the soft value is 0.
@@ -139,13 +199,16 @@ blocks is likelier. For every code and every block:
 - **Without noise, every reading comes back as it was sent.** It's enough that each soft value has
   the sign of the bit that `encode` wrote, however weak it is.
 - **`encode` writes the polar transform** of the reading and its CRC, with each bit at its own free
-  position inside the block, and 0 at the frozen ones.
+  position inside the block, and 0 at the frozen ones. It leaves off the first P bits, which is none
+  for a power of two.
+- A frozen list makes a code exactly when its length is allowed and its free positions make 3 or more
+  whole bytes. That list and the reading alone decide the block.
 - `encode` and `decode` always finish and never panic, whatever is heard. They fail with `WrongSize`
   exactly when a buffer has the wrong size, and leave your buffer as it was when they fail.
 - Encoding, decoding and the simulated channel allocate nothing for a block, in a native build.
-- A design gives a code of the sizes that you asked for, exactly when the reading fits. No position
-  that it leaves free fared worse in its tallies than one that it freezes. The simulation that
-  makes the tallies is only tested.
+- A design gives a code of the sizes that you asked for, exactly when the length is allowed and the
+  reading fits. No position that it leaves free fared worse in its tallies than one that it freezes.
+  The simulation that makes the tallies is only tested.
 
 Where the proofs stop:
 
@@ -161,12 +224,17 @@ project that uses the package, it takes a few minutes, since some of the decoder
 
 - The definitions are the usual ones: the checksum agrees with a long division, the encoder with the
   polar matrix, and `decode` with a second plain decoder (src/plain.tests). That comparison covers
-  every length of block, each route to an answer, ties, dropouts and extreme values.
+  powers of two and drawn lengths between them, each route to an answer, ties, dropouts and extreme
+  values. The encoder is compared at all 125 lengths.
 - The shortcuts are taken when they should be. One that always gave up would meet its claims.
 - No sum in the decoder wraps at all, even where that couldn't change the answer. They aren't
   checked as it runs, but test/no_wrap.sh runs all of the package's tests with checks on them.
-- The channel mishears as often as theory says, a design's tallies are those of a plain simulation,
-  and a seed decides the code.
+- The channel mishears as often as theory says, a design's tallies are those of a plain simulation of
+  the bits that are sent, and a seed decides the code.
 - Noise, a noisy carrier and a block that's too weak seldom give a wrong reading. That's tested on
   just a few codes.
 - Speed and losses at full size, and that a meter's design still gives the same code (test/ten_thousand.stet).
+- The six powers of two keep their designs, blocks and answers, for one code of each (test/in_service.stet).
+- The losses at other lengths, that extra bits don't lose more readings than the power of two below,
+  and that a block takes at most twice as long as the one above. Those are measured on some codes
+  (test/lengths.stet), and none is proved.

@@ -1,4 +1,5 @@
 import random
+import ./design { Design }
 import ./plain
 import ./samples { any_code }
 
@@ -52,4 +53,10 @@ test "a block has room for just the bits that are sent" {
   expect code.block_bytes() == 25
   expect code.encode("00421337", edit block) fails WrongSize { expected: 25, found: 32 }
   expect block == [7; 32]
+}
+
+test "README.md's worked example is what's sent" {
+  frozen = List.filled_by(40, at => at is 0..=4 | 8..=14 | 16..=18 | 24)
+  expect Design { block_bits: 40, reading_bytes: 1, snr: 0.0 }.code().frozen == frozen
+  expect samples.block_for(Code(frozen), [0x42]) == [0x5c, 0xb2, 0xc5, 0x81, 0xf6]
 }
