@@ -84,6 +84,9 @@ fn main() {
   largest = Design { block_bits: 1024, reading_bytes: 126, snr: 6.0 }.code()
   ensure(send<32>(largest, F64.infinity(), 200) == Outcome {}, "the largest readings come back")
 
+  punctured = Design { block_bits: 1016, reading_bytes: 125, snr: 6.0 }.code()
+  ensure(send<32>(punctured, F64.infinity(), 200) == Outcome {}, "in a punctured block too")
+
   dense = Design { block_bits: 256, reading_bytes: 18, snr: 0.0 }.code()
   cut_short = send<8>(dense, F64.infinity(), 2000, unheard: 59)
   ensure(cut_short == Outcome { lost: 2000 }, "every reading is lost if two would sound the same")
@@ -92,4 +95,9 @@ fn main() {
   sparse = Design { block_bits: 1024, reading_bytes: 2, snr: -9.0 }.code()
   half_heard = send<32>(sparse, -7.0, 1000, unheard: 512)
   ensure(half_heard == Outcome {}, "the longest blocks come back through a long dropout")
+  mostly_unsent = Design { block_bits: 520, reading_bytes: 2, snr: -6.0 }.code()
+  ensure(
+    send<32>(mostly_unsent, -3.0, 1000, unheard: 256) == Outcome {},
+    "and so do punctured ones",
+  )
 }
