@@ -237,4 +237,4 @@ project that uses the package, it takes a few minutes, since some of the decoder
 - The six powers of two keep their designs, blocks and answers, for one code of each (test/in_service.stet).
 - The losses at other lengths, that extra bits don't lose more readings than the power of two below,
   and that a block takes at most twice as long as the one above. Those are measured on some codes
-  (test/lengths.stet), and none is proved.
+  (test/lengths.sh), and none is proved.
