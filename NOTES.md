@@ -5,7 +5,8 @@ None.
 
 ## Rules that must always hold
 1. Without noise, every reading comes back as it was sent, from only the bits that were sent. That
-   holds at every length, and for every code.
+   holds at every length, and for every code. If I ask for either way up, it comes back either way
+   up, and I'm told truly which way that was.
 2. Sharing buffers never changes an answer. The decoder says exactly what one that copies
    everything at each fork would say, even when paths tie.
 3. I'm only given a reading that passed its checksum. If no surviving path passes, I'm told that the
@@ -18,9 +19,13 @@ None.
    unless noise has made it more like that reading than like a carrier.
 8. I'm never given a reading when another reading would have sent the very same bits at every
    position that was heard. A position is unheard only if its soft value is exactly 0, and unheard
-   positions that hide no such pair never change the list's answer.
+   positions that hide no such pair never change the list's answer. If I ask for either way up, a
+   pair also counts when one reading, upside down, would sound just like the other does upright.
 9. A frozen list that I stored rebuilds the very same code, and meters already in the ground are read
    exactly as before.
+10. If I ask for either way up, changing the sign of every soft value never changes the reading that
+    I get, or whether it's lost. It only changes which way up I'm told it was. That's for values from
+    -127 to 127.
 
 ## Other rules
 - A reading is any bytes, of a size that's fixed for each code.
@@ -31,5 +36,8 @@ None.
   same reading and list, on signals where both lose as many.
 - When paths are equally likely, the one whose message is smaller, read from its first bit, stays on
   the list and is tried first.
+- Read either way up, a block gives the likeliest reading that the list finds with either sign. In a
+  tie that's the smaller reading, whichever way up it is.
+- Read either way up, a soft value of -128 counts as -127, so that neither way up is favored.
 - When positions fail equally often in a design, the one that the decoder was less sure of is frozen
   first, and then the earlier one.
