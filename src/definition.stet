@@ -124,6 +124,27 @@ pub spec fn has_twins(frozen: [Bool], soft: [i8]) -> Bool {
   }
 }
 
+// Opposites are readings whose blocks differ wherever the soft value isn't 0. So one of them sounds
+// upside down just as the other does upright.
+pub spec fn are_opposites(frozen: [Bool], soft: [i8], a: [u8], b: [u8]) -> Bool {
+  opaque
+
+  a.size == b.size
+    and free_positions(frozen).size == 8 * a.size + 16
+    and soft.size == frozen.size
+    and every at in 0..soft.size {
+      soft[at] == 0 or block_for(frozen, a)[at] != block_for(frozen, b)[at]
+    }
+}
+
+pub spec fn has_opposites(frozen: [Bool], soft: [i8]) -> Bool {
+  opaque
+
+  any a: List<u8> {
+    any b: List<u8> { are_opposites(frozen, soft, a, b) }
+  }
+}
+
 // The transform is its own inverse, so this is the message that a block encodes.
 pub spec fn message_in(frozen: [Bool], block: [Bool]) -> [Bool] {
   opaque

@@ -51,15 +51,32 @@ pub fn block_of(frozen: [Bool], message: [Int]) -> List<Int> {
 
 // Whether two readings send the same bits wherever the soft value isn't 0. Each bit of a reading
 // flips certain bits of its block, so they do if the heard flips of some of its bits cancel out.
-pub fn has_twins(frozen: [Bool], soft: [i8]) -> Bool {
+pub fn has_twins(frozen: [Bool], soft: [i8]) -> Bool { some_cancel(heard_flips(frozen, soft)) }
+
+// The same, if either reading may be upside down, which flips every bit.
+pub fn has_twins_either_way_up(frozen: [Bool], soft: [i8]) -> Bool {
+  some_cancel(heard_flips(frozen, soft) + [heard_bits(List.filled(soft.size, 1), soft)])
+}
+
+fn heard_flips(frozen: [Bool], soft: [i8]) -> List<List<u32>> {
   var reading = List.filled(frozen.count(is_frozen => not is_frozen) / 8 - 2, u8(0))
   blank = heard_bits(encode(frozen, reading), soft)
-  var by_first_flip = Map<Int, List<u32>>()
+  var rows = List<List<u32>>()
   for bit in 0..8 * reading.size {
     reading[bit / 8] = 0x80 >> (bit % 8)
     var flips = heard_bits(encode(frozen, reading), soft)
     reading[bit / 8] = 0
     for i, word in blank { flips[i] ^= word }
+    rows.push(flips)
+  }
+
+  rows
+}
+
+fn some_cancel(rows: [List<u32>]) -> Bool {
+  var by_first_flip = Map<Int, List<u32>>()
+  for row in rows {
+    var flips = copy row
     loop {
       first_word = flips.find_where(word => word != 0) else return true
       first = 32 * first_word + flips[first_word].trailing_zeros()

@@ -47,4 +47,7 @@ test "there are twins just if two readings send the same bits wherever one is he
   })
 
   expect plain.has_twins(frozen, soft) == (Set.of(sounds).size < 256)
+
+  upside_down = sounds.map(sound => List.filled_by(bits, at => soft[at] - sound[at]))
+  expect plain.has_twins_either_way_up(frozen, soft) == (Set.of(sounds + upside_down).size < 512)
 }

@@ -2,7 +2,8 @@
 //
 // A block's flaws are its frozen bits that aren't 0, and the bits of its checksum that are wrong.
 // Turning one of its bits over always turns the same flaws on or off, whatever the others are. So
-// there are twins just if the effects of some unheard bits cancel out.
+// there are twins just if the effects of some unheard bits cancel out. There are opposites just if
+// they cancel the effect of turning the whole block over.
 //
 // The bits of a full block that aren't sent only reach the positions that are frozen for them. Both
 // are left out, so they cost nothing here.
@@ -14,13 +15,13 @@ import ./code { Code, reads_free_positions }
 import ./costs { as_beliefs, cost, costs, same_bits }
 import ./definition {
   a_block_ends_a_full_one, are_twins, bits_decide_bytes, bits_of, block_for, checksum_of, crc,
-  crc_is_affine, free_in_full, free_positions, full_size, has_twins, in_full, is_block_size,
-  is_zero, message_for, placed, polar, polar_is_linear, punctured, punctured_is_linear,
-  punctured_undoes_itself, the_end_of_a_transform, unit, unsent_of, xor,
+  crc_is_affine, free_in_full, free_positions, full_size, has_opposites, has_twins, in_full,
+  is_block_size, is_zero, message_for, placed, polar, polar_is_linear, punctured,
+  punctured_is_linear, punctured_undoes_itself, the_end_of_a_transform, unit, unsent_of, xor,
 }
 import ./elimination { eliminate, no_rows_add_up_to_nothing, row_bits, some_add_up_to, some_cancel }
 import ./greedy { is_sure }
-import ./rows { combine }
+import ./rows { combine, row_of }
 import ./textbook
 import ./words {
   Wiring, Words, bits_in, bits_in_part, bits_in_xor, is_padded, max_words, one_more_bit, transform,
@@ -30,12 +31,15 @@ import ./words {
 pub type Twins {
   // The effect of each bit of a block on its flaws.
   effects: List<Words>,
-  // Room for those of the unheard bits.
+  // The effect of turning all of them over.
+  turning: Words,
+  // Room for those of the unheard bits, and for that.
   rows: List<Words>,
   pub readonly frozen: ProofOnly<List<Bool>>,
 }
-  claim @effects.size == @frozen.size and @rows.size == @frozen.size
+  claim @effects.size == @frozen.size and @rows.size == @frozen.size + 1
   claim are_effects(@frozen, @effects)
+  claim bits_in(@turning) == effect(@frozen, same_bits(@frozen.size, true))
 
 pub fn Twins.new(code: Code) -> Twins {
   claim result.frozen == code.frozen
@@ -69,7 +73,13 @@ pub fn Twins.new(code: Code) -> Twins {
   }
 
   prove are_effects(code.frozen, effects) by { unfold are_effects(code.frozen, effects) }
-  Twins { effects, rows: List.filled(code.block_bits, blank), frozen: proof_only(code.frozen) }
+  ones = row_of<u32, max_words>(k => if k < code.full_bits / word_bits { 0xffff_ffff } else { 0 })
+  Twins {
+    effects,
+    turning: combine(flaws_in(code, to_message, ones), blank_flaws, (a, b) => a ^ b),
+    rows: List.filled(code.block_bits + 1, blank),
+    frozen: proof_only(code.frozen),
+  }
 }
 
 // Takes a full block, and returns the flaws of the part that's sent.
@@ -102,6 +112,29 @@ pub simd fn Twins.exist(edit self, soft: [i8]) -> Bool {
   proved require soft.size == @frozen.size
   claim never panics
   claim @frozen == old @frozen and result == has_twins(@frozen, soft)
+
+  count = @gather(soft)
+  proof twins_cancel(@frozen, @effects, soft)
+  eliminate(edit @rows[..count])
+}
+
+// Returns whether there are twins or opposites.
+pub simd fn Twins.exist_either_way_up(edit self, soft: [i8]) -> Bool {
+  proved require soft.size == @frozen.size
+  claim never panics
+  claim @frozen == old @frozen
+  claim result == (has_twins(@frozen, soft) or has_opposites(@frozen, soft))
+
+  count = @gather(soft)
+  @rows[count] = @turning
+  eliminate(edit @rows[..count + 1])
+}
+
+// Puts the effects of the unheard bits in the first rows, and returns how many there are.
+inline fn Twins.gather(edit self, soft: [i8]) -> Size {
+  proved require soft.size == @frozen.size
+  claim never panics
+  claim are_gathered(@rows, result, @effects, soft, soft.size)
 
   var count: Size = 0
   for word in 0..soft.size / word_bits {
@@ -137,6 +170,5 @@ pub simd fn Twins.exist(edit self, soft: [i8]) -> Bool {
     count += 1
   }
 
-  proof twins_cancel(@frozen, @effects, soft)
-  eliminate(edit @rows[..count])
+  count
 }

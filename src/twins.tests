@@ -20,6 +20,14 @@ fn expect_plain_twins(edit rng: Rng, code: Code, dropout: Dropout) {
   expect plain.has_twins(code.frozen, first_heard(order, too_few))
   expect not plain.has_twins(code.frozen, first_heard(order, enough))
   expect twins.exist(first_heard(order, 0)) and not twins.exist(first_heard(order, size))
+
+  // Opposites can outlast the twins.
+  while twins.exist_either_way_up(first_heard(order, enough)) { enough += 1 }
+  expect plain.has_twins_either_way_up(code.frozen, first_heard(order, enough - 1))
+  expect not plain.has_twins_either_way_up(code.frozen, first_heard(order, enough))
+  expect twins.exist_either_way_up(first_heard(order, too_few))
+  expect twins.exist_either_way_up(first_heard(order, 0))
+  expect not twins.exist_either_way_up(first_heard(order, size))
 }
 
 test "twins appear at just the bit that makes two readings sound the same" (

@@ -226,7 +226,7 @@ spec fn unheard(effects: [Words], soft: [i8], end: Int) -> [Words] {
 }
 
 spec fn are_gathered(rows: [Words], count: Int, effects: [Words], soft: [i8], end: Int) -> Bool {
-  rows.size == soft.size
+  rows.size == soft.size + 1
     and effects.size == soft.size
     and 0 <= count <= end <= soft.size
     and rows[..count] == unheard(effects, soft, end)
