@@ -7,6 +7,7 @@ import ./src/channel
 import ./src/code
 import ./src/decoder
 import ./src/design
+import ./src/way_up
 
 pub type BlockBits = code.BlockBits
 pub type Code = code.Code
@@ -21,3 +22,4 @@ pub type Trials = design.Trials
 
 pub type Decoder<n> = decoder.Decoder<n>
 pub type Lost = decoder.Lost
+pub type WayUp = way_up.WayUp

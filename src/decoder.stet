@@ -17,6 +17,7 @@ import ./paths { Paths, PathsFor }
 import ./ranking { a_ranking_has_keys, lanes_are_the_survivors, max_paths }
 import ./textbook { Textbook, a_clear_block_gives_what_was_sent, arrives_clearly }
 import ./twins { Twins }
+import ./way_up { Candidate, WayUp, cost_of_block }
 import ./words {
   Wiring, Words, bits_in, bits_in_part, block_in_lane, is_padded, max_words, transform, word_bits,
   write_bytes,
@@ -43,6 +44,8 @@ pub type Decoder<n> {
   block: Words,
   message: List<u8>,
   to_message: Wiring,
+  // Encodes a reading again, to weigh it against one that was found the other way up.
+  code: Code,
   frozen: ProofOnly<List<Bool>>,
   full_frozen: ProofOnly<List<Bool>>,
 }
@@ -77,6 +80,7 @@ pub fn Decoder.new<n>(code: Code) -> Decoder<n> {
     twins: Twins(code),
     block: [0; max_words],
     to_message: code.to_message(),
+    code,
     message: List.filled(code.reading_bytes + checksum_bits / 8, u8(0)),
     frozen: proof_only(code.frozen),
     full_frozen: proof_only(code.full_frozen),
@@ -141,6 +145,42 @@ pub fn Decoder.decode<n>(edit self, soft: [i8], edit reading: [u8]) fails Lost |
 
   if not is_found { fail Lost {} }
   reading.copy_from(@reading())
+}
+
+// Does the same for a block whose soft values may all have the wrong sign, and returns which way up
+// it was. It decodes the block both ways, and gives the likelier reading. It's also lost if one
+// reading, upside down, would sound just as another does upright.
+pub fn Decoder.decode_either_way_up<n>(edit self, soft: [i8], edit reading: [u8]) -> WayUp
+    fails Lost | WrongSize {
+  require 1 <= n <= max_paths
+
+  check_size(@block_bits, soft.size)
+  check_size(@message.size - checksum_bits / 8, reading.size)
+
+  // A reading that passes the wrong way up does so by chance, so the first one found won't do.
+  upright = @candidate(:upright, soft)
+  upside_down = @candidate(:upside_down, soft)
+  best = match (upright, upside_down) {
+    (some(a), some(b)) => if a.beats(b) { a } else { b }
+    (some(only), none) | (none, some(only)) => only
+    (none, none) => fail Lost {}
+  }
+
+  if @twins.exist_either_way_up(soft) { fail Lost {} }
+  reading.copy_from(best.reading[..reading.size])
+  best.way_up
+}
+
+// What `decode` makes of a block, if it's taken to be this way up.
+fn Decoder.candidate<n>(edit self, way_up: WayUp, soft: [i8]) -> Candidate? {
+  require 1 <= n <= max_paths, soft.size == @block_bits
+
+  var righted = [i8(0); max_block_bits]
+  var reading = [u8(0); max_block_bits / 8], block = [u8(0); max_block_bits / 8]
+  way_up.right(soft, edit righted[..soft.size])
+  @decode(righted[..soft.size], edit reading[..@code.reading_bytes]) catch Lost(_) { return none }
+  @code.encode(reading[..@code.reading_bytes], edit block[..soft.size / 8])
+  Candidate { way_up, cost: cost_of_block(righted[..soft.size], block[..soft.size / 8]), reading }
 }
 
 // Takes the soft values of the bits that were sent, and those of the full block, where the others

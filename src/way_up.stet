@@ -1,0 +1,39 @@
+// A receiver can lock on half a turn out of phase, and then every soft value has the wrong sign.
+
+import ./code { max_block_bits }
+
+// Which way up a block was heard.
+pub type WayUp = upright | upside_down
+
+// Fills `righted` with the soft values of a block that was heard this way up, as they'd be upright.
+// -128 has no opposite, so it's taken as -127 both ways up, and neither is favored.
+pub simd fn WayUp.right(self, soft: [i8], edit righted: [i8]) {
+  require righted.size == soft.size
+
+  for at, value in soft {
+    even = max(value, -127)
+    righted[at] = if self is :upright { even } else { -even }
+  }
+}
+
+// The total size of the soft values that a block contradicts.
+pub simd fn cost_of_block(soft: [i8], block: [u8]) -> Int {
+  require soft.size == 8 * block.size, soft.size <= max_block_bits
+
+  var total = 0
+  for at, value in soft {
+    is_one = (block[at / 8] & (0x80 >> (at % 8))) != 0
+    total += max(if is_one { Int(value) } else { -Int(value) }, 0)
+  }
+
+  total
+}
+
+// The reading that the list found with a block taken one way up. It's padded with 0s.
+pub data Candidate { way_up: WayUp, cost: Int, reading: [u8; max_block_bits / 8] }
+
+// The likelier reading wins, and in a tie the smaller one. Which way up it is mustn't count, or
+// turning a block over could change its reading.
+pub fn Candidate.beats(self, other: Candidate) -> Bool {
+  @cost < other.cost or (@cost == other.cost and @reading[..] < other.reading[..])
+}
