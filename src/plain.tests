@@ -184,6 +184,21 @@ pub fn answer(frozen: [Bool], soft: [i8], paths: [Survivor]) -> List<Int>? {
   if soft.has(0) and has_twins(frozen, soft) { none } else { reading }
 }
 
+// What `decode_either_way_up` should give, and whether the block was upside down. The survivors of
+// both ways up are tried as one list. A carrier is as likely either way.
+pub fn answer_either_way_up(frozen: [Bool], soft: [i8], list_size: Size) -> (List<Int>, Bool)? {
+  upright = soft.map(value => if value == -128 { i8(-127) } else { value })
+  paths = survivors(frozen, upright, list_size).map(path => (path, false))
+    + survivors(frozen, upright.map(value => -value), list_size).map(path => (path, true))
+  for (path, is_upside_down) in paths.sorted_by(((path, _)) => (path.metric, path.message[..])) {
+    reading = reading_of([path], upright) else continue
+    if soft.has(0) and has_twins_either_way_up(frozen, soft) { return none }
+    return (reading, is_upside_down)
+  }
+
+  none
+}
+
 // Returns the bits of the reading on the likeliest survivor that passes its checksum, unless a bare
 // carrier is as likely.
 pub fn reading_of(paths: [Survivor], soft: [i8]) -> List<Int>? {

@@ -1,9 +1,10 @@
 import codec
+import random { Rng }
 import ./code { Code, WrongSize }
 import ./decoder { Decoder, Lost }
 import ./design { Design }
 import ./plain
-import ./samples { soft_for }
+import ./samples { Signal, any_code, drawn_code, punctured_code, soft_for, soft_values }
 
 const meter = Design { block_bits: 256, reading_bytes: 8, snr: -3.0 }
 
@@ -90,4 +91,124 @@ test "silence and a carrier are lost either way up" {
   code = meter.code()
   var decoder = Decoder<8>(code)
   for value in [i8(32), -32, 0] { expect read(edit decoder, code, [value; 256]) is none }
+}
+
+test "without noise, a reading comes back either way up at every length" {
+  set_time_limit(120s)
+  var rng = random.new(1)
+  for bits in 32..=1024 by 8 {
+    code = any_code(edit rng, bits)
+    var decoder = Decoder<3>(code)
+    expect_both_ways_up(edit decoder, code, rng.bytes(code.reading_bytes), i8(rng.between(1, 127)))
+  }
+}
+
+fn negated(soft: [i8]) -> List<i8> {
+  soft.map(value => if value == -128 { i8(127) } else { -value })
+}
+
+fn turned_over(way_up: WayUp) -> WayUp {
+  if way_up is :upright { :upside_down } else { :upright }
+}
+
+// Also expects that changing every sign changes only which way up the block is said to be.
+fn expect_plain_answer<n>(edit decoder: Decoder<n>, code: Code, soft: [i8]) {
+  answer = read(edit decoder, code, soft)
+  expect answer.map(((reading, way_up)) => (plain.bits_of(reading), way_up is :upside_down))
+    == plain.answer_either_way_up(code.frozen, soft, n)
+  expect read(edit decoder, code, negated(soft))
+    == answer.map(((reading, way_up)) => (reading, turned_over(way_up)))
+}
+
+fn expect_plain_answers<n>(edit rng: Rng, code: Code, signal: Signal) {
+  var decoder = Decoder<n>(code)
+  for kind in [signal, :coarse] {
+    soft = soft_values(edit rng, kind, code)
+    expect_plain_answer(edit decoder, code, if rng.chance(0.5) { soft } else { negated(soft) })
+  }
+}
+
+test "the answer is the likeliest survivor of either way up that passes, for any code and signal" (
+  seed: u32,
+  is_punctured: Bool,
+  signal: Signal,
+) {
+  set_time_limit(120s)
+  var rng = random.new(seed)
+  code = if is_punctured { punctured_code(edit rng, 256) } else { drawn_code(edit rng, 256) }
+  match rng.below(5) {
+    0 => expect_plain_answers<1>(edit rng, code, signal)
+    1 => expect_plain_answers<3>(edit rng, code, signal)
+    2 => expect_plain_answers<8>(edit rng, code, signal)
+    3 => expect_plain_answers<9>(edit rng, code, signal)
+    else => expect_plain_answers<32>(edit rng, code, signal)
+  }
+}
+
+// Each reading is heard at its own strength, one upright and the other upside down.
+fn both_at_once(code: Code, up: [u8], up_size: i8, down: [u8], down_size: i8) -> List<i8> {
+  (a, b) = (heard(code, up, :upright, up_size), heard(code, down, :upside_down, down_size))
+  List.filled_by(code.block_bits, at => a[at] + b[at])
+}
+
+test "if a reading passes each way up, the likelier wins, and in a tie the smaller" {
+  (low_size, high_size, winner) = each((i8(51), i8(50), u8(3)), (50, 51, 200), (50, 50, 3))
+  code = Design { block_bits: 64, reading_bytes: 1, snr: -1.0, trials: 300 }.code()
+  var soft = both_at_once(code, [3], low_size, [200], high_size)
+
+  // Equal sizes cancel wherever the two disagree. One faint value for each keeps it a tie.
+  faint = heard(code, [3], :upright, 1)
+  if soft.find(0) is some(at) { soft[at] = faint[at] }
+  if soft.find(0) is some(at) { soft[at] = -faint[at] }
+
+  var decoder = Decoder<32>(code), reading = [u8(0)]
+  decoder.decode(soft, edit reading)
+  expect reading == [3]
+  decoder.decode(negated(soft), edit reading)
+  expect reading == [200]
+
+  way_up: WayUp = if winner == 3 { :upright } else { :upside_down }
+  expect read(edit decoder, code, soft) == ([winner], way_up)
+  expect_plain_answer(edit decoder, code, soft)
+}
+
+test "a block is lost if one reading, upside down, would sound just like another" {
+  code = Design { block_bits: 64, reading_bytes: 1, snr: -1.0, trials: 300 }.code()
+  soft = both_at_once(code, [3], 16, [200], 16)
+  var decoder = Decoder<32>(code), reading = [u8(0)]
+  expect read(edit decoder, code, soft) is none
+  expect read(edit decoder, code, negated(soft)) is none
+
+  // A receiver that knows its phase can tell them apart.
+  decoder.decode(soft, edit reading)
+  expect reading == [3]
+
+  // And any one of the unheard bits settles it.
+  for (sent, way_up) in [([u8(3)], WayUp.upright), ([200], :upside_down)] {
+    for at, value in heard(code, sent, way_up) {
+      if soft[at] != 0 { continue }
+      var told_apart = copy soft
+      told_apart[at] = value
+      expect read(edit decoder, code, told_apart) == (copy sent, way_up)
+    }
+  }
+}
+
+test "and so it is for any two readings of any code" (seed: u32, is_punctured: Bool) {
+  var rng = random.new(seed)
+  code = if is_punctured { punctured_code(edit rng, 1024) } else { drawn_code(edit rng, 1024) }
+  soft = both_at_once(code, rng.bytes(code.reading_bytes), 16, rng.bytes(code.reading_bytes), 16)
+  var decoder = Decoder<8>(code)
+  expect read(edit decoder, code, soft) is none
+}
+
+test "a reading comes back either way up through a long dropout, if no other fits" {
+  set_time_limit(120s)
+  code = meter.code()
+  var decoder = Decoder<8>(code)
+  for (first, last) in [(200, 255), (0, 55), (96, 159)] {
+    soft = samples.partly_heard(code, "00421337", at => first <= at <= last)
+    expect read(edit decoder, code, soft) == (copy "00421337".bytes, :upright)
+    expect read(edit decoder, code, negated(soft)) == (copy "00421337".bytes, :upside_down)
+  }
 }
