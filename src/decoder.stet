@@ -8,8 +8,8 @@ import ./code {
 }
 import ./costs { as_beliefs }
 import ./definition {
-  bits_of, free_positions, full_size, has_twins, in_full, message_for, message_in, passes,
-  passes_as_bytes, polar,
+  bits_of, free_positions, full_size, has_opposites, has_twins, in_full, message_for, message_in,
+  passes, passes_as_bytes, polar,
 }
 import ./greedy { Greedy, a_sure_block_is_chosen, path_before }
 import ./parity { Parities }
@@ -17,6 +17,7 @@ import ./paths { Paths, PathsFor }
 import ./ranking { a_ranking_has_keys, lanes_are_the_survivors, max_paths }
 import ./textbook { Textbook, a_clear_block_gives_what_was_sent, arrives_clearly }
 import ./twins { Twins }
+import ./two_ways { TwoWays, righted }
 import ./way_up { Candidate, WayUp, cost_of_block }
 import ./words {
   Wiring, Words, bits_in, bits_in_part, block_in_lane, is_padded, max_words, transform, word_bits,
@@ -51,6 +52,7 @@ pub type Decoder<n> {
 }
   claim @frozen.size == @block_bits and @full_bits == full_size(@block_bits)
   claim @full_frozen == in_full(true, @frozen)
+  claim @code.frozen == @frozen and @code.reading_bytes == @message.size - 2
   claim free_positions(@full_frozen).size == 8 * @message.size
   claim reads_free_positions(@to_message, @full_frozen)
   claim word_bits * @paths.words.size == @full_bits
@@ -153,34 +155,126 @@ pub fn Decoder.decode<n>(edit self, soft: [i8], edit reading: [u8]) fails Lost |
 pub fn Decoder.decode_either_way_up<n>(edit self, soft: [i8], edit reading: [u8]) -> WayUp
     fails Lost | WrongSize {
   require 1 <= n <= max_paths
+  claim never allocates
+  claim never panics
+  claim terminates
+  claim (fails WrongSize) == (soft.size != old @block_bits or reading.size != old @message.size - 2)
+  claim if fails { reading == old reading }
+
+  // The reading is the likelier of those that the textbook's decoder finds each way up. By
+  // `two_ways.signs_change_only_the_way_up`, it's the same if every sign is changed.
+  claim if succeeds { (old self).two_ways(soft).answers(reading, result) }
+  claim if fails Lost(_) { (old self).two_ways(soft).is_lost() }
+
+  // It never guesses between two readings that would sound the same, whichever way up each is.
+  claim if succeeds {
+    not has_twins(old @frozen, soft) and not has_opposites(old @frozen, soft)
+  }
+
+  // Silence is never taken for a reading, and nor is a bare carrier, however it fades.
+  claim if succeeds {
+    soft.any(value => value > 0) and soft.any(value => value < 0)
+  }
+
+  // Without noise, every reading comes back as it was sent, and so does which way up it was.
+  claim every sent: List<u8> {
+    every way_up: WayUp {
+      if sent.size == old reading.size
+          and arrives_clearly(old @frozen, sent, as_beliefs(righted(way_up, soft))) {
+        succeeds and reading == sent and result == way_up
+      }
+    }
+  }
+
+  proof definition.free_in_full(@frozen)
+  prove every sent: List<u8> {
+    every way_up: WayUp {
+      if arrives_clearly(@frozen, sent, as_beliefs(righted(way_up, soft))) {
+        soft.size == @block_bits and sent.size == @message.size - 2
+      }
+    }
+  }
 
   check_size(@block_bits, soft.size)
-  check_size(@message.size - checksum_bits / 8, reading.size)
+  check_size(@code.reading_bytes, reading.size)
+  spec both = @two_ways(soft)
+  proof two_ways.a_clear_block_gives_what_was_sent(both)
+  proof two_ways.a_carrier_is_lost(both)
+  best = @likelier_candidate(soft) else fail Lost {}
+  reading.copy_from(best.reading())
+  best.way_up
+}
 
-  // A reading that passes the wrong way up does so by chance, so the first one found won't do.
+// Returns none if the block is lost. Only a wrong size could fail, and those have been checked.
+fn Decoder.likelier_candidate<n>(edit self, soft: [i8]) -> Candidate? {
+  spec both = (old self).two_ways(soft)
+
+  require 1 <= n <= max_paths, soft.size == @block_bits
+  claim never panics
+  claim succeeds
+    and if result is some(best) {
+      best.size == @message.size - 2 and both.answers(best.reading(), best.way_up)
+    } else {
+      both.is_lost()
+    }
+
+  // A reading can pass the wrong way up by chance, so the first one that's found won't do.
   upright = @candidate(:upright, soft)
   upside_down = @candidate(:upside_down, soft)
+  proof if upright is some(a) { two_ways.no_reading_is_found_both_ways_up(both, a.reading()) }
   best = match (upright, upside_down) {
     (some(a), some(b)) => if a.beats(b) { a } else { b }
     (some(only), none) | (none, some(only)) => only
-    (none, none) => fail Lost {}
+    (none, none) => return none
   }
 
-  if @twins.exist_either_way_up(soft) { fail Lost {} }
-  reading.copy_from(best.reading[..reading.size])
-  best.way_up
+  if @twins.exist_either_way_up(soft) { none } else { best }
 }
 
 // What `decode` makes of a block, if it's taken to be this way up.
 fn Decoder.candidate<n>(edit self, way_up: WayUp, soft: [i8]) -> Candidate? {
-  require 1 <= n <= max_paths, soft.size == @block_bits
+  spec both = (old self).two_ways(soft)
 
-  var righted = [i8(0); max_block_bits]
-  var reading = [u8(0); max_block_bits / 8], block = [u8(0); max_block_bits / 8]
-  way_up.right(soft, edit righted[..soft.size])
-  @decode(righted[..soft.size], edit reading[..@code.reading_bytes]) catch Lost(_) { return none }
-  @code.encode(reading[..@code.reading_bytes], edit block[..soft.size / 8])
-  Candidate { way_up, cost: cost_of_block(righted[..soft.size], block[..soft.size / 8]), reading }
+  require 1 <= n <= max_paths, soft.size == @block_bits
+  claim never panics
+  claim succeeds
+    and if result is some(found) {
+      found.way_up == way_up
+        and found.size == @message.size - 2
+        and found.cost == both.cost_of(found.reading(), way_up)
+        and both.book(way_up).answers(found.reading())
+        and every other: List<u8> {
+          other == found.reading() or not both.book(way_up).answers(other)
+        }
+    } else {
+      has_twins(@frozen, soft) or both.book(way_up).is_lost()
+    }
+
+  size = @code.reading_bytes
+  var values = [i8(0); max_block_bits]
+  var bytes = [u8(0); max_block_bits / 8], block = [u8(0); max_block_bits / 8]
+  way_up.right(soft, edit values[..soft.size])
+  proof two_ways.only_zeros_make_twins(@frozen, values[..soft.size], soft)
+  @decode(values[..soft.size], edit bytes[..size]) catch Lost(_) { return none }
+  prove every other: List<u8> {
+    other == bytes[..size] or not both.book(way_up).answers(other)
+  } by {
+    textbook.a_block_has_one_answer(both.book(way_up), bytes[..size], other)
+  }
+
+  @code.encode(bytes[..size], edit block[..soft.size / 8])
+  Candidate {
+    way_up,
+    cost: cost_of_block(values[..soft.size], block[..soft.size / 8]),
+    bytes,
+    size,
+  }
+}
+
+spec fn Decoder.two_ways<n>(self, soft: [i8]) -> TwoWays {
+  require soft.size == @frozen.size
+
+  TwoWays { frozen: @frozen, soft, list_size: n }
 }
 
 // Takes the soft values of the bits that were sent, and those of the full block, where the others

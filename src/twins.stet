@@ -14,10 +14,11 @@ import masks
 import ./code { Code, reads_free_positions }
 import ./costs { as_beliefs, cost, costs, same_bits }
 import ./definition {
-  a_block_ends_a_full_one, are_twins, bits_decide_bytes, bits_of, block_for, checksum_of, crc,
-  crc_is_affine, free_in_full, free_positions, full_size, has_opposites, has_twins, in_full,
-  is_block_size, is_zero, message_for, placed, polar, polar_is_linear, punctured,
-  punctured_is_linear, punctured_undoes_itself, the_end_of_a_transform, unit, unsent_of, xor,
+  a_block_ends_a_full_one, are_opposites, are_twins, bits_decide_bytes, bits_of, block_for,
+  checksum_of, crc, crc_is_affine, free_in_full, free_positions, full_size, has_opposites,
+  has_twins, in_full, is_block_size, is_zero, message_for, placed, polar, polar_is_linear,
+  punctured, punctured_is_linear, punctured_undoes_itself, the_end_of_a_transform, unit, unsent_of,
+  xor,
 }
 import ./elimination { eliminate, no_rows_add_up_to_nothing, row_bits, some_add_up_to, some_cancel }
 import ./greedy { is_sure }
@@ -74,9 +75,18 @@ pub fn Twins.new(code: Code) -> Twins {
 
   prove are_effects(code.frozen, effects) by { unfold are_effects(code.frozen, effects) }
   ones = row_of<u32, max_words>(k => if k < code.full_bits / word_bits { 0xffff_ffff } else { 0 })
+  proof all_bits_are_set(ones, code.full_bits)
+  prove bits_in(ones)[unsent..code.full_bits] == same_bits(code.block_bits, true)
+  turned_flaws = flaws_in(code, to_message, ones)
+  turning = combine(turned_flaws, blank_flaws, (a, b) => a ^ b)
+  proof bits_in_xor(turned_flaws, blank_flaws, turning)
+  prove bits_in(turning) == effect(code.frozen, same_bits(code.block_bits, true)) by {
+    unfold effect(code.frozen, same_bits(code.block_bits, true))
+  }
+
   Twins {
     effects,
-    turning: combine(flaws_in(code, to_message, ones), blank_flaws, (a, b) => a ^ b),
+    turning,
     rows: List.filled(code.block_bits + 1, blank),
     frozen: proof_only(code.frozen),
   }
@@ -127,6 +137,8 @@ pub simd fn Twins.exist_either_way_up(edit self, soft: [i8]) -> Bool {
 
   count = @gather(soft)
   @rows[count] = @turning
+  prove @rows[..count + 1] == unheard(@effects, soft, soft.size) + [@turning]
+  proof twins_or_opposites_cancel(@frozen, @effects, @turning, soft)
   eliminate(edit @rows[..count + 1])
 }
 

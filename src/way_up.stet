@@ -1,6 +1,9 @@
 // A receiver can lock on half a turn out of phase, and then every soft value has the wrong sign.
 
 import ./code { max_block_bits }
+import ./costs { as_beliefs, cost, costs }
+import ./definition { bits_of }
+import ./two_ways
 
 // Which way up a block was heard.
 pub type WayUp = upright | upside_down
@@ -9,8 +12,12 @@ pub type WayUp = upright | upside_down
 // -128 has no opposite, so it's taken as -127 both ways up, and neither is favored.
 pub simd fn WayUp.right(self, soft: [i8], edit righted: [i8]) {
   require righted.size == soft.size
+  claim never panics
+  claim righted == two_ways.righted(self, soft)
 
   for at, value in soft {
+    invariant every i in 0..at { righted[i] == two_ways.righted(self, soft)[i] }
+
     even = max(value, -127)
     righted[at] = if self is :upright { even } else { -even }
   }
@@ -19,9 +26,15 @@ pub simd fn WayUp.right(self, soft: [i8], edit righted: [i8]) {
 // The total size of the soft values that a block contradicts.
 pub simd fn cost_of_block(soft: [i8], block: [u8]) -> Int {
   require soft.size == 8 * block.size, soft.size <= max_block_bits
+  claim never panics
+  claim result == cost(as_beliefs(soft), bits_of(block))
 
   var total = 0
   for at, value in soft {
+    invariant 0 <= total <= 128 * at
+      and total == costs(as_beliefs(soft), bits_of(block))[..at].sum()
+
+    proof a_mask_picks_its_bit(block[at / 8], at % 8)
     is_one = (block[at / 8] & (0x80 >> (at % 8))) != 0
     total += max(if is_one { Int(value) } else { -Int(value) }, 0)
   }
@@ -29,11 +42,19 @@ pub simd fn cost_of_block(soft: [i8], block: [u8]) -> Int {
   total
 }
 
-// The reading that the list found with a block taken one way up. It's padded with 0s.
-pub data Candidate { way_up: WayUp, cost: Int, reading: [u8; max_block_bits / 8] }
+proof fn a_mask_picks_its_bit(byte: u8, k: Int) {
+  require 0 <= k < 8
+  claim ((byte & (u8(0x80) >> k)) != 0) == has_bit(byte, 7 - k) by bits
+}
+
+// The reading that the list found with a block taken one way up. It's the first `size` bytes.
+pub data Candidate { way_up: WayUp, cost: Int, bytes: [u8; max_block_bits / 8], size: Size }
+  where size <= max_block_bits / 8
+
+pub fn Candidate.reading(self) -> [u8] { @bytes[..@size] }
 
 // The likelier reading wins, and in a tie the smaller one. Which way up it is mustn't count, or
 // turning a block over could change its reading.
 pub fn Candidate.beats(self, other: Candidate) -> Bool {
-  @cost < other.cost or (@cost == other.cost and @reading[..] < other.reading[..])
+  @cost < other.cost or (@cost == other.cost and @reading() < other.reading())
 }

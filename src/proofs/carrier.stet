@@ -64,6 +64,25 @@ pub proof fn a_winner_needs_both_signs(soft: [i8], block: [Bool]) {
   prove soft.any(value => value > 0) or every item in costs(heard, ones) { item == 0 }
 }
 
+proof fn totals_change_sign(heard: [Int], negated: [Int], block: [Bool], count: Int) {
+  require negated.size == heard.size, block.size == heard.size, 0 <= count <= heard.size
+  require every at in 0..heard.size { negated[at] == -heard[at] }
+  decreases count
+  claim total_at_ones(negated, block, count) == -total_at_ones(heard, block, count)
+
+  if count > 0 { totals_change_sign(heard, negated, block, count - 1) }
+}
+
+pub proof fn only_one_sign_wins(heard: [Int], negated: [Int], block: [Bool]) {
+  require negated.size == heard.size, block.size == heard.size
+  require every at in 0..heard.size { negated[at] == -heard[at] }
+  claim not (beats_a_carrier(heard, block) and beats_a_carrier(negated, block))
+
+  totals_change_sign(heard, negated, block, heard.size)
+  totals_compare_the_costs(heard, block)
+  totals_compare_the_costs(negated, block)
+}
+
 // A carrier's message has no 1 before its last bit. If a reading has none, its checksum has two.
 pub proof fn a_message_has_an_early_one(reading: [u8]) {
   claim not is_zero(message_for(reading)[..8 * reading.size + 15])

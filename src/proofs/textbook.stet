@@ -1136,3 +1136,31 @@ proof fn messages_decide_readings(a: [u8], b: [u8]) {
 
   bits_decide_bytes(a, b)
 }
+
+proof fn a_listed_path_keeps_the_frozen_bits(book: Textbook, path: [Bool]) {
+  require path.size <= book.frozen.size, book.is_listed(path)
+  decreases path.size
+  claim every at in 0..path.size { not (book.frozen[at] and path[at]) }
+
+  if path.size == 0 { return }
+  listed_by_its_parent(book, path)
+  a_listed_path_keeps_the_frozen_bits(book, path[..path.size - 1])
+}
+
+proof fn a_survivor_is_its_message(book: Textbook, path: [Bool]) {
+  require book.survivors().has(path)
+  claim path == placed(book.frozen, book.message_of(path))
+
+  the_list_has_listed_paths(book, book.frozen.size)
+  a_listed_path_keeps_the_frozen_bits(book, path)
+  prove every at in 0..path.size { book.frozen[at] or free_positions(book.frozen).has(at) }
+}
+
+pub proof fn an_answer_beats_a_carrier(book: Textbook, reading: [u8]) {
+  require book.answers(reading)
+  claim beats_a_carrier(book.heard, polar(placed(book.frozen, message_for(reading))))
+
+  prove every path in book.survivors() { path == placed(book.frozen, book.message_of(path)) } by {
+    a_survivor_is_its_message(book, path)
+  }
+}

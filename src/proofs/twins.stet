@@ -61,6 +61,13 @@ proof fn one_bit_is_set(block: Words, size: Int, at: Int) {
   one_more_bit(0, at % 32)
 }
 
+proof fn all_bits_are_set(block: Words, size: Int) {
+  require 0 <= size <= row_bits, size % 32 == 0, every i in 0..size / 32 { block[i] == 0xffff_ffff }
+  claim every at in 0..size { bits_in(block)[at] }
+
+  prove every k in 0..32 { has_bit32(0xffff_ffff, k) } by bits
+}
+
 proof fn a_full_path_has_the_reading(frozen: [Bool], full: [Bool]) {
   spec size = free_positions(frozen).size - 16
 
@@ -430,5 +437,106 @@ pub proof fn a_sure_block_has_no_twins(frozen: [Bool], soft: [i8], block: [Bool]
     every b: List<u8> { not are_twins(frozen, soft, a, b) }
   } by {
     if are_twins(frozen, soft, a, b) { twins_tie_with_any_block(frozen, soft, block, a, b) }
+  }
+}
+
+// Opposites agree on some unheard bits, whose effect is that of turning the whole block over.
+
+proof fn opposites_hide_a_turn(frozen: [Bool], soft: [i8], a: [u8], b: [u8]) {
+  spec ones = same_bits(frozen.size, true)
+  spec change = xor(xor(block_for(frozen, a), block_for(frozen, b)), ones)
+
+  require is_code(frozen), are_opposites(frozen, soft, a, b)
+
+  claim is_hidden(change, soft, soft.size) and effect(frozen, change) == effect(frozen, ones)
+
+  unfold are_opposites(frozen, soft, a, b)
+  difference = xor(block_for(frozen, a), block_for(frozen, b))
+  a_sent_block_is_flawless(frozen, a)
+  a_sent_block_is_flawless(frozen, b)
+  a_change_has_its_effect(frozen, block_for(frozen, a), difference)
+  prove xor(block_for(frozen, a), difference) == block_for(frozen, b)
+  effects_add_up(frozen, difference, ones)
+  turning_has_an_effect(frozen)
+  if is_zero(change) { prove difference == ones }
+}
+
+// It changes only the last position, which is either frozen or in the checksum.
+proof fn turning_has_an_effect(frozen: [Bool]) {
+  require is_code(frozen)
+  claim effect(frozen, same_bits(frozen.size, true))[frozen.size - 1]
+
+  (size, free) = (frozen.size, free_positions(frozen))
+  (ones, blank) = (same_bits(size, true), same_bits(size, false))
+  textbook.encoding_of_same_bits(full_size(size), true)
+  the_end_of_a_transform(same_bits(full_size(size), true), size)
+  prove same_bits(full_size(size), true)[unsent_of(size)..] == ones
+  prove punctured(ones) == unit(size, size - 1)
+  definition.punctured_keeps_zeros(blank)
+  prove every i in 0..free.size - 16 { free[i] < free[free.size - 1] < size }
+  prove reading_in(frozen, ones) == reading_in(frozen, blank)
+  unfold effect(frozen, ones)
+  unfold flaws(frozen, ones)
+  unfold flaws(frozen, blank)
+}
+
+proof fn a_hidden_turn_makes_opposites(frozen: [Bool], soft: [i8], change: [Bool]) {
+  spec ones = same_bits(frozen.size, true)
+
+  require is_code(frozen), soft.size == frozen.size, is_hidden(change, soft, soft.size)
+  require effect(frozen, change) == effect(frozen, ones)
+
+  claim has_opposites(frozen, soft)
+
+  a = repeated_byte(0, free_positions(frozen).size / 8 - 2)
+  other = xor(block_for(frozen, a), xor(change, ones))
+  b = bytes_of(reading_in(frozen, other))
+  a_sent_block_is_flawless(frozen, a)
+  effects_add_up(frozen, change, ones)
+  a_change_has_its_effect(frozen, block_for(frozen, a), xor(change, ones))
+  a_flawless_block_is_sent(frozen, other)
+  prove are_opposites(frozen, soft, a, b)
+}
+
+proof fn twins_or_opposites_cancel(frozen: [Bool], effects: [Words], turning: Words, soft: [i8]) {
+  spec ones = same_bits(frozen.size, true)
+
+  require are_effects(frozen, effects), effects.size == frozen.size, soft.size == frozen.size
+  require is_code(frozen), bits_in(turning) == effect(frozen, ones)
+
+  claim (has_twins(frozen, soft) or has_opposites(frozen, soft))
+    == some_cancel(unheard(effects, soft, soft.size) + [turning])
+
+  (rows, zeros) = (unheard(effects, soft, soft.size), same_bits(row_bits, false))
+  twins_cancel(frozen, effects, soft)
+  one_more_row(rows, turning, zeros)
+  turning_has_an_effect(frozen)
+  prove xor(zeros, bits_in(turning)) == effect(frozen, ones)
+  if some_add_up_to(rows, effect(frozen, ones)) {
+    change = change_for(frozen, effects, soft, soft.size, effect(frozen, ones))
+    a_hidden_turn_makes_opposites(frozen, soft, change)
+    return
+  }
+
+  prove every a: List<u8> {
+    every b: List<u8> { not are_opposites(frozen, soft, a, b) }
+  } by {
+    if are_opposites(frozen, soft, a, b) {
+      opposites_hide_a_turn(frozen, soft, a, b)
+      change = xor(xor(block_for(frozen, a), block_for(frozen, b)), ones)
+      a_hidden_change_is_a_sum(frozen, effects, soft, soft.size, change)
+    }
+  }
+}
+
+// So no reading's block is another's upside down.
+pub proof fn opposites_need_an_unheard_bit(frozen: [Bool], soft: [i8]) {
+  require is_block_size(frozen.size)
+  claim soft.has(0) or not has_opposites(frozen, soft)
+
+  prove every a: List<u8> {
+    every b: List<u8> { soft.has(0) or not are_opposites(frozen, soft, a, b) }
+  } by {
+    if are_opposites(frozen, soft, a, b) { opposites_hide_a_turn(frozen, soft, a, b) }
   }
 }
