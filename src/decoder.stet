@@ -187,13 +187,6 @@ pub fn Decoder.decode_either_way_up<n>(edit self, soft: [i8], edit reading: [u8]
   }
 
   proof definition.free_in_full(@frozen)
-  prove every sent: List<u8> {
-    every way_up: WayUp {
-      if arrives_clearly(@frozen, sent, as_beliefs(righted(way_up, soft))) {
-        soft.size == @block_bits and sent.size == @message.size - 2
-      }
-    }
-  }
 
   check_size(@block_bits, soft.size)
   check_size(@code.reading_bytes, reading.size)

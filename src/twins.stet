@@ -80,9 +80,7 @@ pub fn Twins.new(code: Code) -> Twins {
   turned_flaws = flaws_in(code, to_message, ones)
   turning = combine(turned_flaws, blank_flaws, (a, b) => a ^ b)
   proof bits_in_xor(turned_flaws, blank_flaws, turning)
-  prove bits_in(turning) == effect(code.frozen, same_bits(code.block_bits, true)) by {
-    unfold effect(code.frozen, same_bits(code.block_bits, true))
-  }
+  prove bits_in(turning) == effect(code.frozen, same_bits(code.block_bits, true))
 
   Twins {
     effects,
@@ -137,7 +135,6 @@ pub simd fn Twins.exist_either_way_up(edit self, soft: [i8]) -> Bool {
 
   count = @gather(soft)
   @rows[count] = @turning
-  prove @rows[..count + 1] == unheard(@effects, soft, soft.size) + [@turning]
   proof twins_or_opposites_cancel(@frozen, @effects, @turning, soft)
   eliminate(edit @rows[..count + 1])
 }

@@ -6,8 +6,7 @@ part proofs/two_ways
 import ./carrier
 import ./costs { as_beliefs, cost }
 import ./definition {
-  are_opposites, are_twins, block_for, has_opposites, has_twins, in_full, is_block_size,
-  message_for, polar,
+  are_opposites, block_for, has_opposites, has_twins, in_full, is_block_size, message_for, polar,
 }
 import ./textbook { Textbook, arrives_clearly }
 import ./twins
@@ -124,8 +123,6 @@ pub proof fn a_clear_block_gives_what_was_sent(both: TwoWays) {
     } by {
       a_block_has_one_answer(both, sent, way_up, reading, told)
     }
-
-    a_block_has_one_answer(both, sent, way_up, sent, way_up)
   }
 }
 

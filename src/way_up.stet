@@ -16,8 +16,6 @@ pub simd fn WayUp.right(self, soft: [i8], edit righted: [i8]) {
   claim righted == two_ways.righted(self, soft)
 
   for at, value in soft {
-    invariant every i in 0..at { righted[i] == two_ways.righted(self, soft)[i] }
-
     even = max(value, -127)
     righted[at] = if self is :upright { even } else { -even }
   }
@@ -34,17 +32,11 @@ pub simd fn cost_of_block(soft: [i8], block: [u8]) -> Int {
     invariant 0 <= total <= 128 * at
       and total == costs(as_beliefs(soft), bits_of(block))[..at].sum()
 
-    proof a_mask_picks_its_bit(block[at / 8], at % 8)
     is_one = (block[at / 8] & (0x80 >> (at % 8))) != 0
     total += max(if is_one { Int(value) } else { -Int(value) }, 0)
   }
 
   total
-}
-
-proof fn a_mask_picks_its_bit(byte: u8, k: Int) {
-  require 0 <= k < 8
-  claim ((byte & (u8(0x80) >> k)) != 0) == has_bit(byte, 7 - k) by bits
 }
 
 // The reading that the list found with a block taken one way up. It's the first `size` bytes.

@@ -79,6 +79,8 @@ pub proof fn only_one_sign_wins(heard: [Int], negated: [Int], block: [Bool]) {
   claim not (beats_a_carrier(heard, block) and beats_a_carrier(negated, block))
 
   totals_change_sign(heard, negated, block, heard.size)
+
+  // Each would need the total at the block's 1s to be below 0.
   totals_compare_the_costs(heard, block)
   totals_compare_the_costs(negated, block)
 }

@@ -1151,9 +1151,7 @@ proof fn a_survivor_is_its_message(book: Textbook, path: [Bool]) {
   require book.survivors().has(path)
   claim path == placed(book.frozen, book.message_of(path))
 
-  the_list_has_listed_paths(book, book.frozen.size)
   a_listed_path_keeps_the_frozen_bits(book, path)
-  prove every at in 0..path.size { book.frozen[at] or free_positions(book.frozen).has(at) }
 }
 
 pub proof fn an_answer_beats_a_carrier(book: Textbook, reading: [u8]) {

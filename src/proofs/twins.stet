@@ -64,8 +64,6 @@ proof fn one_bit_is_set(block: Words, size: Int, at: Int) {
 proof fn all_bits_are_set(block: Words, size: Int) {
   require 0 <= size <= row_bits, size % 32 == 0, every i in 0..size / 32 { block[i] == 0xffff_ffff }
   claim every at in 0..size { bits_in(block)[at] }
-
-  prove every k in 0..32 { has_bit32(0xffff_ffff, k) } by bits
 }
 
 proof fn a_full_path_has_the_reading(frozen: [Bool], full: [Bool]) {
@@ -450,12 +448,10 @@ proof fn opposites_hide_a_turn(frozen: [Bool], soft: [i8], a: [u8], b: [u8]) {
 
   claim is_hidden(change, soft, soft.size) and effect(frozen, change) == effect(frozen, ones)
 
-  unfold are_opposites(frozen, soft, a, b)
   difference = xor(block_for(frozen, a), block_for(frozen, b))
   a_sent_block_is_flawless(frozen, a)
   a_sent_block_is_flawless(frozen, b)
   a_change_has_its_effect(frozen, block_for(frozen, a), difference)
-  prove xor(block_for(frozen, a), difference) == block_for(frozen, b)
   effects_add_up(frozen, difference, ones)
   turning_has_an_effect(frozen)
   if is_zero(change) { prove difference == ones }
@@ -466,18 +462,14 @@ proof fn turning_has_an_effect(frozen: [Bool]) {
   require is_code(frozen)
   claim effect(frozen, same_bits(frozen.size, true))[frozen.size - 1]
 
-  (size, free) = (frozen.size, free_positions(frozen))
+  size = frozen.size
   (ones, blank) = (same_bits(size, true), same_bits(size, false))
   textbook.encoding_of_same_bits(full_size(size), true)
   the_end_of_a_transform(same_bits(full_size(size), true), size)
-  prove same_bits(full_size(size), true)[unsent_of(size)..] == ones
   prove punctured(ones) == unit(size, size - 1)
   definition.punctured_keeps_zeros(blank)
-  prove every i in 0..free.size - 16 { free[i] < free[free.size - 1] < size }
   prove reading_in(frozen, ones) == reading_in(frozen, blank)
   unfold effect(frozen, ones)
-  unfold flaws(frozen, ones)
-  unfold flaws(frozen, blank)
 }
 
 proof fn a_hidden_turn_makes_opposites(frozen: [Bool], soft: [i8], change: [Bool]) {
@@ -509,7 +501,6 @@ proof fn twins_or_opposites_cancel(frozen: [Bool], effects: [Words], turning: Wo
 
   (rows, zeros) = (unheard(effects, soft, soft.size), same_bits(row_bits, false))
   twins_cancel(frozen, effects, soft)
-  one_more_row(rows, turning, zeros)
   turning_has_an_effect(frozen)
   prove xor(zeros, bits_in(turning)) == effect(frozen, ones)
   if some_add_up_to(rows, effect(frozen, ones)) {

@@ -10,26 +10,9 @@ pub proof fn only_zeros_make_twins(frozen: [Bool], soft: [i8], other: [i8]) {
 
   prove every a: List<u8> {
     every b: List<u8> {
-      are_twins(frozen, soft, a, b) == are_twins(frozen, other, a, b)
-    }
-  } by {
-    unfold are_twins(frozen, soft, a, b)
-    unfold are_twins(frozen, other, a, b)
-  }
-
-  prove every a: List<u8> {
-    every b: List<u8> {
       are_opposites(frozen, soft, a, b) == are_opposites(frozen, other, a, b)
     }
-  } by {
-    unfold are_opposites(frozen, soft, a, b)
-    unfold are_opposites(frozen, other, a, b)
   }
-
-  unfold has_twins(frozen, soft)
-  unfold has_twins(frozen, other)
-  unfold has_opposites(frozen, soft)
-  unfold has_opposites(frozen, other)
 }
 
 // A reading that fitted a clear block the other way up would be an opposite of the one that was
@@ -44,7 +27,6 @@ proof fn the_other_way_up_costs(both: TwoWays, sent: List<u8>, way_up: WayUp, ot
 
   if both.cost_of(other, turned_over(way_up)) > 0 { return }
   definition.free_in_full(both.frozen)
-  prove other.size == sent.size
   prove every at in 0..heard.size {
     block_for(both.frozen, other)[at] != block_for(both.frozen, sent)[at]
   } by {
@@ -52,7 +34,6 @@ proof fn the_other_way_up_costs(both: TwoWays, sent: List<u8>, way_up: WayUp, ot
   }
 
   prove are_opposites(both.frozen, both.soft, sent, other)
-  unfold has_opposites(both.frozen, both.soft)
 }
 
 // A block that beats a carrier one way up can't do so the other.
@@ -62,6 +43,8 @@ pub proof fn no_reading_is_found_both_ways_up(both: TwoWays, reading: [u8]) {
   claim not (up.answers(reading) and down.answers(reading))
 
   if not (up.answers(reading) and down.answers(reading)) { return }
+
+  // The same block would have to win with both signs.
   textbook.an_answer_beats_a_carrier(up, reading)
   textbook.an_answer_beats_a_carrier(down, reading)
   block = polar(definition.placed(up.frozen, message_for(reading)))
@@ -82,7 +65,6 @@ proof fn without_noise_it_answers_what_was_sent(both: TwoWays, sent: List<u8>, w
   twins.twins_need_an_unheard_bit(both.frozen, both.soft)
   twins.opposites_need_an_unheard_bit(both.frozen, both.soft)
   prove both.cost_of(sent, way_up) == 0 by {
-    prove block_for(both.frozen, sent) == costs.signs(as_beliefs(righted(way_up, both.soft)))
     costs.signs_cost_nothing(as_beliefs(righted(way_up, both.soft)))
   }
 
