@@ -246,7 +246,7 @@ fn Decoder.candidate<n>(edit self, way_up: WayUp, soft: [i8]) -> Candidate? {
   size = @code.reading_bytes
   var values = [i8(0); max_block_bits]
   var bytes = [u8(0); max_block_bits / 8], block = [u8(0); max_block_bits / 8]
-  way_up.right(soft, edit values[..soft.size])
+  way_up.turn_upright(soft, edit values[..soft.size])
   proof two_ways.only_zeros_make_twins(@frozen, values[..soft.size], soft)
   @decode(values[..soft.size], edit bytes[..size]) catch Lost(_) { return none }
   prove every other: List<u8> {

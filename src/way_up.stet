@@ -10,7 +10,7 @@ pub type WayUp = upright | upside_down
 
 // Fills `righted` with the soft values of a block that was heard this way up, as they'd be upright.
 // -128 has no opposite, so it's taken as -127 both ways up, and neither is favored.
-pub simd fn WayUp.right(self, soft: [i8], edit righted: [i8]) {
+internal simd fn WayUp.turn_upright(self, soft: [i8], edit righted: [i8]) {
   require righted.size == soft.size
   claim never panics
   claim righted == two_ways.righted(self, soft)
