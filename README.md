@@ -39,6 +39,7 @@ fn main() {
 | `code.encode(reading, edit block)` | Fills `code.block_bytes()` bytes with the bits to send, top bit first. |
 | `Decoder<n>(code)` | Makes a decoder that keeps n paths, from 1 to 32. It takes about as long as the next of 4, 8, 16 and 32. |
 | `decoder.decode(soft, edit reading)` | Fills `reading` from the likeliest path that passes the checksum. Fails with `Lost` if none does, if a bare carrier (all 0s or all 1s) is as likely, or if too little was heard to tell two readings apart. |
+| `decoder.decode_either_way_up(soft, edit reading)` | Does the same for a block whose soft values may all have the wrong sign, and returns a `WayUp`, which is `:upright` or `:upside_down`. |
 | `Channel(snr, seed)`, `channel.send(block, edit soft)` | Simulates BPSK in white Gaussian noise. |
 
 - **A block** has any multiple of 8 bits from 32 to 1024. A design or a frozen list of another length
@@ -69,6 +70,55 @@ one strength at a time, and bench/traffic.stet on a busy receiver's mix:
     stet build demo/main.stet -o tmp/demo && tmp/demo
     stet build bench/main.stet -o tmp/bench && tmp/bench
     stet build bench/traffic.stet -o tmp/traffic && tmp/traffic
+
+### Reading a block either way up
+
+A BPSK receiver can lock on half a turn out of phase, and then every soft value has the wrong sign.
+`decode` loses such a block. If you don't know your phase, ask the same decoder for either way up:
+
+```stet
+way_up = decoder.decode_either_way_up(soft, edit reading) catch Lost(_) {
+  Console.print("lost")
+  return
+}
+
+if way_up is :upside_down { Console.print("the phase is half a turn out") }
+```
+
+It works with every code and list, and meters send the same as ever. The block is decoded both ways,
+and you get the likelier reading, or in a tie the smaller one. It fails just as `decode` does.
+
+- **A block has to be upside down as a whole.** One that turns over partway through is usually lost.
+- **-128 counts as -127,** since it has no opposite.
+- **A long dropout is lost a little sooner.** The block is also lost if one reading, upside down,
+  would sound just as another does upright at every position that was heard.
+
+This is what it costs, over a million 8-byte readings for each row. In each pair, the first number is
+for `decode` with every block upright. The second is for `decode_either_way_up` on the same blocks,
+with every second one upside down. The 256-bit code is designed for -3 dB, and the 200-bit one for -2 dB.
+
+| Bits | Paths | Es/N0 | Time for a block | Lost | Wrong |
+|-:|-:|-:|-:|-:|-:|
+| 256 | 8 | +3 dB | 0.3 → 2.7 µs | 0 → 0 | 0 → 0 |
+| 256 | 8 | -2 dB | 0.5 → 2.9 µs | 8 → 8 | 0 → 0 |
+| 256 | 8 | -3 dB | 0.9 → 3.2 µs | 675 → 675 | 0 → 0 |
+| 256 | 8 | -4 dB | 1.2 → 3.2 µs | 24,790 → 24,787 | 9 → 12 |
+| 256 | 8 | -6 dB | 1.3 → 2.8 µs | 621,770 → 621,739 | 112 → 143 |
+| 256 | 8 | only noise | 1.2 → 2.5 µs | 999,873 → 999,757 | 127 → 243 |
+| 256 | 1 | -3 dB | 0.7 → 2.5 µs | 54,390 → 54,390 | 0 → 0 |
+| 256 | 32 | -3 dB | 1.9 → 6.8 µs | 80 → 80 | 0 → 0 |
+| 200 | 8 | -2 dB | 1.1 → 3.3 µs | 3,850 → 3,850 | 0 → 0 |
+
+- **Time:** twice as long for noise, and three or four times at the signal that a code is designed
+  for. A clear block takes about nine times as long with 8 paths, since the wrong way up always needs
+  the list. So go back to `decode` once you've corrected your phase. These times are for a quiet machine.
+- **Readings lost:** no more than if you knew the phase, apart from those dropouts.
+- **Wrong readings:** twice as many from pure noise, which is one in 4,000 blocks with 8 paths. Blocks
+  that are too weak to decode give about a third more. An answer with the wrong way up counts as wrong.
+
+To measure another code, change bench/way_up.stet:
+
+    stet build bench/way_up.stet -o tmp/way_up && tmp/way_up
 
 ### Choosing a length
 
@@ -133,8 +183,9 @@ guard is a check made at run time, such as that an index is in range. The report
 couldn't rule out by itself, since `stet add` doesn't run the package's proofs. They aren't faults that
 it found, and you don't have to change or grant anything.
 
-- `encode` and `decode` are proved to finish and never to panic, so nothing that you receive can trip
-  a guard or keep a loop going. [What's proved](#whats-proved) says for which sizes of list.
+- `encode`, `decode` and `decode_either_way_up` are proved to finish and never to panic, so nothing
+  that you receive can trip a guard or keep a loop going. [What's proved](#whats-proved) says for
+  which sizes of list.
 - The other guards are in setting up: running a design, and making a code or a decoder. That's tested,
   but isn't proved to finish or not to panic. If one of those guards failed, it would panic there,
   and not carry on with a wrong value.
@@ -163,7 +214,7 @@ only noise. These are for each block:
 | 256 | 8 | 8 | 55 ns | 1.2 µs | 1.3 µs |
 | 512 | 16 | 16 | 90 ns | 2.5 µs | 4.6 µs |
 
-A decoder for 256 bits and 8 paths holds about 73 KB, of which 64 KB is only used for unheard bits.
+A decoder for 256 bits and 8 paths holds about 75 KB, of which 64 KB is only used for unheard bits.
 
 - **Any length takes about as long as the power of two above it,** on signals where both lose as
   many. So 264 bits take nearly as long as 512.
@@ -181,12 +232,13 @@ A decoder for 256 bits and 8 paths holds about 73 KB, of which 64 KB is only use
 
 ## What's proved
 
-The claims are stated against three short files that are never compiled, and that you have to take
+The claims are stated against four short files that are never compiled, and that you have to take
 as right. src/definition.stet has the checksum, the message, the transform and which of its bits are
 sent, and says when two readings sound the same. src/textbook.stet has a list decoder that copies every
 path at each fork and counts in unlimited integers. It's given the full block, with 0 for the bits that
-aren't sent. src/costs.stet has the min-sum rules, and says which of two blocks is likelier. At every
-length, for every code and every block:
+aren't sent. src/costs.stet has the min-sum rules, and says which of two blocks is likelier.
+src/two_ways.stet has the textbook decoder take a block both ways up. At every length, for every
+code and every block:
 
 - **`decode` never guesses between two readings that sound the same.** It fails with `Lost` if any two
   readings have blocks that differ only where the soft value is 0.
@@ -210,11 +262,24 @@ length, for every code and every block:
   reading fits. No position that it leaves free fared worse in its tallies than one that it freezes.
   The simulation that makes the tallies is only tested.
 
+And for `decode_either_way_up`:
+
+- **Without noise, every reading comes back as it was sent, either way up,** and you're told truly
+  which way that was.
+- **Changing the sign of every soft value changes only which way up you're told it was,** and never
+  the reading or whether it's lost. That's for values from -127 to 127.
+- **It never guesses between two readings that sound the same,** whichever way up each of them is.
+- **Otherwise it gives the likelier of the textbook decoder's answers** for the two ways up, and in a
+  tie the smaller reading. Such a block is lost exactly when that decoder loses it both ways.
+- What's said above of `decode` about silence, a clean carrier, finishing, panics, wrong sizes and
+  your buffer holds for it too, and it allocates nothing.
+
 Where the proofs stop:
 
 - The decoder's claims are proved here for lists of 1, 3, 4, 8, 16 and 32 paths, which covers each
-  width of vector, and not for every n. For another n, use it in demo/main.stet and run `stet prove`.
-- Only `encode` and `decode` are proved to finish. Running a design and making a decoder aren't
+  width of vector, and not for every n. For another n, make the same call in demo/main.stet and run
+  `stet prove`.
+- Only encoding and decoding are proved to finish. Running a design and making a decoder aren't
   proved not to panic: their indexes and sums are checked as they run.
 
 The lemmas are in src/proofs/. A first `stet prove` takes about eight minutes on four cores. In a
@@ -225,7 +290,7 @@ project that uses the package, it takes a few minutes, since some of the decoder
 - The definitions are the usual ones: the checksum agrees with a long division, the encoder with the
   polar matrix, and `decode` with a second plain decoder (src/plain.tests). That comparison covers
   powers of two and drawn lengths between them, each route to an answer, ties, dropouts and extreme
-  values. The encoder is compared at all 125 lengths.
+  values. The encoder is compared at all 125 lengths, and `decode_either_way_up` at up to 256 bits.
 - The shortcuts are taken when they should be. One that always gave up would meet its claims.
 - No sum in the decoder wraps at all, even where that couldn't change the answer. They aren't
   checked as it runs, but test/no_wrap.sh runs all of the package's tests with checks on them.
@@ -234,6 +299,7 @@ project that uses the package, it takes a few minutes, since some of the decoder
 - Noise, a noisy carrier and a block that's too weak seldom give a wrong reading. That's tested on
   just a few codes.
 - Speed and losses at full size, and that a meter's design still gives the same code (test/ten_thousand.stet).
+- Speed, losses and wrong readings either way up, on a few codes (test/way_up.sh).
 - The six powers of two keep their designs, blocks and answers, for one code of each (test/in_service.stet).
 - The losses at other lengths, that extra bits don't lose more readings than the power of two below,
   and that a block takes at most twice as long as the one above. Those are measured on some codes
