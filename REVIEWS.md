@@ -30,3 +30,38 @@ For the owner to decide:
 
 The owner has since decided all three. A block is lost if two readings differ only where nothing was
 heard, codes with no frozen positions stay allowed, and finding where a block begins is the caller's job.
+
+## 2027-01-07: review of either way up, and of punctured blocks
+
+**No bug found.** Tried, with lists of 8 paths unless it says otherwise:
+- `encode`, `decode` and `decode_either_way_up` against a separate encoder and copy-everything decoder
+  in C, at all 125 lengths, with designed and arbitrary frozen lists and nine sizes of list. The
+  blocks had ties, dropouts, -128, and two readings at once, and each was also given with every sign
+  changed. None of 121,920 differed, and a lost block never touched the buffer.
+- Clean and noisy upside-down blocks, given to `decode`, for 6,509 designs with 8 and 32 paths. No
+  design made a habit of reading them.
+- Losses and wrong readings either way up, for 21 designs with 1, 8 and 32 paths. No more were lost
+  than with `decode`, and noise gave about twice as many wrong ones.
+- Noisy carriers, and a turn at every bit of the block, for 397 designs.
+- Blocks 8 to 64 bits longer than a power of two, for 34 sizes at four signals. None lost more than
+  the shorter block, beyond chance. Nor did any of 23 punctured codes take twice as long as the power
+  of two above.
+- Designs at the extremes, and README.md's examples, through `stet add`.
+
+For the owner to decide. README.md names each of these gaps, but not its size:
+1. **A block that turns over partway can give a wrong reading, far more often than noise does.** The
+   ticket says that it needn't be read, and README.md that it's "usually lost". Take 8 bytes in 256
+   bits, designed at -3 dB and heard at +3 dB, and change the signs from value 110 on, counting from
+   0. Then 2.4% of the readings come back wrong. With 12 bytes in 152 bits, designed at 2 dB, heard at
+   5 dB and turned from value 89 on, it's 43%. `decode` does the same. Those are among the worst
+   places: with the 256-bit code at 0 dB, a turn at a random place gives one wrong reading in 700.
+   Does your receiver slip its phase within a block?
+2. **A block that only just tells two readings apart is still misread.** With 18 bytes in 256 bits,
+   designed at 0 dB and heard at 3 dB, and 0 for all but the first 199 values, about 4% come back
+   wrong, from either call. The 8-byte code in README.md had no such peak.
+3. **Unheard bits can cost far more time either way up.** With 2 bytes in 1,024 bits, designed at
+   -9 dB and heard at 10 dB, 600 scattered zeros take `decode` 0.6 µs, and `decode_either_way_up`
+   420 µs. With the last 800 values unheard they take 0.8 and 1.6 ms, which is 16 s for ten thousand.
+
+In a code with no frozen positions, a noisy carrier of 1s now passes either way up as often as one of
+0s does, in up to 2% of the blocks. The owner has already allowed those codes.
