@@ -232,35 +232,32 @@ A decoder for 256 bits and 8 paths holds about 75 KB, of which 64 KB is only use
 
 ## What's proved
 
-The claims are stated against four short files that are never compiled, and that you have to take
-as right. src/definition.stet has the checksum, the message, the transform and which of its bits are
-sent, and says when two readings sound the same. src/textbook.stet has a list decoder that copies every
-path at each fork and counts in unlimited integers. It's given the full block, with 0 for the bits that
-aren't sent. src/costs.stet has the min-sum rules, and says which of two blocks is likelier.
-src/two_ways.stet has the textbook decoder take a block both ways up. At every length, for every
-code and every block:
+The decoder is proved against a *textbook decoder*: a plain list decoder that copies every path at
+each fork and counts in unlimited integers. Its *survivors* are the paths on its list at the end of a
+block. These rules hold at every length, for every code and every block, with lists of 1, 3, 4, 8, 16
+and 32 paths:
 
 - **`decode` never guesses between two readings that sound the same.** It fails with `Lost` if any two
   readings have blocks that differ only where the soft value is 0.
 - **Otherwise it gives the textbook decoder's answer.** That's the reading of the likeliest survivor
   that passes its checksum, and in a tie the smaller one. Such a block is lost exactly when no survivor
-  both passes and is likelier than a bare carrier. So the shared buffers, the shortcuts, the 16-bit
-  and 32-bit sums and the blocks that came before never change an answer.
+  both passes and is likelier than a bare carrier. So nothing that makes `decode` fast, such as
+  sharing buffers, ever changes an answer, and nor do the blocks that came before.
 - **Silence and a clean carrier are never taken for a reading.** A block is lost unless it has soft
   values of both signs.
 - **Without noise, every reading comes back as it was sent.** It's enough that each soft value has
   the sign of the bit that `encode` wrote, however weak it is.
 - **`encode` writes the polar transform** of the reading and its CRC, with each bit at its own free
-  position inside the block, and 0 at the frozen ones. It leaves off the first P bits, which is none
-  for a power of two.
+  position inside the block, and 0 at the frozen ones. If the length isn't a power of two, it leaves
+  off the first bits, as in [Writing a meter's encoder](#writing-a-meters-encoder).
 - A frozen list makes a code exactly when its length is allowed and its free positions make 3 or more
   whole bytes. That list and the reading alone decide the block.
 - `encode` and `decode` always finish and never panic, whatever is heard. They fail with `WrongSize`
   exactly when a buffer has the wrong size, and leave your buffer as it was when they fail.
 - Encoding, decoding and the simulated channel allocate nothing for a block, in a native build.
 - A design gives a code of the sizes that you asked for, exactly when the length is allowed and the
-  reading fits. No position that it leaves free fared worse in its tallies than one that it freezes.
-  The simulation that makes the tallies is only tested.
+  reading fits. It freezes the positions that failed most in its simulation. The simulation itself is
+  only tested.
 
 And for `decode_either_way_up`:
 
@@ -270,17 +267,26 @@ And for `decode_either_way_up`:
   the reading or whether it's lost. That's for values from -127 to 127.
 - **It never guesses between two readings that sound the same,** whichever way up each of them is.
 - **Otherwise it gives the likelier of the textbook decoder's answers** for the two ways up, and in a
-  tie the smaller reading. Such a block is lost exactly when that decoder loses it both ways.
+  tie the smaller reading. Such a block is lost exactly when that decoder loses it both ways. Here
+  -128 counts as -127.
 - What's said above of `decode` about silence, a clean carrier, finishing, panics, wrong sizes and
   your buffer holds for it too, and it allocates nothing.
 
 Where the proofs stop:
 
-- The decoder's claims are proved here for lists of 1, 3, 4, 8, 16 and 32 paths, which covers each
-  width of vector, and not for every n. For another n, make the same call in demo/main.stet and run
-  `stet prove`.
+- With noise, the reading that you get isn't proved to be the one that was sent. A wrong one can pass
+  its checksum, and how often that happens is only measured. REVIEWS.md has the worst cases found.
+- To prove another size of list, have demo/main.stet make a decoder of that size and call each method
+  that you use, and run `stet prove`. The demo only calls `decode`, so changing its size alone proves
+  nothing more about `decode_either_way_up`.
 - Only encoding and decoding are proved to finish. Running a design and making a decoder aren't
   proved not to panic: their indexes and sums are checked as they run.
+- The rules are stated in terms of four short files, which are never compiled, and which you have to
+  take as right:
+  - src/definition.stet has the checksum and the encoding, and says when two readings sound the same.
+  - src/textbook.stet has the textbook decoder. It's given 0 for each bit that isn't sent.
+  - src/costs.stet has the min-sum rules, and says which of two blocks is likelier.
+  - src/two_ways.stet has the textbook decoder take a block both ways up.
 
 The lemmas are in src/proofs/. A first `stet prove` takes about eight minutes on four cores. In a
 project that uses the package, it takes a few minutes, since some of the decoder's guards rest on them.
@@ -294,8 +300,8 @@ project that uses the package, it takes a few minutes, since some of the decoder
 - The shortcuts are taken when they should be. One that always gave up would meet its claims.
 - No sum in the decoder wraps at all, even where that couldn't change the answer. They aren't
   checked as it runs, but test/no_wrap.sh runs all of the package's tests with checks on them.
-- The channel mishears as often as theory says, a design's tallies are those of a plain simulation of
-  the bits that are sent, and a seed decides the code.
+- The channel mishears as often as theory says, a design counts the same failures as a plain simulation
+  of the bits that are sent, and a seed decides the code.
 - Noise, a noisy carrier and a block that's too weak seldom give a wrong reading. That's tested on
   just a few codes.
 - Speed and losses at full size, and that a meter's design still gives the same code (test/ten_thousand.stet).
