@@ -65,3 +65,42 @@ For the owner to decide. README.md names each of these gaps, but not its size:
 
 In a code with no frozen positions, a noisy carrier of 1s now passes either way up as often as one of
 0s does, in up to 2% of the blocks. The owner has already allowed those codes.
+
+## 2027-01-07: review of wrong readings across codes, and of other builds
+
+**One bug found,** in a rate that README.md gives. Tried, with lists of 8 paths unless it says otherwise:
+- Wrong readings for 1,137 designs of 32 to 1,024 bits, and for 1,437 of up to 256 bits with more
+  blocks each. For four codes, also 60 seeds, and designs for far too weak or too strong a signal.
+- Every length against the power of two below it, in 3,472 comparisons. The last review stopped at 64
+  extra bits. None lost more.
+- Four codes on what a real receiver hears: hard decisions, a wrong gain, an offset, impulses, fading,
+  a tone, two meters at once, a slipped bit, and meters with other codes. Apart from the fade below,
+  none gave more than about one wrong reading in 700 blocks, and most gave far fewer.
+- Builds with and without AVX-512, `--dev`, `--min` and Wasm, at all 125 lengths, with 2, 8, 13 and 32
+  paths and both calls. Their designs, blocks and answers were the same. So were JavaScript's, which
+  is much slower, for the first ten lengths.
+- A release of a project that adds the package, copies of one decoder in four tasks, and README.md's
+  way to prove another size of list, for 13 paths and both calls. All worked.
+
+Found:
+1. **One code gives wrong readings 18 times as often as README.md allows, at the signal that it's
+   designed for, and some others are several times over.**
+   - The input: `Design { block_bits: 80, reading_bytes: 4, snr: 0.0 }` and a `Decoder<8>`. Encode a
+     million readings from `random.new(2).bytes(4)`, using one generator, send them through one
+     `Channel(0.0, 3)`, and `decode` them.
+   - The right answer: 3 to 8 wrong readings. README.md says to expect "one for every 2,000 to 6,000
+     blocks that are too weak to decode", and makes no exception for a code like this one. A user
+     would judge from the lost readings how many wrong ones reach a bill.
+   - What it did: 15,723 were lost and **143 came back wrong,** which is one for every 110.
+   - Heard at +1 dB it's one for every 37 (785 lost, 21 wrong), which is over 50 times the rate, and at
+     -1 dB one for every 240. With 5 bytes in 144 bits, designed for and heard at -3 dB, it's one for
+     every 470 (52,469 lost, 112 wrong).
+   - The 80-bit code was the worst that I found. Among the 1,437 designs the median was one in 5,000,
+     and README.md's 256-bit code is within its range.
+
+For the owner to decide. README.md says that 1 and -1 count as heard, but not what that can cost:
+1. **A block that fades to faint noise, and not to exactly 0, is still misread.** Take 18 bytes in 256
+   bits, designed at 0 dB and heard at 6 dB. Keep the first 197 values, and draw the rest from -4 to 4.
+   Then 18% come back wrong, from either call, where with 0s every block is lost. With README.md's
+   8-byte code, heard at 3 dB for its first 129 values, it's 0.2%. Does your receiver notice that a
+   signal has gone, and give 0s from there on?
