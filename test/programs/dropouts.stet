@@ -1,0 +1,95 @@
+// With 8 paths and a reading of up to 16 bytes, ten thousand blocks take under a second, whatever
+// is unheard.
+
+import polar { Channel, Code, Decoder, Design, Lost, WayUp }
+
+data Unmet { expectation: Text }
+
+type Call = decode | decode_either_way_up
+
+// A reading and which way up it was, or none if the block was lost.
+type Answer = (List<u8>, WayUp)?
+
+fn ensure(holds: Bool, expectation: Str) {
+  if not holds { fail Unmet { expectation } }
+}
+
+// There's no noise, so each value that's heard is 32 or -32.
+fn partly_heard(code: Code, reading: [u8], is_unheard: fn(Int) -> Bool) -> List<i8> {
+  var channel = Channel(F64.infinity(), 0)
+  var block = List.filled(code.block_bytes(), u8(0)), soft = List.filled(code.block_bits, i8(0))
+  code.encode(reading, edit block)
+  channel.send(block, edit soft)
+  for at, edit value in soft {
+    if is_unheard(at) { value = 0 }
+  }
+
+  soft
+}
+
+fn Call.read(self, edit decoder: Decoder<8>, soft: [i8], edit reading: [u8]) -> WayUp? {
+  if self is :decode_either_way_up {
+    return decoder.decode_either_way_up(soft, edit reading) catch Lost(_) { return none }
+  }
+
+  decoder.decode(soft, edit reading) catch Lost(_) { return none }
+  :upright
+}
+
+// Other scripts run beside this one and interrupt it, so it goes by the quickest of several
+// batches.
+fn Call.time_for_ten_thousand(self, code: Code, soft: [i8]) -> Duration {
+  var decoder = Decoder<8>(code), reading = List.filled(code.reading_bytes, u8(0)), quickest = 1h
+  for _ in 0..10 {
+    start = Clock.monotonic()
+    for _ in 0..20 { _ = @read(edit decoder, soft, edit reading) }
+    quickest = min(quickest, Clock.monotonic() - start)
+  }
+
+  quickest * 500
+}
+
+fn check(name: Str, code: Code, soft: [i8], upright: Answer, either_way_up: Answer) {
+  var decoder = Decoder<8>(code), reading = List.filled(code.reading_bytes, u8(0))
+  for (call, expected) in [(Call.decode, upright), (Call.decode_either_way_up, either_way_up)] {
+    way_up = call.read(edit decoder, soft, edit reading)
+    time = call.time_for_ten_thousand(code, soft)
+    Console.print("{name}, {call}: {time}")
+    ensure(way_up.map(told => (reading, told)) == expected, "the answer is as it always was")
+    ensure(time < 1s, "ten thousand blocks take under a second")
+  }
+}
+
+fn check_two_bytes() {
+  code = Design { block_bits: 1024, reading_bytes: 2, snr: -9.0 }.code()
+  sent: List<u8> = [0x12, 0x34]
+  back: Answer = (sent, :upright)
+  for count in [600, 800, 955] {
+    check("the last {count}", code, partly_heard(code, sent, at => at >= 1024 - count), back, back)
+  }
+
+  check("three in five", code, partly_heard(code, sent, at => at % 5 < 3), back, back)
+
+  (own, other) =
+    (partly_heard(code, sent, _ => false), partly_heard(code, [0x13, 0x34], _ => false))
+  differs = List.filled_by(1024, at => own[at] != other[at])
+  ensure(differs.count(it => it) == 512 and differs.find(true) == 1, "the blocks are as they were")
+  check("every difference", code, partly_heard(code, sent, at => differs[at]), none, none)
+  check("all but one", code, partly_heard(code, sent, at => differs[at] and at != 1), back, back)
+  check("all the rest", code, partly_heard(code, sent, at => not differs[at]), back, none)
+}
+
+fn check_sixteen_bytes() {
+  code = Design { block_bits: 1000, reading_bytes: 16, snr: -6.0 }.code()
+  sent = copy "METER-42 0001337".bytes
+  for (name, first) in [("the first 480", 0), ("the last 480", 520)] {
+    soft = partly_heard(code, sent, at => first <= at < first + 480)
+    check(name, code, soft, (sent, :upright), (sent, :upright))
+    check("{name}, upside down", code, soft.map(value => -value), none, (sent, :upside_down))
+  }
+}
+
+fn main() {
+  check_two_bytes()
+  check_sixteen_bytes()
+}
