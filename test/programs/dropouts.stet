@@ -1,7 +1,8 @@
 // With 8 paths and a reading of up to 16 bytes, ten thousand blocks take under a second, whatever
 // is unheard.
 
-import polar { Channel, Code, Decoder, Design, Lost, WayUp }
+import polar { BlockBits, Channel, Code, Decoder, Design, Lost, WayUp }
+import random { Rng }
 
 data Unmet { expectation: Text }
 
@@ -89,7 +90,81 @@ fn check_sixteen_bytes() {
   }
 }
 
+// Half are designed. The others have any positions frozen, which gives the list the most to do.
+fn drawn_code(edit rng: Rng, block_bits: BlockBits) -> Code {
+  reading_bytes = min(if rng.chance(0.5) { 16 } else { rng.between(1, 16) }, block_bits / 8 - 2)
+  if rng.chance(0.5) {
+    return Design { block_bits, reading_bytes, snr: -3.0, trials: 200 }.code()
+  }
+
+  var frozen = List.filled_by(block_bits, at => at >= 8 * reading_bytes + 16)
+  rng.shuffle(edit frozen)
+  Code(frozen)
+}
+
+// Each block has a dropout of a drawn size, or the largest that its reading comes back through.
+// That leaves the most to rule out.
+fn drawn_dropouts(edit rng: Rng, code: Code) -> List<List<i8>> {
+  (size, sent) = (code.block_bits, rng.bytes(code.reading_bytes))
+  var decoder = Decoder<8>(code), reading = copy sent, blocks = List<List<i8>>()
+  var scattered = List.filled_by(size, at => at)
+  rng.shuffle(edit scattered)
+
+  // Each says how soon each position goes unheard.
+  start = rng.below(size)
+  orders = [
+    List.filled_by(size, at => at),
+    List.filled_by(size, at => size - 1 - at),
+    List.filled_by(size, at => (start + at) % size),
+    scattered,
+  ]
+
+  for order in orders {
+    var bearable = 0, too_many = Int(size)
+    while bearable + 1 < too_many {
+      count = (bearable + too_many) / 2
+      soft = partly_heard(code, sent, at => order[at] < count)
+      is_lost = Call.decode.read(edit decoder, soft, edit reading) is none
+      if is_lost { too_many = count } else { bearable = count }
+    }
+
+    for count in [bearable, rng.between(0, size)] {
+      blocks.push(partly_heard(code, sent, at => order[at] < count))
+    }
+  }
+
+  // This one gives a reading each way up.
+  own = partly_heard(code, sent, _ => false)
+  blocks.push(partly_heard(code, rng.bytes(code.reading_bytes), _ => false))
+  for at, edit value in blocks[blocks.size - 1] {
+    if value == own[at] { value = 0 }
+  }
+
+  blocks
+}
+
+fn check_every_length() {
+  var rng = random.new(1), slowest = 0s
+  for block_bits in 32..=1024 by 8 {
+    code = drawn_code(edit rng, block_bits)
+    for soft in drawn_dropouts(edit rng, code) {
+      for call in Call.all {
+        time = call.time_for_ten_thousand(code, soft)
+        if time <= slowest { continue }
+        slowest = time
+        unheard = soft.count(value => value == 0)
+        Console.print(
+          "{code.reading_bytes} bytes in {block_bits} bits, {unheard} unheard, {call}: {time}"
+        )
+      }
+    }
+  }
+
+  ensure(slowest < 1s, "ten thousand blocks take under a second, at every length")
+}
+
 fn main() {
+  check_every_length()
   check_two_bytes()
   check_sixteen_bytes()
 }
