@@ -168,13 +168,21 @@ pub simd fn Code.encode(self, reading: [u8], edit block: [u8]) fails WrongSize {
   check_size(@reading_bytes, reading.size)
   check_size(@block_bytes(), block.size)
   simd512.enable()
+  write_bytes(@block_words(reading), edit block)
+}
+
+// The bits to send are the first of these.
+internal inline fn Code.block_words(self, reading: [u8]) -> Words {
+  proved require reading.size == @reading_bytes
+  claim bits_in(result)[..@block_bits] == block_for(@frozen, reading)
+
   var words = @place(reading)
   proof bits_in_part(words, 0, @full_bits / word_bits)
   transform(edit words, @full_bits / word_bits)
   proof bits_in_part(words, 0, @full_bits / word_bits)
   proof definition.a_block_ends_a_full_one(@frozen, reading)
   if @block_bits < @full_bits { words = @puncture(words) }
-  write_bytes(words, edit block)
+  words
 }
 
 // Leaves off the bits of a full block that aren't sent.

@@ -48,7 +48,8 @@ pub simd fn eliminate(edit rows: [Words]) -> Bool {
   false
 }
 
-// Adds the pivot to each row that has this bit. A branch would be mispredicted half of the time.
+// Adds the pivot to each row that has this bit. A branch would be mispredicted half of the time,
+// and the compiler makes one of an `if` here, so it takes a mask.
 inline fn clear_column(edit rows: [Words], pivot: Words, word: Size, bit: Size) {
   spec column = word_bits * word + 31 - bit
 
@@ -57,10 +58,8 @@ inline fn clear_column(edit rows: [Words], pivot: Words, word: Size, bit: Size) 
 
   for at in 0..rows.size {
     var row = rows[at]
-    is_set = ((row[word] >> bit) & 1) == 1
-    for k in 0..max_words {
-      row[k] ^= if is_set { pivot[k] } else { 0 }
-    }
+    mask = ((row[word] >> bit) & 1) * 0xffff_ffff
+    for k in 0..max_words { row[k] ^= pivot[k] & mask }
 
     proof words_clear_a_column(rows[at], row, pivot, word, bit)
     rows[at] = row

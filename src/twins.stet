@@ -5,6 +5,11 @@
 // there are twins just if the effects of some unheard bits cancel out. There are opposites just if
 // they cancel the effect of turning the whole block over.
 //
+// That takes a row for each unheard bit, so a long dropout is looked at from the other side, with a
+// row for each bit of a reading. Changing one of those always flips the same bits of the block. So
+// there are twins just if some of those flips cancel out wherever a bit was heard, and opposites
+// just if they add up to all of the heard bits.
+//
 // The bits of a full block that aren't sent only reach the positions that are frozen for them. Both
 // are left out, so they cost nothing here.
 
@@ -34,7 +39,9 @@ pub type Twins {
   effects: List<Words>,
   // The effect of turning all of them over.
   turning: Words,
-  // Room for those of the unheard bits, and for that.
+  // The bits of a block that each bit of a reading flips.
+  flips: List<Words>,
+  // Room for the rows of either kind, and for one that turns the block over.
   rows: List<Words>,
   pub readonly frozen: ProofOnly<List<Bool>>,
 }
@@ -85,6 +92,7 @@ pub fn Twins.new(code: Code) -> Twins {
   Twins {
     effects,
     turning,
+    flips: flips_of(code),
     rows: List.filled(code.block_bits + 1, blank),
     frozen: proof_only(code.frozen),
   }
@@ -116,13 +124,24 @@ fn flaws_in(code: Code, to_message: Wiring, block: Words) -> Words {
   found
 }
 
+fn flips_of(code: Code) -> List<Words> {
+  var reading = List.filled(code.reading_bytes, u8(0)), flips = List<Words>()
+  blank = code.block_words(reading)
+  for bit in 0..8 * code.reading_bytes {
+    reading[bit / 8] = 0x80 >> (bit % 8)
+    flips.push(combine(code.block_words(reading), blank, (a, b) => a ^ b))
+    reading[bit / 8] = 0
+  }
+
+  flips
+}
+
 pub simd fn Twins.exist(edit self, soft: [i8]) -> Bool {
   proved require soft.size == @frozen.size
   claim never panics
   claim @frozen == old @frozen and result == has_twins(@frozen, soft)
 
   count = @gather(soft)
-  proof twins_cancel(@frozen, @effects, soft)
   eliminate(edit @rows[..count])
 }
 
@@ -134,13 +153,49 @@ pub simd fn Twins.exist_either_way_up(edit self, soft: [i8]) -> Bool {
   claim result == (has_twins(@frozen, soft) or has_opposites(@frozen, soft))
 
   count = @gather(soft)
-  @rows[count] = @turning
-  proof twins_or_opposites_cancel(@frozen, @effects, @turning, soft)
   eliminate(edit @rows[..count + 1])
 }
 
-// Puts the effects of the unheard bits in the first rows, and returns how many there are.
+// Fills the first rows, and returns how many there are. The one after them turns the block over.
+// Eliminating takes time with the square of their number, so they're of the kind that has fewer.
 inline fn Twins.gather(edit self, soft: [i8]) -> Size {
+  proved require soft.size == @frozen.size
+  claim never panics
+  claim @frozen == old @frozen and result < @rows.size
+  claim some_cancel(@rows[..result]) == has_twins(@frozen, soft)
+  claim some_cancel(@rows[..result + 1])
+    == (has_twins(@frozen, soft) or has_opposites(@frozen, soft))
+
+  if @flips.size < soft.count(value => value == 0) {
+    heard = heard_bits(soft)
+    for bit, flip in @flips { @rows[bit] = combine(flip, heard, (a, b) => a & b) }
+    @rows[@flips.size] = heard
+    return @flips.size
+  }
+
+  count = @gather_effects(soft)
+  @rows[count] = @turning
+  proof twins_cancel(@frozen, @effects, soft)
+  proof twins_or_opposites_cancel(@frozen, @effects, @turning, soft)
+  count
+}
+
+// A 1 for each soft value that isn't 0.
+inline fn heard_bits(soft: [i8]) -> Words {
+  require soft.size <= row_bits
+
+  var padded = [i8(0); row_bits], heard = [u32(0); max_words]
+  padded[..soft.size].copy_from(soft)
+  for word in 0..max_words {
+    values = padded[word_bits * word..][..word_bits]
+    heard[word] = masks.bitmask_x32(k => values[31 - k] != 0)
+  }
+
+  heard
+}
+
+// Puts the effects of the unheard bits in the first rows, and returns how many there are.
+inline fn Twins.gather_effects(edit self, soft: [i8]) -> Size {
   proved require soft.size == @frozen.size
   claim never panics
   claim are_gathered(@rows, result, @effects, soft, soft.size)

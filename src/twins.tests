@@ -43,6 +43,26 @@ test "and so they do among the bits that a punctured block sends" (seed: u32, dr
   expect_plain_twins(edit rng, punctured_code(edit rng, 1024), dropout)
 }
 
+// The unheard bits are some or all of those where two readings differ, or where they agree.
+test "and either side of where the rows change from one kind to the other" (seed: u32) {
+  var rng = random.new(seed)
+  code = if rng.chance(0.5) { drawn_code(edit rng, 256) } else { punctured_code(edit rng, 256) }
+  var twins = Twins(code), reading = rng.bytes(code.reading_bytes)
+  first = plain.encode(code.frozen, reading)
+  reading[rng.below(reading.size)] ^= u8(1 << rng.below(8))
+  (second, are_opposite) = (plain.encode(code.frozen, reading), rng.chance(0.5))
+  var order = List.filled_by(code.block_bits, at => at)
+  rng.shuffle(edit order)
+  order.sort_by(at => (first[at] == second[at]) != are_opposite)
+
+  for unheard in [8 * code.reading_bytes, 8 * code.reading_bytes + 1] {
+    var soft = List.filled(code.block_bits, i8(1))
+    for at in order[..unheard] { soft[at] = 0 }
+    expect twins.exist(soft) == plain.has_twins(code.frozen, soft)
+    expect twins.exist_either_way_up(soft) == plain.has_twins_either_way_up(code.frozen, soft)
+  }
+}
+
 fn first_heard(order: [Int], count: Int) -> List<i8> {
   values = [i8(1), -1, 127, -128]
   order.map(turn => if turn < count { values[turn % 4] } else { 0 })
