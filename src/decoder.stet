@@ -137,15 +137,8 @@ pub fn Decoder.decode<n>(edit self, soft: [i8], edit reading: [u8]) fails Lost |
   proof a_clear_block_gives_what_was_sent(book, @frozen, soft)
   proof textbook.a_carrier_is_lost(book, soft)
   proof twins.twins_need_an_unheard_bit(@frozen, soft)
-  is_found = if @block_bits == @full_bits {
-    @read(soft, soft)
-  } else {
-    var full = [i8(0); max_block_bits]
-    full[@full_bits - @block_bits..@full_bits].copy_from(soft)
-    @read(soft, full[..@full_bits])
-  }
-
-  if not is_found { fail Lost {} }
+  found = @find(soft)
+  if found is :nothing or (found is :reading and @twins.exist(soft)) { fail Lost {} }
   reading.copy_from(@reading())
 }
 
@@ -224,7 +217,8 @@ fn Decoder.likelier_candidate<n>(edit self, soft: [i8]) -> Candidate? {
   if @twins.exist_either_way_up(soft) { none } else { best }
 }
 
-// What `decode` makes of a block, if it's taken to be this way up.
+// What the list makes of a block, if it's taken to be this way up. Twins are the same both ways up,
+// so the caller looks for them once.
 fn Decoder.candidate<n>(edit self, way_up: WayUp, soft: [i8]) -> Candidate? {
   spec both = (old self).two_ways(soft)
 
@@ -240,15 +234,15 @@ fn Decoder.candidate<n>(edit self, way_up: WayUp, soft: [i8]) -> Candidate? {
           other == found.reading() or not both.book(way_up).answers(other)
         }
     } else {
-      has_twins(@frozen, soft) or both.book(way_up).is_lost()
+      both.book(way_up).is_lost()
     }
 
   size = @code.reading_bytes
   var values = [i8(0); max_block_bits]
   var bytes = [u8(0); max_block_bits / 8], block = [u8(0); max_block_bits / 8]
   way_up.turn_upright(soft, edit values[..soft.size])
-  proof two_ways.only_zeros_make_twins(@frozen, values[..soft.size], soft)
-  @decode(values[..soft.size], edit bytes[..size]) catch Lost(_) { return none }
+  if @find(values[..soft.size]) is :nothing { return none }
+  bytes[..size].copy_from(@reading())
   prove every other: List<u8> {
     other == bytes[..size] or not both.book(way_up).answers(other)
   } by {
@@ -270,16 +264,38 @@ spec fn Decoder.two_ways<n>(self, soft: [i8]) -> TwoWays {
   TwoWays { frozen: @frozen, soft, list_size: n }
 }
 
-// Takes the soft values of the bits that were sent, and those of the full block, where the others
-// are 0. Returns whether it leaves a reading in `message`. The steps below only see full blocks.
-fn Decoder.read<n>(edit self, sent: [i8], full: [i8]) -> Bool {
+// If there were twins, every path would tie with another, and the shortcut couldn't be sure. So a
+// sure reading needs no search for them.
+type Found = nothing | reading | sure_reading
+
+// Leaves the list's reading in `message`, if it has one.
+inline fn Decoder.find<n>(edit self, soft: [i8]) -> Found {
+  spec book = (old self).textbook(soft)
+
+  require 1 <= n <= max_paths
+  proved require soft.size == @block_bits
+  claim never panics
+  claim (result is :nothing) == book.is_lost()
+  claim if result is not :nothing { book.answers(@reading()) }
+  claim if result is :sure_reading { not has_twins(@frozen, soft) }
+
+  if @block_bits == @full_bits { return @read(soft) }
+  var full = [i8(0); max_block_bits]
+  full[@full_bits - @block_bits..@full_bits].copy_from(soft)
+  @read(full[..@full_bits])
+}
+
+// Does the same for a full block, with 0 for the bits that aren't sent, as do the steps below.
+fn Decoder.read<n>(edit self, full: [i8]) -> Found {
+  spec sent = full[old @full_bits - old @block_bits..]
   spec book = (old self).textbook(sent)
 
   require 1 <= n <= max_paths
-  proved require sent.size == @block_bits, full == in_full(i8(0), sent)
+  proved require full.size == @full_bits, full == in_full(i8(0), sent)
   claim never panics
-  claim result == not (has_twins(@frozen, sent) or book.is_lost())
-  claim if result { book.answers(@reading()) }
+  claim (result is :nothing) == book.is_lost()
+  claim if result is not :nothing { book.answers(@reading()) }
+  claim if result is :sure_reading { not has_twins(@frozen, sent) }
 
   proof textbook.the_empty_path_leads(book, 1 << 20)
   is_sure = @greedy.decode(full, edit @block)
@@ -289,9 +305,7 @@ fn Decoder.read<n>(edit self, sent: [i8], full: [i8]) -> Bool {
   }
 
   is_found = (is_sure and @read_block(full, proof_only(book))) or @read_list(full, proof_only(book))
-
-  // If there were twins, every path would tie with another, and the shortcut couldn't be sure.
-  is_found and (is_sure or not @twins.exist(sent))
+  if not is_found { :nothing } else if is_sure { :sure_reading } else { :reading }
 }
 
 // The textbook's decoder of the same code and block, with a list of the same size. It takes the

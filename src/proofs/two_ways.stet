@@ -3,7 +3,7 @@
 part of two_ways
 
 // Twins and opposites depend only on which bits are unheard.
-pub proof fn only_zeros_make_twins(frozen: [Bool], soft: [i8], other: [i8]) {
+proof fn only_zeros_make_twins(frozen: [Bool], soft: [i8], other: [i8]) {
   require other.size == soft.size, every at in 0..soft.size { (other[at] == 0) == (soft[at] == 0) }
   claim if has_twins(frozen, soft) { has_twins(frozen, other) }
   claim if has_opposites(frozen, soft) { has_opposites(frozen, other) }
