@@ -124,10 +124,12 @@ fn flaws_in(code: Code, to_message: Wiring, block: Words) -> Words {
   found
 }
 
+// The reading's last bit comes first. Its first bits are the least protected, and the elimination
+// starts from the last row, so this way it stops soonest if there are twins.
 fn flips_of(code: Code) -> List<Words> {
   var reading = List.filled(code.reading_bytes, u8(0)), flips = List<Words>()
   blank = code.block_words(reading)
-  for bit in 0..8 * code.reading_bytes {
+  for bit in reverse 0..8 * code.reading_bytes {
     reading[bit / 8] = 0x80 >> (bit % 8)
     flips.push(combine(code.block_words(reading), blank, (a, b) => a ^ b))
     reading[bit / 8] = 0
@@ -186,7 +188,7 @@ inline fn heard_bits(soft: [i8]) -> Words {
 
   var padded = [i8(0); row_bits], heard = [u32(0); max_words]
   padded[..soft.size].copy_from(soft)
-  for word in 0..max_words {
+  for word in 0..soft.size.ceil_div(word_bits) {
     values = padded[word_bits * word..][..word_bits]
     heard[word] = masks.bitmask_x32(k => values[31 - k] != 0)
   }
