@@ -13,7 +13,7 @@
 // The bits of a full block that aren't sent only reach the positions that are frozen for them. Both
 // are left out, so they cost nothing here.
 
-part proofs/twins
+part proofs/flips, proofs/twins
 
 import masks
 import ./code { Code, reads_free_positions }
@@ -27,6 +27,7 @@ import ./definition {
 }
 import ./elimination { eliminate, no_rows_add_up_to_nothing, row_bits, some_add_up_to, some_cancel }
 import ./greedy { is_sure }
+import ./parity
 import ./rows { combine, row_of }
 import ./textbook
 import ./words {
@@ -47,6 +48,7 @@ pub type Twins {
 }
   claim @effects.size == @frozen.size and @rows.size == @frozen.size + 1
   claim are_effects(@frozen, @effects)
+  claim @flips.size <= @frozen.size and are_flips(@frozen, @flips)
   claim bits_in(@turning) == effect(@frozen, same_bits(@frozen.size, true))
 
 pub fn Twins.new(code: Code) -> Twins {
@@ -127,11 +129,24 @@ fn flaws_in(code: Code, to_message: Wiring, block: Words) -> Words {
 // The reading's last bit comes first. Its first bits are the least protected, and the elimination
 // starts from the last row, so this way it stops soonest if there are twins.
 fn flips_of(code: Code) -> List<Words> {
+  claim result.size == 8 * code.reading_bytes and are_flips(code.frozen, result)
+
+  spec size = 8 * code.reading_bytes
+  proof free_in_full(code.frozen)
   var reading = List.filled(code.reading_bytes, u8(0)), flips = List<Words>()
+  prove bits_of(reading) == same_bits(size, false) by { zero_has_no_bits() }
   blank = code.block_words(reading)
   for bit in reverse 0..8 * code.reading_bytes {
+    invariant reading.size == code.reading_bytes and every byte in reading { byte == 0 }
+    invariant flips.size == size - bit
+    invariant every i in 0..flips.size { is_flip(code.frozen, flips[i], size - 1 - i) }
+
     reading[bit / 8] = 0x80 >> (bit % 8)
-    flips.push(combine(code.block_words(reading), blank, (a, b) => a ^ b))
+    proof parity.one_bit_is_set(reading, bit)
+    block = code.block_words(reading)
+    flipped = combine(block, blank, (a, b) => a ^ b)
+    proof words_have_the_flip(code.frozen, bit, block, blank, flipped)
+    flips.push(flipped)
     reading[bit / 8] = 0
   }
 
@@ -170,8 +185,16 @@ inline fn Twins.gather(edit self, soft: [i8]) -> Size {
 
   if @flips.size < soft.count(value => value == 0) {
     heard = heard_bits(soft)
-    for bit, flip in @flips { @rows[bit] = combine(flip, heard, (a, b) => a & b) }
+    for i, flip in @flips {
+      invariant @rows.size == soft.size + 1
+      invariant every done in 0..i { is_masked(@flips[done], heard, @rows[done]) }
+
+      @rows[i] = combine(flip, heard, (a, b) => a & b)
+    }
+
     @rows[@flips.size] = heard
+    proof heard_flips_cancel(@frozen, @flips, soft, heard, @rows[..@flips.size])
+    prove @rows[..@flips.size + 1] == @rows[..@flips.size] + [heard]
     return @flips.size
   }
 
@@ -185,10 +208,18 @@ inline fn Twins.gather(edit self, soft: [i8]) -> Size {
 // A 1 for each soft value that isn't 0.
 inline fn heard_bits(soft: [i8]) -> Words {
   require soft.size <= row_bits
+  claim bits_in(result) == heard_part(soft, same_bits(soft.size, true))
 
   var padded = [i8(0); row_bits], heard = [u32(0); max_words]
   padded[..soft.size].copy_from(soft)
+  proof zero_has_no_bits()
   for word in 0..soft.size.ceil_div(word_bits) {
+    invariant every i in 0..max_words {
+      every k in 0..word_bits {
+        has_bit32(heard[i], 31 - k) == (i < word and padded[word_bits * i + k] != 0)
+      }
+    }
+
     values = padded[word_bits * word..][..word_bits]
     heard[word] = masks.bitmask_x32(k => values[31 - k] != 0)
   }
