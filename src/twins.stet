@@ -185,16 +185,9 @@ inline fn Twins.gather(edit self, soft: [i8]) -> Size {
 
   if @flips.size < soft.count(value => value == 0) {
     heard = heard_bits(soft)
-    for i, flip in @flips {
-      invariant @rows.size == soft.size + 1
-      invariant every done in 0..i { is_masked(@flips[done], heard, @rows[done]) }
-
-      @rows[i] = combine(flip, heard, (a, b) => a & b)
-    }
-
+    for i, flip in @flips { @rows[i] = combine(flip, heard, (a, b) => a & b) }
     @rows[@flips.size] = heard
     proof heard_flips_cancel(@frozen, @flips, soft, heard, @rows[..@flips.size])
-    prove @rows[..@flips.size + 1] == @rows[..@flips.size] + [heard]
     return @flips.size
   }
 
@@ -212,7 +205,6 @@ inline fn heard_bits(soft: [i8]) -> Words {
 
   var padded = [i8(0); row_bits], heard = [u32(0); max_words]
   padded[..soft.size].copy_from(soft)
-  proof zero_has_no_bits()
   for word in 0..soft.size.ceil_div(word_bits) {
     invariant every i in 0..max_words {
       every k in 0..word_bits {

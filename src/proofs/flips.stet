@@ -44,7 +44,6 @@ proof fn words_have_the_flip(frozen: [Bool], bit: Int, block: Words, blank: Word
   claim is_flip(frozen, row, bit)
 
   bits_in_xor(block, blank, row)
-  unfold flips_for(frozen, unit(size, bit))
 }
 
 // Flips add up.
@@ -92,8 +91,6 @@ proof fn flips_add_up(frozen: [Bool], soft: [i8], a: [Bool], b: [Bool]) {
     == xor(heard_flips(frozen, soft, a), heard_flips(frozen, soft, b))
 
   two_blocks_differ_by_flips(frozen, a, b)
-  unfold flips_for(frozen, a)
-  unfold flips_for(frozen, b)
 }
 
 // The rows add up to the heard flips of every change to a reading, and to nothing else.
@@ -113,12 +110,6 @@ spec fn are_heard_flips(frozen: [Bool], soft: [i8], rows: [Words]) -> Bool {
     }
 }
 
-proof fn bits_of_a_mask(word: u32, mask: u32) {
-  claim every k in 0..32 {
-    has_bit32(word & mask, k) == (has_bit32(word, k) and has_bit32(mask, k))
-  } by bits
-}
-
 proof fn masking_keeps_the_heard_part(soft: [i8], flip: Words, heard: Words, row: Words) {
   require soft.size <= row_bits, is_masked(flip, heard, row)
   require bits_in(heard) == heard_part(soft, same_bits(soft.size, true))
@@ -126,9 +117,6 @@ proof fn masking_keeps_the_heard_part(soft: [i8], flip: Words, heard: Words, row
 
   prove every at in 0..row_bits {
     bits_in(row)[at] == (bits_in(flip)[at] and bits_in(heard)[at])
-  } by {
-    unfold is_masked(flip, heard, row)
-    bits_of_a_mask(flip[at / 32], heard[at / 32])
   }
 }
 
@@ -145,9 +133,6 @@ proof fn a_change_is_a_sum(frozen: [Bool], soft: [i8], rows: [Words], count: Int
   claim some_add_up_to(rows[..count], heard_flips(frozen, soft, change))
 
   (last, bit) = (count - 1, unit(rows.size, rows.size - count))
-  prove rows[..count] == rows[..last] + [rows[last]]
-  one_more_row(rows[..last], rows[last], heard_flips(frozen, soft, change))
-  prove bits_in(rows[last]) == heard_flips(frozen, soft, bit)
   if not change[rows.size - count] {
     a_change_is_a_sum(frozen, soft, rows, last, change)
   } else if is_zero(xor(change, bit)) {
@@ -200,7 +185,6 @@ proof fn two_readings_differ_by_a_sum(frozen: [Bool], soft: [i8], rows: [Words],
   if is_zero(change) { bits_decide_bytes(a, b) }
   two_blocks_differ_by_flips(frozen, bits_of(a), bits_of(b))
   a_change_is_a_sum(frozen, soft, rows, rows.size, change)
-  prove rows[..rows.size] == rows
 }
 
 // Two readings whose blocks differ at just these heard bits.
@@ -291,16 +275,12 @@ proof fn heard_flips_cancel(
   claim some_cancel(rows) == has_twins(frozen, soft)
   claim some_cancel(rows + [heard]) == (has_twins(frozen, soft) or has_opposites(frozen, soft))
 
-  unfold are_flips(frozen, flips)
   prove every i in 0..rows.size {
     bits_in(rows[i]) == heard_flips(frozen, soft, unit(rows.size, rows.size - 1 - i))
   } by {
-    unfold is_flip(frozen, flips[i], rows.size - 1 - i)
     masking_keeps_the_heard_part(soft, flips[i], heard, rows[i])
   }
 
   twins_flip_nothing(frozen, soft, rows)
   opposites_flip_everything(frozen, soft, rows)
-  one_more_row(rows, heard, same_bits(row_bits, false))
-  prove xor(same_bits(row_bits, false), bits_in(heard)) == bits_in(heard)
 }
