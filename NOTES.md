@@ -13,6 +13,8 @@ None.
    reading was lost.
 4. What I get for a block doesn't depend on the blocks before it.
 5. Encoding and decoding a block allocate nothing, and ten thousand readings take seconds at most.
+   With 8 paths and a reading of up to 16 bytes they take under a second, at any length, upright or
+   either way up, whatever is unheard.
 6. The positions that fail most in a simulation of the block as it's really sent are the ones that
    are frozen, and the same seed always gives the same code.
 7. Silence is never taken for a reading, and a bare carrier no more often than any other noise,

@@ -111,7 +111,9 @@ with every second one upside down. The 256-bit code is designed for -3 dB, and t
 
 - **Time:** twice as long for noise, and three or four times at the signal that a code is designed
   for. A clear block takes about nine times as long with 8 paths, since the wrong way up always needs
-  the list. So go back to `decode` once you've corrected your phase. These times are for a quiet machine.
+  the list. So go back to `decode` once you've corrected your phase. These times are for a quiet machine,
+  and blocks with no dropout. `decode` can often skip the check of unheard bits, and this call never
+  does, so with a dropout the gap can be far wider, up to [the worst times](#how-fast-it-is).
 - **Readings lost:** no more than if you knew the phase, apart from those dropouts.
 - **Wrong readings:** twice as many from pure noise, which is one in 4,000 blocks with 8 paths. Blocks
   that are too weak to decode give about a third more. An answer with the wrong way up counts as wrong.
@@ -214,7 +216,8 @@ only noise. These are for each block:
 | 256 | 8 | 8 | 55 ns | 1.2 µs | 1.3 µs |
 | 512 | 16 | 16 | 90 ns | 2.5 µs | 4.6 µs |
 
-A decoder for 256 bits and 8 paths holds about 75 KB, of which 64 KB is only used for unheard bits.
+A decoder for 256 bits and 8 paths holds about 83 KB with 8-byte readings, of which 72 KB is only
+used for unheard bits.
 
 - **Any length takes about as long as the power of two above it,** on signals where both lose as
   many. So 264 bits take nearly as long as 512.
@@ -225,10 +228,22 @@ A decoder for 256 bits and 8 paths holds about 75 KB, of which 64 KB is only use
 - **The paths run side by side in vector lanes.** A fork copies no buffer: a path reads its
   ancestor's until it next writes (src/paths.stet). A sorting network picks the survivors
   (src/ranking.stet).
-- **A long dropout can be slow.** When the list finds a reading, Gaussian elimination tells whether
-  the unheard bits hide a difference between two readings (src/twins.stet). Its time goes with the
-  square of their number: about 20 µs for 150 of them, and 0.5 ms for 600. Bits that aren't sent
-  don't count.
+- **Unheard bits take time to check.** When the list finds a reading, Gaussian elimination tells
+  whether they hide a difference between two readings (src/twins.stet). Its time goes with the square
+  of their number, or of the reading's bits if those are fewer. Bits that aren't sent don't count.
+
+With 8 paths and a reading of up to 16 bytes, ten thousand blocks of any length take under a second,
+upright or either way up, whatever is unheard. A larger reading can take longer. **The worst that was
+measured is 7.3 s,** for 88 bytes, or 9.3 s without AVX-512. These are the longest times for ten
+thousand blocks of 1,024 bits, with 8 paths and either call. The dropouts grow by 8 values at a time,
+at either end or scattered:
+
+| Bytes in a reading | 2 | 8 | 16 | 24 | 32 | 48 | 64 | 88 | 112 |
+|-|-:|-:|-:|-:|-:|-:|-:|-:|-:|
+| Seconds | 0.15 | 0.3 | 0.5 | 0.7 | 1.1 | 3.0 | 5.2 | 7.3 | 4.5 |
+| Seconds without AVX-512 | 0.2 | 0.5 | 0.7 | 1.2 | 2.1 | 3.9 | 6.7 | 9.3 | 5.1 |
+
+    stet build bench/dropouts.stet -o tmp/dropouts && tmp/dropouts
 
 ## What's proved
 
@@ -306,6 +321,8 @@ project that uses the package, it takes a few minutes, since some of the decoder
   just a few codes.
 - Speed and losses at full size, and that a meter's design still gives the same code (test/ten_thousand.stet).
 - Speed, losses and wrong readings either way up, on a few codes (test/way_up.sh).
+- That ten thousand blocks take under a second whatever is unheard, on drawn dropouts for one code of
+  each length, with readings of up to 16 bytes (test/dropouts.sh).
 - The six powers of two keep their designs, blocks and answers, for one code of each (test/in_service.stet).
 - The losses at other lengths, that extra bits don't lose more readings than the power of two below,
   and that a block takes at most twice as long as the one above. Those are measured on some codes
