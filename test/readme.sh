@@ -9,8 +9,20 @@ refuse() {
   exit 1
 }
 
+# A rate belongs in a table, beside the code and the signal that it holds for.
+if grep -v '^|' README.md | awk -v RS= '/[Ww]rong|misread/ { $1 = $1; print }' \
+    | grep -oE '.{0,40}(one (in|for every) [0-9]|[0-9]%).{0,40}'; then
+  refuse "README.md gives these rates outside a table"
+fi
+
 stet build bench/wrong.stet -o "$folder/wrong"
 "$folder/wrong" > "$folder/measured"
+
+# The rows with arrows are for either way up, and slow/way_up.sh checks those.
+if awk -v RS= '/\| Wrong \|/ && !/→/' README.md | grep -v '^|-' | grep -vxFf "$folder/measured"; then
+  refuse "README.md gives these rows, which weren't measured"
+fi
+
 if grep -vxFf README.md "$folder/measured"; then
   refuse "README.md leaves out these measurements"
 fi
