@@ -28,6 +28,8 @@ None.
 10. If I ask for either way up, changing the sign of every soft value never changes the reading that
     I get, or whether it's lost. It only changes which way up I'm told it was. That's for values from
     -127 to 127.
+11. Each rate that README.md gives for wrong readings names the code and signal that it holds for,
+    and I can reproduce it.
 
 ## Other rules
 - A reading is any bytes, of a size that's fixed for each code.

@@ -5,6 +5,10 @@ water meter under an iron cover. This Stet package adds a checksum to a reading,
 and decodes soft values by successive cancellation with a short list of paths. It also has the
 simulated channel that chooses the frozen bits.
 
+**A reading that comes back can still be wrong.** Before you trust one:
+
+- [Measure your own code](#measuring-your-own-code), since some give far more wrong readings than others.
+
 ## Using it
 
 Add it to your project with `stet add PATH/TO/THIS/FOLDER meters/polar`, and then:
@@ -51,8 +55,8 @@ fn main() {
   no idea. Scale your demodulator's output so that it's typically about 32 in size, and clip it at
   127. The decoder uses min-sum in integers, so it needs no estimate of the noise.
 - **`snr`** is Es/N0 in decibels: the energy of each sent bit over the noise's density.
-- **A wrong reading can pass by chance.** With 8 paths, expect one for every 2,000 to 6,000 blocks
-  that are too weak to decode, and one for every 8,000 of pure noise. More paths give more.
+- **A wrong reading can pass its checksum,** and some codes give far more than others. See
+  [Wrong readings](#wrong-readings).
 - **Give 0 for each bit that wasn't heard,** as in a dropout or a block that was cut short. If any two
   readings have blocks that differ only at those positions, the block is lost, whichever reading was
   sent. Only exactly 0 counts as unheard, so 1 and -1 are heard.
@@ -70,6 +74,80 @@ one strength at a time, and bench/traffic.stet on a busy receiver's mix:
     stet build demo/main.stet -o tmp/demo && tmp/demo
     stet build bench/main.stet -o tmp/bench && tmp/bench
     stet build bench/traffic.stet -o tmp/traffic && tmp/traffic
+
+### Wrong readings
+
+No rate of wrong readings holds for every code. Each row here is a million random readings, given to
+`decode` with 8 paths, and holds only for its own code and signal. The designs have the default
+trials and seed. More paths give more wrong readings.
+
+| Code | Designed for | Heard at | Lost | Wrong | Lost for each wrong one |
+|-|-:|-:|-:|-:|-:|
+| 8 bytes in 256 bits | -3 dB | -3 dB | 675 | 0 | - |
+| 8 bytes in 256 bits | -3 dB | -4 dB | 24,790 | 9 | 2,754 |
+| 8 bytes in 256 bits | -3 dB | -6 dB | 621,770 | 112 | 5,552 |
+| 8 bytes in 256 bits | -3 dB | only noise | 999,873 | 127 | 7,873 |
+| 5 bytes in 144 bits | -3 dB | -3 dB | 52,469 | 112 | 468 |
+| 4 bytes in 80 bits | 0 dB | +1 dB | 785 | 21 | 37 |
+| 4 bytes in 80 bits | 0 dB | 0 dB | 15,723 | 143 | 110 |
+| 4 bytes in 80 bits | 0 dB | -1 dB | 112,935 | 471 | 240 |
+
+**Another code can be far worse, so you can't tell the wrong readings from the number that are lost.**
+For each reading that it loses, the 80-bit code at +1 dB gives 150 times as many wrong ones as the
+256-bit code at -6 dB. It's the worst of over a thousand designs that were tried, but that's no limit,
+least of all for a frozen list that you make by hand.
+
+The reason is that a design looks only at which positions fail, and not at how far apart the readings'
+blocks are. The checksum turns away nearly every wrong path, but it can't choose between two real
+readings, and in some codes their blocks are very close. In the 80-bit code, those of `00 42 13 37` and
+`02 62 51 37` differ in only 8 bits, so mishearing 5 of them gives the other reading. Every reading has
+such a neighbor, and most of that code's wrong readings are one. A stronger signal cuts the losses
+faster than it cuts those, so the last column gets worse as the signal gets better.
+
+bench/wrong.stet prints this table:
+
+    stet build bench/wrong.stet -o tmp/wrong && tmp/wrong
+
+### Measuring your own code
+
+Do this before you put a code in meters, since it can't be changed afterward. Add the package to a
+project as above, and save this as measure/main.stet:
+
+```stet
+import meters/polar { Channel, Decoder, Design, Lost }
+import random
+
+fn main() {
+  // Put your own design here, and then the signal that it's heard at, and your number of paths.
+  code = Design { block_bits: 80, reading_bytes: 4, snr: 0.0 }.code()
+  var channel = Channel(snr: 0.0, seed: 3), decoder = Decoder<8>(code)
+
+  var block = List.filled(code.block_bytes(), u8(0)), soft = List.filled(code.block_bits, i8(0))
+  var reading = List.filled(code.reading_bytes, u8(0)), rng = random.new(2), lost = 0, wrong = 0
+  for _ in 0..1_000_000 {
+    sent = rng.bytes(code.reading_bytes)
+    code.encode(sent, edit block)
+    channel.send(block, edit soft)
+    decoder.decode(soft, edit reading) catch Lost(_) {
+      lost += 1
+      continue
+    }
+
+    if reading != sent { wrong += 1 }
+  }
+
+  Console.print("{lost} lost, {wrong} wrong")  // This prints 15723 lost, 143 wrong.
+}
+```
+
+Build it, since `stet run` doesn't optimize. It then takes a few seconds:
+
+    stet build measure/main.stet -o tmp/measure && tmp/measure
+
+With the code and signal of any row of the last table, it prints that row's counts. For only noise, the
+signal is `-F64.infinity()`. For a frozen list that you've stored, import `Code` and use `Code(frozen)`.
+Try signals either side of the one that you expect, and send more readings if only a few are wrong,
+since a small count is mostly chance. If too many are wrong, try another length or design.
 
 ### Reading a block either way up
 
@@ -115,8 +193,9 @@ with every second one upside down. The 256-bit code is designed for -3 dB, and t
   and blocks with no dropout. `decode` can often skip the check of unheard bits, and this call never
   does, so with a dropout the gap can be far wider, up to [the worst times](#how-fast-it-is).
 - **Readings lost:** no more than if you knew the phase, apart from those dropouts.
-- **Wrong readings:** twice as many from pure noise, which is one in 4,000 blocks with 8 paths. Blocks
-  that are too weak to decode give about a third more. An answer with the wrong way up counts as wrong.
+- **Wrong readings:** with the 256-bit code and 8 paths, about twice as many from only noise, and
+  about a third more at -4 and -6 dB. Another code may differ. An answer with the wrong way up counts
+  as wrong.
 
 To measure another code, change bench/way_up.stet:
 
@@ -290,7 +369,7 @@ And for `decode_either_way_up`:
 Where the proofs stop:
 
 - With noise, the reading that you get isn't proved to be the one that was sent. A wrong one can pass
-  its checksum, and how often that happens is only measured. REVIEWS.md has the worst cases found.
+  its checksum, and how often that happens is [only measured](#wrong-readings).
 - To prove another size of list, have demo/main.stet make a decoder of that size and call each method
   that you use, and run `stet prove`. The demo only calls `decode`, so changing its size alone proves
   nothing more about `decode_either_way_up`.
@@ -318,7 +397,9 @@ project that uses the package, it takes a few minutes, since some of the decoder
 - The channel mishears as often as theory says, a design counts the same failures as a plain simulation
   of the bits that are sent, and a seed decides the code.
 - Noise, a noisy carrier and a block that's too weak seldom give a wrong reading. That's tested on
-  just a few codes.
+  just a few codes, and doesn't hold equally for all.
+- The counts of lost and wrong readings in this page's tables of them are the ones that the benchmarks
+  measure, and its two whole programs print what they say (test/readme.sh and slow/way_up.sh).
 - Speed and losses at full size, and that a meter's design still gives the same code (test/ten_thousand.stet).
 - Speed, losses and wrong readings either way up, on a few codes (test/way_up.sh).
 - That ten thousand blocks take under a second whatever is unheard, on drawn dropouts for one code of
