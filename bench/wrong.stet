@@ -1,19 +1,39 @@
 // Counts lost and wrong readings, and prints them as the rows of README.md's tables.
 
 import polar { Channel, Decoder, Design, Lost }
-import random
+import random { Rng }
+
+// What happens to a block from some position on.
+type Mishap = turns_over(Size) | fades(Size) | ends(Size)
+
+fn Mishap.spoil(self, edit rng: Rng, edit soft: [i8]) {
+  match self {
+    :turns_over(from) => for edit value in soft[from..] { value = -value }
+    :fades(from) => for edit value in soft[from..] { value = i8(rng.between(-4, 4)) }
+    :ends(from) => for edit value in soft[from..] { value = 0 }
+  }
+}
+
+fn Mishap.words(self) -> Text {
+  match self {
+    :turns_over(from) => "Signs changed from {from} on"
+    :fades(from) => "-4 to 4 from {from} on"
+    :ends(from) => "0 from {from} on"
+  }
+}
 
 data Tally { lost: Int = 0, wrong: Int = 0 }
 
-fn measure(design: Design, snr: F64, readings: Size) -> Tally {
+fn measure(design: Design, snr: F64, readings: Size, mishap: Mishap? = none) -> Tally {
   code = design.code()
-  var rng = random.new(2), channel = Channel(snr, 3)
+  var rng = random.new(2), channel = Channel(snr, 3), faint = random.new(4)
   var block = List.filled(code.block_bytes(), u8(0)), soft = List.filled(code.block_bits, i8(0))
   var decoder = Decoder<8>(code), reading = List.filled(code.reading_bytes, u8(0)), tally = Tally {}
   for _ in 0..readings {
     sent = rng.bytes(code.reading_bytes)
     code.encode(sent, edit block)
     channel.send(block, edit soft)
+    if mishap is some(what) { what.spoil(edit faint, edit soft) }
     decoder.decode(soft, edit reading) catch Lost(_) {
       tally.lost += 1
       continue
@@ -40,12 +60,29 @@ fn print_noise(design: Design, snr: F64) {
   print_row(design, snr, [lost.with_commas(), wrong.with_commas(), ratio])
 }
 
+fn print_mishap(design: Design, snr: F64, mishap: Mishap) {
+  readings = 100_000
+  Tally { lost, wrong } = measure(design, snr, readings, mishap)
+  shares = [lost, wrong].map(count => "{(100.0 * F64(count) / F64(readings)).to_fixed(1)}%")
+  print_row(design, snr, [mishap.words()] + shares)
+}
+
 fn main() {
   meter = Design { block_bits: 256, reading_bytes: 8, snr: -3.0 }
+  dense = Design { block_bits: 256, reading_bytes: 18, snr: 0.0 }
+
   Console.print("| Code | Designed for | Heard at | Lost | Wrong | Lost for each wrong one |")
   for snr in [-3.0, -4.0, -6.0, -F64.infinity()] { print_noise(meter, snr) }
   print_noise(Design { block_bits: 144, reading_bytes: 5, snr: -3.0 }, -3.0)
   for snr in [1.0, 0.0, -1.0] {
     print_noise(Design { block_bits: 80, reading_bytes: 4, snr: 0.0 }, snr)
   }
+
+  Console.print("\n| Code | Designed for | Heard at | Soft values | Lost | Wrong |")
+  print_mishap(Design { block_bits: 152, reading_bytes: 12, snr: 2.0 }, 5.0, :turns_over(89))
+  print_mishap(meter, 3.0, :turns_over(110))
+  print_mishap(dense, 6.0, :fades(197))
+  print_mishap(meter, 3.0, :fades(129))
+  print_mishap(dense, 6.0, :ends(197))
+  print_mishap(dense, 3.0, :ends(199))
 }
