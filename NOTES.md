@@ -30,6 +30,9 @@ None.
     -127 to 127.
 11. Each rate that README.md gives for wrong readings names the code and signal that it holds for,
     and I can reproduce it.
+12. It's my job to hold the phase for a whole block or else drop that block, and to give exactly 0
+    once the signal has gone. The decoder doesn't guess whether I did. README.md tells me so before I
+    trust a reading, and that a block which only just tells two readings apart can still be misread.
 
 ## Other rules
 - A reading is any bytes, of a size that's fixed for each code.

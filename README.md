@@ -8,6 +8,11 @@ simulated channel that chooses the frozen bits.
 **A reading that comes back can still be wrong.** Before you trust one:
 
 - [Measure your own code](#measuring-your-own-code), since some give far more wrong readings than others.
+- Hold your receiver's phase for a whole block, or else drop that block.
+- Give exactly 0 for each soft value once the signal has gone.
+- Even then, a block that only just tells two readings apart can be misread.
+
+[Three limits](#three-limits) says how often those last three give a wrong reading.
 
 ## Using it
 
@@ -60,8 +65,6 @@ fn main() {
 - **Give 0 for each bit that wasn't heard,** as in a dropout or a block that was cut short. If any two
   readings have blocks that differ only at those positions, the block is lost, whichever reading was
   sent. Only exactly 0 counts as unheard, so 1 and -1 are heard.
-- **A block that only just tells two readings apart can still be misread,** if noise hits the few
-  bits that matter. The checksum can't help, since both readings pass it.
 - **A code with no frozen positions protects a reading poorly.** That's one whose reading and
   checksum fill the block, such as 2 bytes in 32 bits. It's allowed, but one misheard bit can turn a
   bare carrier into a reading.
@@ -74,6 +77,34 @@ one strength at a time, and bench/traffic.stet on a busy receiver's mix:
     stet build demo/main.stet -o tmp/demo && tmp/demo
     stet build bench/main.stet -o tmp/bench && tmp/bench
     stet build bench/traffic.stet -o tmp/traffic && tmp/traffic
+
+### Three limits
+
+In each of these, the same soft values could have come from another reading. The decoder can't know
+that they didn't, so it may give that reading, with a good checksum. Reading either way up doesn't help.
+
+1. **A block that turns over partway can be misread.** With the rest of its signs changed, it may be
+   only a few bits from another reading's block. **It's your job to hold the phase for a whole block,
+   or else to drop that block.**
+2. **So can a block that fades to faint noise.** The decoder takes even a 1 or a -1 as heard, so noise
+   chooses between readings that the rest of the block doesn't tell apart. **It's your job to give
+   exactly 0 once the signal has gone.** If too little is left, the block is then lost.
+3. **So can a block that only just tells two readings apart,** if noise hits the few bits that matter.
+   One misheard bit can be enough. **This remains even if you do your job.**
+
+Each row is 100,000 random readings, given to `decode` with 8 paths. Positions count from 0, and the
+designs have the default trials and seed. These positions are among the worst that were found for
+these codes, and another code has its own. The first two rows are the first limit, and the next two
+the second. Then comes that fade with 0s in its place, and last the third limit.
+
+| Code | Designed for | Heard at | Soft values | Lost | Wrong |
+|-|-:|-:|-|-:|-:|
+| 12 bytes in 152 bits | +2 dB | +5 dB | Signs changed from 89 on | 56.3% | 43.7% |
+| 8 bytes in 256 bits | -3 dB | +3 dB | Signs changed from 110 on | 97.6% | 2.4% |
+| 18 bytes in 256 bits | 0 dB | +6 dB | -4 to 4 from 197 on | 64.0% | 18.1% |
+| 8 bytes in 256 bits | -3 dB | +3 dB | -4 to 4 from 129 on | 99.7% | 0.2% |
+| 18 bytes in 256 bits | 0 dB | +6 dB | 0 from 197 on | 100.0% | 0.0% |
+| 18 bytes in 256 bits | 0 dB | +3 dB | 0 from 199 on | 44.3% | 3.8% |
 
 ### Wrong readings
 
@@ -104,7 +135,7 @@ readings, and in some codes their blocks are very close. In the 80-bit code, tho
 such a neighbor, and most of that code's wrong readings are one. A stronger signal cuts the losses
 faster than it cuts those, so the last column gets worse as the signal gets better.
 
-bench/wrong.stet prints this table:
+bench/wrong.stet prints this table, and the one for the three limits:
 
     stet build bench/wrong.stet -o tmp/wrong && tmp/wrong
 
@@ -166,7 +197,8 @@ if way_up is :upside_down { Console.print("the phase is half a turn out") }
 It works with every code and list, and meters send the same as ever. The block is decoded both ways,
 and you get the likelier reading, or in a tie the smaller one. It fails just as `decode` does.
 
-- **A block has to be upside down as a whole.** One that turns over partway through is usually lost.
+- **A block has to be upside down as a whole.** One that turns over partway through can give a wrong
+  reading, so [drop it](#three-limits).
 - **-128 counts as -127,** since it has no opposite.
 - **A long dropout is lost a little sooner.** The block is also lost if one reading, upside down,
   would sound just as another does upright at every position that was heard.
@@ -190,8 +222,9 @@ with every second one upside down. The 256-bit code is designed for -3 dB, and t
 - **Time:** twice as long for noise, and three or four times at the signal that a code is designed
   for. A clear block takes about nine times as long with 8 paths, since the wrong way up always needs
   the list. So go back to `decode` once you've corrected your phase. These times are for a quiet machine,
-  and blocks with no dropout. `decode` can often skip the check of unheard bits, and this call never
-  does, so with a dropout the gap can be far wider, up to [the worst times](#how-fast-it-is).
+  and blocks with no dropout. `decode` can often give a reading without checking the unheard bits, and
+  this call can't. So with a dropout the gap can be far wider, up to
+  [the worst times](#how-fast-it-is).
 - **Readings lost:** no more than if you knew the phase, apart from those dropouts.
 - **Wrong readings:** with the 256-bit code and 8 paths, about twice as many from only noise, and
   about a third more at -4 and -6 dB. Another code may differ. An answer with the wrong way up counts
@@ -398,8 +431,9 @@ project that uses the package, it takes a few minutes, since some of the decoder
   of the bits that are sent, and a seed decides the code.
 - Noise, a noisy carrier and a block that's too weak seldom give a wrong reading. That's tested on
   just a few codes, and doesn't hold equally for all.
-- The counts of lost and wrong readings in this page's tables of them are the ones that the benchmarks
-  measure, and its two whole programs print what they say (test/readme.sh and slow/way_up.sh).
+- The blocks of the three limits give the readings that they always have (src/misread.tests).
+- The three tables here that count wrong readings have the counts that their benchmarks measure, and
+  the two whole programs print what they say (test/readme.sh and slow/way_up.sh).
 - Speed and losses at full size, and that a meter's design still gives the same code (test/ten_thousand.stet).
 - Speed, losses and wrong readings either way up, on a few codes (test/way_up.sh).
 - That ten thousand blocks take under a second whatever is unheard, on drawn dropouts for one code of

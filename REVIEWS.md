@@ -104,3 +104,7 @@ For the owner to decide. README.md says that 1 and -1 count as heard, but not wh
    Then 18% come back wrong, from either call, where with 0s every block is lost. With README.md's
    8-byte code, heard at 3 dB for its first 129 values, it's 0.2%. Does your receiver notice that a
    signal has gone, and give 0s from there on?
+
+The owner has since decided what these last two reviews left open. Codes and answers stay as they are.
+Holding the phase and giving 0s are the caller's job, and README.md gives each limit and rate with its
+code and signal. Long dropouts are now quick for readings of up to 16 bytes.
