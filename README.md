@@ -292,7 +292,7 @@ full block, with its first P positions frozen and a soft value of 0 for each bit
 The first `stet add` takes about four minutes on four cores, while Stet checks the package. It hasn't
 hung. The work is cached, so it's quick the next time on that machine.
 
-It then reports about 110 "unproved guards that could panic and 1 loop that may not terminate". A
+It then reports about 115 "unproved guards that could panic and 1 loop that may not terminate". A
 guard is a check made at run time, such as that an index is in range. The report counts those that Stet
 couldn't rule out by itself, since `stet add` doesn't run the package's proofs. They aren't faults that
 it found, and you don't have to change or grant anything.
