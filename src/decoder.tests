@@ -2,33 +2,22 @@ import codec
 import random { Rng }
 import ./design { Design }
 import ./plain { Survivor }
+import ./receiver { Receiver }
 import ./samples {
-  Signal, any_code, designed_code, drawn_code, partly_heard, punctured_code, soft_for, soft_values,
-}
-
-const meter = Design { block_bits: 64, reading_bytes: 2, snr: -1.0, trials: 300 }
-
-// Returns none if the reading was lost, which has to leave the caller's buffer as it was.
-fn Decoder.reading_in<n>(edit self, soft: [i8]) -> List<u8>? {
-  var reading = List.filled(@message.size - 2, u8(0xa5))
-  @decode(soft, edit reading) catch Lost(_) {
-    expect reading.all(byte => byte == 0xa5)
-    return none
-  }
-
-  reading
+  Signal, any_code, dense, designed_code, drawn_code, frame, from_hex, meter, noiseless,
+  partly_heard, punctured_code, short, soft_for, soft_values,
 }
 
 fn expect_clear_reading(edit rng: Rng, code: Code) {
   reading = rng.bytes(code.reading_bytes)
-  soft = soft_for(code, reading, F64.infinity(), 0)
-  var decoder = Decoder<8>(code), single = Decoder<1>(code)
-  expect decoder.reading_in(soft) == reading
-  expect single.reading_in(soft) == reading
+  soft = noiseless(code, reading)
+  var receiver = Receiver<8>(code), single = Receiver<1>(code)
+  expect receiver.decode(soft) == reading
+  expect single.decode(soft) == reading
 
   // It makes no difference how strong each value is, so long as its sign is right.
   uneven = soft.map(value => value.sign() * i8(rng.between(1, 127)))
-  expect decoder.reading_in(uneven) == reading
+  expect receiver.decode(uneven) == reading
 }
 
 test "without noise, a reading comes back as it was sent" (seed: u32) {
@@ -44,25 +33,25 @@ test "and so it does at every length" {
 
 test "without noise, each of the shortest readings comes back" {
   code = each(
-    Design { ..meter, block_bits: 32, reading_bytes: 1 }.code(),
+    Design { ..short, block_bits: 32, reading_bytes: 1, trials: 300 }.code(),
     Code(List.filled_by(40, at => at >= 24)),
     Code(List.filled_by(1016, at => at >= 24)),
   )
 
-  var decoder = Decoder<8>(code)
+  var receiver = Receiver<8>(code)
   for byte in 0..256 {
-    expect decoder.reading_in(soft_for(code, [u8(byte)], F64.infinity(), 0)) == [u8(byte)]
+    expect receiver.decode(noiseless(code, [u8(byte)])) == [u8(byte)]
   }
 }
 
 test "the answer is the likeliest survivor that passes its checksum, or else none" {
-  code = meter.code()
-  var decoder = Decoder<8>(code), lost = 0, rescued = 0
+  code = Design { ..short, trials: 300 }.code()
+  var receiver = Receiver<8>(code), lost = 0, rescued = 0
   for seed in 0..60 {
     soft = soft_for(code, [u8(seed), 7], -2.0, seed)
     survivors = plain.survivors(code.frozen, soft, 8)
     expected = plain.answer(code.frozen, soft, survivors)
-    expect decoder.reading_in(soft).map(reading => plain.bits_of(reading)) == expected
+    expect receiver.decode(soft).map(reading => plain.bits_of(reading)) == expected
 
     likeliest = survivors.sorted_by(path => path.metric)[..1]
     if expected is none {
@@ -76,11 +65,11 @@ test "the answer is the likeliest survivor that passes its checksum, or else non
 }
 
 fn expect_plain_answers<n>(edit rng: Rng, code: Code, signals: [Signal]) {
-  var decoder = Decoder<n>(code)
+  var receiver = Receiver<n>(code)
   for signal in signals {
     soft = soft_values(edit rng, signal, code)
     expected = plain.answer(code.frozen, soft, plain.survivors(code.frozen, soft, n))
-    expect decoder.reading_in(soft).map(reading => plain.bits_of(reading)) == expected
+    expect receiver.decode(soft).map(reading => plain.bits_of(reading)) == expected
   }
 }
 
@@ -153,14 +142,14 @@ test "and so it is by each route to an answer, at lengths of every scale" {
 
   // A long code with much to spare hardly ever needs a later survivor.
   code = Design { block_bits, reading_bytes: 3 * block_bits / 32 - 2, snr: 2.0, trials: 50 }.code()
-  var decoder = Decoder<8>(code), rng = random.new(1), routes = Set<Route>()
+  var receiver = Receiver<8>(code), rng = random.new(1), routes = Set<Route>()
   for _ in 0..300 {
     soft = soft_values(edit rng, if rng.chance(0.5) { :marginal } else { :coarse }, code)
     survivors = plain.survivors(code.frozen, soft, 8)
-    answer = decoder.reading_in(soft)
+    answer = receiver.decode(soft)
     expect answer.map(reading => plain.bits_of(reading))
       == plain.answer(code.frozen, soft, survivors)
-    routes.add(decoder.route_of(soft, survivors))
+    routes.add(receiver.decoder.route_of(soft, survivors))
     if routes.size == Route.all.size { break }
   }
 
@@ -170,11 +159,11 @@ test "and so it is by each route to an answer, at lengths of every scale" {
 // At these strengths, some blocks take the shortcut, some leave the list early and some are lost.
 fn expect_plain_traffic<n>(block_bits: BlockBits, reading_bytes: Size, blocks: Size) {
   code = Design { block_bits, reading_bytes, snr: -3.0, trials: 200 }.code()
-  var decoder = Decoder<n>(code), rng = random.new(1)
+  var receiver = Receiver<n>(code), rng = random.new(1)
   for seed in 0..blocks {
     soft = soft_for(code, rng.bytes(reading_bytes), -6.5 + 5.0 * F64(seed) / F64(blocks), seed)
     expected = plain.answer(code.frozen, soft, plain.survivors(code.frozen, soft, n))
-    expect decoder.reading_in(soft).map(reading => plain.bits_of(reading)) == expected
+    expect receiver.decode(soft).map(reading => plain.bits_of(reading)) == expected
   }
 }
 
@@ -197,23 +186,23 @@ test "and so it is on the loudest blocks" {
     Code(List.filled_by(1024, at => at % 512 < 500)),
   )
 
-  clear = soft_for(code, List.filled(code.reading_bytes, u8(0x5c)), F64.infinity(), 0)
-  var decoder = Decoder<5>(code)
+  clear = noiseless(code, List.filled(code.reading_bytes, u8(0x5c)))
+  var receiver = Receiver<5>(code)
 
   // The first two are either side of the most that the shortcut takes.
   for (zero, one) in [(i8(31), i8(-31)), (32, -32), (127, -128), (-128, 127), (-128, -128)] {
     soft = clear.map(value => if value > 0 { zero } else { one })
     expected = plain.answer(code.frozen, soft, plain.survivors(code.frozen, soft, 5))
-    expect decoder.reading_in(soft).map(reading => plain.bits_of(reading)) == expected
+    expect receiver.decode(soft).map(reading => plain.bits_of(reading)) == expected
   }
 }
 
 // Two readings' blocks are heard at once, so both survive, and both pass.
 test "of two paths that pass, the likelier wins, and in a tie the smaller reading" {
   (low_strength, high_strength, winner) = each((51, 50, u8(3)), (50, 51, u8(200)), (50, 50, u8(3)))
-  code = Design { ..meter, reading_bytes: 1 }.code()
-  low = soft_for(code, [3], F64.infinity(), 0)
-  high = soft_for(code, [200], F64.infinity(), 0)
+  code = Design { ..short, reading_bytes: 1, trials: 300 }.code()
+  low = noiseless(code, [3])
+  high = noiseless(code, [200])
   var soft =
     List.filled_by(64, i => i8(low_strength * low[i].sign() + high_strength * high[i].sign()))
 
@@ -224,36 +213,36 @@ test "of two paths that pass, the likelier wins, and in a tie the smaller readin
     .filter(path => plain.reading_of([path], soft) is not none)
   expect passing.size == 2
 
-  var decoder = Decoder<32>(code)
-  expect decoder.reading_in(soft) == [winner]
+  var receiver = Receiver<32>(code)
+  expect receiver.decode(soft) == [winner]
 }
 
 test "a block that's cut short is lost once another reading begins with the same bits" {
-  code = Design { block_bits: 256, reading_bytes: 18, snr: 0.0 }.code()
+  code = dense.code()
   sent = "METER-0042 0001337"
-  twin = codec.from_hex("218554451261f0303432a0a9b03031333336") else panic("it's hex")
-  var decoder = Decoder<8>(code)
-  expect decoder.reading_in(partly_heard(code, sent, at => at >= 197)) is none
-  expect decoder.reading_in(partly_heard(code, twin, at => at >= 197)) is none
-  expect decoder.reading_in(partly_heard(code, sent, at => at >= 198)) == sent.bytes
+  twin = from_hex("218554451261f0303432a0a9b03031333336")
+  var receiver = Receiver<8>(code)
+  expect receiver.decode(partly_heard(code, sent, at => at >= 197)) is none
+  expect receiver.decode(partly_heard(code, twin, at => at >= 197)) is none
+  expect receiver.decode(partly_heard(code, sent, at => at >= 198)) == sent.bytes
 }
 
 test "two readings are lost if all their differences are unheard, and come back if one is heard" {
-  code = Design { block_bits: 64, reading_bytes: 2, snr: -1.0 }.code()
+  code = short.code()
   expect codec.hex(samples.block_for(code, [0x12, 0x34])) == "6b85836d31dfd937"
   expect codec.hex(samples.block_for(code, [0x1a, 0xb5])) == "6ba783e5b9755137"
 
   differences = [10, 14, 24, 28, 32, 36, 40, 42, 44, 46, 48, 52]
-  var single = Decoder<1>(code), decoder = Decoder<8>(code), widest = Decoder<32>(code)
+  var single = Receiver<1>(code), receiver = Receiver<8>(code), widest = Receiver<32>(code)
   for sent in [[u8(0x12), 0x34], [0x1a, 0xb5]] {
     soft = partly_heard(code, sent, at => differences.has(at))
-    expect single.reading_in(soft) is none
-    expect decoder.reading_in(soft) is none
-    expect widest.reading_in(soft) is none
+    expect single.decode(soft) is none
+    expect receiver.decode(soft) is none
+    expect widest.decode(soft) is none
     for heard in differences {
       told_apart = partly_heard(code, sent, at => at != heard and differences.has(at))
-      expect decoder.reading_in(told_apart) == sent
-      expect decoder.reading_in(told_apart.map(value => value.sign())) == sent
+      expect receiver.decode(told_apart) == sent
+      expect receiver.decode(told_apart.map(value => value.sign())) == sent
     }
   }
 }
@@ -271,22 +260,22 @@ fn expect_twins_are_lost(edit rng: Rng, code: Code) {
   first = rng.bytes(code.reading_bytes)
   var second = copy first
   second[rng.below(second.size)] ^= u8(1 << rng.below(8))
-  (a, b) = (soft_for(code, first, F64.infinity(), 0), soft_for(code, second, F64.infinity(), 0))
-  var single = Decoder<1>(code), decoder = Decoder<8>(code), widest = Decoder<32>(code)
+  (a, b) = (noiseless(code, first), noiseless(code, second))
+  var single = Receiver<1>(code), receiver = Receiver<8>(code), widest = Receiver<32>(code)
   for sent in [first, second, rng.bytes(code.reading_bytes)] {
     soft = partly_heard(code, sent, at => a[at] != b[at])
-    expect single.reading_in(soft) is none
-    expect decoder.reading_in(soft) is none
-    expect widest.reading_in(soft) is none
+    expect single.decode(soft) is none
+    expect receiver.decode(soft) is none
+    expect widest.decode(soft) is none
   }
 }
 
 test "a reading comes back through a long dropout, if no other fits what was heard" {
-  code = Design { block_bits: 256, reading_bytes: 8, snr: -3.0 }.code()
-  var decoder = Decoder<8>(code)
+  code = meter.code()
+  var receiver = Receiver<8>(code)
   for (first, last) in [(200, 255), (0, 55), (96, 159)] {
     soft = partly_heard(code, "00421337", at => first <= at <= last)
-    expect decoder.reading_in(soft) == "00421337".bytes
+    expect receiver.decode(soft) == "00421337".bytes
   }
 }
 
@@ -294,15 +283,15 @@ test "a code may have no frozen positions" {
   code = Design { block_bits: 32, reading_bytes: 2, snr: -1.0 }.code()
   expect not code.frozen.has(true)
 
-  var decoder = Decoder<8>(code)
-  expect decoder.reading_in(soft_for(code, [0xff, 0xff], F64.infinity(), 0)) == [0xff, 0xff]
+  var receiver = Receiver<8>(code)
+  expect receiver.decode(noiseless(code, [0xff, 0xff])) == [0xff, 0xff]
 }
 
 test "silence is never taken for a reading" (seed: u32) {
   var rng = random.new(seed)
   code = any_code(edit rng, 32 << rng.below(6))
-  var decoder = Decoder<32>(code)
-  expect decoder.reading_in(List.filled(code.block_bits, i8(0))) is none
+  var receiver = Receiver<32>(code)
+  expect receiver.decode(List.filled(code.block_bits, i8(0))) is none
 }
 
 test "silence fails the checksum for every size of reading" {
@@ -315,18 +304,18 @@ test "silence fails the checksum for every size of reading" {
 test "a carrier that says nothing isn't taken for a reading" {
   (block_bits, reading_bytes) = each((128, 4), (128, 8), (256, 8))
   code = Design { block_bits, reading_bytes, snr: -3.0, trials: 500 }.code()
-  var decoder = Decoder<32>(code)
-  expect decoder.reading_in(List.filled(block_bits, each(i8(32), -32))) is none
+  var receiver = Receiver<32>(code)
+  expect receiver.decode(List.filled(block_bits, each(i8(32), -32))) is none
 }
 
 // The reading ff ff has a checksum of 0, and its block has a single 1.
 test "nor is it when a reading's block is nearly a carrier" {
-  code = Design { ..meter, block_bits: 32 }.code()
+  code = Design { ..short, block_bits: 32, trials: 300 }.code()
   expect samples.block_for(code, [0xff, 0xff]) == [0, 1, 0, 0]
 
-  var decoder = Decoder<32>(code)
-  expect decoder.reading_in([32; 32]) is none
-  expect decoder.reading_in(soft_for(code, [0xff, 0xff], F64.infinity(), 0)) == [0xff, 0xff]
+  var receiver = Receiver<32>(code)
+  expect receiver.decode([32; 32]) is none
+  expect receiver.decode(noiseless(code, [0xff, 0xff])) == [0xff, 0xff]
 }
 
 // Noise weakens the carrier just where some reading's block differs from it, which puts that
@@ -339,25 +328,23 @@ test "nor when noise brings it close to any reading of any code" (seed: u32, is_
 
 fn expect_carrier_is_lost(edit rng: Rng, code: Code, is_inverted: Bool) {
   carrier: i8 = if is_inverted { -1 } else { 1 }
-  clear = soft_for(code, rng.bytes(code.reading_bytes), F64.infinity(), 0)
+  clear = noiseless(code, rng.bytes(code.reading_bytes))
   var soft = clear.map(value => if value.sign() == carrier { 127 * carrier } else { carrier })
   if soft.count(value => value == carrier) > 1 and soft.find(carrier) is some(weak) {
     soft[weak] = -carrier
   }
 
-  var decoder = Decoder<32>(code)
-  expect decoder.reading_in(soft) is none
+  var receiver = Receiver<32>(code)
+  expect receiver.decode(soft) is none
 }
 
 test "a block or a reading of the wrong size is refused" {
-  var decoder = Decoder<8>(meter.code()), reading = [u8(0); 3]
+  var decoder = Decoder<8>(Design { ..short, trials: 300 }.code()), reading = [u8(0); 3]
   size = each(0, 63, 65)
   soft = List.filled(size, i8(1))
   expect decoder.decode(soft, edit reading[..2]) fails WrongSize { expected: 64, found: size }
   expect decoder.decode([1; 64], edit reading) fails WrongSize { expected: 2, found: 3 }
 }
-
-const frame = Design { block_bits: 200, reading_bytes: 8, snr: -2.0 }
 
 test "a reading comes back from a frame of 25 bytes, and by its frozen list alone" {
   set_time_limit(120s)
@@ -367,12 +354,12 @@ test "a reading comes back from a frame of 25 bytes, and by its frozen list alon
   expect samples.block_for(code, "00421337").size == 25
   expect samples.block_for(code, "00421337") == samples.block_for(designed, "00421337")
 
-  clear = soft_for(designed, "00421337", F64.infinity(), 0)
-  var single = Decoder<1>(code), decoder = Decoder<8>(code), widest = Decoder<32>(code)
+  clear = noiseless(designed, "00421337")
+  var single = Receiver<1>(code), receiver = Receiver<8>(code), widest = Receiver<32>(code)
   for soft in [clear, clear.map(value => value.sign())] {
-    expect single.reading_in(soft) == "00421337".bytes
-    expect decoder.reading_in(soft) == "00421337".bytes
-    expect widest.reading_in(soft) == "00421337".bytes
+    expect single.decode(soft) == "00421337".bytes
+    expect receiver.decode(soft) == "00421337".bytes
+    expect widest.decode(soft) == "00421337".bytes
   }
 }
 
@@ -385,19 +372,19 @@ test "a frame's decoder takes only the bits that are sent" {
 }
 
 test "a frame of silence or of a carrier is lost" {
-  var decoder = Decoder<8>(frame.code())
-  for value in [i8(32), -32, 0] { expect decoder.reading_in([value; 200]) is none }
+  var receiver = Receiver<8>(frame.code())
+  for value in [i8(32), -32, 0] { expect receiver.decode([value; 200]) is none }
 }
 
 test "a frame comes back through a dropout, unless too little is left" {
   code = frame.code()
-  var decoder = Decoder<8>(code)
+  var receiver = Receiver<8>(code)
   for (first, last) in [(0, 31), (80, 111), (168, 199)] {
     soft = partly_heard(code, "00421337", at => first <= at <= last)
-    expect decoder.reading_in(soft) == "00421337".bytes
+    expect receiver.decode(soft) == "00421337".bytes
   }
 
-  expect decoder.reading_in(partly_heard(code, "00421337", at => at >= 63)) is none
+  expect receiver.decode(partly_heard(code, "00421337", at => at >= 63)) is none
 }
 
 test "a message may fill a punctured block" {
@@ -406,10 +393,10 @@ test "a message may fill a punctured block" {
   code = Design { block_bits, reading_bytes, snr: 0.0 }.code()
   expect not code.frozen.has(true)
 
-  var decoder = Decoder<8>(code)
+  var receiver = Receiver<8>(code)
   for byte in [u8(0), 0xff] {
     sent = List.filled(reading_bytes, byte)
-    expect decoder.reading_in(partly_heard(code, sent, _ => false)) == sent
-    expect decoder.reading_in(partly_heard(code, sent, at => at <= 16)) is none
+    expect receiver.decode(noiseless(code, sent)) == sent
+    expect receiver.decode(partly_heard(code, sent, at => at <= 16)) is none
   }
 }

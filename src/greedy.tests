@@ -3,7 +3,9 @@ import ./code { Code }
 import ./design { Design }
 import ./paths { Paths, PathsFor }
 import ./plain
-import ./samples { Signal, any_code, block_for, designed_code, drawn_code, soft_for, soft_values }
+import ./samples {
+  Signal, any_code, block_for, designed_code, drawn_code, noiseless, soft_for, soft_values,
+}
 import ./words { write_bytes }
 
 // Returns the bits of the block that the shortcut is sure of.
@@ -118,7 +120,7 @@ test "it's right about the loudest blocks that it takes" (seed: u32) {
   code = designed_code(edit rng, 256 << rng.below(3))
   reading = rng.bytes(code.reading_bytes)
   strength = i8(i16.max_value() / i16(code.block_bits))
-  soft = soft_for(code, reading, F64.infinity(), 0).map(value => value.sign() * strength)
+  soft = noiseless(code, reading, size: strength)
   var greedy = Greedy(code.frozen)
   expect greedy.sure_of(soft) == plain.bits_of(block_for(code, reading))
 }

@@ -1,9 +1,23 @@
 // Codes and blocks for the tests.
 
+import codec
 import random { Rng }
 import ./channel { Channel, Decibels }
 import ./code { BlockBits, Code }
 import ./design { Design }
+import ./way_up { WayUp }
+
+// The design in README.md's first example.
+pub const meter = Design { block_bits: 256, reading_bytes: 8, snr: -3.0 }
+
+// The same reading in 25 bytes, so that the block is punctured.
+pub const frame = Design { block_bits: 200, reading_bytes: 8, snr: -2.0 }
+
+// These two have readings whose blocks are close together.
+pub const short = Design { block_bits: 64, reading_bytes: 2, snr: -1.0 }
+pub const dense = Design { block_bits: 256, reading_bytes: 18, snr: 0.0 }
+
+pub fn from_hex(hex: Str) -> List<u8> { codec.from_hex(hex) else panic("it's hex") }
 
 // Any positions may be frozen, so most of these codes are poor ones that no design would choose.
 pub fn any_code(edit rng: Rng, block_bits: Size) -> Code {
@@ -31,9 +45,15 @@ pub fn soft_for(code: Code, reading: [u8], snr: Decibels, seed: Int) -> List<i8>
   soft
 }
 
-// There's no noise, so each value that's heard is 32 or -32.
+// A reading's block with no noise, in which every value has this size.
+pub fn noiseless(code: Code, reading: [u8], way_up: WayUp = :upright, size: i8 = 32) -> List<i8> {
+  zero = if way_up is :upright { size } else { -size }
+  soft_for(code, reading, F64.infinity(), 0).map(value => value.sign() * zero)
+}
+
+// A noiseless block that has 0 at some positions.
 pub fn partly_heard(code: Code, reading: [u8], is_unheard: fn(Int) -> Bool) -> List<i8> {
-  var soft = soft_for(code, reading, F64.infinity(), 0)
+  var soft = noiseless(code, reading)
   for at, edit value in soft {
     if is_unheard(at) { value = 0 }
   }
@@ -91,7 +111,7 @@ fn patchy_soft(edit rng: Rng, code: Code, reading: [u8]) -> List<i8> {
 pub fn soft_values(edit rng: Rng, signal: Signal, code: Code) -> List<i8> {
   reading = rng.bytes(code.reading_bytes)
   match signal {
-    :clean => soft_for(code, reading, F64.infinity(), 0)
+    :clean => noiseless(code, reading)
     :noisy => soft_for(code, reading, 3.0, rng.below(1 << 32))
     :buried => soft_for(code, reading, -4.0, rng.below(1 << 32))
     :faint => soft_for(code, reading, 0.0, rng.below(1 << 32)).map(value => value / 16)

@@ -1,71 +1,55 @@
-import codec
 import random { Rng }
 import ./code { Code, WrongSize }
-import ./decoder { Decoder, Lost }
 import ./design { Design }
 import ./plain
-import ./samples { Signal, any_code, drawn_code, punctured_code, soft_for, soft_values }
-
-const meter = Design { block_bits: 256, reading_bytes: 8, snr: -3.0 }
-
-// Returns none if the reading was lost, which has to leave the caller's buffer as it was.
-fn read<n>(edit decoder: Decoder<n>, code: Code, soft: [i8]) -> (List<u8>, WayUp)? {
-  var reading = List.filled(code.reading_bytes, u8(0xa5))
-  way_up = decoder.decode_either_way_up(soft, edit reading) catch Lost(_) {
-    expect reading.all(byte => byte == 0xa5)
-    return none
-  }
-
-  (reading, way_up)
+import ./receiver { Receiver }
+import ./samples {
+  Signal, any_code, drawn_code, frame, from_hex, meter, noiseless, partly_heard, punctured_code,
+  short, soft_values,
 }
 
-// There's no noise, and each value has this size.
-fn heard(code: Code, reading: [u8], way_up: WayUp, size: i8 = 32) -> List<i8> {
-  zero = if way_up is :upright { size } else { -size }
-  soft_for(code, reading, F64.infinity(), 0).map(value => value.sign() * zero)
-}
-
-fn expect_both_ways_up<n>(edit decoder: Decoder<n>, code: Code, sent: [u8], size: i8 = 32) {
+fn expect_both_ways_up<n>(edit receiver: Receiver<n>, sent: [u8], size: i8 = 32) {
   for way_up in WayUp.all {
-    expect read(edit decoder, code, heard(code, sent, way_up, size)) == (copy sent, way_up)
+    soft = noiseless(receiver.code, sent, way_up, size)
+    expect receiver.decode_either_way_up(soft) == (copy sent, way_up)
   }
 }
 
 test "a reading comes back either way up, and says which" {
   set_time_limit(120s)
   code = meter.code()
-  var single = Decoder<1>(code), decoder = Decoder<8>(code), widest = Decoder<32>(code)
+  var single = Receiver<1>(code), receiver = Receiver<8>(code), widest = Receiver<32>(code)
   for size in [i8(1), 32, 127] {
-    expect_both_ways_up(edit single, code, "00421337", size)
-    expect_both_ways_up(edit decoder, code, "00421337", size)
-    expect_both_ways_up(edit widest, code, "00421337", size)
+    expect_both_ways_up(edit single, "00421337", size)
+    expect_both_ways_up(edit receiver, "00421337", size)
+    expect_both_ways_up(edit widest, "00421337", size)
   }
 }
 
 test "a receiver that doesn't ask still loses a block that's upside down" {
   set_time_limit(120s)
   code = meter.code()
-  var decoder = Decoder<8>(code), reading = [u8(0); 8]
-  expect decoder.decode(heard(code, "00421337", :upside_down), edit reading) fails Lost {}
+  var receiver = Receiver<8>(code)
+  expect receiver.decode(noiseless(code, "00421337", :upside_down)) is none
 }
 
 test "a block and its complement give the same reading" {
-  code = Design { block_bits: 64, reading_bytes: 2, snr: -1.0 }.code()
-  var decoder = Decoder<8>(code)
+  code = short.code()
+  var receiver = Receiver<8>(code)
   for (hex, way_up) in [("6b85836d31dfd937", WayUp.upright), ("947a7c92ce2026c8", :upside_down)] {
-    block = codec.from_hex(hex) else panic("it's hex")
-    soft = plain.bits_of(block).map(bit => i8(32 - 64 * bit))
-    expect read(edit decoder, code, soft) == ([0x12, 0x34], way_up)
+    soft = plain.bits_of(from_hex(hex)).map(bit => i8(32 - 64 * bit))
+    expect receiver.decode_either_way_up(soft) == ([0x12, 0x34], way_up)
   }
 }
 
 test "a frame comes back upside down from the loudest values, if it's the right size" {
   set_time_limit(120s)
-  code = Design { block_bits: 200, reading_bytes: 8, snr: -2.0 }.code()
-  var decoder = Decoder<8>(code), reading = [u8(7); 9]
-  soft = heard(code, "00421337", :upright).map(value => if value > 0 { i8(-128) } else { 127 })
-  expect read(edit decoder, code, soft) == (copy "00421337".bytes, :upside_down)
+  code = frame.code()
+  var receiver = Receiver<8>(code), reading = [u8(7); 9]
+  soft = noiseless(code, "00421337").map(value => if value > 0 { i8(-128) } else { 127 })
+  expect receiver.decode_either_way_up(soft) == (copy "00421337".bytes, :upside_down)
 
+  edit decoder = receiver.decoder
   expect decoder.decode_either_way_up([32; 256], edit reading[..8]) fails WrongSize {
     expected: 200,
     found: 256,
@@ -78,19 +62,19 @@ test "a frame comes back upside down from the loudest values, if it's the right 
 // Turning a block over changes only the last position of its path.
 test "it makes no difference whether the last position is frozen" {
   sparse = Code(List.filled_by(40, at => at >= 24))
-  var decoder = Decoder<8>(sparse)
-  for byte in 0..256 { expect_both_ways_up(edit decoder, sparse, [u8(byte)]) }
+  var receiver = Receiver<8>(sparse)
+  for byte in 0..256 { expect_both_ways_up(edit receiver, [u8(byte)]) }
 
   full = Code(List.filled(40, false))
-  decoder = Decoder<8>(full)
-  for byte in [u8(0), 0xff] { expect_both_ways_up(edit decoder, full, [byte; 3]) }
+  receiver = Receiver<8>(full)
+  for byte in [u8(0), 0xff] { expect_both_ways_up(edit receiver, [byte; 3]) }
 }
 
 test "silence and a carrier are lost either way up" {
   set_time_limit(120s)
   code = meter.code()
-  var decoder = Decoder<8>(code)
-  for value in [i8(32), -32, 0] { expect read(edit decoder, code, [value; 256]) is none }
+  var receiver = Receiver<8>(code)
+  for value in [i8(32), -32, 0] { expect receiver.decode_either_way_up([value; 256]) is none }
 }
 
 test "without noise, a reading comes back either way up at every length" {
@@ -98,8 +82,8 @@ test "without noise, a reading comes back either way up at every length" {
   var rng = random.new(1)
   for bits in 32..=1024 by 8 {
     code = any_code(edit rng, bits)
-    var decoder = Decoder<3>(code)
-    expect_both_ways_up(edit decoder, code, rng.bytes(code.reading_bytes), i8(rng.between(1, 127)))
+    var receiver = Receiver<3>(code)
+    expect_both_ways_up(edit receiver, rng.bytes(code.reading_bytes), i8(rng.between(1, 127)))
   }
 }
 
@@ -112,19 +96,19 @@ fn turned_over(way_up: WayUp) -> WayUp {
 }
 
 // Also expects that changing every sign changes only which way up the block is said to be.
-fn expect_plain_answer<n>(edit decoder: Decoder<n>, code: Code, soft: [i8]) {
-  answer = read(edit decoder, code, soft)
+fn expect_plain_answer<n>(edit receiver: Receiver<n>, soft: [i8]) {
+  answer = receiver.decode_either_way_up(soft)
   expect answer.map(((reading, way_up)) => (plain.bits_of(reading), way_up is :upside_down))
-    == plain.answer_either_way_up(code.frozen, soft, n)
-  expect read(edit decoder, code, negated(soft))
+    == plain.answer_either_way_up(receiver.code.frozen, soft, n)
+  expect receiver.decode_either_way_up(negated(soft))
     == answer.map(((reading, way_up)) => (reading, turned_over(way_up)))
 }
 
 fn expect_plain_answers<n>(edit rng: Rng, code: Code, signal: Signal) {
-  var decoder = Decoder<n>(code)
+  var receiver = Receiver<n>(code)
   for kind in [signal, :coarse] {
     soft = soft_values(edit rng, kind, code)
-    expect_plain_answer(edit decoder, code, if rng.chance(0.5) { soft } else { negated(soft) })
+    expect_plain_answer(edit receiver, if rng.chance(0.5) { soft } else { negated(soft) })
   }
 }
 
@@ -147,49 +131,46 @@ test "the answer is the likeliest survivor of either way up that passes, for any
 
 // Each reading is heard at its own strength, one upright and the other upside down.
 fn both_at_once(code: Code, up: [u8], up_size: i8, down: [u8], down_size: i8) -> List<i8> {
-  (a, b) = (heard(code, up, :upright, up_size), heard(code, down, :upside_down, down_size))
+  (a, b) = (noiseless(code, up, :upright, up_size), noiseless(code, down, :upside_down, down_size))
   List.filled_by(code.block_bits, at => a[at] + b[at])
 }
 
 test "if a reading passes each way up, the likelier wins, and in a tie the smaller" {
   (low_size, high_size, winner) = each((i8(51), i8(50), u8(3)), (50, 51, 200), (50, 50, 3))
-  code = Design { block_bits: 64, reading_bytes: 1, snr: -1.0, trials: 300 }.code()
+  code = Design { ..short, reading_bytes: 1, trials: 300 }.code()
   var soft = both_at_once(code, [3], low_size, [200], high_size)
 
   // Equal sizes cancel wherever the two disagree. One faint value for each keeps it a tie.
-  faint = heard(code, [3], :upright, 1)
+  faint = noiseless(code, [3], size: 1)
   if soft.find(0) is some(at) { soft[at] = faint[at] }
   if soft.find(0) is some(at) { soft[at] = -faint[at] }
 
-  var decoder = Decoder<32>(code), reading = [u8(0)]
-  decoder.decode(soft, edit reading)
-  expect reading == [3]
-  decoder.decode(negated(soft), edit reading)
-  expect reading == [200]
+  var receiver = Receiver<32>(code)
+  expect receiver.decode(soft) == [3]
+  expect receiver.decode(negated(soft)) == [200]
 
   way_up: WayUp = if winner == 3 { :upright } else { :upside_down }
-  expect read(edit decoder, code, soft) == ([winner], way_up)
-  expect_plain_answer(edit decoder, code, soft)
+  expect receiver.decode_either_way_up(soft) == ([winner], way_up)
+  expect_plain_answer(edit receiver, soft)
 }
 
 test "a block is lost if one reading, upside down, would sound just like another" {
-  code = Design { block_bits: 64, reading_bytes: 1, snr: -1.0, trials: 300 }.code()
+  code = Design { ..short, reading_bytes: 1, trials: 300 }.code()
   soft = both_at_once(code, [3], 16, [200], 16)
-  var decoder = Decoder<32>(code), reading = [u8(0)]
-  expect read(edit decoder, code, soft) is none
-  expect read(edit decoder, code, negated(soft)) is none
+  var receiver = Receiver<32>(code)
+  expect receiver.decode_either_way_up(soft) is none
+  expect receiver.decode_either_way_up(negated(soft)) is none
 
   // A receiver that knows its phase can tell them apart.
-  decoder.decode(soft, edit reading)
-  expect reading == [3]
+  expect receiver.decode(soft) == [3]
 
   // And any one of the unheard bits settles it.
   for (sent, way_up) in [([u8(3)], WayUp.upright), ([200], :upside_down)] {
-    for at, value in heard(code, sent, way_up) {
+    for at, value in noiseless(code, sent, way_up) {
       if soft[at] != 0 { continue }
       var told_apart = copy soft
       told_apart[at] = value
-      expect read(edit decoder, code, told_apart) == (copy sent, way_up)
+      expect receiver.decode_either_way_up(told_apart) == (copy sent, way_up)
     }
   }
 }
@@ -198,17 +179,17 @@ test "and so it is for any two readings of any code" (seed: u32, is_punctured: B
   var rng = random.new(seed)
   code = if is_punctured { punctured_code(edit rng, 1024) } else { drawn_code(edit rng, 1024) }
   soft = both_at_once(code, rng.bytes(code.reading_bytes), 16, rng.bytes(code.reading_bytes), 16)
-  var decoder = Decoder<8>(code)
-  expect read(edit decoder, code, soft) is none
+  var receiver = Receiver<8>(code)
+  expect receiver.decode_either_way_up(soft) is none
 }
 
 test "a reading comes back either way up through a long dropout, if no other fits" {
   set_time_limit(120s)
   code = meter.code()
-  var decoder = Decoder<8>(code)
+  var receiver = Receiver<8>(code)
   for (first, last) in [(200, 255), (0, 55), (96, 159)] {
-    soft = samples.partly_heard(code, "00421337", at => first <= at <= last)
-    expect read(edit decoder, code, soft) == (copy "00421337".bytes, :upright)
-    expect read(edit decoder, code, negated(soft)) == (copy "00421337".bytes, :upside_down)
+    soft = partly_heard(code, "00421337", at => first <= at <= last)
+    expect receiver.decode_either_way_up(soft) == (copy "00421337".bytes, :upright)
+    expect receiver.decode_either_way_up(negated(soft)) == (copy "00421337".bytes, :upside_down)
   }
 }
