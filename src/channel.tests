@@ -29,7 +29,11 @@ test "there has to be one soft value for each bit" {
   expect channel.send([0], edit soft) fails WrongSize { expected: 8, found: 9 }
 }
 
-test "it hears what drawing one bit's noise at a time would" (seed: u32, block: List<u8>, snr: i8) {
+test "the channel hears what drawing one bit's noise at a time would" (
+  seed: u32,
+  block: List<u8>,
+  snr: i8,
+) {
   long = block + List.filled(Int(seed % 70), u8(0x5c))
   var channel = Channel(F64(snr) / 4.0, seed), rng = random.new(seed)
   var soft = List.filled(8 * long.size, i8(0))

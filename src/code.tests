@@ -14,7 +14,7 @@ test "the encoder multiplies by the polar matrix" (seed: u32) {
   expect plain.bits_of(samples.block_for(code, reading)) == plain.encode(code.frozen, reading)
 }
 
-test "and leaves off the bits that aren't sent, at every length" {
+test "the encoder leaves off the bits that aren't sent, at every length" {
   var rng = random.new(1)
   for bits in 32..=1024 by 8 {
     code = any_code(edit rng, bits)

@@ -8,6 +8,8 @@ import ./samples {
   partly_heard, punctured_code, short, soft_for, soft_values,
 }
 
+// Blocks without noise.
+
 fn expect_clear_reading(edit rng: Rng, code: Code) {
   reading = rng.bytes(code.reading_bytes)
   soft = noiseless(code, reading)
@@ -25,7 +27,7 @@ test "without noise, a reading comes back as it was sent" (seed: u32) {
   expect_clear_reading(edit rng, any_code(edit rng, 32 << rng.below(6)))
 }
 
-test "and so it does at every length" {
+test "without noise, a reading comes back at every length" {
   set_time_limit(120s)
   var rng = random.new(1)
   for bits in 32..=1024 by 8 { expect_clear_reading(edit rng, any_code(edit rng, bits)) }
@@ -44,17 +46,63 @@ test "without noise, each of the shortest readings comes back" {
   }
 }
 
+test "a reading comes back from a frame of 25 bytes, and by its frozen list alone" {
+  set_time_limit(120s)
+  designed = frame.code()
+  code = Code(designed.frozen)
+  expect code.frozen.size == 200 and code.frozen.count(is_frozen => is_frozen) == 120
+  expect samples.block_for(code, "00421337").size == 25
+  expect samples.block_for(code, "00421337") == samples.block_for(designed, "00421337")
+
+  clear = noiseless(designed, "00421337")
+  var single = Receiver<1>(code), receiver = Receiver<8>(code), widest = Receiver<32>(code)
+  for soft in [clear, clear.map(value => value.sign())] {
+    expect single.decode(soft) == "00421337".bytes
+    expect receiver.decode(soft) == "00421337".bytes
+    expect widest.decode(soft) == "00421337".bytes
+  }
+}
+
+test "a code may have no frozen positions" {
+  code = Design { block_bits: 32, reading_bytes: 2, snr: -1.0 }.code()
+  expect not code.frozen.has(true)
+
+  var receiver = Receiver<8>(code)
+  expect receiver.decode(noiseless(code, [0xff, 0xff])) == [0xff, 0xff]
+}
+
+test "a message may fill a punctured block" {
+  set_time_limit(120s)
+  (block_bits, reading_bytes) = each((40, 3), (200, 23), (1016, 125))
+  code = Design { block_bits, reading_bytes, snr: 0.0 }.code()
+  expect not code.frozen.has(true)
+
+  var receiver = Receiver<8>(code)
+  for byte in [u8(0), 0xff] {
+    sent = List.filled(reading_bytes, byte)
+    expect receiver.decode(noiseless(code, sent)) == sent
+    expect receiver.decode(partly_heard(code, sent, at => at <= 16)) is none
+  }
+}
+
+// Comparisons with the plain decoder.
+
+// Returns the plain decoder's survivors.
+fn expect_plain_answer<n>(edit receiver: Receiver<n>, soft: [i8]) -> List<Survivor> {
+  survivors = plain.survivors(receiver.code.frozen, soft, n)
+  expect receiver.decode(soft).map(reading => plain.bits_of(reading))
+    == plain.answer(receiver.code.frozen, soft, survivors)
+  survivors
+}
+
 test "the answer is the likeliest survivor that passes its checksum, or else none" {
   code = Design { ..short, trials: 300 }.code()
   var receiver = Receiver<8>(code), lost = 0, rescued = 0
   for seed in 0..60 {
     soft = soft_for(code, [u8(seed), 7], -2.0, seed)
-    survivors = plain.survivors(code.frozen, soft, 8)
-    expected = plain.answer(code.frozen, soft, survivors)
-    expect receiver.decode(soft).map(reading => plain.bits_of(reading)) == expected
-
+    survivors = expect_plain_answer(edit receiver, soft)
     likeliest = survivors.sorted_by(path => path.metric)[..1]
-    if expected is none {
+    if receiver.decode(soft) is none {
       lost += 1
     } else if plain.reading_of(likeliest, soft) is none {
       rescued += 1
@@ -67,13 +115,11 @@ test "the answer is the likeliest survivor that passes its checksum, or else non
 fn expect_plain_answers<n>(edit rng: Rng, code: Code, signals: [Signal]) {
   var receiver = Receiver<n>(code)
   for signal in signals {
-    soft = soft_values(edit rng, signal, code)
-    expected = plain.answer(code.frozen, soft, plain.survivors(code.frozen, soft, n))
-    expect receiver.decode(soft).map(reading => plain.bits_of(reading)) == expected
+    _ = expect_plain_answer(edit receiver, soft_values(edit rng, signal, code))
   }
 }
 
-test "and so it is for any code and any signal" (
+test "the answer is the plain decoder's, for any code and any signal" (
   seed: u32,
   is_designed: Bool,
   signals: [Signal; 2],
@@ -102,13 +148,19 @@ fn expect_plain_answers_of_any_list(edit rng: Rng, code: Code, signal: Signal) {
   }
 }
 
-test "and so it is at every power of two, with lists of every width" (seed: u32, signal: Signal) {
+test "the answer is the plain decoder's at every power of two, with lists of every width" (
+  seed: u32,
+  signal: Signal,
+) {
   set_time_limit(120s)
   var rng = random.new(seed)
   expect_plain_answers_of_any_list(edit rng, drawn_code(edit rng, 1024), signal)
 }
 
-test "and at the lengths between" (seed: u32, signal: Signal) {
+test "the answer is the plain decoder's for punctured blocks, with lists of every width" (
+  seed: u32,
+  signal: Signal,
+) {
   set_time_limit(120s)
   var rng = random.new(seed)
   expect_plain_answers_of_any_list(edit rng, punctured_code(edit rng, 1024), signal)
@@ -136,7 +188,7 @@ fn Decoder.route_of<n>(edit self, soft: [i8], survivors: [Survivor]) -> Route {
 }
 
 // A comparison says nothing about a shortcut that no block took.
-test "and so it is by each route to an answer, at lengths of every scale" {
+test "the answer is the plain decoder's by each route to it, at lengths of every scale" {
   set_time_limit(120s)
   block_bits: BlockBits = each(64, 128, 136, 200, 256, 264, 512, 1024)
 
@@ -145,10 +197,7 @@ test "and so it is by each route to an answer, at lengths of every scale" {
   var receiver = Receiver<8>(code), rng = random.new(1), routes = Set<Route>()
   for _ in 0..300 {
     soft = soft_values(edit rng, if rng.chance(0.5) { :marginal } else { :coarse }, code)
-    survivors = plain.survivors(code.frozen, soft, 8)
-    answer = receiver.decode(soft)
-    expect answer.map(reading => plain.bits_of(reading))
-      == plain.answer(code.frozen, soft, survivors)
+    survivors = expect_plain_answer(edit receiver, soft)
     routes.add(receiver.decoder.route_of(soft, survivors))
     if routes.size == Route.all.size { break }
   }
@@ -162,12 +211,11 @@ fn expect_plain_traffic<n>(block_bits: BlockBits, reading_bytes: Size, blocks: S
   var receiver = Receiver<n>(code), rng = random.new(1)
   for seed in 0..blocks {
     soft = soft_for(code, rng.bytes(reading_bytes), -6.5 + 5.0 * F64(seed) / F64(blocks), seed)
-    expected = plain.answer(code.frozen, soft, plain.survivors(code.frozen, soft, n))
-    expect receiver.decode(soft).map(reading => plain.bits_of(reading)) == expected
+    _ = expect_plain_answer(edit receiver, soft)
   }
 }
 
-test "and so it is on a receiver's traffic" {
+test "the answer is the plain decoder's on a receiver's traffic" {
   set_time_limit(120s)
   expect_plain_traffic<4>(128, 4, 60)
   expect_plain_traffic<8>(200, 6, 40)
@@ -177,7 +225,7 @@ test "and so it is on a receiver's traffic" {
 
 // These make the largest sums, for test/no_wrap.sh. A block of zeros that's heard as ones has the
 // highest metric, and a clear one has the largest beliefs.
-test "and so it is on the loudest blocks" {
+test "the answer is the plain decoder's on the loudest blocks" {
   set_time_limit(120s)
   code = each(
     Code(List.filled_by(1024, at => at < 1000)),
@@ -192,8 +240,7 @@ test "and so it is on the loudest blocks" {
   // The first two are either side of the most that the shortcut takes.
   for (zero, one) in [(i8(31), i8(-31)), (32, -32), (127, -128), (-128, 127), (-128, -128)] {
     soft = clear.map(value => if value > 0 { zero } else { one })
-    expected = plain.answer(code.frozen, soft, plain.survivors(code.frozen, soft, 5))
-    expect receiver.decode(soft).map(reading => plain.bits_of(reading)) == expected
+    _ = expect_plain_answer(edit receiver, soft)
   }
 }
 
@@ -216,6 +263,8 @@ test "of two paths that pass, the likelier wins, and in a tie the smaller readin
   var receiver = Receiver<32>(code)
   expect receiver.decode(soft) == [winner]
 }
+
+// Dropouts.
 
 test "a block that's cut short is lost once another reading begins with the same bits" {
   code = dense.code()
@@ -271,21 +320,24 @@ fn expect_twins_are_lost(edit rng: Rng, code: Code) {
 }
 
 test "a reading comes back through a long dropout, if no other fits what was heard" {
-  code = meter.code()
+  (design, dropouts) =
+    each((meter, [(0, 55), (96, 159), (200, 255)]), (frame, [(0, 31), (80, 111), (168, 199)]))
+
+  code = design.code()
   var receiver = Receiver<8>(code)
-  for (first, last) in [(200, 255), (0, 55), (96, 159)] {
+  for (first, last) in dropouts {
     soft = partly_heard(code, "00421337", at => first <= at <= last)
     expect receiver.decode(soft) == "00421337".bytes
   }
 }
 
-test "a code may have no frozen positions" {
-  code = Design { block_bits: 32, reading_bytes: 2, snr: -1.0 }.code()
-  expect not code.frozen.has(true)
-
+test "a frame is lost if fewer bits are heard than its reading has" {
+  code = frame.code()
   var receiver = Receiver<8>(code)
-  expect receiver.decode(noiseless(code, [0xff, 0xff])) == [0xff, 0xff]
+  expect receiver.decode(partly_heard(code, "00421337", at => at >= 63)) is none
 }
+
+// Silence and carriers.
 
 test "silence is never taken for a reading" (seed: u32) {
   var rng = random.new(seed)
@@ -308,8 +360,13 @@ test "a carrier that says nothing isn't taken for a reading" {
   expect receiver.decode(List.filled(block_bits, each(i8(32), -32))) is none
 }
 
+test "a frame of silence or of a carrier is lost" {
+  var receiver = Receiver<8>(frame.code())
+  for value in [i8(32), -32, 0] { expect receiver.decode([value; 200]) is none }
+}
+
 // The reading ff ff has a checksum of 0, and its block has a single 1.
-test "nor is it when a reading's block is nearly a carrier" {
+test "a carrier is lost even when a reading's block is nearly the same" {
   code = Design { ..short, block_bits: 32, trials: 300 }.code()
   expect samples.block_for(code, [0xff, 0xff]) == [0, 1, 0, 0]
 
@@ -320,7 +377,10 @@ test "nor is it when a reading's block is nearly a carrier" {
 
 // Noise weakens the carrier just where some reading's block differs from it, which puts that
 // reading on the list. It even turns one of those values over, but the carrier is still as likely.
-test "nor when noise brings it close to any reading of any code" (seed: u32, is_inverted: Bool) {
+test "a carrier is lost when noise brings it close to any reading of any code" (
+  seed: u32,
+  is_inverted: Bool,
+) {
   var rng = random.new(seed)
   expect_carrier_is_lost(edit rng, drawn_code(edit rng, 1024), is_inverted)
   expect_carrier_is_lost(edit rng, punctured_code(edit rng, 1024), is_inverted)
@@ -338,6 +398,8 @@ fn expect_carrier_is_lost(edit rng: Rng, code: Code, is_inverted: Bool) {
   expect receiver.decode(soft) is none
 }
 
+// Wrong sizes.
+
 test "a block or a reading of the wrong size is refused" {
   var decoder = Decoder<8>(Design { ..short, trials: 300 }.code()), reading = [u8(0); 3]
   size = each(0, 63, 65)
@@ -346,57 +408,10 @@ test "a block or a reading of the wrong size is refused" {
   expect decoder.decode([1; 64], edit reading) fails WrongSize { expected: 2, found: 3 }
 }
 
-test "a reading comes back from a frame of 25 bytes, and by its frozen list alone" {
-  set_time_limit(120s)
-  designed = frame.code()
-  code = Code(designed.frozen)
-  expect code.frozen.size == 200 and code.frozen.count(is_frozen => is_frozen) == 120
-  expect samples.block_for(code, "00421337").size == 25
-  expect samples.block_for(code, "00421337") == samples.block_for(designed, "00421337")
-
-  clear = noiseless(designed, "00421337")
-  var single = Receiver<1>(code), receiver = Receiver<8>(code), widest = Receiver<32>(code)
-  for soft in [clear, clear.map(value => value.sign())] {
-    expect single.decode(soft) == "00421337".bytes
-    expect receiver.decode(soft) == "00421337".bytes
-    expect widest.decode(soft) == "00421337".bytes
-  }
-}
-
 test "a frame's decoder takes only the bits that are sent" {
   code = frame.code()
   var decoder = Decoder<8>(code), block = [u8(7); 32], reading = [u8(7); 8]
   expect code.encode("00421337", edit block) fails WrongSize { expected: 25, found: 32 }
   expect decoder.decode([32; 256], edit reading) fails WrongSize { expected: 200, found: 256 }
   expect block == [7; 32] and reading == [7; 8]
-}
-
-test "a frame of silence or of a carrier is lost" {
-  var receiver = Receiver<8>(frame.code())
-  for value in [i8(32), -32, 0] { expect receiver.decode([value; 200]) is none }
-}
-
-test "a frame comes back through a dropout, unless too little is left" {
-  code = frame.code()
-  var receiver = Receiver<8>(code)
-  for (first, last) in [(0, 31), (80, 111), (168, 199)] {
-    soft = partly_heard(code, "00421337", at => first <= at <= last)
-    expect receiver.decode(soft) == "00421337".bytes
-  }
-
-  expect receiver.decode(partly_heard(code, "00421337", at => at >= 63)) is none
-}
-
-test "a message may fill a punctured block" {
-  set_time_limit(120s)
-  (block_bits, reading_bytes) = each((40, 3), (200, 23), (1016, 125))
-  code = Design { block_bits, reading_bytes, snr: 0.0 }.code()
-  expect not code.frozen.has(true)
-
-  var receiver = Receiver<8>(code)
-  for byte in [u8(0), 0xff] {
-    sent = List.filled(reading_bytes, byte)
-    expect receiver.decode(noiseless(code, sent)) == sent
-    expect receiver.decode(partly_heard(code, sent, at => at <= 16)) is none
-  }
 }

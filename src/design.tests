@@ -101,6 +101,6 @@ test "the tallies are those of one position at a time" (seed: u32, snr: i8) {
   expect_plain_tallies(32 << (seed % 3), seed, snr)
 }
 
-test "and only the bits that are sent are heard" (seed: u32, snr: i8) {
+test "a design's simulation hears only the bits that are sent" (seed: u32, snr: i8) {
   expect_plain_tallies(40 + 8 * (seed % 13), seed, snr)
 }

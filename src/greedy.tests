@@ -16,7 +16,7 @@ fn Greedy.sure_of(edit self, soft: [i8]) -> List<Int>? {
   plain.bits_of(bytes)
 }
 
-test "a block that it's sure of is the likeliest on any list, with no tie" (
+test "a block that the shortcut is sure of is the likeliest on any list, with no tie" (
   seed: u32,
   is_designed: Bool,
   signal: Signal,
@@ -32,7 +32,7 @@ test "a block that it's sure of is the likeliest on any list, with no tie" (
   expect paths[0].metric < paths[1].metric
 }
 
-test "it's sure of a meter's blocks at a fair strength, and never of noise" {
+test "the shortcut is sure of a meter's blocks at a fair strength, and never of noise" {
   (block_bits, reading_bytes) = each((128, 4), (256, 8), (512, 16), (1024, 32))
   code = Design { block_bits, reading_bytes, snr: -3.0, trials: 100 }.code()
   reading = List.filled_by(reading_bytes, i => u8(7 * i))
@@ -43,7 +43,7 @@ test "it's sure of a meter's blocks at a fair strength, and never of noise" {
   }
 }
 
-test "it finishes a list's leader as the list would have" {
+test "the shortcut finishes a list's leader as the list would have" {
   code = Design { block_bits: 256, reading_bytes: 8, snr: -3.0, trials: 200 }.code()
   var greedy = Greedy(code.frozen), paths = Paths<8, 8>(code.frozen), starts = Set<Int>()
   var block = [u32(0); max_words], expected = [u32(0); max_words]
@@ -93,7 +93,10 @@ fn expect_plain_leaders<n>(edit rng: Rng, code: Code, signals: [Signal]) {
   }
 }
 
-test "and so it does for any code, signal and list" (seed: u32, signal: Signal) {
+test "the shortcut is only sure of the plain decoder's leader, for any code, signal and list" (
+  seed: u32,
+  signal: Signal,
+) {
   set_time_limit(120s)
   var rng = random.new(seed)
   code = drawn_code(edit rng, 1024)
@@ -107,7 +110,7 @@ test "and so it does for any code, signal and list" (seed: u32, signal: Signal) 
   }
 }
 
-test "it leaves a block whose sums might not fit to the list" {
+test "the shortcut leaves a block whose sums might not fit to the list" {
   code = Code(List.filled_by(256, position => position < 232))
   var greedy = Greedy(code.frozen), soft = List.filled(256, i8(-128))
   expect greedy.sure_of(soft) is none
@@ -115,7 +118,7 @@ test "it leaves a block whose sums might not fit to the list" {
   expect greedy.sure_of(soft) == List.filled(256, 1)
 }
 
-test "it's right about the loudest blocks that it takes" (seed: u32) {
+test "the shortcut is right about the loudest blocks that it takes" (seed: u32) {
   var rng = random.new(seed)
   code = designed_code(edit rng, 256 << rng.below(3))
   reading = rng.bytes(code.reading_bytes)

@@ -43,13 +43,16 @@ test "sharing buffers leaves the same paths as copying them" (seed: u32, signals
 }
 
 // A designed code has long frozen runs, which the decoder takes in one step and random codes lack.
-test "and so it does with a meter's code" (seed: u32, signals: [Signal; 2]) {
+test "sharing buffers leaves the same paths with a meter's code" (seed: u32, signals: [Signal; 2]) {
   var rng = random.new(seed)
   design = Design { block_bits: 256, reading_bytes: rng.between(1, 16), snr: -3.0, trials: 20 }
   expect_same_survivors<8>(edit rng, design.code(), signals)
 }
 
-test "and so it does with a list of another size" (seed: u32, signals: [Signal; 2]) {
+test "sharing buffers leaves the same paths with lists of other sizes" (
+  seed: u32,
+  signals: [Signal; 2],
+) {
   var rng = random.new(seed)
   code = any_code(edit rng, 32 << rng.below(2))
   expect_same_survivors<1>(edit rng, code, signals)
@@ -60,7 +63,7 @@ test "and so it does with a list of another size" (seed: u32, signals: [Signal; 
   expect_same_survivors<32>(edit rng, code, signals)
 }
 
-test "and so it does with the longest blocks" (seed: u32, signal: Signal) {
+test "sharing buffers leaves the same paths with the longest blocks" (seed: u32, signal: Signal) {
   set_time_limit(120s)
   var rng = random.new(seed)
   bits = 512 << rng.below(2)
@@ -82,7 +85,7 @@ test "the longest block's largest sums don't wrap" {
 }
 
 // The first code has two long frozen runs, and the second has short ones at every depth.
-test "and nor do they in 16 bits, whatever is frozen" {
+test "the largest sums don't wrap in 16 bits, whatever is frozen" {
   code = each(
     Code(List.filled_by(1024, at => at % 512 < 500)),
     Code(List.filled_by(1024, at => at.count_ones() < 8)),

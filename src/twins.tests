@@ -38,13 +38,16 @@ test "twins appear at just the bit that makes two readings sound the same" (
   expect_plain_twins(edit rng, drawn_code(edit rng, 1024), dropout)
 }
 
-test "and so they do among the bits that a punctured block sends" (seed: u32, dropout: Dropout) {
+test "twins appear at just the right bit among those that a punctured block sends" (
+  seed: u32,
+  dropout: Dropout,
+) {
   var rng = random.new(seed)
   expect_plain_twins(edit rng, punctured_code(edit rng, 1024), dropout)
 }
 
 // The unheard bits are some or all of those where two readings differ, or where they agree.
-test "and either side of where the rows change from one kind to the other" (seed: u32) {
+test "twins are found either side of where the rows change from one kind to the other" (seed: u32) {
   var rng = random.new(seed)
   code = if rng.chance(0.5) { drawn_code(edit rng, 256) } else { punctured_code(edit rng, 256) }
   var twins = Twins(code), reading = rng.bytes(code.reading_bytes)

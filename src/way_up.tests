@@ -60,7 +60,7 @@ test "a frame comes back upside down from the loudest values, if it's the right 
 }
 
 // Turning a block over changes only the last position of its path.
-test "it makes no difference whether the last position is frozen" {
+test "a reading comes back either way up, whether or not the last position is frozen" {
   sparse = Code(List.filled_by(40, at => at >= 24))
   var receiver = Receiver<8>(sparse)
   for byte in 0..256 { expect_both_ways_up(edit receiver, [u8(byte)]) }
@@ -175,7 +175,10 @@ test "a block is lost if one reading, upside down, would sound just like another
   }
 }
 
-test "and so it is for any two readings of any code" (seed: u32, is_punctured: Bool) {
+test "a block of any code is lost if it's one reading upright and another upside down" (
+  seed: u32,
+  is_punctured: Bool,
+) {
   var rng = random.new(seed)
   code = if is_punctured { punctured_code(edit rng, 1024) } else { drawn_code(edit rng, 1024) }
   soft = both_at_once(code, rng.bytes(code.reading_bytes), 16, rng.bytes(code.reading_bytes), 16)

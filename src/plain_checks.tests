@@ -1,4 +1,4 @@
-// Checks the plain decoder against first principles, since the real one is judged by it.
+// Checks plain.tests against first principles, since the real decoder is judged by it.
 
 import random
 import ./plain
