@@ -44,6 +44,7 @@ test "a reading or a block of the wrong size is refused" {
   var block = [u8(7); 8]
   expect code.encode("abc", edit block) fails WrongSize { expected: 2, found: 3 }
   expect code.encode("ab", edit block[..7]) fails WrongSize { expected: 8, found: 7 }
+  expect code.encode("abc", edit block[..7]) fails WrongSize { expected: 2, found: 3 }
   expect block == [7; 8]
 }
 

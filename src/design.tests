@@ -1,4 +1,5 @@
 import ./plain
+import ./samples { block_for, frame, from_hex }
 
 fn free_positions(code: Code) -> List<Int> {
   List.filled_by(code.block_bits, position => position).filter(at => not code.frozen[at])
@@ -46,11 +47,33 @@ test "a seed decides the code" {
   expect design.code().frozen != Design { ..design, seed: 2 }.code().frozen
 }
 
+// A list is in hex, with a 1 for each position that isn't frozen.
+test "a frame's design gives a known list and block, by its trials and seed" {
+  (design, list, block) = each(
+    (
+      frame,
+      "00000000010001077f000000030017177f011f3fff7fffffff",
+      "10beb67d70bdbf71762885eb432b8ce7458de34e258eea4223",
+    ),
+    (
+      Design { ..frame, trials: 500, seed: -7 },
+      "00000000010001037f000000070017177f01177fff7fffffff",
+      "ba18e324da2415e8dcdbb6e78f2b8ce745b21c8e258eea4223",
+    ),
+  )
+
+  code = design.code()
+  expect code.frozen == plain.bits_of(from_hex(list)).map(bit => bit == 0)
+  expect block_for(code, "00421337") == from_hex(block)
+}
+
 test "a reading has to have a byte, and to fit with its checksum" {
   design = Design { block_bits: 32, reading_bytes: 2, snr: 0.0, trials: 1 }
   expect design.code().reading_bytes == 2
   expect Design { ..design, reading_bytes: 3 }.code() fails :unsupported_message(40)
   expect Design { ..design, reading_bytes: 0 }.code() fails :unsupported_message(16)
+  expect "{CodeError.unsupported_message(40)}"
+    == "a message has 40 bits with its checksum, and needs 3 or more whole bytes that fit a block"
 }
 
 test "a length that no block can have is refused" {

@@ -43,3 +43,17 @@ for example in $(grep -l '^fn main' examples/*.stet); do
 done
 
 grep -qx '15723 lost, 143 wrong' printed || refuse "README.md doesn't show how to measure a code"
+
+# The same program measures another code, with other sizes of list.
+measure=$(grep -l '15723 lost' examples/*.stet)
+expect_frame_counts() {
+  sed -e 's/80, reading_bytes: 4, snr: 0.0/200, reading_bytes: 8, snr: -2.0/' \
+    -e 's/Channel(snr: 0.0/Channel(snr: -3.0/' -e 's/1_000_000/100_000/' \
+    -e "s/Decoder<8>/Decoder<$1>/" "$measure" > examples/frame.stet
+  stet build examples/frame.stet -o example
+  printed=$(./example)
+  [ "$printed" = "$2" ] || refuse "with $1 paths, a frame's measurement is $printed"
+}
+
+expect_frame_counts 7 '7737 lost, 1 wrong'
+expect_frame_counts 12 '5218 lost, 1 wrong'
