@@ -3,13 +3,11 @@
 import cpu/simd512
 import ./carrier { stands_out }
 import ./checksum { checksum, checksum_bits }
-import ./code {
-  BlockBits, Code, FullBits, WrongSize, check_size, max_block_bits, reads_free_positions,
-}
+import ./code { Code, WrongSize, check_size, max_block_bits, reads_free_positions }
 import ./costs { as_beliefs }
 import ./definition {
-  bits_of, free_positions, full_size, has_opposites, has_twins, in_full, message_for, message_in,
-  passes, passes_as_bytes, polar,
+  bits_of, has_opposites, has_twins, in_full, message_for, message_in, passes, passes_as_bytes,
+  polar,
 }
 import ./greedy { Greedy, a_sure_block_is_chosen, path_before }
 import ./parity { Parities }
@@ -35,8 +33,7 @@ pub Lost is Shown {
 // Decodes blocks of one code, keeping the likeliest n paths. All of its memory is allocated when
 // it's made.
 pub type Decoder<n> {
-  block_bits: BlockBits,
-  full_bits: FullBits,
+  code: Code,
   greedy: Greedy,
   paths: PathsFor<n>,
   parities: Parities,
@@ -45,47 +42,27 @@ pub type Decoder<n> {
   block: Words,
   message: List<u8>,
   to_message: Wiring,
-  // Encodes a reading again, to weigh it against one that was found the other way up.
-  code: Code,
-  frozen: ProofOnly<List<Bool>>,
-  full_frozen: ProofOnly<List<Bool>>,
 }
-  claim @frozen.size == @block_bits and @full_bits == full_size(@block_bits)
-  claim @full_frozen == in_full(true, @frozen)
-  claim @code.frozen == @frozen and @code.reading_bytes == @message.size - 2
-  claim free_positions(@full_frozen).size == 8 * @message.size
-  claim reads_free_positions(@to_message, @full_frozen)
-  claim word_bits * @paths.words.size == @full_bits
-  claim @greedy.frozen == @full_frozen and @paths.frozen == @full_frozen
-  claim @parities.frozen == @full_frozen and @twins.frozen == @frozen
+  claim @greedy.frozen == @code.full_frozen and @paths.frozen == @code.full_frozen
+  claim @parities.frozen == @code.full_frozen and @twins.frozen == @code.frozen
   claim is_padded(@block, @paths.words.size)
-  claim 3 <= @message.size <= @block_bits / 8
-  claim every method {
-    @frozen == old @frozen and @block_bits == old @block_bits and @message.size == old @message.size
-  }
-
-  claim every method {
-    @full_frozen == old @full_frozen and @full_bits == old @full_bits
-  }
+  claim @message.size == @code.reading_bytes + checksum_bits / 8
+  claim reads_free_positions(@to_message, @code.full_frozen)
+  claim every method { identical(@code, old @code) }
 
 pub fn Decoder.new<n>(code: Code) -> Decoder<n> {
   require 1 <= n <= max_paths
-  claim result.frozen == code.frozen
-  claim result.block_bits == code.block_bits and result.message.size == code.reading_bytes + 2
+  claim identical(result.code, code)
 
   Decoder {
-    block_bits: code.block_bits,
-    full_bits: code.full_bits,
+    code,
     greedy: Greedy(code.full_frozen),
     paths: Paths(code.full_frozen),
     parities: Parities(code),
     twins: Twins(code),
     block: [0; max_words],
-    to_message: code.to_message(),
-    code,
     message: List.filled(code.reading_bytes + checksum_bits / 8, u8(0)),
-    frozen: proof_only(code.frozen),
-    full_frozen: proof_only(code.full_frozen),
+    to_message: code.to_message(),
   }
 }
 
@@ -97,19 +74,20 @@ pub fn Decoder.decode<n>(edit self, soft: [i8], edit reading: [u8]) fails Lost |
   claim never allocates
   claim never panics
   claim terminates
-  claim (fails WrongSize) == (soft.size != old @block_bits or reading.size != old @message.size - 2)
+  claim (fails WrongSize)
+    == (soft.size != old @code.block_bits or reading.size != old @code.reading_bytes)
   claim if fails { reading == old reading }
 
   // The reading is that of the path which the textbook's decoder chooses.
   claim if succeeds { (old self).textbook(soft).answers(reading) }
 
   // It never guesses between two readings that send the same bits wherever anything was heard.
-  claim if succeeds { not has_twins(old @frozen, soft) }
+  claim if succeeds { not has_twins(old @code.frozen, soft) }
 
   // Otherwise it's lost only if no survivor of that decoder passes its checksum and beats a
   // carrier.
   claim if fails Lost(_) {
-    has_twins(old @frozen, soft) or (old self).textbook(soft).is_lost()
+    has_twins(old @code.frozen, soft) or (old self).textbook(soft).is_lost()
   }
 
   // Silence is never taken for a reading, and nor is a bare carrier, however it fades.
@@ -119,24 +97,24 @@ pub fn Decoder.decode<n>(edit self, soft: [i8], edit reading: [u8]) fails Lost |
 
   // Without noise, every reading comes back as it was sent.
   claim every sent: List<u8> {
-    if sent.size == old reading.size and arrives_clearly(old @frozen, sent, as_beliefs(soft)) {
+    if sent.size == old reading.size and arrives_clearly(old @code.frozen, sent, as_beliefs(soft)) {
       succeeds and reading == sent
     }
   }
 
-  proof definition.free_in_full(@frozen)
+  proof definition.free_in_full(@code.frozen)
   prove every sent: List<u8> {
-    if arrives_clearly(@frozen, sent, as_beliefs(soft)) {
-      soft.size == @block_bits and sent.size == @message.size - 2
+    if arrives_clearly(@code.frozen, sent, as_beliefs(soft)) {
+      soft.size == @code.block_bits and sent.size == @code.reading_bytes
     }
   }
 
-  check_size(@block_bits, soft.size)
-  check_size(@message.size - checksum_bits / 8, reading.size)
+  check_size(@code.block_bits, soft.size)
+  check_size(@code.reading_bytes, reading.size)
   spec book = @textbook(soft)
-  proof a_clear_block_gives_what_was_sent(book, @frozen, soft)
+  proof a_clear_block_gives_what_was_sent(book, @code.frozen, soft)
   proof textbook.a_carrier_is_lost(book, soft)
-  proof twins.twins_need_an_unheard_bit(@frozen, soft)
+  proof twins.twins_need_an_unheard_bit(@code.frozen, soft)
   found = @find(soft)
   if found is :nothing or (found is :reading and @twins.exist(soft)) { fail Lost {} }
   reading.copy_from(@reading())
@@ -151,7 +129,8 @@ pub fn Decoder.decode_either_way_up<n>(edit self, soft: [i8], edit reading: [u8]
   claim never allocates
   claim never panics
   claim terminates
-  claim (fails WrongSize) == (soft.size != old @block_bits or reading.size != old @message.size - 2)
+  claim (fails WrongSize)
+    == (soft.size != old @code.block_bits or reading.size != old @code.reading_bytes)
   claim if fails { reading == old reading }
 
   // The reading is the likelier of those that the textbook's decoder finds each way up. By
@@ -161,7 +140,7 @@ pub fn Decoder.decode_either_way_up<n>(edit self, soft: [i8], edit reading: [u8]
 
   // It never guesses between two readings that would sound the same, whichever way up each is.
   claim if succeeds {
-    not has_twins(old @frozen, soft) and not has_opposites(old @frozen, soft)
+    not has_twins(old @code.frozen, soft) and not has_opposites(old @code.frozen, soft)
   }
 
   // Silence is never taken for a reading, and nor is a bare carrier, however it fades.
@@ -173,15 +152,15 @@ pub fn Decoder.decode_either_way_up<n>(edit self, soft: [i8], edit reading: [u8]
   claim every sent: List<u8> {
     every way_up: WayUp {
       if sent.size == old reading.size
-          and arrives_clearly(old @frozen, sent, as_beliefs(righted(way_up, soft))) {
+          and arrives_clearly(old @code.frozen, sent, as_beliefs(righted(way_up, soft))) {
         succeeds and reading == sent and result == way_up
       }
     }
   }
 
-  proof definition.free_in_full(@frozen)
+  proof definition.free_in_full(@code.frozen)
 
-  check_size(@block_bits, soft.size)
+  check_size(@code.block_bits, soft.size)
   check_size(@code.reading_bytes, reading.size)
   spec both = @two_ways(soft)
   proof two_ways.a_clear_block_gives_what_was_sent(both)
@@ -195,11 +174,11 @@ pub fn Decoder.decode_either_way_up<n>(edit self, soft: [i8], edit reading: [u8]
 fn Decoder.likelier_candidate<n>(edit self, soft: [i8]) -> Candidate? {
   spec both = (old self).two_ways(soft)
 
-  require 1 <= n <= max_paths, soft.size == @block_bits
+  require 1 <= n <= max_paths, soft.size == @code.block_bits
   claim never panics
   claim succeeds
     and if result is some(best) {
-      best.size == @message.size - 2 and both.answers(best.reading(), best.way_up)
+      best.size == @code.reading_bytes and both.answers(best.reading(), best.way_up)
     } else {
       both.is_lost()
     }
@@ -222,12 +201,12 @@ fn Decoder.likelier_candidate<n>(edit self, soft: [i8]) -> Candidate? {
 fn Decoder.candidate<n>(edit self, way_up: WayUp, soft: [i8]) -> Candidate? {
   spec both = (old self).two_ways(soft)
 
-  require 1 <= n <= max_paths, soft.size == @block_bits
+  require 1 <= n <= max_paths, soft.size == @code.block_bits
   claim never panics
   claim succeeds
     and if result is some(found) {
       found.way_up == way_up
-        and found.size == @message.size - 2
+        and found.size == @code.reading_bytes
         and found.cost == both.cost_of(found.reading(), way_up)
         and both.book(way_up).answers(found.reading())
         and every other: List<u8> {
@@ -259,9 +238,9 @@ fn Decoder.candidate<n>(edit self, way_up: WayUp, soft: [i8]) -> Candidate? {
 }
 
 spec fn Decoder.two_ways<n>(self, soft: [i8]) -> TwoWays {
-  require soft.size == @frozen.size
+  require soft.size == @code.frozen.size
 
-  TwoWays { frozen: @frozen, soft, list_size: n }
+  TwoWays { frozen: @code.frozen, soft, list_size: n }
 }
 
 // If there were twins, every path would tie with another, and the shortcut couldn't be sure. So a
@@ -273,35 +252,35 @@ inline fn Decoder.find<n>(edit self, soft: [i8]) -> Found {
   spec book = (old self).textbook(soft)
 
   require 1 <= n <= max_paths
-  proved require soft.size == @block_bits
+  proved require soft.size == @code.block_bits
   claim never panics
   claim (result is :nothing) == book.is_lost()
   claim if result is not :nothing { book.answers(@reading()) }
-  claim if result is :sure_reading { not has_twins(@frozen, soft) }
+  claim if result is :sure_reading { not has_twins(@code.frozen, soft) }
 
-  if @block_bits == @full_bits { return @read(soft) }
+  if @code.block_bits == @code.full_bits { return @read(soft) }
   var full = [i8(0); max_block_bits]
-  full[@full_bits - @block_bits..@full_bits].copy_from(soft)
-  @read(full[..@full_bits])
+  full[@code.full_bits - @code.block_bits..@code.full_bits].copy_from(soft)
+  @read(full[..@code.full_bits])
 }
 
 // Does the same for a full block, with 0 for the bits that aren't sent, as do the steps below.
 fn Decoder.read<n>(edit self, full: [i8]) -> Found {
-  spec sent = full[old @full_bits - old @block_bits..]
+  spec sent = full[old @code.full_bits - old @code.block_bits..]
   spec book = (old self).textbook(sent)
 
   require 1 <= n <= max_paths
-  proved require full.size == @full_bits, full == in_full(i8(0), sent)
+  proved require full.size == @code.full_bits, full == in_full(i8(0), sent)
   claim never panics
   claim (result is :nothing) == book.is_lost()
   claim if result is not :nothing { book.answers(@reading()) }
-  claim if result is :sure_reading { not has_twins(@frozen, sent) }
+  claim if result is :sure_reading { not has_twins(@code.frozen, sent) }
 
   proof textbook.the_empty_path_leads(book, 1 << 20)
   is_sure = @greedy.decode(full, edit @block)
   proof if is_sure {
     a_sure_block_is_chosen(book, [], 1 << 20, @block_as_bits())
-    twins.a_sure_block_has_no_twins(@frozen, sent, @block_as_bits())
+    twins.a_sure_block_has_no_twins(@code.frozen, sent, @block_as_bits())
   }
 
   is_found = (is_sure and @read_block(full, proof_only(book))) or @read_list(full, proof_only(book))
@@ -311,17 +290,17 @@ fn Decoder.read<n>(edit self, full: [i8]) -> Found {
 // The textbook's decoder of the same code and block, with a list of the same size. It takes the
 // full block, with no idea about the bits that aren't sent.
 spec fn Decoder.textbook<n>(self, soft: [i8]) -> Textbook {
-  require soft.size == @frozen.size
+  require soft.size == @code.frozen.size
 
   @paths.textbook(in_full(i8(0), soft))
 }
 
 // The reading of the path that was tried last.
-fn Decoder.reading<n>(self) -> [u8] { @message[..@message.size - checksum_bits / 8] }
+fn Decoder.reading<n>(self) -> [u8] { @message[..@code.reading_bytes] }
 
 // Searches with the whole list, and returns whether that leaves a reading in `message`.
 fn Decoder.read_list<n>(edit self, soft: [i8], book: ProofOnly<Textbook>) -> Bool {
-  require 1 <= n <= max_paths, soft.size == @full_bits
+  require 1 <= n <= max_paths, soft.size == @code.full_bits
   proved require book == @paths.textbook(soft), @greedy.has_heard(book.heard)
   claim never panics
   claim if result { book.answers(@reading()) } else { book.is_lost() }
@@ -329,7 +308,7 @@ fn Decoder.read_list<n>(edit self, soft: [i8], book: ProofOnly<Textbook>) -> Boo
   var step: Size = 0
   while @paths.search(soft, step) is some(paused) {
     decreases Int.max_value() - step
-    invariant @full_frozen == old @full_frozen and @message.size == old @message.size
+    invariant identical(@code, old @code)
     invariant step == 0 or @paths.is_paused(book, step)
     invariant @greedy.has_heard(book.heard)
 
@@ -352,8 +331,10 @@ simd fn Decoder.read_survivors<n>(edit self, soft: [i8], book: ProofOnly<Textboo
   spec lineup = (old @paths).lineup(book)
   spec count = lineup.paths.size
 
-  require soft.size == @full_bits
-  proved require book.frozen == @full_frozen, book.heard == as_beliefs(soft), list.ranks(lineup)
+  require soft.size == @code.full_bits
+  proved require book.frozen == @code.full_frozen,
+    book.heard == as_beliefs(soft),
+    list.ranks(lineup)
   claim never panics
   claim if result { book.answers(@reading()) } else { book.is_lost() }
 
@@ -363,7 +344,7 @@ simd fn Decoder.read_survivors<n>(edit self, soft: [i8], book: ProofOnly<Textboo
   prove every k in 0..count {
     lineup.paths[k] == polar(block_in_lane(@paths.words, k))
       and book.message_of(lineup.paths[k])
-        == message_in(@full_frozen, block_in_lane(@paths.words, k))
+        == message_in(@code.full_frozen, block_in_lane(@paths.words, k))
   }
 
   (in_use, passing) = (@paths.ranking.in_use(), @parities.passing(@paths.words))
@@ -371,9 +352,7 @@ simd fn Decoder.read_survivors<n>(edit self, soft: [i8], book: ProofOnly<Textboo
   proof bits_of_both(in_use, passing)
   tries = untried.count_ones()
   for tried in 0..tries {
-    invariant identical(@paths, old @paths)
-      and @full_frozen == old @full_frozen
-      and @message.size == old @message.size
+    invariant identical(@paths, old @paths) and identical(@code, old @code)
     invariant untried.count_ones() == tries - tried
     invariant every k in 0..32 { not has_bit32(untried, k) or list.is_in_use(k) }
     invariant every k in 0..count {
@@ -399,8 +378,8 @@ simd fn Decoder.read_block<n>(edit self, soft: [i8], book: ProofOnly<Textbook>) 
   spec path = polar((old self).block_as_bits())
   spec sent = book.message_of(path)
 
-  require soft.size == @full_bits
-  proved require book.frozen == @full_frozen, book.heard == as_beliefs(soft)
+  require soft.size == @code.full_bits
+  proved require book.frozen == @code.full_frozen, book.heard == as_beliefs(soft)
   claim never panics
   claim identical(@greedy, old @greedy) and identical(@paths, old @paths)
   claim result == book.accepts(path)
@@ -411,12 +390,12 @@ simd fn Decoder.read_block<n>(edit self, soft: [i8], book: ProofOnly<Textbook>) 
   if not stands_out(soft, @block[..@paths.words.size]) { return false }
 
   // The transform is its own inverse.
-  transform(edit @block, @full_bits / word_bits)
-  proof bits_in_part(@block, 0, @full_bits / word_bits)
+  transform(edit @block, @code.full_bits / word_bits)
+  proof bits_in_part(@block, 0, @code.full_bits / word_bits)
   write_bytes(@to_message.apply(@block), edit @message)
   prove bits_of(@message) == sent
   proof passes_as_bytes(@message)
-  @message.be16(@reading().size) == checksum(@reading())
+  @message.be16(@code.reading_bytes) == checksum(@reading())
 }
 
 spec fn Decoder.block_as_bits<n>(self) -> [Bool] { bits_in(@block[..@paths.words.size]) }

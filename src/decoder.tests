@@ -1,5 +1,6 @@
 import codec
 import random { Rng }
+import ./code { BlockBits }
 import ./design { Design }
 import ./plain { Survivor }
 import ./receiver { Receiver }
