@@ -1,5 +1,7 @@
 // A successive-cancellation list decoder, which lets the checksum pick among the surviving paths.
 
+part proofs/decoder
+
 import cpu/simd512
 import ./carrier { stands_out }
 import ./checksum { checksum, checksum_bits }
@@ -9,7 +11,7 @@ import ./definition {
   bits_of, has_opposites, has_twins, in_full, message_for, message_in, passes, passes_as_bytes,
   polar,
 }
-import ./greedy { Greedy, a_sure_block_is_chosen, path_before }
+import ./greedy { Greedy, a_sure_block_is_chosen, no_rival, path_before }
 import ./parity { Parities }
 import ./paths { Paths, PathsFor }
 import ./ranking { a_ranking_has_keys, lanes_are_the_survivors, max_paths }
@@ -115,7 +117,7 @@ pub fn Decoder.decode<n>(edit self, soft: [i8], edit reading: [u8]) fails Lost |
   proof a_clear_block_gives_what_was_sent(book, @code.frozen, soft)
   proof textbook.a_carrier_is_lost(book, soft)
   proof twins.twins_need_an_unheard_bit(@code.frozen, soft)
-  found = @find(soft)
+  found = @find_reading(soft)
   if found is :nothing or (found is :reading and @twins.exist(soft)) { fail Lost {} }
   reading.copy_from(@reading())
 }
@@ -220,7 +222,7 @@ fn Decoder.candidate<n>(edit self, way_up: WayUp, soft: [i8]) -> Candidate? {
   var values = [i8(0); max_block_bits]
   var bytes = [u8(0); max_block_bits / 8], block = [u8(0); max_block_bits / 8]
   way_up.turn_upright(soft, edit values[..soft.size])
-  if @find(values[..soft.size]) is :nothing { return none }
+  if @find_reading(values[..soft.size]) is :nothing { return none }
   bytes[..size].copy_from(@reading())
   prove every other: List<u8> {
     other == bytes[..size] or not both.book(way_up).answers(other)
@@ -237,18 +239,12 @@ fn Decoder.candidate<n>(edit self, way_up: WayUp, soft: [i8]) -> Candidate? {
   }
 }
 
-spec fn Decoder.two_ways<n>(self, soft: [i8]) -> TwoWays {
-  require soft.size == @code.frozen.size
-
-  TwoWays { frozen: @code.frozen, soft, list_size: n }
-}
-
 // If there were twins, every path would tie with another, and the shortcut couldn't be sure. So a
 // sure reading needs no search for them.
 type Found = nothing | reading | sure_reading
 
 // Leaves the list's reading in `message`, if it has one.
-inline fn Decoder.find<n>(edit self, soft: [i8]) -> Found {
+inline fn Decoder.find_reading<n>(edit self, soft: [i8]) -> Found {
   spec book = (old self).textbook(soft)
 
   require 1 <= n <= max_paths
@@ -258,14 +254,15 @@ inline fn Decoder.find<n>(edit self, soft: [i8]) -> Found {
   claim if result is not :nothing { book.answers(@reading()) }
   claim if result is :sure_reading { not has_twins(@code.frozen, soft) }
 
-  if @code.block_bits == @code.full_bits { return @read(soft) }
+  if @code.block_bits == @code.full_bits { return @try_shortcut_then_list(soft) }
   var full = [i8(0); max_block_bits]
   full[@code.full_bits - @code.block_bits..@code.full_bits].copy_from(soft)
-  @read(full[..@code.full_bits])
+  @try_shortcut_then_list(full[..@code.full_bits])
 }
 
-// Does the same for a full block, with 0 for the bits that aren't sent, as do the steps below.
-fn Decoder.read<n>(edit self, full: [i8]) -> Found {
+// Follows the likeliest path alone, and uses the list unless that settles the block. This and the
+// steps below take a full block, with 0 for the bits that aren't sent.
+fn Decoder.try_shortcut_then_list<n>(edit self, full: [i8]) -> Found {
   spec sent = full[old @code.full_bits - old @code.block_bits..]
   spec book = (old self).textbook(sent)
 
@@ -276,37 +273,28 @@ fn Decoder.read<n>(edit self, full: [i8]) -> Found {
   claim if result is not :nothing { book.answers(@reading()) }
   claim if result is :sure_reading { not has_twins(@code.frozen, sent) }
 
-  proof textbook.the_empty_path_leads(book, 1 << 20)
+  proof textbook.the_empty_path_leads(book, no_rival)
   is_sure = @greedy.decode(full, edit @block)
   proof if is_sure {
-    a_sure_block_is_chosen(book, [], 1 << 20, @block_as_bits())
+    a_sure_block_is_chosen(book, [], no_rival, @block_as_bits())
     twins.a_sure_block_has_no_twins(@code.frozen, sent, @block_as_bits())
   }
 
-  is_found = (is_sure and @read_block(full, proof_only(book))) or @read_list(full, proof_only(book))
+  is_found =
+    (is_sure and @unpack_and_check(full, proof_only(book))) or @try_list(full, proof_only(book))
   if not is_found { :nothing } else if is_sure { :sure_reading } else { :reading }
 }
 
-// The textbook's decoder of the same code and block, with a list of the same size. It takes the
-// full block, with no idea about the bits that aren't sent.
-spec fn Decoder.textbook<n>(self, soft: [i8]) -> Textbook {
-  require soft.size == @code.frozen.size
-
-  @paths.textbook(in_full(i8(0), soft))
-}
-
-// The reading of the path that was tried last.
-fn Decoder.reading<n>(self) -> [u8] { @message[..@code.reading_bytes] }
-
-// Searches with the whole list, and returns whether that leaves a reading in `message`.
-fn Decoder.read_list<n>(edit self, soft: [i8], book: ProofOnly<Textbook>) -> Bool {
-  require 1 <= n <= max_paths, soft.size == @code.full_bits
-  proved require book == @paths.textbook(soft), @greedy.has_heard(book.heard)
+// Searches with the whole list, and returns whether that leaves a reading in `message`. At each
+// pause, the shortcut tries to finish the list's leader.
+fn Decoder.try_list<n>(edit self, full: [i8], book: ProofOnly<Textbook>) -> Bool {
+  require 1 <= n <= max_paths, full.size == @code.full_bits
+  proved require book == @paths.textbook(full), @greedy.has_heard(book.heard)
   claim never panics
   claim if result { book.answers(@reading()) } else { book.is_lost() }
 
   var step: Size = 0
-  while @paths.search(soft, step) is some(paused) {
+  while @paths.search(full, step) is some(paused) {
     decreases Int.max_value() - step
     invariant identical(@code, old @code)
     invariant step == 0 or @paths.is_paused(book, step)
@@ -316,24 +304,24 @@ fn Decoder.read_list<n>(edit self, soft: [i8], book: ProofOnly<Textbook>) -> Boo
     spec leader = path_before(@block, @paths.words.size, @paths.words.size - start)
     if @greedy.resume(start, standing, edit @block) {
       proof a_sure_block_is_chosen(book, leader, standing.rival, @block_as_bits())
-      if @read_block(soft, proof_only(book)) { return true }
+      if @unpack_and_check(full, proof_only(book)) { return true }
     }
 
     step = paused
   }
 
-  @read_survivors(soft, proof_only(book))
+  @try_survivors(full, proof_only(book))
 }
 
 // Tries the paths that are left at the end of a search, with the likeliest first.
-simd fn Decoder.read_survivors<n>(edit self, soft: [i8], book: ProofOnly<Textbook>) -> Bool {
+simd fn Decoder.try_survivors<n>(edit self, full: [i8], book: ProofOnly<Textbook>) -> Bool {
   spec list = old @paths.ranking
   spec lineup = (old @paths).lineup(book)
   spec count = lineup.paths.size
 
-  require soft.size == @code.full_bits
+  require full.size == @code.full_bits
   proved require book.frozen == @code.full_frozen,
-    book.heard == as_beliefs(soft),
+    book.heard == as_beliefs(full),
     list.ranks(lineup)
   claim never panics
   claim if result { book.answers(@reading()) } else { book.is_lost() }
@@ -364,22 +352,22 @@ simd fn Decoder.read_survivors<n>(edit self, soft: [i8], book: ProofOnly<Textboo
     proof one_bit_fewer(untried, path)
     prove if book.accepts(lineup.paths[path]) { book.chooses(lineup.paths[path]) }
     untried ^= u32(1) << path
-    @paths.read_block(path, edit @block)
-    if @read_block(soft, book) { return true }
+    @paths.copy_encoding(path, edit @block)
+    if @unpack_and_check(full, book) { return true }
   }
 
   proof a_mask_has_a_bit(untried)
   false
 }
 
-// Fills `message` from `block`. Returns whether it passes its checksum, and the block is likelier
+// Unpacks `block` into `message`. Returns whether it passes its checksum, and the block is likelier
 // than a bare carrier.
-simd fn Decoder.read_block<n>(edit self, soft: [i8], book: ProofOnly<Textbook>) -> Bool {
+simd fn Decoder.unpack_and_check<n>(edit self, full: [i8], book: ProofOnly<Textbook>) -> Bool {
   spec path = polar((old self).block_as_bits())
   spec sent = book.message_of(path)
 
-  require soft.size == @code.full_bits
-  proved require book.frozen == @code.full_frozen, book.heard == as_beliefs(soft)
+  require full.size == @code.full_bits
+  proved require book.frozen == @code.full_frozen, book.heard == as_beliefs(full)
   claim never panics
   claim identical(@greedy, old @greedy) and identical(@paths, old @paths)
   claim result == book.accepts(path)
@@ -387,7 +375,7 @@ simd fn Decoder.read_block<n>(edit self, soft: [i8], book: ProofOnly<Textbook>) 
 
   simd512.enable()
   proof definition.polar_undoes_itself(@block_as_bits())
-  if not stands_out(soft, @block[..@paths.words.size]) { return false }
+  if not stands_out(full, @block[..@paths.words.size]) { return false }
 
   // The transform is its own inverse.
   transform(edit @block, @code.full_bits / word_bits)
@@ -398,27 +386,21 @@ simd fn Decoder.read_block<n>(edit self, soft: [i8], book: ProofOnly<Textbook>) 
   @message.be16(@code.reading_bytes) == checksum(@reading())
 }
 
+// The reading of the path that was tried last.
+fn Decoder.reading<n>(self) -> [u8] { @message[..@code.reading_bytes] }
+
+// The textbook's decoder of the same code and block, with a list of the same size. It takes the
+// full block, with no idea about the bits that aren't sent.
+spec fn Decoder.textbook<n>(self, soft: [i8]) -> Textbook {
+  require soft.size == @code.frozen.size
+
+  @paths.textbook(in_full(i8(0), soft))
+}
+
+spec fn Decoder.two_ways<n>(self, soft: [i8]) -> TwoWays {
+  require soft.size == @code.frozen.size
+
+  TwoWays { frozen: @code.frozen, soft, list_size: n }
+}
+
 spec fn Decoder.block_as_bits<n>(self) -> [Bool] { bits_in(@block[..@paths.words.size]) }
-
-proof fn bits_of_both(a: u32, b: u32) {
-  claim every k in 0..32 { has_bit32(a & b, k) == (has_bit32(a, k) and has_bit32(b, k)) } by bits
-}
-
-proof fn a_mask_has_a_bit(mask: u32) {
-  claim if mask.count_ones() == 0 {
-    mask == 0
-  } else {
-    has_bit32(mask, mask.trailing_zeros())
-  } by bits
-
-  claim every k in 0..32 { not has_bit32(0, k) } by bits
-}
-
-proof fn one_bit_fewer(mask: u32, at: Int) {
-  spec rest = mask ^ (u32(1) <<% at)
-
-  require has_bit32(mask, at)
-
-  claim rest.count_ones() == mask.count_ones() - 1 by bits
-  claim every k in 0..32 { has_bit32(rest, k) == (k != at and has_bit32(mask, k)) } by bits
-}

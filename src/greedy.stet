@@ -31,6 +31,10 @@ type Node<size> = [i16; max(size, 8)]
 // A path's metric, and the lowest that any other had when it was last seen.
 pub data Standing { metric: Int, rival: Int }
 
+// Stands for the rival of a path that hasn't forked yet. It only has to be above every real metric,
+// and those are at most the total size of a block's soft values, which is 2^17.
+pub const no_rival = 1 << 20
+
 // Far more than any metric comes to, and far less than would overflow.
 pub spec fn Standing.is_within(self, limit: Int) -> Bool {
   -limit <= @metric <= limit and -limit <= @rival <= limit
@@ -141,7 +145,7 @@ pub simd fn Greedy.decode(edit self, soft: [i8], edit block: Words) -> Bool {
   claim never panics
   claim @has_heard(heard)
   claim if result {
-    is_sure(@frozen, heard, [], 1 << 20, bits_in(block[..@words()]))
+    is_sure(@frozen, heard, [], no_rival, bits_in(block[..@words()]))
   }
 
   claim every i in @words()..max_words { block[i] == (old block)[i] }
@@ -161,7 +165,7 @@ pub simd fn Greedy.decode(edit self, soft: [i8], edit block: Words) -> Bool {
   @heard = proof_only(heard)
   proof textbook.at_the_root(heard, [])
   spec walk = Walk { heard, path: [] }
-  @follow(0, count, Standing { metric: 0, rival: 1 << 20 }, edit block, proof_only(walk))
+  @follow(0, count, Standing { metric: 0, rival: no_rival }, edit block, proof_only(walk))
 }
 
 // Does the same from word `start` on, for a path that leads the list there. That has to begin a

@@ -61,7 +61,7 @@ test "the shortcut finishes a list's leader as the list would have" {
       step = paused
     }
 
-    paths.read_block(paths.ranking.likeliest(0xff), edit expected)
+    paths.copy_encoding(paths.ranking.likeliest(0xff), edit expected)
     expect finished.all(words => words == expected)
   }
 

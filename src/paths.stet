@@ -252,7 +252,7 @@ pub spec fn leads(book: Textbook, path: [Bool], standing: Standing) -> Bool {
 }
 
 // Fills `block` with a surviving path's encoding.
-pub inline fn Paths.read_block(self, path: Size, edit block: Words) {
+pub inline fn Paths.copy_encoding(self, path: Size, edit block: Words) {
   proved require path < lanes
   claim never panics
   claim block[..@words.size] == @words.map(row => row[path])

@@ -15,7 +15,7 @@ fn Paths.survivors(edit self, code: Code, soft: [i8]) -> List<Survivor> {
   while untried != 0 {
     path = @ranking.likeliest(untried)
     untried ^= u32(1) << path
-    @read_block(path, edit block)
+    @copy_encoding(path, edit block)
     transform(edit block, code.block_bits / word_bits)
     write_bytes(to_message.apply(block), edit message)
     found.push(Survivor { metric: @ranking.metric(path), message: plain.bits_of(message) })

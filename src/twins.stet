@@ -26,7 +26,7 @@ import ./definition {
   xor,
 }
 import ./elimination { eliminate, no_rows_add_up_to_nothing, row_bits, some_add_up_to, some_cancel }
-import ./greedy { is_sure }
+import ./greedy { is_sure, no_rival }
 import ./parity
 import ./rows { combine, row_of }
 import ./textbook

@@ -397,7 +397,7 @@ pub proof fn twins_need_an_unheard_bit(frozen: [Bool], soft: [i8]) {
 proof fn twins_tie_with_any_block(frozen: [Bool], soft: [i8], block: [Bool], a: [u8], b: [u8]) {
   require is_block_size(frozen.size), soft.size == frozen.size, block.size == full_size(soft.size)
   require are_twins(frozen, soft, a, b)
-  claim not is_sure(in_full(true, frozen), as_beliefs(in_full(i8(0), soft)), [], 1 << 20, block)
+  claim not is_sure(in_full(true, frozen), as_beliefs(in_full(i8(0), soft)), [], no_rival, block)
 
   twins_hide_a_change(frozen, soft, a, b)
   (full, heard, found) = (in_full(true, frozen), as_beliefs(in_full(i8(0), soft)), polar(block))
@@ -428,7 +428,7 @@ proof fn twins_tie_with_any_block(frozen: [Bool], soft: [i8], block: [Bool], a: 
 
 pub proof fn a_sure_block_has_no_twins(frozen: [Bool], soft: [i8], block: [Bool]) {
   require is_block_size(frozen.size), soft.size == frozen.size, block.size == full_size(soft.size)
-  require is_sure(in_full(true, frozen), as_beliefs(in_full(i8(0), soft)), [], 1 << 20, block)
+  require is_sure(in_full(true, frozen), as_beliefs(in_full(i8(0), soft)), [], no_rival, block)
   claim not has_twins(frozen, soft)
 
   prove every a: List<u8> {
