@@ -44,7 +44,7 @@ pub fn Parities.new(code: Code) -> Parities {
     invariant has_effects(code, effects, bit, bits + 16)
 
     reading[bit / 8] = 0x80 >> (bit % 8)
-    proof one_bit_is_set(reading, bit)
+    proof a_reading_has_one_bit(reading, bit)
     effects[code.positions[bit]] = u8.wrap(checksum(reading)) ^ odd
     reading[bit / 8] = 0
   }

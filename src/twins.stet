@@ -1,14 +1,16 @@
 // Tells whether a code has twins: two readings whose blocks differ only where nothing was heard.
 //
-// A block's flaws are its frozen bits that aren't 0, and the bits of its checksum that are wrong.
-// Turning one of its bits over always turns the same flaws on or off, whatever the others are. So
-// there are twins just if the effects of some unheard bits cancel out. There are opposites just if
-// they cancel the effect of turning the whole block over.
+// There are two ways to tell, and each looks for rows of bits that cancel out. A block takes
+// whichever has fewer rows.
 //
-// That takes a row for each unheard bit, so a long dropout is looked at from the other side, with a
-// row for each bit of a reading. Changing one of those always flips the same bits of the block. So
-// there are twins just if some of those flips cancel out wherever a bit was heard, and opposites
-// just if they add up to all of the heard bits.
+// One has a row for each unheard bit. A block's flaws are its frozen bits that aren't 0, and the
+// bits of its checksum that are wrong. Turning one of its bits over always has the same effect on
+// those, whatever the others are. So there are twins just if the effects of some unheard bits
+// cancel out, and opposites just if they cancel the effect of turning the whole block over.
+//
+// The other has a row for each bit of a reading. Changing one of those always flips the same bits
+// of the block. So there are twins just if some of those flips cancel out wherever a bit was heard,
+// and opposites just if they add up to all of the heard bits.
 //
 // The bits of a full block that aren't sent only reach the positions that are frozen for them. Both
 // are left out, so they cost nothing here.
@@ -27,7 +29,7 @@ import ./definition {
 }
 import ./elimination { eliminate, no_rows_add_up_to_nothing, row_bits, some_add_up_to, some_cancel }
 import ./greedy { is_sure, no_rival }
-import ./parity
+import ./parity { a_reading_has_one_bit }
 import ./rows { combine, row_of }
 import ./textbook
 import ./words {
@@ -54,6 +56,21 @@ pub type Twins {
 pub fn Twins.new(code: Code) -> Twins {
   claim result.frozen == code.frozen
 
+  (effects, turning) = effects_of(code)
+  Twins {
+    effects,
+    turning,
+    flips: flips_of(code),
+    rows: List.filled(code.block_bits + 1, [0; max_words]),
+    frozen: proof_only(code.frozen),
+  }
+}
+
+// Returns the effect of each bit of a block, and that of turning all of them over.
+fn effects_of(code: Code) -> (List<Words>, Words) {
+  claim result.0.size == code.block_bits and are_effects(code.frozen, result.0)
+  claim bits_in(result.1) == effect(code.frozen, same_bits(code.block_bits, true))
+
   to_message = code.to_message()
   unsent = code.full_bits - code.block_bits
   proof free_in_full(code.frozen)
@@ -72,32 +89,33 @@ pub fn Twins.new(code: Code) -> Twins {
 
     var block = copy blank
     block[(unsent + at) / word_bits] = 0x8000_0000 >> ((unsent + at) % word_bits)
-    proof one_bit_is_set(block, code.full_bits, unsent + at)
+    proof a_block_has_one_bit(block, code.full_bits, unsent + at)
     prove bits_in(block)[unsent..code.full_bits] == unit(code.block_bits, at)
-    found = flaws_in(code, to_message, block)
-    effects.push(combine(found, blank_flaws, (a, b) => a ^ b))
-    proof bits_in_xor(found, blank_flaws, effects[at])
-    prove bits_in(effects[at]) == effect(code.frozen, unit(code.block_bits, at)) by {
-      unfold effect(code.frozen, unit(code.block_bits, at))
-    }
+    effects.push(changed_flaws(code, to_message, blank_flaws, block))
   }
 
   prove are_effects(code.frozen, effects) by { unfold are_effects(code.frozen, effects) }
   ones = row_of<u32, max_words>(k => if k < code.full_bits / word_bits { 0xffff_ffff } else { 0 })
   proof all_bits_are_set(ones, code.full_bits)
   prove bits_in(ones)[unsent..code.full_bits] == same_bits(code.block_bits, true)
-  turned_flaws = flaws_in(code, to_message, ones)
-  turning = combine(turned_flaws, blank_flaws, (a, b) => a ^ b)
-  proof bits_in_xor(turned_flaws, blank_flaws, turning)
-  prove bits_in(turning) == effect(code.frozen, same_bits(code.block_bits, true))
+  (effects, changed_flaws(code, to_message, blank_flaws, ones))
+}
 
-  Twins {
-    effects,
-    turning,
-    flips: flips_of(code),
-    rows: List.filled(code.block_bits + 1, blank),
-    frozen: proof_only(code.frozen),
-  }
+// Returns the effect of turning over the bits that are set in `change`, which is a full block.
+fn changed_flaws(code: Code, to_message: Wiring, blank_flaws: Words, change: Words) -> Words {
+  spec bits = bits_in(change)[code.full_bits - code.block_bits..code.full_bits]
+
+  proved require reads_free_positions(to_message, code.full_frozen)
+  proved require is_padded(change, code.full_bits / word_bits)
+  proved require bits_in(blank_flaws) == flaws(code.frozen, same_bits(code.block_bits, false))
+  claim bits_in(result) == effect(code.frozen, bits)
+
+  proof free_in_full(code.frozen)
+  found = flaws_in(code, to_message, change)
+  changed = combine(found, blank_flaws, (a, b) => a ^ b)
+  proof bits_in_xor(found, blank_flaws, changed)
+  prove bits_in(changed) == effect(code.frozen, bits) by { unfold effect(code.frozen, bits) }
+  changed
 }
 
 // Takes a full block, and returns the flaws of the part that's sent.
@@ -142,7 +160,7 @@ fn flips_of(code: Code) -> List<Words> {
     invariant every i in 0..flips.size { is_flip(code.frozen, flips[i], size - 1 - i) }
 
     reading[bit / 8] = 0x80 >> (bit % 8)
-    proof parity.one_bit_is_set(reading, bit)
+    proof a_reading_has_one_bit(reading, bit)
     block = code.block_words(reading)
     flipped = combine(block, blank, (a, b) => a ^ b)
     proof words_have_the_flip(code.frozen, bit, block, blank, flipped)
@@ -173,57 +191,31 @@ pub simd fn Twins.exist_either_way_up(edit self, soft: [i8]) -> Bool {
   eliminate(edit @rows[..count + 1])
 }
 
-// Fills the first rows, and returns how many there are. The one after them turns the block over.
+// The first `count` rows cancel out just if there are twins. With the next one, which turns the
+// block over, they do so just if there are twins or opposites.
+spec fn Twins.has_rows_for(self, soft: [i8], count: Size) -> Bool {
+  count < @rows.size
+    and some_cancel(@rows[..count]) == has_twins(@frozen, soft)
+    and some_cancel(@rows[..count + 1])
+      == (has_twins(@frozen, soft) or has_opposites(@frozen, soft))
+}
+
+// Fills the first rows, and returns how many there are before the one that turns the block over.
 // Eliminating takes time with the square of their number, so they're of the kind that has fewer.
 inline fn Twins.gather(edit self, soft: [i8]) -> Size {
   proved require soft.size == @frozen.size
   claim never panics
-  claim @frozen == old @frozen and result < @rows.size
-  claim some_cancel(@rows[..result]) == has_twins(@frozen, soft)
-  claim some_cancel(@rows[..result + 1])
-    == (has_twins(@frozen, soft) or has_opposites(@frozen, soft))
+  claim @frozen == old @frozen and @has_rows_for(soft, result)
 
-  if @flips.size < soft.count(value => value == 0) {
-    heard = heard_bits(soft)
-    for i, flip in @flips { @rows[i] = combine(flip, heard, (a, b) => a & b) }
-    @rows[@flips.size] = heard
-    proof heard_flips_cancel(@frozen, @flips, soft, heard, @rows[..@flips.size])
-    return @flips.size
-  }
-
-  count = @gather_effects(soft)
-  @rows[count] = @turning
-  proof twins_cancel(@frozen, @effects, soft)
-  proof twins_or_opposites_cancel(@frozen, @effects, @turning, soft)
-  count
+  unheard_bits = soft.count(value => value == 0)
+  if @flips.size < unheard_bits { @gather_flips(soft) } else { @gather_effects(soft) }
 }
 
-// A 1 for each soft value that isn't 0.
-inline fn heard_bits(soft: [i8]) -> Words {
-  require soft.size <= row_bits
-  claim bits_in(result) == heard_part(soft, same_bits(soft.size, true))
-
-  var padded = [i8(0); row_bits], heard = [u32(0); max_words]
-  padded[..soft.size].copy_from(soft)
-  for word in 0..soft.size.ceil_div(word_bits) {
-    invariant every i in 0..max_words {
-      every k in 0..word_bits {
-        has_bit32(heard[i], 31 - k) == (i < word and padded[word_bits * i + k] != 0)
-      }
-    }
-
-    values = padded[word_bits * word..][..word_bits]
-    heard[word] = masks.bitmask_x32(k => values[31 - k] != 0)
-  }
-
-  heard
-}
-
-// Puts the effects of the unheard bits in the first rows, and returns how many there are.
+// Gathers a row for each unheard bit, with its effect.
 inline fn Twins.gather_effects(edit self, soft: [i8]) -> Size {
   proved require soft.size == @frozen.size
   claim never panics
-  claim are_gathered(@rows, result, @effects, soft, soft.size)
+  claim @frozen == old @frozen and @has_rows_for(soft, result)
 
   var count: Size = 0
   for word in 0..soft.size / word_bits {
@@ -259,5 +251,42 @@ inline fn Twins.gather_effects(edit self, soft: [i8]) -> Size {
     count += 1
   }
 
+  @rows[count] = @turning
+  proof twins_cancel(@frozen, @effects, soft)
+  proof twins_or_opposites_cancel(@frozen, @effects, @turning, soft)
   count
+}
+
+// Gathers a row for each bit of a reading, with those of its flips that were heard.
+inline fn Twins.gather_flips(edit self, soft: [i8]) -> Size {
+  proved require soft.size == @frozen.size
+  claim never panics
+  claim @frozen == old @frozen and @has_rows_for(soft, result)
+
+  heard = heard_bits(soft)
+  for i, flip in @flips { @rows[i] = combine(flip, heard, (a, b) => a & b) }
+  @rows[@flips.size] = heard
+  proof heard_flips_cancel(@frozen, @flips, soft, heard, @rows[..@flips.size])
+  @flips.size
+}
+
+// A 1 for each soft value that isn't 0.
+inline fn heard_bits(soft: [i8]) -> Words {
+  require soft.size <= row_bits
+  claim bits_in(result) == heard_part(soft, same_bits(soft.size, true))
+
+  var padded = [i8(0); row_bits], heard = [u32(0); max_words]
+  padded[..soft.size].copy_from(soft)
+  for word in 0..soft.size.ceil_div(word_bits) {
+    invariant every i in 0..max_words {
+      every k in 0..word_bits {
+        has_bit32(heard[i], 31 - k) == (i < word and padded[word_bits * i + k] != 0)
+      }
+    }
+
+    values = padded[word_bits * word..][..word_bits]
+    heard[word] = masks.bitmask_x32(k => values[31 - k] != 0)
+  }
+
+  heard
 }

@@ -70,7 +70,7 @@ proof fn picked_is_linear_in_effects(a: [u8], b: [u8], both: [u8], bits: [Bool])
 
 // The checksum, from its effects.
 
-pub proof fn one_bit_is_set(reading: [u8], bit: Int) {
+pub proof fn a_reading_has_one_bit(reading: [u8], bit: Int) {
   require 0 <= bit < 8 * reading.size
   require every i in 0..reading.size {
     reading[i] == if i == bit / 8 { 0x80 >> (bit % 8) } else { 0 }

@@ -50,7 +50,7 @@ spec fn are_effects(frozen: [Bool], effects: [Words]) -> Bool {
   }
 }
 
-proof fn one_bit_is_set(block: Words, size: Int, at: Int) {
+proof fn a_block_has_one_bit(block: Words, size: Int, at: Int) {
   require 0 <= at < size <= row_bits
   require every i in 0..max_words {
     block[i] == if i == at / 32 { 0x8000_0000 >> (at % 32) } else { 0 }
