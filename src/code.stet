@@ -16,15 +16,13 @@ import ./definition {
 }
 import ./words {
   Wiring, Words, bits_in, bits_in_part, byte_in, bytes_have_the_bits, is_padded, is_written,
-  padding_is_zero, max_words, transform, word_bits, write_bytes,
+  padding_is_zero, max_block_bits, max_words, transform, word_bits, write_bytes,
 }
 
 must not panic
 
-// The shortest block is the first that has room for a byte and its checksum. The decoder's 32-bit
-// arithmetic is sized for the longest.
+// The shortest block is the first that has room for a byte and its checksum.
 pub const min_block_bits = 32
-pub const max_block_bits = 1024
 
 pub type BlockBits = Int where min_block_bits <= it <= max_block_bits and it % 8 == 0
 

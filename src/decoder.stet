@@ -5,7 +5,7 @@ part proofs/decoder
 import cpu/simd512
 import ./carrier { stands_out }
 import ./checksum { checksum, checksum_bits }
-import ./code { Code, WrongSize, check_size, max_block_bits, reads_free_positions }
+import ./code { Code, WrongSize, check_size, reads_free_positions }
 import ./costs { as_beliefs }
 import ./definition {
   bits_of, has_opposites, has_twins, in_full, message_for, message_in, passes, passes_as_bytes,
@@ -20,8 +20,8 @@ import ./twins { Twins }
 import ./two_ways { TwoWays, righted }
 import ./way_up { Candidate, WayUp, cost_of_block }
 import ./words {
-  Wiring, Words, bits_in, bits_in_part, block_in_lane, is_padded, max_words, transform, word_bits,
-  write_bytes,
+  Wiring, Words, bits_in, bits_in_part, block_in_lane, is_padded, max_block_bits, max_words,
+  transform, word_bits, write_bytes,
 }
 
 // No surviving path passed its checksum and was likelier than a bare carrier, or too little was

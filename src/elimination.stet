@@ -5,15 +5,13 @@ part proofs/elimination
 import cpu/simd512
 import ./costs { same_bits }
 import ./definition { xor }
-import ./words { Words, bits_in, bits_in_xor, max_words, word_bits }
-
-pub const row_bits = word_bits * max_words
+import ./words { Words, bits_in, bits_in_xor, max_block_bits, max_words, word_bits }
 
 // One or more of the rows add up to `total`.
 pub spec fn some_add_up_to(rows: [Words], total: [Bool]) -> Bool {
   opaque
 
-  require total.size == row_bits
+  require total.size == max_block_bits
   decreases rows.size
 
   if rows.size == 0 { return false }
@@ -21,7 +19,9 @@ pub spec fn some_add_up_to(rows: [Words], total: [Bool]) -> Bool {
   last == total or some_add_up_to(rest, total) or some_add_up_to(rest, xor(total, last))
 }
 
-pub spec fn some_cancel(rows: [Words]) -> Bool { some_add_up_to(rows, same_bits(row_bits, false)) }
+pub spec fn some_cancel(rows: [Words]) -> Bool {
+  some_add_up_to(rows, same_bits(max_block_bits, false))
+}
 
 // Returns whether some of the rows cancel out. They're overwritten.
 pub simd fn eliminate(edit rows: [Words]) -> Bool {

@@ -20,7 +20,9 @@ import ./definition { halves_are_nodes, is_node, is_node_size, polar, polar_undo
 import ./min_sum { narrow_belief_in_second, narrow_belief_in_xor, narrow_size_of }
 import ./rows { across, combine, row_of, swapped }
 import ./textbook { Textbook, belief_limit, branch, metric, node_beliefs, outruns, outruns_at }
-import ./words { WordCount, Words, bits_in, is_word, max_words, word_bits, words_have_the_bits }
+import ./words {
+  WordCount, Words, bits_in, is_word, max_block_bits, max_words, word_bits, words_have_the_bits,
+}
 
 // A belief, or a bit as 0 or -1, for each position of a word.
 pub type Lanes = [i16; word_bits]

@@ -6,12 +6,12 @@
 part proofs/parity
 
 import ./checksum { checksum, checksum_bits }
-import ./code { Code, max_block_bits }
+import ./code { Code }
 import ./definition {
   bits_of, crc, crc_is_affine, free_positions, is_node_size, message_in, passes, polar, unit, xor,
 }
 import ./rows { row_of }
-import ./words { bits_in, block_in_lane, word_bits }
+import ./words { bits_in, block_in_lane, max_block_bits, word_bits }
 
 // The checksum's low byte is enough to rule out 255 in 256.
 const checks = 8
@@ -73,7 +73,7 @@ pub fn Parities.new(code: Code) -> Parities {
 }
 
 fn spread(edit effects: [u8], half: Size) {
-  proved require is_node_size(half), effects.size <= 1024
+  proved require is_node_size(half), effects.size <= max_block_bits
   claim effects == spread_once(old effects, half)
 
   for at in 0..effects.size {

@@ -36,7 +36,9 @@ import ./ranking {
 import ./rows { combine }
 import ./schedule { Step, covers, filled, is_schedule, is_step_of, schedule }
 import ./textbook { Textbook, canceled_up_to, metric, node_beliefs }
-import ./words { Words, bits_in, bits_of_xor, block_in_lane, max_words, top_bits, word_bits }
+import ./words {
+  Words, bits_in, bits_of_xor, block_in_lane, max_block_bits, max_words, top_bits, word_bits,
+}
 
 pub type Paths<n, lanes> {
   steps: List<Step>,

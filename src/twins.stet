@@ -27,14 +27,14 @@ import ./definition {
   punctured, punctured_is_linear, punctured_undoes_itself, the_end_of_a_transform, unit, unsent_of,
   xor,
 }
-import ./elimination { eliminate, no_rows_add_up_to_nothing, row_bits, some_add_up_to, some_cancel }
+import ./elimination { eliminate, no_rows_add_up_to_nothing, some_add_up_to, some_cancel }
 import ./greedy { is_sure, no_rival }
 import ./parity { a_reading_has_one_bit }
 import ./rows { combine, row_of }
 import ./textbook
 import ./words {
-  Wiring, Words, bits_in, bits_in_part, bits_in_xor, is_padded, max_words, one_more_bit, transform,
-  word_bits, write_bytes,
+  Wiring, Words, bits_in, bits_in_part, bits_in_xor, is_padded, max_block_bits, max_words,
+  one_more_bit, transform, word_bits, write_bytes,
 }
 
 pub type Twins {
@@ -272,10 +272,10 @@ inline fn Twins.gather_flips(edit self, soft: [i8]) -> Size {
 
 // A 1 for each soft value that isn't 0.
 inline fn heard_bits(soft: [i8]) -> Words {
-  require soft.size <= row_bits
+  require soft.size <= max_block_bits
   claim bits_in(result) == heard_part(soft, same_bits(soft.size, true))
 
-  var padded = [i8(0); row_bits], heard = [u32(0); max_words]
+  var padded = [i8(0); max_block_bits], heard = [u32(0); max_words]
   padded[..soft.size].copy_from(soft)
   for word in 0..soft.size.ceil_div(word_bits) {
     invariant every i in 0..max_words {

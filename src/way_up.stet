@@ -1,9 +1,9 @@
 // A receiver can lock on half a turn out of phase, and then every soft value has the wrong sign.
 
-import ./code { max_block_bits }
 import ./costs { as_beliefs, cost, costs }
 import ./definition { bits_of }
 import ./two_ways
+import ./words { max_block_bits }
 
 // Which way up a block was heard.
 pub type WayUp = upright | upside_down

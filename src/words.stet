@@ -10,8 +10,11 @@ import ./definition {
 
 must not panic
 
+// The longest block. The decoder's 32-bit arithmetic is sized for it.
+pub const max_block_bits = 1024
+
 pub const word_bits = 32
-pub const max_words = 32
+pub const max_words = max_block_bits / word_bits
 pub const group_words = 8
 
 // The words after the end of a shorter block or message are 0.
@@ -76,15 +79,15 @@ spec fn connected(moves: [Move], from: Int, to: Int) -> Bool {
 
 // Takes the position that each bit comes from, and the one that it goes to.
 pub fn Wiring.new(wires: [(u16, u16)]) -> Wiring {
-  proved require every wire in wires { max(wire.0, wire.1) < word_bits * max_words }
-  claim every from in 0..1024 {
-    every to in 0..1024 { result.connects(from, to) == is_wired(wires, from, to) }
+  proved require every wire in wires { max(wire.0, wire.1) < max_block_bits }
+  claim every from in 0..max_block_bits {
+    every to in 0..max_block_bits { result.connects(from, to) == is_wired(wires, from, to) }
   }
 
   var moves = List<Move>()
   for done, (from, to) in wires {
-    invariant every a in 0..1024 {
-      every b in 0..1024 { connected(moves, a, b) == is_wired(wires[..done], a, b) }
+    invariant every a in 0..max_block_bits {
+      every b in 0..max_block_bits { connected(moves, a, b) == is_wired(wires[..done], a, b) }
     }
 
     add_wire(edit moves, from, to)
@@ -101,9 +104,9 @@ pub spec fn is_wired(wires: [(u16, u16)], from: Int, to: Int) -> Bool {
 }
 
 fn add_wire(edit moves: List<Move>, from: u16, to: u16) {
-  require max(from, to) < word_bits * max_words
-  claim every a in 0..1024 {
-    every b in 0..1024 {
+  require max(from, to) < max_block_bits
+  claim every a in 0..max_block_bits {
+    every b in 0..max_block_bits {
       connected(moves, a, b) == (connected(old moves, a, b) or (a == from and b == to))
     }
   }
@@ -127,8 +130,9 @@ fn add_wire(edit moves: List<Move>, from: u16, to: u16) {
 
 // A position that nothing is wired to gets a 0.
 pub inline fn Wiring.apply(self, words: Words) -> Words {
-  claim every to in 0..1024 {
-    bits_in(result)[to] == any from in 0..1024 { @connects(from, to) and bits_in(words)[from] }
+  claim every to in 0..max_block_bits {
+    bits_in(result)[to]
+      == any from in 0..max_block_bits { @connects(from, to) and bits_in(words)[from] }
   }
 
   var moved = [u32(0); max_words], row = [u32(0); group_words], to: GroupNumber = 0

@@ -8,11 +8,11 @@ fn bits_in(words: Words, bytes: Size) -> List<Int> {
 }
 
 test "each wire takes its bit, and the other positions are 0" (seed: u32, words: Words) {
-  var rng = random.new(seed), targets = List.filled_by(1024, position => u16(position))
+  var rng = random.new(seed), targets = List.filled_by(max_block_bits, position => u16(position))
   rng.shuffle(edit targets)
-  wires = targets[..rng.below(200)].map(to => (u16(rng.below(1024)), to))
+  wires = targets[..rng.below(200)].map(to => (u16(rng.below(max_block_bits)), to))
   before = bits_in(words, 128)
-  var expected = List.filled(1024, 0)
+  var expected = List.filled(max_block_bits, 0)
   for (from, to) in wires { expected[to] = before[from] }
   expect bits_in(Wiring(wires).apply(words), 128) == expected
 }

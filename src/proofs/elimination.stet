@@ -5,7 +5,7 @@ part of elimination
 spec fn is_cleared(before: Words, after: Words, pivot: [Bool], column: Int) -> Bool {
   opaque
 
-  require pivot.size == row_bits, 0 <= column < row_bits
+  require pivot.size == max_block_bits, 0 <= column < max_block_bits
 
   bits = bits_in(before)
   bits_in(after) == if bits[column] { xor(bits, pivot) } else { bits }
@@ -25,7 +25,7 @@ proof fn words_clear_a_column(before: Words, after: Words, pivot: Words, word: I
 }
 
 pub proof fn no_rows_add_up_to_nothing(rows: [Words], total: [Bool]) {
-  require rows.size == 0, total.size == row_bits
+  require rows.size == 0, total.size == max_block_bits
   claim not some_add_up_to(rows, total)
 }
 
@@ -42,8 +42,8 @@ proof fn clearing_keeps_the_sums(
   column: Int,
   total: [Bool],
 ) {
-  require pivot.size == row_bits, total.size == row_bits, after.size == before.size
-  require 0 <= column < row_bits, pivot[column], not total[column]
+  require pivot.size == max_block_bits, total.size == max_block_bits, after.size == before.size
+  require 0 <= column < max_block_bits, pivot[column], not total[column]
   require every i in 0..after.size { is_cleared(before[i], after[i], pivot, column) }
   decreases after.size
   claim some_add_up_to(after, total)
@@ -63,7 +63,7 @@ proof fn clearing_keeps_the_sums(
 }
 
 proof fn a_pivot_can_go(before: [Words], after: [Words], column: Int) {
-  require before.size == after.size + 1, 0 <= column < row_bits
+  require before.size == after.size + 1, 0 <= column < max_block_bits
 
   spec pivot = bits_in(before[after.size])
 
@@ -71,6 +71,6 @@ proof fn a_pivot_can_go(before: [Words], after: [Words], column: Int) {
 
   claim some_cancel(after) == some_cancel(before)
 
-  zeros = same_bits(row_bits, false)
+  zeros = same_bits(max_block_bits, false)
   clearing_keeps_the_sums(before[..after.size], after, pivot, column, zeros)
 }

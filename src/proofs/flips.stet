@@ -68,12 +68,12 @@ spec fn heard_part(soft: [i8], bits: [Bool]) -> [Bool] {
   opaque
 
   require bits.size == soft.size
-  claim result.size == row_bits
-  claim every at in 0..row_bits {
+  claim result.size == max_block_bits
+  claim every at in 0..max_block_bits {
     result[at] == (at < soft.size and soft[at] != 0 and bits[at])
   }
 
-  range_list(0, row_bits).map(at => at < soft.size and soft[at] != 0 and bits[at])
+  range_list(0, max_block_bits).map(at => at < soft.size and soft[at] != 0 and bits[at])
 }
 
 spec fn heard_flips(frozen: [Bool], soft: [i8], change: [Bool]) -> [Bool] {
@@ -111,11 +111,11 @@ spec fn are_heard_flips(frozen: [Bool], soft: [i8], rows: [Words]) -> Bool {
 }
 
 proof fn masking_keeps_the_heard_part(soft: [i8], flip: Words, heard: Words, row: Words) {
-  require soft.size <= row_bits, is_masked(flip, heard, row)
+  require soft.size <= max_block_bits, is_masked(flip, heard, row)
   require bits_in(heard) == heard_part(soft, same_bits(soft.size, true))
   claim bits_in(row) == heard_part(soft, bits_in(flip)[..soft.size])
 
-  prove every at in 0..row_bits {
+  prove every at in 0..max_block_bits {
     bits_in(row)[at] == (bits_in(flip)[at] and bits_in(heard)[at])
   }
 }
@@ -155,7 +155,7 @@ spec fn change_with(
   opaque
 
   require are_heard_flips(frozen, soft, rows), 0 <= count <= rows.size
-  require total.size == row_bits, some_add_up_to(rows[..count], total)
+  require total.size == max_block_bits, some_add_up_to(rows[..count], total)
   decreases count
   claim result.size == rows.size and changes_the_end(result, count)
   claim heard_flips(frozen, soft, result) == total
@@ -191,7 +191,9 @@ proof fn two_readings_differ_by_a_sum(frozen: [Bool], soft: [i8], rows: [Words],
 spec fn readings_with(frozen: [Bool], soft: [i8], rows: [Words], total: [Bool]) -> ([u8], [u8]) {
   opaque
 
-  require are_heard_flips(frozen, soft, rows), total.size == row_bits, some_add_up_to(rows, total)
+  require are_heard_flips(frozen, soft, rows),
+    total.size == max_block_bits,
+    some_add_up_to(rows, total)
   claim result.0 != result.1 and 8 * result.0.size == rows.size and 8 * result.1.size == rows.size
   claim every at in 0..soft.size {
     soft[at] == 0
@@ -213,7 +215,7 @@ proof fn twins_flip_nothing(frozen: [Bool], soft: [i8], rows: [Words]) {
   require are_heard_flips(frozen, soft, rows)
   claim has_twins(frozen, soft) == some_cancel(rows)
 
-  zeros = same_bits(row_bits, false)
+  zeros = same_bits(max_block_bits, false)
   if some_cancel(rows) {
     (a, b) = readings_with(frozen, soft, rows, zeros)
     prove are_twins(frozen, soft, a, b)
@@ -237,9 +239,9 @@ proof fn opposites_flip_everything(frozen: [Bool], soft: [i8], rows: [Words]) {
   require are_heard_flips(frozen, soft, rows)
 
   claim has_opposites(frozen, soft)
-    == (heard == same_bits(row_bits, false) or some_add_up_to(rows, heard))
+    == (heard == same_bits(max_block_bits, false) or some_add_up_to(rows, heard))
 
-  if heard == same_bits(row_bits, false) {
+  if heard == same_bits(max_block_bits, false) {
     a = repeated_byte(0, rows.size / 8)
     prove every at in 0..soft.size { not heard[at] and soft[at] == 0 }
     prove are_opposites(frozen, soft, a, a)

@@ -146,7 +146,7 @@ proof fn a_path_has_its_left_halves(block: Words, count: Int, size: Int) {
 
 // The first `count` positions have their marks, and no others do.
 spec fn marks_free(free: Words, frozen: [Bool], count: Int) -> Bool {
-  frozen.size <= 1024 and every at in 0..frozen.size {
+  frozen.size <= max_block_bits and every at in 0..frozen.size {
     has_bit32(free[at / 32], 31 - at % 32) == (at < count and not frozen[at])
   }
 }

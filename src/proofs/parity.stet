@@ -240,7 +240,7 @@ spec fn spread_at(effects: [u8], half: Int, at: Int) -> u8 {
 }
 
 proof fn halves_by_bits(at: Int, half: Int) {
-  require 0 <= at < 1024, is_node_size(half)
+  require 0 <= at < max_block_bits, is_node_size(half)
   claim ((at & half) != 0) == (at % (2 * half) >= half) by { cases half }
   claim if (at & half) != 0 { at >= half and (at - half) % (2 * half) < half } by { cases half }
 }
@@ -302,7 +302,7 @@ spec fn admits_good_blocks(frozen: [Bool], effects: [u8], odd: u8) -> Bool {
 }
 
 proof fn a_good_block_is_odd(parities: Parities, block: [Bool]) {
-  require block.size == parities.frozen.size, block.size <= 1024
+  require block.size == parities.frozen.size, block.size <= max_block_bits
   claim if passes(message_in(parities.frozen, block)) {
     picked(parities.effects, block) == parities.odd
   }

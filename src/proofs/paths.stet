@@ -151,7 +151,7 @@ proof fn a_step_is_in_its_half(start: Int, size: Int, half: Int, end: Int) {
 proof fn a_step_ends_on_a_byte(start: Int, size: Int) {
   spec end = start + size
 
-  require is_node(start, size), size >= 8, start < 1024
+  require is_node(start, size), size >= 8, start < max_block_bits
 
   claim end % 8 == 0 and (size <= 8 or end % 16 == 0) and (size <= 16 or end % 32 == 0) by {
     cases size
@@ -506,7 +506,7 @@ spec fn is_last<lanes>(
   size: Int,
 ) -> Bool {
   end = history.size - 1
-  if size == 1024 { return true }
+  if size == max_block_bits { return true }
   if size < 8 or size > end or (end - size) / 32 > words.size or not lanes is 4 | 8 | 16 | 32 {
     return false
   }
@@ -560,7 +560,7 @@ proof fn the_last_left_half<lanes>(
 
   prove end % (2 * size) == size and (size < 32 or end % 32 == 0) by { cases size }
   prove has_left(words, origins, bits, history, end - size, size)
-  if size == 1024 { return }
+  if size == max_block_bits { return }
   (first, rest) = ((end - size) / 32, words[(end - size) / 32..])
   if size <= 32 {
     prove left_blocks(left.bits, rest, size / 8) == left.blocks(size)
@@ -592,7 +592,7 @@ proof fn one_more_left<lanes>(
     end - half <= start < end
   require has_left(next_words, next_origins, next_bits, history, end - half, half)
   require next_words.size == words.size,
-    end <= 32 * words.size <= 1024,
+    end <= 32 * words.size <= max_block_bits,
     every i in 0..(end - half) / 32 { next_words[i] == words[i] }
   require every level in level_of(half) + 1..8 { next_origins[level] == origins[level] }
   require half > 8 or next_bits[1] == bits[1]

@@ -27,9 +27,9 @@ spec fn flaws(frozen: [Bool], block: [Bool]) -> [Bool] {
   opaque
 
   require is_code(frozen), block.size == frozen.size
-  claim result.size == row_bits
+  claim result.size == max_block_bits
 
-  xor(punctured(block), proper_path(frozen, block)) + same_bits(row_bits - block.size, false)
+  xor(punctured(block), proper_path(frozen, block)) + same_bits(max_block_bits - block.size, false)
 }
 
 // The flaws that come or go when the bits of `change` are turned over.
@@ -37,7 +37,7 @@ spec fn effect(frozen: [Bool], change: [Bool]) -> [Bool] {
   opaque
 
   require is_code(frozen), change.size == frozen.size
-  claim result.size == row_bits
+  claim result.size == max_block_bits
 
   xor(flaws(frozen, change), flaws(frozen, same_bits(frozen.size, false)))
 }
@@ -51,7 +51,7 @@ spec fn are_effects(frozen: [Bool], effects: [Words]) -> Bool {
 }
 
 proof fn a_block_has_one_bit(block: Words, size: Int, at: Int) {
-  require 0 <= at < size <= row_bits
+  require 0 <= at < size <= max_block_bits
   require every i in 0..max_words {
     block[i] == if i == at / 32 { 0x8000_0000 >> (at % 32) } else { 0 }
   }
@@ -62,7 +62,9 @@ proof fn a_block_has_one_bit(block: Words, size: Int, at: Int) {
 }
 
 proof fn all_bits_are_set(block: Words, size: Int) {
-  require 0 <= size <= row_bits, size % 32 == 0, every i in 0..size / 32 { block[i] == 0xffff_ffff }
+  require 0 <= size <= max_block_bits,
+    size % 32 == 0,
+    every i in 0..size / 32 { block[i] == 0xffff_ffff }
   claim every at in 0..size { bits_in(block)[at] }
 }
 
@@ -169,7 +171,7 @@ proof fn a_sent_block_is_flawless(frozen: [Bool], reading: [u8]) {
   require is_code(frozen), free_positions(frozen).size == 8 * reading.size + 16
 
   claim reading_in(frozen, block) == bits_of(reading)
-  claim flaws(frozen, block) == same_bits(row_bits, false)
+  claim flaws(frozen, block) == same_bits(max_block_bits, false)
 
   punctured_undoes_itself(placed(frozen, message_for(reading)))
   a_message_is_in_its_place(frozen, message_for(reading))
@@ -211,7 +213,7 @@ spec fn bytes_of(bits: [Bool]) -> [u8] {
 proof fn a_flawless_block_is_sent(frozen: [Bool], block: [Bool]) {
   require is_code(frozen),
     block.size == frozen.size,
-    flaws(frozen, block) == same_bits(row_bits, false)
+    flaws(frozen, block) == same_bits(max_block_bits, false)
   claim block == block_for(frozen, bytes_of(reading_in(frozen, block)))
 
   prove punctured(block) == proper_path(frozen, block)
@@ -254,7 +256,7 @@ spec fn is_hidden(change: [Bool], soft: [i8], end: Int) -> Bool {
 }
 
 proof fn one_more_row(rows: [Words], row: Words, total: [Bool]) {
-  require total.size == row_bits
+  require total.size == max_block_bits
   claim some_add_up_to(rows + [row], total)
     == (bits_in(row) == total
       or some_add_up_to(rows, total)
@@ -304,7 +306,7 @@ spec fn change_for(
     effects.size == frozen.size,
     soft.size == frozen.size
   require 0 <= end <= soft.size,
-    total.size == row_bits,
+    total.size == max_block_bits,
     some_add_up_to(unheard(effects, soft, end), total)
   decreases end
   claim is_hidden(result, soft, end) and effect(frozen, result) == total
@@ -331,7 +333,8 @@ proof fn twins_hide_a_change(frozen: [Bool], soft: [i8], a: [u8], b: [u8]) {
 
   require is_code(frozen), are_twins(frozen, soft, a, b)
 
-  claim is_hidden(change, soft, soft.size) and effect(frozen, change) == same_bits(row_bits, false)
+  claim is_hidden(change, soft, soft.size)
+    and effect(frozen, change) == same_bits(max_block_bits, false)
 
   a_sent_block_is_flawless(frozen, a)
   a_sent_block_is_flawless(frozen, b)
@@ -341,7 +344,7 @@ proof fn twins_hide_a_change(frozen: [Bool], soft: [i8], a: [u8], b: [u8]) {
 
 proof fn a_hidden_change_makes_twins(frozen: [Bool], soft: [i8], change: [Bool]) {
   require is_code(frozen), soft.size == frozen.size, is_hidden(change, soft, soft.size)
-  require effect(frozen, change) == same_bits(row_bits, false)
+  require effect(frozen, change) == same_bits(max_block_bits, false)
   claim has_twins(frozen, soft)
 
   a = repeated_byte(0, free_positions(frozen).size / 8 - 2)
@@ -361,7 +364,7 @@ proof fn twins_cancel(frozen: [Bool], effects: [Words], soft: [i8]) {
   claim has_twins(frozen, soft) == some_cancel(unheard(effects, soft, soft.size))
 
   if some_cancel(unheard(effects, soft, soft.size)) {
-    change = change_for(frozen, effects, soft, soft.size, same_bits(row_bits, false))
+    change = change_for(frozen, effects, soft, soft.size, same_bits(max_block_bits, false))
     a_hidden_change_makes_twins(frozen, soft, change)
     return
   }
@@ -499,7 +502,7 @@ proof fn twins_or_opposites_cancel(frozen: [Bool], effects: [Words], turning: Wo
   claim (has_twins(frozen, soft) or has_opposites(frozen, soft))
     == some_cancel(unheard(effects, soft, soft.size) + [turning])
 
-  (rows, zeros) = (unheard(effects, soft, soft.size), same_bits(row_bits, false))
+  (rows, zeros) = (unheard(effects, soft, soft.size), same_bits(max_block_bits, false))
   twins_cancel(frozen, effects, soft)
   turning_has_an_effect(frozen)
   prove xor(zeros, bits_in(turning)) == effect(frozen, ones)

@@ -204,7 +204,10 @@ proof fn groups_make_the_transform(before: Words, after: Words, count: Int) {
 proof fn one_more_wire(before: Move, after: Move, from: Int, to: Int) {
   spec lane = to / 32 % 8
 
-  require 0 <= from < 1024, 0 <= to < 1024, before.from == from / 32, before.to == to / 256
+  require 0 <= from < max_block_bits,
+    0 <= to < max_block_bits,
+    before.from == from / 32,
+    before.to == to / 256
   require before.masks[lane] == 0 or before.turns[lane] == (from - to).floor_mod(32)
   require after.from == before.from, after.to == before.to
   require after.turns[lane] == (from - to).floor_mod(32)
@@ -213,8 +216,8 @@ proof fn one_more_wire(before: Move, after: Move, from: Int, to: Int) {
     k == lane or (after.masks[k] == before.masks[k] and after.turns[k] == before.turns[k])
   }
 
-  claim every a in 0..1024 {
-    every b in 0..1024 {
+  claim every a in 0..max_block_bits {
+    every b in 0..max_block_bits {
       after.connects(a, b) == (before.connects(a, b) or (a == from and b == to))
     }
   }
@@ -232,8 +235,8 @@ pub proof fn one_more_bit(word: u32, at: Int) {
 
 proof fn order_connects_nothing(before: [Move], after: [Move]) {
   require is_permutation(before, after)
-  claim every a in 0..1024 {
-    every b in 0..1024 { connected(after, a, b) == connected(before, a, b) }
+  claim every a in 0..max_block_bits {
+    every b in 0..max_block_bits { connected(after, a, b) == connected(before, a, b) }
   }
 
   prove every i in 0..before.size { after.has(before[i]) }
@@ -258,7 +261,7 @@ proof fn a_turn_moves_a_bit(before: u32, word: u32, turn: u8, mask: u32, k: Int)
 }
 
 spec fn Move.source(self, to: Int) -> Int {
-  claim 0 <= result < 1024
+  claim 0 <= result < max_block_bits
 
   32 * @from + (to + @turns[(to / 32).floor_mod(8)]).floor_mod(32)
 }
@@ -268,7 +271,7 @@ spec fn Move.sets(self, words: Words, to: Int) -> Bool {
 }
 
 proof fn gathers_a_bit(moves: [Move], count: Int, words: Words, to: Int) {
-  require 0 <= count <= moves.size, 0 <= to < 1024
+  require 0 <= count <= moves.size, 0 <= to < max_block_bits
   decreases count
   claim has_bit32(gathered(moves, count, words, to / 32), 31 - to % 32)
     == any i in 0..count { moves[i].sets(words, to) }
@@ -291,13 +294,13 @@ proof fn gathers_a_bit(moves: [Move], count: Int, words: Words, to: Int) {
 
 proof fn gathers_each_wire(moves: [Move], words: Words, moved: Words) {
   require every i in 0..max_words { moved[i] == gathered(moves, moves.size, words, i) }
-  claim every to in 0..1024 {
+  claim every to in 0..max_block_bits {
     bits_in(moved)[to]
-      == any from in 0..1024 { connected(moves, from, to) and bits_in(words)[from] }
+      == any from in 0..max_block_bits { connected(moves, from, to) and bits_in(words)[from] }
   } by {
     gathers_a_bit(moves, moves.size, words, to)
     prove every i in 0..moves.size {
-      every from in 0..1024 {
+      every from in 0..max_block_bits {
         not moves[i].connects(from, to) or from == moves[i].source(to)
       }
     }
