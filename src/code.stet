@@ -8,6 +8,8 @@
 // depends only on the positions from its own on, so the bits that are sent always decide the
 // message, whichever of the block's own positions are frozen.
 
+part proofs/code
+
 import cpu/simd512
 import ./checksum { checksum, checksum_bits }
 import ./definition {
@@ -239,17 +241,4 @@ inline fn message_of(reading: [u8]) -> Words {
   proof passes_as_bytes(bytes)
   prove bytes[..reading.size] == reading
   message
-}
-
-proof fn ending_has_the_checksum(rest: u64, check: u16, size: Int) {
-  spec ending = rest.swap_bytes() | (u64(check) << (48 - 8 * size))
-
-  require 0 <= size <= 3, every k in 0..8 { k < size or u8.wrap(rest >> (8 * k)) == 0 }
-
-  claim every k in 0..3 {
-    k >= size or u8.wrap(ending >> (56 - 8 * k)) == u8.wrap(rest >> (8 * k))
-  } by bits
-
-  claim u8.wrap(ending >> (56 - 8 * size)) == u8.wrap(check >> 8) by bits
-  claim u8.wrap(ending >> (48 - 8 * size)) == u8.wrap(check) by bits
 }

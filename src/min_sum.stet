@@ -61,24 +61,3 @@ pub inline fn narrow_belief_in_second(a: i16, b: i16, flip: i16) -> i16 {
 }
 
 pub inline fn narrow_size_of(belief: i16) -> i16 { i16.wrap(belief.abs()) }
-
-// What deciding on a bit adds to a path's metric: the size of a belief that says otherwise.
-spec fn cost_of_zero(belief: Int) -> Int { max(-belief, 0) }
-spec fn cost_of_one(belief: Int) -> Int { max(belief, 0) }
-
-spec fn is_belief(belief: Int) -> Bool { -(1 << 17) <= belief <= 1 << 17 }
-
-// A pair of positions costs the same whether it's decided one at a time or as the two bits that it
-// encodes to. That's why the decoder may take a node in one step.
-pub proof fn a_pair_costs_what_it_contradicts(a: i32, b: i32) {
-  require is_belief(a), is_belief(b)
-
-  spec first = belief_in_xor(a, b)
-  spec after_zero = belief_in_second(a, b, 0)
-  spec after_one = belief_in_second(a, b, -1)
-
-  claim cost_of_zero(first) + cost_of_zero(after_zero) == cost_of_zero(a) + cost_of_zero(b)
-  claim cost_of_zero(first) + cost_of_one(after_zero) == cost_of_one(a) + cost_of_one(b)
-  claim cost_of_one(first) + cost_of_zero(after_one) == cost_of_one(a) + cost_of_zero(b)
-  claim cost_of_one(first) + cost_of_one(after_one) == cost_of_zero(a) + cost_of_one(b)
-}

@@ -4,6 +4,8 @@
 // half before it begins its right half. It goes down as far as a node whose free positions are all
 // in its last byte.
 
+part proofs/schedule
+
 import ./byte { has_free }
 import ./definition { halves_are_nodes, is_node, is_node_size }
 
@@ -117,13 +119,6 @@ fn add_node(edit steps: List<Step>, frozen: [Bool], start: u16, size: u16) {
   proof halves_are_nodes(start, size)
   add_node(edit steps, frozen, start, size / 2)
   add_node(edit steps, frozen, start + size / 2, size / 2)
-}
-
-proof fn one_more_free_bit(free: u8, at: Int, is_free: Bool) {
-  require 0 <= at < 8
-  claim every k in 0..8 {
-    has_bit(free | (u8(is_free) <<% (7 - at)), k) == (has_bit(free, k) or (is_free and k == 7 - at))
-  } by bits
 }
 
 test "a node with no choice before its last byte takes one step" {

@@ -177,11 +177,6 @@ pub proof fn halves_are_nodes(start: Int, size: Int) {
   claim is_node(start, size / 2) and is_node(start + size / 2, size / 2) by { cases size }
 }
 
-pub proof fn a_node_fits(start: Int, size: Int, end: Int) {
-  require is_node(start, size), is_node_size(end), size <= end, start < end
-  claim start + size <= end by { cases size }
-}
-
 // Larger nodes don't change within a smaller one.
 pub proof fn inside_a_node(start: Int, size: Int, at: Int, larger: Int) {
   require is_node(start, size),
