@@ -1,22 +1,12 @@
 // Finds the dropout that takes longest to decode, for several sizes of reading in the longest
 // block.
 
-import polar { Channel, Decoder, Design, Lost }
+import polar { Channel, Decoder, Design }
 import random
+import /harness/columns { print_row }
+import /harness/traffic { Call }
 
 const block_bits = 1024
-
-// The quickest of a few tries leaves out whatever else the machine is doing.
-fn time_of<E>(decode: fn() fails E) -> Duration fails E {
-  var quickest = 1h
-  for _ in 0..5 {
-    start = Clock.monotonic()
-    for _ in 0..4 { decode() }
-    quickest = min(quickest, Clock.monotonic() - start)
-  }
-
-  quickest * 2500
-}
 
 // A reading of zeros wins every tie, so the list finds it through the longest dropouts, and the
 // decoder has to look for twins.
@@ -27,28 +17,22 @@ fn measure(reading_bytes: Size) {
   code.encode(reading, edit block)
 
   in_order = List.filled_by(block_bits, at => at)
-  var rng = random.new(1), scattered = copy in_order, upright = 0s, either_way = 0s
+  var rng = random.new(1), scattered = copy in_order, slowest = Call.all.map(_ => 0s)
   rng.shuffle(edit scattered)
   for order in [in_order, in_order.reversed(), scattered] {
     var soft = [i8(0); block_bits]
     channel.send(block, edit soft)
     for next in order.chunks(8) {
       for at in next { soft[at] = 0 }
-      upright = max(upright, time_of(() => {
-        decoder.decode(soft, edit reading) catch Lost(_) {}
-      }))
-
-      either_way = max(either_way, time_of(() => {
-        _ = decoder.decode_either_way_up(soft, edit reading) catch Lost(_) { return }
-      }))
+      for call in Call.all {
+        time =
+          call.time_for_ten_thousand(edit decoder, soft, edit reading, tries: 5, blocks_per_try: 4)
+        slowest[Int(call)] = max(slowest[Int(call)], time)
+      }
     }
   }
 
-  print_row(["{reading_bytes}", "{upright.ms()} ms", "{either_way.ms()} ms"])
-}
-
-fn print_row(cells: [Text]) {
-  Console.print(cells.map(cell => cell.pad_start(12)).join(""))
+  print_row(["{reading_bytes}"] + slowest.map(time => "{time.ms()} ms"))
 }
 
 fn main() {

@@ -1,67 +1,21 @@
 // Measures what it costs to read blocks either way up. `decode` hears them all upright, and
 // `decode_either_way_up` hears the same ones with every second block upside down.
 
-import polar { Channel, Decoder, Design, Lost, WayUp }
-import random
+import polar { Design }
+import /harness/columns { print_row }
+import /harness/traffic { Call, Traffic }
 
-const blocks = 1_000_000
-
-// Soft values are made this many blocks at a time, outside the timing.
-const batch = 1000
-
-// An answer is wrong if its reading is, or the way up that it's said to be.
-data Tally { lost: Int = 0, wrong: Int = 0, time: Duration = 0s }
-
-fn Tally.cells(self) -> List<Text> {
-  ["{@lost}", "{@wrong}", (F64(@time.micros()) / F64(blocks)).to_fixed(1)]
-}
+const readings = 1_000_000
 
 fn measure<n>(design: Design, snr: F64) {
-  code = design.code()
-  (bits, bytes) = (code.block_bits, code.reading_bytes)
-  var rng = random.new(2), channel = Channel(snr, 3), decoder = Decoder<n>(code)
-  var block = List.filled(code.block_bytes(), u8(0)), heard = List.filled(batch * bits, i8(0))
-  var reading = List.filled(bytes, u8(0)), known = Tally {}, either = Tally {}
-  for _ in 0..blocks / batch {
-    sent = rng.bytes(batch * bytes)
-    for i in 0..batch {
-      code.encode(sent[i * bytes..][..bytes], edit block)
-      channel.send(block, edit heard[i * bits..][..bits])
-    }
-
-    var start = Clock.monotonic()
-    for i in 0..batch {
-      decoder.decode(heard[i * bits..][..bits], edit reading) catch Lost(_) {
-        known.lost += 1
-        continue
-      }
-
-      if reading != sent[i * bytes..][..bytes] { known.wrong += 1 }
-    }
-
-    known.time += Clock.monotonic() - start
-    for i in 1..batch by 2 {
-      for edit value in heard[i * bits..][..bits] { value = -value }
-    }
-
-    start = Clock.monotonic()
-    for i in 0..batch {
-      way_up = decoder.decode_either_way_up(heard[i * bits..][..bits], edit reading) catch Lost(_) {
-        either.lost += 1
-        continue
-      }
-
-      if reading != sent[i * bytes..][..bytes] or way_up != WayUp.all[i % 2] { either.wrong += 1 }
-    }
-
-    either.time += Clock.monotonic() - start
+  var cells: List<Text> = ["{design.block_bits}", "{design.reading_bytes}", "{n}", "{snr}"]
+  for call in Call.all {
+    tally = Traffic { code: design.code(), signal: :steady(snr), readings, call }.send<n>()
+    micros = F64(tally.decoding.micros()) / F64(readings)
+    cells += ["{tally.lost}", "{tally.wrong}", micros.to_fixed(1)]
   }
 
-  print_row(["{bits}", "{bytes}", "{n}", "{snr}"] + known.cells() + either.cells())
-}
-
-fn print_row(cells: [Text]) {
-  Console.print(cells.map(cell => cell.pad_start(10)).join(""))
+  print_row(cells)
 }
 
 fn main() {

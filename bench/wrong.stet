@@ -1,70 +1,40 @@
 // Counts lost and wrong readings, and prints them as the rows of README.md's tables.
 
-import polar { Channel, Decoder, Design, Lost }
-import random { Rng }
+import polar { Design }
+import /harness/traffic { Mishap, Tally, Traffic }
 
-// What happens to a block from some position on.
-type Mishap = turns_over(Size) | fades(Size) | ends(Size)
-
-fn Mishap.spoil(self, edit rng: Rng, edit soft: [i8]) {
-  match self {
-    :turns_over(from) => for edit value in soft[from..] { value = -value }
-    :fades(from) => for edit value in soft[from..] { value = i8(rng.between(-4, 4)) }
-    :ends(from) => for edit value in soft[from..] { value = 0 }
-  }
-}
-
-fn Mishap.words(self) -> Text {
-  match self {
+fn in_words(mishap: Mishap) -> Text {
+  match mishap {
     :turns_over(from) => "Signs changed from {from} on"
     :fades(from) => "-4 to 4 from {from} on"
     :ends(from) => "0 from {from} on"
   }
 }
 
-data Tally { lost: Int = 0, wrong: Int = 0 }
-
 fn measure(design: Design, snr: F64, readings: Size, mishap: Mishap? = none) -> Tally {
-  code = design.code()
-  var rng = random.new(2), channel = Channel(snr, 3), faint = random.new(4)
-  var block = List.filled(code.block_bytes(), u8(0)), soft = List.filled(code.block_bits, i8(0))
-  var decoder = Decoder<8>(code), reading = List.filled(code.reading_bytes, u8(0)), tally = Tally {}
-  for _ in 0..readings {
-    sent = rng.bytes(code.reading_bytes)
-    code.encode(sent, edit block)
-    channel.send(block, edit soft)
-    if mishap is some(what) { what.spoil(edit faint, edit soft) }
-    decoder.decode(soft, edit reading) catch Lost(_) {
-      tally.lost += 1
-      continue
-    }
-
-    if reading != sent { tally.wrong += 1 }
-  }
-
-  tally
+  Traffic { code: design.code(), signal: :steady(snr), readings, mishap }.send<8>()
 }
 
 fn in_decibels(snr: F64) -> Text {
   if snr == -F64.infinity() { "only noise" } else if snr > 0.0 { "+{snr} dB" } else { "{snr} dB" }
 }
 
-fn print_row(design: Design, snr: F64, cells: [Text]) {
+fn print_markdown(design: Design, snr: F64, cells: [Text]) {
   code = "{design.reading_bytes} bytes in {design.block_bits} bits"
   Console.print("| {code} | {in_decibels(design.snr)} | {in_decibels(snr)} | {cells.join(" | ")} |")
 }
 
 fn print_noise(design: Design, snr: F64) {
-  Tally { lost, wrong } = measure(design, snr, 1_000_000)
+  Tally { lost, wrong, .. } = measure(design, snr, 1_000_000)
   ratio = if wrong == 0 { "-" } else { ((lost + wrong / 2) / wrong).with_commas() }
-  print_row(design, snr, [lost.with_commas(), wrong.with_commas(), ratio])
+  print_markdown(design, snr, [lost.with_commas(), wrong.with_commas(), ratio])
 }
 
 fn print_mishap(design: Design, snr: F64, mishap: Mishap) {
   readings = 100_000
-  Tally { lost, wrong } = measure(design, snr, readings, mishap)
+  Tally { lost, wrong, .. } = measure(design, snr, readings, mishap)
   shares = [lost, wrong].map(count => "{(100.0 * F64(count) / F64(readings)).to_fixed(1)}%")
-  print_row(design, snr, [mishap.words()] + shares)
+  print_markdown(design, snr, [in_words(mishap)] + shares)
 }
 
 fn main() {
