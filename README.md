@@ -434,11 +434,11 @@ project that uses the package, it takes a few minutes, since some of the decoder
 - The blocks of the three limits give the readings that they always have (src/misread.tests).
 - The three tables here that count wrong readings have the counts that their benchmarks measure, and
   the two whole programs print what they say (test/readme.sh and slow/way_up.sh).
-- Speed and losses at full size, and that a meter's design still gives the same code (test/ten_thousand.stet).
-- Speed, losses and wrong readings either way up, on a few codes (test/way_up.sh).
+- Speed and losses at full size (test/ten_thousand.stet).
+- Speed, losses and wrong readings either way up, on a few codes (test/programs/way_up.stet).
 - That ten thousand blocks take under a second whatever is unheard, on drawn dropouts for one code of
-  each length, with readings of up to 16 bytes (test/dropouts.sh).
+  each length, with readings of up to 16 bytes (test/programs/dropouts.stet).
 - The six powers of two keep their designs, blocks and answers, for one code of each (test/in_service.stet).
 - The losses at other lengths, that extra bits don't lose more readings than the power of two below,
   and that a block takes at most twice as long as the one above. Those are measured on some codes
-  (test/lengths.sh), and none is proved.
+  (test/programs/lengths.stet), and none is proved.

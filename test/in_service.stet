@@ -1,12 +1,18 @@
-// Meters in the ground can't be changed. These fingerprints were taken when a block had to be a
-// power of two, and have to stay as they are.
+// Meters in the ground can't be changed, so this list and these fingerprints have to stay as they
+// are.
 
 import codec
 import polar { BlockBits, Channel, Code, Decoder, Design, Lost }
 import random
 import sha256
+import /harness/checks { ensure }
 
-data Changed { block_bits: Size, fingerprint: Text }
+// A 1 for each position that isn't frozen.
+fn free_in_hex(code: Code) -> Text {
+  var bytes = List.filled(code.block_bytes(), u8(0))
+  for at, is_frozen in code.frozen { bytes[at / 8] |= u8(not is_frozen) << (7 - at % 8) }
+  codec.hex(bytes)
+}
 
 // Covers a design, the blocks of the code that its list rebuilds, and the answers to those blocks.
 // They're heard from well below the design's signal to above it, and some have a dropout.
@@ -38,6 +44,10 @@ fn fingerprint(block_bits: BlockBits) -> Text {
 }
 
 fn main() {
+  meter = Design { block_bits: 256, reading_bytes: 8, snr: -3.0 }.code()
+  stored = "0000000000000001000000010001077f000000070017177f01171fff7fffffff"
+  ensure(free_in_hex(meter) == stored, "a design gives the code that meters already have")
+
   in_service = [
     (32, "44add47166dd3e27"),
     (64, "f230251f76e5ea62"),
@@ -50,6 +60,6 @@ fn main() {
   for (block_bits, expected) in in_service {
     found = fingerprint(block_bits)
     Console.print("{block_bits} bits: {found}")
-    if found != expected { fail Changed { block_bits, fingerprint: found } }
+    ensure(found == expected, "a code in service keeps its design, its blocks and its answers")
   }
 }

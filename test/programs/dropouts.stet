@@ -1,19 +1,13 @@
 // With 8 paths and a reading of up to 16 bytes, ten thousand blocks take under a second, whatever
 // is unheard.
 
-import polar { BlockBits, Channel, Code, Decoder, Design, Lost, WayUp }
+import polar { BlockBits, Channel, Code, Decoder, Design, WayUp }
 import random { Rng }
-
-data Unmet { expectation: Text }
-
-type Call = decode | decode_either_way_up
+import /harness/checks { ensure }
+import /harness/traffic { Call }
 
 // A reading and which way up it was, or none if the block was lost.
 type Answer = (List<u8>, WayUp)?
-
-fn ensure(holds: Bool, expectation: Str) {
-  if not holds { fail Unmet { expectation } }
-}
 
 // There's no noise, so each value that's heard is 32 or -32.
 fn partly_heard(code: Code, reading: [u8], is_unheard: fn(Int) -> Bool) -> List<i8> {
@@ -28,35 +22,18 @@ fn partly_heard(code: Code, reading: [u8], is_unheard: fn(Int) -> Bool) -> List<
   soft
 }
 
-fn Call.read(self, edit decoder: Decoder<8>, soft: [i8], edit reading: [u8]) -> WayUp? {
-  if self is :decode_either_way_up {
-    return decoder.decode_either_way_up(soft, edit reading) catch Lost(_) { return none }
-  }
-
-  decoder.decode(soft, edit reading) catch Lost(_) { return none }
-  :upright
-}
-
-// Other scripts run beside this one and interrupt it, so it goes by the quickest of several
-// batches.
-fn Call.time_for_ten_thousand(self, code: Code, soft: [i8]) -> Duration {
-  var decoder = Decoder<8>(code), reading = List.filled(code.reading_bytes, u8(0)), quickest = 1h
-  for _ in 0..10 {
-    start = Clock.monotonic()
-    for _ in 0..20 { _ = @read(edit decoder, soft, edit reading) }
-    quickest = min(quickest, Clock.monotonic() - start)
-  }
-
-  quickest * 500
+fn time_of(call: Call, code: Code, soft: [i8]) -> Duration {
+  var decoder = Decoder<8>(code), reading = List.filled(code.reading_bytes, u8(0))
+  call.time_for_ten_thousand(edit decoder, soft, edit reading, tries: 10, blocks_per_try: 20)
 }
 
 fn check(name: Str, code: Code, soft: [i8], upright: Answer, either_way_up: Answer) {
   var decoder = Decoder<8>(code), reading = List.filled(code.reading_bytes, u8(0))
   for (call, expected) in [(Call.decode, upright), (Call.decode_either_way_up, either_way_up)] {
     way_up = call.read(edit decoder, soft, edit reading)
-    time = call.time_for_ten_thousand(code, soft)
+    time = time_of(call, code, soft)
     Console.print("{name}, {call}: {time}")
-    ensure(way_up.map(told => (reading, told)) == expected, "the answer is as it always was")
+    ensure(way_up.map(told => (reading, told)) == expected, "the answer is the expected one")
     ensure(time < 1s, "ten thousand blocks take under a second")
   }
 }
@@ -74,7 +51,10 @@ fn check_two_bytes() {
   (own, other) =
     (partly_heard(code, sent, _ => false), partly_heard(code, [0x13, 0x34], _ => false))
   differs = List.filled_by(1024, at => own[at] != other[at])
-  ensure(differs.count(it => it) == 512 and differs.find(true) == 1, "the blocks are as they were")
+  ensure(
+    differs.count(it => it) == 512 and differs.find(true) == 1,
+    "the two blocks differ in 512 bits",
+  )
   check("every difference", code, partly_heard(code, sent, at => differs[at]), none, none)
   check("all but one", code, partly_heard(code, sent, at => differs[at] and at != 1), back, back)
   check("all the rest", code, partly_heard(code, sent, at => not differs[at]), back, none)
@@ -149,7 +129,7 @@ fn check_every_length() {
     code = drawn_code(edit rng, block_bits)
     for soft in drawn_dropouts(edit rng, code) {
       for call in Call.all {
-        time = call.time_for_ten_thousand(code, soft)
+        time = time_of(call, code, soft)
         if time <= slowest { continue }
         slowest = time
         unheard = soft.count(value => value == 0)

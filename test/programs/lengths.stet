@@ -1,50 +1,17 @@
 // Measures the losses and the speed of blocks that aren't a power of two, at their real size.
 
-import polar { BlockBits, Channel, Code, Decoder, Design, Lost }
-import random
+import polar { BlockBits, Design }
+import /harness/checks { ensure, send, test_seed }
+import /harness/traffic { Traffic }
 
-data Unmet { expectation: Text }
-
-// Some random readings, and what's heard of their blocks at the signal that the code is for.
-data Traffic { code: Code, sent: List<u8>, heard: List<i8> }
-
-fn Traffic.new(block_bits: BlockBits, reading_bytes: Size, snr: F64, readings: Size) -> Traffic {
-  code = Design { block_bits, reading_bytes, snr }.code()
-  var rng = random.new(5), channel = Channel(snr, 6)
-  var block = List.filled(code.block_bytes(), u8(0))
-  var heard = List.filled(readings * block_bits, i8(0))
-  sent = rng.bytes(readings * reading_bytes)
-  for i in 0..readings {
-    code.encode(sent[i * reading_bytes..][..reading_bytes], edit block)
-    channel.send(block, edit heard[i * block_bits..][..block_bits])
-  }
-
-  Traffic { code, sent, heard }
-}
-
-// Returns how many readings don't come back as they were sent, and how long decoding takes.
-fn Traffic.decode(self) -> (Int, Duration) {
-  (bits, bytes) = (@code.block_bits, @code.reading_bytes)
-  var decoder = Decoder<8>(@code), reading = List.filled(bytes, u8(0)), right = 0
-  start = Clock.monotonic()
-  for i in 0..@sent.size / bytes {
-    decoder.decode(@heard[i * bits..][..bits], edit reading) catch Lost(_) { continue }
-    if reading == @sent[i * bytes..][..bytes] { right += 1 }
-  }
-
-  (@sent.size / bytes - right, Clock.monotonic() - start)
-}
-
+// Each code here is heard at the signal that it's designed for.
 fn losses(block_bits: BlockBits, reading_bytes: Size, snr: F64, readings: Size) -> Int {
-  (failed, _) = Traffic(block_bits, reading_bytes, snr, readings).decode()
-  Console.print(
-    "{reading_bytes} bytes in {block_bits} bits at {snr} dB: {failed} of {readings} failed"
-  )
-  failed
+  send<8>(Design { block_bits, reading_bytes, snr }.code(), :steady(snr), readings).failed()
 }
 
-fn ensure(holds: Bool, expectation: Str) {
-  if not holds { fail Unmet { expectation } }
+fn traffic_to_time(block_bits: BlockBits, snr: F64) -> Traffic {
+  code = Design { block_bits, reading_bytes: 8, snr }.code()
+  Traffic { code, signal: :steady(snr), readings: 500, seed: test_seed }
 }
 
 fn check_accepted_losses() {
@@ -94,15 +61,15 @@ fn check_extra_bits() {
 fn check_speed() {
   pairs = [(200, -3.2, 256, -4.5), (264, -4.6, 512, -7.9), (520, -8.0, 1024, -11.0)]
   for (bits, snr, full_bits, full_snr) in pairs {
-    (short, full) = (Traffic(bits, 8, snr, 500), Traffic(full_bits, 8, full_snr, 500))
+    (short, full) = (traffic_to_time(bits, snr), traffic_to_time(full_bits, full_snr))
     var short_time = 1h, full_time = 1h
     for _ in 0..50 {
-      short_time = min(short_time, short.decode().1)
-      full_time = min(full_time, full.decode().1)
+      short_time = min(short_time, short.send<8>().decoding)
+      full_time = min(full_time, full.send<8>().decoding)
     }
 
-    Console.print("{bits} bits: {short.decode().0} failed, in {short_time}")
-    Console.print("{full_bits} bits: {full.decode().0} failed, in {full_time}")
+    Console.print("{bits} bits: {short.send<8>().failed()} failed, in {short_time}")
+    Console.print("{full_bits} bits: {full.send<8>().failed()} failed, in {full_time}")
     ensure(short_time <= full_time * 2, "a block takes at most twice as long as its full one")
   }
 }
