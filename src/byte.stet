@@ -7,8 +7,7 @@
 part proofs/byte
 
 import ./costs {
-  a_small_sum, cost, left_beliefs, magnitude, magnitudes, right_beliefs, same_bits, signs, weight,
-  whole,
+  a_small_sum, magnitude, magnitudes, right_beliefs, same_bits, signs, weight, whole,
 }
 import ./definition { halves_are_nodes, polar, polar_undoes_itself }
 import ./min_sum { belief_in_second, belief_in_xor, size_of }
@@ -17,7 +16,7 @@ import ./ranking {
   ranked_past_a_settled_node, ranked_past_frozen, ready_to_fork,
 }
 import ./rows { combine, row_of }
-import ./textbook { beliefs_of_left, beliefs_of_right, encoding_of_halves, metric_of_node }
+import ./textbook { beliefs_of_right, encoding_of_halves }
 import ./words { top_bits }
 
 // How a node was decided: which lane each path was in as the node began, in the low bits, and the
@@ -56,7 +55,6 @@ pub inline fn doubled<lanes>(right: Decision<lanes>, half: Int) -> Decision<lane
     not is_short(right.bits[k], half) or is_whole(bits[k], 0, right.bits[k], half)
   } by {
     zero_is_short(half)
-    halves_in_a_word(0, right.bits[k], half)
   }
 
   Decision { ..right, bits }
@@ -81,7 +79,6 @@ pub inline fn double_8<n, lanes>(
 
   (sums, sizes) = totals(node, lineup)
   proof ready_to_fork(ranking, lineup, 8, sums, sizes)
-  proof shapes_of_free(lineup, 1, 8)
   chosen = ranking.double(sums, sizes, count)
   proof ranked_past_a_fork(
     old ranking,
@@ -190,7 +187,6 @@ inline fn decide<n, lanes, size>(
       rows = seconds<lanes, size>(node, left, lineup, _ => chosen.bits)
     } else {
       left = decide_half(edit ranking, rows, free >> half, false, lineup)
-      proof bits_by_shifting(left)
       rows = seconds<lanes, size>(
         node,
         left,
@@ -304,7 +300,6 @@ inline fn freeze<n, lanes, size>(
   }
 
   ranking.charge(charges)
-  proof shapes_of_free(lineup, 0, size)
   proof ranked_past_frozen(old ranking, lineup, size, charges, ranking)
   zeros = Decision { origins: row_of<i32, lanes>(k => i32(k)), bits: [u32(0); lanes] }
   proof moved_by_zeros(lineup, zeros, size)
@@ -324,7 +319,6 @@ inline fn fork<n, lanes, size>(
 
   (sums, sizes) = totals(node, lineup)
   proof ready_to_fork(ranking, lineup, size, sums, sizes)
-  proof shapes_of_free(lineup, 1, size)
   chosen = ranking.fork(sums, sizes)
   proof ranked_past_a_fork(
     old ranking,
@@ -351,12 +345,6 @@ inline fn repeated<lanes>(chosen: Fork<lanes>, size: Int) -> Decision<lanes> {
   bits = row_of<u32, lanes>(k => u32.wrap(chosen.bits[k]) & ones)
   prove every k in 0..lanes {
     is_short(bits[k], size) and top_bits(bits[k], size) == same_bits(size, chosen.bits[k] < 0)
-  } by {
-    a_repeated_bit(chosen.bits[k], size)
-  }
-
-  prove every k in 0..lanes {
-    every i in 0..size { top_bits(bits[k], size)[i] == (chosen.bits[k] < 0) }
   }
 
   Decision { origins: chosen.origins, bits }
@@ -476,12 +464,5 @@ inline fn combine_halves<lanes, size>(
     every k in 0..lanes { rows[i][k] == op((old rows)[i][k], (old rows)[half + i][k]) }
   }
 
-  for i in 0..half {
-    invariant every j in i..size { rows[j] == (old rows)[j] }
-    invariant every j in 0..i {
-      every k in 0..lanes { rows[j][k] == op((old rows)[j][k], (old rows)[half + j][k]) }
-    }
-
-    rows[i] = combine(rows[i], rows[half + i], op)
-  }
+  for i in 0..half { rows[i] = combine(rows[i], rows[half + i], op) }
 }

@@ -6,10 +6,10 @@
 part proofs/carrier
 
 import ./costs {
-  a_cost_has_its_items, a_cost_is_at_most_the_weight, as_beliefs, beats_a_carrier, cost,
-  cost_of_same_bits, costs, same_bits, signs, signs_cost_nothing,
+  a_cost_is_at_most_the_weight, as_beliefs, beats_a_carrier, cost, cost_of_same_bits, costs,
+  same_bits,
 }
-import ./definition { bits_of, checksum_of, crc, is_zero, message_for, shifted_in }
+import ./definition { bits_of, crc, is_zero, message_for, shifted_in }
 import ./words { bits_in, max_words, word_bits }
 
 // A block is likelier than a carrier just if, on balance, its 0s were heard as 0s and its 1s as 1s.
@@ -24,14 +24,11 @@ pub inline fn stands_out(soft: [i8], block: [u32]) -> Bool {
 
   var all: i32 = 0, ones: i32 = 0
   for i, word in block {
-    invariant are_totals(all, ones, heard, bits, word_bits * i)
-
     values = soft[word_bits * i..][..word_bits]
     for k in 0..word_bits {
       invariant are_totals(all, ones, heard, bits, word_bits * i + k)
 
       proof a_mask_picks_its_bit(word, k)
-      prove bits[word_bits * i + k] == has_bit32(word, 31 - k)
       value = i32(values[k])
       all = all +% value
       ones = ones +% (if (word & (0x8000_0000 >> k)) != 0 { value } else { 0 })

@@ -13,12 +13,11 @@ part proofs/code
 import cpu/simd512
 import ./checksum { checksum, checksum_bits }
 import ./definition {
-  bits_of, block_for, free_positions, full_size, in_full, is_zero, message_for, passes_as_bytes,
-  placed,
+  bits_of, block_for, free_positions, full_size, in_full, is_zero, message_for, placed,
 }
 import ./words {
-  Wiring, Words, bits_in, bits_in_part, byte_in, bytes_have_the_bits, is_padded, is_written,
-  padding_is_zero, max_block_bits, max_words, transform, word_bits, write_bytes,
+  Wiring, Words, bits_in, bits_in_part, byte_in, bytes_have_the_bits, is_padded, max_block_bits,
+  max_words, transform, word_bits, write_bytes,
 }
 
 must not panic
@@ -179,7 +178,6 @@ internal inline fn Code.block_words(self, reading: [u8]) -> Words {
   var words = @place(reading)
   proof bits_in_part(words, 0, @full_bits / word_bits)
   transform(edit words, @full_bits / word_bits)
-  proof bits_in_part(words, 0, @full_bits / word_bits)
   proof definition.a_block_ends_a_full_one(@frozen, reading)
   if @block_bits < @full_bits { words = @puncture(words) }
   words
@@ -201,7 +199,6 @@ internal inline fn Code.place(self, reading: [u8]) -> Words {
 
   words = @to_positions.apply(message_of(reading))
   prove is_zero(bits_in(words)[@full_bits..])
-  proof padding_is_zero(words, @full_bits / word_bits)
   words
 }
 
@@ -211,11 +208,7 @@ inline fn message_of(reading: [u8]) -> Words {
 
   var message = [u32(0); max_words]
   whole = reading.size / 4
-  for i in 0..whole {
-    invariant is_written(message, reading, 4 * i)
-
-    message[i] = reading.load_be32(4 * i)
-  }
+  for i in 0..whole { message[i] = reading.load_be32(4 * i) }
 
   // What's left of the reading is followed by its checksum, which may cross into another word.
   rest = reading[4 * whole..]
@@ -228,17 +221,8 @@ inline fn message_of(reading: [u8]) -> Words {
   prove every k in 0..rest.size + 2 { bytes[4 * whole + k] == u8.wrap(ending >> (56 - 8 * k)) }
   prove every k in 0..rest.size + 2 {
     byte_in(message, 4 * whole + k) == u8.wrap(ending >> (56 - 8 * k))
-  } by {
-    cases k
-  }
-
-  prove every at in 0..bytes.size { bytes[at] == byte_in(message, at) } by {
-    prove at < 4 * whole
-      or bytes[4 * whole + (at - 4 * whole)] == u8.wrap(ending >> (56 - 8 * (at - 4 * whole)))
   }
 
   proof bytes_have_the_bits(message, bytes)
-  proof passes_as_bytes(bytes)
-  prove bytes[..reading.size] == reading
   message
 }

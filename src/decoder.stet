@@ -105,11 +105,6 @@ pub fn Decoder.decode<n>(edit self, soft: [i8], edit reading: [u8]) fails Lost |
   }
 
   proof definition.free_in_full(@code.frozen)
-  prove every sent: List<u8> {
-    if arrives_clearly(@code.frozen, sent, as_beliefs(soft)) {
-      soft.size == @code.block_bits and sent.size == @code.reading_bytes
-    }
-  }
 
   check_size(@code.block_bits, soft.size)
   check_size(@code.reading_bytes, reading.size)
@@ -296,7 +291,8 @@ fn Decoder.try_list<n>(edit self, full: [i8], book: ProofOnly<Textbook>) -> Bool
   var step: Size = 0
   while @paths.search(full, step) is some(paused) {
     decreases Int.max_value() - step
-    invariant identical(@code, old @code)
+
+    // Each search takes up where the last one paused.
     invariant step == 0 or @paths.is_paused(book, step)
     invariant @greedy.has_heard(book.heard)
 

@@ -112,7 +112,6 @@ fn freeze_worst(tallies: [Tally], count: Size) -> List<Bool> {
   worst_first.sort_by(at => (-tallies[at].half_failures, tallies[at].total_belief))
   var frozen = List.filled(tallies.size, false)
   for done, position in worst_first[..count] {
-    invariant frozen.count(is_frozen => is_frozen) == done
     invariant every later in done..worst_first.size { not frozen[worst_first[later]] }
     invariant every earlier in 0..done { frozen[worst_first[earlier]] }
 

@@ -16,10 +16,10 @@ import ./costs {
   as_beliefs, cost, is_bounded, is_codeword, left_beliefs, magnitude, magnitudes, right_beliefs,
   same_bits, signs, weight, whole,
 }
-import ./definition { halves_are_nodes, is_node, is_node_size, polar, polar_undoes_itself }
+import ./definition { is_node, is_node_size, polar, polar_undoes_itself }
 import ./min_sum { narrow_belief_in_second, narrow_belief_in_xor, narrow_size_of }
 import ./rows { across, combine, row_of, swapped }
-import ./textbook { Textbook, belief_limit, branch, metric, node_beliefs, outruns, outruns_at }
+import ./textbook { Textbook, branch, metric, node_beliefs, outruns, outruns_at }
 import ./words {
   WordCount, Words, bits_in, is_word, max_block_bits, max_words, word_bits, words_have_the_bits,
 }
@@ -56,7 +56,7 @@ spec type Walk { heard: [Int], path: [Bool] }
 // changes no answer.
 pub inline fn growth(left: WordCount, count: WordCount) -> u16 {
   proved require is_node_size(count), left <= count
-  claim result <= if 2 * left <= count { 48 } else { 192 } by { cases count, left }
+  claim result <= if 2 * left <= count { 48 } else { 192 }
 
   u16((192 * left * left) >> (2 * count.trailing_zeros()))
 }
@@ -120,11 +120,9 @@ pub fn Greedy.new(frozen: [Bool]) -> Greedy {
   claim result.frozen == frozen
 
   var free = [u32(0); max_words]
-  proof zero_has_no_bits()
   for position, is_frozen in frozen {
     invariant marks_free(free, frozen, position)
 
-    proof one_more_mark(free[position / word_bits], position % word_bits, not is_frozen)
     free[position / word_bits] |= u32(not is_frozen) << (word_bits - 1 - position % word_bits)
   }
 
@@ -159,9 +157,6 @@ pub simd fn Greedy.decode(edit self, soft: [i8], edit block: Words) -> Bool {
 
     values = soft[word_bits * word..][..word_bits]
     @beliefs[count + word] = row_of<i16, word_bits>(k => values[k])
-    prove is_row(@beliefs[count + word], heard, word) by {
-      unfold is_row(@beliefs[count + word], heard, word)
-    }
   }
 
   @heard = proof_only(heard)
@@ -192,14 +187,11 @@ pub simd fn Greedy.resume(edit self, start: Size, standing: Standing, edit block
   proof textbook.at_the_root(heard, path)
   proof a_path_has_its_left_halves(block, count, count - start)
   for level in reverse (count - start).trailing_zeros()..count.trailing_zeros() {
-    invariant count == @lefts.size and @frozen == old @frozen and @heard == old @heard
     invariant has_beliefs(@beliefs, leader, 1 << level)
       and has_lefts(@lefts, leader.path, start, 1 << level)
 
     (half, size) = (1 << level, 2 << level)
-    prove is_node_size(half) and size == 2 * half and count - start <= half and size <= count by {
-      cases level
-    }
+    prove is_node_size(half) and size == 2 * half and count - start <= half and size <= count
 
     spec left = left_half(leader.path, start, half)
     spec (above, below) = (leader.node(size), leader.node(half))
@@ -218,7 +210,6 @@ pub simd fn Greedy.resume(edit self, start: Size, standing: Standing, edit block
       bits = row_of<i16, word_bits>(k => if (word & (0x8000_0000 >> k)) != 0 { -1 } else { 0 })
       (a, b) = (@beliefs[size + i], @beliefs[size + half + i])
       prove is_word(word, left, i) by { unfold is_word(word, left, i) }
-      proof a_word_as_a_row(word, bits, left, i)
       @lefts[half + i] = bits
       @beliefs[half + i] = row_of<i16, word_bits>(k => narrow_belief_in_second(a[k], b[k], bits[k]))
       proof a_right_row(
@@ -259,7 +250,6 @@ simd fn Greedy.follow(
   claim every i in count..max_words { block[i] == (old block)[i] }
 
   simd512.enable()
-  prove is_node(start, count - start) by { cases count - start }
   var beliefs: Lanes = [0; word_bits], total = 0
   match count - start {
     1 => (beliefs, total) = @begin<1>(from)
@@ -282,12 +272,17 @@ simd fn Greedy.follow(
       and @frozen == old @frozen
       and @heard == old @heard
     invariant standing.is_within((1 << 32) + done * (1 << 23)) and standing.rival <= first.rival
-    invariant block == old block
     invariant walk.heard == from.heard
       and walk.path.size == word_bits * done
       and walk.path[..word_bits * start] == from.path
+
+    // The buffers have the beliefs for the walk's next word.
     invariant is_row(beliefs, walk.node(1), 0) and has_beliefs(@beliefs, walk, min(2, count))
+
+    // They also have the left halves that it has finished.
     invariant has_lefts(@lefts, walk.path, done, 1)
+
+    // The standing has the walk's metric, and no branch that left it did better than the rival.
     invariant follows(@frozen, walk.heard, walk.path, word_bits * start, offset, standing)
 
     spec (before, earlier) = (standing, walk)
@@ -322,7 +317,6 @@ simd fn Greedy.follow(
         else => write(@encoding<32>(bits, proof_only(path)), edit words, proof_only(path))
       }
 
-      proof if offset == 0 { sure_at_the_end(@frozen, from, path, first.rival, standing) }
       return true
     }
 
@@ -347,7 +341,6 @@ inline fn Greedy.begin<size>(edit self, walk: ProofOnly<Walk>) -> (Lanes, Int) {
   claim has_beliefs(@beliefs, walk, min(2, size)) and @lefts == old @lefts
 
   node = rows_at<size>(@beliefs)
-  prove has_rows(node, 0, walk.node(size))
   (@descend<size>(node, walk), weight_of<size>(node, walk))
 }
 
@@ -367,7 +360,6 @@ inline fn weight_of<size>(node: [Lanes; size], walk: ProofOnly<Walk>) -> Int {
       sizes[k] == costs.column_sum(all, word_bits, k, i) and sizes[k] <= i * (4096 / size)
     }
 
-    proof unfold is_row(node[i], walk.node(size), i)
     sizes = row_of<u16, word_bits>(k => sizes[k] +% node[i][k].abs())
   }
 
@@ -414,9 +406,7 @@ inline fn Greedy.go_left<size, half>(edit self, edit rows: [Lanes; size], walk: 
       is_row(rows[j], walk.node(half), j) and (half == 1 or @beliefs[half + j] == rows[j])
     }
 
-    spec first = rows[i]
     rows[i] = combine(rows[i], rows[half + i], narrow_belief_in_xor)
-    proof a_left_row(first, rows[half + i], rows[i], walk.node(2 * half), i)
     if half > 1 { @beliefs[half + i] = rows[i] }
   }
 }
@@ -495,7 +485,6 @@ inline fn Greedy.join<size, half>(self, edit bits: [Lanes; size], path: ProofOnl
 
   left = rows_at<half>(@lefts)
   proof an_ending_has_halves(path, half)
-  prove has_bit_rows(left, 0, left_half(path, word, half))
   for i in 0..half {
     invariant every j in size - half..size { bits[j] == (old bits)[j] }
     invariant every j in 0..i {
@@ -513,10 +502,6 @@ inline fn Greedy.join<size, half>(self, edit bits: [Lanes; size], path: ProofOnl
       i,
     )
   }
-
-  prove every j in half..2 * half {
-    is_bit_row(bits[size - half + (j - half)], ending(path, 2 * half), half + (j - half))
-  }
 }
 
 inline fn write<size>(bits: [Lanes; size], edit words: [u32], path: ProofOnly<List<Bool>>) {
@@ -526,10 +511,7 @@ inline fn write<size>(bits: [Lanes; size], edit words: [u32], path: ProofOnly<Li
   claim never panics
   claim words.size == size and bits_in(words) == polar(path)
 
-  prove path[0..] == path
   for i in 0..size {
-    invariant every j in 0..i { is_word(words[j], polar(path), j) }
-
     words[i] = masks.bitmask_x32(k => bits[i][word_bits - 1 - k] < 0)
     proof a_row_as_a_word(words[i], bits[i], polar(path), i)
   }
@@ -597,8 +579,6 @@ inline fn decide<size>(
   claim decides(beliefs, free, size, result, old standing, standing)
 
   all = u32.max_value() >> (word_bits - size)
-  proof costs.pairs_are_within_the_weight(beliefs_in(beliefs, size))
-  proof shapes_of_nodes(free, size)
   if free == 0 { return decide_frozen<size>(beliefs, edit standing) }
   if size > 1 {
     if free == 1 { return decide_repeat<size>(beliefs, edit standing) }
@@ -627,6 +607,8 @@ inline fn decide_halves<size>(
   claim decides(beliefs, free, size, result, old standing, standing)
 
   half = size / 2
+
+  // No sum of two beliefs is more than the node's weight, so each one fits its lane.
   proof costs.pairs_are_within_the_weight(beliefs_in(beliefs, size))
   proof halves_of_free(free, size)
   a = row_of<i16, max(size / 2, 8)>(k => beliefs[k % half])

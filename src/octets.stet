@@ -6,7 +6,7 @@
 part proofs/octets
 
 import ./byte { Decision, are_beliefs }
-import ./costs { column_sum, is_bounded, left_beliefs, magnitude, magnitudes, right_beliefs }
+import ./costs { column_sum, is_bounded, left_beliefs, magnitudes, right_beliefs }
 import ./min_sum { narrow_belief_in_xor, narrow_size_of }
 import ./ranking { Lineup, Ranking, Row, belief_shift, inherit, lane_in, ranked_past_frozen }
 import ./rows { combine, row_of }
@@ -25,8 +25,6 @@ pub inline fn go_left<lanes>(above: [Octet<lanes>], edit below: [Octet<lanes>]) 
   claim below.size == old below.size and are_lefts<lanes>(above, below)
 
   for i in 0..below.size {
-    invariant every j in 0..i { is_left<lanes>(above[j], above[below.size + j], below[j]) }
-
     store<lanes>(edit below[i], firsts(above[i], above[below.size + i]))
   }
 
@@ -134,13 +132,11 @@ inline fn fill_right<lanes>(
   size = below.size
   if size == 1 {
     (a, b) = (above(0), above(1))
-    proof halves_of_words(bits, bits, 0)
     store<lanes>(edit below[0], seconds(a, b, signs_of(bits), 0, proof_only(bits)))
     proof an_octet_on_the_right(a, b, bits, 0, below[0], model, bits, words, size, 0)
   }
 
   for i in 0..size / 2 {
-    invariant below.size == size
     invariant every j in 0..max(2 * i, size % 2) {
       is_right_octet(below[j], model, bits, words, size, j)
     }
@@ -166,8 +162,6 @@ inline fn fill_right<lanes>(
       2 * i + 1,
     )
   }
-
-  proof octets_on_the_right(below, model, bits, words)
 }
 
 // Brings the first or the second half of each word to its top.
@@ -175,9 +169,7 @@ inline fn next_half<lanes>(word: [u32; lanes], half: Int) -> [u32; lanes] {
   require half is 0 | 1
   claim is_half_of(word, half, result)
 
-  shifted = row_of<u32, lanes>(k => word[k] <<% (16 * half))
-  proof halves_of_words(word, shifted, half)
-  shifted
+  row_of<u32, lanes>(k => word[k] <<% (16 * half))
 }
 
 // Adds up the octets of a node whose last is the only one with free positions, and charges each
@@ -199,6 +191,7 @@ pub inline fn fold<n, lanes>(
   var sums = [[i16(0); 2 * lanes]; 4], sizes = [[i16(0); 2 * lanes]; 4], canceled = [i32(0); lanes]
   proof no_octets_yet<lanes>(sums, lineup, size)
   for i, octet in node {
+    // Each column adds up the beliefs at one place in every octet so far, and their sizes.
     invariant are_columns<lanes>(sums, sizes, lineup, size, i)
 
     spec (earlier_sums, earlier_sizes) = (sums, sizes)
@@ -239,7 +232,6 @@ pub inline fn firsts<lanes>(a: Octet<lanes>, b: Octet<lanes>) -> Octet<lanes> {
 
   var octet = [[i16(0); 2 * lanes]; 4]
   for j in 0..4 { octet[j] = combine(a[j], b[j], narrow_belief_in_xor) }
-  proof unfold is_left<lanes>(a, b, octet)
   octet
 }
 
@@ -282,7 +274,6 @@ inline fn seconds<lanes>(
     }
   }
 
-  proof right_by_signs(a, b, signs, first, bits, octet)
   octet
 }
 
@@ -292,9 +283,7 @@ inline fn signs_of<lanes>(bits: [u32; lanes]) -> Pairs<lanes> {
 
   signs =
     split(row_of<u32, lanes>(k => ((bits[k] <<% 1) & 0xffff_0000) | (bits[k] >> 16) | 0x0001_0001))
-  prove every k in 0..lanes { are_signs_of(signs[2 * k], signs[2 * k + 1], bits[k]) } by {
-    signs_in_a_word(bits[k])
-  }
+  prove every k in 0..lanes { are_signs_of(signs[2 * k], signs[2 * k + 1], bits[k]) }
 
   signs
 }
@@ -350,7 +339,6 @@ pub inline fn widened<lanes>(octet: Octet<lanes>) -> [Row<lanes>; 8] {
     }
 
     pairs = packed<lanes>(octet[j])
-    proof pairs_widen(pairs)
     rows[2 * j] = row_of<i32, lanes>(k => i32.wrap(pairs[k] <<% 16) >> (16 - belief_shift))
     rows[2 * j + 1] =
       row_of<i32, lanes>(k => i32.wrap(pairs[k] & 0xffff_0000) >> (16 - belief_shift))
@@ -365,16 +353,7 @@ inline fn packed<lanes>(pairs: Pairs<lanes>) -> [u32; lanes] {
     half_of(result[k], 0) == pairs[2 * k] and half_of(result[k], 1) == pairs[2 * k + 1]
   }
 
-  row = row_of<u32, lanes>(
-    k => u32(u16.wrap(pairs[2 * k])) | (u32(u16.wrap(pairs[2 * k + 1])) << 16)
-  )
-  prove every k in 0..lanes {
-    half_of(row[k], 0) == pairs[2 * k] and half_of(row[k], 1) == pairs[2 * k + 1]
-  } by {
-    a_pair_packs(pairs[2 * k], pairs[2 * k + 1])
-  }
-
-  row
+  row_of<u32, lanes>(k => u32(u16.wrap(pairs[2 * k])) | (u32(u16.wrap(pairs[2 * k + 1])) << 16))
 }
 
 inline fn split<lanes>(row: [u32; lanes]) -> Pairs<lanes> {

@@ -11,7 +11,7 @@ import ./definition {
   bits_of, crc, crc_is_affine, free_positions, is_node_size, message_in, passes, polar, unit, xor,
 }
 import ./rows { row_of }
-import ./words { bits_in, block_in_lane, max_block_bits, word_bits }
+import ./words { block_in_lane, max_block_bits, word_bits }
 
 // The checksum's low byte is enough to rule out 255 in 256.
 const checks = 8
@@ -37,10 +37,9 @@ pub fn Parities.new(code: Code) -> Parities {
 
   // The checks that each position is in, before the transform.
   spec bits = 8 * code.reading_bytes
-  prove bits_of(reading) == unit(bits, -1) by { zero_has_no_bits() }
+  prove bits_of(reading) == unit(bits, -1)
   var effects = List.filled(code.full_bits, u8(0))
   for bit in 0..8 * reading.size {
-    invariant reading.size == code.reading_bytes and every byte in reading { byte == 0 }
     invariant has_effects(code, effects, bit, bits + 16)
 
     reading[bit / 8] = 0x80 >> (bit % 8)
@@ -91,7 +90,6 @@ fn masks_of(effects: [u8]) -> List<[u32; checks]> {
   claim word_bits * result.size == effects.size and are_masks_of(result, effects, effects.size)
 
   var masks = List.filled(effects.size / word_bits, [u32(0); checks])
-  proof zero_has_no_bits()
   for at, effect in effects {
     invariant word_bits * masks.size == effects.size and are_masks_of(masks, effects, at)
 
@@ -154,15 +152,9 @@ pub inline fn Parities.passing<lanes>(self, words: [[u32; lanes]]) -> u32 {
   prove every k in 0..lanes { found[k] == picked(@effects, block_in_lane(words, k)) }
   prove every k in 0..lanes {
     not passes(message_in(@frozen, block_in_lane(words, k))) or found[k] == @odd
-  } by {
-    a_good_block_is_odd(self, block_in_lane(words, k))
   }
 
   for k in 0..lanes {
-    invariant every j in 0..k { has_bit32(passing, j) == (found[j] == @odd) }
-    invariant every j in k..32 { not has_bit32(passing, j) }
-
-    proof set_bit_if32(passing, k, found[k] == @odd)
     passing |= if found[k] == @odd { u32(1) << k } else { 0 }
   }
 

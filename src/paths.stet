@@ -13,32 +13,26 @@ part proofs/paths
 
 import cpu/simd512
 import ./byte {
-  Decision, a_path_in_halves, decide_8, double_8, doubled, has_node, is_decided, joined,
-  moved_in_halves, moved_past_frozen,
+  Decision, a_path_in_halves, decide_8, double_8, doubled, joined, moved_in_halves,
+  moved_past_frozen,
 }
-import ./costs {
-  as_beliefs, column_sum, is_bounded, left_beliefs, magnitudes, right_beliefs, same_bits, whole,
-}
-import ./definition {
-  halves_are_nodes, inside_a_node, is_node, is_node_size, polar, polar_undoes_itself,
-}
+import ./costs { as_beliefs, column_sum, is_bounded, left_beliefs, magnitudes, same_bits, whole }
+import ./definition { inside_a_node, is_node, is_node_size, polar, polar_undoes_itself }
 import ./greedy { Standing, growth, has_left_halves, left_halves_make_the_path, path_before }
 import ./min_sum { narrow_belief_in_xor, narrow_size_of }
 import ./octets {
-  Octet, a_widened_octet, are_lefts, belief_at, beliefs_in, common_beliefs, firsts, fold, go_left,
-  go_right, go_right_in_common, has_octets, has_room_for, is_left, is_right_of, last_seconds,
-  left_block, octets_on_the_left, spread, widened,
+  Octet, a_widened_octet, are_lefts, beliefs_in, common_beliefs, firsts, fold, go_left, go_right,
+  go_right_in_common, has_octets, has_room_for, is_right_of, last_seconds, left_block,
+  octets_on_the_left, spread, widened,
 }
 import ./ranking {
   Lineup, Ranking, Row, a_key_has_its_lane, a_new_ranking, a_ranking_has_keys, belief_shift,
   inherit, is_width, lane_in, ranked_past_frozen, the_likeliest_leads,
 }
 import ./rows { combine }
-import ./schedule { Step, covers, filled, is_schedule, is_step_of, schedule }
+import ./schedule { Step, filled, is_schedule, is_step_of, schedule }
 import ./textbook { Textbook, canceled_up_to, metric, node_beliefs }
-import ./words {
-  Words, bits_in, bits_of_xor, block_in_lane, max_block_bits, max_words, top_bits, word_bits,
-}
+import ./words { Words, block_in_lane, max_block_bits, max_words, word_bits }
 
 pub type Paths<n, lanes> {
   steps: List<Step>,
@@ -139,12 +133,12 @@ pub simd fn Paths.search(edit self, soft: [i8], first_step: Size) -> Size? {
     }
 
     spec history = @paused_history
-    prove size.trailing_zeros() - 3 == level_of(size) by { cases size }
     proof the_last_left_half(@words, @left_origins, @left_bits, history, last, size)
   }
 
   var paused: Size? = none
   for at in first_step..@steps.size {
+    // The prover can find this by itself, but the search's proof is then slower.
     invariant @steps == old @steps
       and @frozen == old @frozen
       and @words.size == old @words.size
@@ -186,7 +180,6 @@ pub simd fn Paths.search(edit self, soft: [i8], first_step: Size) -> Size? {
     (last, size) = @finish(step, decided, proof_only(history))
     proof larger_nodes_go_on<lanes>(@beliefs, @common, book, before, history, step.size, size)
     prove @steps[..at + 1][..at] == @steps[..at]
-    proof unfold filled(@steps[..at + 1])
   }
 
   @ranking = ranking
@@ -223,18 +216,11 @@ pub simd fn Paths.read_leader(self, step: Size, edit block: Words) -> (Size, Sta
 
     invariant lane < lanes and path[..end] == history[end].paths[lane]
     invariant has_left_halves(block, path, @words.size, 1 << level)
-    invariant every i in @words.size..max_words { block[i] == (old block)[i] }
 
     count = 1 << level
     proof a_level_in_words(level, @words.size - start, @words.size)
     spec before = block
-    for i in @words.size - 2 * count..@words.size - count {
-      invariant every j in 0..max_words {
-        block[j] == if @words.size - 2 * count <= j < i { @words[j][lane] } else { before[j] }
-      }
-
-      block[i] = @words[i][lane]
-    }
+    for i in @words.size - 2 * count..@words.size - count { block[i] = @words[i][lane] }
 
     proof an_ancestor(
       @words, @left_origins, @left_bits, book, history, path, count, lane, before, block,
@@ -287,15 +273,12 @@ inline fn Paths.open(
 
   widen(soft, edit @common[soft.size..])
   var size: Size = soft.size
-  proof textbook.at_the_root(heard, [])
-  prove common_beliefs(@common[size..2 * size]) == heard
   while size > @steps[0].size {
     invariant is_node_size(size)
       and @steps[0].size <= size <= soft.size
       and has_common(@common, heard, size)
 
     spec before = @common
-    proof textbook.beliefs_are_bounded(heard, [], size)
     go_left_in_common(@common[size..2 * size], edit @common[size / 2..size])
     proof one_more_in_common(before, @common, heard, size / 2)
     size /= 2
@@ -331,7 +314,6 @@ inline fn fold_in_common<n, lanes>(
     }
 
     proof textbook.columns_are_bounded(heard, [], size, i + 1)
-    spec (earlier_sums, earlier_sizes) = (sums, sizes)
     for k in 0..8 {
       sums[k] = sums[k] +% node[8 * i + k]
       sizes[k] = sizes[k] +% narrow_size_of(node[8 * i + k])
@@ -340,11 +322,6 @@ inline fn fold_in_common<n, lanes>(
     prove every k in 0..8 {
       sums[k] == column_sum(beliefs, 8, k, i + 1)
         and sizes[k] == column_sum(magnitudes(beliefs), 8, k, i + 1)
-    } by {
-      prove sums[k] == earlier_sums[k] +% node[8 * i + k]
-        and sizes[k] == earlier_sizes[k] +% narrow_size_of(node[8 * i + k])
-      unfold column_sum(beliefs, 8, k, i + 1)
-      unfold column_sum(magnitudes(beliefs), 8, k, i + 1)
     }
   }
 
@@ -360,12 +337,7 @@ inline fn fold_in_common<n, lanes>(
   prove every k in 0..lanes { lineup.paths[k] == [] }
   ranking.charge(charges)
   proof ranked_past_frozen(old ranking, lineup, size - 8, charges, ranking)
-  octet = spread<lanes>(sums)
-  prove every k in 0..lanes {
-    beliefs_in<lanes>([octet], k) == lineup.skipped(size - 8).node(k, 8)
-  }
-
-  octet
+  spread<lanes>(sums)
 }
 
 // Takes the size of the left half that was just finished, and how it was decided. Goes down the
@@ -399,7 +371,6 @@ inline fn Paths.enter(
   proof the_parent_is_there<lanes>(@beliefs, @common, history, half)
   proof nothing_skipped(lineup)
   if half == 8 and start != 8 {
-    prove @beliefs[2..4] == [@beliefs[2], @beliefs[3]]
     octet = last_seconds(@beliefs[2], @beliefs[3], left)
     proof octets_of_a_right_half(parent, left, @words[(start - half) / word_bits..], lineup, [
       octet,
@@ -439,7 +410,6 @@ inline fn Paths.enter(
   if size > goal {
     octet = firsts(@beliefs[2], @beliefs[3])
     proof octets_on_the_left<lanes>(@beliefs[2..4], [octet])
-    proof octets_of_a_left_half<lanes>(@beliefs[2..4], lineup, [octet])
     octet
   } else {
     fold(@beliefs[size..2 * size], edit ranking, proof_only(lineup))
@@ -494,7 +464,6 @@ inline fn Paths.finish(
   } else {
     (@left_origins[1], @left_bits[1]) = (node.origins, node.bits)
     proof one_more_left(words, origins, bits, @words, @left_origins, @left_bits, history, start, 16)
-    proof the_last_left_half(@words, @left_origins, @left_bits, history, node, 16)
     return (node, 16)
   }
 
@@ -528,21 +497,18 @@ inline fn Paths.finish_words(
   proof repeated_words(history, step.start, word, @words[first..first + count])
   while (first & count) != 0 {
     decreases first
+
+    // These words are a node that ends with the step.
     invariant is_node(first, count)
       and word_bits * (first + count) == end
       and word_bits * first <= step.start
-    invariant @words.size == old @words.size
-      and @left_origins == old @left_origins
-      and @left_bits == old @left_bits
-    invariant @beliefs == old @beliefs and @common == old @common
-    invariant every i in 0..first { @words[i] == (old @words)[i] }
+
+    // They have each path's encoding of it.
     invariant ends_with_words(history, node.origins, @words[first..first + count])
-    invariant count > 1 or @words[first] == node.bits
 
     proof a_node_by_its_bit(first, count, @words.size)
     spec (before, right_origins) = (@words, node.origins)
     for i in first - count..first {
-      invariant @words.size == before.size
       invariant every j in 0..before.size { first - count <= j < i or @words[j] == before[j] }
       invariant every j in first - count..i {
         is_mix(@words[j], before[j], before[j + count], right_origins)
@@ -593,11 +559,7 @@ inline fn widen(soft: [i8], edit beliefs: [i16]) {
   for word in 0..soft.size / word_bits {
     invariant every i in 0..word_bits * word { beliefs[i] == soft[i] }
 
-    for k in 0..word_bits {
-      invariant every i in 0..word_bits * word + k { beliefs[i] == soft[i] }
-
-      beliefs[word_bits * word + k] = soft[word_bits * word + k]
-    }
+    for k in 0..word_bits { beliefs[word_bits * word + k] = soft[word_bits * word + k] }
   }
 }
 
@@ -607,8 +569,6 @@ inline fn go_left_in_common(above: [i16], edit below: [i16]) {
   claim common_beliefs(below) == left_beliefs(common_beliefs(above))
 
   for i in 0..below.size {
-    invariant every j in 0..i { below[j] == left_beliefs(common_beliefs(above))[j] }
-
     below[i] = narrow_belief_in_xor(above[i], above[below.size + i])
   }
 }

@@ -13,7 +13,7 @@ part proofs/lineup, proofs/ranking, proofs/sorting
 import ./costs { cost, is_bounded, magnitude, same_bits, signs, weight }
 import ./definition { free_positions, is_node, is_node_size, polar, polar_undoes_itself }
 import ./textbook { Textbook, is_distinct, metric, node_beliefs, number_of }
-import ./words { same_bits_are_equal, top_bits }
+import ./words { same_bits_are_equal }
 import ./min_sum { size_of }
 import ./rows { across, combine, row_of, swapped }
 
@@ -52,7 +52,6 @@ pub inline fn Ranking.new() -> Ranking<n, lanes> {
     (metric << metric_shift) | i32((k << place_shift) | k)
   })
 
-  prove every k in 0..lanes { not is_width(n, lanes) or keys[k] == first_key(n, k) } by { cases k }
   Ranking { keys }
 }
 
@@ -65,11 +64,7 @@ pub inline fn Ranking.in_use(self) -> u32 {
   claim every k in 0..32 { has_bit32(result, k) == (k < lanes and @keys[k] >= 0) }
 
   var found: u32 = 0
-  proof zero_has_no_bits()
   for k in 0..lanes {
-    invariant every j in 0..32 { has_bit32(found, j) == (j < k and @keys[j] >= 0) }
-
-    proof set_bit_if32(found, k, @keys[k] >= 0)
     found |= if @keys[k] >= 0 { u32(1) << k } else { 0 }
   }
 
@@ -86,7 +81,6 @@ pub inline fn Ranking.likeliest(self, among: u32) -> Size {
   }
 
   var lowest = i32.max_value()
-  proof a_mask_tests_its_bits(among)
   for k in 0..lanes {
     invariant every j in 0..k { not has_bit32(among, j) or lowest <= @keys[j] }
     invariant lowest == i32.max_value()
@@ -95,7 +89,6 @@ pub inline fn Ranking.likeliest(self, among: u32) -> Size {
     lowest = min(lowest, if (among & (u32(1) << k)) != 0 { @keys[k] } else { i32.max_value() })
   }
 
-  proof a_key_has_its_lane(lowest, lanes)
   lowest & i32(lanes - 1)
 }
 
@@ -123,8 +116,6 @@ pub inline fn Ranking.rival(self, lane: Size) -> i32 {
 
   var lowest = i32.max_value()
   for k in 0..lanes {
-    invariant lowest >= 0 and every j in 0..k { j == lane or @keys[j] < 0 or lowest <= @keys[j] }
-
     lowest = min(lowest, if k == lane or @keys[k] < 0 { i32.max_value() } else { @keys[k] })
   }
 
@@ -180,9 +171,7 @@ pub inline fn Ranking.fork(edit self, total: Row<lanes>, sizes: Row<lanes>) -> F
   @adopt(kept, kept)
   chosen = Fork { origins: kept, bits: row_of<i32, lanes>(k => (kept[k] <<% 26) >> 31) }
   proof if (old self).can_fork(total, sizes) {
-    prove every k in 0..lanes { chosen.bits[k] == -next_bit_in(kept[k]) } by {
-      the_next_bit(kept[k])
-    }
+    prove every k in 0..lanes { chosen.bits[k] == -next_bit_in(kept[k]) }
 
     forked_by_sorting(old self, total, sizes, low, high, chosen, self)
   }
@@ -212,8 +201,6 @@ pub inline fn Ranking.double(
   proof if (old self).can_double(total, sizes, count) {
     prove every k in 0..lanes {
       origins[k] == if bits[k] < 0 { k - count } else { k }
-    } by {
-      a_twin_lane(k, count)
     }
 
     forked_by_doubling(old self, total, sizes, count, kept, Fork { origins, bits }, self)
@@ -234,15 +221,7 @@ inline fn Ranking.adopt(edit self, kept: Row<lanes>, origins: Row<lanes>) {
     (kept[k] & (-1 << metric_shift)) | i32(k) | last_bit | places[k]
   })
 
-  proof if are_keys(old @keys) {
-    prove every k in 0..lanes {
-      @keys[k] == 4096 * metric_in(kept[k]) + places[k] + 64 * next_bit_in(kept[k]) + k
-    } by {
-      fields_of_a_key(kept[k], k, places[k])
-    }
-
-    adopted_in_order(old @keys, numbers, kept, origins, @keys)
-  }
+  proof if are_keys(old @keys) { adopted_in_order(old @keys, numbers, kept, origins, @keys) }
 }
 
 inline fn Ranking.branches(self, keys: Row<lanes>, charges: Row<lanes>) -> Row<lanes> {
@@ -262,7 +241,6 @@ pub inline fn inherit<T: Number, lanes>(row: [T; lanes], origins: Row<lanes>) ->
   table = row_of<T, max(lanes, 8)>(k => if k < lanes { row[k] } else { 0 })
   indexes =
     row_of<u32, max(lanes, 8)>(k => if k < lanes { u32.wrap(origins[k]) % u32(lanes) } else { 0 })
-  prove every k in 0..lanes { indexes[k] == lane_in(origins[k], lanes) }
   found = row_of<T, max(lanes, 8)>(k => table[Int(indexes[k] % u32(max(lanes, 8)))])
   row_of<T, lanes>(k => found[k])
 }
@@ -277,7 +255,9 @@ inline fn places_of<lanes>(keys: Row<lanes>) -> Row<lanes> {
     all = across<u32, lanes, lanes>(marks, (a, b) => a | b)
     places = row_of<i32, lanes>(k => i32((all[k] & (marks[k] - 1)).count_ones()) << place_shift)
     proof if are_keys(keys) {
-      prove every k in 0..lanes { u64(marks[k]) == mark_of(keys[k]) } by { a_narrow_mark(keys[k]) }
+      prove every k in 0..lanes { u64(marks[k]) == mark_of(keys[k]) }
+
+      // This is one of the slowest goals, so it's told how to go.
       prove every k in 0..lanes { all[k] == narrow_union(marks, lanes) } by {
         unfold narrow_union(marks, lanes) 17
         cases k
@@ -321,6 +301,7 @@ inline fn lower_half<lanes>(low: Row<lanes>, high: Row<lanes>) -> Row<lanes> {
     rows = rows.unzip().unzip().exchange<4>().exchange<8>().mirror<32>()
   }
 
+  // For any limit, the network moves the keys that are below it just as it would move 0s and 1s.
   prove every limit: Int { rows.below(limit) == first.below(limit).sorted(lanes) } by {
     unfold first.below(limit).sorted(lanes)
   }

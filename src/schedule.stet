@@ -4,10 +4,8 @@
 // half before it begins its right half. It goes down as far as a node whose free positions are all
 // in its last byte.
 
-part proofs/schedule
-
 import ./byte { has_free }
-import ./definition { halves_are_nodes, is_node, is_node_size }
+import ./definition { is_node, is_node_size }
 
 pub data Step {
   start: u16,
@@ -77,16 +75,8 @@ pub fn schedule(frozen: [Bool], list_size: Size) -> List<Step> {
         and steps[j].may_double(filled(steps[..j]), list_size)
     }
 
-    spec before = steps
     if steps[i].free > 1 or 2 * count > list_size { break }
     if steps[i].free == 1 { (steps[i].doubles, count) = (u8(count), 2 * count) }
-    prove every j in 0..=i { steps[..j] == before[..j] }
-    prove steps[..i + 1][..i] == before[..i]
-  }
-
-  prove every i in 0..steps.size { is_step_of(steps, i, frozen, list_size) } by {
-    prove plain[i].fits(frozen)
-    unfold is_step_of(steps, i, frozen, list_size)
   }
 
   steps
@@ -102,13 +92,11 @@ fn add_node(edit steps: List<Step>, frozen: [Bool], start: u16, size: u16) {
   last_byte = start + size - 8
   if frozen[start..last_byte].all(is_frozen => is_frozen) {
     var free: u8 = 0
-    proof zero_has_no_bits()
     for i in 0..8 {
       invariant every k in 0..8 {
         has_bit(free, k) == (7 - k < i and not frozen[last_byte + 7 - k])
       }
 
-      proof one_more_free_bit(free, i, not frozen[last_byte + i])
       free |= u8(not frozen[last_byte + i]) << (7 - i)
     }
 
@@ -116,7 +104,6 @@ fn add_node(edit steps: List<Step>, frozen: [Bool], start: u16, size: u16) {
     return
   }
 
-  proof halves_are_nodes(start, size)
   add_node(edit steps, frozen, start, size / 2)
   add_node(edit steps, frozen, start + size / 2, size / 2)
 }

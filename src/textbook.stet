@@ -6,16 +6,15 @@ part proofs/textbook
 
 import ./carrier { a_message_has_an_early_one, a_winner_needs_both_signs }
 import ./costs {
-  as_beliefs, beats_a_carrier, a_cost_has_its_items, a_cost_is_at_most_the_weight, another_costs,
-  cost, cost_of, cost_of_halves, cost_of_same_bits, column_sum, column_sums, columns_add_up,
-  a_small_sum, a_column_is_bounded, folding_keeps_the_columns, folded, folding_keeps_the_total,
-  costs, is_bounded, is_codeword, left_beliefs, magnitude, magnitudes, others_cost, right_beliefs,
+  as_beliefs, beats_a_carrier, a_cost_has_its_items, a_cost_is_at_most_the_weight, cost, cost_of,
+  cost_of_halves, cost_of_same_bits, column_sum, column_sums, columns_add_up, a_small_sum,
+  a_column_is_bounded, folding_keeps_the_columns, folded, folding_keeps_the_total, costs,
+  is_bounded, is_codeword, left_beliefs, magnitude, magnitudes, others_cost, right_beliefs,
   same_bits, signs, signs_cost_nothing, weight, weight_of_left, weight_of_right, whole,
 }
 import ./definition {
-  bits_decide_bytes, bits_of, block_for, checksum_of, message_for, placed, free_positions,
-  halves_are_nodes, in_full, is_block_size, unsent_of, is_node, is_node_size, passes, polar,
-  polar_of_halves, polar_undoes_itself,
+  bits_decide_bytes, block_for, message_for, placed, free_positions, halves_are_nodes, in_full,
+  is_block_size, unsent_of, is_node, is_node_size, passes, polar, polar_undoes_itself,
 }
 
 // The beliefs about the node of `size` positions that a path's next position is in.

@@ -19,13 +19,12 @@ part proofs/flips, proofs/twins
 
 import masks
 import ./code { Code, reads_free_positions }
-import ./costs { as_beliefs, cost, costs, same_bits }
+import ./costs { as_beliefs, costs, same_bits }
 import ./definition {
   a_block_ends_a_full_one, are_opposites, are_twins, bits_decide_bytes, bits_of, block_for,
-  checksum_of, crc, crc_is_affine, free_in_full, free_positions, full_size, has_opposites,
-  has_twins, in_full, is_block_size, is_zero, message_for, placed, polar, polar_is_linear,
-  punctured, punctured_is_linear, punctured_undoes_itself, the_end_of_a_transform, unit, unsent_of,
-  xor,
+  checksum_of, crc_is_affine, free_in_full, free_positions, full_size, has_opposites, has_twins,
+  in_full, is_block_size, is_zero, message_for, placed, polar, polar_is_linear, punctured,
+  punctured_is_linear, punctured_undoes_itself, the_end_of_a_transform, unit, unsent_of, xor,
 }
 import ./elimination { eliminate, no_rows_add_up_to_nothing, some_add_up_to, some_cancel }
 import ./greedy { is_sure, no_rival }
@@ -75,9 +74,7 @@ fn effects_of(code: Code) -> (List<Words>, Words) {
   unsent = code.full_bits - code.block_bits
   proof free_in_full(code.frozen)
   blank = [u32(0); max_words]
-  prove bits_in(blank)[unsent..code.full_bits] == same_bits(code.block_bits, false) by {
-    zero_has_no_bits()
-  }
+  prove bits_in(blank)[unsent..code.full_bits] == same_bits(code.block_bits, false)
 
   blank_flaws = flaws_in(code, to_message, blank)
   var effects = List<Words>()
@@ -94,7 +91,6 @@ fn effects_of(code: Code) -> (List<Words>, Words) {
     effects.push(changed_flaws(code, to_message, blank_flaws, block))
   }
 
-  prove are_effects(code.frozen, effects) by { unfold are_effects(code.frozen, effects) }
   ones = row_of<u32, max_words>(k => if k < code.full_bits / word_bits { 0xffff_ffff } else { 0 })
   proof all_bits_are_set(ones, code.full_bits)
   prove bits_in(ones)[unsent..code.full_bits] == same_bits(code.block_bits, true)
@@ -110,11 +106,9 @@ fn changed_flaws(code: Code, to_message: Wiring, blank_flaws: Words, change: Wor
   proved require bits_in(blank_flaws) == flaws(code.frozen, same_bits(code.block_bits, false))
   claim bits_in(result) == effect(code.frozen, bits)
 
-  proof free_in_full(code.frozen)
   found = flaws_in(code, to_message, change)
   changed = combine(found, blank_flaws, (a, b) => a ^ b)
   proof bits_in_xor(found, blank_flaws, changed)
-  prove bits_in(changed) == effect(code.frozen, bits) by { unfold effect(code.frozen, bits) }
   changed
 }
 
@@ -219,6 +213,7 @@ inline fn Twins.gather_effects(edit self, soft: [i8]) -> Size {
 
   var count: Size = 0
   for word in 0..soft.size / word_bits {
+    // There's a row for each unheard bit before this word.
     invariant are_gathered(@rows, count, @effects, soft, word_bits * word)
 
     start = word_bits * word

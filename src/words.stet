@@ -4,8 +4,8 @@
 part proofs/words
 
 import ./definition {
-  bits_of, is_node_size, is_zero, mixed, mixed_up_to, polar, polar_ignores_padding,
-  polar_mixes_first, scales_make_the_transform, xor,
+  bits_of, is_node_size, mixed, mixed_up_to, polar, polar_ignores_padding, polar_mixes_first,
+  scales_make_the_transform, xor,
 }
 
 must not panic
@@ -93,9 +93,7 @@ pub fn Wiring.new(wires: [(u16, u16)]) -> Wiring {
     add_wire(edit moves, from, to)
   }
 
-  spec unsorted = moves
   moves.sort_by(move => move.to)
-  proof order_connects_nothing(unsorted, moves)
   Wiring { moves }
 }
 
@@ -125,7 +123,6 @@ fn add_wire(edit moves: List<Move>, from: u16, to: u16) {
   move.turns[lane] = turn
   move.masks[lane] |= 0x8000_0000 >> (to % word_bits)
   proof one_more_wire(before, moves[at], from, to)
-  proof zero_has_no_bits()
 }
 
 // A position that nothing is wired to gets a 0.
@@ -159,7 +156,6 @@ pub inline fn Wiring.apply(self, words: Words) -> Words {
   }
 
   store(edit moved, to, row)
-  prove every i in 0..max_words { moved[i] == gathered(@moves, @moves.size, words, i) }
   proof gathers_each_wire(@moves, words, moved)
   moved
 }
@@ -189,6 +185,8 @@ pub inline fn transform(edit words: Words, count: WordCount) {
   groups = (count + group_words - 1) / group_words
   for group in 0..groups {
     invariant every i in group_words * group..max_words { words[i] == before[i] }
+
+    // Each finished group is the transform of all that it took in.
     invariant every done in 0..group {
       bits_in(group_of(words, done)) == polar(bits_in(taken_in(before, done, groups)))
     }
@@ -203,10 +201,7 @@ pub inline fn transform(edit words: Words, count: WordCount) {
       for k in 0..group_words { row[k] ^= other[k] }
     }
 
-    prove row == taken_in(before, group, groups)
-    spec earlier = words
     store(edit words, u8(group), transform_group(row))
-    prove every done in 0..group { group_of(words, done) == group_of(earlier, done) }
   }
 
   proof if is_node_size(count) and is_padded(before, count) {
@@ -231,8 +226,6 @@ pub inline fn write_bytes(words: Words, edit bytes: [u8]) {
 
   groups = bytes.size / (4 * group_words)
   for group in 0..groups {
-    invariant is_written(words, bytes, 4 * group_words * group)
-
     row = load(words, u8(group))
     for k in 0..group_words {
       invariant is_written(words, bytes, 4 * (group_words * group + k))
@@ -254,11 +247,7 @@ pub inline fn write_bytes(words: Words, edit bytes: [u8]) {
     at += 4
   }
 
-  for i in at..bytes.size {
-    invariant is_written(words, bytes, i)
-
-    bytes[i] = u8.wrap(words[i / 4] >> (24 - 8 * (i % 4)))
-  }
+  for i in at..bytes.size { bytes[i] = u8.wrap(words[i / 4] >> (24 - 8 * (i % 4))) }
 
   proof bytes_have_the_bits(words, bytes)
 }

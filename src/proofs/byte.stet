@@ -78,17 +78,6 @@ pub spec fn Decision.is_double_of(self, right: Decision<lanes>, half: Int) -> Bo
 pub proof fn zero_is_short(size: Int) {
   require size >= 0
   claim is_short(0, size) and top_bits(0, size) == same_bits(size, false)
-
-  zero_has_no_bits()
-  unfold is_short(0, size)
-}
-
-proof fn bits_of_halves(left: u32, right: u32, half: Int) {
-  require 1 <= half <= 16
-  claim every k in 0..32 {
-    has_bit32(left ^ (right | (right >> half)), k)
-      == (has_bit32(left, k) != (has_bit32(right, k) or has_bit32(right, k + half)))
-  } by bits
 }
 
 proof fn halves_in_a_word(left: u32, right: u32, half: Int) {
@@ -97,11 +86,6 @@ proof fn halves_in_a_word(left: u32, right: u32, half: Int) {
   require 1 <= half <= 16, is_short(left, half), is_short(right, half)
 
   claim is_whole(word, left, right, half)
-
-  bits_of_halves(left, right, half)
-  unfold is_short(left, half)
-  unfold is_short(right, half)
-  unfold is_short(word, 2 * half)
 }
 
 // Two nodes' encodings lead where the whole one's does.
@@ -111,9 +95,6 @@ pub proof fn a_path_in_halves(path: [Bool], left: [Bool], right: [Bool]) {
 
   encoding_of_halves(polar(left), polar(right))
   polar_undoes_itself(left)
-  polar_undoes_itself(right)
-  polar_undoes_itself(polar(left) + polar(right))
-  prove polar(whole(left, right)) == polar(left) + polar(right)
 }
 
 pub proof fn moved_in_halves<lanes>(
@@ -139,8 +120,6 @@ pub proof fn moved_in_halves<lanes>(
       top_bits(right.bits[k], half),
     )
   }
-
-  prove end.paths == right.moves(middle, half).paths
 }
 
 pub proof fn moved_past_frozen<lanes>(
@@ -158,7 +137,6 @@ pub proof fn moved_past_frozen<lanes>(
 
   claim end == right.moves(middle, half) and both.is_short(2 * half)
 
-  zero_is_short(half)
   textbook.zeros_encode_to_zeros(half)
   prove every k in 0..lanes { end.paths[k] == right.moves(middle, half).paths[k] } by {
     a_path_in_halves(
@@ -167,8 +145,6 @@ pub proof fn moved_past_frozen<lanes>(
       top_bits(right.bits[k], half),
     )
   }
-
-  prove end.paths == right.moves(middle, half).paths
 }
 
 proof fn moved_by_zeros<lanes>(from: Lineup, zeros: Decision<lanes>, size: Int) {
@@ -176,13 +152,7 @@ proof fn moved_by_zeros<lanes>(from: Lineup, zeros: Decision<lanes>, size: Int) 
   require every k in 0..lanes { zeros.origins[k] == k and zeros.bits[k] == 0 }
   claim zeros.moves(from, size) == from.skipped(size) and zeros.is_short(size)
 
-  zero_is_short(size)
   textbook.zeros_encode_to_zeros(size)
-  prove every k in 0..lanes {
-    zeros.moves(from, size).paths[k] == from.skipped(size).paths[k]
-  }
-
-  prove zeros.moves(from, size).paths == from.skipped(size).paths
 }
 
 spec fn same_blocks<lanes>(chosen: Fork<lanes>, size: Int) -> [[Bool]] {
@@ -195,38 +165,10 @@ spec fn same_blocks<lanes>(chosen: Fork<lanes>, size: Int) -> [[Bool]] {
   range_list(0, lanes).map(k => same_bits(size, chosen.bits[k] < 0))
 }
 
-proof fn a_repeated_bit(bit: i32, size: Int) {
-  spec word = u32.wrap(bit) & (u32.max_value() <<% (32 - size))
-
-  require bit is 0 | -1, 1 <= size <= 8
-
-  claim is_short(word, size) and top_bits(word, size) == same_bits(size, bit < 0)
-
-  prove every k in 0..32 { has_bit32(word, k) == (bit < 0 and k >= 32 - size) } by bits
-  unfold is_short(word, size)
-}
-
 // Bit i of each path's encoding, as 0 or -1.
 spec fn has_bit_row<lanes>(decision: Decision<lanes>, i: Int, row: Row<lanes>) -> Bool {
   every k in 0..lanes {
     row[k] == if has_bit32(decision.bits[k], 31 - i) { -1 } else { 0 }
-  }
-}
-
-proof fn a_bit_by_shifting(word: u32) {
-  claim every i in 0..8 {
-    i32.wrap(word <<% i) >> 31 == if has_bit32(word, 31 - i) { -1 } else { 0 }
-  } by bits
-}
-
-proof fn bits_by_shifting<lanes>(decision: Decision<lanes>) {
-  claim every k in 0..lanes {
-    every i in 0..8 {
-      i32.wrap(decision.bits[k] <<% i) >> 31
-        == if has_bit32(decision.bits[k], 31 - i) { -1 } else { 0 }
-    }
-  } by {
-    a_bit_by_shifting(decision.bits[k])
   }
 }
 
@@ -241,11 +183,6 @@ pub spec fn has_free(frozen: [Bool], at: Int, free: u8, size: Int) -> Bool {
     and every i in at..at + size { frozen[i] == not has_bit(free, at + size - 1 - i) }
 }
 
-proof fn bits_of_free(count: Int) {
-  require 0 <= count <= 8
-  claim every k in 0..8 { has_bit(u8((1 << count) - 1), k) == (k < count) } by bits
-}
-
 proof fn shapes_of_free(lineup: Lineup, free: u8, size: Int) {
   require size is 1 | 2 | 4 | 8, has_free(lineup.book.frozen, lineup.at, free, size)
   claim if free == 0 { lineup.is_frozen_for(size) }
@@ -256,23 +193,6 @@ proof fn shapes_of_free(lineup: Lineup, free: u8, size: Int) {
   claim if free == (1 << size) - 1 {
     every i in lineup.at..lineup.at + size { not lineup.book.frozen[i] }
   }
-
-  bits_of_free(0)
-  bits_of_free(1)
-  bits_of_free(size)
-}
-
-proof fn bits_of_free_halves(free: u8, half: Int) {
-  spec low = free & u8((1 << half) - 1)
-
-  require half is 1 | 2 | 4, free < 1 << (2 * half)
-
-  claim free >> half < 1 << half and low < 1 << half by bits
-  claim every k in 0..4 {
-    k >= half
-      or (has_bit(free >> half, k) == has_bit(free, k + half)
-        and has_bit(low, k) == has_bit(free, k))
-  } by bits
 }
 
 proof fn halves_of_free(lineup: Lineup, free: u8, size: Int) {
@@ -283,9 +203,6 @@ proof fn halves_of_free(lineup: Lineup, free: u8, size: Int) {
   claim has_free(frozen, lineup.at, free >> half, half)
   claim has_free(frozen, lineup.at + half, free & u8((1 << half) - 1), half)
   claim if free >> half == 0 { lineup.is_frozen_for(half) }
-
-  bits_of_free_halves(free, half)
-  bits_of_free(0)
 }
 
 // Beliefs.
@@ -327,7 +244,6 @@ proof fn rows_are_bounded<lanes>(rows: [Row<lanes>], lineup: Lineup) {
       magnitude(rows[i][k]) <= 2048 * textbook.belief_limit(rows.size)
     }
   } by {
-    unfold are_beliefs(rows, lineup)
     metrics_are_bounded(lineup, k, rows.size)
   }
 }
@@ -344,16 +260,11 @@ proof fn rows_on_the_left<lanes>(above: [Row<lanes>], lineup: Lineup, below: [Ro
 
   claim has_node(below, lineup)
 
-  halves_are_nodes(lineup.at, 2 * half)
   rows_are_bounded(above, lineup)
   unfold are_beliefs(above, lineup)
   prove every k in 0..lanes {
     every i in 0..half { below[i][k] == 2048 * lineup.node(k, half)[i] }
-  } by {
-    beliefs_of_left(lineup.book.heard, lineup.paths[k], half)
   }
-
-  unfold are_beliefs(below, lineup)
 }
 
 proof fn rows_past_frozen<lanes>(above: [Row<lanes>], lineup: Lineup, below: [Row<lanes>]) {
@@ -366,7 +277,6 @@ proof fn rows_past_frozen<lanes>(above: [Row<lanes>], lineup: Lineup, below: [Ro
 
   claim has_node(below, middle)
 
-  halves_are_nodes(lineup.at, 2 * half)
   rows_are_bounded(above, lineup)
   unfold are_beliefs(above, lineup)
   prove every k in 0..lanes {
@@ -409,7 +319,6 @@ proof fn rows_on_the_right<lanes>(
 
   halves_are_nodes(lineup.at, 2 * half)
   rows_are_bounded(above, lineup)
-  unfold are_beliefs(above, lineup)
   prove every k in 0..lanes {
     every i in 0..half { below[i][k] == 2048 * middle.node(k, half)[i] }
   } by {
@@ -418,8 +327,6 @@ proof fn rows_on_the_right<lanes>(
     polar_undoes_itself(bits)
     prove middle.node(k, half) == right_beliefs(lineup.node(left.parent(k), 2 * half), bits)
   }
-
-  unfold are_beliefs(below, middle)
 }
 
 // What `reduce` leaves in a lane.
@@ -505,8 +412,6 @@ proof fn settled_by_margins<n, lanes>(
 
   claim ranking.ranks(believing(lineup, size))
 
-  unfold are_beliefs(rows, lineup)
-  prove lineup.has_margins(size, margins)
   ranked_past_a_settled_node(
     ranking,
     lineup,
@@ -515,7 +420,6 @@ proof fn settled_by_margins<n, lanes>(
     own_lanes(lanes),
     believed_blocks(lineup, size),
   )
-  unfold believing(lineup, size)
 }
 
 // The signs of a lane's first `count` beliefs, at the top of a word.
@@ -526,14 +430,6 @@ spec fn sign_bits<lanes>(rows: [Row<lanes>], k: Int, count: Int) -> u32 {
   sign_bits(rows, k, count - 1) | ((u32.wrap(rows[count - 1][k]) & 0x8000_0000) >> (count - 1))
 }
 
-proof fn one_more_sign(word: u32, belief: i32, at: Int) {
-  require 0 <= at < 8
-  claim every k in 0..32 {
-    has_bit32(word | ((u32.wrap(belief) & 0x8000_0000) >> at), k)
-      == (has_bit32(word, k) or (belief < 0 and k == 31 - at))
-  } by bits
-}
-
 proof fn bits_of_signs<lanes>(rows: [Row<lanes>], k: Int, count: Int) {
   require 0 <= k < lanes, 0 <= count <= rows.size <= 8
   decreases count
@@ -541,10 +437,8 @@ proof fn bits_of_signs<lanes>(rows: [Row<lanes>], k: Int, count: Int) {
     has_bit32(sign_bits(rows, k, count), j) == (31 - j < count and rows[31 - j][k] < 0)
   }
 
-  zero_has_no_bits()
   if count == 0 { return }
   bits_of_signs(rows, k, count - 1)
-  one_more_sign(sign_bits(rows, k, count - 1), rows[count - 1][k], count - 1)
 }
 
 proof fn moved_as_believed<lanes>(rows: [Row<lanes>], lineup: Lineup, decision: Decision<lanes>) {
@@ -557,16 +451,10 @@ proof fn moved_as_believed<lanes>(rows: [Row<lanes>], lineup: Lineup, decision: 
 
   claim decision.is_short(size) and decision.moves(lineup, size) == believing(lineup, size)
 
-  unfold are_beliefs(rows, lineup)
   prove every k in 0..lanes {
     is_short(decision.bits[k], size)
       and top_bits(decision.bits[k], size) == signs(lineup.node(k, size))
   } by {
     bits_of_signs(rows, k, size)
-    unfold is_short(decision.bits[k], size)
   }
-
-  prove decision.blocks(size) == believed_blocks(lineup, size)
-    and decision.origins == own_lanes(lanes)
-  unfold believing(lineup, size)
 }

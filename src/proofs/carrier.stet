@@ -39,15 +39,8 @@ proof fn totals_compare_the_costs(heard: [Int], block: [Bool]) {
   claim beats_a_carrier(heard, block)
     == (total_at_ones(heard, block, heard.size) < min(0, heard.sum()))
 
-  zeros = same_bits(heard.size, false)
   ones_add_to_the_cost(heard, block, heard.size)
-  prove costs(heard, block)[..heard.size] == costs(heard, block)
-  prove costs(heard, zeros)[..heard.size] == costs(heard, zeros)
-  unfold cost(heard, block)
-  unfold cost(heard, zeros)
-  cost_of_same_bits(heard, false)
   cost_of_same_bits(heard, true)
-  unfold beats_a_carrier(heard, block)
 }
 
 // A carrier that contradicts nothing can't be beaten.
@@ -91,7 +84,6 @@ pub proof fn a_message_has_an_early_one(reading: [u8]) {
 
   (bits, early) = (bits_of(reading), message_for(reading)[..8 * reading.size + 15])
   if is_zero(early) {
-    prove every i in 0..bits.size { bits[i] == early[i] }
     zeros_leave_an_even_register(bits)
     prove every k in 0..8 {
       has_bit(u8.wrap(crc(bits) >> 8), k) == early[bits.size + 7 - k]
@@ -110,8 +102,6 @@ proof fn zeros_leave_an_even_register(bits: [Bool]) {
   require is_zero(bits)
   decreases bits.size
   claim is_even(crc(bits))
-
-  prove is_even(0xffff) by bits
 
   if bits.size == 0 { return }
   zeros_leave_an_even_register(bits[..bits.size - 1])

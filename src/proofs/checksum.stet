@@ -28,7 +28,6 @@ proof fn one_more_byte(reading: [u8], at: Int) {
   }
 
   a_byte_is_eight_shifts(crc(bits[..8 * at]), reading[at])
-  unfold after_byte(crc(bits[..8 * at]), reading[at])
 }
 
 // The register takes the place of the top of the next word.
@@ -47,6 +46,8 @@ proof fn four_more_bytes(reading: [u8], at: Int) {
   word = reading.load_be32(at)
   prove reading[at] == u8.wrap(word >> 24) and reading[at + 1] == u8.wrap(word >> 16)
   prove reading[at + 2] == u8.wrap(word >> 8) and reading[at + 3] == u8.wrap(word)
+
+  // Dividing a whole word at once leaves what four bytes would, one at a time.
   a_word_is_four_bytes(register, word)
 }
 
@@ -72,6 +73,8 @@ proof fn eight_more_bytes(reading: [u8], at: Int) {
   word = reading.load_be64(at)
   prove reading.load_be32(at) == u32.wrap(word >> 32)
     and reading.load_be32(at + 4) == u32.wrap(word)
+
+  // Dividing two words at once leaves what one and then the other would.
   two_words_at_once(register, word)
 }
 

@@ -36,32 +36,17 @@ pub proof fn sums_by_halves(all: [Int], a: [Int], b: [Int]) {
   }
 
   sums_by_pairs(all, a, b, half)
-  prove all.sum() == all[..half].sum() + all[half..half + half].sum()
-}
-
-pub proof fn a_sum_has_its_items(items: [Int], i: Int, j: Int) {
-  require every item in items { item >= 0 }, 0 <= i < items.size, 0 <= j < items.size
-  claim items.sum() >= items[i] + if i == j { 0 } else { items[j] }
-
-  rest = items.with_item_at(i, 0).with_item_at(j, 0)
-  prove rest.sum() >= 0
 }
 
 pub proof fn a_cost_has_its_items(beliefs: [Int], block: [Bool], i: Int, j: Int) {
   require block.size == beliefs.size, 0 <= i < block.size, 0 <= j < block.size
   claim cost(beliefs, block)
     >= cost_of(beliefs[i], block[i]) + if i == j { 0 } else { cost_of(beliefs[j], block[j]) }
-
-  unfold cost(beliefs, block)
-  a_sum_has_its_items(costs(beliefs, block), i, j)
 }
 
 pub proof fn a_cost_is_at_most_the_weight(beliefs: [Int], block: [Bool]) {
   require block.size == beliefs.size
   claim 0 <= cost(beliefs, block) <= weight(beliefs)
-
-  unfold cost(beliefs, block)
-  sums_in_order(costs(beliefs, block), magnitudes(beliefs))
 }
 
 pub proof fn sums_in_order(low: [Int], high: [Int]) {
@@ -77,13 +62,9 @@ pub proof fn pairs_are_within_the_weight(beliefs: [Int]) {
 
   claim every i in 0..half {
     magnitude(beliefs[i]) + magnitude(beliefs[half + i]) <= weight(beliefs)
-  } by {
-    a_sum_has_its_items(magnitudes(beliefs), i, half + i)
   }
 
-  claim every i in 0..beliefs.size { magnitude(beliefs[i]) <= weight(beliefs) } by {
-    a_sum_has_its_items(magnitudes(beliefs), i, i)
-  }
+  claim every i in 0..beliefs.size { magnitude(beliefs[i]) <= weight(beliefs) }
 }
 
 // A node costs what its halves do, so a path's metric adds up to the cost of its block.
@@ -94,9 +75,6 @@ pub proof fn cost_of_halves(beliefs: [Int], left: [Bool], right: [Bool]) {
 
   (firsts, seconds) = (left_beliefs(beliefs), right_beliefs(beliefs, left))
   sums_by_halves(costs(beliefs, whole(left, right)), costs(firsts, left), costs(seconds, right))
-  unfold cost(beliefs, whole(left, right))
-  unfold cost(firsts, left)
-  unfold cost(seconds, right)
 }
 
 // What the left half costs, and the most that the right half still could, are within the weight.
@@ -110,7 +88,6 @@ pub proof fn weight_of_right(beliefs: [Int], left: [Bool]) {
     costs(left_beliefs(beliefs), left),
     magnitudes(right_beliefs(beliefs, left)),
   )
-  unfold cost(left_beliefs(beliefs), left)
 }
 
 pub proof fn weight_of_left(beliefs: [Int]) {
@@ -132,25 +109,7 @@ pub proof fn codeword_of_halves(frozen: [Bool], left: [Bool], right: [Bool]) {
   claim is_codeword(frozen, whole(left, right))
     == (is_codeword(frozen[..half], left) and is_codeword(frozen[half..], right))
 
-  prove whole(left, right) == xor(left, right) + right
   polar_mixes_first(xor(left, right), right)
-  prove xor(xor(left, right), right) == left
-  bits = polar(whole(left, right))
-  prove every at in 0..half {
-    bits[at] == polar(left)[at] and frozen[..half][at] == frozen[at]
-  }
-
-  prove every at in 0..half {
-    bits[half + at] == polar(right)[at] and frozen[half..][at] == frozen[half + at]
-  }
-
-  prove every at in half..2 * half {
-    bits[at] == polar(right)[at - half] and frozen[half..][at - half] == frozen[at]
-  }
-
-  unfold is_codeword(frozen, whole(left, right))
-  unfold is_codeword(frozen[..half], left)
-  unfold is_codeword(frozen[half..], right)
 }
 
 pub proof fn a_block_has_halves(block: [Bool]) {
@@ -158,25 +117,7 @@ pub proof fn a_block_has_halves(block: [Bool]) {
   claim block == whole(first_half(block), block[block.size / 2..])
 }
 
-pub proof fn signs_cost_nothing(beliefs: [Int]) {
-  claim cost(beliefs, signs(beliefs)) == 0
-
-  unfold cost(beliefs, signs(beliefs))
-  prove every item in costs(beliefs, signs(beliefs)) { item == 0 }
-}
-
-pub proof fn another_costs(
-  frozen: [Bool],
-  beliefs: [Int],
-  block: [Bool],
-  least: Int,
-  other: [Bool],
-) {
-  require others_cost(frozen, beliefs, block, least), other.size <= 1024
-  claim other_costs(frozen, beliefs, block, least, other)
-
-  unfold others_cost(frozen, beliefs, block, least)
-}
+pub proof fn signs_cost_nothing(beliefs: [Int]) { claim cost(beliefs, signs(beliefs)) == 0 }
 
 // The codewords of the commonest nodes.
 
@@ -195,12 +136,8 @@ pub proof fn all_frozen(frozen: [Bool], block: [Bool]) {
     every i in 0..frozen.size { frozen[i] }
   claim is_codeword(frozen, block) == (block == same_bits(block.size, false))
 
-  unfold is_codeword(frozen, block)
   if is_zero(block) { polar_keeps_zeros(block) }
-  if is_zero(polar(block)) {
-    polar_keeps_zeros(polar(block))
-    polar_undoes_itself(block)
-  }
+  if is_zero(polar(block)) { polar_undoes_itself(block) }
 }
 
 pub proof fn only_last_is_free(frozen: [Bool], block: [Bool]) {
@@ -211,22 +148,17 @@ pub proof fn only_last_is_free(frozen: [Bool], block: [Bool]) {
 
   claim is_codeword(frozen, block) == (block == same_bits(size, block[size - 1]))
 
-  if size == 1 {
-    unfold is_codeword(frozen, block)
-    return
-  }
+  if size == 1 { return }
 
   half = size / 2
+
+  // A block is a codeword just if both of its halves are.
   a_block_has_halves(block)
+
+  // The first is all frozen, and the second is a smaller case of this one.
   codeword_of_halves(frozen, first_half(block), block[half..])
   all_frozen(frozen[..half], first_half(block))
   only_last_is_free(frozen[half..], block[half..])
-  prove whole(same_bits(half, false), same_bits(half, block[size - 1]))
-    == same_bits(size, block[size - 1])
-  if block == same_bits(size, block[size - 1]) {
-    prove first_half(block) == same_bits(half, false)
-    prove block[half..] == same_bits(half, block[size - 1])
-  }
 }
 
 pub spec fn has_odd_ones(block: [Bool]) -> Bool {
@@ -242,16 +174,10 @@ pub proof fn odd_in_halves(block: [Bool]) {
   claim has_odd_ones(block)
     == if block.size == 1 { block[0] } else { has_odd_ones(first_half(block)) }
 
-  unfold has_odd_ones(block)
-  if block.size == 1 {
-    unfold polar(block)
-    return
-  }
+  if block.size == 1 { return }
 
   (a, b) = (block[..block.size / 2], block[block.size / 2..])
   polar_mixes_first(a, b)
-  prove a + b == block and xor(a, b) == first_half(block)
-  unfold has_odd_ones(first_half(block))
 }
 
 pub proof fn only_first_is_frozen(frozen: [Bool], block: [Bool]) {
@@ -259,9 +185,6 @@ pub proof fn only_first_is_frozen(frozen: [Bool], block: [Bool]) {
     block.size >= 1,
     every i in 0..frozen.size { frozen[i] == (i == 0) }
   claim is_codeword(frozen, block) == (not has_odd_ones(block))
-
-  unfold is_codeword(frozen, block)
-  unfold has_odd_ones(block)
 }
 
 pub proof fn a_flip_changes_the_parity(a: [Bool], b: [Bool], at: Int) {
@@ -271,7 +194,6 @@ pub proof fn a_flip_changes_the_parity(a: [Bool], b: [Bool], at: Int) {
   claim has_odd_ones(a) != has_odd_ones(b)
 
   odd_in_halves(a)
-  odd_in_halves(b)
   half = a.size / 2
   if a.size > 1 {
     a_flip_changes_the_parity(first_half(a), first_half(b), if at < half { at } else { at - half })
@@ -283,7 +205,6 @@ pub proof fn cost_of_same_bits(beliefs: [Int], bit: Bool) {
   claim 2 * cost(beliefs, same_bits(beliefs.size, bit))
     == weight(beliefs) + if bit { beliefs.sum() } else { -beliefs.sum() }
 
-  unfold cost(beliefs, same_bits(beliefs.size, bit))
   items = costs(beliefs, same_bits(beliefs.size, bit))
   prove every end in 0..=beliefs.size {
     2 * items[..end].sum()
@@ -294,11 +215,6 @@ pub proof fn cost_of_same_bits(beliefs: [Int], bit: Bool) {
 
 pub proof fn a_total_is_within_the_weight(beliefs: [Int]) {
   claim magnitude(beliefs.sum()) <= weight(beliefs)
-
-  cost_of_same_bits(beliefs, false)
-  cost_of_same_bits(beliefs, true)
-  a_cost_is_at_most_the_weight(beliefs, same_bits(beliefs.size, false))
-  a_cost_is_at_most_the_weight(beliefs, same_bits(beliefs.size, true))
 }
 
 // A node's beliefs, added up into `size` of them. That's what a decoder believes of the node's last
@@ -328,7 +244,6 @@ pub proof fn folding_keeps_the_total(beliefs: [Int], size: Int) {
   folding_keeps_the_total(beliefs, 2 * size)
   above = folded(beliefs, 2 * size)
   zeros = range_list(0, size).map(_ => 0)
-  prove zeros.sum() == 0
   sums_by_halves(above, folded(beliefs, size), zeros)
   weight_of_right(above, same_bits(size, false))
 }
@@ -359,10 +274,7 @@ pub proof fn columns_add_up(items: [Int], width: Int, count: Int) {
   decreases count
   claim column_sums(items, width, count).sum() == items[..width * count].sum()
 
-  if count == 0 {
-    prove every item in column_sums(items, width, 0) { item == 0 }
-    return
-  }
+  if count == 0 { return }
 
   columns_add_up(items, width, count - 1)
   (before, after) = (column_sums(items, width, count - 1), column_sums(items, width, count))
@@ -390,7 +302,6 @@ pub proof fn folding_keeps_the_columns(beliefs: [Int], size: Int, column: Int) {
   claim column_sum(folded(beliefs, size), 8, column, size / 8)
     == column_sum(beliefs, 8, column, beliefs.size / 8)
 
-  unfold folded(beliefs, size)
   if size == beliefs.size { return }
   folding_keeps_the_columns(beliefs, 2 * size, column)
   columns_of_halves(folded(beliefs, 2 * size), column, size / 8, size / 8)
@@ -420,6 +331,4 @@ pub proof fn a_small_sum(items: [Int]) {
   claim items.sum() == small_sum(items)
 
   prove every end in 0..items.size { items[..end + 1].sum() == items[..end].sum() + items[end] }
-
-  cases items.size
 }

@@ -2,35 +2,18 @@
 
 part of definition
 
-pub proof fn polar_of_halves(a: [Bool], b: [Bool]) {
-  require a.size == b.size, a.size >= 1
-  claim polar(a + b) == xor(polar(a), polar(b)) + polar(b)
-
-  prove (a + b)[..a.size] == a and (a + b)[a.size..] == b
-
-  unfold polar(a + b)
-}
-
 pub proof fn polar_is_linear(a: [Bool], b: [Bool]) {
   require a.size == b.size, is_node_size(a.size)
   decreases a.size
   claim polar(xor(a, b)) == xor(polar(a), polar(b))
 
-  if a.size == 1 {
-    unfold polar(a)
-    unfold polar(b)
-    unfold polar(xor(a, b))
-    return
-  }
+  if a.size == 1 { return }
 
   half = a.size / 2
   prove xor(a, b)[..half] == xor(a[..half], b[..half])
   prove xor(a, b)[half..] == xor(a[half..], b[half..])
   polar_is_linear(a[..half], b[..half])
   polar_is_linear(a[half..], b[half..])
-  unfold polar(a)
-  unfold polar(b)
-  unfold polar(xor(a, b))
 }
 
 // The halves can as well be mixed before they're transformed.
@@ -38,7 +21,6 @@ pub proof fn polar_mixes_first(a: [Bool], b: [Bool]) {
   require a.size == b.size, is_node_size(a.size)
   claim polar(a + b) == polar(xor(a, b)) + polar(b)
 
-  polar_of_halves(a, b)
   polar_is_linear(a, b)
 }
 
@@ -47,11 +29,9 @@ pub proof fn polar_undoes_itself(bits: [Bool]) {
   decreases bits.size
   claim polar(polar(bits)) == bits
 
-  unfold polar(bits)
   if bits.size == 1 { return }
   (a, b) = (bits[..bits.size / 2], bits[bits.size / 2..])
   polar_mixes_first(xor(polar(a), polar(b)), polar(b))
-  prove xor(xor(polar(a), polar(b)), polar(b)) == polar(a)
   polar_undoes_itself(a)
   polar_undoes_itself(b)
 }
@@ -63,9 +43,6 @@ pub spec fn is_zero(bits: [Bool]) -> Bool {
 pub proof fn polar_keeps_zeros(bits: [Bool]) {
   require is_node_size(bits.size), is_zero(bits)
   claim polar(bits) == bits
-
-  polar_is_linear(bits, bits)
-  prove xor(bits, bits) == bits
 }
 
 // A short block can be transformed as the start of a longer one.
@@ -74,18 +51,11 @@ pub proof fn polar_ignores_padding(bits: [Bool], size: Int) {
   decreases bits.size
   claim polar(bits) == polar(bits[..size]) + bits[size..]
 
-  if size == bits.size {
-    prove bits[..size] == bits
-    return
-  }
+  if size == bits.size { return }
 
   (a, b) = (bits[..bits.size / 2], bits[bits.size / 2..])
-  prove size <= a.size
   polar_keeps_zeros(b)
   polar_ignores_padding(a, size)
-  prove a[..size] == bits[..size]
-  prove xor(polar(a), b) == polar(a)
-  unfold polar(bits)
 }
 
 // One scale of the transform, on a whole block.
@@ -119,14 +89,10 @@ pub proof fn scales_make_the_transform(bits: [Bool], start: Int, size: Int) {
   decreases size
   claim mixed_up_to(bits, size)[start..start + size] == polar(bits[start..start + size])
 
-  unfold mixed_up_to(bits, size)
-  unfold polar(bits[start..start + size])
   if size == 1 { return }
   half = size / 2
-  prove start % half == 0 and (start + half) % half == 0 by { cases size }
   scales_make_the_transform(bits, start, half)
   scales_make_the_transform(bits, start + half, half)
-  prove bits[start..start + size][..half] == bits[start..start + half]
   prove bits[start..start + size][half..] == bits[start + half..start + half + half]
   prove every at in start..start + size { at % (2 * half) == at - start }
 }
@@ -143,14 +109,7 @@ pub proof fn bits_decide_bytes(a: [u8], b: [u8]) {
 
   prove every i in 0..a.size { a[i] == b[i] } by {
     prove every k in 0..8 { has_bit(a[i], k) == bits_of(a)[8 * i + 7 - k] }
-    prove every k in 0..8 { has_bit(b[i], k) == bits_of(b)[8 * i + 7 - k] }
-    bits_decide_a_byte(a[i], b[i])
   }
-}
-
-proof fn bits_decide_a_byte(a: u8, b: u8) {
-  require every k in 0..8 { has_bit(a, k) == has_bit(b, k) }
-  claim a == b by bits
 }
 
 // A message passes just if its last two bytes are the checksum of the others.
@@ -165,16 +124,12 @@ pub proof fn passes_as_bytes(bytes: [u8]) {
   bits_of_parts(bytes, end)
   checksum = crc(bits_of(bytes[..end]))
   ending = [u8.wrap(checksum >> 8), u8.wrap(checksum)]
-  if passes(bits_of(bytes)) {
-    bits_decide_bytes(bytes[end..], ending)
-  } else {
-    prove bytes[end..] != ending
-  }
+  if passes(bits_of(bytes)) { bits_decide_bytes(bytes[end..], ending) }
 }
 
 pub proof fn halves_are_nodes(start: Int, size: Int) {
   require is_node(start, size), size >= 2
-  claim is_node(start, size / 2) and is_node(start + size / 2, size / 2) by { cases size }
+  claim is_node(start, size / 2) and is_node(start + size / 2, size / 2)
 }
 
 // Larger nodes don't change within a smaller one.

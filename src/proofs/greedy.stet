@@ -121,9 +121,9 @@ pub proof fn a_sure_block_is_chosen(book: Textbook, path: [Bool], rival: Int, bl
 
   claim if book.accepts(found) { book.chooses(found) }
 
-  unfold is_sure(book.frozen, book.heard, path, rival, block)
   textbook.a_leader_stays_ahead(book, found, path.size, metric(book.heard, found) + 1, found.size)
-  prove found[..found.size] == found
+
+  // It leads the list at the end, so it's the first to be tried.
   textbook.a_leader_that_passes_is_chosen(book, found)
 }
 
@@ -134,14 +134,8 @@ proof fn a_path_has_its_left_halves(block: Words, count: Int, size: Int) {
 
   if size == count { return }
   a_path_has_its_left_halves(block, count, 2 * size)
-  (before, path) = (path_before(block, count, 2 * size), path_before(block, count, size))
   left = bits_in(block[count - 2 * size..count - size])
   polar_undoes_itself(left)
-  prove path[32 * (count - 2 * size)..32 * (count - size)] == polar(left)
-  prove every larger in 2 * size..count / 2 + 1 {
-    path[32 * (count - 2 * larger)..32 * (count - larger)]
-      == before[32 * (count - 2 * larger)..32 * (count - larger)]
-  }
 }
 
 // The first `count` positions have their marks, and no others do.
@@ -151,28 +145,7 @@ spec fn marks_free(free: Words, frozen: [Bool], count: Int) -> Bool {
   }
 }
 
-proof fn one_more_mark(word: u32, at: Int, is_set: Bool) {
-  require 0 <= at < 32
-  claim every k in 0..32 {
-    has_bit32(word | (u32(is_set) <<% (31 - at)), k)
-      == (has_bit32(word, k) or (is_set and k == 31 - at))
-  } by bits
-}
-
 // A row at a time.
-
-proof fn a_left_row(a: Lanes, b: Lanes, row: Lanes, above: [Int], i: Int) {
-  require above.size % 64 == 0,
-    is_bounded(above, 4096),
-    is_row(a, above, i),
-    is_row(b, above, above.size / 64 + i)
-  require every k in 0..32 { row[k] == narrow_belief_in_xor(a[k], b[k]) }
-  claim is_row(row, left_beliefs(above), i)
-
-  unfold is_row(a, above, i)
-  unfold is_row(b, above, above.size / 64 + i)
-  unfold is_row(row, left_beliefs(above), i)
-}
 
 proof fn a_right_row(
   a: Lanes,
@@ -187,11 +160,6 @@ proof fn a_right_row(
   require is_row(a, above, i), is_row(b, above, left.size / 32 + i), is_bit_row(bits, left, i)
   require every k in 0..32 { row[k] == narrow_belief_in_second(a[k], b[k], bits[k]) }
   claim is_row(row, right_beliefs(above, left), i)
-
-  unfold is_row(a, above, i)
-  unfold is_row(b, above, left.size / 32 + i)
-  unfold is_bit_row(bits, left, i)
-  unfold is_row(row, right_beliefs(above, left), i)
 }
 
 proof fn joined_rows(a: Lanes, b: Lanes, both: Lanes, left: [Bool], right: [Bool], i: Int) {
@@ -202,38 +170,11 @@ proof fn joined_rows(a: Lanes, b: Lanes, both: Lanes, left: [Bool], right: [Bool
   require every k in 0..32 { both[k] == a[k] ^ b[k] }
   claim is_bit_row(both, whole(left, right), i)
     and is_bit_row(b, whole(left, right), left.size / 32 + i)
-
-  unfold is_bit_row(a, left, i)
-  unfold is_bit_row(b, right, i)
-  unfold is_bit_row(both, whole(left, right), i)
-  unfold is_bit_row(b, whole(left, right), left.size / 32 + i)
-}
-
-proof fn a_word_as_a_row(word: u32, row: Lanes, bits: [Bool], i: Int) {
-  require is_word(word, bits, i)
-  require every k in 0..32 {
-    row[k] == if (word & (0x8000_0000 >> k)) != 0 { -1 } else { 0 }
-  }
-
-  claim is_bit_row(row, bits, i)
-
-  bits_from_the_top(word)
-  unfold is_word(word, bits, i)
-  unfold is_bit_row(row, bits, i)
-}
-
-proof fn bits_from_the_top(word: u32) {
-  claim every k in 0..32 {
-    ((word & (0x8000_0000 >> k)) != 0) == has_bit32(word, 31 - k)
-  } by bits
 }
 
 proof fn a_row_as_a_word(word: u32, row: Lanes, bits: [Bool], i: Int) {
   require is_bit_row(row, bits, i), every k in 0..32 { has_bit32(word, k) == (row[31 - k] < 0) }
   claim is_word(word, bits, i)
-
-  unfold is_word(word, bits, i)
-  unfold is_bit_row(row, bits, i)
 }
 
 // A node at a time.
@@ -244,17 +185,12 @@ proof fn last_nodes_are_right_halves(start: Int, count: Int, size: Int) {
     is_node_size(size),
     count - start <= size < count,
     count <= 32
-  claim start % (2 * size) >= size and start - start % (2 * size) == count - 2 * size by {
-    cases size, count
-  }
+  claim start % (2 * size) >= size and start - start % (2 * size) == count - 2 * size
 }
 
 proof fn no_smaller_lefts(start: Int, count: Int) {
   require is_node_size(count), is_node_size(count - start), start >= 0
-  claim every size in 1..count - start { not is_node_size(size) or start % (2 * size) == 0 } by {
-    prove is_node(start, count - start) by { cases count - start }
-    textbook.nodes_nest(start, count - start, 2 * size)
-  }
+  claim every size in 1..count - start { not is_node_size(size) or start % (2 * size) == 0 }
 }
 
 proof fn a_right_half(walk: Walk, word: Int, size: Int) {
@@ -266,9 +202,6 @@ proof fn a_right_half(walk: Walk, word: Int, size: Int) {
   claim is_bounded(walk.node(2 * size), 4096)
   claim if word % (2 * size) == size { left_half(walk.path, word, size) == ending(walk.path, size) }
 
-  prove walk.path.size % (2 * (32 * size)) == 32 * (word % (2 * size)) by { cases size }
-
-  unfold node_beliefs(walk.heard, walk.path, 32 * size)
   textbook.beliefs_are_bounded(walk.heard, walk.path, 64 * size)
 }
 
@@ -277,28 +210,15 @@ proof fn an_ending_has_halves(path: [Bool], half: Int) {
 
   require half is 1 | 2 | 4 | 8 | 16, path.size > 0, path.size % (64 * half) == 0
 
-  claim word % (2 * half) >= half and path.size >= 64 * half by { cases half }
+  claim word % (2 * half) >= half and path.size >= 64 * half
   claim ending(path, 2 * half) == whole(left_half(path, word, half), ending(path, half))
 
-  prove word - word % (2 * half) == word + 1 - 2 * half and path.size == 32 * (word + 1) by {
-    cases half
-  }
-
-  (start, middle) = (path.size - 64 * half, path.size - 32 * half)
-  textbook.encoding_of_halves(path[start..middle], path[middle..])
-  prove path[start..middle] + path[middle..] == path[start..]
+  prove word - word % (2 * half) == word + 1 - 2 * half and path.size == 32 * (word + 1)
 }
 
 proof fn lefts_last(rows: [Lanes], path: [Bool], more: [Bool], word: Int) {
   require has_lefts(rows, path, word, 1)
   claim has_lefts(rows, path + more, word, 1)
-
-  prove every size in 1..rows.size {
-    word % (2 * size) < size or left_half(path + more, word, size) == left_half(path, word, size)
-  } by {
-    start = word - word % (2 * size)
-    prove (path + more)[32 * start..32 * (start + size)] == path[32 * start..32 * (start + size)]
-  }
 }
 
 // Past a left half of size `half`, smaller nodes start afresh and larger ones go on.
@@ -307,17 +227,13 @@ proof fn past_a_left_half(done: Int, half: Int, size: Int) {
     size is 1 | 2 | 4 | 8 | 16 | 32,
     done >= 0,
     done % (2 * half) == half
-  claim if size < half { done % (2 * size) == 0 } by { cases half, size }
+  claim if size < half { done % (2 * size) == 0 }
   claim if size > half {
     done % size != 0 and done % (2 * size) == (done - 1) % (2 * size) + 1
-  } by {
-    cases half, size
   }
 
   claim if size > half {
     (done % (2 * size) < size) == ((done - 1) % (2 * size) < size)
-  } by {
-    cases half, size
   }
 }
 
@@ -339,12 +255,6 @@ proof fn one_more_left(before: [Lanes], after: [Lanes], path: [Bool], half: Int)
       or has_bit_rows(after, size, left_half(path, done, size))
   } by {
     past_a_left_half(done, half, size)
-    if size > half {
-      prove left_half(path, done, size) == left_half(path, done - 1, size)
-      prove has_bit_rows(before, size, left_half(path, done - 1, size))
-    } else {
-      prove left_half(path, done, size) == ending(path, half)
-    }
   }
 }
 
@@ -355,18 +265,15 @@ proof fn larger_nodes_go_on(rows: [Lanes], walk: Walk, block: [Bool]) {
 
   require walk.path.size % 32 == 0, block.size == 32, done < count, has_beliefs(rows, walk, 2)
 
-  claim done.trailing_zeros() <= 4 and 2 * half <= count and done % (2 * half) == half by {
-    cases done
-  }
+  claim done.trailing_zeros() <= 4 and 2 * half <= count and done % (2 * half) == half
 
   claim has_beliefs(rows, walk.after(block), 2 * half)
 
-  prove half is 1 | 2 | 4 | 8 | 16 and done % (2 * half) == half by { cases done }
+  prove half is 1 | 2 | 4 | 8 | 16 and done % (2 * half) == half
   prove every size in 2 * half..count + 1 {
     not is_node_size(size) or walk.after(block).node(size) == walk.node(size)
   } by {
     past_a_left_half(done, half, size)
-    prove walk.path.size % (32 * size) + 32 < 32 * size by { cases size }
     textbook.beliefs_last_for_a_node(walk.heard, walk.path, polar(block), 32 * size)
   }
 }
@@ -381,7 +288,6 @@ proof fn no_heavier_than_above(heard: [Int], path: [Bool], size: Int, above: Int
 
   if size == above { return }
   no_heavier_than_above(heard, path, 2 * size, above)
-  unfold node_beliefs(heard, path, size)
   (parent, start) = (node_beliefs(heard, path, 2 * size), path.size - path.size % (2 * size))
   if path.size < start + size {
     costs.weight_of_left(parent)
@@ -401,8 +307,6 @@ proof fn a_word_is_light(from: Walk, walk: Walk, row: Lanes) {
 
   claim is_light(row, 32) and beliefs_in(row, 32) == walk.node(1)
 
-  unfold is_row(row, walk.node(1), 0)
-  prove beliefs_in(row, 32) == walk.node(1)
   prove from.path + walk.path[from.path.size..] == walk.path
   textbook.beliefs_last_for_a_node(from.heard, from.path, walk.path[from.path.size..], size)
   no_heavier_than_above(walk.heard, walk.path, 32, size)
@@ -434,19 +338,6 @@ proof fn one_more_word(
   claim is_bit_row(bits, ending(next.path, 1), 0)
 
   block = flags_in(bits, 32)
-  prove frozen_in(free[start / 32], 32) == frozen[start..start + 32]
   one_more_node(frozen, walk.heard, walk.path, first, offset, block, before, after)
-  prove next.path[start..] == polar(block)
   polar_undoes_itself(block)
-  unfold is_bit_row(bits, block, 0)
-}
-
-proof fn sure_at_the_end(frozen: [Bool], from: Walk, path: [Bool], rival: Int, standing: Standing) {
-  require frozen.size == from.heard.size, path.size == frozen.size, from.path.size <= path.size
-  require path[..from.path.size] == from.path, standing.metric < standing.rival <= rival
-  require follows(frozen, from.heard, path, from.path.size, 0, standing)
-  claim is_sure(frozen, from.heard, from.path, rival, polar(path))
-
-  polar_undoes_itself(path)
-  unfold is_sure(frozen, from.heard, from.path, rival, polar(path))
 }

@@ -66,6 +66,8 @@ proof fn one_more_node(
   unfold is_decided(frozen[start..start + size], beliefs, block, before, after)
   if after.metric >= after.rival { return }
   textbook.metric_inside(heard, path, more, size)
+
+  // A branch leaves either before the node or inside it, and the path outruns both kinds.
   prove every at in first..start + size {
     outruns_at(frozen, heard, path + more, at, after.rival - offset)
   } by {
@@ -108,18 +110,10 @@ proof fn decided_by_halves(
   claim is_decided(frozen, beliefs, whole(left, right), before, after)
 
   nothing = left[..0]
-  prove nothing == [] and nothing + polar(left) == polar(left)
-  textbook.at_the_root(beliefs, nothing)
-  textbook.beliefs_of_left(beliefs, nothing, half)
-  textbook.beliefs_of_right(beliefs, nothing, polar(left))
   polar_undoes_itself(left)
-  polar_undoes_itself(right)
-  prove frozen[0..half] == frozen[..half] and frozen[half..half + half] == frozen[half..]
   one_more_node(frozen, beliefs, nothing, 0, before.metric, left, before, between)
   one_more_node(frozen, beliefs, polar(left), 0, before.metric, right, between, after)
   textbook.encoding_of_halves(polar(left), polar(right))
-  polar_undoes_itself(polar(left) + polar(right))
-  unfold is_decided(frozen, beliefs, whole(left, right), before, after)
 }
 
 // Where no frozen position follows a free one, it's enough to know the runner-up.
@@ -145,14 +139,10 @@ proof fn decided_at_once(
   prove every at in 0..frozen.size {
     outruns_at(frozen, beliefs, polar(block), at, after.rival - before.metric)
   } by {
-    if frozen[at] {
-      unfold is_codeword(frozen, block)
-    } else {
+    if not frozen[at] {
       textbook.a_branch_is_another_codeword(frozen, beliefs, block, after.rival - before.metric, at)
     }
   }
-
-  unfold is_decided(frozen, beliefs, block, before, after)
 }
 
 // What a vector's lanes stand for.
@@ -227,17 +217,6 @@ spec fn is_noted(before: Standing, after: Standing, own_cost: Int, other_cost: I
 proof fn lanes_are_small(node: [i16], size: Int) {
   require is_light(node, size)
   claim every k in 0..node.size { magnitude(node[k]) < i16.max_value() }
-
-  costs.pairs_are_within_the_weight(beliefs_in(node, size))
-  prove every k in 0..node.size { node[k] == beliefs_in(node, size)[k % size] }
-}
-
-proof fn shapes_of_nodes(free: u32, size: Int) {
-  spec all = u32.max_value() >> (word_bits - size)
-
-  require size is 1 | 2 | 4 | 8 | 16 | 32
-
-  claim all == (1 << size) - 1 and all >> 1 == (1 << (size - 1)) - 1 by { cases size }
 }
 
 proof fn lowest_bits(count: Int) {
@@ -254,17 +233,6 @@ proof fn halves_of_free(free: u32, size: Int) {
   claim free >> half < 1 << half and low < 1 << half by bits
   claim frozen_in(free >> half, half) == frozen_in(free, size)[..half]
   claim frozen_in(low, half) == frozen_in(free, size)[half..]
-
-  bits_of_halves(free, half)
-}
-
-proof fn bits_of_halves(free: u32, half: Int) {
-  require 1 <= half <= 16
-  claim every k in 0..16 {
-    k >= half
-      or (has_bit32(free >> half, k) == has_bit32(free, k + half)
-        and has_bit32(free & u32((1 << half) - 1), k) == has_bit32(free, k))
-  } by bits
 }
 
 // A node in halves.
@@ -282,7 +250,6 @@ proof fn a_left_node(node: [i16], below: [i16], size: Int) {
   beliefs = beliefs_in(node, size)
   costs.pairs_are_within_the_weight(beliefs)
   costs.weight_of_left(beliefs)
-  prove every k in 0..below.size { below[k] == left_beliefs(beliefs)[k % half] }
   prove beliefs_in(below, half) == left_beliefs(beliefs)
 }
 
@@ -300,9 +267,6 @@ proof fn a_right_node(node: [i16], left: [i16], below: [i16], size: Int) {
   beliefs = beliefs_in(node, size)
   costs.pairs_are_within_the_weight(beliefs)
   costs.weight_of_right(beliefs, flags_in(left, half))
-  prove every k in 0..below.size {
-    below[k] == right_beliefs(beliefs, flags_in(left, half))[k % half]
-  }
 
   prove beliefs_in(below, half) == right_beliefs(beliefs, flags_in(left, half))
 }
@@ -325,9 +289,7 @@ proof fn a_whole_node(left: [i16], right: [i16], bits: [i16], size: Int) {
     bits[k] == if whole(flags_in(left, half), flags_in(right, half))[k % size] { -1 } else { 0 }
   } by {
     prove k % left.size % half == k % half
-        and k % half == k % size - if k % size < half { 0 } else { half } by {
-      cases size
-    }
+      and k % half == k % size - if k % size < half { 0 } else { half }
 
     prove left[k % left.size] == left[k % half] and right[k % left.size] == right[k % half]
   }
@@ -342,10 +304,8 @@ proof fn against_zeros(node: [i16], against: [i16], size: Int) {
   claim beliefs_in(against, size).sum() == cost(beliefs_in(node, size), same_bits(size, false))
 
   beliefs = beliefs_in(node, size)
-  lanes_are_small(node, size)
   prove beliefs_in(against, size) == costs.costs(beliefs, same_bits(size, false))
   prove magnitudes(beliefs_in(against, size)) == beliefs_in(against, size)
-  unfold cost(beliefs, same_bits(size, false))
   costs.a_cost_is_at_most_the_weight(beliefs, same_bits(size, false))
 }
 
@@ -355,8 +315,6 @@ proof fn decided_as_frozen(node: [i16], size: Int, bits: [i16], before: Standing
     after.rival == before.rival
   claim decides(node, 0, size, bits, before, after)
 
-  zero_has_no_bits()
-  prove flags_in(bits, size) == same_bits(size, false)
   costs.all_frozen(frozen_in(0, size), same_bits(size, false))
   decided_at_once(
     frozen_in(0, size),
@@ -386,9 +344,7 @@ proof fn decided_as_believed(
   claim decides(node, all, size, bits, before, after)
 
   (frozen, beliefs) = (frozen_in(all, size), beliefs_in(node, size))
-  lowest_bits(size)
   prove flags_in(bits, size) == signs(beliefs)
-  unfold is_codeword(frozen, signs(beliefs))
   costs.signs_cost_nothing(beliefs)
   textbook.others_cost_the_weakest(frozen, beliefs, after.rival - before.metric)
   decided_at_once(frozen, beliefs, signs(beliefs), 0, before, after)
@@ -418,7 +374,6 @@ proof fn decided_as_repeat(
   (frozen, block) = (frozen_in(1, size), same_bits(size, beliefs.sum() < 0))
   lowest_bits(1)
   prove flags_in(bits, size) == block
-  costs.only_last_is_free(frozen, block)
   costs.cost_of_same_bits(beliefs, false)
   costs.cost_of_same_bits(beliefs, true)
   prove every other: List<Bool> {
@@ -427,7 +382,6 @@ proof fn decided_as_repeat(
     costs.only_last_is_free(frozen, other)
   }
 
-  unfold costs.others_cost(frozen, beliefs, block, after.rival - before.metric)
   decided_at_once(frozen, beliefs, block, size - 1, before, after)
 }
 
@@ -473,40 +427,30 @@ proof fn decided_as_even(
 
   (frozen, block) = (frozen_in(free, size), flags_in(bits, size))
   prove are_bits(bits, size)
-  if after.metric >= after.rival {
-    unfold is_decided(frozen, beliefs, block, before, after)
-    return
-  }
+  if after.metric >= after.rival { return }
 
-  lowest_bits(size - 1)
   costs.only_first_is_frozen(frozen, block)
   least = after.rival - before.metric
   if not is_odd {
     prove block == signs(beliefs)
     costs.signs_cost_nothing(beliefs)
     prove every other: List<Bool> { costs.other_costs(frozen, beliefs, block, least, other) } by {
-      costs.only_first_is_frozen(frozen, other)
       two_bits_differ(beliefs, other, weakest, next)
     }
   } else if beliefs.find_where(belief => magnitude(belief) == weakest) is some(at) {
     prove every i in 0..size { (block[i] != signs(beliefs)[i]) == (i == at) }
     costs.a_flip_changes_the_parity(block, signs(beliefs), at)
-    costs.signs_cost_nothing(beliefs)
     prove costs.costs(beliefs, block)
       == costs.costs(beliefs, signs(beliefs)).with_item_at(at, weakest)
-    unfold cost(beliefs, block)
     unfold cost(beliefs, signs(beliefs))
     prove every other: List<Bool> { costs.other_costs(frozen, beliefs, block, least, other) } by {
       costs.only_first_is_frozen(frozen, other)
       prove every i in 0..size { i == at or other[i] == block[i] } by {
         costs.a_cost_has_its_items(beliefs, other, i, i)
       }
-
-      prove other == block or other == signs(beliefs)
     }
   }
 
-  unfold costs.others_cost(frozen, beliefs, block, least)
   decided_at_once(frozen, beliefs, block, 1, before, after)
 }
 
@@ -572,8 +516,6 @@ proof fn lanes_pair_up(k: Int, step: Int, count: Int) {
   claim 0 <= k ^ step < count
   claim (k % (2 * step) == k % step and (k ^ step) % (2 * step) == k % step + step)
     or (k % (2 * step) == k % step + step and (k ^ step) % (2 * step) == k % step)
-
-  cases step, k
 }
 
 proof fn two_least_of_pairs(node: [i16], size: Int, first: [i16], second: [i16]) {
@@ -592,8 +534,6 @@ proof fn two_least_of_pairs(node: [i16], size: Int, first: [i16], second: [i16])
     has_two_least(node, size, step, k % step, first[k], second[k])
   } by {
     lanes_pair_up(k, step, node.size)
-    prove first[k] == min(node[k % step], node[k % step + step])
-      and second[k] == max(node[k % step], node[k % step + step])
     prove every i in 0..size {
       i % step == if i < step { i } else { i - step }
     }
@@ -623,23 +563,12 @@ proof fn two_least_of_both(
 
   prove every i in 0..size {
     i % (2 * step) == i % step or i % (2 * step) == i % step + step
-  } by {
-    cases step
   }
 
   prove every k in 0..node.size {
     has_two_least(node, size, step, k % step, first[k], second[k])
   } by {
     lanes_pair_up(k, step, node.size)
-    prove has_two_least(node, size, 2 * step, k % (2 * step), firsts[k], seconds[k])
-    prove has_two_least(
-      node,
-      size,
-      2 * step,
-      (k ^ step) % (2 * step),
-      firsts[k ^ step],
-      seconds[k ^ step],
-    )
   }
 }
 
@@ -661,14 +590,12 @@ proof fn reduced_to_sums(node: [i16], size: Int, step: Int, k: Int) {
   claim reduced(node, size, :sum, step, k) == costs.folded(beliefs_in(node, size), step)[k % step]
 
   beliefs = beliefs_in(node, size)
-  unfold costs.folded(beliefs, step)
   if step == size { return }
   lanes_pair_up(k, step, node.size)
   reduced_to_sums(node, size, 2 * step, k)
   reduced_to_sums(node, size, 2 * step, k ^ step)
   costs.folding_keeps_the_total(beliefs, step)
   costs.pairs_are_within_the_weight(costs.folded(beliefs, step))
-  prove magnitude(costs.folded(beliefs, step)[k % step]) < i16.max_value()
 }
 
 proof fn reduced_to_the_total(node: [i16], size: Int) {
@@ -678,7 +605,6 @@ proof fn reduced_to_the_total(node: [i16], size: Int) {
   } by {
     reduced_to_sums(node, size, 1, k)
     costs.folding_keeps_the_total(beliefs_in(node, size), 1)
-    prove costs.folded(beliefs_in(node, size), 1) == [costs.folded(beliefs_in(node, size), 1)[0]]
   }
 }
 
@@ -712,6 +638,5 @@ proof fn reduced_to_the_parity(bits: [i16], size: Int) {
     reduced(bits, size, :xor, 1, k) == if costs.has_odd_ones(flags_in(bits, size)) { -1 } else { 0 }
   } by {
     reduced_to_halves(bits, size, 1, k)
-    costs.odd_in_halves(halved(flags_in(bits, size), 1))
   }
 }

@@ -134,9 +134,6 @@ proof fn real_paths_by_lane(keys: [i32], paths: [[Bool]]) {
       j == k or not is_real(keys[j]) or not is_real(keys[k]) or paths[j] != paths[k]
     }
   }
-
-  unfold real_paths(keys, paths)
-  prove every i in 0..real.size { real[i] == paths[real_lanes(keys)[i]] }
 }
 
 // There are n lanes in use, and each is real or vacant.
@@ -167,7 +164,6 @@ proof fn what_is_ranked(keys: [i32], lineup: Lineup) {
   claim any k in 0..keys.size { is_real(keys[k]) }
 
   unfold are_ranked(keys, lineup)
-  unfold lineup.book.has_list(lineup.at, real)
   unfold real_paths(keys, lineup.paths)
   real_and_vacant(keys)
   prove is_real(keys[real_lanes(keys)[0]])
@@ -189,8 +185,6 @@ proof fn keys_rank_paths(keys: [i32], lineup: Lineup, j: Int, k: Int, lead: Int)
   claim metric(heard, a) < metric(heard, b) + lead
     or (metric(heard, a) == metric(heard, b) + lead and number_of(a) < number_of(b))
 
-  unfold are_ranked(keys, lineup)
-  what_is_ranked(keys, lineup)
   real_paths_by_lane(keys, lineup.paths)
   if number_of(a) == number_of(b) { textbook.numbers_differ(a, b) }
 }
@@ -340,7 +334,6 @@ pub proof fn ready_to_fork<n, lanes>(
   prove every k in 0..lanes { has_room(ranking.keys[k], total[k], sizes[k]) } by {
     metrics_are_bounded(lineup, k, size)
     costs.cost_of_same_bits(lineup.node(k, size), false)
-    costs.cost_of_same_bits(lineup.node(k, size), true)
   }
 }
 
@@ -409,7 +402,6 @@ proof fn keys_rank_forks(
 
   a_fork_has_its_metric(keys, lineup, size, total, sizes, j, a)
   a_fork_has_its_metric(keys, lineup, size, total, sizes, k, b)
-  unfold are_ranked(keys, lineup)
   heard = lineup.book.heard
   if j == k
       or metric(heard, forked(lineup.paths[j], size, a))
@@ -526,14 +518,7 @@ proof fn forks_are_in_order(
     or (j == k and b and not a)
 
   zeros = same_bits(size - 1, false)
-  unfold are_ranked(keys, lineup)
-  what_is_ranked(keys, lineup)
   real_paths_by_lane(keys, lineup.paths)
-  prove first[..lineup.at] == lineup.paths[j] and second[..lineup.at] == lineup.paths[k]
-  prove first[lineup.at + size - 1] == a and second[lineup.at + size - 1] == b
-  textbook.one_more_position(lineup.book.heard, lineup.paths[j] + zeros, a)
-  textbook.one_more_position(lineup.book.heard, lineup.paths[k] + zeros, b)
-  prove first == lineup.paths[j] + (zeros + [a]) and second == lineup.paths[k] + (zeros + [b])
   if number_of(first) < number_of(second) {
     order_of_parents(lineup.paths[j], lineup.paths[k], zeros + [a], zeros + [b])
   }
@@ -566,17 +551,12 @@ proof fn a_fork_is_kept_or_beaten<n, lanes>(
 
   claim lineup.book.is_kept_or_beaten(kept, own)
 
-  unfold before.takes_or_beats(total, sizes, chosen, lane, bit)
   real_paths_by_lane(after.keys, paths)
   if kept.has(own) { return }
-  prove every k in 0..lanes {
-    before.key_taken(total, sizes, chosen, k) < fork_key(before.keys, total, sizes, lane, bit)
-  }
 
   a_fork_has_its_metric(before.keys, lineup, size, total, sizes, lane, bit)
   prove every k in 0..lanes { after.keys[k] < 4096 * vacant }
   real_and_vacant(after.keys)
-  prove kept.size == n by { unfold real_paths(after.keys, paths) }
   prove every k in 0..lanes {
     not is_real(after.keys[k]) or lineup.book.beats(paths[k], own)
   } by {
@@ -618,23 +598,10 @@ proof fn list_after_a_node(keys: [i32], lineup: Lineup, size: Int, kept: [[Bool]
 
   claim book.has_list(lineup.at + size, kept)
 
-  unfold are_ranked(keys, lineup)
   (real, zeros) = (real_paths(keys, lineup.paths), same_bits(size - 1, false))
   parents = real.map(path => path + zeros)
   textbook.list_after_frozen(book, lineup.at, real, size - 1, parents)
   real_paths_by_lane(keys, lineup.paths)
-  prove every k in 0..keys.size { not is_real(keys[k]) or parents.has(lineup.paths[k] + zeros) }
-  prove every k in 0..keys.size {
-    forked(lineup.paths[k], size, false)[..last] == lineup.paths[k] + zeros
-      and forked(lineup.paths[k], size, true)[..last] == lineup.paths[k] + zeros
-  }
-
-  prove every i in 0..real.size {
-    book.is_kept_or_beaten(kept, parents[i] + [false])
-      and book.is_kept_or_beaten(kept, parents[i] + [true])
-  } by {
-    prove any k in 0..keys.size { is_real(keys[k]) and lineup.paths[k] == real[i] }
-  }
 
   textbook.list_after_fork(book, last, parents, kept)
 }
@@ -664,7 +631,6 @@ pub proof fn ranked_past_a_settled_node<n, lanes>(
   claim ranking.ranks(lineup.after(origins, blocks, size))
 
   next = lineup.after(origins, blocks, size)
-  prove every k in 0..lanes { lane_in(origins[k], lanes) == k }
   settled_keys(ranking.keys, lineup, size, margins, next)
 }
 
@@ -756,9 +722,6 @@ pub spec fn Ranking.has_keys(self) -> Bool { are_keys(@keys) }
 pub proof fn a_ranking_has_keys<n, lanes>(ranking: Ranking<n, lanes>, lineup: Lineup) {
   require ranking.ranks(lineup)
   claim ranking.has_keys() and any k in 0..lanes { ranking.is_in_use(k) }
-
-  unfold are_ranked(ranking.keys, lineup)
-  what_is_ranked(ranking.keys, lineup)
 }
 
 pub proof fn the_likeliest_leads<n, lanes>(
@@ -777,13 +740,10 @@ pub proof fn the_likeliest_leads<n, lanes>(
   claim lineup.book.is_led_by(path, rival)
     and keys[leader] >> metric_shift == metric(lineup.book.heard, path)
 
-  real = real_paths(keys, lineup.paths)
   unfold are_ranked(keys, lineup)
   what_is_ranked(keys, lineup)
   prove is_real(keys[leader])
   real_paths_by_lane(keys, lineup.paths)
-  unfold lineup.book.has_list(lineup.at, real)
-  prove every other in real { other == path or metric(lineup.book.heard, other) >= rival }
 }
 
 // At the end of a block no lane is vacant, so those in use are the survivors.
@@ -809,13 +769,11 @@ pub proof fn lanes_are_the_survivors<n, lanes>(ranking: Ranking<n, lanes>, lineu
   }
 
   (keys, real) = (ranking.keys, real_paths(ranking.keys, paths))
-  unfold are_ranked(keys, lineup)
   unfold book.has_list(lineup.at, real)
   textbook.five_free_positions_fill_a_list(book.frozen, lineup.at)
   what_is_ranked(keys, lineup)
-  prove every k in 0..lanes { ranking.is_in_use(k) == is_real(keys[k]) }
   real_paths_by_lane(keys, paths)
-  prove every path in real { book.survivors().has(path) } by { unfold book.is_listed(path) }
+  prove every path in real { book.survivors().has(path) }
   prove every j in 0..lanes {
     every k in 0..lanes {
       j == k

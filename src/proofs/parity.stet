@@ -15,8 +15,6 @@ proof fn one_more_pick(effects: [u8], bits: [Bool], at: Int) {
   require 0 <= at < effects.size, at < bits.size
   claim picked(effects[..at + 1], bits[..at + 1])
     == picked(effects[..at], bits[..at]) ^ (if bits[at] { effects[at] } else { 0 })
-
-  prove effects[..at + 1][..at] == effects[..at] and bits[..at + 1][..at] == bits[..at]
 }
 
 proof fn picked_in_parts(effects: [u8], bits: [Bool], at: Int) {
@@ -28,9 +26,6 @@ proof fn picked_in_parts(effects: [u8], bits: [Bool], at: Int) {
   if at == bits.size { return }
   last = bits.size - 1
   picked_in_parts(effects[..last], bits[..last], at)
-  prove effects[..last][..at] == effects[..at] and bits[..last][..at] == bits[..at]
-  prove effects[..last][at..] == effects[at..][..last - at]
-    and bits[..last][at..] == bits[at..][..last - at]
 }
 
 proof fn picked_is_linear_in_bits(effects: [u8], a: [Bool], b: [Bool]) {
@@ -41,7 +36,6 @@ proof fn picked_is_linear_in_bits(effects: [u8], a: [Bool], b: [Bool]) {
   if a.size == 0 { return }
   last = a.size - 1
   picked_is_linear_in_bits(effects[..last], a[..last], b[..last])
-  prove xor(a, b)[..last] == xor(a[..last], b[..last])
   picks_add_up(
     picked(effects[..last], a[..last]),
     picked(effects[..last], b[..last]),
@@ -49,7 +43,6 @@ proof fn picked_is_linear_in_bits(effects: [u8], a: [Bool], b: [Bool]) {
     a[last],
     b[last],
   )
-  unfold picked(effects, xor(a, b))
 }
 
 proof fn picks_add_up(a: u8, b: u8, effect: u8, in_a: Bool, in_b: Bool) {
@@ -77,11 +70,6 @@ pub proof fn a_reading_has_one_bit(reading: [u8], bit: Int) {
   }
 
   claim bits_of(reading) == unit(8 * reading.size, bit)
-
-  zero_has_no_bits()
-  prove every k in 0..8 { has_bit(u8(0x80 >> (bit % 8)), 7 - k) == (k == bit % 8) } by {
-    cases bit % 8
-  }
 }
 
 // The checks that each bit of a message is in, if its reading has `size` bits.
@@ -123,24 +111,14 @@ proof fn a_reading_adds_its_effects(bits: [Bool], count: Int) {
   claim picked(effects_of(size)[..count], bits[..count])
     == u8.wrap(crc(first_bits(bits, count))) ^ u8.wrap(crc(unit(size, -1)))
 
-  if count == 0 {
-    prove first_bits(bits, 0) == unit(size, -1)
-    return
-  }
+  if count == 0 { return }
 
   at = count - 1
   a_reading_adds_its_effects(bits, at)
   one_more_pick(effects_of(size), bits, at)
   if bits[at] {
     crc_is_affine(first_bits(bits, at), unit(size, at), unit(size, -1), first_bits(bits, count))
-    low_bytes_add_up(crc(first_bits(bits, at)), crc(unit(size, at)), crc(unit(size, -1)))
-  } else {
-    prove first_bits(bits, count) == first_bits(bits, at)
   }
-}
-
-proof fn low_bytes_add_up(a: u16, b: u16, c: u16) {
-  claim u8.wrap(a ^ b ^ c) == u8.wrap(a) ^ u8.wrap(b) ^ u8.wrap(c) by bits
 }
 
 proof fn a_checksum_adds_its_low_byte(size: Int, high: u8, low: u8, count: Int) {
@@ -181,9 +159,7 @@ proof fn a_good_message_is_odd(message: [Bool]) {
   a_reading_adds_its_effects(reading, size)
   prove first_bits(reading, size) == reading and reading[..size] == reading
   a_checksum_adds_its_low_byte(size, high, low, 16)
-  prove effects_of(size)[size..][..16] == effects_of(size)[size..]
   prove bits_of([high, low])[..16] == message[size..]
-  prove picked(effects_of(size)[size..], message[size..]) == low
 }
 
 // From a message's bits to a block's positions.
@@ -261,12 +237,10 @@ proof fn spreading_mirrors_the_transform(effects: [u8], start: Int, bits: [Bool]
   claim picked(spread_up_to(effects, size)[start..start + size], bits)
     == picked(effects[start..start + size], polar(bits))
 
-  unfold polar(bits)
   if size == 1 { return }
   half = size / 2
   (middle, end) = (start + half, start + size)
   (p, q) = (bits[..half], bits[half..])
-  prove start % half == 0 and middle % half == 0 by { cases size }
   spreading_mirrors_the_transform(effects, start, p)
   spreading_mirrors_the_transform(effects, start, q)
   spreading_mirrors_the_transform(effects, middle, q)
@@ -283,8 +257,6 @@ proof fn spreading_mirrors_the_transform(effects: [u8], start: Int, bits: [Bool]
   picked_in_parts(above[start..end], bits, half)
   picked_in_parts(effects[start..end], polar(bits), half)
   prove polar(bits)[..half] == xor(polar(p), polar(q)) and polar(bits)[half..] == polar(q)
-  prove effects[start..end][..half] == effects[start..middle]
-    and effects[start..end][half..] == effects[middle..end]
   picked_is_linear_in_bits(effects[start..middle], polar(p), polar(q))
 }
 
@@ -301,17 +273,6 @@ spec fn admits_good_blocks(frozen: [Bool], effects: [u8], odd: u8) -> Bool {
   every block: List<Bool> { admits(frozen, effects, odd, block) }
 }
 
-proof fn a_good_block_is_odd(parities: Parities, block: [Bool]) {
-  require block.size == parities.frozen.size, block.size <= max_block_bits
-  claim if passes(message_in(parities.frozen, block)) {
-    picked(parities.effects, block) == parities.odd
-  }
-
-  prove admits(parities.frozen, parities.effects, parities.odd, block)
-
-  unfold admits(parities.frozen, parities.effects, parities.odd, block)
-}
-
 proof fn checks_pass_good_blocks(code: Code, before: [u8], effects: [u8]) {
   spec size = 8 * code.reading_bytes
   spec odd = u8.wrap(crc(unit(size, -1)))
@@ -319,16 +280,10 @@ proof fn checks_pass_good_blocks(code: Code, before: [u8], effects: [u8]) {
   require has_effects(code, before, size, size + 8), effects == spread_up_to(before, code.full_bits)
 
   claim every block: List<Bool> { admits(code.full_frozen, effects, odd, block) } by {
-    unfold admits(code.full_frozen, effects, odd, block)
     end = code.full_bits
     spreading_mirrors_the_transform(before, 0, block)
-    prove effects[0..end] == effects
-      and before[0..end] == before
-      and polar(block)[..end] == polar(block)
     only_free_bits_count(code.full_frozen, before, polar(block), end)
     prove free_positions(code.full_frozen).map(at => before[at]) == effects_of(size)
-    prove free_positions(code.full_frozen).map(at => polar(block)[at])
-      == message_in(code.full_frozen, block)
     a_good_message_is_odd(message_in(code.full_frozen, block))
   }
 }
@@ -350,12 +305,6 @@ spec fn with_effect(mask: u32, effect: u8, check: Int, at: Int) -> u32 {
   mask | (u32((effect >> check) & 1) <<% (31 - at))
 }
 
-proof fn an_effect_sets_a_bit(mask: u32, effect: u8, check: Int, at: Int, k: Int) {
-  require 0 <= check < checks, 0 <= at < 32, 0 <= k < 32
-  claim has_bit32(with_effect(mask, effect, check, at), 31 - k)
-    == (has_bit32(mask, 31 - k) or (k == at and has_bit(effect, check))) by bits
-}
-
 proof fn one_more_effect(before: [[u32; checks]], after: [[u32; checks]], effects: [u8], at: Int) {
   require are_masks_of(before, effects, at), 0 <= at < effects.size, after.size == before.size
   require every i in 0..after.size { i == at / 32 or after[i] == before[i] }
@@ -364,14 +313,6 @@ proof fn one_more_effect(before: [[u32; checks]], after: [[u32; checks]], effect
   }
 
   claim are_masks_of(after, effects, at + 1)
-
-  prove every i in 0..effects.size {
-    every check in 0..checks {
-      has_bit32(after[i / 32][check], 31 - i % 32) == (i <= at and has_bit(effects[i], check))
-    }
-  } by {
-    an_effect_sets_a_bit(before[at / 32][check], effects[at], check, at % 32, i % 32)
-  }
 }
 
 spec fn taken_in<lanes>(
@@ -454,7 +395,6 @@ proof fn words_have_the_parity<lanes>(
   claim is_odd(taken_in(masks, words, count, check, k))
     == has_bit(picked(effects[..32 * count], block_in_lane(words, k)[..32 * count]), check)
 
-  zero_has_no_bits()
   if count == 0 { return }
   i = count - 1
   words_have_the_parity(masks, effects, words, i, check, k)

@@ -49,23 +49,11 @@ spec fn ends_with_step<lanes>(
     and ends_with(history, node, 8)
 }
 
-proof fn nothing_skipped(lineup: Lineup) {
-  claim lineup.skipped(0) == lineup
-
-  prove every k in 0..lineup.paths.size { lineup.skipped(0).paths[k] == lineup.paths[k] }
-  prove lineup.skipped(0).paths == lineup.paths
-}
+proof fn nothing_skipped(lineup: Lineup) { claim lineup.skipped(0) == lineup }
 
 proof fn skips_add_up(lineup: Lineup, first: Int, second: Int) {
   require first >= 0, second >= 0
   claim lineup.skipped(first).skipped(second) == lineup.skipped(first + second)
-
-  prove same_bits(first, false) + same_bits(second, false) == same_bits(first + second, false)
-  prove every k in 0..lineup.paths.size {
-    lineup.skipped(first).skipped(second).paths[k] == lineup.skipped(first + second).paths[k]
-  }
-
-  prove lineup.skipped(first).skipped(second).paths == lineup.skipped(first + second).paths
 }
 
 proof fn a_longer_history<lanes>(
@@ -88,11 +76,7 @@ proof fn a_longer_history<lanes>(
   claim after[start + size] == last and every at in 0..=start { after[at] == before[at] }
 
   unfold extended(before, size, last)
-  nothing_skipped(before[start])
-  prove every at in start..start + size { after[at] == before[start].skipped(at - start) }
-  prove every at in 0..after.size { is_lineup(after[at], book, at, lanes) } by {
-    prove is_lineup(before[min(at, start)], book, min(at, start), lanes)
-  }
+  prove every at in 0..after.size { is_lineup(after[at], book, at, lanes) }
 }
 
 // Where a search has got to.
@@ -142,10 +126,8 @@ spec fn is_in_byte<n, lanes>(
 
 proof fn a_step_is_in_its_half(start: Int, size: Int, half: Int, end: Int) {
   require ends_left_half(start, half), is_node(start, size), is_node_size(end), start + size <= end
-  claim size <= half and start + half <= end and 2 * half <= end by { cases half }
-  claim is_node(start, half) and is_node(start - half, 2 * half) and start % (2 * half) == half by {
-    cases half
-  }
+  claim size <= half and start + half <= end and 2 * half <= end
+  claim is_node(start, half) and is_node(start - half, 2 * half) and start % (2 * half) == half
 }
 
 proof fn a_step_ends_on_a_byte(start: Int, size: Int) {
@@ -153,9 +135,7 @@ proof fn a_step_ends_on_a_byte(start: Int, size: Int) {
 
   require is_node(start, size), size >= 8, start < max_block_bits
 
-  claim end % 8 == 0 and (size <= 8 or end % 16 == 0) and (size <= 16 or end % 32 == 0) by {
-    cases size
-  }
+  claim end % 8 == 0 and (size <= 8 or end % 16 == 0) and (size <= 16 or end % 32 == 0)
 
   claim ((start & 8) != 0) == (start % 16 >= 8) and ((start & 16) != 0) == (start % 32 >= 16)
 }
@@ -166,10 +146,8 @@ proof fn a_step_in_words(start: Int, size: Int) {
   require is_node(start, size), (start + size) % 32 == 0
 
   claim is_node(first, count)
-      and 32 * (first + count) == start + size
-      and (count == 1 or 32 * first == start) by {
-    cases size
-  }
+    and 32 * (first + count) == start + size
+    and (count == 1 or 32 * first == start)
 }
 
 proof fn a_node_by_its_bit(first: Int, count: Int, words: Int) {
@@ -178,11 +156,9 @@ proof fn a_node_by_its_bit(first: Int, count: Int, words: Int) {
     is_node(first - count, 2 * count)
   } else {
     ends_left_half(32 * (first + count), 32 * count)
-  } by {
-    cases count
   }
 
-  claim 2 + count.trailing_zeros() == level_of(32 * count) by { cases count }
+  claim 2 + count.trailing_zeros() == level_of(32 * count)
 }
 
 // Beliefs.
@@ -248,9 +224,6 @@ proof fn one_more_in_common(before: [i16], after: [i16], heard: [Int], half: Int
   require common_beliefs(after[half..2 * half])
     == left_beliefs(common_beliefs(before[2 * half..4 * half]))
   claim has_common(after, heard, half)
-
-  textbook.beliefs_of_left(heard, [], half)
-  prove every size in 2 * half..heard.size + 1 { after[size..2 * size] == before[size..2 * size] }
 }
 
 proof fn the_parent_is_there<lanes>(
@@ -277,15 +250,6 @@ proof fn the_parent_is_there<lanes>(
       } else {
         beliefs_in<lanes>(beliefs[half / 4..half / 2], k)
       }
-  }
-
-  prove node_start(start, 2 * half) == start - half by { cases half }
-  prove is_lineup(parent, history[0].book, start - half, lanes)
-    and has_beliefs<lanes>(beliefs, common, parent, 2 * half)
-  if start == half {
-    prove every k in 0..lanes { parent.paths[k] == [] }
-  } else {
-    unfold has_level<lanes>(beliefs[half / 4..half / 2], parent)
   }
 }
 
@@ -314,7 +278,6 @@ proof fn octets_of_a_right_half<lanes>(
 
   claim has_octets<lanes>(below, lineup)
 
-  halves_are_nodes(parent.at, 2 * half)
   prove every k in 0..lanes { beliefs_in<lanes>(below, k) == lineup.node(k, half) } by {
     (heard, path, block) =
       (parent.book.heard, parent.paths[left.parent(k)], left_block(left.bits, words, below.size, k))
@@ -337,9 +300,7 @@ proof fn octets_of_a_left_half<lanes>(
 
   claim has_octets<lanes>(below, lineup)
 
-  halves_are_nodes(lineup.at, 2 * half)
   prove every k in 0..lanes { beliefs_in<lanes>(below, k) == lineup.node(k, half) } by {
-    textbook.beliefs_of_left(lineup.book.heard, lineup.paths[k], half)
     textbook.beliefs_are_bounded(lineup.book.heard, lineup.paths[k], 2 * half)
   }
 }
@@ -365,13 +326,6 @@ proof fn one_more_node<lanes>(
   require every i in size / 4..after.size { after[i] == before[i] }
 
   claim has_nodes<lanes>(after, common, history, size)
-
-  unfold has_level<lanes>(after[size / 8..size / 4], history[start])
-  prove every larger in 2 * size..4 * after.size + 1 {
-    after[larger / 8..larger / 4] == before[larger / 8..larger / 4]
-  }
-
-  prove node_start(start, size) == start
 }
 
 // The nodes that the next step is in too are the ones that this one was in.
@@ -398,7 +352,6 @@ proof fn larger_nodes_go_on<lanes>(
   prove every size in 2 * half..book.heard.size + 1 {
     not is_node_size(size) or node_start(end, size) == node_start(start, size)
   } by {
-    inside_a_node(end - half, 2 * half, start, size)
     inside_a_node(end - half, 2 * half, end, size)
   }
 }
@@ -532,8 +485,6 @@ proof fn lefts_last<lanes>(
 proof fn one_word_blocks<lanes>(node: Decision<lanes>, words: [[u32; lanes]]) {
   require words.size == 1, words[0] == node.bits
   claim word_blocks(words) == node.blocks(32)
-
-  prove every k in 0..lanes { block_in_lane(words, k) == top_bits(node.bits[k], 32) }
 }
 
 proof fn the_last_left_half<lanes>(
@@ -558,7 +509,7 @@ proof fn the_last_left_half<lanes>(
 
   claim is_last(left, words, history, size)
 
-  prove end % (2 * size) == size and (size < 32 or end % 32 == 0) by { cases size }
+  prove end % (2 * size) == size and (size < 32 or end % 32 == 0)
   prove has_left(words, origins, bits, history, end - size, size)
   if size == max_block_bits { return }
   (first, rest) = ((end - size) / 32, words[(end - size) / 32..])
@@ -567,10 +518,6 @@ proof fn the_last_left_half<lanes>(
   }
 
   if size == 32 { one_word_blocks(left, words[first..end / 32]) }
-  if size > 32 {
-    prove rest[..size / 8 / 4] == words[first..end / 32]
-    prove left_blocks(left.bits, rest, size / 8) == word_blocks(words[first..end / 32])
-  }
 }
 
 // Finishing a left half leaves the larger ones, and the smaller ones start afresh.
@@ -608,21 +555,13 @@ proof fn one_more_left<lanes>(
       smaller_halves_are_done(end, half, size)
     } else {
       larger_halves_go_on(start, end, half, size)
-      first = node_start(start, 2 * size)
-      prove has_left(words, origins, bits, history, first, size)
-      prove next_origins[level_of(size)] == origins[level_of(size)]
-      if size > 16 {
-        prove next_words[first / 32..(first + size) / 32] == words[first / 32..(first + size) / 32]
-      }
-
-      prove has_left(next_words, next_origins, next_bits, history, first, size)
     }
   }
 }
 
 proof fn smaller_halves_are_done(end: Int, half: Int, size: Int) {
   require ends_left_half(end, half), is_node_size(size), size <= half
-  claim end % (2 * size) == if size == half { half } else { 0 } by { cases size, half }
+  claim end % (2 * size) == if size == half { half } else { 0 }
 }
 
 proof fn larger_halves_go_on(start: Int, end: Int, half: Int, size: Int) {
@@ -634,9 +573,8 @@ proof fn larger_halves_go_on(start: Int, end: Int, half: Int, size: Int) {
   claim start % (2 * size) >= size and node_start(start, 2 * size) == node_start(end, 2 * size)
   claim node_start(start, 2 * size) + size <= end - half and level_of(size) > level_of(half)
 
-  inside_a_node(end - half, 2 * half, start, 2 * size)
   inside_a_node(end - half, 2 * half, end, 2 * size)
-  prove (end - half) % (2 * size) >= size by { cases size, half }
+  prove (end - half) % (2 * size) >= size
 }
 
 proof fn a_doubled_node<lanes>(
@@ -657,8 +595,6 @@ proof fn a_doubled_node<lanes>(
 
   claim ends_with(history, both, 2 * half)
 
-  skips_add_up(history[start], size - 2 * half, half)
-  prove history[end - half] == history[end - 2 * half].skipped(half)
   moved_past_frozen(history[end - 2 * half], right, both, half)
 }
 
@@ -686,11 +622,8 @@ proof fn a_joined_node<lanes>(
 
   claim ends_with(history, both, 2 * half)
 
-  prove start % (2 * half) >= half and node_start(start, 2 * half) == end - 2 * half by {
-    cases half
-  }
+  prove start % (2 * half) >= half and node_start(start, 2 * half) == end - 2 * half
 
-  prove has_left(words, origins, bits, history, end - 2 * half, half)
   moved_in_halves(history[end - 2 * half], left, right, both, half)
 }
 
@@ -722,12 +655,6 @@ proof fn halves_in_words<lanes>(
 
   prove every at in 0..64 * count {
     block_in_lane(both, k)[at] == whole(block_in_lane(left, from), block_in_lane(right, k))[at]
-  } by {
-    if at < 32 * count {
-      bits_of_xor(left[at / 32][from], right[at / 32][k])
-    } else {
-      prove both[count + (at / 32 - count)][k] == right[at / 32 - count][k]
-    }
   }
 }
 
@@ -765,8 +692,6 @@ proof fn repeated_words<lanes>(
     prove block_in_lane(words, k) == whole(same_bits(half, false), block_in_lane(right, k))
     a_path_in_halves(from.paths[word.parent(k)], same_bits(half, false), block_in_lane(right, k))
   }
-
-  prove history[end].paths == reached.paths
 }
 
 proof fn joined_words<lanes>(
@@ -804,11 +729,6 @@ proof fn joined_words<lanes>(
 
   claim ends_with_words(history, both_origins, after[first - count..first + count])
 
-  prove start % (2 * half) >= half and node_start(start, 2 * half) == end - 2 * half by {
-    cases count
-  }
-
-  prove has_left(words, origins, bits, history, end - 2 * half, half)
   (left, right, both) =
     (words[first - count..first], before[first..first + count], after[first - count..first + count])
   from = history[end - 2 * half]
@@ -816,14 +736,6 @@ proof fn joined_words<lanes>(
   reached = from.after(both_origins, word_blocks(both), 2 * half)
   prove every k in 0..lanes { history[end].paths[k] == reached.paths[k] } by {
     middle = lane_in(right_origins[k], lanes)
-    prove every i in 0..count { both[i][k] == left[i][middle] ^ right[i][k] } by {
-      prove is_mix(
-        after[first - count + i],
-        before[first - count + i],
-        before[first + i],
-        right_origins,
-      )
-    }
 
     halves_in_words(both, left, right, middle, k)
     a_path_in_halves(
@@ -832,8 +744,6 @@ proof fn joined_words<lanes>(
       block_in_lane(right, k),
     )
   }
-
-  prove history[end].paths == reached.paths
 }
 
 proof fn the_words_have_the_paths<lanes>(
@@ -852,9 +762,7 @@ proof fn the_words_have_the_paths<lanes>(
 
   claim history[end].paths == range_list(0, lanes).map(k => polar(block_in_lane(words, k)))
 
-  prove end % (2 * end) == end by { cases end }
   prove has_left(words, origins, bits, history, 0, end)
-  prove words[0..words.size] == words and is_lineup(history[0], book, 0, lanes)
   prove every k in 0..lanes { history[end].paths[k] == polar(block_in_lane(words, k)) }
 }
 
@@ -901,12 +809,7 @@ proof fn an_ancestor<lanes>(
   prove is_lineup(history[first], book, first, lanes)
   prove path[..end] == parent + polar(block_in_lane(left, lane))
   prove path[..end][..first] == parent and path[..end][first..] == path[first..end]
-  prove path[first..end] == polar(block_in_lane(left, lane))
   polar_undoes_itself(block_in_lane(left, lane))
-  prove after[all - 2 * count..all - count] == left.map(row => row[lane])
-  prove every smaller in 1..count / 2 + 1 {
-    after[all - 2 * smaller..all - smaller] == before[all - 2 * smaller..all - smaller]
-  }
 }
 
 proof fn a_level_in_words(level: Int, smallest: Int, all: Int) {
@@ -917,6 +820,6 @@ proof fn a_level_in_words(level: Int, smallest: Int, all: Int) {
     all <= 32,
     smallest.trailing_zeros() <= level < all.trailing_zeros()
 
-  claim is_node_size(count) and smallest <= count and 2 * count <= all by { cases level }
-  claim level_of(32 * count) == 2 + level and 1 << (level + 1) == 2 * count by { cases level }
+  claim is_node_size(count) and smallest <= count and 2 * count <= all
+  claim level_of(32 * count) == 2 + level and 1 << (level + 1) == 2 * count
 }

@@ -59,10 +59,6 @@ pub spec fn Ranking.beats_branches(self, margins: Row<lanes>) -> Bool {
   }
 }
 
-proof fn a_mask_tests_its_bits(mask: u32) {
-  claim every k in 0..32 { ((mask & (u32(1) <<% k)) != 0) == has_bit32(mask, k) } by bits
-}
-
 proof fn a_full_mask_has_every_lane(count: Int) {
   require 1 <= count <= 32
   claim every k in 0..32 { has_bit32(u32.max_value() >> (32 - count), k) == (k < count) } by bits
@@ -70,31 +66,8 @@ proof fn a_full_mask_has_every_lane(count: Int) {
 
 pub proof fn a_key_has_its_lane(key: i32, count: Int) {
   require count is 4 | 8 | 16 | 32
-  claim key & i32(count - 1) == lane_in(key, count) by { cases count }
-  claim if Int(key).floor_mod(64) < count { lane_in(key, count) == Int(key).floor_mod(64) } by {
-    cases count
-  }
-}
-
-proof fn the_next_bit(key: i32) {
-  claim (key <<% 26) >> 31 == -((key >> 5) & 1) by bits
-  claim (key >> 5) & 1 == next_bit_in(key)
-}
-
-proof fn fields_of_a_key(kept: i32, k: Int, place: i32) {
-  require 0 <= k < 32, 0 <= place < 4096, place % 128 == 0
-  claim (kept & -4096) | i32(k) | ((kept <<% 1) & 64) | place
-    == 4096 * metric_in(kept) + place + 64 * next_bit_in(kept) + k
-
-  prove (kept & -4096) | i32(k) | ((kept <<% 1) & 64) | place
-    == 4096 * (kept >> 12) + place + 64 * ((kept >> 5) & 1) + k by bits
-
-  the_next_bit(kept)
-}
-
-proof fn a_twin_lane(k: Int, count: Int) {
-  require count is 1 | 2 | 4 | 8 | 16, 0 <= k < 32
-  claim if count <= k < 2 * count { i32(k) ^ i32(count) == k - count } by bits
+  claim key & i32(count - 1) == lane_in(key, count)
+  claim if Int(key).floor_mod(64) < count { lane_in(key, count) == Int(key).floor_mod(64) }
 }
 
 // Places.
@@ -114,9 +87,6 @@ proof fn a_narrow_mark(key: i32) {
   claim if order_in(key) < 32 {
     (key >> 6) & 31 == order_in(key) and u64(u32(1) <<% order_in(key)) == mark_of(key)
   }
-
-  order = order_in(key)
-  prove if order < 32 { u64(u32(1) <<% order) == u64(1) <<% order } by bits
 }
 
 spec fn union(keys: [i32], count: Int) -> u64 {
@@ -196,16 +166,7 @@ proof fn places_by_counting(keys: [i32], places: [i32]) {
     every j in 0..keys.size {
       order_in(keys[j]) >= order_in(keys[k]) or places[j] < places[k]
     }
-  } by {
-    a_mark_counts_for_later_ones(all, order_in(keys[j]), order_in(keys[k]))
   }
-}
-
-proof fn narrow_masks_widen(a: u32, b: u32) {
-  claim u64(a | b) == u64(a) | u64(b) by bits
-  claim if b != 0 {
-    (a & (b -% 1)).count_ones() == (u64(a) & (u64(b) -% 1)).count_ones()
-  } by bits
 }
 
 proof fn narrow_places(keys: [i32], marks: [u32], places: [i32]) {
@@ -218,11 +179,6 @@ proof fn narrow_places(keys: [i32], marks: [u32], places: [i32]) {
   claim are_places(keys, places)
 
   a_narrow_union(keys, marks, keys.size)
-  prove every k in 0..keys.size {
-    places[k] == 128 * (u64(all) & (mark_of(keys[k]) -% 1)).count_ones()
-  } by {
-    narrow_masks_widen(all, marks[k])
-  }
 
   places_by_counting(keys, places)
 }
@@ -236,7 +192,6 @@ proof fn a_narrow_union(keys: [i32], marks: [u32], count: Int) {
 
   if count == 0 { return }
   a_narrow_union(keys, marks, count - 1)
-  narrow_masks_widen(narrow_union(marks, count - 1), marks[count - 1])
 }
 
 // The new keys have the metrics of those that were kept, and are in the order of their messages.
@@ -404,8 +359,6 @@ proof fn only_in_its_lane(keys: [i32], key: i32, lane: Int) {
 proof fn twice_counts_twice(keys: [i32], j: Int, k: Int) {
   require 0 <= j < keys.size, 0 <= k < keys.size
   claim keys.count(each => each == keys[k]) >= if j != k and keys[j] == keys[k] { 2 } else { 1 }
-
-  prove keys.with_item_at(j, keys[k] ^ 1).count(each => each == keys[k]) >= Int(j != k)
 }
 
 spec fn Ranking.are_offered(
@@ -440,8 +393,6 @@ proof fn fields_of_a_fork<n, lanes>(
   claim key.floor_mod(32) == lane and lane_in(key, lanes) == lane and next_bit_in(key) == Int(bit)
   claim before.keys[lane] <= key < i32.max_value()
   claim (key < 0) == (before.keys[lane] < 0) and is_real(key) == is_real(before.keys[lane])
-
-  prove key.floor_mod(64) == lane + 32 * Int(bit)
 }
 
 // Each key that's kept is that of a fork, and is kept once.
@@ -506,14 +457,9 @@ proof fn a_real_fork<n, lanes>(
   require 0 <= lane < lanes, is_real(before.keys[lane])
   claim before.takes_or_beats(total, sizes, chosen, lane, bit)
 
-  fields_of_a_fork(before, total, sizes, lane, bit)
   key = i32(fork_key(before.keys, total, sizes, lane, bit))
-  prove low[lane] == key or high[lane] == key
-  twice_counts_twice(low, lane, lane)
-  twice_counts_twice(high, lane, lane)
   a_key_is_kept_or_beaten(low, high, chosen.origins, key)
   prove chosen.origins.has(key) or every k in 0..lanes { chosen.origins[k] < key }
-  unfold before.takes_or_beats(total, sizes, chosen, lane, bit)
 }
 
 proof fn forked_by_sorting<n, lanes>(
@@ -557,8 +503,6 @@ proof fn forked_by_sorting<n, lanes>(
   same_counts(low, before.keys, 0)
   same_counts(kept, after.keys, 0)
   prove count_below(high, 0) == 0
-  prove count_below(kept, 0) == lanes - n by { unfold is_lower_half(low, high, kept) }
-  unfold before.is_forked(total, sizes, chosen, after)
 }
 
 proof fn forked_by_doubling<n, lanes>(
@@ -586,8 +530,6 @@ proof fn forked_by_doubling<n, lanes>(
     next_bit_in(kept[k]) == -chosen.bits[k]
       and is_real(after.keys[k]) == (k < 2 * count)
       and (after.keys[k] < 0) == (k >= n)
-  } by {
-    fields_of_a_fork(before, total, sizes, chosen.parent(k), chosen.bits[k] < 0)
   }
 
   prove every lane in 0..count {
@@ -595,10 +537,5 @@ proof fn forked_by_doubling<n, lanes>(
       and before.takes_or_beats(total, sizes, chosen, lane, true)
   } by {
     prove chosen.parent(lane) == lane and chosen.parent(lane + count) == lane
-    unfold before.takes_or_beats(total, sizes, chosen, lane, false)
-    unfold before.takes_or_beats(total, sizes, chosen, lane, true)
   }
-
-  same_counts(before.keys, after.keys, 0)
-  unfold before.is_forked(total, sizes, chosen, after)
 }

@@ -156,7 +156,6 @@ proof fn a_mirror_on_masks<lanes>(
   }
 
   ordering_on_masks(rows.low, reversed, after, limit, masks.low, reversed_in(masks.high, span))
-  unfold masks.mirrored(span)
 }
 
 // Of every four lanes, takes two from each mask, starting with lane `first`.
@@ -178,7 +177,7 @@ proof fn bits_of_an_unzip(masks: Masks, first: Int, k: Int) {
   require first is 0 | 1, 0 <= k < 32
   claim has_bit32(masks.every_other(first), k)
     == has_bit32(if (k & 2) == 0 { masks.low } else { masks.high }, unzip_source(k, first)) by bits
-  claim unzip_source(k, first) >= 0 and unzip_source(k, first) / 4 == k / 4 by { cases k }
+  claim unzip_source(k, first) >= 0 and unzip_source(k, first) / 4 == k / 4
 }
 
 spec fn is_unzip<lanes>(rows: Rows<lanes>, first: Int, row: Row<lanes>) -> Bool {
@@ -217,7 +216,6 @@ proof fn an_unzip_on_masks<lanes>(
   }
 
   ordering_on_masks(evens, odds, after, limit, masks.every_other(0), masks.every_other(1))
-  unfold masks.unzipped()
 }
 
 spec fn Masks.firsts(self, step: Int) -> u32 {
@@ -287,7 +285,6 @@ proof fn an_exchange_on_masks<lanes>(
   }
 
   ordering_on_masks(firsts, seconds, after, limit, masks.firsts(step), masks.seconds(step))
-  unfold masks.exchanged(step)
 }
 
 // The whole network, for a number of lanes.
@@ -342,8 +339,6 @@ proof fn sorting_keeps_the_lower_half<lanes>(first: Rows<lanes>, last: Rows<lane
     a_mask_within(first.below(limit).low, first.below(limit).high, lanes)
     the_network_sorts_masks(first.below(limit).low, first.below(limit).high)
   }
-
-  unfold is_lower_half(first.low, first.high, last.low)
 }
 
 // What that says of one key.
@@ -366,11 +361,6 @@ proof fn a_key_is_kept_or_beaten(low: [i32], high: [i32], kept: [i32], key: i32)
   claim taken <= offered
   claim taken > 0 or offered == 0 or every each in kept { each < key }
 
-  unfold is_lower_half(low, high, kept)
-  prove count_below(kept, key) == min(kept.size, count_below(low, key) + count_below(high, key))
-  prove count_below(kept, key + 1)
-    == min(kept.size, count_below(low, key + 1) + count_below(high, key + 1))
   one_more_limit(low, key)
   one_more_limit(high, key)
-  one_more_limit(kept, key)
 }

@@ -10,21 +10,15 @@ pub proof fn beliefs_last_for_a_node(heard: [Int], path: [Bool], more: [Bool], s
   decreases heard.size - size
   claim node_beliefs(heard, path + more, size) == node_beliefs(heard, path, size)
 
-  unfold node_beliefs(heard, path + more, size)
-  unfold node_beliefs(heard, path, size)
   if size == heard.size { return }
   still_in_the_parent(path.size, more.size, size)
   beliefs_last_for_a_node(heard, path, more, 2 * size)
-  start = path.size - path.size % (2 * size)
-  if path.size >= start + size {
-    prove (path + more)[start..start + size] == path[start..start + size]
-  }
 }
 
 proof fn still_in_the_parent(at: Int, more: Int, size: Int) {
   require is_node_size(size), at >= 0, more >= 0, at % size + more < size
-  claim (at + more) % (2 * size) == at % (2 * size) + more by { cases size }
-  claim at % (2 * size) >= size or at % (2 * size) + more < size by { cases size }
+  claim (at + more) % (2 * size) == at % (2 * size) + more
+  claim at % (2 * size) >= size or at % (2 * size) + more < size
 }
 
 pub proof fn beliefs_of_left(heard: [Int], path: [Bool], half: Int) {
@@ -33,8 +27,6 @@ pub proof fn beliefs_of_left(heard: [Int], path: [Bool], half: Int) {
     is_node(path.size, 2 * half),
     2 * half <= heard.size
   claim node_beliefs(heard, path, half) == left_beliefs(node_beliefs(heard, path, 2 * half))
-
-  unfold node_beliefs(heard, path, half)
 }
 
 pub proof fn beliefs_of_right(heard: [Int], path: [Bool], left: [Bool]) {
@@ -48,10 +40,7 @@ pub proof fn beliefs_of_right(heard: [Int], path: [Bool], left: [Bool]) {
   claim node_beliefs(heard, path + left, half)
     == right_beliefs(node_beliefs(heard, path, 2 * half), polar(left))
 
-  prove (path.size + half) % (2 * half) == half by { cases half }
-  unfold node_beliefs(heard, path + left, half)
   beliefs_last_for_a_node(heard, path, left, 2 * half)
-  prove (path + left)[path.size..path.size + half] == left
 }
 
 pub proof fn one_more_position(heard: [Int], path: [Bool], bit: Bool) {
@@ -59,17 +48,11 @@ pub proof fn one_more_position(heard: [Int], path: [Bool], bit: Bool) {
   claim metric(heard, path + [bit])
     == metric(heard, path) + cost_of(node_beliefs(heard, path, 1)[0], bit)
   claim number_of(path + [bit]) == 2 * number_of(path) + Int(bit)
-
-  unfold metric(heard, path + [bit])
-  unfold number_of(path + [bit])
-  prove (path + [bit])[..path.size] == path
 }
 
 pub proof fn encoding_of_halves(left: [Bool], right: [Bool]) {
   require left.size == right.size, left.size >= 1
   claim polar(left + right) == whole(polar(left), polar(right))
-
-  polar_of_halves(left, right)
 }
 
 // Over a whole node, a path's metric grows by what the node's encoding contradicts.
@@ -83,24 +66,17 @@ pub proof fn metric_of_node(heard: [Int], path: [Bool], more: [Bool]) {
     == metric(heard, path) + cost(node_beliefs(heard, path, size), polar(more))
 
   beliefs = node_beliefs(heard, path, size)
-  if size == 1 {
-    one_more_position(heard, path, more[0])
-    prove more == [more[0]]
-    unfold polar(more)
-    unfold cost(beliefs, more)
-    prove costs(beliefs, more) == [cost_of(beliefs[0], more[0])]
-    return
-  }
+  if size == 1 { return }
 
   (left, right) = (more[..size / 2], more[size / 2..])
   halves_are_nodes(path.size, size)
   metric_of_node(heard, path, left)
   metric_of_node(heard, path + left, right)
+
+  // Each half costs what its own beliefs say, and those two costs add up to the node's.
   beliefs_of_left(heard, path, size / 2)
   beliefs_of_right(heard, path, left)
-  encoding_of_halves(left, right)
   cost_of_halves(beliefs, polar(left), polar(right))
-  prove left + right == more and (path + left) + right == path + more
 }
 
 pub proof fn a_metric_never_falls(heard: [Int], path: [Bool], count: Int) {
@@ -108,14 +84,9 @@ pub proof fn a_metric_never_falls(heard: [Int], path: [Bool], count: Int) {
   decreases path.size
   claim metric(heard, path[..count]) <= metric(heard, path)
 
-  if count == path.size {
-    prove path[..count] == path
-    return
-  }
+  if count == path.size { return }
 
-  unfold metric(heard, path)
   a_metric_never_falls(heard, path[..path.size - 1], count)
-  prove path[..path.size - 1][..count] == path[..count]
 }
 
 // What a path has cost, and the most that its next node could, are within what was heard.
@@ -124,37 +95,17 @@ pub proof fn within_what_was_heard(heard: [Int], path: [Bool], size: Int) {
   decreases heard.size - size
   claim metric(heard, path) + weight(node_beliefs(heard, path, size)) <= weight(heard)
 
-  if size == heard.size {
-    unfold node_beliefs(heard, path, size)
-    unfold metric(heard, path)
-    return
-  }
+  if size == heard.size { return }
 
-  parent_of_a_node(path.size, size, heard.size)
   if path.size % (2 * size) == 0 {
     within_what_was_heard(heard, path, 2 * size)
-    beliefs_of_left(heard, path, size)
     weight_of_left(node_beliefs(heard, path, 2 * size))
   } else {
     (before, left) = (path[..path.size - size], path[path.size - size..])
-    prove before + left == path
-    halves_are_nodes(before.size, 2 * size)
     within_what_was_heard(heard, before, 2 * size)
-    beliefs_of_left(heard, before, size)
     beliefs_of_right(heard, before, left)
     metric_of_node(heard, before, left)
     weight_of_right(node_beliefs(heard, before, 2 * size), polar(left))
-  }
-}
-
-pub proof fn parent_of_a_node(start: Int, size: Int, end: Int) {
-  require is_node(start, size), is_node_size(end), size < end, start + size <= end
-  claim if start % (2 * size) == 0 {
-    is_node(start, 2 * size) and start + 2 * size <= end
-  } else {
-    is_node(start - size, 2 * size)
-  } by {
-    cases size
   }
 }
 
@@ -163,8 +114,6 @@ pub proof fn a_metric_is_within_the_weight(heard: [Int], path: [Bool]) {
   claim metric(heard, path) <= weight(heard)
 
   all = path + same_bits(heard.size - path.size, false)
-  a_metric_never_falls(heard, all, path.size)
-  prove all[..path.size] == path
   metric_of_a_block(heard, all)
   a_cost_is_at_most_the_weight(heard, polar(all))
 }
@@ -174,16 +123,11 @@ pub proof fn metric_of_a_block(heard: [Int], path: [Bool]) {
   claim metric(heard, path) == cost(heard, polar(path))
 
   metric_of_node(heard, [], path)
-  at_the_root(heard, [])
-  prove path[..0] + path == path
 }
 
 pub proof fn at_the_root(heard: [Int], path: [Bool]) {
   require is_node_size(heard.size)
   claim node_beliefs(heard, path, heard.size) == heard and metric(heard, []) == 0
-
-  unfold node_beliefs(heard, path, heard.size)
-  unfold metric(heard, [])
 }
 
 // The most that a belief about a node can be, since a soft value is at most 128.
@@ -210,20 +154,12 @@ pub proof fn beliefs_are_bounded(heard: [Int], path: [Bool], size: Int) {
   decreases heard.size - size
   claim is_bounded(node_beliefs(heard, path, size), belief_limit(size))
 
-  unfold node_beliefs(heard, path, size)
-  if size < heard.size {
-    beliefs_are_bounded(heard, path, 2 * size)
-    prove belief_limit(size) == 2 * belief_limit(2 * size)
-  }
+  if size < heard.size { beliefs_are_bounded(heard, path, 2 * size) }
 }
 
 pub proof fn weight_is_bounded(beliefs: [Int], limit: Int) {
   require is_bounded(beliefs, limit)
   claim weight(beliefs) <= limit * beliefs.size
-
-  prove every item in magnitudes(beliefs) { 0 <= item <= limit }
-
-  sum_bounds(magnitudes(beliefs), item => item, 0, limit)
 }
 
 // Inside a node, a path goes as if that node's beliefs were what was heard.
@@ -234,21 +170,14 @@ proof fn beliefs_inside(heard: [Int], path: [Bool], more: [Bool], size: Int, par
   claim node_beliefs(heard, path + more, part)
     == node_beliefs(node_beliefs(heard, path, size), more, part)
 
-  node = node_beliefs(heard, path, size)
-  unfold node_beliefs(node, more, part)
   if part == size {
     beliefs_last_for_a_node(heard, path, more, size)
     return
   }
 
-  unfold node_beliefs(heard, path + more, part)
   beliefs_inside(heard, path, more, size, 2 * part)
   nodes_nest(path.size, size, 2 * part)
-  prove (path.size + more.size) % (2 * part) == more.size % (2 * part) by { cases part }
-  start = more.size - more.size % (2 * part)
-  if more.size >= start + part {
-    prove (path + more)[path.size + start..path.size + start + part] == more[start..start + part]
-  }
+  prove (path.size + more.size) % (2 * part) == more.size % (2 * part)
 }
 
 pub proof fn nodes_nest(start: Int, size: Int, part: Int) {
@@ -256,10 +185,7 @@ pub proof fn nodes_nest(start: Int, size: Int, part: Int) {
   decreases size
   claim is_node(start, part)
 
-  if part < size {
-    halves_are_nodes(start, size)
-    nodes_nest(start, size / 2, part)
-  }
+  if part < size { nodes_nest(start, size / 2, part) }
 }
 
 pub proof fn metric_inside(heard: [Int], path: [Bool], more: [Bool], size: Int) {
@@ -268,18 +194,11 @@ pub proof fn metric_inside(heard: [Int], path: [Bool], more: [Bool], size: Int) 
   claim metric(heard, path + more)
     == metric(heard, path) + metric(node_beliefs(heard, path, size), more)
 
-  node = node_beliefs(heard, path, size)
-  unfold metric(node, more)
-  if more.size == 0 {
-    prove path + more == path
-    return
-  }
+  if more.size == 0 { return }
 
   (before, bit) = (more[..more.size - 1], more[more.size - 1])
   metric_inside(heard, path, before, size)
   beliefs_inside(heard, path, before, size, 1)
-  one_more_position(heard, path + before, bit)
-  prove (path + before) + [bit] == path + more
 }
 
 // A path that goes on as it believes, and so at no cost.
@@ -303,7 +222,6 @@ proof fn completing_is_free(heard: [Int], path: [Bool]) {
   if path.size == heard.size { return }
   bit = node_beliefs(heard, path, 1)[0] < 0
   completing_is_free(heard, path + [bit])
-  one_more_position(heard, path, bit)
 }
 
 // The path that leaves another at a position.
@@ -333,28 +251,13 @@ pub proof fn a_branch_is_another_codeword(
   metric_of_a_block(beliefs, other)
   polar_undoes_itself(other)
   prove other[at] != polar(block)[at]
-  unfold is_codeword(frozen, block)
   unfold is_codeword(frozen, polar(other))
-  prove is_codeword(frozen, polar(other))
-  another_costs(frozen, beliefs, block, least, polar(other))
 }
 
 // Any block but the one that's believed contradicts a belief.
 pub proof fn others_cost_the_weakest(frozen: [Bool], beliefs: [Int], least: Int) {
   require every i in 0..beliefs.size { magnitude(beliefs[i]) >= least }
   claim others_cost(frozen, beliefs, signs(beliefs), least)
-
-  prove every other: List<Bool> {
-    other.size != beliefs.size or other == signs(beliefs) or cost(beliefs, other) >= least
-  } by {
-    prove every i in 0..beliefs.size {
-      other[i] == signs(beliefs)[i] or cost(beliefs, other) >= least
-    } by {
-      a_cost_has_its_items(beliefs, other, i, i)
-    }
-  }
-
-  unfold others_cost(frozen, beliefs, signs(beliefs), least)
 }
 
 // Following the beliefs through a node costs nothing, and leaving them costs at least the weakest.
@@ -369,13 +272,11 @@ pub proof fn following_the_beliefs(heard: [Int], path: [Bool], size: Int, least:
   claim metric(heard, path + branch(believed, at)) >= metric(heard, path) + least
 
   metric_inside(heard, path, believed[..at + 1], size)
-  metric_inside(heard, path, branch(believed, at), size)
   a_metric_never_falls(beliefs, believed, at + 1)
   metric_of_a_block(beliefs, believed)
   polar_undoes_itself(signs(beliefs))
   signs_cost_nothing(beliefs)
   others_cost_the_weakest(same_bits(size, false), beliefs, least)
-  unfold is_codeword(same_bits(size, false), signs(beliefs))
   a_branch_is_another_codeword(same_bits(size, false), beliefs, signs(beliefs), least, at)
 }
 
@@ -387,8 +288,6 @@ pub proof fn numbers_differ(a: [Bool], b: [Bool]) {
   claim a == b
 
   if a.size == 0 { return }
-  unfold number_of(a)
-  unfold number_of(b)
   numbers_differ(a[..a.size - 1], b[..a.size - 1])
 }
 
@@ -397,17 +296,10 @@ pub proof fn order_lasts(a: [Bool], b: [Bool], more_a: [Bool], more_b: [Bool]) {
   decreases more_a.size
   claim number_of(a + more_a) < number_of(b + more_b)
 
-  if more_a.size == 0 {
-    prove a + more_a == a and b + more_b == b
-    return
-  }
+  if more_a.size == 0 { return }
 
   last = more_a.size - 1
   order_lasts(a, b, more_a[..last], more_b[..last])
-  unfold number_of(a + more_a)
-  unfold number_of(b + more_b)
-  prove (a + more_a)[..a.size + last] == a + more_a[..last]
-  prove (b + more_b)[..b.size + last] == b + more_b[..last]
 }
 
 // The list.
@@ -435,20 +327,6 @@ pub spec fn Textbook.is_listed(self, path: [Bool]) -> Bool {
 proof fn forks_have_parents(book: Textbook, at: Int, path: [Bool]) {
   require 0 <= at < book.frozen.size
   claim book.forks(at).has(path) == (path.size == at + 1 and book.is_listed(path[..at]))
-
-  unfold book.forks(at)
-  list = book.list(at)
-  if path.size == at + 1 {
-    unfold book.is_listed(path[..at])
-    prove path == path[..at] + [path[at]]
-    prove every i in 0..list.size {
-      book.forks(at)[i] == list[i] + [false] and book.forks(at)[list.size + i] == list[i] + [true]
-    }
-
-    prove every i in 0..2 * list.size {
-      book.forks(at)[i][..at] == list[if i < list.size { i } else { i - list.size }]
-    }
-  }
 }
 
 // Whether a path is listed, from its parent and its rivals.
@@ -481,27 +359,18 @@ pub spec fn Textbook.rivals_ahead(self, path: [Bool]) -> Int {
   @forks(path.size - 1).count(other => @beats(other, path))
 }
 
-pub proof fn the_empty_path_leads(book: Textbook, rival: Int) {
-  claim book.is_led_by([], rival)
-
-  unfold book.is_listed([])
-  unfold book.list(0)
-}
+pub proof fn the_empty_path_leads(book: Textbook, rival: Int) { claim book.is_led_by([], rival) }
 
 proof fn a_list_is_distinct(book: Textbook, count: Int) {
   require 0 <= count <= book.frozen.size
   decreases count
   claim is_distinct(book.list(count))
 
-  unfold book.list(count)
   if count == 0 { return }
   a_list_is_distinct(book, count - 1)
   forks_are_distinct(book, count - 1)
-  unfold book.forks(count - 1)
   forks = book.forks(count - 1)
-  if book.frozen[count - 1] {
-    prove book.list(count) == forks[..book.list(count - 1).size]
-  } else {
+  if not book.frozen[count - 1] {
     filtering_keeps_distinct(
       forks,
       path => forks.count(other => book.beats(other, path)) < book.list_size,
@@ -512,13 +381,6 @@ proof fn a_list_is_distinct(book: Textbook, count: Int) {
 proof fn forks_are_distinct(book: Textbook, at: Int) {
   require 0 <= at < book.frozen.size, is_distinct(book.list(at))
   claim is_distinct(book.forks(at))
-
-  unfold book.forks(at)
-  (list, forks) = (book.list(at), book.forks(at))
-  prove every i in 0..forks.size {
-    forks[i][..at] == list[if i < list.size { i } else { i - list.size }]
-      and forks[i][at] == (i >= list.size)
-  }
 }
 
 proof fn filtering_keeps_distinct(paths: [[Bool]], keeps: fn([Bool]) -> Bool) {
@@ -529,8 +391,6 @@ proof fn filtering_keeps_distinct(paths: [[Bool]], keeps: fn([Bool]) -> Bool) {
   if paths.size == 0 { return }
   (before, last) = (paths[..paths.size - 1], paths[paths.size - 1])
   filtering_keeps_distinct(before, keeps)
-  prove paths.filter(keeps) == before.filter(keeps) + if keeps(last) { [last] } else { [] }
-  prove not before.filter(keeps).has(last)
 }
 
 proof fn no_more_than_it_is_among(few: [[Bool]], many: [[Bool]]) {
@@ -540,10 +400,7 @@ proof fn no_more_than_it_is_among(few: [[Bool]], many: [[Bool]]) {
 
   if few.size == 0 { return }
   (before, last) = (few[..few.size - 1], few[few.size - 1])
-  if many.find(last) is some(at) {
-    prove every path in before { many.without(at).has(path) }
-    no_more_than_it_is_among(before, many.without(at))
-  }
+  if many.find(last) is some(at) { no_more_than_it_is_among(before, many.without(at)) }
 }
 
 // How many ways there are to choose the first `count` positions.
@@ -587,18 +444,9 @@ pub spec fn Textbook.has_list(self, count: Int, paths: [[Bool]]) -> Bool {
     and every path in @list(count) { paths.has(path) }
 }
 
-pub proof fn listed_paths_are_there(book: Textbook, count: Int, paths: [[Bool]], path: [Bool]) {
-  require book.has_list(count, paths)
-  claim paths.has(path) == (path.size == count and book.is_listed(path))
-  claim 0 <= count <= book.frozen.size and is_distinct(paths)
-
-  unfold book.has_list(count, paths)
-  unfold book.is_listed(path)
-}
-
 pub proof fn the_list_has_listed_paths(book: Textbook, count: Int) {
   require 0 <= count <= book.frozen.size
-  claim every path in book.list(count) { book.is_listed(path) } by { unfold book.is_listed(path) }
+  claim every path in book.list(count) { book.is_listed(path) }
 }
 
 pub proof fn listed_over_frozen(book: Textbook, path: [Bool], at: Int) {
@@ -607,15 +455,10 @@ pub proof fn listed_over_frozen(book: Textbook, path: [Bool], at: Int) {
   claim book.is_listed(path)
     == (book.is_listed(path[..at]) and every i in at..path.size { not path[i] })
 
-  if at == path.size {
-    prove path[..at] == path
-    return
-  }
+  if at == path.size { return }
 
   before = path[..path.size - 1]
-  listed_by_its_parent(book, path)
   listed_over_frozen(book, before, at)
-  prove before[..at] == path[..at]
 }
 
 // Every path goes through frozen positions with zeros.
@@ -632,21 +475,15 @@ pub proof fn list_after_frozen(
     every k in 0..paths.size { after[k] == paths[k] + same_bits(size, false) }
   claim book.has_list(at + size, after)
 
-  unfold book.has_list(at, paths)
-  prove every k in 0..paths.size { after[k][..at] == paths[k] }
   prove every k in 0..paths.size { book.is_listed(after[k]) } by {
     listed_over_frozen(book, after[k], at)
   }
 
-  the_list_has_listed_paths(book, at + size)
   prove every path in book.list(at + size) { after.has(path) } by {
     listed_over_frozen(book, path, at)
-    listed_paths_are_there(book, at, paths, path[..at])
-    prove path == path[..at] + same_bits(size, false)
   }
 
   prove every more in 0..=size { choices(book.frozen, at + more) == choices(book.frozen, at) }
-  unfold book.has_list(at + size, after)
 }
 
 // A fork is kept, or else the list is full of paths that beat it.
@@ -665,20 +502,12 @@ pub proof fn list_after_fork(book: Textbook, at: Int, paths: [[Bool]], kept: [[B
   claim book.has_list(at + 1, kept)
 
   forks = book.forks(at)
-  prove every fork in forks { book.is_kept_or_beaten(kept, fork) } by {
-    forks_have_parents(book, at, fork)
-    listed_paths_are_there(book, at, paths, fork[..at])
-    prove fork == fork[..at] + [fork[at]]
-  }
+  prove every fork in forks { book.is_kept_or_beaten(kept, fork) }
 
-  prove every path in kept { book.is_listed(path[..at]) and forks.has(path) } by {
-    listed_paths_are_there(book, at, paths, path[..at])
-    forks_have_parents(book, at, path)
-  }
+  prove every path in kept { book.is_listed(path[..at]) and forks.has(path) }
 
   prove every path in kept { book.is_listed(path) } by {
     few_beat_a_kept_path(book, at, kept, path)
-    listed_by_its_parent(book, path)
   }
 
   the_list_has_listed_paths(book, at + 1)
@@ -686,21 +515,15 @@ pub proof fn list_after_fork(book: Textbook, at: Int, paths: [[Bool]], kept: [[B
     listed_by_its_parent(book, path)
     forks_have_parents(book, at, path)
     ahead = forks.filter(other => book.beats(other, path))
-    unfold book.rivals_ahead(path)
     no_more_than_it_is_among(kept, ahead)
   }
 
-  unfold book.has_list(at, paths)
   if kept.size < book.list_size {
     a_list_is_distinct(book, at)
     forks_are_distinct(book, at)
     no_more_than_it_is_among(forks, kept)
-    prove every path in paths { book.list(at).has(path) } by { unfold book.is_listed(path) }
     no_more_than_it_is_among(paths, book.list(at))
-    unfold book.forks(at)
   }
-
-  unfold book.has_list(at + 1, kept)
 }
 
 proof fn few_beat_a_kept_path(book: Textbook, at: Int, kept: [[Bool]], path: [Bool]) {
@@ -711,10 +534,7 @@ proof fn few_beat_a_kept_path(book: Textbook, at: Int, kept: [[Bool]], path: [Bo
   a_list_is_distinct(book, at)
   forks_are_distinct(book, at)
   ahead = book.forks(at).filter(other => book.beats(other, path))
-  filtering_keeps_distinct(book.forks(at), other => book.beats(other, path))
-  prove every other in ahead { kept.has(other) and other != path }
   no_more_than_it_is_among(ahead + [path], kept)
-  unfold book.rivals_ahead(path)
 }
 
 // Each path of a full list beats each branch that contradicts a belief of at least its margin.
@@ -756,19 +576,12 @@ pub proof fn list_after_settled(
   decreases count
   claim book.has_list(at + count, paths.map(path => as_believed(book.heard, path, size, count)))
 
-  unfold book.has_list(at, paths)
   kept = paths.map(path => as_believed(book.heard, path, size, count))
-  if count == 0 {
-    prove kept == paths
-    return
-  }
+  if count == 0 { return }
 
   last = count - 1
   list_after_settled(book, at, paths, margins, size, last)
   before = paths.map(path => as_believed(book.heard, path, size, last))
-  prove every k in 0..paths.size {
-    kept[k][..at] == paths[k] and kept[k][..at + last] == before[k]
-  }
 
   prove every k in 0..paths.size { kept[k] == before[k] + [kept[k][at + last]] }
   prove every k in 0..paths.size {
@@ -780,17 +593,9 @@ pub proof fn list_after_settled(
     )
     following_the_beliefs(book.heard, paths[j], size, margins[j], last)
     following_the_beliefs(book.heard, paths[k], size, margins[k], last)
-    prove before[k] + [not kept[k][at + last]] == paths[k] + branch(other, last)
     if number_of(paths[j]) < number_of(paths[k]) {
       order_lasts(paths[j], paths[k], own[..count], branch(other, last))
     }
-  }
-
-  prove every k in 0..paths.size {
-    book.is_kept_or_beaten(kept, before[k] + [false])
-      and book.is_kept_or_beaten(kept, before[k] + [true])
-  } by {
-    cases kept[k][at + last]
   }
 
   list_after_fork(book, at + last, before, kept)
@@ -802,11 +607,8 @@ pub proof fn encoding_of_same_bits(size: Int, bit: Bool) {
   decreases size
   claim polar(same_bits(size, bit)) == same_bits(size - 1, false) + [bit]
 
-  unfold polar(same_bits(size, bit))
   if size == 1 { return }
   encoding_of_same_bits(size / 2, bit)
-  prove same_bits(size, bit)[..size / 2] == same_bits(size / 2, bit)
-  prove same_bits(size, bit)[size / 2..] == same_bits(size / 2, bit)
 }
 
 pub proof fn zeros_encode_to_zeros(size: Int) {
@@ -850,7 +652,6 @@ pub proof fn cost_of_a_frozen_left(heard: [Int], path: [Bool], half: Int) {
   cost_of_a_frozen_node(heard, path + zeros, half)
   folding_keeps_the_total(above, half)
   unfold folded(above, half)
-  unfold folded(above, 2 * half)
 }
 
 proof fn frozen_up_to_a_part(heard: [Int], path: [Bool], size: Int, part: Int) {
@@ -867,17 +668,11 @@ proof fn frozen_up_to_a_part(heard: [Int], path: [Bool], size: Int, part: Int) {
   claim 2 * (metric(heard, after) - metric(heard, path))
     == weight(beliefs) - weight(folded(beliefs, part))
 
-  unfold folded(beliefs, part)
-  if part == size {
-    prove after == path
-    return
-  }
+  if part == size { return }
 
   frozen_up_to_a_part(heard, path, size, 2 * part)
   before = path + same_bits(size - 2 * part, false)
   cost_of_a_frozen_left(heard, before, part)
-  halves_are_nodes(before.size, 2 * part)
-  prove before + same_bits(part, false) == after
 }
 
 // What cancels out in a column, as a node's beliefs are added up eight at a time.
@@ -915,7 +710,6 @@ pub proof fn frozen_up_to_a_byte(heard: [Int], path: [Bool], size: Int) {
   frozen_up_to_a_part(heard, path, size, 8)
   prove every p in 0..8 { folded(beliefs, 8)[p] == column_sum(beliefs, 8, p, size / 8) } by {
     folding_keeps_the_columns(beliefs, 8, p)
-    unfold column_sum(folded(beliefs, 8), 8, p, 1) 2
   }
 
   columns_add_up(magnitudes(beliefs), 8, size / 8)
@@ -943,10 +737,7 @@ pub proof fn columns_are_bounded(heard: [Int], path: [Bool], size: Int, count: I
   } by {
     beliefs_are_bounded(heard, path, size)
     a_column_is_bounded(beliefs, belief_limit(size), p, count)
-    cases size
   }
-
-  beliefs_are_bounded(heard, path, size)
 }
 
 // A path that stays ahead.
@@ -987,28 +778,15 @@ pub proof fn a_leader_stays_ahead(
   if count == first { return }
   (at, next) = (count - 1, path[..count])
   a_leader_stays_ahead(book, path, first, rival, at)
-  a_metric_never_falls(book.heard, path, count)
-  prove next[..at] == path[..at] and outruns_at(book.frozen, book.heard, path, at, rival)
   prove every fork in book.forks(at) {
     fork.size == count
       and (fork == next or (book.frozen[at] and fork[at]) or metric(book.heard, fork) >= rival)
-  } by {
-    forks_have_parents(book, at, fork)
-    unfold book.is_listed(fork[..at])
-    a_metric_never_falls(book.heard, fork, at)
-    prove fork[..at] != path[..at] or fork == next or fork == branch(path, at)
   }
 
   listed_by_its_parent(book, next)
-  if not book.frozen[at] {
-    unfold book.rivals_ahead(next)
-    prove every fork in book.forks(at) { not book.beats(fork, next) }
-    prove book.rivals_ahead(next) == 0
-  }
+  if not book.frozen[at] { prove book.rivals_ahead(next) == 0 }
 
-  the_list_has_listed_paths(book, count)
   prove every other in book.list(count) { other == next or metric(book.heard, other) >= rival } by {
-    listed_by_its_parent(book, other)
     forks_have_parents(book, at, other)
   }
 }
@@ -1016,8 +794,6 @@ pub proof fn a_leader_stays_ahead(
 pub proof fn a_leader_that_passes_is_chosen(book: Textbook, path: [Bool]) {
   require path.size == book.frozen.size, book.is_led_by(path, metric(book.heard, path) + 1)
   claim if book.accepts(path) { book.chooses(path) }
-
-  unfold book.is_listed(path)
 }
 
 // From `first` on, each belief has the sign of the block's bit. Before that there are none.
@@ -1103,12 +879,8 @@ proof fn without_noise_it_chooses_what_was_sent(
 
   a_clear_block_beats_a_carrier(book.heard, sent, unsent, an_early_one(book.frozen, reading))
   metric_of_a_block(book.heard, sent)
-  the_empty_path_leads(book, 1)
-  prove sent[..0] == [] and sent[..size] == sent
   a_leader_stays_ahead(book, sent, 0, 1, size)
   prove book.message_of(sent) == message_for(reading)
-  prove message_for(reading)[..8 * reading.size] == bits_of(reading)
-  prove message_for(reading)[8 * reading.size..] == checksum_of(bits_of(reading))
   a_leader_that_passes_is_chosen(book, sent)
 }
 
@@ -1131,8 +903,6 @@ spec fn an_early_one(frozen: [Bool], reading: [u8]) -> Int {
 proof fn messages_decide_readings(a: [u8], b: [u8]) {
   require message_for(a) == message_for(b)
   claim a == b
-
-  prove message_for(a)[..8 * a.size] == bits_of(a) and message_for(b)[..8 * b.size] == bits_of(b)
 
   bits_decide_bytes(a, b)
 }

@@ -407,6 +407,8 @@ proof fn twins_tie_with_any_block(frozen: [Bool], soft: [i8], block: [Bool], a: 
   (first, second) = (placed(full, message_for(a)), placed(full, message_for(b)))
   difference = xor(first, second)
   other = xor(found, difference)
+
+  // Each twin's block is the end of a full one.
   a_block_ends_a_full_one(frozen, a)
   a_block_ends_a_full_one(frozen, b)
   polar_is_linear(first, second)
@@ -457,7 +459,6 @@ proof fn opposites_hide_a_turn(frozen: [Bool], soft: [i8], a: [u8], b: [u8]) {
   a_change_has_its_effect(frozen, block_for(frozen, a), difference)
   effects_add_up(frozen, difference, ones)
   turning_has_an_effect(frozen)
-  if is_zero(change) { prove difference == ones }
 }
 
 // It changes only the last position, which is either frozen or in the checksum.

@@ -7,12 +7,6 @@ proof fn only_zeros_make_twins(frozen: [Bool], soft: [i8], other: [i8]) {
   require other.size == soft.size, every at in 0..soft.size { (other[at] == 0) == (soft[at] == 0) }
   claim if has_twins(frozen, soft) { has_twins(frozen, other) }
   claim if has_opposites(frozen, soft) { has_opposites(frozen, other) }
-
-  prove every a: List<u8> {
-    every b: List<u8> {
-      are_opposites(frozen, soft, a, b) == are_opposites(frozen, other, a, b)
-    }
-  }
 }
 
 // A reading that fitted a clear block the other way up would be an opposite of the one that was

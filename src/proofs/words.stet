@@ -40,10 +40,6 @@ pub proof fn bits_in_part(words: [u32], from: Int, to: Int) {
 pub proof fn bits_in_xor(a: [u32], b: [u32], both: [u32]) {
   require a.size == b.size, both.size == a.size, every k in 0..a.size { both[k] == a[k] ^ b[k] }
   claim bits_in(both) == xor(bits_in(a), bits_in(b))
-
-  prove every at in 0..32 * a.size { bits_in(both)[at] == (bits_in(a)[at] != bits_in(b)[at]) } by {
-    bits_of_xor(a[at / 32], b[at / 32])
-  }
 }
 
 proof fn words_mix_as_bits(row: Group, next: Group, half: Int) {
@@ -63,7 +59,6 @@ proof fn words_mix_as_bits(row: Group, next: Group, half: Int) {
     bits_in(next)[at] == mixed(bits_in(row), word_bits * half)[at]
   } by {
     bits_of_xor(row[at / 32], row[min(at / 32 + half, 7)])
-    cases half
   }
 }
 
@@ -82,7 +77,7 @@ proof fn a_word_mixes_as_bits(word: u32, half: Int, k: Int) {
   claim has_bit32(mixed_word(word, half), 31 - k)
     == (has_bit32(word, 31 - k) != (k % (2 * half) < half and has_bit32(word, 31 - k - half)))
 
-  prove (k % (2 * half) < half) == ((k & half) == 0) by { cases half }
+  prove (k % (2 * half) < half) == ((k & half) == 0)
 
   a_word_mixes_by_masks(word, half, k)
 }
@@ -100,10 +95,7 @@ proof fn next_scale(group: Group, words: [u32], half: Int) {
   next = words.map(word => mixed_word(word, half))
   prove every at in 0..256 { bits_in(next)[at] == mixed(bits_in(words), half)[at] } by {
     a_word_mixes_as_bits(words[at / 32], half, at % 32)
-    cases half
   }
-
-  unfold mixed_up_to(bits_in(group), 2 * half)
 }
 
 proof fn words_make_a_group(group: Group, row: Group) {
@@ -111,7 +103,6 @@ proof fn words_make_a_group(group: Group, row: Group) {
   claim mixed(mixed(mixed(bits_in(row), 32), 64), 128) == polar(bits_in(group))
 
   bits = bits_in(group)
-  unfold mixed_up_to(bits, 1)
   pairs = group.map(word => mixed_word(word, 1))
   next_scale(group, group, 1)
   fours = pairs.map(word => mixed_word(word, 2))
@@ -124,25 +115,6 @@ proof fn words_make_a_group(group: Group, row: Group) {
   prove row == sixteens.map(word => mixed_word(word, 16))
   unfold mixed_up_to(bits, 256) 3
   scales_make_the_transform(bits, 0, 256)
-  prove bits[0..256] == bits
-}
-
-pub proof fn padding_is_zero(words: Words, count: Int) {
-  require 0 <= count <= max_words
-  claim is_padded(words, count) == is_zero(bits_in(words)[word_bits * count..])
-
-  prove every i in count..max_words {
-    if is_zero(bits_in(words)[word_bits * count..]) { words[i] == 0 }
-  } by {
-    prove every k in 0..32 { has_bit32(words[i], k) == bits_in(words)[32 * i + 31 - k] }
-    no_bits_is_zero(words[i])
-  }
-
-  zero_has_no_bits()
-}
-
-proof fn no_bits_is_zero(word: u32) {
-  claim word == 0 or has_bit32(word, word.trailing_zeros()) by bits
 }
 
 proof fn groups_make_the_transform(before: Words, after: Words, count: Int) {
@@ -163,27 +135,18 @@ proof fn groups_make_the_transform(before: Words, after: Words, count: Int) {
   prove every group in 0..4 {
     bits_in(group_of(before, group)) == was[256 * group..256 * group + 256]
       and bits_in(group_of(after, group)) == now[256 * group..256 * group + 256]
-  } by {
-    bits_in_part(before, 8 * group, 8 * group + 8)
-    bits_in_part(after, 8 * group, 8 * group + 8)
   }
 
   (a, b, c, d) = (was[0..256], was[256..512], was[512..768], was[768..1024])
   prove bits_in(group_of(after, 0)) == polar(bits_in(taken_in(before, 0, groups)))
   if count <= 8 {
     prove taken_in(before, 0, 1) == group_of(before, 0)
-    padding_is_zero(before, count)
     polar_ignores_padding(a, 32 * count)
-    prove a[..32 * count] == bits_in(before[..count])
-    prove now[0..256] == polar(a)
-    prove is_zero(now[32 * count..])
-    padding_is_zero(after, count)
   } else if count == 16 {
     bits_in_xor(group_of(before, 0), group_of(before, 1), taken_in(before, 0, 2))
     prove taken_in(before, 1, 2) == group_of(before, 1)
     prove now[0..256] == polar(xor(a, b)) and now[256..512] == polar(b)
     polar_mixes_first(a, b)
-    prove a + b == bits_in(before[..count])
   } else {
     evens = range_list(0, 8).map(k => before[k] ^ before[16 + k])
     bits_in_xor(group_of(before, 0), group_of(before, 2), evens)
@@ -197,7 +160,6 @@ proof fn groups_make_the_transform(before: Words, after: Words, count: Int) {
     prove xor(a + b, c + d) == xor(a, c) + xor(b, d)
     polar_mixes_first(xor(a, c), xor(b, d))
     polar_mixes_first(c, d)
-    prove (a + b) + (c + d) == bits_in(before[..count])
   }
 }
 
@@ -221,9 +183,6 @@ proof fn one_more_wire(before: Move, after: Move, from: Int, to: Int) {
       after.connects(a, b) == (before.connects(a, b) or (a == from and b == to))
     }
   }
-
-  one_more_bit(before.masks[lane], to % 32)
-  zero_has_no_bits()
 }
 
 pub proof fn one_more_bit(word: u32, at: Int) {
@@ -231,16 +190,6 @@ pub proof fn one_more_bit(word: u32, at: Int) {
   claim every k in 0..32 {
     has_bit32(word | (0x8000_0000 >> at), k) == (has_bit32(word, k) or k == 31 - at)
   } by bits
-}
-
-proof fn order_connects_nothing(before: [Move], after: [Move]) {
-  require is_permutation(before, after)
-  claim every a in 0..max_block_bits {
-    every b in 0..max_block_bits { connected(after, a, b) == connected(before, a, b) }
-  }
-
-  prove every i in 0..before.size { after.has(before[i]) }
-  prove every i in 0..after.size { before.has(after[i]) }
 }
 
 // What the first `count` moves give to word `i`.
@@ -286,10 +235,6 @@ proof fn gathers_a_bit(moves: [Move], count: Int, words: Words, to: Int) {
     move.masks[to / 32 % 8],
     to % 32,
   )
-  prove move.source(to) / 32 == move.from
-  prove move.source(to) % 32 == (to % 32 + move.turns[to / 32 % 8]) % 32
-  prove has_bit32(gathered(moves, count, words, to / 32), 31 - to % 32)
-    == (has_bit32(before, 31 - to % 32) or move.sets(words, to))
 }
 
 proof fn gathers_each_wire(moves: [Move], words: Words, moved: Words) {
@@ -299,15 +244,6 @@ proof fn gathers_each_wire(moves: [Move], words: Words, moved: Words) {
       == any from in 0..max_block_bits { connected(moves, from, to) and bits_in(words)[from] }
   } by {
     gathers_a_bit(moves, moves.size, words, to)
-    prove every i in 0..moves.size {
-      every from in 0..max_block_bits {
-        not moves[i].connects(from, to) or from == moves[i].source(to)
-      }
-    }
-
-    prove every i in 0..moves.size {
-      not moves[i].sets(words, to) or connected(moves, moves[i].source(to), to)
-    }
   }
 }
 
@@ -334,7 +270,6 @@ pub proof fn bytes_have_the_bits(words: Words, bytes: [u8]) {
 
   prove every at in 0..8 * bytes.size { bits_of(bytes)[at] == bits_in(words)[at] } by {
     bit_of_a_byte(words[at / 32], at / 8 % 4, at % 8)
-    prove bytes[at / 8] == byte_in(words, at / 8)
   }
 }
 
@@ -350,11 +285,6 @@ pub spec fn is_word(word: u32, bits: [Bool], i: Int) -> Bool {
 pub proof fn words_have_the_bits(words: [u32], bits: [Bool]) {
   require bits.size == 32 * words.size, every i in 0..words.size { is_word(words[i], bits, i) }
   claim bits_in(words) == bits
-
-  prove every at in 0..bits.size { bits_in(words)[at] == bits[at] } by {
-    unfold is_word(words[at / 32], bits, at / 32)
-    prove has_bit32(words[at / 32], 31 - at % 32) == bits[32 * (at / 32) + at % 32]
-  }
 }
 
 // The first bits of a word.
