@@ -379,7 +379,7 @@ simd fn Decoder.unpack_and_check<n>(edit self, full: [i8], book: ProofOnly<Textb
   write_bytes(@to_message.apply(@block), edit @message)
   prove bits_of(@message) == sent
   proof passes_as_bytes(@message)
-  @message.be16(@code.reading_bytes) == checksum(@reading())
+  @message.load_be16(@code.reading_bytes) == checksum(@reading())
 }
 
 // The reading of the path that was tried last.
